@@ -1,0 +1,20 @@
+// Points, triangles, and the range of numbers that the package can work with.
+
+import vectors { Vec2, Vec3 }
+
+// A point in space. The tip comes down along the z axis, which points up.
+pub type Point = Vec3<F64>
+
+// A horizontal position.
+pub type Position = Vec2<F64>
+
+// The corners may be in either order, and may coincide or lie on one line.
+pub data Triangle { a: Point, b: Point, c: Point }
+
+// Finding a face's slope takes a length to the fourth power. Between these sizes, an F64 holds that
+// with room to spare. Beyond them it could overflow or vanish, and the tip would fall through.
+pub const max_length = 1e50
+pub const min_radius = 1e-50
+
+// This is false for a NaN.
+pub fn is_coordinate(x: F64) -> Bool { -max_length <= x <= max_length }

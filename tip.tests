@@ -1,0 +1,28 @@
+test "each tip has its profile" {
+  expect Tip.flat(5.0).rise(9.0) == 0.0
+  expect Tip.round(5.0).rise(0.0) == 0.0
+  expect Tip.round(5.0).rise(9.0) == 1.0
+  expect Tip.round(5.0).rise(25.0) == 5.0
+  expect Tip.cone(5.0, 90.0).rise(9.0).is_near(3.0, 1e-14)
+  expect Tip.cone(5.0, 60.0).rise(1.0).is_near(F64(3).sqrt(), 1e-14)
+}
+
+test "a point that rounding puts past the rim is level with the rim" {
+  expect Tip.round(5.0).rise(25.000000001) == 5.0
+}
+
+test "a radius that can't be worked with is refused" {
+  radius = each(0.0, -1.0, 1e-51, 1e51, F64.nan(), F64.infinity())
+  expect Tip.flat(radius) fails :bad_radius
+  expect Tip.round(radius) fails :bad_radius
+  expect Tip.cone(radius, 90.0) fails :bad_radius
+}
+
+test "an angle that makes no cone is refused" {
+  expect Tip.cone(1.0, each(0.0, -30.0, 1e-49, 180.5, F64.nan())) fails :bad_angle
+}
+
+test "the sharpest and bluntest cones can be made" {
+  expect Tip.cone(1.0, 1e-48).rise(1.0) > 1e50
+  expect Tip.cone(1.0, 180.0).rise(1.0) < 1e-15
+}
