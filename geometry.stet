@@ -18,3 +18,19 @@ pub const min_radius = 1e-50
 
 // This is false for a NaN.
 pub fn is_coordinate(x: F64) -> Bool { -max_length <= x <= max_length }
+
+pub fn Triangle.corners(self) -> [Point; 3] { [@a, @b, @c] }
+
+// The largest of its coordinates, ignoring signs.
+internal fn Triangle.magnitude(self) -> F64 {
+  larger(@a.max_abs_component(), larger(@b.max_abs_component(), @c.max_abs_component()))
+}
+
+// These are quicker than `max` and `min`, which have to look for NaNs and signed zeros.
+pub fn larger(a: F64, b: F64) -> F64 {
+  if a > b { a } else { b }
+}
+
+pub fn smaller(a: F64, b: F64) -> F64 {
+  if a < b { a } else { b }
+}

@@ -1,0 +1,161 @@
+// Solves for a tip's contact with the corners, edges and face of one triangle.
+//
+// The tip is convex, so it rests on a triangle either where it's tangent to the face, or where it's
+// tangent to an edge, or on a corner. Each solver proposes a real point of the triangle, so none
+// can hold the tip too high, and the highest of them is the answer.
+
+import vectors { vec2, vec3 }
+import ./geometry { Point, Position, Triangle, larger, smaller }
+import ./tip { Tip }
+
+pub type Corner = a | b | c
+pub type Edge = ab | bc | ca
+pub type Feature = corner(Corner) | edge(Edge) | face
+
+// With its lowest point at `height`, the tip touches `point`.
+pub data Touch { height: F64, point: Point }
+
+// Features that tie are preferred in this order.
+pub const all: [Feature; 7] = [
+  :corner(:a),
+  :corner(:b),
+  :corner(:c),
+  :edge(:ab),
+  :edge(:bc),
+  :edge(:ca),
+  :face,
+]
+
+// Returns none if the feature is out of reach, or if the tip would slide off it onto its border.
+pub inline fn touch(tip: Tip, at: Position, triangle: Triangle, feature: Feature) -> Touch? {
+  reach = reach_with_margin(tip, at, triangle)
+  match feature {
+    :corner(:a) => touch_corner(tip, at, reach, triangle.a)
+    :corner(:b) => touch_corner(tip, at, reach, triangle.b)
+    :corner(:c) => touch_corner(tip, at, reach, triangle.c)
+    :edge(:ab) => touch_edge(tip, at, reach, triangle.a, triangle.b)
+    :edge(:bc) => touch_edge(tip, at, reach, triangle.b, triangle.c)
+    :edge(:ca) => touch_edge(tip, at, reach, triangle.c, triangle.a)
+    :face => touch_face(tip, at, triangle)
+  }
+}
+
+// When a contact is at the rim and on a feature's border, rounding can make the face leave it to an
+// edge that then finds it just out of reach, and the tip would fall through. So corners and edges
+// reach a little further than any such rounding.
+fn reach_with_margin(tip: Tip, at: Position, triangle: Triangle) -> F64 {
+  farthest = larger(
+    (triangle.a.xy() - at).max_abs_component(),
+    larger((triangle.b.xy() - at).max_abs_component(), (triangle.c.xy() - at).max_abs_component()),
+  )
+
+  tip.radius + 32.0 * F64.epsilon() * farthest
+}
+
+fn touch_corner(tip: Tip, at: Position, reach: F64, corner: Point) -> Touch? {
+  distance_squared = (corner.xy() - at).length_squared()
+  if distance_squared > reach * reach { return none }
+
+  Touch { height: corner.z - tip.rise(distance_squared), point: corner }
+}
+
+fn touch_edge(tip: Tip, at: Position, reach: F64, one: Point, other: Point) -> Touch? {
+  // Triangles that share an edge get the same answer from it, whichever way round they have it.
+  (start, end) = left_to_right(one, other)
+  span = end - start
+  run_squared = span.xy().length_squared()
+
+  // The top corner of a vertical edge is always met first.
+  if run_squared < F64.smallest_normal() { return none }
+
+  run = run_squared.sqrt()
+  direction = span.xy() / run
+  offset = start.xy() - at
+  aside = direction.cross(offset).abs()
+  if aside > reach { return none }
+
+  (along, rise) = rest_on_line(tip, aside, run, span.z)
+  fraction = (along - direction.dot(offset)) / run
+  if not 0.0 < fraction < 1.0 { return none }
+
+  point = start + span * fraction
+  Touch { height: point.z - rise, point }
+}
+
+// An endless line passes the tip's axis at the distance `aside`, and climbs by `climb` in each
+// `run`. Returns how far along the line the tip touches it, measured horizontally from the line's
+// nearest point, and how far above the tip's lowest point that is.
+fn rest_on_line(tip: Tip, aside: F64, run: F64, climb: F64) -> (F64, F64) {
+  half_chord = larger((tip.radius - aside) * (tip.radius + aside), 0.0).sqrt()
+  uphill_rim = if climb == 0.0 { 0.0 } else { half_chord.copysign(climb) }
+  match tip.shape {
+    :flat => (uphill_rim, 0.0)
+    :round => {
+      // The line's vertical plane cuts the ball in a circle, whose radius is the half chord.
+      length = (run * run + climb * climb).sqrt()
+      (half_chord * (climb / length), tip.radius - half_chord * (run / length))
+    }
+    :cone(slope) => {
+      // It cuts the cone in a hyperbola, which is tangent only to lines less steep than the cone.
+      excess = (slope * run - climb) * (slope * run + climb)
+      tangent = if excess > 0.0 { aside * climb / excess.sqrt() } else { uphill_rim }
+      along = if tangent.abs() < half_chord { tangent } else { uphill_rim }
+      (along, tip.rise(aside * aside + along * along))
+    }
+  }
+}
+
+fn touch_face(tip: Tip, at: Position, triangle: Triangle) -> Touch? {
+  normal = (triangle.b - triangle.a).cross(triangle.c - triangle.a)
+
+  // A face that's vertical, or has no area, is never met before its edges.
+  if normal.z == 0.0 { return none }
+
+  tilt_squared = normal.xy().length_squared()
+  if tilt_squared < F64.smallest_normal() { return touch_above(at, triangle, vec2(0.0, 0.0), 0.0) }
+
+  uphill = if normal.z > 0.0 { -normal.xy() } else { normal.xy() }
+  match tip.shape {
+    :flat => touch_above(at, triangle, uphill / tilt_squared.sqrt() * tip.radius, 0.0)
+    :round => {
+      length = normal.length()
+      rise = tip.radius - tip.radius * (normal.z.abs() / length)
+      touch_above(at, triangle, uphill / length * tip.radius, rise)
+    }
+    :cone(slope) => {
+      // Both are tried, since a sliver's normal is too inexact to say which of the two is steeper.
+      on_point = touch_above(at, triangle, vec2(0.0, 0.0), 0.0)
+      rim = uphill / tilt_squared.sqrt() * tip.radius
+      on_rim = touch_above(at, triangle, rim, slope * tip.radius) else return on_point
+      if on_point is some(found) and found.height >= on_rim.height { found } else { on_rim }
+    }
+  }
+}
+
+// Rests the part of the tip that's at `offset` from its axis, and `rise` above its lowest point, on
+// the face. It slices the triangle at that x, and then the slice at that y. Unlike dividing by the
+// normal, that stays on the triangle however thin or steep it is.
+fn touch_above(at: Position, triangle: Triangle, offset: Position, rise: F64) -> Touch? {
+  target = vec3(at.x, at.y, 0.0)
+  (low, high) = left_to_right(triangle.a - target, triangle.b - target)
+  (left, rest) = left_to_right(low, triangle.c - target)
+  (middle, right) = left_to_right(rest, high)
+  if not left.x <= offset.x <= right.x or left.x == right.x { return none }
+
+  one = at_x(left, right, offset.x)
+  is_left_half = offset.x < middle.x or middle.x == right.x
+  other = if is_left_half { at_x(left, middle, offset.x) } else { at_x(middle, right, offset.x) }
+  if not smaller(one.y, other.y) <= offset.y <= larger(one.y, other.y) { return none }
+  if one.y == other.y { return none }
+
+  z = one.z + (other.z - one.z) * ((offset.y - one.y) / (other.y - one.y))
+  Touch { height: z - rise, point: vec3(at.x + offset.x, at.y + offset.y, z) }
+}
+
+fn at_x(left: Point, right: Point, x: F64) -> Point {
+  left + (right - left) * ((x - left.x) / (right.x - left.x))
+}
+
+fn left_to_right(a: Point, b: Point) -> (Point, Point) {
+  if a.x < b.x or (a.x == b.x and a.y <= b.y) { (a, b) } else { (b, a) }
+}
