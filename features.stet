@@ -13,10 +13,10 @@ pub type Edge = ab | bc | ca
 pub type Feature = corner(Corner) | edge(Edge) | face
 
 // With its lowest point at `height`, the tip touches `point`.
-pub data Touch { height: F64, point: Point }
+data Touch { height: F64, point: Point }
 
 // Features that tie are preferred in this order.
-pub const all: [Feature; 7] = [
+const all: [Feature; 7] = [
   :corner(:a),
   :corner(:b),
   :corner(:c),
@@ -26,8 +26,29 @@ pub const all: [Feature; 7] = [
   :face,
 ]
 
+// The height at which the tip rests on this triangle alone, or minus infinity if it passes by.
+pub fn height(tip: Tip, at: Position, triangle: Triangle) -> F64 {
+  var highest = -F64.infinity()
+  for feature in all {
+    if touch(tip, at, triangle, feature) is some(found) { highest = larger(found.height, highest) }
+  }
+
+  highest
+}
+
+// The first feature that holds the tip at `level` or above, and the point where it does.
+pub fn first_reaching(tip: Tip, at: Position, triangle: Triangle, level: F64) -> (Feature, Point)? {
+  for feature in all {
+    if touch(tip, at, triangle, feature) is some(found) and found.height >= level {
+      return (feature, found.point)
+    }
+  }
+
+  none
+}
+
 // Returns none if the feature is out of reach, or if the tip would slide off it onto its border.
-pub inline fn touch(tip: Tip, at: Position, triangle: Triangle, feature: Feature) -> Touch? {
+inline fn touch(tip: Tip, at: Position, triangle: Triangle, feature: Feature) -> Touch? {
   reach = reach_with_margin(tip, at, triangle)
   match feature {
     :corner(:a) => touch_corner(tip, at, reach, triangle.a)

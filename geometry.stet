@@ -19,6 +19,11 @@ pub const min_radius = 1e-50
 // This is false for a NaN.
 pub fn is_coordinate(x: F64) -> Bool { -max_length <= x <= max_length }
 
+pub fn is_position(at: Position) -> Bool { is_coordinate(at.x) and is_coordinate(at.y) }
+pub fn is_point(point: Point) -> Bool { is_position(point.xy()) and is_coordinate(point.z) }
+
+internal fn Triangle.is_valid(self) -> Bool { is_point(@a) and is_point(@b) and is_point(@c) }
+
 pub fn Triangle.corners(self) -> [Point; 3] { [@a, @b, @c] }
 
 // The largest of its coordinates, ignoring signs.

@@ -1,12 +1,15 @@
 // Why a call was refused.
 
-pub type Problem = bad_radius | bad_angle
+// A bad triangle or position comes with its index in the list that was given.
+pub type Problem = bad_radius | bad_angle | bad_triangle(Size) | bad_position(Size)
 
 pub Problem is Shown {
   fn text(self) -> Text {
     match self {
       :bad_radius => "a tip's radius has to be from 1e-50 to 1e50"
       :bad_angle => "a cone's angle has to be from 1e-48 to 180 degrees"
+      :bad_triangle(index) => "triangle {index} has a coordinate that isn't from -1e50 to 1e50"
+      :bad_position(index) => "position {index} has a coordinate that isn't from -1e50 to 1e50"
     }
   }
 }

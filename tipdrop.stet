@@ -2,7 +2,9 @@
 
 pub module
 
+import ./features
 import ./geometry
+import ./model
 import ./problem
 import ./tip as tips
 
@@ -11,3 +13,8 @@ pub type Position = geometry.Position
 pub type Triangle = geometry.Triangle
 pub type Tip = tips.Tip
 pub type Problem = problem.Problem
+pub type Model = model.Model
+pub type Contact = model.Contact
+pub type Feature = features.Feature
+pub type Corner = features.Corner
+pub type Edge = features.Edge

@@ -1,0 +1,28 @@
+// Models that several tests use.
+
+import tipdrop { Tip, Triangle }
+import vectors { vec3 }
+
+pub fn each_tip(radius: F64) -> Tip {
+  each(Tip.flat(radius), Tip.round(radius), Tip.cone(radius, 90.0))
+}
+
+// A level square from (-half, -half) to (half, half), split along the diagonal y = x.
+pub fn square(half: F64, z: F64) -> List<Triangle> {
+  [
+    Triangle { a: vec3(-half, -half, z), b: vec3(half, -half, z), c: vec3(half, half, z) },
+    Triangle { a: vec3(-half, -half, z), b: vec3(half, half, z), c: vec3(-half, half, z) },
+  ]
+}
+
+// Its base is the square from (-10, -10) to (10, 10), its top is (0, 0, 7.5), and its sides face
+// east, north, west and south.
+pub fn pyramid() -> List<Triangle> {
+  base = [
+    vec3(10.0, -10.0, 0.0),
+    vec3(10.0, 10.0, 0.0),
+    vec3(-10.0, 10.0, 0.0),
+    vec3(-10.0, -10.0, 0.0),
+  ]
+  List.filled_by(4, i => Triangle { a: base[i], b: base[(i + 1) % 4], c: vec3(0.0, 0.0, 7.5) })
+}
