@@ -1,0 +1,90 @@
+// Random tips and triangles, which lean toward the cases where rounding matters.
+
+import math { tau }
+import random { Rng }
+import tipdrop { Point, Position, Triangle }
+import vectors { vec2, vec3 }
+import ./solid { Kind, Solid }
+
+pub data Scene { solid: Solid, at: Position, triangle: Triangle }
+
+pub type Hazard =
+  | plain
+  | whole_numbers
+  | sliver
+  | wall
+  | tiny
+  | vast
+  | edge_at_rim
+  | corner_at_rim
+  | along_cone
+
+// A scene that's built around the origin, and then turned, moved and scaled.
+pub fn scene(edit rng: Rng, hazard: Hazard) -> Scene {
+  solid = any_solid(edit rng)
+  triangle = hazardous_triangle(edit rng, hazard, solid)
+  turn = if rng.chance(0.3) { vec2(1.0, 0.0) } else { any_direction(edit rng) }
+  shift = any_point(edit rng) * one_of(edit rng, [0.0, 0.0, 1.0, 1e4])
+  scale = one_of(edit rng, [1.0, 1.0, 1.0, 25.4, 1e-48, 1e40])
+  [a, b, c] = triangle.corners().map(corner => {
+    turned = corner.xy().rotate(turn)
+    (vec3(turned.x, turned.y, corner.z) + shift) * scale
+  }) else panic("a triangle has three corners")
+
+  Scene {
+    solid: Solid { ..solid, radius: solid.radius * scale },
+    at: shift.xy() * scale,
+    triangle: one_of(edit rng, [
+      Triangle { a, b, c },
+      Triangle { a: c, b: a, c: b },
+      Triangle { a, b: c, c: b },
+    ]),
+  }
+}
+
+fn hazardous_triangle(edit rng: Rng, hazard: Hazard, solid: Solid) -> Triangle {
+  (a, b, c) = (any_point(edit rng), any_point(edit rng), any_point(edit rng))
+  speck = F64(10).powi(-rng.between(3, 17))
+  radius = solid.radius
+  match hazard {
+    :plain => Triangle { a, b, c }
+    :whole_numbers => Triangle {
+      a: a.map(x => x.round()),
+      b: b.map(x => x.round()),
+      c: c.map(x => x.round()),
+    }
+    :sliver => Triangle { a, b, c: a.mix(b, rng.float()) + c * speck }
+    :wall => Triangle { a, b, c: vec3(a.x + speck, a.y, c.z) }
+    :tiny => Triangle { a, b: a + b * speck, c: a + c * speck }
+    :vast => Triangle { a: a * 1e4, b: b * 1e4, c: c * one_of(edit rng, [1.0, 1e4]) }
+    :edge_at_rim => Triangle {
+      a: vec3(radius, -a.y.abs(), a.z),
+      b: vec3(radius, b.y.abs(), a.z + b.z * one_of(edit rng, [0.0, speck, 1.0])),
+      c,
+    }
+    :corner_at_rim => Triangle { a: vec3(radius, 0.0, a.z), b, c }
+    :along_cone => {
+      // A sliver that lies along the cone's side, and passes under its point.
+      side = vec3(1.0, 0.0, 1.0 / (solid.degrees.to_radians() / 2.0).tan())
+      Triangle { a: a * speck - side, b: b * speck + side * 3.0, c: c * speck + side * c.x }
+    }
+  }
+}
+
+pub fn any_solid(edit rng: Rng) -> Solid {
+  Solid {
+    kind: one_of(edit rng, Kind.all),
+    radius: one_of(edit rng, [1.0, 2.0, 0.1 + 3.0 * rng.float()]),
+    degrees: one_of(edit rng, [90.0, 1.0, 179.0, 1.0 + 179.0 * rng.float()]),
+  }
+}
+
+// Each coordinate is from -3 to 3.
+pub fn any_point(edit rng: Rng) -> Point { vec3(rng.float(), rng.float(), rng.float()) * 6.0 - 3.0 }
+
+fn any_direction(edit rng: Rng) -> Position {
+  angle = tau * rng.float()
+  vec2(angle.cos(), angle.sin())
+}
+
+fn one_of<T: Copy>(edit rng: Rng, choices: [T]) -> T { choices[rng.below(choices.size)] }
