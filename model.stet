@@ -3,7 +3,9 @@
 import ./features { Feature }
 import ./geometry { Point, Position, Triangle, is_position, larger }
 import ./problem { Problem }
+import ./search
 import ./tip { Tip }
+import ./tree as trees { Tree }
 
 // Where a tip comes to rest.
 pub data Contact {
@@ -13,7 +15,7 @@ pub data Contact {
   point: Point,  // Where on that feature the tip touches it.
 }
 
-pub type Model { pub readonly triangles: List<Triangle>, magnitude: F64 }
+pub type Model { pub readonly triangles: List<Triangle>, tree: Tree?, magnitude: F64 }
 
 pub fn Model.new(take triangles: List<Triangle>) -> Model fails Problem {
   var magnitude = 0.0
@@ -22,7 +24,8 @@ pub fn Model.new(take triangles: List<Triangle>) -> Model fails Problem {
     magnitude = larger(magnitude, triangle.magnitude())
   }
 
-  Model { triangles, magnitude }
+  tree = trees.build(triangles)
+  Model { triangles, tree, magnitude }
 }
 
 // The distance that's allowed for rounding. The tip is never further than this inside a triangle,
@@ -33,13 +36,9 @@ pub fn Model.tolerance(self, tip: Tip) -> F64 { 1e-12 * (@magnitude + tip.radius
 pub fn Model.drop(self, tip: Tip, at: Position) -> Contact? fails Problem {
   if not is_position(at) { fail :bad_position(0) }
 
-  heights = @triangles.map(triangle => features.height(tip, at, triangle))
-  height = try heights.max()
-  if height == -F64.infinity() { return none }
-
-  level = height - @tolerance(tip)
-  triangle = heights.find_where(each => each >= level) else panic("the highest ties with itself")
-  (feature, point) = features.first_reaching(tip, at, @triangles[triangle], level)
+  tolerance = @tolerance(tip)
+  search.Hold { triangle, height } = try search.highest(try @tree, @triangles, tip, at, tolerance)
+  (feature, point) = features.first_reaching(tip, at, @triangles[triangle], height - tolerance)
     else panic("a triangle's height comes from one of its features")
   Contact { height, triangle, feature, point }
 }

@@ -88,3 +88,26 @@ fn any_direction(edit rng: Rng) -> Position {
 }
 
 fn one_of<T: Copy>(edit rng: Rng, choices: [T]) -> T { choices[rng.below(choices.size)] }
+
+// A heap of triangles. On a coarse grid they share corners, edges and planes, so that many tie.
+pub fn heap(edit rng: Rng, count: Size) -> List<Triangle> {
+  is_on_grid = rng.chance(0.5)
+  size = one_of(edit rng, [0.1, 0.4, 1.0])
+  relief = one_of(edit rng, [0.0, 1e-12, 0.3, 1.0])
+  List.filled_by(count, _ => {
+    center = any_point(edit rng)
+    corners = List.filled_by(3, _ => {
+      free = center + any_point(edit rng) * size
+      corner = if is_on_grid { free.map(x => x.round()) } else { free }
+      vec3(corner.x, corner.y, corner.z * relief)
+    })
+
+    Triangle { a: corners[0], b: corners[1], c: corners[2] }
+  })
+}
+
+// It's over or near a heap, and often on its grid.
+pub fn any_position(edit rng: Rng) -> Position {
+  free = any_point(edit rng).xy() * 2.0
+  if rng.chance(0.5) { free.map(x => x.round()) } else { free }
+}

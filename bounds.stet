@@ -1,0 +1,40 @@
+// Boxes around triangles, and how high anything in one could hold a tip.
+
+import ./geometry { Position, Triangle, larger, smaller }
+import ./tip { Tip }
+
+// It has no bottom, since a tip comes from above.
+pub data Bounds { west: F64, east: F64, south: F64, north: F64, top: F64 }
+
+pub fn Bounds.of(triangle: Triangle) -> Bounds {
+  Triangle { a, b, c } = triangle
+  Bounds {
+    west: smaller(a.x, smaller(b.x, c.x)),
+    east: larger(a.x, larger(b.x, c.x)),
+    south: smaller(a.y, smaller(b.y, c.y)),
+    north: larger(a.y, larger(b.y, c.y)),
+    top: larger(a.z, larger(b.z, c.z)),
+  }
+}
+
+pub fn Bounds.union(self, other: Bounds) -> Bounds {
+  Bounds {
+    west: smaller(@west, other.west),
+    east: larger(@east, other.east),
+    south: smaller(@south, other.south),
+    north: larger(@north, other.north),
+    top: larger(@top, other.top),
+  }
+}
+
+// The height at which the tip would rest on the box itself, or minus infinity if it passes by.
+pub fn Bounds.ceiling(self, tip: Tip, at: Position) -> F64 {
+  x = gap(@west, @east, at.x)
+  y = gap(@south, @north, at.y)
+  distance_squared = x * x + y * y
+  if distance_squared > tip.radius * tip.radius { return -F64.infinity() }
+
+  @top - tip.rise(distance_squared)
+}
+
+fn gap(low: F64, high: F64, at: F64) -> F64 { larger(larger(low - at, at - high), 0.0) }

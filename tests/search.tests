@@ -1,0 +1,61 @@
+// Holds the search of a whole model to a plain scan of its triangles, taken one at a time.
+
+import random
+import tipdrop { Model, Position, Tip, Triangle }
+import vectors { vec2, vec3 }
+import ./scenes { any_position, any_solid, heap }
+import ./shapes { each_tip }
+
+// The greatest height, and the first triangle that ties with it.
+fn scan(model: Model, tip: Tip, at: Position) -> (F64, Int)? {
+  heights = model.triangles.map(triangle => Model.new([triangle]).drop(tip, at)?.height)
+  highest = try heights.filter_map(height => height).max()
+  first =
+    heights.find_where(each => each is some(height) and height >= highest - model.tolerance(tip))
+  (highest, try first)
+}
+
+fn expect_same_as_scan(model: Model, tip: Tip, at: Position) {
+  expect model.drop(tip, at).map(found => (found.height, Int(found.triangle)))
+    == scan(model, tip, at)
+}
+
+test "the search finds just what a scan does" (seed: u64, count: u8) {
+  var rng = random.new(seed)
+  model = Model.new(heap(edit rng, count))
+  for _ in 0..10 {
+    expect_same_as_scan(model, any_solid(edit rng).tip(), any_position(edit rng))
+  }
+}
+
+test "adding triangles never lowers a height" (seed: u64, count: u8) {
+  var rng = random.new(seed)
+  before = Model.new(heap(edit rng, count))
+  var more = before.triangles + heap(edit rng, 1 + rng.below(20))
+  rng.shuffle(edit more)
+  after = Model.new(more)
+  for _ in 0..20 {
+    (tip, at) = (any_solid(edit rng).tip(), any_position(edit rng))
+    if before.drop(tip, at) is some(low) {
+      expect after.drop(tip, at) is some(high) and high.height >= low.height
+    }
+  }
+}
+
+test "many copies of one triangle go to the first" {
+  triangle = Triangle { a: vec3(-5.0, -5.0, 1.0), b: vec3(5.0, -5.0, 2.0), c: vec3(0.0, 5.0, 3.0) }
+  expect Model.new(List.filled(5000, triangle)).drop(each_tip(1.0), vec2(0.0, 0.0))?.triangle == 0
+}
+
+test "triangles of every size, which make the deepest tree, can be searched" {
+  var triangles = List<Triangle>(), size = 1e50
+  while size > 0.0 {
+    for point in [vec3(size, 0.0, 0.0), vec3(0.0, size, 0.0), vec3(0.0, 0.0, -size)] {
+      triangles.push(Triangle { a: point, b: point, c: point })
+    }
+
+    size /= 2.1
+  }
+
+  expect_same_as_scan(Model.new(triangles), each_tip(1.0), vec2(0.0, 0.0))
+}
