@@ -1,5 +1,6 @@
 // Lowers a tip onto a whole model.
 
+import parallel
 import ./features { Feature }
 import ./geometry { Point, Position, Triangle, is_position, larger }
 import ./problem { Problem }
@@ -36,6 +37,20 @@ pub fn Model.tolerance(self, tip: Tip) -> F64 { 1e-12 * (@magnitude + tip.radius
 pub fn Model.drop(self, tip: Tip, at: Position) -> Contact? fails Problem {
   if not is_position(at) { fail :bad_position(0) }
 
+  @contact(tip, at)
+}
+
+// Lowers the tip at each position, on all of the machine's cores.
+pub fn Model.drop_all(self, tip: Tip, positions: [Position]) -> List<Contact?> fails Problem {
+  check_positions(positions)
+  parallel.map(positions, at => @contact(tip, at))
+}
+
+fn check_positions(positions: [Position]) fails Problem {
+  if positions.find_where(at => not is_position(at)) is some(index) { fail :bad_position(index) }
+}
+
+fn Model.contact(self, tip: Tip, at: Position) -> Contact? {
   tolerance = @tolerance(tip)
   search.Hold { triangle, height } = try search.highest(try @tree, @triangles, tip, at, tolerance)
   (feature, point) = features.first_reaching(tip, at, @triangles[triangle], height - tolerance)

@@ -86,3 +86,13 @@ test "a coordinate that can't be worked with is refused" {
   expect Model.new([good])
     .drop(Tip.flat(1.0), each(vec2(bad, 0.0), vec2(0.0, bad))) fails :bad_position(0)
 }
+
+test "many positions get the answers that each would alone, in order" {
+  (model, tip) = (Model.new(pyramid()), each_tip(1.0))
+  positions = List.filled_by(900, i => vec2(F64(i % 30), F64(i / 30)) - 15.0)
+  contacts = model.drop_all(tip, positions)
+  expect contacts == positions.map(at => model.drop(tip, at))
+  expect contacts.any(contact => contact is none) and contacts.any(contact => contact is not none)
+  expect model.drop_all(tip, []).is_empty()
+  expect model.drop_all(tip, positions + [vec2(0.0, F64.nan())]) fails :bad_position(900)
+}

@@ -1,0 +1,56 @@
+// Times the package on a hilly 100 by 100 surface of a million triangles.
+
+import tipdrop { Model, Point, Position, Tip, Triangle }
+import vectors { vec2, vec3 }
+
+const cells = 708
+
+fn hill(column: Int, row: Int, relief: F64) -> Point {
+  (x, y) = (100.0 * F64(column) / F64(cells), 100.0 * F64(row) / F64(cells))
+  vec3(x, y, relief * ((x / 7.0).sin() * (y / 9.0).cos() + 0.1 * (x + y / 2.0).sin()))
+}
+
+fn surface(relief: F64) -> List<Triangle> {
+  var triangles = List<Triangle>()
+  for row in 0..cells {
+    for column in 0..cells {
+      (a, c) = (hill(column, row, relief), hill(column + 1, row + 1, relief))
+      triangles.push(Triangle { a, b: hill(column + 1, row, relief), c })
+      triangles.push(Triangle { a, b: c, c: hill(column, row + 1, relief) })
+    }
+  }
+
+  triangles
+}
+
+fn main() {
+  positions = List.filled_by(300 * 300, i => vec2(F64(i % 300), F64(i / 300)) / 3.0)
+  for relief in [5.0, 0.0] {
+    triangles = surface(relief)
+    start = Clock.monotonic()
+    model = Model.new(triangles)
+    Console.print(
+      "relief {relief}: {model.triangles.size} triangles in {Clock.monotonic() - start}"
+    )
+
+    for radius in [0.2, 3.0] {
+      time_drops("flat", model, Tip.flat(radius), positions)
+      time_drops("round", model, Tip.round(radius), positions)
+      time_drops("cone", model, Tip.cone(radius, 90.0), positions)
+    }
+  }
+}
+
+fn time_drops(name: Str, model: Model, tip: Tip, positions: [Position]) {
+  start = Clock.monotonic()
+  hits = positions.count(at => model.drop(tip, at) is not none)
+  one_core = micros_each(start, hits)
+
+  restart = Clock.monotonic()
+  all_cores = micros_each(restart, model.drop_all(tip, positions).size)
+  Console.print("  {name} of radius {tip.radius}: {one_core} us a drop, {all_cores} on all cores")
+}
+
+fn micros_each(start: MonotonicTime, count: Int) -> Text {
+  (F64((Clock.monotonic() - start).micros()) / F64(count)).to_fixed(2)
+}
