@@ -1,5 +1,7 @@
 // Lowers a tip onto a whole model.
 
+part paths
+
 import parallel
 import ./features { Feature }
 import ./geometry { Point, Position, Triangle, is_position, larger }

@@ -1,7 +1,13 @@
 // Why a call was refused.
 
 // A bad triangle or position comes with its index in the list that was given.
-pub type Problem = bad_radius | bad_angle | bad_triangle(Size) | bad_position(Size)
+pub type Problem =
+  | bad_radius
+  | bad_angle
+  | bad_triangle(Size)
+  | bad_position(Size)
+  | bad_sampling
+  | too_many_samples(Size)
 
 pub Problem is Shown {
   fn text(self) -> Text {
@@ -10,6 +16,8 @@ pub Problem is Shown {
       :bad_angle => "a cone's angle has to be from 1e-48 to 180 degrees"
       :bad_triangle(index) => "triangle {index} has a coordinate that isn't from -1e50 to 1e50"
       :bad_position(index) => "position {index} has a coordinate that isn't from -1e50 to 1e50"
+      :bad_sampling => "step, max_rise and min_step have to be above 0"
+      :too_many_samples(limit) => "the path needs more than max_samples, which is {limit}"
     }
   }
 }

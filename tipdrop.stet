@@ -18,3 +18,5 @@ pub type Contact = model.Contact
 pub type Feature = features.Feature
 pub type Corner = features.Corner
 pub type Edge = features.Edge
+pub type Sampling = model.Sampling
+pub type Sample = model.Sample

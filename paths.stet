@@ -1,0 +1,87 @@
+// Traces the tip's height along a path.
+
+part of model
+
+// How closely to sample a path. Distances are in the model's units.
+pub data Sampling {
+  // Samples are never further apart than this.
+  step: F64,
+  // More are added wherever the tip would stand more than this above the lower of two neighbors.
+  max_rise: F64,
+  // None is added between neighbors that are this close. At a cliff, that's what ends the search.
+  min_step: F64,
+  // A path that needs more is refused, so that a slip in the units can't fill the memory.
+  max_samples: Size = 10_000_000,
+}
+
+// The contact is none for a miss.
+pub data Sample { position: Position, contact: Contact? }
+
+// Follows the straight lines from each waypoint to the next, and returns samples in that order.
+// Each waypoint has a sample, but one that's repeated at once doesn't get a second.
+pub fn Model.trace(self, tip: Tip, waypoints: [Position], sampling: Sampling) -> List<Sample>
+    fails Problem {
+  if not (sampling.step > 0.0 and sampling.max_rise > 0.0 and sampling.min_step > 0.0) {
+    fail :bad_sampling
+  }
+
+  check_positions(waypoints)
+
+  var samples = List<Sample>()
+  for index, to in waypoints {
+    if index == 0 { @advance(tip, sampling, edit samples, to) }
+    from = waypoints[max(index - 1, 0)]
+    if from == to { continue }
+
+    steps = ((to - from).length() / sampling.step).ceil().to_int(0, sampling.max_samples)
+      else fail :too_many_samples(sampling.max_samples)
+    for step in 1..steps {
+      @advance(tip, sampling, edit samples, from + (to - from) * F64(step) / F64(steps))
+    }
+
+    @advance(tip, sampling, edit samples, to)
+  }
+
+  samples
+}
+
+// Adds a sample at `to`, after any that are needed on the way there from the last one.
+fn Model.advance(self, tip: Tip, sampling: Sampling, edit samples: List<Sample>, to: Position)
+    fails Problem {
+  // The samples that lie ahead, with the nearest last.
+  var ahead: List<Sample> = [@sample(tip, to)]
+  while ahead.last() is some(next) {
+    if samples.size + ahead.size > sampling.max_samples {
+      fail :too_many_samples(sampling.max_samples)
+    }
+
+    if samples.last() is some(last) and needs_sample_between(sampling, last, next) {
+      ahead.push(@sample(tip, halfway(last.position, next.position)))
+    } else {
+      samples.push(next)
+      ahead.truncate(ahead.size - 1)
+    }
+  }
+}
+
+fn Model.sample(self, tip: Tip, position: Position) -> Sample {
+  Sample { position, contact: @contact(tip, position) }
+}
+
+fn needs_sample_between(sampling: Sampling, from: Sample, to: Sample) -> Bool {
+  if are_close(from.position, to.position, sampling.min_step) { return false }
+
+  match (from.contact, to.contact) {
+    (some(one), some(other)) => (one.height - other.height).abs() > sampling.max_rise
+    (none, none) => false
+    else => true
+  }
+}
+
+// Positions are also close if there's no F64 to put between them.
+fn are_close(from: Position, to: Position, min_step: F64) -> Bool {
+  middle = halfway(from, to)
+  (to - from).length() <= min_step or middle == from or middle == to
+}
+
+fn halfway(from: Position, to: Position) -> Position { (from + to) / 2.0 }

@@ -1,0 +1,77 @@
+import tipdrop { Model, Position, Sample, Sampling, Tip }
+import vectors { vec2 }
+import ./shapes { each_tip, pyramid, square }
+
+const usual = Sampling { step: 1.0, max_rise: 0.1, min_step: 0.001 }
+
+fn along_x(model: Model, tip: Tip, from: F64, to: F64, sampling: Sampling = usual) -> List<Sample> {
+  model.trace(tip, [vec2(from, 0.0), vec2(to, 0.0)], sampling)
+}
+
+fn positions(samples: [Sample]) -> List<Position> { samples.map(sample => sample.position) }
+
+test "level ground gets even steps, and a sample at each waypoint" {
+  waypoints = [vec2(0.0, 0.0), vec2(0.0, 0.0), vec2(1.5, 0.0), vec2(1.5, 0.0), vec2(1.5, -2.0)]
+  samples = Model.new(square(9.0, 2.0)).trace(each_tip(1.0), waypoints, usual)
+  expect samples.all(sample => sample.contact?.height == 2.0)
+  expect positions(samples)
+    == [vec2(0.0, 0.0), vec2(0.75, 0.0), vec2(1.5, 0.0), vec2(1.5, -1.0), vec2(1.5, -2.0)]
+}
+
+test "a path may be empty, a single point or wholly off the model" {
+  (model, tip) = (Model.new(pyramid()), each_tip(1.0))
+  expect model.trace(tip, [], usual).is_empty()
+  expect positions(model.trace(tip, [vec2(1.0, 2.0)], usual)) == [vec2(1.0, 2.0)]
+  off = along_x(model, tip, 20.0, 24.0)
+  expect off.size == 5 and off.all(sample => sample.contact is none)
+}
+
+test "a slope gets as many more samples as it needs" {
+  // It falls by 0.75 in each step, so a step has to be halved three times.
+  samples = along_x(Model.new(pyramid()), each_tip(1.0), 3.0, 5.0)
+  expect positions(samples) == List.filled_by(17, i => vec2(3.0 + F64(i) / 8.0, 0.0))
+}
+
+test "a cliff, or the model's end, is found to within min_step" {
+  below = each(square(20.0, 0.0), [])
+  samples = along_x(Model.new(square(4.3, 5.0) + below), Tip.flat(1.0), 0.0, 10.0)
+  edge = samples.find_where(sample => sample.contact?.height != 5.0) else panic("no cliff")
+  expect 5.299 <= samples[edge - 1].position.x <= 5.3 < samples[edge].position.x <= 5.301
+  expect samples.size == 21
+}
+
+test "a min_step that's finer than an F64 still ends" {
+  sampling = Sampling { ..usual, min_step: 1e-300 }
+  samples = along_x(Model.new(square(4.3, 5.0)), Tip.flat(1.0), 0.0, 10.0, sampling)
+  expect samples.size < 70
+}
+
+test "an endless step and max_rise leave only the waypoints" {
+  sampling = Sampling { ..usual, step: F64.infinity(), max_rise: F64.infinity() }
+  expect along_x(Model.new(pyramid()), each_tip(1.0), -9.0, 3.0, sampling).size == 2
+}
+
+test "a path that needs more than max_samples is refused" {
+  (model, tip) = (Model.new(pyramid()), Tip.round(1.0))
+  expect along_x(model, tip, 3.0, 5.0, Sampling { ..usual, max_samples: 17 }).size == 17
+  expect along_x(model, tip, 3.0, 5.0, Sampling {
+    ..usual,
+    max_samples: 16,
+  }) fails :too_many_samples(16)
+
+  expect along_x(model, tip, 3.0, 5.0, Sampling { ..usual, step: 1e-300 }) fails :too_many_samples(
+    10_000_000
+  )
+}
+
+test "bad sampling and bad waypoints are refused" {
+  (model, tip) = (Model.new(pyramid()), Tip.round(1.0))
+  bad = each(0.0, -1.0, F64.nan())
+  sampling = each(
+    Sampling { ..usual, step: bad },
+    Sampling { ..usual, max_rise: bad },
+    Sampling { ..usual, min_step: bad },
+  )
+  expect along_x(model, tip, 0.0, 1.0, sampling) fails :bad_sampling
+  expect along_x(model, tip, 0.0, F64.infinity()) fails :bad_position(1)
+}
