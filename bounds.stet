@@ -31,7 +31,11 @@ pub fn Bounds.union(self, other: Bounds) -> Bounds {
 pub fn Bounds.ceiling(self, tip: Tip, at: Position) -> F64 {
   x = gap(@west, @east, at.x)
   y = gap(@south, @north, at.y)
-  distance_squared = x * x + y * y
+  @ceiling_at(tip, x * x + y * y)
+}
+
+// The same, given the squared distance from the tip's axis to the box.
+pub fn Bounds.ceiling_at(self, tip: Tip, distance_squared: F64) -> F64 {
   if distance_squared > tip.radius * tip.radius { return -F64.infinity() }
 
   @top - tip.rise(distance_squared)

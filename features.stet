@@ -5,7 +5,7 @@
 // can hold the tip too high, and the highest of them is the answer.
 
 import vectors { vec2, vec3 }
-import ./geometry { Point, Position, Triangle, larger, smaller }
+import ./geometry { Point, Position, Triangle, at_x, larger, smaller }
 import ./tip { Tip }
 
 pub type Corner = a | b | c
@@ -31,6 +31,24 @@ pub fn height(tip: Tip, at: Position, triangle: Triangle) -> F64 {
   var highest = -F64.infinity()
   for feature in all {
     if touch(tip, at, triangle, feature) is some(found) { highest = larger(found.height, highest) }
+  }
+
+  highest
+}
+
+// The same for a tip at the origin, and a line from one point to another.
+pub fn height_on_segment(tip: Tip, start: Point, end: Point) -> F64 {
+  at = vec2(0.0, 0.0)
+  reach = reach_with_margin(tip, at, Triangle { a: start, b: end, c: end })
+  touches = [
+    touch_corner(tip, at, reach, start),
+    touch_corner(tip, at, reach, end),
+    touch_edge(tip, at, reach, start, end),
+  ]
+
+  var highest = -F64.infinity()
+  for each in touches {
+    if each is some(found) { highest = larger(found.height, highest) }
   }
 
   highest
@@ -171,10 +189,6 @@ fn touch_above(at: Position, triangle: Triangle, offset: Position, rise: F64) ->
 
   z = one.z + (other.z - one.z) * ((offset.y - one.y) / (other.y - one.y))
   Touch { height: z - rise, point: vec3(at.x + offset.x, at.y + offset.y, z) }
-}
-
-fn at_x(left: Point, right: Point, x: F64) -> Point {
-  left + (right - left) * ((x - left.x) / (right.x - left.x))
 }
 
 fn left_to_right(a: Point, b: Point) -> (Point, Point) {

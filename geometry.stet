@@ -31,6 +31,11 @@ internal fn Triangle.magnitude(self) -> F64 {
   larger(@a.max_abs_component(), larger(@b.max_abs_component(), @c.max_abs_component()))
 }
 
+// The point with this x on the line through two points, whose own x's have to differ.
+pub fn at_x(left: Point, right: Point, x: F64) -> Point {
+  left + (right - left) * ((x - left.x) / (right.x - left.x))
+}
+
 // These are quicker than `max` and `min`, which have to look for NaNs and signed zeros.
 pub fn larger(a: F64, b: F64) -> F64 {
   if a > b { a } else { b }

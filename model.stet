@@ -7,6 +7,7 @@ import ./features { Feature }
 import ./geometry { Point, Position, Triangle, is_position, larger }
 import ./problem { Problem }
 import ./search
+import ./sweep
 import ./tip { Tip }
 import ./tree as trees { Tree }
 

@@ -55,7 +55,7 @@ fn Model.advance(self, tip: Tip, sampling: Sampling, edit samples: List<Sample>,
       fail :too_many_samples(sampling.max_samples)
     }
 
-    if samples.last() is some(last) and needs_sample_between(sampling, last, next) {
+    if samples.last() is some(last) and @needs_sample_between(tip, sampling, last, next) {
       ahead.push(@sample(tip, halfway(last.position, next.position)))
     } else {
       samples.push(next)
@@ -68,14 +68,26 @@ fn Model.sample(self, tip: Tip, position: Position) -> Sample {
   Sample { position, contact: @contact(tip, position) }
 }
 
-fn needs_sample_between(sampling: Sampling, from: Sample, to: Sample) -> Bool {
+fn Model.needs_sample_between(
+  self,
+  tip: Tip,
+  sampling: Sampling,
+  from: Sample,
+  to: Sample,
+) -> Bool {
   if are_close(from.position, to.position, sampling.min_step) { return false }
 
-  match (from.contact, to.contact) {
-    (some(one), some(other)) => (one.height - other.height).abs() > sampling.max_rise
-    (none, none) => false
-    else => true
+  level = match (from.contact, to.contact) {
+    (some(one), some(other)) => {
+      if (one.height - other.height).abs() > sampling.max_rise { return true }
+      min(one.height, other.height) + sampling.max_rise
+    }
+    (none, none) => -F64.infinity()
+    else => return true
   }
+
+  @tree is some(tree)
+    and sweep.rises_above(tree, @triangles, tip, from.position, to.position, level)
 }
 
 // Positions are also close if there's no F64 to put between them.

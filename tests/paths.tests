@@ -1,5 +1,7 @@
-import tipdrop { Model, Position, Sample, Sampling, Tip }
-import vectors { vec2 }
+import random
+import tipdrop { Model, Position, Sample, Sampling, Tip, Triangle }
+import vectors { vec2, vec3 }
+import ./scenes { any_position, any_solid, heap }
 import ./shapes { each_tip, pyramid, square }
 
 const usual = Sampling { step: 1.0, max_rise: 0.1, min_step: 0.001 }
@@ -38,6 +40,56 @@ test "a cliff, or the model's end, is found to within min_step" {
   edge = samples.find_where(sample => sample.contact?.height != 5.0) else panic("no cliff")
   expect 5.299 <= samples[edge - 1].position.x <= 5.3 < samples[edge].position.x <= 5.301
   expect samples.size == 21
+}
+
+test "a thin wall or a spike between two level samples isn't stepped over" {
+  wall = Triangle { a: vec3(3.3, -9.0, 1.0), b: vec3(3.3, 9.0, 1.0), c: vec3(3.3, 0.0, 0.0) }
+  spike = Triangle { a: vec3(3.3, 0.0, 0.0), b: vec3(3.3, 0.0, 1.0), c: vec3(3.3, 0.0, 0.0) }
+  model = Model.new([each(wall, spike)] + each(square(20.0, 0.0), []))
+  samples =
+    along_x(model, each_tip(0.05), 0.0, 10.0, Sampling { ..usual, step: 10.0, max_rise: 0.001 })
+  expect samples.any(sample => sample.contact is some(contact) and contact.height > 0.998)
+}
+
+test "a wall that the tip passes without touching adds no samples" {
+  wall = Triangle { a: vec3(-9.0, -7.5, 5.0), b: vec3(7.5, 9.0, 5.0), c: vec3(0.0, 1.5, 0.0) }
+  model = Model.new([wall] + each(square(20.0, 0.0), []))
+  sampling = Sampling { ..usual, step: 99.0 }
+  expect model.trace(each_tip(1.0), [vec2(-5.0, -5.0), vec2(5.0, 5.0)], sampling).size == 2
+}
+
+test "a path keeps to its lines, and nothing between two samples rises past max_rise" (seed: u64) {
+  var rng = random.new(seed)
+  (model, tip) = (Model.new(heap(edit rng, rng.below(30))), any_solid(edit rng).tip())
+  (start, end) = (any_position(edit rng), any_position(edit rng))
+  sampling = Sampling {
+    step: 0.5 + 9.0 * rng.float(),
+    max_rise: 0.02 + rng.float(),
+    min_step: 0.01,
+  }
+
+  samples = model.trace(tip, [start, end], sampling)
+  expect samples[0].position == start and samples[samples.size - 1].position == end
+  expect samples.all(sample => sample.contact == model.drop(tip, sample.position))
+
+  for index in 1..samples.size {
+    (from, to) = (samples[index - 1], samples[index])
+    stride = to.position - from.position
+    expect stride.dot(end - start) > 0.0 and stride.cross(end - start).abs() < 1e-12
+    expect stride.length() <= sampling.step + 1e-12
+    if stride.length() > sampling.min_step {
+      expect_no_rise(model, tip, from, to, sampling.max_rise)
+    }
+  }
+}
+
+fn expect_no_rise(model: Model, tip: Tip, from: Sample, to: Sample, max_rise: F64) {
+  lower = min(from.contact?.height else -F64.infinity(), to.contact?.height else -F64.infinity())
+
+  for index in 0..=20 {
+    at = from.position.mix(to.position, F64(index) / 20.0)
+    if model.drop(tip, at) is some(contact) { expect contact.height <= lower + max_rise + 1e-9 }
+  }
 }
 
 test "a min_step that's finer than an F64 still ends" {
