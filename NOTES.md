@@ -3,7 +3,7 @@
 ## Open questions about the spec
 - **What is the tolerance?** The spec gives no number. Here it only allows for rounding, so it isn't a setting: it's 10^-12 of the model's largest coordinate plus the tip's radius. It's a distance in space, and not a difference in height, since at the tip's rim the least sideways move can change the height by any amount.
 - **When do two contacts tie?** When their heights are within that tolerance of the highest. Comparing exactly would let rounding choose between triangles that really do tie.
-- **What does "changes quickly" mean?** That somewhere between two samples, the tip would stand more than `max_rise` above the lower of them. The caller chooses `max_rise`.
+- **What does "changes quickly" mean?** That somewhere between two samples, the height differs from either of them by more than `max_change`, or the tip goes between touching and missing. The caller chooses `max_change`.
 - **Is a round tip a ball?** Yes, with the tip's radius. There's no tip with a flat middle and a rounded rim.
 
 ## Rules that must always hold
@@ -12,4 +12,4 @@
 3. Of the triangles that tie, the one with the lowest index is named.
 4. Adding triangles never lowers a height, not even by a rounding, and never turns a contact into a miss.
 5. A position is a miss exactly when no triangle is beneath the tip.
-6. A traced path visits all of its waypoints in order, and doesn't step over a rise: samples are added until the tip stays within `max_rise` of the lower of each two neighbors, or they're `min_step` apart.
+6. A traced path visits all of its waypoints in order, and steps over no wall or slot: samples are added until the height between each two neighbors stays within `max_change` of both, or they're `min_step` apart. Only a dip narrower than `min_step` can go unseen.

@@ -6,8 +6,8 @@ part of model
 pub data Sampling {
   // Samples are never further apart than this.
   step: F64,
-  // More are added wherever the tip would stand more than this above the lower of two neighbors.
-  max_rise: F64,
+  // More are added until the height between two neighbors stays within this of them both.
+  max_change: F64,
   // None is added between neighbors that are this close. At a cliff, that's what ends the search.
   min_step: F64,
   // A path that needs more is refused, so that a slip in the units can't fill the memory.
@@ -21,7 +21,7 @@ pub data Sample { position: Position, contact: Contact? }
 // Each waypoint has a sample, but one that's repeated at once doesn't get a second.
 pub fn Model.trace(self, tip: Tip, waypoints: [Position], sampling: Sampling) -> List<Sample>
     fails Problem {
-  if not (sampling.step > 0.0 and sampling.max_rise > 0.0 and sampling.min_step > 0.0) {
+  if not (sampling.step > 0.0 and sampling.max_change > 0.0 and sampling.min_step > 0.0) {
     fail :bad_sampling
   }
 
@@ -77,17 +77,46 @@ fn Model.needs_sample_between(
 ) -> Bool {
   if are_close(from.position, to.position, sampling.min_step) { return false }
 
-  level = match (from.contact, to.contact) {
+  match (from.contact, to.contact) {
     (some(one), some(other)) => {
-      if (one.height - other.height).abs() > sampling.max_rise { return true }
-      min(one.height, other.height) + sampling.max_rise
+      (low, high) = (min(one.height, other.height), max(one.height, other.height))
+      high - low > sampling.max_change
+        or @rises_above(tip, from, to, low + sampling.max_change)
+        or @dips_below(tip, from, to, high - sampling.max_change, sampling.min_step)
     }
-    (none, none) => -F64.infinity()
-    else => return true
+    (none, none) => @rises_above(tip, from, to, -F64.infinity())
+    else => true
   }
+}
 
+fn Model.rises_above(self, tip: Tip, from: Sample, to: Sample, level: F64) -> Bool {
   @tree is some(tree)
     and sweep.rises_above(tree, @triangles, tip, from.position, to.position, level)
+}
+
+// Whether the tip would miss, or sink below `level`, between two samples where it doesn't.
+//
+// Along a line, the height on any one triangle is concave. So a triangle that holds the tip up at
+// both ends holds it up all the way, and only the stretches that lack one have to be probed.
+fn Model.dips_below(self, tip: Tip, from: Sample, to: Sample, level: F64, min_step: F64) -> Bool {
+  if are_close(from.position, to.position, min_step) { return false }
+  if @still_holds(tip, from, to.position, level) or @still_holds(tip, to, from.position, level) {
+    return false
+  }
+
+  middle = @sample(tip, halfway(from.position, to.position))
+  contact = middle.contact else return true
+  contact.height < level
+    or @dips_below(tip, from, middle, level, min_step)
+    or @dips_below(tip, middle, to, level, min_step)
+}
+
+// Whether a sample's triangle also holds the tip up to `level` at another position. The triangle
+// may only have tied, so without some slack, ground right at that level would be probed all along.
+fn Model.still_holds(self, tip: Tip, sample: Sample, at: Position, level: F64) -> Bool {
+  contact = sample.contact else return false
+  height = search.height_on(tip, at, @triangles[contact.triangle])
+  height.is_finite() and height >= level - 2.0 * @tolerance(tip)
 }
 
 // Positions are also close if there's no F64 to put between them.

@@ -1,6 +1,6 @@
 // Times the package on a hilly 100 by 100 surface of a million triangles.
 
-import tipdrop { Model, Point, Position, Tip, Triangle }
+import tipdrop { Model, Point, Position, Sampling, Tip, Triangle }
 import vectors { vec2, vec3 }
 
 const cells = 708
@@ -34,14 +34,14 @@ fn main() {
     )
 
     for radius in [0.2, 3.0] {
-      time_drops("flat", model, Tip.flat(radius), positions)
-      time_drops("round", model, Tip.round(radius), positions)
-      time_drops("cone", model, Tip.cone(radius, 90.0), positions)
+      time_tip("flat", model, Tip.flat(radius), positions)
+      time_tip("round", model, Tip.round(radius), positions)
+      time_tip("cone", model, Tip.cone(radius, 90.0), positions)
     }
   }
 }
 
-fn time_drops(name: Str, model: Model, tip: Tip, positions: [Position]) {
+fn time_tip(name: Str, model: Model, tip: Tip, positions: [Position]) {
   start = Clock.monotonic()
   hits = positions.count(at => model.drop(tip, at) is not none)
   one_core = micros_each(start, hits)
@@ -49,6 +49,13 @@ fn time_drops(name: Str, model: Model, tip: Tip, positions: [Position]) {
   restart = Clock.monotonic()
   all_cores = micros_each(restart, model.drop_all(tip, positions).size)
   Console.print("  {name} of radius {tip.radius}: {one_core} us a drop, {all_cores} on all cores")
+
+  // Back and forth over the whole surface, in rows that are 1 apart.
+  waypoints = List.filled_by(200, i => vec2(if i % 4 is 1 | 2 { 100.0 } else { 0.0 }, F64(i / 2)))
+  trace_start = Clock.monotonic()
+  count =
+    model.trace(tip, waypoints, Sampling { step: 0.5, max_change: 0.05, min_step: 0.001 }).size
+  Console.print("    a path of {count} samples: {micros_each(trace_start, count)} us a sample")
 }
 
 fn micros_each(start: MonotonicTime, count: Int) -> Text {

@@ -38,7 +38,7 @@ fn carving() -> Model {
 fn picture() -> Html {
   model = carving()
   path: List<Position> = [vec2(-6.0, 0.0), vec2(86.0, 0.0)]
-  sampling = Sampling { step: 2.0, max_rise: 0.4, min_step: 0.01 }
+  sampling = Sampling { step: 2.0, max_change: 0.4, min_step: 0.01 }
 
   // Each tip comes with its outline, as an SVG path from its lowest point.
   tips = [

@@ -1,10 +1,11 @@
 import random
-import tipdrop { Model, Position, Sample, Sampling, Tip, Triangle }
+import tipdrop { Contact, Model, Position, Sample, Sampling, Tip, Triangle }
 import vectors { vec2, vec3 }
 import ./scenes { any_position, any_solid, heap }
 import ./shapes { each_tip, pyramid, square }
+import ./solid { Solid }
 
-const usual = Sampling { step: 1.0, max_rise: 0.1, min_step: 0.001 }
+const usual = Sampling { step: 1.0, max_change: 0.1, min_step: 0.001 }
 
 fn along_x(model: Model, tip: Tip, from: F64, to: F64, sampling: Sampling = usual) -> List<Sample> {
   model.trace(tip, [vec2(from, 0.0), vec2(to, 0.0)], sampling)
@@ -47,7 +48,7 @@ test "a thin wall or a spike between two level samples isn't stepped over" {
   spike = Triangle { a: vec3(3.3, 0.0, 0.0), b: vec3(3.3, 0.0, 1.0), c: vec3(3.3, 0.0, 0.0) }
   model = Model.new([each(wall, spike)] + each(square(20.0, 0.0), []))
   samples =
-    along_x(model, each_tip(0.05), 0.0, 10.0, Sampling { ..usual, step: 10.0, max_rise: 0.001 })
+    along_x(model, each_tip(0.05), 0.0, 10.0, Sampling { ..usual, step: 10.0, max_change: 0.001 })
   expect samples.any(sample => sample.contact is some(contact) and contact.height > 0.998)
 }
 
@@ -58,14 +59,25 @@ test "a wall that the tip passes without touching adds no samples" {
   expect model.trace(each_tip(1.0), [vec2(-5.0, -5.0), vec2(5.0, 5.0)], sampling).size == 2
 }
 
-test "a path keeps to its lines, and nothing between two samples rises past max_rise" (seed: u64) {
+test "a path keeps to its lines, and stays within max_change of the samples on each side" (
+  seed: u64,
+) {
+  expect_good_path(seed)
+}
+
+test "so does one that passes a corner at exactly the tip's radius" {
+  expect_good_path(279552143664388384)
+}
+
+fn expect_good_path(seed: u64) {
   var rng = random.new(seed)
-  (model, tip) = (Model.new(heap(edit rng, rng.below(30))), any_solid(edit rng).tip())
+  (model, solid) = (Model.new(heap(edit rng, rng.below(30))), any_solid(edit rng))
+  tip = solid.tip()
   (start, end) = (any_position(edit rng), any_position(edit rng))
   sampling = Sampling {
     step: 0.5 + 9.0 * rng.float(),
-    max_rise: 0.02 + rng.float(),
-    min_step: 0.01,
+    max_change: 0.02 + rng.float(),
+    min_step: 1e-7,
   }
 
   samples = model.trace(tip, [start, end], sampling)
@@ -78,18 +90,35 @@ test "a path keeps to its lines, and nothing between two samples rises past max_
     expect stride.dot(end - start) > 0.0 and stride.cross(end - start).abs() < 1e-12
     expect stride.length() <= sampling.step + 1e-12
     if stride.length() > sampling.min_step {
-      expect_no_rise(model, tip, from, to, sampling.max_rise)
+      expect_steady(model, solid, from, to, sampling.max_change)
     }
   }
 }
 
-fn expect_no_rise(model: Model, tip: Tip, from: Sample, to: Sample, max_rise: F64) {
-  lower = min(from.contact?.height else -F64.infinity(), to.contact?.height else -F64.infinity())
-
+// Rounding decides whether a rim that just grazes something touches it. So a rise counts if a tip
+// that's narrower by the tolerance has it, and a dip counts if one that's wider does.
+fn expect_steady(model: Model, solid: Solid, from: Sample, to: Sample, max_change: F64) {
+  tolerance = model.tolerance(solid.tip())
+  narrower = Solid { ..solid, radius: solid.radius - tolerance }.tip()
+  wider = Solid { ..solid, radius: solid.radius + tolerance }.tip()
   for index in 0..=20 {
     at = from.position.mix(to.position, F64(index) / 20.0)
-    if model.drop(tip, at) is some(contact) { expect contact.height <= lower + max_rise + 1e-9 }
+    (low, high) = (height(model.drop(narrower, at)), height(model.drop(wider, at)))
+    for neighbor in [height(from.contact), height(to.contact)] {
+      expect low <= neighbor + max_change + 1e-9 and high >= neighbor - max_change - 1e-9
+    }
   }
+}
+
+fn height(contact: Contact?) -> F64 { contact?.height else -F64.infinity() }
+
+test "a narrow slot between two level samples isn't stepped over" {
+  west = Triangle { a: vec3(3.2, -9.0, 1.0), b: vec3(3.2, 9.0, 1.0), c: vec3(-9.0, 0.0, 1.0) }
+  east = Triangle { a: vec3(3.4, -9.0, 1.0), b: vec3(3.4, 9.0, 1.0), c: vec3(19.0, 0.0, 1.0) }
+  has_floor = each(true, false)
+  model = Model.new([west, east] + if has_floor { square(20.0, 0.0) } else { [] })
+  samples = along_x(model, each_tip(0.05), 0.0, 10.0, Sampling { ..usual, step: 10.0 })
+  expect samples.any(sample => sample.contact?.height == if has_floor { 0.0 } else { none })
 }
 
 test "a min_step that's finer than an F64 still ends" {
@@ -98,8 +127,8 @@ test "a min_step that's finer than an F64 still ends" {
   expect samples.size < 70
 }
 
-test "an endless step and max_rise leave only the waypoints" {
-  sampling = Sampling { ..usual, step: F64.infinity(), max_rise: F64.infinity() }
+test "an endless step and max_change leave only the waypoints" {
+  sampling = Sampling { ..usual, step: F64.infinity(), max_change: F64.infinity() }
   expect along_x(Model.new(pyramid()), each_tip(1.0), -9.0, 3.0, sampling).size == 2
 }
 
@@ -121,7 +150,7 @@ test "bad sampling and bad waypoints are refused" {
   bad = each(0.0, -1.0, F64.nan())
   sampling = each(
     Sampling { ..usual, step: bad },
-    Sampling { ..usual, max_rise: bad },
+    Sampling { ..usual, max_change: bad },
     Sampling { ..usual, min_step: bad },
   )
   expect along_x(model, tip, 0.0, 1.0, sampling) fails :bad_sampling
