@@ -1,7 +1,9 @@
 // Boxes around triangles, and how high anything in one could hold a tip.
 
-import ./geometry { Position, Triangle, larger, smaller }
-import ./tip { Tip }
+part proofs/bounds
+
+import ./geometry { Position, Triangle, is_coordinate, is_position, larger, smaller }
+import ./tip as tips { Tip }
 
 // It has no bottom, since a tip comes from above.
 pub data Bounds { west: F64, east: F64, south: F64, north: F64, top: F64 }
@@ -42,3 +44,19 @@ pub fn Bounds.ceiling_at(self, tip: Tip, distance_squared: F64) -> F64 {
 }
 
 fn gap(low: F64, high: F64, at: F64) -> F64 { larger(larger(low - at, at - high), 0.0) }
+
+pub spec fn Bounds.is_valid(self) -> Bool {
+  is_coordinate(@west)
+    and is_coordinate(@east)
+    and is_coordinate(@south)
+    and is_coordinate(@north)
+    and is_coordinate(@top)
+}
+
+pub spec fn Bounds.covers(self, inner: Bounds) -> Bool {
+  @west <= inner.west
+    and @east >= inner.east
+    and @south <= inner.south
+    and @north >= inner.north
+    and @top >= inner.top
+}

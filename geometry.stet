@@ -11,10 +11,11 @@ pub type Position = Vec2<F64>
 // The corners may be in either order, and may coincide or lie on one line.
 pub data Triangle { a: Point, b: Point, c: Point }
 
-// Finding a face's slope takes a length to the fourth power. Between these sizes, an F64 holds that
-// with room to spare. Beyond them it could overflow or vanish, and the tip would fall through.
-pub const max_length = 1e50
-pub const min_radius = 1e-50
+// Finding a face's slope takes a length to the fourth power, and if that overflowed or vanished,
+// the tip would fall through. These limits keep well clear of that, and within the range where the
+// prover can follow a squared length.
+pub const max_length = 1e25
+pub const min_radius = 1e-25
 
 // This is false for a NaN.
 pub fn is_coordinate(x: F64) -> Bool { -max_length <= x <= max_length }

@@ -12,10 +12,10 @@ pub type Problem =
 pub Problem is Shown {
   fn text(self) -> Text {
     match self {
-      :bad_radius => "a tip's radius has to be from 1e-50 to 1e50"
-      :bad_angle => "a cone's angle has to be from 1e-48 to 180 degrees"
-      :bad_triangle(index) => "triangle {index} has a coordinate that isn't from -1e50 to 1e50"
-      :bad_position(index) => "position {index} has a coordinate that isn't from -1e50 to 1e50"
+      :bad_radius => "a tip's radius has to be from 1e-25 to 1e25"
+      :bad_angle => "a cone's angle has to be from 1e-23 to 180 degrees"
+      :bad_triangle(index) => "triangle {index} has a coordinate that isn't from -1e25 to 1e25"
+      :bad_position(index) => "position {index} has a coordinate that isn't from -1e25 to 1e25"
       :bad_sampling => "step, max_change and min_step have to be above 0"
       :too_many_samples(limit) => "the path needs more than max_samples, which is {limit}"
     }

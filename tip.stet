@@ -1,5 +1,7 @@
 // The shapes of tips.
 
+part proofs/tip
+
 import ./geometry { max_length, min_radius }
 import ./problem { Problem }
 
@@ -7,10 +9,10 @@ import ./problem { Problem }
 internal type Shape = flat | round | cone(Slope)
 
 type Radius = F64 where min_radius <= it <= max_length
-type Slope = F64 where 0.0 <= it <= 1e51
+type Slope = F64 where 0.0 <= it <= 1e26
 
 // Any sharper, and the slope would leave its range.
-const min_degrees = 1e-48
+const min_degrees = 1e-23
 
 // A tip stands upright, and a shaft of the same radius goes up from it without end.
 pub type Tip { pub readonly radius: Radius, internal shape: Shape }

@@ -12,17 +12,17 @@ test "a point that rounding puts past the rim is level with the rim" {
 }
 
 test "a radius that can't be worked with is refused" {
-  radius = each(0.0, -1.0, 1e-51, 1e51, F64.nan(), F64.infinity())
+  radius = each(0.0, -1.0, 1e-26, 1e26, F64.nan(), F64.infinity())
   expect Tip.flat(radius) fails :bad_radius
   expect Tip.round(radius) fails :bad_radius
   expect Tip.cone(radius, 90.0) fails :bad_radius
 }
 
 test "an angle that makes no cone is refused" {
-  expect Tip.cone(1.0, each(0.0, -30.0, 1e-49, 180.5, F64.nan())) fails :bad_angle
+  expect Tip.cone(1.0, each(0.0, -30.0, 1e-24, 180.5, F64.nan())) fails :bad_angle
 }
 
 test "the sharpest and bluntest cones can be made" {
-  expect Tip.cone(1.0, 1e-48).rise(1.0) > 1e50
+  expect Tip.cone(1.0, 1e-23).rise(1.0) > 1e25
   expect Tip.cone(1.0, 180.0).rise(1.0) < 1e-15
 }

@@ -74,7 +74,7 @@ test "a triangle with no area still holds the tip" {
 }
 
 test "a coordinate that can't be worked with is refused" {
-  bad = each(F64.nan(), F64.infinity(), -1e51)
+  bad = each(F64.nan(), F64.infinity(), -1e26)
   point = each(vec3(bad, 0.0, 0.0), vec3(0.0, bad, 0.0), vec3(0.0, 0.0, bad))
   good = pyramid()[0]
   broken = each(

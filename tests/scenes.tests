@@ -25,7 +25,7 @@ pub fn scene(edit rng: Rng, hazard: Hazard) -> Scene {
   triangle = hazardous_triangle(edit rng, hazard, solid)
   turn = if rng.chance(0.3) { vec2(1.0, 0.0) } else { any_direction(edit rng) }
   shift = any_point(edit rng) * one_of(edit rng, [0.0, 0.0, 1.0, 1e4])
-  scale = one_of(edit rng, [1.0, 1.0, 1.0, 25.4, 1e-48, 1e40])
+  scale = one_of(edit rng, [1.0, 1.0, 1.0, 25.4, 1e-23, 1e15])
   [a, b, c] = triangle.corners().map(corner => {
     turned = corner.xy().rotate(turn)
     (vec3(turned.x, turned.y, corner.z) + shift) * scale

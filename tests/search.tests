@@ -48,7 +48,7 @@ test "many copies of one triangle go to the first" {
 }
 
 test "triangles of every size, which make the deepest tree, can be searched" {
-  var triangles = List<Triangle>(), size = 1e50
+  var triangles = List<Triangle>(), size = 1e25
   while size > 0.0 {
     for point in [vec3(size, 0.0, 0.0), vec3(0.0, size, 0.0), vec3(0.0, 0.0, -size)] {
       triangles.push(Triangle { a: point, b: point, c: point })

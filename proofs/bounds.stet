@@ -1,0 +1,47 @@
+part of bounds
+
+// A box's ceiling is never below that of a box inside it, even after rounding.
+pub proof fn outer_ceiling_is_no_lower(outer: Bounds, inner: Bounds, tip: Tip, at: Position) {
+  require outer.is_valid(), inner.is_valid(), outer.covers(inner), is_position(at)
+
+  claim inner.ceiling(tip, at) <= outer.ceiling(tip, at)
+
+  spec x1 = gap(outer.west, outer.east, at.x)
+  spec x2 = gap(inner.west, inner.east, at.x)
+  spec y1 = gap(outer.south, outer.north, at.y)
+  spec y2 = gap(inner.south, inner.north, at.y)
+  prove 0.0 <= x1 <= x2 <= 3e25
+  prove 0.0 <= y1 <= y2 <= 3e25
+  square_rises(x1, x2)
+  square_rises(y1, y2)
+  sum_rises(x1 * x1, x2 * x2, y1 * y1, y2 * y2)
+  nearer_is_no_lower(outer, inner, tip, x1 * x1 + y1 * y1, x2 * x2 + y2 * y2)
+}
+
+proof fn nearer_is_no_lower(outer: Bounds, inner: Bounds, tip: Tip, near: F64, far: F64) {
+  require -1e25 <= inner.top <= outer.top <= 1e25, 0.0 <= near <= far
+
+  claim inner.ceiling_at(tip, far) <= outer.ceiling_at(tip, near)
+
+  tips.rise_grows(tip, near, far)
+  difference_rises(inner.top, outer.top, tip.rise(near), tip.rise(far))
+}
+
+proof fn difference_rises(a: F64, b: F64, c: F64, d: F64) {
+  require -1e25 <= a <= b <= 1e25, -1e54 <= c <= d <= 1e54
+  claim a - d <= b - c
+}
+
+proof fn square_rises(a: F64, b: F64) {
+  require 0.0 <= a <= b <= 3e25
+  claim 0.0 <= a * a <= b * b <= 1e52
+  prove a * a <= b * a
+  prove b * a <= b * b
+}
+
+proof fn sum_rises(a: F64, b: F64, c: F64, d: F64) {
+  require 0.0 <= a <= b <= 1e52, 0.0 <= c <= d <= 1e52
+  claim 0.0 <= a + c <= b + d
+  prove a + c <= b + c
+  prove b + c <= b + d
+}
