@@ -12,10 +12,40 @@ pub type Tree {
 
 pub data Halves { one: Tree, other: Tree }
 
+pub spec fn Tree.has(self, index: Int) -> Bool {
+  halves = @halves else return index == @first
+  halves.one.has(index) or halves.other.has(index)
+}
+
+// Each leaf has its triangle's box, and each fork's box and `first` allow for both of its halves.
+pub spec fn Tree.fits(self, triangles: [Triangle]) -> Bool {
+  if not @bounds.is_valid() { return false }
+
+  halves =
+    @halves else return @first < triangles.size and identical(@bounds, Bounds.of(triangles[@first]))
+  halves.one.fits(triangles)
+    and @bounds.covers(halves.one.bounds)
+    and @first <= halves.one.first
+    and halves.other.fits(triangles)
+    and @bounds.covers(halves.other.bounds)
+    and @first <= halves.other.first
+}
+
+// Cuts in space may take off one triangle at a time. Below this depth the list is just halved,
+// which keeps the tree shallow enough for any stack.
+const max_cuts = 64
+
 data Item { index: Size, center: Point }
 
 // Returns none if there are no triangles.
 pub fn build(triangles: [Triangle]) -> Tree? {
+  proved require every triangle in triangles { triangle.is_valid() }
+
+  claim (result is none) == triangles.is_empty()
+  claim if result is some(tree) {
+    tree.fits(triangles) and every index in 0..triangles.size { tree.has(index) }
+  }
+
   if triangles.is_empty() { return none }
 
   var items = List.filled_by(triangles.size, index => {
@@ -23,20 +53,29 @@ pub fn build(triangles: [Triangle]) -> Tree? {
     Item { index, center: (a + b + c) / 3.0 }
   })
 
-  tree_of(triangles, edit items)
+  tree_of(triangles, edit items, 0)
 }
 
-fn tree_of(triangles: [Triangle], edit items: [Item]) -> Tree {
+fn tree_of(triangles: [Triangle], edit items: [Item], depth: Int) -> Tree {
   require items.size > 0
+  proved require every triangle in triangles { triangle.is_valid() }
+  proved require every item in items { item.index < triangles.size }
+  decreases items.size
+
+  claim terminates
+  claim result.fits(triangles)
+  claim every item in old items { result.has(item.index) }
 
   if items.size == 1 {
     first = items[0].index
     return Tree { bounds: Bounds.of(triangles[first]), first, halves: none }
   }
 
-  middle = split(edit items)
-  one = tree_of(triangles, edit items[..middle])
-  other = tree_of(triangles, edit items[middle..])
+  middle = if depth < max_cuts { split(edit items) } else { items.size / 2 }
+
+  // allow(deep-input): each level past max_cuts halves the list.
+  one = tree_of(triangles, edit items[..middle], depth + 1)
+  other = tree_of(triangles, edit items[middle..], depth + 1)
   Tree {
     bounds: one.bounds.union(other.bounds),
     first: min(one.first, other.first),
@@ -45,9 +84,12 @@ fn tree_of(triangles: [Triangle], edit items: [Item]) -> Tree {
 }
 
 // Cuts the items in two across the middle of their longest side, and returns where the second part
-// starts. Each cut halves a side, so the range of an F64 limits the tree to a few thousand levels.
+// starts.
 fn split(edit items: [Item]) -> Size {
   require items.size >= 2
+
+  claim 0 < result < items.size
+  claim is_permutation(items, old items)
 
   var low = items[0].center, high = low
   for item in items { (low, high) = (low.min(item.center), high.max(item.center)) }
