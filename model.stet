@@ -4,7 +4,7 @@ part paths
 
 import parallel
 import ./features { Feature }
-import ./geometry { Point, Position, Triangle, is_position, larger }
+import ./geometry { Point, Position, Triangle, is_position, larger, max_length }
 import ./problem { Problem }
 import ./search
 import ./sweep
@@ -19,9 +19,19 @@ pub data Contact {
   point: Point,  // Where on that feature the tip touches it.
 }
 
-pub type Model { pub readonly triangles: List<Triangle>, tree: Tree?, magnitude: F64 }
+pub type Model { pub readonly triangles: List<Triangle>, tree: Tree?, magnitude: Magnitude }
+  claim (@tree is none) == @triangles.is_empty()
+  claim if @tree is some(tree) {
+    tree.fits(@triangles) and every index in 0..@triangles.size { tree.has(index) }
+  }
+
+// The largest coordinate, ignoring signs.
+type Magnitude = F64 where 0.0 <= it <= max_length
 
 pub fn Model.new(take triangles: List<Triangle>) -> Model fails Problem {
+  claim fails == (old triangles).any(triangle => not triangle.is_valid())
+  claim if succeeds { identical(result.triangles, old triangles) }
+
   var magnitude = 0.0
   for index, triangle in triangles {
     if not triangle.is_valid() { fail :bad_triangle(index) }
@@ -38,6 +48,9 @@ pub fn Model.tolerance(self, tip: Tip) -> F64 { 1e-12 * (@magnitude + tip.radius
 
 // Lowers the tip at one position. Returns none for a miss, where nothing is beneath the tip.
 pub fn Model.drop(self, tip: Tip, at: Position) -> Contact? fails Problem {
+  claim fails == not is_position(at)
+  claim if succeeds { @is_contact(result, tip, at) }
+
   if not is_position(at) { fail :bad_position(0) }
 
   @contact(tip, at)
@@ -45,8 +58,20 @@ pub fn Model.drop(self, tip: Tip, at: Position) -> Contact? fails Problem {
 
 // Lowers the tip at each position, on all of the machine's cores.
 pub fn Model.drop_all(self, tip: Tip, positions: [Position]) -> List<Contact?> fails Problem {
+  claim fails == positions.any(at => not is_position(at))
+  claim if succeeds {
+    result.size == positions.size
+      and every index, at in positions { @is_contact(result[index], tip, at) }
+  }
+
   check_positions(positions)
   parallel.map(positions, at => @contact(tip, at))
+}
+
+// Whether this has the height and the triangle that trying every triangle would give.
+pub spec fn Model.is_contact(self, found: Contact?, tip: Tip, at: Position) -> Bool {
+  hold = found.map(contact => search.Hold { triangle: contact.triangle, height: contact.height })
+  search.is_highest(hold, @triangles, tip, at, @tolerance(tip))
 }
 
 fn check_positions(positions: [Position]) fails Problem {
@@ -54,6 +79,10 @@ fn check_positions(positions: [Position]) fails Problem {
 }
 
 fn Model.contact(self, tip: Tip, at: Position) -> Contact? {
+  require is_position(at)
+
+  claim @is_contact(result, tip, at)
+
   tolerance = @tolerance(tip)
   search.Hold { triangle, height } = try search.highest(try @tree, @triangles, tip, at, tolerance)
   (feature, point) = features.first_reaching(tip, at, @triangles[triangle], height - tolerance)

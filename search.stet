@@ -1,8 +1,10 @@
 // Finds the triangle that holds a tip highest.
 
-import ./bounds { Bounds }
+part proofs/search
+
+import ./bounds as boxes { Bounds }
 import ./features
-import ./geometry { Position, Triangle, smaller }
+import ./geometry { Position, Triangle, is_position, max_length, smaller }
 import ./tip { Tip }
 import ./tree { Tree }
 
@@ -16,40 +18,122 @@ pub fn height_on(tip: Tip, at: Position, triangle: Triangle) -> F64 {
   smaller(features.height(tip, at, triangle), Bounds.of(triangle).ceiling(tip, at))
 }
 
-data Query { tip: Tip, at: Position, tolerance: F64 }
+// Whether `found` has the greatest height of any triangle, and names the first that ties with it.
+pub spec fn is_highest(
+  found: Hold?,
+  triangles: [Triangle],
+  tip: Tip,
+  at: Position,
+  tolerance: F64,
+) -> Bool {
+  hold = found
+    else return every triangle in triangles { height_on(tip, at, triangle) == -F64.infinity() }
+
+  (any triangle in triangles { height_on(tip, at, triangle) == hold.height })
+    and (every triangle in triangles { height_on(tip, at, triangle) <= hold.height })
+    and hold.triangle < triangles.size
+    and ties(height_on(tip, at, triangles[hold.triangle]), hold.height, tolerance)
+    and every index in 0..hold.triangle {
+      not ties(height_on(tip, at, triangles[index]), hold.height, tolerance)
+    }
+}
+
+spec fn ties(height: F64, top: F64, tolerance: F64) -> Bool {
+  height > -F64.infinity() and height >= top - tolerance
+}
+
+pub type Tolerance = F64 where 0.0 <= it <= max_length
+
+data Query { tip: Tip, at: Position, tolerance: Tolerance }
 
 type Search {
   // The highest hold so far.
   best: Hold = Hold { triangle: 0, height: -F64.infinity() },
-  // Anything lower than this can't tie.
-  level: F64 = F64.min_value(),
   // Each hold that was the best, or tied with it, when it was found.
   contenders: List<Hold> = [],
 }
 
 // Returns the greatest height, with the first triangle that's within `tolerance` of it.
-pub fn highest(tree: Tree, triangles: [Triangle], tip: Tip, at: Position, tolerance: F64) -> Hold? {
+pub fn highest(
+  tree: Tree,
+  triangles: [Triangle],
+  tip: Tip,
+  at: Position,
+  tolerance: Tolerance,
+) -> Hold? {
+  proved require is_position(at), tree.fits(triangles)
+  proved require every index in 0..triangles.size { tree.has(index) }
+
+  claim is_highest(result, triangles, tip, at, tolerance)
+
+  query = Query { tip, at, tolerance }
   var search = Search {}
-  search.visit(triangles, Query { tip, at, tolerance }, tree, tree.bounds.ceiling(tip, at))
-  if search.contenders.is_empty() { return none }
+  search.visit(triangles, query, tree, tree.bounds.ceiling(tip, at))
+  prove every index in 0..triangles.size {
+    height_on(tip, at, triangles[index]) <= search.best.height
+  } by {
+    prove search.accounts_for(triangles, query, index)
+    level_is_no_higher(search.best.height, tolerance)
+  }
+
+  if search.best.height == -F64.infinity() { return none }
 
   var first = search.best.triangle
-  for hold in search.contenders {
-    if hold.height >= search.level and hold.triangle < first { first = hold.triangle }
+  for done, hold in search.contenders {
+    invariant first < triangles.size
+      and ties(height_on(tip, at, triangles[first]), search.best.height, tolerance)
+    invariant every seen in search.contenders[..done] {
+      if seen.height >= search.level(query) { first <= seen.triangle }
+    }
+
+    if hold.height >= search.level(query) and hold.triangle < first { first = hold.triangle }
+  }
+
+  prove every hold in search.contenders {
+    if hold.height >= search.level(query) { first <= hold.triangle }
+  }
+
+  prove every index in 0..first {
+    not ties(height_on(tip, at, triangles[index]), search.best.height, tolerance)
+  } by {
+    prove search.accounts_for(triangles, query, index)
   }
 
   Hold { triangle: first, height: search.best.height }
 }
 
-fn Search.visit(edit self, triangles: [Triangle], query: Query, tree: Tree, ceiling: F64) {
-  if ceiling < @level { return }
+// Anything lower than this can't tie.
+fn Search.level(self, query: Query) -> F64 { @best.height - query.tolerance }
 
-  // Without this, a flat tip on a level floor would try every triangle beneath it.
-  if ceiling <= @best.height and tree.first >= @best.triangle { return }
+fn Search.visit(edit self, triangles: [Triangle], query: Query, tree: Tree, ceiling: F64) {
+  proved require is_position(query.at), tree.fits(triangles), @is_sound(triangles, query)
+  proved require identical(ceiling, tree.bounds.ceiling(query.tip, query.at))
+
+  claim @is_sound(triangles, query)
+  claim every index in 0..triangles.size {
+    if tree.has(index) or (old self).accounts_for(triangles, query, index) {
+      @accounts_for(triangles, query, index)
+    }
+  }
+
+  // The second test keeps a flat tip on a level floor from trying every triangle beneath it. It
+  // also rules out a box that's out of reach.
+  if ceiling < @level(query) or (ceiling <= @best.height and tree.first >= @best.triangle) {
+    prove every index in 0..triangles.size {
+      if tree.has(index) {
+        index >= tree.first and height_on(query.tip, query.at, triangles[index]) <= ceiling
+      }
+    } by {
+      ceiling_covers(tree, triangles, query, index)
+    }
+
+    return
+  }
 
   halves = tree.halves else {
+    // This is `height_on`, with the ceiling that's already known.
     height = smaller(features.height(query.tip, query.at, triangles[tree.first]), ceiling)
-    @offer(Hold { triangle: tree.first, height }, query.tolerance)
+    @offer(triangles, query, Hold { triangle: tree.first, height })
     return
   }
 
@@ -65,13 +149,22 @@ fn Search.visit(edit self, triangles: [Triangle], query: Query, tree: Tree, ceil
   }
 }
 
-fn Search.offer(edit self, hold: Hold, tolerance: F64) {
-  if hold.height < @level { return }
+fn Search.offer(edit self, triangles: [Triangle], query: Query, hold: Hold) {
+  proved require @is_sound(triangles, query), is_true_hold(triangles, query, hold)
+
+  claim @is_sound(triangles, query)
+  claim every index in 0..triangles.size {
+    if index == hold.triangle or (old self).accounts_for(triangles, query, index) {
+      @accounts_for(triangles, query, index)
+    }
+  }
+
+  if hold.height < @level(query) or hold.height == -F64.infinity() { return }
 
   @contenders.push(hold)
   if hold.height > @best.height
       or (hold.height == @best.height and hold.triangle < @best.triangle) {
+    proof level_rises(@best.height, hold.height, query.tolerance)
     @best = hold
-    @level = hold.height - tolerance
   }
 }

@@ -1,0 +1,52 @@
+part of search
+
+spec fn is_true_hold(triangles: [Triangle], query: Query, hold: Hold) -> Bool {
+  hold.triangle < triangles.size
+    and hold.height == height_on(query.tip, query.at, triangles[hold.triangle])
+}
+
+// The contenders are real, and the best is the highest of them, if there are any.
+spec fn Search.is_sound(self, triangles: [Triangle], query: Query) -> Bool {
+  (every hold in @contenders {
+    is_true_hold(triangles, query, hold) and -F64.infinity() < hold.height <= @best.height
+  }) and (@best.height == -F64.infinity() or any hold in @contenders { hold == @best })
+}
+
+// The triangle can't change the answer: it's out of reach, it's too low to tie, or a contender is
+// at least as high and no later.
+spec fn Search.accounts_for(self, triangles: [Triangle], query: Query, index: Int) -> Bool {
+  triangle = triangles.get(index) else return false
+  height = height_on(query.tip, query.at, triangle)
+  height == -F64.infinity()
+    or height < @best.height - query.tolerance
+    or any hold in @contenders { hold.triangle <= index and hold.height >= height }
+}
+
+proof fn ceiling_covers(tree: Tree, triangles: [Triangle], query: Query, index: Int) {
+  require is_position(query.at), tree.fits(triangles), 0 <= index < triangles.size
+
+  claim if tree.has(index) {
+    index >= tree.first
+      and height_on(query.tip, query.at, triangles[index])
+        <= tree.bounds.ceiling(query.tip, query.at)
+  }
+
+  if tree.halves is some(halves) {
+    ceiling_covers(halves.one, triangles, query, index)
+    ceiling_covers(halves.other, triangles, query, index)
+    boxes.outer_ceiling_is_no_lower(tree.bounds, halves.one.bounds, query.tip, query.at)
+    boxes.outer_ceiling_is_no_lower(tree.bounds, halves.other.bounds, query.tip, query.at)
+  } else {
+    boxes.outer_ceiling_is_no_lower(tree.bounds, tree.bounds, query.tip, query.at)
+  }
+}
+
+proof fn level_rises(low: F64, high: F64, tolerance: Tolerance) {
+  require low <= high
+  claim low - tolerance <= high - tolerance
+}
+
+proof fn level_is_no_higher(height: F64, tolerance: Tolerance) {
+  require not height.is_nan()
+  claim height - tolerance <= height
+}
