@@ -21,6 +21,13 @@ pub data Sample { position: Position, contact: Contact? }
 // Each waypoint has a sample, but one that's repeated at once doesn't get a second.
 pub fn Model.trace(self, tip: Tip, waypoints: [Position], sampling: Sampling) -> List<Sample>
     fails Problem {
+  claim if succeeds { @is_trace(result, tip, sampling) }
+  claim if succeeds {
+    every waypoint in waypoints {
+      any sample in result { sample.position == waypoint }
+    }
+  }
+
   if not (sampling.step > 0.0 and sampling.max_change > 0.0 and sampling.min_step > 0.0) {
     fail :bad_sampling
   }
@@ -29,6 +36,11 @@ pub fn Model.trace(self, tip: Tip, waypoints: [Position], sampling: Sampling) ->
 
   var samples = List<Sample>()
   for index, to in waypoints {
+    invariant @is_trace(samples, tip, sampling)
+    invariant every waypoint in waypoints[..index] {
+      any sample in samples { sample.position == waypoint }
+    }
+
     if index == 0 { @advance(tip, sampling, edit samples, to) }
     from = waypoints[max(index - 1, 0)]
     if from == to { continue }
@@ -45,12 +57,53 @@ pub fn Model.trace(self, tip: Tip, waypoints: [Position], sampling: Sampling) ->
   samples
 }
 
+// Each sample has the contact for its own position, and no two neighbors jump.
+pub spec fn Model.is_trace(self, samples: [Sample], tip: Tip, sampling: Sampling) -> Bool {
+  samples.size <= sampling.max_samples
+    and (every sample in samples { @is_contact(sample.contact, tip, sample.position) })
+    and every index in 1..samples.size {
+      is_small_move(samples[index - 1], samples[index], sampling)
+    }
+}
+
+spec fn is_small_move(from: Sample, to: Sample, sampling: Sampling) -> Bool {
+  if are_close(from.position, to.position, sampling.min_step) { return true }
+
+  match (from.contact, to.contact) {
+    (some(one), some(other)) => not (one.height - other.height > sampling.max_change
+      or other.height - one.height > sampling.max_change)
+    (none, none) => true
+    else => false
+  }
+}
+
 // Adds a sample at `to`, after any that are needed on the way there from the last one.
 fn Model.advance(self, tip: Tip, sampling: Sampling, edit samples: List<Sample>, to: Position)
     fails Problem {
+  proved require @is_trace(samples, tip, sampling)
+
+  claim if succeeds { @is_trace(samples, tip, sampling) }
+  claim if succeeds {
+    (old samples).size < samples.size and identical(samples[..(old samples).size], old samples)
+  }
+
+  claim if succeeds { samples[samples.size - 1].position == to }
+
   // The samples that lie ahead, with the nearest last.
   var ahead: List<Sample> = [@sample(tip, to)]
   while ahead.last() is some(next) {
+    invariant @is_trace(samples, tip, sampling)
+    invariant every sample in ahead { @is_contact(sample.contact, tip, sample.position) }
+    invariant (old samples).size <= samples.size
+      and identical(samples[..(old samples).size], old samples)
+    invariant if ahead.is_empty() {
+      (old samples).size < samples.size and samples[samples.size - 1].position == to
+    } else {
+      ahead[0].position == to
+    }
+
+    decreases 2 * (sampling.max_samples - samples.size) - ahead.size + 2
+
     if samples.size + ahead.size > sampling.max_samples {
       fail :too_many_samples(sampling.max_samples)
     }
@@ -65,6 +118,8 @@ fn Model.advance(self, tip: Tip, sampling: Sampling, edit samples: List<Sample>,
 }
 
 fn Model.sample(self, tip: Tip, position: Position) -> Sample {
+  claim result.position == position and @is_contact(result.contact, tip, position)
+
   Sample { position, contact: @contact(tip, position) }
 }
 
@@ -75,6 +130,8 @@ fn Model.needs_sample_between(
   from: Sample,
   to: Sample,
 ) -> Bool {
+  claim result or is_small_move(from, to, sampling)
+
   if are_close(from.position, to.position, sampling.min_step) { return false }
 
   match (from.contact, to.contact) {
@@ -104,6 +161,7 @@ fn Model.dips_below(self, tip: Tip, from: Sample, to: Sample, level: F64, min_st
     return false
   }
 
+  // allow(may-not-terminate): each call halves the stretch, and an F64 can only be halved so often.
   middle = @sample(tip, halfway(from.position, to.position))
   contact = middle.contact else return true
   contact.height < level
