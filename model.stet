@@ -43,8 +43,12 @@ pub fn Model.new(take triangles: List<Triangle>) -> Model fails Problem {
 }
 
 // The distance that's allowed for rounding. The tip is never further than this inside a triangle,
-// or away from the point that it's said to touch, and heights this near the highest are ties.
+// or away from the point that it's said to touch.
 pub fn Model.tolerance(self, tip: Tip) -> F64 { 1e-12 * (@magnitude + tip.radius) }
+
+// Heights this near the highest are ties. The other half of the tolerance is left for the rounding
+// of the contact that wins.
+fn Model.tie_margin(self, tip: Tip) -> F64 { @tolerance(tip) / 2.0 }
 
 // Lowers the tip at one position. Returns none for a miss, where nothing is beneath the tip.
 pub fn Model.drop(self, tip: Tip, at: Position) -> Contact? fails Problem {
@@ -71,7 +75,7 @@ pub fn Model.drop_all(self, tip: Tip, positions: [Position]) -> List<Contact?> f
 // Whether this has the height and the triangle that trying every triangle would give.
 pub spec fn Model.is_contact(self, found: Contact?, tip: Tip, at: Position) -> Bool {
   hold = found.map(contact => search.Hold { triangle: contact.triangle, height: contact.height })
-  search.is_highest(hold, @triangles, tip, at, @tolerance(tip))
+  search.is_highest(hold, @triangles, tip, at, @tie_margin(tip))
 }
 
 fn check_positions(positions: [Position]) fails Problem {
@@ -83,9 +87,9 @@ fn Model.contact(self, tip: Tip, at: Position) -> Contact? {
 
   claim @is_contact(result, tip, at)
 
-  tolerance = @tolerance(tip)
-  search.Hold { triangle, height } = try search.highest(try @tree, @triangles, tip, at, tolerance)
-  (feature, point) = features.first_reaching(tip, at, @triangles[triangle], height - tolerance)
+  margin = @tie_margin(tip)
+  search.Hold { triangle, height } = try search.highest(try @tree, @triangles, tip, at, margin)
+  (feature, point) = features.first_reaching(tip, at, @triangles[triangle], height - margin)
     else panic("a triangle's height comes from one of its features")
   Contact { height, triangle, feature, point }
 }

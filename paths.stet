@@ -174,7 +174,7 @@ fn Model.dips_below(self, tip: Tip, from: Sample, to: Sample, level: F64, min_st
 fn Model.still_holds(self, tip: Tip, sample: Sample, at: Position, level: F64) -> Bool {
   contact = sample.contact else return false
   height = search.height_on(tip, at, @triangles[contact.triangle])
-  height.is_finite() and height >= level - 2.0 * @tolerance(tip)
+  height.is_finite() and height >= level - @tolerance(tip)
 }
 
 // Positions are also close if there's no F64 to put between them.

@@ -24,7 +24,7 @@ pub spec fn is_highest(
   triangles: [Triangle],
   tip: Tip,
   at: Position,
-  tolerance: F64,
+  margin: F64,
 ) -> Bool {
   hold = found
     else return every triangle in triangles { height_on(tip, at, triangle) == -F64.infinity() }
@@ -32,19 +32,19 @@ pub spec fn is_highest(
   (any triangle in triangles { height_on(tip, at, triangle) == hold.height })
     and (every triangle in triangles { height_on(tip, at, triangle) <= hold.height })
     and hold.triangle < triangles.size
-    and ties(height_on(tip, at, triangles[hold.triangle]), hold.height, tolerance)
+    and ties(height_on(tip, at, triangles[hold.triangle]), hold.height, margin)
     and every index in 0..hold.triangle {
-      not ties(height_on(tip, at, triangles[index]), hold.height, tolerance)
+      not ties(height_on(tip, at, triangles[index]), hold.height, margin)
     }
 }
 
-spec fn ties(height: F64, top: F64, tolerance: F64) -> Bool {
-  height > -F64.infinity() and height >= top - tolerance
+spec fn ties(height: F64, top: F64, margin: F64) -> Bool {
+  height > -F64.infinity() and height >= top - margin
 }
 
-pub type Tolerance = F64 where 0.0 <= it <= max_length
+pub type Margin = F64 where 0.0 <= it <= max_length
 
-data Query { tip: Tip, at: Position, tolerance: Tolerance }
+data Query { tip: Tip, at: Position, margin: Margin }
 
 type Search {
   // The highest hold so far.
@@ -53,27 +53,21 @@ type Search {
   contenders: List<Hold> = [],
 }
 
-// Returns the greatest height, with the first triangle that's within `tolerance` of it.
-pub fn highest(
-  tree: Tree,
-  triangles: [Triangle],
-  tip: Tip,
-  at: Position,
-  tolerance: Tolerance,
-) -> Hold? {
+// Returns the greatest height, with the first triangle that's within `margin` of it.
+pub fn highest(tree: Tree, triangles: [Triangle], tip: Tip, at: Position, margin: Margin) -> Hold? {
   proved require is_position(at), tree.fits(triangles)
   proved require every index in 0..triangles.size { tree.has(index) }
 
-  claim is_highest(result, triangles, tip, at, tolerance)
+  claim is_highest(result, triangles, tip, at, margin)
 
-  query = Query { tip, at, tolerance }
+  query = Query { tip, at, margin }
   var search = Search {}
   search.visit(triangles, query, tree, tree.bounds.ceiling(tip, at))
   prove every index in 0..triangles.size {
     height_on(tip, at, triangles[index]) <= search.best.height
   } by {
     prove search.accounts_for(triangles, query, index)
-    level_is_no_higher(search.best.height, tolerance)
+    level_is_no_higher(search.best.height, margin)
   }
 
   if search.best.height == -F64.infinity() { return none }
@@ -81,7 +75,7 @@ pub fn highest(
   var first = search.best.triangle
   for done, hold in search.contenders {
     invariant first < triangles.size
-      and ties(height_on(tip, at, triangles[first]), search.best.height, tolerance)
+      and ties(height_on(tip, at, triangles[first]), search.best.height, margin)
     invariant every seen in search.contenders[..done] {
       if seen.height >= search.level(query) { first <= seen.triangle }
     }
@@ -94,7 +88,7 @@ pub fn highest(
   }
 
   prove every index in 0..first {
-    not ties(height_on(tip, at, triangles[index]), search.best.height, tolerance)
+    not ties(height_on(tip, at, triangles[index]), search.best.height, margin)
   } by {
     prove search.accounts_for(triangles, query, index)
   }
@@ -103,7 +97,7 @@ pub fn highest(
 }
 
 // Anything lower than this can't tie.
-fn Search.level(self, query: Query) -> F64 { @best.height - query.tolerance }
+fn Search.level(self, query: Query) -> F64 { @best.height - query.margin }
 
 fn Search.visit(edit self, triangles: [Triangle], query: Query, tree: Tree, ceiling: F64) {
   proved require is_position(query.at), tree.fits(triangles), @is_sound(triangles, query)
@@ -164,7 +158,7 @@ fn Search.offer(edit self, triangles: [Triangle], query: Query, hold: Hold) {
   @contenders.push(hold)
   if hold.height > @best.height
       or (hold.height == @best.height and hold.triangle < @best.triangle) {
-    proof level_rises(@best.height, hold.height, query.tolerance)
+    proof level_rises(@best.height, hold.height, query.margin)
     @best = hold
   }
 }

@@ -18,7 +18,7 @@ spec fn Search.accounts_for(self, triangles: [Triangle], query: Query, index: In
   triangle = triangles.get(index) else return false
   height = height_on(query.tip, query.at, triangle)
   height == -F64.infinity()
-    or height < @best.height - query.tolerance
+    or height < @best.height - query.margin
     or any hold in @contenders { hold.triangle <= index and hold.height >= height }
 }
 
@@ -41,12 +41,12 @@ proof fn ceiling_covers(tree: Tree, triangles: [Triangle], query: Query, index: 
   }
 }
 
-proof fn level_rises(low: F64, high: F64, tolerance: Tolerance) {
+proof fn level_rises(low: F64, high: F64, margin: Margin) {
   require low <= high
-  claim low - tolerance <= high - tolerance
+  claim low - margin <= high - margin
 }
 
-proof fn level_is_no_higher(height: F64, tolerance: Tolerance) {
+proof fn level_is_no_higher(height: F64, margin: Margin) {
   require not height.is_nan()
-  claim height - tolerance <= height
+  claim height - margin <= height
 }

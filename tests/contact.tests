@@ -1,24 +1,31 @@
 // Holds contacts to the spec's rules, as the slow judge in solid.tests sees them.
 
 import random
-import tipdrop { Model, Tip, Triangle }
+import tipdrop { Model, Position, Tip, Triangle }
 import vectors { Vec3, vec2, vec3 }
-import ./scenes { Hazard, Scene, scene }
-import ./solid { distance_to_feature, horizontal_distance }
+import ./scenes { Hazard, Scene, any_position, any_solid, heap, scene }
+import ./solid { Solid, distance_to_feature, horizontal_distance }
 
 fn expect_true_contact(given: Scene) {
-  Scene { solid, at, triangle } = given
-  model = Model.new([triangle])
+  expect_true_contact_on([given.triangle], given.solid, given.at)
+}
+
+fn expect_true_contact_on(triangles: [Triangle], solid: Solid, at: Position) {
+  model = Model.new(copy triangles)
   tolerance = model.tolerance(solid.tip())
   contact = model.drop(solid.tip(), at) else {
-    expect horizontal_distance(at, triangle) >= solid.radius - tolerance
+    for triangle in triangles {
+      expect horizontal_distance(at, triangle) >= solid.radius - tolerance
+    }
+
     return
   }
 
   bottom = vec3(at.x, at.y, contact.height)
-  expect solid.clearance(bottom, triangle) >= -tolerance
+  for triangle in triangles { expect solid.clearance(bottom, triangle) >= -tolerance }
   expect solid.gap(bottom, contact.point).abs() <= tolerance
-  expect distance_to_feature(contact.point, triangle, contact.feature) <= tolerance
+  expect distance_to_feature(contact.point, triangles[contact.triangle], contact.feature)
+    <= tolerance
 }
 
 test "the tip touches what it names, sinks into nothing, and misses only what it can't reach" (
@@ -26,6 +33,30 @@ test "the tip touches what it names, sinks into nothing, and misses only what it
 ) {
   var rng = random.new(seed)
   for hazard in Hazard.all { expect_true_contact(scene(edit rng, hazard)) }
+}
+
+test "so do the sharpest, bluntest, smallest and largest tips" (seed: u64) {
+  var rng = random.new(seed)
+  for hazard in Hazard.all {
+    given = scene(edit rng, hazard)
+    radius = rng.choice([1e-25, 1e-9, given.solid.radius, 1e9, 1e25]) else panic("it has choices")
+    degrees = rng.choice([1e-23, 1e-6, 179.999999, 180.0]) else panic("it has choices")
+    expect_true_contact(Scene { ..given, solid: Solid { ..given.solid, radius, degrees } })
+  }
+}
+
+test "among many triangles, the tip sinks into none and touches the one that it names" (seed: u64) {
+  expect_true_contact_on_heap(seed)
+}
+
+test "a tie that only just counts is still touched" {
+  expect_true_contact_on_heap(15126448424565067533)
+}
+
+fn expect_true_contact_on_heap(seed: u64) {
+  var rng = random.new(seed)
+  (triangles, solid, at) = (heap(edit rng, 12), any_solid(edit rng), any_position(edit rng))
+  expect_true_contact_on(triangles, solid, at)
 }
 
 test "a tip whose rim just meets the top of a ramp doesn't fall through it" {

@@ -46,11 +46,11 @@ test "rounding doesn't decide a tie" {
   expect contact(each([east, west], [west, east]), Tip.round(1.3), 0.0, y).triangle == 0
 }
 
-test "a tie keeps the greater height, and a difference beyond the tolerance is no tie" {
+test "a tie keeps the greater height, and a difference beyond half the tolerance is no tie" {
   tip = each_tip(1.0)
-  tied = contact(square(9.0, 0.0) + square(9.0, 0.9e-11), tip, 5.0, 0.0)
-  expect tied.triangle == 0 and tied.height == 0.9e-11
-  expect contact(square(9.0, 0.0) + square(9.0, 1.1e-11), tip, 5.0, 0.0).triangle == 2
+  tied = contact(square(9.0, 0.0) + square(9.0, 0.49e-11), tip, 5.0, 0.0)
+  expect tied.triangle == 0 and tied.height == 0.49e-11
+  expect contact(square(9.0, 0.0) + square(9.0, 0.51e-11), tip, 5.0, 0.0).triangle == 2
 }
 
 test "nothing beneath the tip is a miss, and its rim counts as part of it" {
@@ -95,4 +95,15 @@ test "many positions get the answers that each would alone, in order" {
   expect contacts.any(contact => contact is none) and contacts.any(contact => contact is not none)
   expect model.drop_all(tip, []).is_empty()
   expect model.drop_all(tip, positions + [vec2(0.0, F64.nan())]) fails :bad_position(900)
+}
+
+test "the tolerance follows the largest coordinate and the radius" {
+  expect Model.new(square(2.0, -7.0)).tolerance(each_tip(3.0)).is_near(1e-11, 1e-25)
+}
+
+test "within a triangle, a corner is named before an edge, and an edge before the face" {
+  floor = square(10.0, 0.0)[..1]
+  expect contact(floor, Tip.flat(2.0), 9.0, -9.0).feature == :corner(:b)
+  expect contact(floor, Tip.flat(2.0), 9.0, 0.0).feature == :edge(:bc)
+  expect contact(floor, Tip.flat(2.0), 5.0, -5.0).feature == :face
 }

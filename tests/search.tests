@@ -10,8 +10,9 @@ import ./shapes { each_tip }
 fn scan(model: Model, tip: Tip, at: Position) -> (F64, Int)? {
   heights = model.triangles.map(triangle => Model.new([triangle]).drop(tip, at)?.height)
   highest = try heights.filter_map(height => height).max()
-  first =
-    heights.find_where(each => each is some(height) and height >= highest - model.tolerance(tip))
+  first = heights.find_where(
+    each => each is some(height) and height >= highest - model.tolerance(tip) / 2.0
+  )
   (highest, try first)
 }
 

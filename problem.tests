@@ -1,0 +1,4 @@
+test "a problem says what was wrong, and where" {
+  expect "{Problem.bad_triangle(7)}" == "triangle 7 has a coordinate that isn't from -1e25 to 1e25"
+  expect "{Problem.too_many_samples(50)}" == "the path needs more than max_samples, which is 50"
+}
