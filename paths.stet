@@ -161,9 +161,10 @@ fn Model.dips_below(self, tip: Tip, from: Sample, to: Sample, level: F64, min_st
     return false
   }
 
-  // allow(may-not-terminate): each call halves the stretch, and an F64 can only be halved so often.
   middle = @sample(tip, halfway(from.position, to.position))
   contact = middle.contact else return true
+
+  // allow(may-not-terminate): each call halves the stretch, and an F64 can only be halved so often.
   contact.height < level
     or @dips_below(tip, from, middle, level, min_step)
     or @dips_below(tip, middle, to, level, min_step)
