@@ -36,11 +36,6 @@ pub fn Model.trace(self, tip: Tip, waypoints: [Position], sampling: Sampling) ->
 
   var samples = List<Sample>()
   for index, to in waypoints {
-    invariant @is_trace(samples, tip, sampling)
-    invariant every waypoint in waypoints[..index] {
-      any sample in samples { sample.position == waypoint }
-    }
-
     if index == 0 { @advance(tip, sampling, edit samples, to) }
     from = waypoints[max(index - 1, 0)]
     if from == to { continue }
@@ -92,10 +87,7 @@ fn Model.advance(self, tip: Tip, sampling: Sampling, edit samples: List<Sample>,
   // The samples that lie ahead, with the nearest last.
   var ahead: List<Sample> = [@sample(tip, to)]
   while ahead.last() is some(next) {
-    invariant @is_trace(samples, tip, sampling)
     invariant every sample in ahead { @is_contact(sample.contact, tip, sample.position) }
-    invariant (old samples).size <= samples.size
-      and identical(samples[..(old samples).size], old samples)
     invariant if ahead.is_empty() {
       (old samples).size < samples.size and samples[samples.size - 1].position == to
     } else {

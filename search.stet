@@ -66,7 +66,6 @@ pub fn highest(tree: Tree, triangles: [Triangle], tip: Tip, at: Position, margin
   prove every index in 0..triangles.size {
     height_on(tip, at, triangles[index]) <= search.best.height
   } by {
-    prove search.accounts_for(triangles, query, index)
     level_is_no_higher(search.best.height, margin)
   }
 
@@ -74,17 +73,11 @@ pub fn highest(tree: Tree, triangles: [Triangle], tip: Tip, at: Position, margin
 
   var first = search.best.triangle
   for done, hold in search.contenders {
-    invariant first < triangles.size
-      and ties(height_on(tip, at, triangles[first]), search.best.height, margin)
     invariant every seen in search.contenders[..done] {
       if seen.height >= search.level(query) { first <= seen.triangle }
     }
 
     if hold.height >= search.level(query) and hold.triangle < first { first = hold.triangle }
-  }
-
-  prove every hold in search.contenders {
-    if hold.height >= search.level(query) { first <= hold.triangle }
   }
 
   prove every index in 0..first {

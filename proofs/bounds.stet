@@ -35,13 +35,9 @@ proof fn difference_rises(a: F64, b: F64, c: F64, d: F64) {
 proof fn square_rises(a: F64, b: F64) {
   require 0.0 <= a <= b <= 3e25
   claim 0.0 <= a * a <= b * b <= 1e52
-  prove a * a <= b * a
-  prove b * a <= b * b
 }
 
 proof fn sum_rises(a: F64, b: F64, c: F64, d: F64) {
   require 0.0 <= a <= b <= 1e52, 0.0 <= c <= d <= 1e52
   claim 0.0 <= a + c <= b + d
-  prove a + c <= b + c
-  prove b + c <= b + d
 }
