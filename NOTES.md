@@ -13,3 +13,10 @@
 4. Adding triangles never lowers a height, not even by a rounding, and never turns a contact into a miss.
 5. A position is a miss exactly when no triangle is beneath the tip.
 6. A traced path visits all of its waypoints in order, and steps over no wall or slot: samples are added until the height between each two neighbors stays within `max_change` of both, or they're `min_step` apart. Only a dip narrower than `min_step` can go unseen.
+
+## Other rules
+- The rim is part of the tip, so a triangle at exactly the radius is touched. Where that distance can't be worked out exactly, rounding decides.
+- A tip has a shaft of its own radius above it, and never goes under an overhang.
+- A flat tip that lies on a level face, and on none of its edges, names the point under its axis.
+- A waypoint that's repeated at once gets one sample, and a path with no waypoints gets none.
+- A model with no triangles is allowed, and every position misses it.

@@ -59,4 +59,5 @@ These hold exactly, with rounding taken into account, for calls that return. The
 
 ## What's only tested
 - That the height on a single triangle is right: the tip sinks into nothing by more than the tolerance, touches the feature and point that it names, and misses only what it can't reach. A slow numerical search judges that, on slivers, walls, contacts at the rim and extreme sizes.
+- The size of the tolerance and of a tie, and the order of features within a triangle.
 - That a path's samples are in order, on its lines and at most `step` apart, and that no wall or slot hides between them.

@@ -62,7 +62,10 @@ pub spec fn Model.is_trace(self, samples: [Sample], tip: Tip, sampling: Sampling
 }
 
 spec fn is_small_move(from: Sample, to: Sample, sampling: Sampling) -> Bool {
-  if are_close(from.position, to.position, sampling.min_step) { return true }
+  if (to.position - from.position).length() <= sampling.min_step { return true }
+
+  middle = (from.position + to.position) / 2.0
+  if middle == from.position or middle == to.position { return true }
 
   match (from.contact, to.contact) {
     (some(one), some(other)) => not (one.height - other.height > sampling.max_change
