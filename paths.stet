@@ -22,6 +22,7 @@ pub data Sample { position: Position, contact: Contact? }
 pub fn Model.trace(self, tip: Tip, waypoints: [Position], sampling: Sampling) -> List<Sample>
     fails Problem {
   claim if succeeds { @is_trace(result, tip, sampling) }
+  claim if succeeds { visits_in_order(result, waypoints) }
   claim if succeeds {
     every waypoint in waypoints {
       any sample in result { sample.position == waypoint }
@@ -36,6 +37,9 @@ pub fn Model.trace(self, tip: Tip, waypoints: [Position], sampling: Sampling) ->
 
   var samples = List<Sample>()
   for index, to in waypoints {
+    invariant visits_in_order(samples, waypoints[..index])
+
+    spec earlier = samples
     if index == 0 { @advance(tip, sampling, edit samples, to) }
     from = waypoints[max(index - 1, 0)]
     if from == to { continue }
@@ -43,13 +47,29 @@ pub fn Model.trace(self, tip: Tip, waypoints: [Position], sampling: Sampling) ->
     steps = ((to - from).length() / sampling.step).ceil().to_int(0, sampling.max_samples)
       else fail :too_many_samples(sampling.max_samples)
     for step in 1..steps {
+      invariant earlier.size <= samples.size and identical(samples[..earlier.size], earlier)
+
       @advance(tip, sampling, edit samples, from + (to - from) * F64(step) / F64(steps))
     }
 
     @advance(tip, sampling, edit samples, to)
+    prove visits_in_order(samples[..earlier.size], waypoints[..index])
   }
 
   samples
+}
+
+// The samples start at the first waypoint, end at the last, and stop at each of the others in turn.
+// A place that the path comes back to needs a new sample, unless it never left.
+pub spec fn visits_in_order(samples: [Sample], waypoints: [Position]) -> Bool {
+  last = waypoints.last() else return samples.is_empty()
+  if not (samples.last() is some(end) and end.position == last) { return false }
+
+  earlier = waypoints[..waypoints.size - 1]
+  previous = earlier.last() else return samples.size == 1
+  if previous == last { return visits_in_order(samples, earlier) }
+
+  any count in 1..samples.size { visits_in_order(samples[..count], earlier) }
 }
 
 // Each sample has the contact for its own position, and no two neighbors jump.
@@ -86,6 +106,7 @@ fn Model.advance(self, tip: Tip, sampling: Sampling, edit samples: List<Sample>,
   }
 
   claim if succeeds { samples[samples.size - 1].position == to }
+  claim if succeeds and (old samples).is_empty() { samples.size == 1 }
 
   // The samples that lie ahead, with the nearest last.
   var ahead: List<Sample> = [@sample(tip, to)]
@@ -96,6 +117,8 @@ fn Model.advance(self, tip: Tip, sampling: Sampling, edit samples: List<Sample>,
     } else {
       ahead[0].position == to
     }
+
+    invariant if (old samples).is_empty() { samples.size + ahead.size == 1 }
 
     decreases 2 * (sampling.max_samples - samples.size) - ahead.size + 2
 

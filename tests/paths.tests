@@ -1,4 +1,4 @@
-import random
+import random { Rng }
 import tipdrop { Contact, Model, Position, Sample, Sampling, Tip, Triangle }
 import vectors { vec2, vec3 }
 import ./scenes { any_position, any_solid, heap }
@@ -19,6 +19,15 @@ test "level ground gets even steps, and a sample at each waypoint" {
   expect samples.all(sample => sample.contact?.height == 2.0)
   expect positions(samples)
     == [vec2(0.0, 0.0), vec2(0.75, 0.0), vec2(1.5, 0.0), vec2(1.5, -1.0), vec2(1.5, -2.0)]
+}
+
+test "a path that comes back to a place is sampled there again" {
+  (model, tip) = (Model.new(square(9.0, 2.0)), each_tip(1.0))
+  (a, b, c) = (vec2(0.0, 0.0), vec2(2.0, 0.0), vec2(2.0, 1.0))
+  expect positions(model.trace(tip, [a, b, c, a], Sampling { ..usual, step: 9.0 })) == [a, b, c, a]
+
+  middle = vec2(1.0, 0.0)
+  expect positions(model.trace(tip, [a, b, b, a, b], usual)) == [a, middle, b, middle, a, middle, b]
 }
 
 test "a path may be empty, a single point or wholly off the model" {
@@ -69,17 +78,38 @@ test "so does one that passes a corner at exactly the tip's radius" {
   expect_good_path(279552143664388384)
 }
 
+// The tests above judge one leg, and this carries them over to any number.
+test "a path of many legs has the samples of each leg in turn" (seed: u64) {
+  var rng = random.new(seed)
+  (model, tip) = (Model.new(heap(edit rng, rng.below(30))), any_solid(edit rng).tip())
+  (waypoints, sampling) = (any_route(edit rng), any_sampling(edit rng))
+
+  var joined: List<Sample> = [
+    Sample { position: waypoints[0], contact: model.drop(tip, waypoints[0]) },
+  ]
+  for index in 1..waypoints.size {
+    joined.extend(model.trace(tip, waypoints[index - 1..=index], sampling)[1..])
+  }
+
+  expect model.trace(tip, waypoints, sampling) == joined
+}
+
+// It goes among a few places, so it often stays at one, comes back to one or repeats a leg.
+fn any_route(edit rng: Rng) -> List<Position> {
+  places = List.filled_by(2 + rng.below(4), _ => any_position(edit rng))
+  List.filled_by(1 + rng.below(20), _ => places[rng.below(places.size)])
+}
+
+fn any_sampling(edit rng: Rng) -> Sampling {
+  Sampling { step: 0.5 + 9.0 * rng.float(), max_change: 0.02 + rng.float(), min_step: 1e-7 }
+}
+
 fn expect_good_path(seed: u64) {
   var rng = random.new(seed)
   (model, solid) = (Model.new(heap(edit rng, rng.below(30))), any_solid(edit rng))
   tip = solid.tip()
   (start, end) = (any_position(edit rng), any_position(edit rng))
-  sampling = Sampling {
-    step: 0.5 + 9.0 * rng.float(),
-    max_change: 0.02 + rng.float(),
-    min_step: 1e-7,
-  }
-
+  sampling = any_sampling(edit rng)
   samples = model.trace(tip, [start, end], sampling)
   expect samples[0].position == start and samples[samples.size - 1].position == end
   expect samples.all(sample => sample.contact == model.drop(tip, sample.position))
