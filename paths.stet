@@ -14,6 +14,11 @@ pub data Sampling {
   max_samples: Size = 10_000_000,
 }
 
+// This is false for a NaN.
+pub spec fn Sampling.is_valid(self) -> Bool {
+  @step > 0.0 and @max_change > 0.0 and @min_step > 0.0
+}
+
 // The contact is none for a miss.
 pub data Sample { position: Position, contact: Contact? }
 
@@ -21,6 +26,15 @@ pub data Sample { position: Position, contact: Contact? }
 // Each waypoint has a sample, but one that's repeated at once doesn't get a second.
 pub fn Model.trace(self, tip: Tip, waypoints: [Position], sampling: Sampling) -> List<Sample>
     fails Problem {
+  // Good input is only ever refused for needing too many samples.
+  claim if not sampling.is_valid() {
+    fails :bad_sampling
+  } else if waypoints.find_where(at => not is_position(at)) is some(index) {
+    fails :bad_position(named) and named == index
+  } else {
+    succeeds or (fails :too_many_samples(limit) and limit == sampling.max_samples)
+  }
+
   claim if succeeds { @is_trace(result, tip, sampling) }
   claim if succeeds { visits_in_order(result, waypoints) }
   claim if succeeds {
@@ -100,6 +114,7 @@ fn Model.advance(self, tip: Tip, sampling: Sampling, edit samples: List<Sample>,
     fails Problem {
   proved require @is_trace(samples, tip, sampling)
 
+  claim succeeds or (fails :too_many_samples(limit) and limit == sampling.max_samples)
   claim if succeeds { @is_trace(samples, tip, sampling) }
   claim if succeeds {
     (old samples).size < samples.size and identical(samples[..(old samples).size], old samples)

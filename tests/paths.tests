@@ -175,6 +175,26 @@ test "a path that needs more than max_samples is refused" {
   )
 }
 
+test "any path is accepted if its samples just fit, and refused if one doesn't" (seed: u64) {
+  var rng = random.new(seed)
+  (model, tip) = (Model.new(heap(edit rng, rng.below(30))), any_solid(edit rng).tip())
+  (waypoints, sampling) = (any_route(edit rng), any_sampling(edit rng))
+  samples = model.trace(tip, waypoints, sampling)
+  expect model.trace(tip, waypoints, Sampling { ..sampling, max_samples: samples.size }) == samples
+
+  too_few = Sampling { ..sampling, max_samples: samples.size - 1 }
+  expect model.trace(tip, waypoints, too_few) fails :too_many_samples(limit)
+    and limit == too_few.max_samples
+}
+
+test "a path may have very many waypoints, or very many steps" {
+  (model, tip) = (Model.new(square(9.0, 2.0)), Tip.round(1.0))
+  waypoints = List.filled_by(70_000, i => vec2(F64(i % 2), F64(i) / 10_000.0))
+  sampling = Sampling { ..usual, step: 2.0, max_samples: waypoints.size }
+  expect positions(model.trace(tip, waypoints, sampling)) == waypoints
+  expect along_x(model, tip, 0.0, 1.0, Sampling { ..usual, step: 1.0 / 65_536.0 }).size == 65_537
+}
+
 test "bad sampling and bad waypoints are refused" {
   (model, tip) = (Model.new(pyramid()), Tip.round(1.0))
   bad = each(0.0, -1.0, F64.nan())
