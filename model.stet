@@ -1,10 +1,10 @@
 // Lowers a tip onto a whole model.
 
-part paths
+part paths, proofs/paths
 
 import parallel
 import ./features { Feature }
-import ./geometry { Point, Position, Triangle, is_position, larger, max_length }
+import ./geometry { Point, Position, Triangle, is_position, larger, max_length, smaller }
 import ./problem { Problem }
 import ./search
 import ./sweep

@@ -86,20 +86,19 @@ pub spec fn visits_in_order(samples: [Sample], waypoints: [Position]) -> Bool {
   any count in 1..samples.size { visits_in_order(samples[..count], earlier) }
 }
 
-// Each sample has the contact for its own position, and no two neighbors jump.
+// Each sample has the contact for its own position, no two neighbors jump, and nothing hides
+// between them.
 pub spec fn Model.is_trace(self, samples: [Sample], tip: Tip, sampling: Sampling) -> Bool {
   samples.size <= sampling.max_samples
     and (every sample in samples { @is_contact(sample.contact, tip, sample.position) })
     and every index in 1..samples.size {
       is_small_move(samples[index - 1], samples[index], sampling)
+        and @has_no_slot(tip, samples[index - 1], samples[index], sampling)
     }
 }
 
 spec fn is_small_move(from: Sample, to: Sample, sampling: Sampling) -> Bool {
-  if (to.position - from.position).length() <= sampling.min_step { return true }
-
-  middle = (from.position + to.position) / 2.0
-  if middle == from.position or middle == to.position { return true }
+  if is_shortest_move(from.position, to.position, sampling.min_step) { return true }
 
   match (from.contact, to.contact) {
     (some(one), some(other)) => not (one.height - other.height > sampling.max_change
@@ -107,6 +106,56 @@ spec fn is_small_move(from: Sample, to: Sample, sampling: Sampling) -> Bool {
     (none, none) => true
     else => false
   }
+}
+
+spec fn is_shortest_move(from: Position, to: Position, min_step: F64) -> Bool {
+  middle = (from + to) / 2.0
+  (to - from).length() <= min_step or middle == from or middle == to
+}
+
+// Between two contacts, the tip doesn't sink more than max_change below the higher of them.
+spec fn Model.has_no_slot(self, tip: Tip, from: Sample, to: Sample, sampling: Sampling) -> Bool {
+  one = from.contact else return true
+  other = to.contact else return true
+  (low, high) = (min(one.height, other.height), max(one.height, other.height))
+
+  // Rounding mustn't put the level above the lower one.
+  level = if high - sampling.max_change < low { high - sampling.max_change } else { low }
+  every halvings: Size {
+    @is_held_up(tip, from.position, to.position, level, sampling.min_step, halvings)
+  }
+}
+
+// However often the stretch is halved, some triangle holds the tip up to `level` at the cut. A
+// piece is let off only once it's within `min_step`, or if one triangle holds the tip at both of
+// its ends.
+spec fn Model.is_held_up(
+  self,
+  tip: Tip,
+  from: Position,
+  to: Position,
+  level: F64,
+  min_step: F64,
+  halvings: Int,
+) -> Bool {
+  if halvings <= 0 or is_shortest_move(from, to, min_step) { return true }
+  if @is_bridged(tip, from, to, level) { return true }
+
+  middle = (from + to) / 2.0
+  (any triangle in @triangles { @holds(tip, middle, triangle, level) })
+    and @is_held_up(tip, from, middle, level, min_step, halvings - 1)
+    and @is_held_up(tip, middle, to, level, min_step, halvings - 1)
+}
+
+spec fn Model.is_bridged(self, tip: Tip, from: Position, to: Position, level: F64) -> Bool {
+  any triangle in @triangles {
+    @holds(tip, from, triangle, level) and @holds(tip, to, triangle, level)
+  }
+}
+
+spec fn Model.holds(self, tip: Tip, at: Position, triangle: Triangle, level: F64) -> Bool {
+  height = search.height_on(tip, at, triangle)
+  height > -F64.infinity() and height >= level - @tolerance(tip)
 }
 
 // Adds a sample at `to`, after any that are needed on the way there from the last one.
@@ -163,7 +212,11 @@ fn Model.needs_sample_between(
   from: Sample,
   to: Sample,
 ) -> Bool {
+  proved require @is_contact(from.contact, tip, from.position)
+  proved require @is_contact(to.contact, tip, to.position)
+
   claim result or is_small_move(from, to, sampling)
+  claim result or @has_no_slot(tip, from, to, sampling)
 
   if are_close(from.position, to.position, sampling.min_step) { return false }
 
@@ -172,7 +225,7 @@ fn Model.needs_sample_between(
       (low, high) = (min(one.height, other.height), max(one.height, other.height))
       high - low > sampling.max_change
         or @rises_above(tip, from, to, low + sampling.max_change)
-        or @dips_below(tip, from, to, high - sampling.max_change, sampling.min_step)
+        or @dips_below(tip, from, to, smaller(high - sampling.max_change, low), sampling.min_step)
     }
     (none, none) => @rises_above(tip, from, to, -F64.infinity())
     else => true
@@ -189,6 +242,12 @@ fn Model.rises_above(self, tip: Tip, from: Sample, to: Sample, level: F64) -> Bo
 // Along a line, the height on any one triangle is concave. So a triangle that holds the tip up at
 // both ends holds it up all the way, and only the stretches that lack one have to be probed.
 fn Model.dips_below(self, tip: Tip, from: Sample, to: Sample, level: F64, min_step: F64) -> Bool {
+  proved require @stands_at(tip, from, level), @stands_at(tip, to, level)
+
+  claim result or every halvings: Size {
+    @is_held_up(tip, from.position, to.position, level, min_step, halvings)
+  }
+
   if are_close(from.position, to.position, min_step) { return false }
   if @still_holds(tip, from, to.position, level) or @still_holds(tip, to, from.position, level) {
     return false
@@ -196,6 +255,7 @@ fn Model.dips_below(self, tip: Tip, from: Sample, to: Sample, level: F64, min_st
 
   middle = @sample(tip, halfway(from.position, to.position))
   contact = middle.contact else return true
+  proof named_triangle_holds(self, tip, middle, level)
 
   // allow(may-not-terminate): each call halves the stretch, and an F64 can only be halved so often.
   contact.height < level
@@ -206,7 +266,14 @@ fn Model.dips_below(self, tip: Tip, from: Sample, to: Sample, level: F64, min_st
 // Whether a sample's triangle also holds the tip up to `level` at another position. The triangle
 // may only have tied, so without some slack, ground right at that level would be probed all along.
 fn Model.still_holds(self, tip: Tip, sample: Sample, at: Position, level: F64) -> Bool {
+  proved require @stands_at(tip, sample, level)
+
+  claim if result {
+    @is_bridged(tip, sample.position, at, level) and @is_bridged(tip, at, sample.position, level)
+  }
+
   contact = sample.contact else return false
+  proof named_triangle_holds(self, tip, sample, level)
   height = search.height_on(tip, at, @triangles[contact.triangle])
   height.is_finite() and height >= level - @tolerance(tip)
 }

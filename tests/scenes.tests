@@ -87,7 +87,7 @@ fn any_direction(edit rng: Rng) -> Position {
   vec2(angle.cos(), angle.sin())
 }
 
-fn one_of<T: Copy>(edit rng: Rng, choices: [T]) -> T { choices[rng.below(choices.size)] }
+pub fn one_of<T: Copy>(edit rng: Rng, choices: [T]) -> T { choices[rng.below(choices.size)] }
 
 // A heap of triangles. On a coarse grid they share corners, edges and planes, so that many tie.
 pub fn heap(edit rng: Rng, count: Size) -> List<Triangle> {
