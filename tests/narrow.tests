@@ -3,12 +3,28 @@
 import random { Rng }
 import tipdrop { Model, Sampling, Triangle }
 import vectors { vec2, vec3 }
+import ./frames { any_frame }
 import ./scenes { any_solid, one_of }
 import ./shapes { square }
 import ./solid { Solid }
 
-// The path goes along the x axis from 0 to 10, on ground that's at z = 0.
-const waypoints = [vec2(0.0, 0.0), vec2(10.0, 0.0)]
+// Traces along the x axis from 0 to 10, with everything moved to some frame. Returns each sample's
+// height as it would be without the frame, or none for a miss.
+fn heights_in_any_frame(
+  edit rng: Rng,
+  triangles: [Triangle],
+  solid: Solid,
+  sampling: Sampling,
+) -> List<F64?> {
+  frame = any_frame(edit rng)
+  waypoints = [frame.position(vec2(0.0, 0.0)), frame.position(vec2(10.0, 0.0))]
+  Model.new(frame.triangles(triangles))
+    .trace(frame.solid(solid).tip(), waypoints, frame.sampling(sampling))
+    .map(sample => sample.contact.map(contact => contact.height / frame.scale - frame.shift.z))
+}
+
+// In these units, no frame's tolerance is as much as this.
+const slack = 4e-8
 
 fn any_sampling(edit rng: Rng) -> Sampling {
   Sampling {
@@ -36,9 +52,11 @@ test "a slot is found if it's only just wider than min_step and deeper than max_
     solid = Solid { ..any_solid(edit rng), kind: :flat, radius: 0.01 + 0.5 * rng.float() }
     banks = [bank(start - solid.radius, -20.0), bank(start + width + solid.radius, 20.0)]
     has_floor = rng.chance(0.5)
-    model = Model.new(banks + if has_floor { square(20.0, -depth) } else { [] })
-    expect model.trace(solid.tip(), waypoints, sampling)
-      .any(sample => sample.contact?.height == if has_floor { -depth } else { none })
+    triangles = banks + if has_floor { square(20.0, -depth) } else { [] }
+    expect heights_in_any_frame(edit rng, triangles, solid, sampling).any(found => match found {
+      some(height) => has_floor and (height + depth).abs() < 1e-10
+      none => not has_floor
+    })
   }
 }
 
@@ -51,13 +69,30 @@ test "so is a dip where a ball or a cone sinks between two banks, and never leav
     solid = Solid { kind: one_of(edit rng, [:round, :cone]), radius: 1.0, degrees: 90.0 }
 
     // This far past a bank's edge, the tip has sunk by max_change.
-    sunk = sampling.max_change
+    sunk = sampling.max_change + slack
     past = if solid.kind == :cone { sunk } else { (sunk * (2.0 - sunk)).sqrt() }
     (start, width) = (1.0 + 7.0 * rng.float(), 1.01 * sampling.min_step)
-    model = Model.new([bank(start - past, -20.0), bank(start + width + past, 20.0)])
+    banks = [bank(start - past, -20.0), bank(start + width + past, 20.0)]
 
     // The dip goes more than max_change below the banks, so a sample on a bank can't be next to it.
-    expect model.trace(solid.tip(), waypoints, sampling)
-      .any(sample => sample.contact is some(contact) and contact.height < 0.0)
+    expect heights_in_any_frame(edit rng, banks, solid, sampling)
+      .any(found => found is some(height) and height < -slack / 2.0)
+  }
+}
+
+test "a thin wall or a spike is found if it's only just higher than max_change" (seed: u64) {
+  var rng = random.new(seed)
+  for _ in 0..20 {
+    sampling = any_sampling(edit rng)
+    solid = Solid { ..any_solid(edit rng), radius: sampling.min_step * (1.0 + 40.0 * rng.float()) }
+    top = vec3(1.0 + 8.0 * rng.float(), 0.0, 1.01 * sampling.max_change + slack)
+    along = one_of(edit rng, [vec3(0.0, 0.0, 0.0), vec3(0.5 * rng.float() - 0.25, 3.0, 0.0)])
+    wall = Triangle { a: top + along, b: top - along, c: vec3(top.x, 0.0, -1.0) }
+
+    // With no floor, a tip of any shape touches the wall for longer than min_step.
+    has_floor = solid.kind == :flat and rng.chance(0.7)
+    triangles = [wall] + if has_floor { square(20.0, 0.0) } else { [] }
+    expect heights_in_any_frame(edit rng, triangles, solid, sampling)
+      .any(found => found is some(height) and (not has_floor or (height - top.z).abs() < 1e-10))
   }
 }

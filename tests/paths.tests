@@ -1,6 +1,7 @@
 import random { Rng }
 import tipdrop { Contact, Model, Position, Sample, Sampling, Tip, Triangle }
 import vectors { vec2, vec3 }
+import ./frames { Frame, any_frame }
 import ./scenes { any_position, any_solid, heap }
 import ./shapes { each_tip, pyramid, square }
 import ./solid { Solid }
@@ -61,6 +62,13 @@ test "a thin wall or a spike between two level samples isn't stepped over" {
   expect samples.any(sample => sample.contact is some(contact) and contact.height > 0.998)
 }
 
+test "a wall that lifts the tip for less than min_step has samples that close on each side" {
+  wall = Triangle { a: vec3(3.3, -9.0, 1.0), b: vec3(3.3, 9.0, 1.0), c: vec3(3.3, 0.0, 0.0) }
+  samples = along_x(Model.new([wall] + each(square(20.0, 0.0), [])), each_tip(1e-9), 0.0, 10.0)
+  after = samples.find_where(sample => sample.position.x > 3.3) else panic("it ends at 10")
+  expect samples[after].position.x - samples[after - 1].position.x <= usual.min_step
+}
+
 test "a wall that the tip passes without touching adds no samples" {
   wall = Triangle { a: vec3(-9.0, -7.5, 5.0), b: vec3(7.5, 9.0, 5.0), c: vec3(0.0, 1.5, 0.0) }
   model = Model.new([wall] + each(square(20.0, 0.0), []))
@@ -71,11 +79,39 @@ test "a wall that the tip passes without touching adds no samples" {
 test "a path keeps to its lines, and stays within max_change of the samples on each side" (
   seed: u64,
 ) {
-  expect_good_path(seed)
+  expect_good_path(seed, Frame {})
 }
 
 test "so does one that passes a corner at exactly the tip's radius" {
-  expect_good_path(279552143664388384)
+  expect_good_path(279552143664388384, Frame {})
+}
+
+test "so does one of any size, far from the origin" (seed: u64, frame_seed: u64) {
+  var rng = random.new(frame_seed)
+  expect_good_path(seed, any_frame(edit rng))
+}
+
+// Scaling by a power of two rounds nothing, so this fails if any length is built into the package.
+test "the units make no difference to a path" (seed: u64) {
+  var rng = random.new(seed)
+  (triangles, solid) = (heap(edit rng, rng.below(30)), any_solid(edit rng))
+  (waypoints, sampling) = (any_route(edit rng), any_sampling(edit rng))
+  samples = Model.new(triangles).trace(solid.tip(), waypoints, sampling)
+
+  frame = Frame { scale: F64(2).powi(rng.between(-78, 78)) }
+  scaled = Model.new(frame.triangles(triangles)).trace(
+    frame.solid(solid).tip(),
+    waypoints.map(at => frame.position(at)),
+    frame.sampling(sampling),
+  )
+  expect scaled == samples.map(sample => Sample {
+    position: frame.position(sample.position),
+    contact: sample.contact.map(contact => Contact {
+      ..contact,
+      height: frame.height(contact.height),
+      point: frame.point(contact.point),
+    }),
+  })
 }
 
 // The tests above judge one leg, and this carries them over to any number.
@@ -104,12 +140,16 @@ fn any_sampling(edit rng: Rng) -> Sampling {
   Sampling { step: 0.5 + 9.0 * rng.float(), max_change: 0.02 + rng.float(), min_step: 1e-7 }
 }
 
-fn expect_good_path(seed: u64) {
+fn expect_good_path(seed: u64, frame: Frame) {
   var rng = random.new(seed)
-  (model, solid) = (Model.new(heap(edit rng, rng.below(30))), any_solid(edit rng))
+  model = Model.new(frame.triangles(heap(edit rng, rng.below(30))))
+  solid = frame.solid(any_solid(edit rng))
   tip = solid.tip()
-  (start, end) = (any_position(edit rng), any_position(edit rng))
-  sampling = any_sampling(edit rng)
+  (start, end) = (frame.position(any_position(edit rng)), frame.position(any_position(edit rng)))
+  sampling = frame.sampling(any_sampling(edit rng))
+
+  // Rounding grows with the distance from the origin.
+  rounding = 1e-12 * frame.scale * max(1.0, frame.shift.length() / 100.0)
   samples = model.trace(tip, [start, end], sampling)
   expect samples[0].position == start and samples[samples.size - 1].position == end
   expect samples.all(sample => sample.contact == model.drop(tip, sample.position))
@@ -117,10 +157,11 @@ fn expect_good_path(seed: u64) {
   for index in 1..samples.size {
     (from, to) = (samples[index - 1], samples[index])
     stride = to.position - from.position
-    expect stride.dot(end - start) > 0.0 and stride.cross(end - start).abs() < 1e-12
-    expect stride.length() <= sampling.step + 1e-12
+    expect stride.dot(end - start) > 0.0
+      and stride.cross(end - start).abs() < rounding * frame.scale
+    expect stride.length() <= sampling.step + rounding
     if stride.length() > sampling.min_step {
-      expect_steady(model, solid, from, to, sampling.max_change)
+      expect_steady(model, solid, from, to, sampling.max_change + 1000.0 * rounding)
     }
   }
 }
@@ -135,7 +176,7 @@ fn expect_steady(model: Model, solid: Solid, from: Sample, to: Sample, max_chang
     at = from.position.mix(to.position, F64(index) / 20.0)
     (low, high) = (height(model.drop(narrower, at)), height(model.drop(wider, at)))
     for neighbor in [height(from.contact), height(to.contact)] {
-      expect low <= neighbor + max_change + 1e-9 and high >= neighbor - max_change - 1e-9
+      expect low <= neighbor + max_change and high >= neighbor - max_change
     }
   }
 }

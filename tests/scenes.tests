@@ -82,7 +82,7 @@ pub fn any_solid(edit rng: Rng) -> Solid {
 // Each coordinate is from -3 to 3.
 pub fn any_point(edit rng: Rng) -> Point { vec3(rng.float(), rng.float(), rng.float()) * 6.0 - 3.0 }
 
-fn any_direction(edit rng: Rng) -> Position {
+pub fn any_direction(edit rng: Rng) -> Position {
   angle = tau * rng.float()
   vec2(angle.cos(), angle.sin())
 }
