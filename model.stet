@@ -75,7 +75,7 @@ pub fn Model.drop_all(self, tip: Tip, positions: [Position]) -> List<Contact?> f
 // Whether this has the height and the triangle that trying every triangle would give.
 pub spec fn Model.is_contact(self, found: Contact?, tip: Tip, at: Position) -> Bool {
   hold = found.map(contact => search.Hold { triangle: contact.triangle, height: contact.height })
-  search.is_highest(hold, @triangles, tip, at, @tie_margin(tip))
+  is_position(at) and search.is_highest(hold, @triangles, tip, at, @tie_margin(tip))
 }
 
 fn check_positions(positions: [Position]) fails Problem {

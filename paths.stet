@@ -93,6 +93,7 @@ pub spec fn Model.is_trace(self, samples: [Sample], tip: Tip, sampling: Sampling
     and (every sample in samples { @is_contact(sample.contact, tip, sample.position) })
     and every index in 1..samples.size {
       is_small_move(samples[index - 1], samples[index], sampling)
+        and @has_no_wall(tip, samples[index - 1], samples[index], sampling)
         and @has_no_slot(tip, samples[index - 1], samples[index], sampling)
     }
 }
@@ -111,6 +112,21 @@ spec fn is_small_move(from: Sample, to: Sample, sampling: Sampling) -> Bool {
 spec fn is_shortest_move(from: Position, to: Position, min_step: F64) -> Bool {
   middle = (from + to) / 2.0
   (to - from).length() <= min_step or middle == from or middle == to
+}
+
+// No triangle lifts the tip more than max_change above the lower of two contacts, and none touches
+// it between two misses.
+spec fn Model.has_no_wall(self, tip: Tip, from: Sample, to: Sample, sampling: Sampling) -> Bool {
+  if is_shortest_move(from.position, to.position, sampling.min_step) { return true }
+
+  level = match (from.contact, to.contact) {
+    (some(one), some(other)) => min(one.height, other.height) + sampling.max_change
+    else => -F64.infinity()
+  }
+
+  every triangle in @triangles {
+    not sweep.lifts(triangle, tip, from.position, to.position, level)
+  }
 }
 
 // Between two contacts, the tip doesn't sink more than max_change below the higher of them.
@@ -161,7 +177,7 @@ spec fn Model.holds(self, tip: Tip, at: Position, triangle: Triangle, level: F64
 // Adds a sample at `to`, after any that are needed on the way there from the last one.
 fn Model.advance(self, tip: Tip, sampling: Sampling, edit samples: List<Sample>, to: Position)
     fails Problem {
-  proved require @is_trace(samples, tip, sampling)
+  proved require sampling.is_valid(), @is_trace(samples, tip, sampling)
 
   claim succeeds or (fails :too_many_samples(limit) and limit == sampling.max_samples)
   claim if succeeds { @is_trace(samples, tip, sampling) }
@@ -214,8 +230,10 @@ fn Model.needs_sample_between(
 ) -> Bool {
   proved require @is_contact(from.contact, tip, from.position)
   proved require @is_contact(to.contact, tip, to.position)
+  proved require sampling.is_valid()
 
   claim result or is_small_move(from, to, sampling)
+  claim result or @has_no_wall(tip, from, to, sampling)
   claim result or @has_no_slot(tip, from, to, sampling)
 
   if are_close(from.position, to.position, sampling.min_step) { return false }
@@ -233,6 +251,13 @@ fn Model.needs_sample_between(
 }
 
 fn Model.rises_above(self, tip: Tip, from: Sample, to: Sample, level: F64) -> Bool {
+  proved require is_position(from.position), is_position(to.position)
+  proved require (to.position - from.position).length() > 0.0
+
+  claim result == any triangle in @triangles {
+    sweep.lifts(triangle, tip, from.position, to.position, level)
+  }
+
   @tree is some(tree)
     and sweep.rises_above(tree, @triangles, tip, from.position, to.position, level)
 }

@@ -4,14 +4,24 @@
 // land on. But between its ends, the moving tip fills a level prism whose cross-section is the
 // tip's own. Seen along the move, that's the tip standing still, so the same solvers apply.
 
+part proofs/sweep
+
 import vectors { vec2, vec3 }
-import ./bounds { Bounds }
+import ./bounds as boxes { Bounds }
 import ./features
-import ./geometry { Point, Position, Triangle, at_x, larger }
+import ./geometry { Point, Position, Triangle, at_x, is_position, larger, smaller }
 import ./tip { Tip }
 import ./tree { Tree }
 
 type Move { tip: Tip, from: Position, to: Position, direction: Position, length: F64 }
+
+fn Move.new(tip: Tip, from: Position, to: Position) -> Move {
+  length = (to - from).length()
+
+  // On a move so short that its square loses digits, the quotient can be past 1.
+  direction = ((to - from) / length).map(part => larger(smaller(part, 1.0), -1.0))
+  Move { tip, from, to, direction, length }
+}
 
 // Whether the tip would stand above `level` anywhere on the line, given that it doesn't at either
 // end. With a level of minus infinity, that's whether it would touch anything.
@@ -23,35 +33,71 @@ pub fn rises_above(
   to: Position,
   level: F64,
 ) -> Bool {
-  direction = (to - from).normalize() else return false
-  Move { tip, from, to, direction, length: (to - from).length() }.is_lifted_by(
-    tree, triangles, level,
-  )
+  proved require is_position(from), is_position(to), (to - from).length() > 0.0
+  proved require tree.fits(triangles), every index in 0..triangles.size { tree.has(index) }
+
+  claim result == any triangle in triangles { lifts(triangle, tip, from, to, level) }
+
+  Move.new(tip, from, to).is_lifted_by(tree, triangles, level)
+}
+
+// The same for one triangle. As in a drop, its height is capped by the ceiling of its box.
+pub spec fn lifts(triangle: Triangle, tip: Tip, from: Position, to: Position, level: F64) -> Bool {
+  Move.new(tip, from, to).meets(triangle, level)
+}
+
+spec fn Move.meets(self, triangle: Triangle, level: F64) -> Bool {
+  not @ceiling(Bounds.of(triangle)) <= level and @is_lifted_by_edges(triangle, level)
 }
 
 fn Move.is_lifted_by(self, tree: Tree, triangles: [Triangle], level: F64) -> Bool {
-  if @ceiling(tree.bounds) <= level { return false }
+  proved require @is_valid(), tree.fits(triangles)
 
-  if tree.halves is some(halves) {
-    return @is_lifted_by(halves.one, triangles, level)
-      or @is_lifted_by(halves.other, triangles, level)
+  claim result
+    == any index in 0..triangles.size { tree.has(index) and @meets(triangles[index], level) }
+
+  if @ceiling(tree.bounds) <= level {
+    prove every index in 0..triangles.size {
+      if tree.has(index) { @ceiling(Bounds.of(triangles[index])) <= level }
+    } by {
+      ceiling_covers(self, tree, triangles, index)
+    }
+
+    return false
   }
 
-  // A prism that rests on a face does so along a line, which runs on to an edge or to an end.
-  triangle = triangles[tree.first]
+  halves = tree.halves else return @is_lifted_by_edges(triangles[tree.first], level)
+  @is_lifted_by(halves.one, triangles, level) or @is_lifted_by(halves.other, triangles, level)
+}
+
+// A prism that rests on a face does so along a line, which runs on to an edge or to an end.
+fn Move.is_lifted_by_edges(self, triangle: Triangle, level: F64) -> Bool {
   (a, b, c) = (@relative(triangle.a), @relative(triangle.b), @relative(triangle.c))
   @height_on_edge(a, b) > level or @height_on_edge(b, c) > level or @height_on_edge(c, a) > level
 }
 
 // Nothing in the box holds the prism higher than this.
 fn Move.ceiling(self, box: Bounds) -> F64 {
-  (low, high) = (vec2(box.west, box.south), vec2(box.east, box.north))
-
   // The box is at least as far away as it is from the move's own box, or from its endless line.
-  apart = (low - @from.max(@to)).max(@from.min(@to) - high).max(vec2(0.0, 0.0))
-  half_width = (high - low).dot(@direction.perpendicular().abs()) / 2.0
-  aside = larger(@direction.cross((low + high) / 2.0 - @from).abs() - half_width, 0.0)
-  box.ceiling_at(@tip, larger(apart.length_squared(), aside * aside))
+  x = distance_apart(box.west, box.east, @from.x, @to.x)
+  y = distance_apart(box.south, box.north, @from.y, @to.y)
+  aside = @distance_aside(box)
+  box.ceiling_at(@tip, larger(x * x + y * y, aside * aside))
+}
+
+fn distance_apart(low: F64, high: F64, from: F64, to: F64) -> F64 {
+  larger(larger(low - larger(from, to), smaller(from, to) - high), 0.0)
+}
+
+// It goes by the box's corners, so that rounding can't put a box further away than one inside it.
+fn Move.distance_aside(self, box: Bounds) -> F64 {
+  (least_y, most_y) = scaled_range(box.south - @from.y, box.north - @from.y, @direction.x)
+  (least_x, most_x) = scaled_range(box.west - @from.x, box.east - @from.x, @direction.y)
+  larger(larger(least_y - most_x, least_x - most_y), 0.0)
+}
+
+fn scaled_range(low: F64, high: F64, factor: F64) -> (F64, F64) {
+  if factor < 0.0 { (high * factor, low * factor) } else { (low * factor, high * factor) }
 }
 
 // Measures x along the move from its start, and y across it.

@@ -18,7 +18,7 @@ pub proof fn outer_ceiling_is_no_lower(outer: Bounds, inner: Bounds, tip: Tip, a
   nearer_is_no_lower(outer, inner, tip, x1 * x1 + y1 * y1, x2 * x2 + y2 * y2)
 }
 
-proof fn nearer_is_no_lower(outer: Bounds, inner: Bounds, tip: Tip, near: F64, far: F64) {
+pub proof fn nearer_is_no_lower(outer: Bounds, inner: Bounds, tip: Tip, near: F64, far: F64) {
   require -1e25 <= inner.top <= outer.top <= 1e25, 0.0 <= near <= far
 
   claim inner.ceiling_at(tip, far) <= outer.ceiling_at(tip, near)
@@ -27,17 +27,17 @@ proof fn nearer_is_no_lower(outer: Bounds, inner: Bounds, tip: Tip, near: F64, f
   difference_rises(inner.top, outer.top, tip.rise(near), tip.rise(far))
 }
 
-proof fn difference_rises(a: F64, b: F64, c: F64, d: F64) {
-  require -1e25 <= a <= b <= 1e25, -1e54 <= c <= d <= 1e54
+pub proof fn difference_rises(a: F64, b: F64, c: F64, d: F64) {
+  require -1e54 <= a <= b <= 1e54, -1e54 <= c <= d <= 1e54
   claim a - d <= b - c
 }
 
-proof fn square_rises(a: F64, b: F64) {
-  require 0.0 <= a <= b <= 3e25
+pub proof fn square_rises(a: F64, b: F64) {
+  require 0.0 <= a <= b <= 7e25
   claim 0.0 <= a * a <= b * b <= 1e52
 }
 
-proof fn sum_rises(a: F64, b: F64, c: F64, d: F64) {
+pub proof fn sum_rises(a: F64, b: F64, c: F64, d: F64) {
   require 0.0 <= a <= b <= 1e52, 0.0 <= c <= d <= 1e52
   claim 0.0 <= a + c <= b + d
 }

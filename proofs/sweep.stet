@@ -1,0 +1,113 @@
+part of sweep
+
+spec fn Move.is_valid(self) -> Bool {
+  is_position(@from)
+    and is_position(@to)
+    and -1.0 <= @direction.x <= 1.0
+    and -1.0 <= @direction.y <= 1.0
+}
+
+proof fn ceiling_covers(move: Move, tree: Tree, triangles: [Triangle], index: Int) {
+  require move.is_valid(), tree.fits(triangles), 0 <= index < triangles.size
+
+  claim if tree.has(index) {
+    move.ceiling(Bounds.of(triangles[index])) <= move.ceiling(tree.bounds)
+  }
+
+  if tree.halves is some(halves) {
+    ceiling_covers(move, halves.one, triangles, index)
+    ceiling_covers(move, halves.other, triangles, index)
+    outer_ceiling_is_no_lower(move, tree.bounds, halves.one.bounds)
+    outer_ceiling_is_no_lower(move, tree.bounds, halves.other.bounds)
+  } else {
+    outer_ceiling_is_no_lower(move, tree.bounds, tree.bounds)
+  }
+}
+
+proof fn outer_ceiling_is_no_lower(move: Move, outer: Bounds, inner: Bounds) {
+  require move.is_valid(), outer.is_valid(), inner.is_valid(), outer.covers(inner)
+
+  claim move.ceiling(inner) <= move.ceiling(outer)
+
+  spec x1 = distance_apart(outer.west, outer.east, move.from.x, move.to.x)
+  spec x2 = distance_apart(inner.west, inner.east, move.from.x, move.to.x)
+  spec y1 = distance_apart(outer.south, outer.north, move.from.y, move.to.y)
+  spec y2 = distance_apart(inner.south, inner.north, move.from.y, move.to.y)
+  spec aside1 = move.distance_aside(outer)
+  spec aside2 = move.distance_aside(inner)
+  wider_is_nearer(outer.west, outer.east, inner.west, inner.east, move.from.x, move.to.x)
+  wider_is_nearer(outer.south, outer.north, inner.south, inner.north, move.from.y, move.to.y)
+  outer_is_less_aside(move, outer, inner)
+  boxes.square_rises(x1, x2)
+  boxes.square_rises(y1, y2)
+  boxes.square_rises(aside1, aside2)
+  boxes.sum_rises(x1 * x1, x2 * x2, y1 * y1, y2 * y2)
+  boxes.nearer_is_no_lower(
+    outer,
+    inner,
+    move.tip,
+    larger(x1 * x1 + y1 * y1, aside1 * aside1),
+    larger(x2 * x2 + y2 * y2, aside2 * aside2),
+  )
+}
+
+proof fn wider_is_nearer(low: F64, high: F64, inner_low: F64, inner_high: F64, from: F64, to: F64) {
+  require -1e25 <= low <= inner_low <= 1e25, -1e25 <= inner_high <= high <= 1e25
+  require -1e25 <= from <= 1e25, -1e25 <= to <= 1e25
+
+  claim 0.0
+    <= distance_apart(low, high, from, to)
+    <= distance_apart(inner_low, inner_high, from, to)
+    <= 3e25
+
+  boxes.difference_rises(low, inner_low, larger(from, to), larger(from, to))
+  boxes.difference_rises(smaller(from, to), smaller(from, to), inner_high, high)
+}
+
+proof fn outer_is_less_aside(move: Move, outer: Bounds, inner: Bounds) {
+  require move.is_valid(), outer.is_valid(), inner.is_valid(), outer.covers(inner)
+
+  claim 0.0 <= move.distance_aside(outer) <= move.distance_aside(inner) <= 7e25
+
+  spec (from, direction) = (move.from, move.direction)
+  spec y1 = scaled_range(outer.south - from.y, outer.north - from.y, direction.x)
+  spec y2 = scaled_range(inner.south - from.y, inner.north - from.y, direction.x)
+  spec x1 = scaled_range(outer.west - from.x, outer.east - from.x, direction.y)
+  spec x2 = scaled_range(inner.west - from.x, inner.east - from.x, direction.y)
+  range_still_covers(outer.south, outer.north, inner.south, inner.north, from.y, direction.x)
+  range_still_covers(outer.west, outer.east, inner.west, inner.east, from.x, direction.y)
+  boxes.difference_rises(y1.0, y2.0, x2.1, x1.1)
+  boxes.difference_rises(x1.0, x2.0, y2.1, y1.1)
+  prove y2.0 - x2.1 <= 7e25 and x2.0 - y2.1 <= 7e25
+}
+
+proof fn range_still_covers(
+  low: F64,
+  high: F64,
+  inner_low: F64,
+  inner_high: F64,
+  from: F64,
+  factor: F64,
+) {
+  require -1e25 <= low <= inner_low <= 1e25, -1e25 <= inner_high <= high <= 1e25
+  require -1e25 <= from <= 1e25, -1.0 <= factor <= 1.0
+
+  spec outer = scaled_range(low - from, high - from, factor)
+  spec inner = scaled_range(inner_low - from, inner_high - from, factor)
+  claim -3e25 <= outer.0 <= inner.0 <= 3e25 and -3e25 <= inner.1 <= outer.1 <= 3e25
+
+  scaling_keeps_order(low, inner_low, from, factor)
+  scaling_keeps_order(inner_high, high, from, factor)
+}
+
+proof fn scaling_keeps_order(a: F64, b: F64, from: F64, factor: F64) {
+  require -1e25 <= a <= b <= 1e25, -1e25 <= from <= 1e25, -1.0 <= factor <= 1.0
+
+  claim if factor < 0.0 {
+    -3e25 <= (b - from) * factor <= (a - from) * factor <= 3e25
+  } else {
+    -3e25 <= (a - from) * factor <= (b - from) * factor <= 3e25
+  }
+
+  prove a - from <= b - from
+}
