@@ -28,6 +28,14 @@ const all: [Feature; 7] = [
 
 // The height at which the tip rests on this triangle alone, or minus infinity if it passes by.
 pub fn height(tip: Tip, at: Position, triangle: Triangle) -> F64 {
+  claim result >= -F64.infinity()
+  claim every feature: Feature {
+    not (touch(tip, at, triangle, feature) is some(found) and found.height > result)
+  }
+
+  claim result == -F64.infinity()
+    or any feature: Feature { touch(tip, at, triangle, feature)?.height == result }
+
   var highest = -F64.infinity()
   for feature in all {
     if touch(tip, at, triangle, feature) is some(found) { highest = larger(found.height, highest) }
@@ -56,6 +64,11 @@ pub fn height_on_segment(tip: Tip, start: Point, end: Point) -> F64 {
 
 // The first feature that holds the tip at `level` or above, and the point where it does.
 pub fn first_reaching(tip: Tip, at: Position, triangle: Triangle, level: F64) -> (Feature, Point)? {
+  claim match result {
+    some((feature, point)) => is_first_reaching(tip, at, triangle, level, feature, point)
+    none => every feature: Feature { not reaches(tip, at, triangle, feature, level) }
+  }
+
   for feature in all {
     if touch(tip, at, triangle, feature) is some(found) and found.height >= level {
       return (feature, found.point)
@@ -63,6 +76,33 @@ pub fn first_reaching(tip: Tip, at: Position, triangle: Triangle, level: F64) ->
   }
 
   none
+}
+
+// The feature holds the tip at `level` or above, at that point, and none of a simpler kind does.
+pub spec fn is_first_reaching(
+  tip: Tip,
+  at: Position,
+  triangle: Triangle,
+  level: F64,
+  feature: Feature,
+  point: Point,
+) -> Bool {
+  found = touch(tip, at, triangle, feature) else return false
+  found.height >= level and identical(found.point, point) and every other: Feature {
+    if dimension(other) < dimension(feature) { not reaches(tip, at, triangle, other, level) }
+  }
+}
+
+spec fn dimension(feature: Feature) -> Int {
+  match feature {
+    :corner(_) => 0
+    :edge(_) => 1
+    :face => 2
+  }
+}
+
+spec fn reaches(tip: Tip, at: Position, triangle: Triangle, feature: Feature, level: F64) -> Bool {
+  touch(tip, at, triangle, feature) is some(found) and found.height >= level
 }
 
 // Returns none if the feature is out of reach, or if the tip would slide off it onto its border.

@@ -52,6 +52,7 @@ fn Model.tie_margin(self, tip: Tip) -> F64 { @tolerance(tip) / 2.0 }
 
 // Lowers the tip at one position. Returns none for a miss, where nothing is beneath the tip.
 pub fn Model.drop(self, tip: Tip, at: Position) -> Contact? fails Problem {
+  claim never panics except ["deep recursion"]
   claim fails == not is_position(at)
   claim if succeeds { @is_contact(result, tip, at) }
 
@@ -72,10 +73,21 @@ pub fn Model.drop_all(self, tip: Tip, positions: [Position]) -> List<Contact?> f
   parallel.map(positions, at => @contact(tip, at))
 }
 
-// Whether this has the height and the triangle that trying every triangle would give.
+// Whether this is the contact that trying every feature of every triangle would give.
 pub spec fn Model.is_contact(self, found: Contact?, tip: Tip, at: Position) -> Bool {
   hold = found.map(contact => search.Hold { triangle: contact.triangle, height: contact.height })
-  is_position(at) and search.is_highest(hold, @triangles, tip, at, @tie_margin(tip))
+  is_position(at)
+    and search.is_highest(hold, @triangles, tip, at, @tie_margin(tip))
+    and if found is some(contact) {
+      features.is_first_reaching(
+        tip,
+        at,
+        @triangles[contact.triangle],
+        contact.height - @tie_margin(tip),
+        contact.feature,
+        contact.point,
+      )
+    }
 }
 
 fn check_positions(positions: [Position]) fails Problem {
