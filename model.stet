@@ -63,6 +63,7 @@ pub fn Model.drop(self, tip: Tip, at: Position) -> Contact? fails Problem {
 
 // Lowers the tip at each position, on all of the machine's cores.
 pub fn Model.drop_all(self, tip: Tip, positions: [Position]) -> List<Contact?> fails Problem {
+  claim never panics except ["deep recursion"]
   claim fails == positions.any(at => not is_position(at))
   claim if succeeds {
     result.size == positions.size

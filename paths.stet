@@ -26,6 +26,8 @@ pub data Sample { position: Position, contact: Contact? }
 // Each waypoint has a sample, but one that's repeated at once doesn't get a second.
 pub fn Model.trace(self, tip: Tip, waypoints: [Position], sampling: Sampling) -> List<Sample>
     fails Problem {
+  claim never panics except ["deep recursion"]
+
   // Good input is only ever refused for needing too many samples.
   claim if not sampling.is_valid() {
     fails :bad_sampling
@@ -62,7 +64,10 @@ pub fn Model.trace(self, tip: Tip, waypoints: [Position], sampling: Sampling) ->
       else fail :too_many_samples(sampling.max_samples)
     for step in 1..steps {
       invariant earlier.size <= samples.size and identical(samples[..earlier.size], earlier)
+      invariant step <= samples.size
 
+      proof even_step_is_in_range(from.x, to.x, step, steps)
+      proof even_step_is_in_range(from.y, to.y, step, steps)
       @advance(tip, sampling, edit samples, from + (to - from) * F64(step) / F64(steps))
     }
 
@@ -177,7 +182,7 @@ spec fn Model.holds(self, tip: Tip, at: Position, triangle: Triangle, level: F64
 // Adds a sample at `to`, after any that are needed on the way there from the last one.
 fn Model.advance(self, tip: Tip, sampling: Sampling, edit samples: List<Sample>, to: Position)
     fails Problem {
-  proved require sampling.is_valid(), @is_trace(samples, tip, sampling)
+  proved require is_position(to), sampling.is_valid(), @is_trace(samples, tip, sampling)
 
   claim succeeds or (fails :too_many_samples(limit) and limit == sampling.max_samples)
   claim if succeeds { @is_trace(samples, tip, sampling) }
@@ -216,6 +221,8 @@ fn Model.advance(self, tip: Tip, sampling: Sampling, edit samples: List<Sample>,
 }
 
 fn Model.sample(self, tip: Tip, position: Position) -> Sample {
+  proved require is_position(position)
+
   claim result.position == position and @is_contact(result.contact, tip, position)
 
   Sample { position, contact: @contact(tip, position) }
@@ -309,4 +316,8 @@ fn are_close(from: Position, to: Position, min_step: F64) -> Bool {
   (to - from).length() <= min_step or middle == from or middle == to
 }
 
-fn halfway(from: Position, to: Position) -> Position { (from + to) / 2.0 }
+fn halfway(from: Position, to: Position) -> Position {
+  claim if is_position(from) and is_position(to) { is_position(result) }
+
+  (from + to) / 2.0
+}
