@@ -1,10 +1,12 @@
 // Lowers a tip onto a whole model.
 
-part paths, proofs/paths
+part paths, proofs/model, proofs/paths
 
 import parallel
+import ./bounds as boxes { Bounds }
 import ./features { Feature }
 import ./geometry { Point, Position, Triangle, is_position, larger, max_length, smaller }
+import ./meaning { is_all_within }
 import ./problem { Problem }
 import ./search
 import ./sweep
@@ -24,6 +26,7 @@ pub type Model { pub readonly triangles: List<Triangle>, tree: Tree?, magnitude:
   claim if @tree is some(tree) {
     tree.fits(@triangles) and every index in 0..@triangles.size { tree.has(index) }
   }
+  claim every triangle in @triangles { is_all_within(triangle, @magnitude) }
 
 // The largest coordinate, ignoring signs.
 type Magnitude = F64 where 0.0 <= it <= max_length
@@ -34,6 +37,9 @@ pub fn Model.new(take triangles: List<Triangle>) -> Model fails Problem {
 
   var magnitude = 0.0
   for index, triangle in triangles {
+    invariant 0.0 <= magnitude <= max_length
+    invariant every seen in triangles[..index] { is_all_within(seen, magnitude) }
+
     if not triangle.is_valid() { fail :bad_triangle(index) }
     magnitude = larger(magnitude, triangle.magnitude())
   }

@@ -41,3 +41,38 @@ pub proof fn sum_rises(a: F64, b: F64, c: F64, d: F64) {
   require 0.0 <= a <= b <= 1e52, 0.0 <= c <= d <= 1e52
   claim 0.0 <= a + c <= b + d
 }
+
+pub proof fn reached_box_is_near(box: Bounds, tip: Tip, at: Position, size: F64) {
+  require tip.radius <= size <= 3e25, is_position(at), box.ceiling(tip, at) != -F64.infinity()
+  require box.west.abs() <= size,
+    box.east.abs() <= size,
+    box.south.abs() <= size,
+    box.north.abs() <= size
+
+  claim at.x.abs() <= 3.0 * size and at.y.abs() <= 3.0 * size
+
+  spec (x, y) = (gap(box.west, box.east, at.x), gap(box.south, box.north, at.y))
+  prove 0.0 <= x <= 5e25 and 0.0 <= y <= 5e25
+  sides_are_short(x, y, tip.radius)
+  short_gap_is_near(box.west, box.east, at.x, tip.radius, size)
+  short_gap_is_near(box.south, box.north, at.y, tip.radius, size)
+}
+
+proof fn short_gap_is_near(low: F64, high: F64, at: F64, radius: F64, size: F64) {
+  require 1e-25 <= radius <= size <= 3e25, low.abs() <= size, high.abs() <= size, at.abs() <= 1e25
+  require gap(low, high, at) <= 1.5 * radius
+
+  claim at.abs() <= 3.0 * size
+
+  prove low - at <= 1.5 * radius and at - high <= 1.5 * radius
+}
+
+proof fn sides_are_short(x: F64, y: F64, radius: F64) {
+  require 1e-25 <= radius <= 1e25, 0.0 <= x <= 5e25, 0.0 <= y <= 5e25
+  require not x * x + y * y > radius * radius
+
+  claim x <= 1.5 * radius and y <= 1.5 * radius
+
+  if x > 1.5 * radius { square_rises(1.5 * radius, x) }
+  if y > 1.5 * radius { square_rises(1.5 * radius, y) }
+}

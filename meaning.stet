@@ -1,0 +1,56 @@
+// What the rules about a contact mean, for claims to use. Nothing here is worked out the way that
+// the solvers do it, so a slip in one of them can't also be in what judges it.
+
+import ./features { Feature }
+import ./geometry { Point, Triangle }
+
+// Whether a point is on a feature, to within a distance.
+pub spec fn is_on(point: Point, triangle: Triangle, feature: Feature, distance: F64) -> Bool {
+  // A point of the face takes this twice, along each of three axes.
+  slack = distance / 4.0
+  match feature {
+    :corner(:a) => identical(point, triangle.a)
+    :corner(:b) => identical(point, triangle.b)
+    :corner(:c) => identical(point, triangle.c)
+    :edge(:ab) => is_on_edge(point, triangle.a, triangle.b, slack)
+    :edge(:bc) => is_on_edge(point, triangle.b, triangle.c, slack)
+    :edge(:ca) => is_on_edge(point, triangle.c, triangle.a, slack)
+    :face => is_on_face(point, triangle, slack)
+  }
+}
+
+// It's between two points of the triangle's border.
+pub spec fn is_on_face(point: Point, triangle: Triangle, slack: F64) -> Bool {
+  any one: Point {
+    any other: Point {
+      is_on_border(one, triangle, slack)
+        and is_on_border(other, triangle, slack)
+        and is_between(point, one, other, slack)
+    }
+  }
+}
+
+pub spec fn is_on_border(point: Point, triangle: Triangle, slack: F64) -> Bool {
+  any one in triangle.corners() {
+    any other in triangle.corners() { is_between(point, one, other, slack) }
+  }
+}
+
+pub spec fn is_on_edge(point: Point, one: Point, other: Point, slack: F64) -> Bool {
+  is_between(point, one, other, slack) or is_between(point, other, one, slack)
+}
+
+pub spec fn is_between(point: Point, one: Point, other: Point, slack: F64) -> Bool {
+  any fraction: F64 {
+    0.0 <= fraction <= 1.0 and is_within(point - (one + (other - one) * fraction), slack)
+  }
+}
+
+// No coordinate is beyond the limit, ignoring signs.
+pub spec fn is_within(point: Point, limit: F64) -> Bool {
+  point.x.abs() <= limit and point.y.abs() <= limit and point.z.abs() <= limit
+}
+
+pub spec fn is_all_within(triangle: Triangle, limit: F64) -> Bool {
+  is_within(triangle.a, limit) and is_within(triangle.b, limit) and is_within(triangle.c, limit)
+}
