@@ -54,3 +54,10 @@ pub spec fn is_within(point: Point, limit: F64) -> Bool {
 pub spec fn is_all_within(triangle: Triangle, limit: F64) -> Bool {
   is_within(triangle.a, limit) and is_within(triangle.b, limit) and is_within(triangle.c, limit)
 }
+
+// Some coordinate has this size, ignoring signs.
+pub spec fn has_coordinate(triangle: Triangle, size: F64) -> Bool {
+  any corner in triangle.corners() {
+    corner.x.abs() == size or corner.y.abs() == size or corner.z.abs() == size
+  }
+}

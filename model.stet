@@ -6,7 +6,7 @@ import parallel
 import ./bounds as boxes { Bounds }
 import ./features { Feature }
 import ./geometry { Point, Position, Triangle, is_position, larger, max_length, smaller }
-import ./meaning { is_all_within }
+import ./meaning { has_coordinate, is_all_within }
 import ./problem { Problem }
 import ./search
 import ./sweep
@@ -27,6 +27,7 @@ pub type Model { pub readonly triangles: List<Triangle>, tree: Tree?, magnitude:
     tree.fits(@triangles) and every index in 0..@triangles.size { tree.has(index) }
   }
   claim every triangle in @triangles { is_all_within(triangle, @magnitude) }
+  claim @magnitude == 0.0 or any triangle in @triangles { has_coordinate(triangle, @magnitude) }
 
 // The largest coordinate, ignoring signs.
 type Magnitude = F64 where 0.0 <= it <= max_length
@@ -39,6 +40,7 @@ pub fn Model.new(take triangles: List<Triangle>) -> Model fails Problem {
   for index, triangle in triangles {
     invariant 0.0 <= magnitude <= max_length
     invariant every seen in triangles[..index] { is_all_within(seen, magnitude) }
+    invariant magnitude == 0.0 or any seen in triangles[..index] { has_coordinate(seen, magnitude) }
 
     if not triangle.is_valid() { fail :bad_triangle(index) }
     magnitude = larger(magnitude, triangle.magnitude())
@@ -50,7 +52,15 @@ pub fn Model.new(take triangles: List<Triangle>) -> Model fails Problem {
 
 // The distance that's allowed for rounding. The tip is never further than this inside a triangle,
 // or away from the point that it's said to touch.
-pub fn Model.tolerance(self, tip: Tip) -> F64 { 1e-12 * (@magnitude + tip.radius) }
+pub fn Model.tolerance(self, tip: Tip) -> F64 {
+  // The laws are stated in terms of it, so it mustn't grow unnoticed.
+  claim result == 1e-12 * @extent(tip)
+
+  1e-12 * (@magnitude + tip.radius)
+}
+
+// The largest coordinate, plus the tip's radius.
+pub spec fn Model.extent(self, tip: Tip) -> F64 { @magnitude + tip.radius }
 
 // Heights this near the highest are ties. The other half of the tolerance is left for the rounding
 // of the contact that wins.

@@ -1,8 +1,5 @@
 part of model
 
-// The length that the tolerance is a part of.
-pub spec fn Model.extent(self, tip: Tip) -> F64 { @magnitude + tip.radius }
-
 pub proof fn extent_covers(model: Model, tip: Tip, index: Size) {
   require index < model.triangles.size
 
