@@ -2,7 +2,9 @@
 
 part proofs/bounds
 
-import ./geometry { Position, Triangle, is_coordinate, is_position, larger, smaller }
+import ./geometry { Point, Position, Triangle, is_coordinate, is_position, larger, smaller }
+import ./lengths { hypotenuse }
+import ./meaning
 import ./tip as tips { Tip }
 
 // It has no bottom, since a tip comes from above.

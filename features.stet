@@ -4,10 +4,11 @@
 // tangent to an edge, or on a corner. Each solver proposes a real point of the triangle, so none
 // can hold the tip too high, and the highest of them is the answer.
 
-part proofs/on_feature
+part proofs/corners, proofs/on_feature
 
 import vectors { vec2, vec3 }
-import ./geometry { Point, Position, Triangle, at_x, larger, smaller }
+import ./geometry { Point, Position, Triangle, at_x, is_position, larger, smaller }
+import ./lengths
 import ./meaning {
   is_all_within, is_between, is_on, is_on_border, is_on_edge, is_on_face, is_within,
 }

@@ -1,8 +1,31 @@
 // What the rules about a contact mean, for claims to use. Nothing here is worked out the way that
 // the solvers do it, so a slip in one of them can't also be in what judges it.
 
+part proofs/meaning
+
 import ./features { Feature }
-import ./geometry { Point, Triangle }
+import ./geometry { Point, Position, Triangle }
+import ./lengths { hypotenuse }
+import ./tip as tips { Tip }
+
+// Whether a point is in the tip, or within `margin` of it, when the tip's lowest point is at
+// `height`. With a negative margin, it's whether the point is at least that far inside.
+pub spec fn is_in_tip(point: Point, tip: Tip, at: Position, height: F64, margin: F64) -> Bool {
+  is_in_section(tip, hypotenuse(point.x - at.x, point.y - at.y), point.z - height, margin)
+}
+
+// The same for a point that's `out` from the tip's axis, and `up` from its lowest point.
+pub spec fn is_in_section(tip: Tip, out: F64, up: F64, margin: F64) -> Bool {
+  out <= tip.radius + margin and up >= -margin and match tip.shape {
+    :flat => true
+    :round => hypotenuse(out, max(tip.radius - up, 0.0)) <= tip.radius + margin
+    :cone(slope) => slope * out - up <= margin * hypotenuse(1.0, slope)
+  }
+}
+
+pub spec fn is_corner_of(point: Point, triangle: Triangle) -> Bool {
+  identical(point, triangle.a) or identical(point, triangle.b) or identical(point, triangle.c)
+}
 
 // Whether a point is on a feature, to within a distance.
 pub spec fn is_on(point: Point, triangle: Triangle, feature: Feature, distance: F64) -> Bool {

@@ -1,11 +1,36 @@
 // The spec's rules, as laws. Those that require `is_contact` hold for every answer from `drop`,
 // `drop_all` and `trace`, which each claim it.
 
+import ./bounds as boxes { Bounds }
 import ./features
-import ./geometry { Position, is_position }
-import ./meaning { is_on }
+import ./geometry { Point, Position, is_position }
+import ./meaning { is_corner_of, is_in_tip, is_on }
 import ./model as models { Contact, Model }
 import ./tip { Tip }
+
+// A miss counts as a tip that has gone all the way down, so no corner is beneath one.
+pub proof fn no_corner_is_inside_the_tip(
+  model: Model,
+  tip: Tip,
+  at: Position,
+  found: Contact?,
+  index: Size,
+  corner: Point,
+) {
+  require model.is_contact(found, tip, at), tip.radius >= 1e-12
+  require index < model.triangles.size, is_corner_of(corner, model.triangles[index])
+
+  spec height = found?.height else -F64.infinity()
+  claim not is_in_tip(corner, tip, at, height, -model.tolerance(tip))
+
+  spec triangle = model.triangles[index]
+  models.extent_covers(model, tip, index)
+  if features.height(tip, at, triangle) <= height {
+    features.height_clears_corner(triangle, corner, tip, at, height, model.extent(tip))
+  } else {
+    boxes.ceiling_clears_corner(triangle, corner, tip, at, height, model.extent(tip))
+  }
+}
 
 pub proof fn a_contact_is_on_the_feature_that_it_names(
   model: Model,

@@ -76,3 +76,58 @@ proof fn sides_are_short(x: F64, y: F64, radius: F64) {
   if x > 1.5 * radius { square_rises(1.5 * radius, x) }
   if y > 1.5 * radius { square_rises(1.5 * radius, y) }
 }
+
+// A corner isn't inside a tip that's at or above the ceiling of its triangle's box.
+pub proof fn ceiling_clears_corner(
+  triangle: Triangle,
+  corner: Point,
+  tip: Tip,
+  at: Position,
+  height: F64,
+  size: F64,
+) {
+  require meaning.is_usual(tip, size), is_position(at), triangle.is_valid(), corner.z.abs() <= size
+  require meaning.is_corner_of(corner, triangle), Bounds.of(triangle).ceiling(tip, at) <= height
+
+  claim not meaning.is_in_tip(corner, tip, at, height, -(1e-12 * size))
+
+  spec own = Bounds {
+    west: corner.x,
+    east: corner.x,
+    south: corner.y,
+    north: corner.y,
+    top: corner.z,
+  }
+
+  spec (x, y) = (gap(corner.x, corner.x, at.x), gap(corner.y, corner.y, at.y))
+  spec out = hypotenuse(corner.x - at.x, corner.y - at.y)
+  outer_ceiling_is_no_lower(Bounds.of(triangle), own, tip, at)
+  if out <= tip.radius + -(1e-12 * size) {
+    gaps_are_distances(corner.x, corner.y, at.x, at.y, tip.radius, size)
+    meaning.holding_point_is_not_inside(tip, out, x * x + y * y, corner.z, height, size)
+  }
+}
+
+proof fn gaps_are_distances(x: F64, y: F64, at_x: F64, at_y: F64, radius: F64, size: F64) {
+  spec out = hypotenuse(x - at_x, y - at_y)
+
+  require 1e-12 <= radius <= size <= 3e25, out <= radius + -(1e-12 * size)
+  require x.abs() <= 1e25, y.abs() <= 1e25, at_x.abs() <= 1e25, at_y.abs() <= 1e25
+
+  spec (a, b) = (gap(x, x, at_x), gap(y, y, at_y))
+  claim 0.0 <= out and 0.0 <= a * a + b * b <= 1e55 and hypotenuse(a, b) <= out + 2e-13 * size
+
+  lengths.sides_are_shorter(x - at_x, y - at_y)
+  prove out <= 1.1 * size
+  gap_is_distance(x, at_x, size)
+  gap_is_distance(y, at_y, size)
+  lengths.hypotenuse_stays_near(x - at_x, y - at_y, a, b, 1e-14 * size, 1e-14 * size, size)
+}
+
+proof fn gap_is_distance(x: F64, at: F64, size: F64) {
+  require 1e-12 <= size <= 3e25, x.abs() <= 1e25, at.abs() <= 1e25, (x - at).abs() <= 2.0 * size
+
+  claim 0.0 <= gap(x, x, at) <= 3e25 and gap(x, x, at) <= (x - at).abs() + 1e-14 * size
+
+  prove at - x <= (x - at).abs() + 1e-14 * size by { cases x - at >= 0.0 }
+}

@@ -5,7 +5,7 @@ pub proof fn extent_covers(model: Model, tip: Tip, index: Size) {
 
   spec size = model.extent(tip)
   claim 1e-25 <= tip.radius <= size <= 3e25
-  claim is_all_within(model.triangles[index], size)
+  claim is_all_within(model.triangles[index], size) and model.triangles[index].is_valid()
 
   prove model.magnitude <= size
 }

@@ -1,0 +1,245 @@
+// Lemmas about lengths, which allow for rounding. The prover takes any product to be off by up to
+// 1e-70 as well as by its last digit, which is where the tiny terms come from.
+
+pub spec fn hypotenuse(x: F64, y: F64) -> F64 { (x * x + y * y).sqrt() }
+
+pub proof fn product_rises(a: F64, b: F64, factor: F64) {
+  require -1e28 <= a <= b <= 1e28, 0.0 <= factor <= 1e28
+  claim -1e57 <= a * factor <= b * factor <= 1e57
+}
+
+pub proof fn square_rises(a: F64, b: F64) {
+  require 0.0 <= a <= b <= 1e28
+  claim 0.0 <= a * a <= b * b <= 1e57
+}
+
+pub proof fn root_squared(a: F64) {
+  require 0.0 <= a <= 1e55
+
+  claim 0.0 <= a.sqrt() <= 4e27
+  claim a.sqrt() * a.sqrt() <= 1.000000000000001 * a + 1e-68
+  claim a <= 1.000000000000001 * (a.sqrt() * a.sqrt()) + 1e-68
+}
+
+// Of two lengths, the one with the smaller square is no longer.
+pub proof fn smaller_square(a: F64, b: F64) {
+  require 0.0 <= a <= 5e27, 0.0 <= b <= 5e27, a * a <= 1.000000000000012 * (b * b) + 1e-62
+
+  claim a <= 1.000000000000007 * b + 1e-30
+
+  spec c = 1.000000000000007 * b + 1e-30
+  prove c * c > 1.000000000000012 * (b * b) + 1e-62
+  if a > c { square_rises(c, a) }
+}
+
+pub proof fn root_is_at_most(square: F64, length: F64) {
+  require 0.0 <= square <= 1e55, 0.0 <= length <= 4e27
+  require square <= 1.00000000000001 * (length * length) + 1e-63
+
+  claim 0.0 <= square.sqrt() <= 1.000000000000007 * length + 1e-30
+
+  root_squared(square)
+  smaller_square(square.sqrt(), length)
+}
+
+pub proof fn sides_are_shorter(x: F64, y: F64) {
+  require x.abs() <= 1e27, y.abs() <= 1e27
+
+  claim 0.0 <= hypotenuse(x, y) <= 4e27
+  claim x.abs() <= 1.000000000000007 * hypotenuse(x, y) + 1e-30
+  claim y.abs() <= 1.000000000000007 * hypotenuse(x, y) + 1e-30
+
+  root_squared(x * x + y * y)
+  smaller_square(x.abs(), hypotenuse(x, y))
+  smaller_square(y.abs(), hypotenuse(x, y))
+}
+
+// The triangle inequality: the hypotenuse grows by no more than the two sides do.
+pub proof fn hypotenuse_follows(x: F64, y: F64, new_x: F64, new_y: F64, more_x: F64, more_y: F64) {
+  require x.abs() <= 2e26, y.abs() <= 2e26, 1e-28 <= more_x <= 1e26, 1e-28 <= more_y <= 1e26
+  require new_x.abs() <= x.abs() + more_x, new_y.abs() <= y.abs() + more_y
+
+  claim 0.0 <= hypotenuse(x, y) <= 4e27 and 0.0 <= hypotenuse(new_x, new_y) <= 4e27
+  claim hypotenuse(new_x, new_y) <= 1.00000000000002 * (hypotenuse(x, y) + more_x + more_y) + 1e-29
+
+  spec length = 1.000000000000007 * hypotenuse(x, y) + 1e-30
+  sides_are_shorter(x, y)
+  root_squared(x * x + y * y)
+  prove x.abs() * x.abs() + y.abs() * y.abs() <= length * length
+  prove length <= 4e26
+  longer_sides(x.abs(), y.abs(), more_x, more_y, length)
+  square_rises(new_x.abs(), x.abs() + more_x)
+  square_rises(new_y.abs(), y.abs() + more_y)
+  spec (a, b, c) = (x.abs() + more_x, y.abs() + more_y, length + (more_x + more_y))
+  shorter_sides(new_x, new_y, a * a, b * b, c)
+}
+
+// The same for lengths that are not much more than `size`.
+pub proof fn hypotenuse_stays_near(
+  x: F64,
+  y: F64,
+  new_x: F64,
+  new_y: F64,
+  more_x: F64,
+  more_y: F64,
+  size: F64,
+) {
+  require 1e-12 <= size <= 3e25, x.abs() <= 2e26, y.abs() <= 2e26, hypotenuse(x, y) <= 1.5 * size
+  require 1e-15 * size <= more_x <= 1e-12 * size, 1e-15 * size <= more_y <= 1e-12 * size
+  require new_x.abs() <= x.abs() + more_x, new_y.abs() <= y.abs() + more_y
+
+  claim 0.0 <= hypotenuse(x, y) and 0.0 <= hypotenuse(new_x, new_y)
+  claim hypotenuse(new_x, new_y) <= hypotenuse(x, y) + more_x + more_y + 3.5e-14 * size
+
+  hypotenuse_follows(x, y, new_x, new_y, more_x, more_y)
+  relative_to_absolute(hypotenuse(x, y), more_x, more_y, size)
+}
+
+proof fn relative_to_absolute(length: F64, a: F64, b: F64, size: F64) {
+  require 1e-12 <= size <= 3e25,
+    0.0 <= length <= 1.5 * size,
+    0.0 <= a <= 1e-12 * size,
+    0.0 <= b <= 1e-12 * size
+
+  claim 1.00000000000002 * (length + a + b) + 1e-29 <= length + a + b + 3.5e-14 * size
+}
+
+proof fn shorter_sides(x: F64, y: F64, a: F64, b: F64, length: F64) {
+  require x.abs() <= 1e27,
+    y.abs() <= 1e27,
+    0.0 <= length <= 1e27,
+    0.0 <= a <= 1e57,
+    0.0 <= b <= 1e57
+  require x.abs() * x.abs() <= a, y.abs() * y.abs() <= b
+  require a + b <= 1.000000000000008 * (length * length) + 1e-64
+
+  claim 0.0 <= hypotenuse(x, y) <= 1.000000000000007 * length + 1e-30
+
+  prove x * x <= 1.000000000000001 * a + 1e-68
+  prove y * y <= 1.000000000000001 * b + 1e-68
+
+  root_is_at_most(x * x + y * y, length)
+}
+
+proof fn longer_sides(x: F64, y: F64, more_x: F64, more_y: F64, length: F64) {
+  require 0.0 <= x <= length <= 4e26, 0.0 <= y <= length, x * x + y * y <= length * length
+  require 1e-28 <= more_x <= 1e26, 1e-28 <= more_y <= 1e26
+
+  spec (a, b, c) = (x + more_x, y + more_y, length + (more_x + more_y))
+  claim a * a + b * b <= 1.000000000000008 * (c * c) + 1e-64
+
+  product_rises(x, length, more_x)
+  product_rises(y, length, more_y)
+  square_of_sum(x, more_x)
+  square_of_sum(y, more_y)
+  spec more = more_x + more_y
+  square_of_sum(length, more)
+  prove more_x * more_x + more_y * more_y <= 1.000000000000001 * (more * more) + 1e-68
+  prove length * more_x + length * more_y <= 1.000000000000001 * (length * more) + 1e-68
+  prove x * more_x + y * more_y <= 1.000000000000001 * (length * more) + 1e-68
+  prove expanded(x, more_x) + expanded(y, more_y)
+      <= 1.000000000000003 * expanded(length, more) + 1e-66 by {
+    sums_compare(
+      x * x,
+      x * more_x,
+      more_x * more_x,
+      y * y,
+      y * more_y,
+      more_y * more_y,
+      length * length,
+      length * more,
+      more * more,
+    )
+  }
+
+  squares_compare(
+    a * a,
+    b * b,
+    c * c,
+    expanded(x, more_x),
+    expanded(y, more_y),
+    expanded(length, more),
+  )
+}
+
+spec fn expanded(a: F64, b: F64) -> F64 { a * a + 2.0 * (a * b) + b * b }
+
+proof fn square_of_sum(a: F64, b: F64) {
+  require 0.0 <= a <= 4e26, 1e-28 <= b <= 3e26
+
+  claim 0.0 <= expanded(a, b) <= 1e55
+  claim (a + b) * (a + b) <= 1.0000000000000013 * expanded(a, b) + 1e-68
+  claim (a + b) * (a + b) >= 0.9999999999999987 * expanded(a, b) - 1e-68
+}
+
+proof fn sums_compare(a: F64, b: F64, c: F64, d: F64, e: F64, f: F64, g: F64, h: F64, i: F64) {
+  require 0.0 <= a <= 1e55, 0.0 <= b <= 1e55, 0.0 <= c <= 1e55, 0.0 <= d <= 1e55, 0.0 <= e <= 1e55
+  require 0.0 <= f <= 1e55, 0.0 <= g <= 1e55, 0.0 <= h <= 1e55, 0.0 <= i <= 1e55
+  require a + d <= g, b + e <= 1.000000000000001 * h + 1e-68, c + f <= 1.000000000000001 * i + 1e-68
+
+  claim (a + 2.0 * b + c) + (d + 2.0 * e + f) <= 1.000000000000003 * (g + 2.0 * h + i) + 1e-66
+}
+
+proof fn squares_compare(a: F64, b: F64, c: F64, d: F64, e: F64, f: F64) {
+  require 0.0 <= a <= 1e55,
+    0.0 <= b <= 1e55,
+    0.0 <= c <= 1e55,
+    0.0 <= d <= 1e55,
+    0.0 <= e <= 1e55,
+    0.0 <= f <= 1e55
+  require a <= 1.0000000000000013 * d + 1e-68, b <= 1.0000000000000013 * e + 1e-68
+  require d + e <= 1.000000000000003 * f + 1e-66, c >= 0.9999999999999987 * f - 1e-68
+
+  claim a + b <= 1.000000000000008 * c + 1e-64
+
+  prove a + b <= 1.000000000000002 * (d + e) + 1e-67
+  prove a + b <= 1.0000000000000057 * f + 1e-65
+}
+
+pub proof fn parts_make_whole(square: F64, whole: F64) {
+  require 1e-12 <= whole <= 3e25, 0.0 <= square <= whole * whole
+
+  spec rest = whole * whole - square
+  spec (x, y) = (square.sqrt(), rest.sqrt())
+  claim whole <= 1.000000000000007 * hypotenuse(x, y) + 1e-30
+
+  prove 0.0 <= rest <= whole * whole
+  root_squared(square)
+  root_squared(rest)
+  prove x <= 1e26 and y <= 1e26
+  root_squared(x * x + y * y)
+  prove whole * whole <= 1.000000000000001 * (square + rest)
+  prove square + rest <= 1.000000000000002 * (x * x + y * y) + 1e-67
+  prove whole * whole <= 1.000000000000004 * (x * x + y * y) + 1e-66
+  smaller_square(whole, hypotenuse(x, y))
+}
+
+pub proof fn difference_follows(
+  a: F64,
+  b: F64,
+  new_a: F64,
+  new_b: F64,
+  more: F64,
+  less: F64,
+  size: F64,
+) {
+  require 1e-13 <= size <= 1e52, a.abs() <= 3.0 * size, b.abs() <= 3.0 * size
+  require 0.0 <= more <= size,
+    0.0 <= less <= size,
+    -1e57 <= new_a <= a + more,
+    b - less <= new_b <= 1e57
+
+  claim new_a - new_b <= (a - b) + (more + less + 1e-14 * size)
+
+  prove new_a - new_b <= (a + more) - new_b
+  prove (a + more) - new_b <= (a + more) - (b - less)
+
+  differences_differ(a, b, more, less, size)
+}
+
+proof fn differences_differ(a: F64, b: F64, more: F64, less: F64, size: F64) {
+  require 1e-13 <= size <= 1e52, a.abs() <= 3.0 * size, b.abs() <= 3.0 * size
+  require 0.0 <= more <= size, 0.0 <= less <= size
+
+  claim (a + more) - (b - less) <= (a - b) + (more + less + 1e-14 * size)
+}
