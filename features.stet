@@ -4,7 +4,7 @@
 // tangent to an edge, or on a corner. Each solver proposes a real point of the triangle, so none
 // can hold the tip too high, and the highest of them is the answer.
 
-part proofs/corners, proofs/on_feature
+part proofs/corners, proofs/on_feature, proofs/touching
 
 import vectors { vec2, vec3 }
 import ./geometry { Point, Position, Triangle, at_x, is_position, larger, smaller }

@@ -1,7 +1,7 @@
 // What the rules about a contact mean, for claims to use. Nothing here is worked out the way that
 // the solvers do it, so a slip in one of them can't also be in what judges it.
 
-part proofs/meaning
+part proofs/meaning, proofs/resting
 
 import ./features { Feature }
 import ./geometry { Point, Position, Triangle }

@@ -48,6 +48,23 @@ pub proof fn a_contact_is_on_the_feature_that_it_names(
   features.point_is_on_feature(tip, at, triangle, contact.feature, model.extent(tip))
 }
 
+pub proof fn the_tip_touches_a_contacts_point(
+  model: Model,
+  tip: Tip,
+  at: Position,
+  contact: Contact,
+) {
+  require model.is_contact(contact, tip, at), tip.radius >= 1e-12, contact.feature is :corner(_)
+
+  claim is_in_tip(contact.point, tip, at, contact.height, model.tolerance(tip))
+
+  spec triangle = model.triangles[contact.triangle]
+  models.extent_covers(model, tip, contact.triangle)
+  models.contact_is_near_model(model, tip, at, contact)
+  features.tip_touches_point(tip, at, triangle, contact.feature, model.extent(tip))
+  models.height_is_in_range(model, tip, at, contact)
+}
+
 // The new triangles may go anywhere in the list, and the old ones may be put in another order.
 pub proof fn adding_triangles_never_lowers_a_height(
   before: Model,

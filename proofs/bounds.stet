@@ -131,3 +131,13 @@ proof fn gap_is_distance(x: F64, at: F64, size: F64) {
 
   prove at - x <= (x - at).abs() + 1e-14 * size by { cases x - at >= 0.0 }
 }
+
+pub proof fn ceiling_is_in_range(box: Bounds, tip: Tip, at: Position) {
+  require box.is_valid(), is_position(at)
+
+  claim box.ceiling(tip, at) == -F64.infinity() or -1e55 <= box.ceiling(tip, at) <= 1e55
+
+  spec (x, y) = (gap(box.west, box.east, at.x), gap(box.south, box.north, at.y))
+  prove 0.0 <= x <= 3e25 and 0.0 <= y <= 3e25
+  tips.rise_grows(tip, x * x + y * y, x * x + y * y)
+}

@@ -21,3 +21,19 @@ pub proof fn contact_is_near_model(model: Model, tip: Tip, at: Position, contact
   prove Bounds.of(triangle).ceiling(tip, at) != -F64.infinity()
   boxes.reached_box_is_near(Bounds.of(triangle), tip, at, model.extent(tip))
 }
+
+pub proof fn height_is_in_range(model: Model, tip: Tip, at: Position, contact: Contact) {
+  require model.is_contact(contact, tip, at)
+
+  spec triangle = model.triangles[contact.triangle]
+  claim contact.height <= 1e55
+  claim if features.height(tip, at, triangle) >= -1e55 { contact.height >= -1e55 }
+
+  prove every index in 0..model.triangles.size {
+    spec ceiling = Bounds.of(model.triangles[index]).ceiling(tip, at)
+    ceiling == -F64.infinity() or -1e55 <= ceiling <= 1e55
+  } by {
+    extent_covers(model, tip, index)
+    boxes.ceiling_is_in_range(Bounds.of(model.triangles[index]), tip, at)
+  }
+}
