@@ -4,11 +4,11 @@
 // tangent to an edge, or on a corner. Each solver proposes a real point of the triangle, so none
 // can hold the tip too high, and the highest of them is the answer.
 
-part proofs/corners, proofs/on_feature, proofs/touching
+part proofs/corners, proofs/edges, proofs/on_feature, proofs/touching
 
 import vectors { vec2, vec3 }
 import ./geometry { Point, Position, Triangle, at_x, is_position, larger, smaller }
-import ./lengths
+import ./lengths { hypotenuse }
 import ./meaning {
   is_all_within, is_between, is_on, is_on_border, is_on_edge, is_on_face, is_within,
 }
@@ -148,12 +148,12 @@ fn touch_edge(tip: Tip, at: Position, reach: F64, one: Point, other: Point) -> T
   // Triangles that share an edge get the same answer from it, whichever way round they have it.
   (start, end) = left_to_right(one, other)
   span = end - start
-  run_squared = span.xy().length_squared()
+  run = span.xy().length()
 
-  // The top corner of a vertical edge is always met first.
-  if run_squared < F64.smallest_normal() { return none }
+  // The top corner of a vertical edge is always met first. An edge counts as one if its run is lost
+  // in the rounding of the radius, and is also too short for the prover to follow a division by.
+  if run < smaller(F64.epsilon() * tip.radius, 2e-28) { return none }
 
-  run = run_squared.sqrt()
   direction = span.xy() / run
   offset = start.xy() - at
   aside = direction.cross(offset).abs()

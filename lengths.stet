@@ -243,3 +243,61 @@ proof fn differences_differ(a: F64, b: F64, more: F64, less: F64, size: F64) {
 
   claim (a + more) - (b - less) <= (a - b) + (more + less + 1e-14 * size)
 }
+
+pub spec fn is_unit(x: F64, y: F64) -> Bool {
+  x.abs() <= 1.01 and y.abs() <= 1.01 and (x * x + y * y - 1.0).abs() <= 1.5e-15
+}
+
+pub proof fn dividing_by_length(x: F64, y: F64) {
+  require x.abs() <= 2e26, y.abs() <= 2e26, x * x + y * y >= 1e-56
+
+  spec length = hypotenuse(x, y)
+  claim is_unit(x / length, y / length) and length >= 9e-29
+
+  sides_are_shorter(x, y)
+  prove length >= 9e-29
+  prove (x / length).abs() <= 1.01 and (y / length).abs() <= 1.01
+}
+
+pub proof fn turning_keeps_length(cos: F64, sin: F64, along: F64, side: F64, size: F64) {
+  spec length = hypotenuse(side.abs(), along)
+
+  require 1e-12 <= size <= 3e25,
+    is_unit(cos, sin),
+    along.abs() <= 1.1 * size,
+    side.abs() <= 1.1 * size,
+    length <= 1.1 * size
+
+  spec (x, y) = (cos * along - sin * side, sin * along + cos * side)
+  claim x.abs() <= 3.0 * size and y.abs() <= 3.0 * size and 0.0 <= length
+  claim 0.0 <= hypotenuse(x, y) <= length + 4e-14 * size and hypotenuse(x, y) <= 1.5 * size
+
+  spec bound = 1.00000000000001 * length + 1e-26
+  sides_are_shorter(side.abs(), along)
+  root_squared(side.abs() * side.abs() + along * along)
+  prove side.abs() <= bound and along.abs() <= bound
+  prove along * along + side * side <= bound * bound
+  turning_keeps_square(cos, sin, along, side, bound)
+  near_square_is_bounded(along * along + side * side, x * x + y * y, bound)
+  prove 1.000000000000011 * bound + 1e-29 <= length + 4e-14 * size
+}
+
+proof fn turning_keeps_square(cos: F64, sin: F64, along: F64, side: F64, bound: F64) {
+  require 1e-26 <= bound <= 1e26, is_unit(cos, sin), along.abs() <= bound, side.abs() <= bound
+
+  spec (x, y) = (cos * along - sin * side, sin * along + cos * side)
+  claim 0.0 <= x * x + y * y <= 1e55 and 0.0 <= along * along + side * side <= 1e55
+  claim (x * x + y * y - (along * along + side * side)).abs() <= 1e-14 * bound * bound
+}
+
+proof fn near_square_is_bounded(square: F64, near: F64, bound: F64) {
+  require 1e-26 <= bound <= 1e26, 0.0 <= square <= bound * bound, 0.0 <= near <= 1e55
+  require (near - square).abs() <= 1e-14 * bound * bound
+
+  claim 0.0 <= near.sqrt() <= 1.000000000000011 * bound + 1e-29
+
+  prove near <= square + 1.2e-14 * (bound * bound) by { cases near - square >= 0.0 }
+  prove near <= 1.000000000000013 * (bound * bound)
+
+  root_is_at_most(near, 1.000000000000003 * bound)
+}

@@ -151,7 +151,7 @@ proof fn ball_rise_is_on_surface(radius: F64, square: F64, size: F64) {
 pub proof fn is_near_ball(radius: F64, square: F64, below: F64, distance: F64, size: F64) {
   require 1e-12 <= radius <= size <= 3e25, 0.0 <= square <= 1e55, 0.0 <= below <= 1e27
   require 1e-13 <= distance <= radius + 6e-14 * size,
-    square + below * below <= 1.000000000000007 * (distance * distance)
+    square + below * below <= 1.000000000000008 * (distance * distance)
 
   claim 0.0 <= square.sqrt() <= radius + 1.5e-13 * size
     and -(1.5e-13 * size) <= radius - below <= 1e54
@@ -164,7 +164,7 @@ pub proof fn is_near_ball(radius: F64, square: F64, below: F64, distance: F64, s
   lengths.root_is_at_most(square, distance)
   lengths.smaller_square(below, distance)
   prove out <= 1.2 * size and below <= 1.2 * size
-  prove out * out + below * below <= 1.000000000000002 * (square + below * below) + 1e-67
+  prove out * out + below * below <= 1.0000000000000016 * (square + below * below) + 1e-67
   lengths.root_is_at_most(out * out + below * below, distance)
   prove 0.0 <= max(radius - (radius - below), 0.0) <= below + 1e-14 * size
   lengths.hypotenuse_stays_near(

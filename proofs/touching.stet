@@ -10,7 +10,7 @@ pub proof fn tip_touches_point(
   size: F64,
 ) {
   require meaning.is_usual(tip, size), is_all_within(triangle, size), is_near_model(at, size)
-  require feature is :corner(_)
+  require feature != :face
 
   claim if touch(tip, at, triangle, feature) is some(found) {
     meaning.rests_on(found.point, tip, at, found.height, size)
@@ -22,7 +22,10 @@ pub proof fn tip_touches_point(
     :corner(:a) => tip_touches_corner(tip, at, reach, triangle.a, size)
     :corner(:b) => tip_touches_corner(tip, at, reach, triangle.b, size)
     :corner(:c) => tip_touches_corner(tip, at, reach, triangle.c, size)
-    else => {}
+    :edge(:ab) => tip_touches_edge(tip, at, reach, triangle.a, triangle.b, size)
+    :edge(:bc) => tip_touches_edge(tip, at, reach, triangle.b, triangle.c, size)
+    :edge(:ca) => tip_touches_edge(tip, at, reach, triangle.c, triangle.a, size)
+    :face => {}
   }
 }
 

@@ -4,7 +4,7 @@ import random
 import tipdrop { Model, Position, Tip, Triangle }
 import vectors { Vec3, vec2, vec3 }
 import ./scenes { Hazard, Scene, any_position, any_solid, heap, scene }
-import ./solid { Solid, distance_to_feature, horizontal_distance }
+import ./solid { Kind, Solid, distance_to_feature, horizontal_distance }
 
 fn expect_true_contact(given: Scene) {
   expect_true_contact_on([given.triangle], given.solid, given.at)
@@ -68,4 +68,12 @@ test "a tip whose rim just meets the top of a ramp doesn't fall through it" {
   model = Model.new([Triangle { a: turned[0], b: turned[1], c: turned[2] }])
   expect model.drop(Tip.flat(1.0), vec2(0.0, 0.0)) is some(contact)
     and contact.height.is_near(1.0, 1e-14)
+}
+
+test "an edge holds the tip however nearly vertical it is" {
+  solid = Solid { kind: each(Kind.all), radius: each(1e-25, 1e-12, 1.0), degrees: each(1e-6, 90.0) }
+  run = each(1e-200, 1e-41, 1e-28, 3e-28, 1e-16) * each(1.0, -1.0)
+  (foot, top) = (vec3(0.0, 0.0, 0.0), vec3(run, run, solid.radius))
+  at = vec2(each(0.0, 0.5, 1.0) * solid.radius, 0.0)
+  expect_true_contact_on([Triangle { a: foot, b: top, c: foot }], solid, at)
 }

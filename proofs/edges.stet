@@ -1,0 +1,354 @@
+// The tip touches the point that's found on an edge.
+
+part of features
+
+proof fn tip_touches_edge(tip: Tip, at: Position, reach: F64, one: Point, other: Point, size: F64) {
+  require meaning.is_usual(tip, size),
+    is_within(one, size),
+    is_within(other, size),
+    is_near_model(at, size)
+  require tip.radius <= reach <= tip.radius + 3e-14 * size
+
+  claim if touch_edge(tip, at, reach, one, other) is some(found) {
+    meaning.rests_on(found.point, tip, at, found.height, size)
+  }
+
+  spec (start, end) = left_to_right(one, other)
+  spec span = end - start
+  spec run = hypotenuse(span.x, span.y)
+  spec (direction, offset) = (span.xy() / run, start.xy() - at)
+  spec aside = direction.cross(offset).abs()
+  if touch_edge(tip, at, reach, one, other) is not none {
+    span_is_short(start, end, size)
+    prove run >= 2e-28 by { prove F64.epsilon() * tip.radius >= 2e-28 }
+    direction_is_unit(span.x, span.y, size)
+    offset_is_short(start, at, size)
+    parts_are_short(direction, offset, size)
+    line_rest_is_on_surface(tip, aside, run, span.z, size)
+    spec (along, rise) = rest_on_line(tip, aside, run, span.z)
+    spec fraction = (along - direction.dot(offset)) / run
+    spec point = start + span * fraction
+    point_is_along(start.xy(), at, span.xy(), direction, run, along, size)
+    height_is_in_range(start.z, span.z, fraction, size)
+    meaning.rests_as_meant(point, tip, at, hypotenuse(aside, along), rise, size)
+  }
+}
+
+proof fn span_is_short(start: Point, end: Point, size: F64) {
+  require 1e-12 <= size <= 3e25, is_within(start, size), is_within(end, size)
+
+  claim is_within(end - start, 2.01 * size)
+    and 0.0 <= hypotenuse(end.x - start.x, end.y - start.y) <= 1e27
+
+  lengths.sides_are_shorter(end.x - start.x, end.y - start.y)
+}
+
+proof fn height_is_in_range(z: F64, climb: F64, fraction: F64, size: F64) {
+  require 1e-12 <= size <= 3e25, z.abs() <= size, climb.abs() <= 2.01 * size, 0.0 < fraction < 1.0
+
+  claim (z + climb * fraction).abs() <= 7.0 * size
+}
+
+proof fn direction_is_unit(x: F64, y: F64, size: F64) {
+  spec run = hypotenuse(x, y)
+
+  require 1e-12 <= size <= 3e25, x.abs() <= 2.01 * size, y.abs() <= 2.01 * size, run >= 2e-28
+
+  claim lengths.is_unit(x / run, y / run) and run <= 4.0 * size
+  claim (x / run * run - x).abs() <= 2e-15 * size and (y / run * run - y).abs() <= 2e-15 * size
+
+  lengths.root_squared(x * x + y * y)
+  lengths.square_rises(2e-28, run)
+  lengths.dividing_by_length(x, y)
+  lengths.root_is_at_most(x * x + y * y, 3.0 * size)
+}
+
+proof fn parts_are_short(direction: Position, offset: Position, size: F64) {
+  require 1e-12 <= size <= 3e25, lengths.is_unit(direction.x, direction.y)
+  require offset.x.abs() <= 4.01 * size, offset.y.abs() <= 4.01 * size
+
+  claim direction.dot(offset).abs() <= 9.0 * size
+    and 0.0 <= direction.cross(offset).abs() <= 9.0 * size
+}
+
+// The point is `along` the line from its nearest point to the axis.
+proof fn point_is_along(
+  start: Position,
+  at: Position,
+  span: Position,
+  direction: Position,
+  run: F64,
+  along: F64,
+  size: F64,
+) {
+  spec offset = start - at
+  spec (ahead, side) = (direction.dot(offset), direction.cross(offset))
+  spec fraction = (along - ahead) / run
+
+  require 1e-12 <= size <= 3e25,
+    2e-28 <= run <= 4.0 * size,
+    lengths.is_unit(direction.x, direction.y)
+  require start.x.abs() <= size, start.y.abs() <= size, is_near_model(at, size)
+  require offset.x.abs() <= 4.01 * size, offset.y.abs() <= 4.01 * size, ahead.abs() <= 9.0 * size
+  require span.x.abs() <= 2.01 * size, (direction.x * run - span.x).abs() <= 2e-15 * size
+  require span.y.abs() <= 2.01 * size, (direction.y * run - span.y).abs() <= 2e-15 * size
+  require side.abs() <= 1.1 * size,
+    along.abs() <= 1.1 * size,
+    hypotenuse(side.abs(), along) <= 1.1 * size
+  require 0.0 < fraction < 1.0
+
+  spec actual = start + span * fraction - at
+  claim 0.0 <= hypotenuse(actual.x, actual.y) <= hypotenuse(side.abs(), along) + 2e-13 * size
+
+  spec meant =
+    vec2(direction.x * along - direction.y * side, direction.y * along + direction.x * side)
+  coordinate_is_along(start.x, at.x, span.x, direction.x, run, along - ahead, size)
+  coordinate_is_along(start.y, at.y, span.y, direction.y, run, along - ahead, size)
+  parts_rebuild_offset(direction.x, direction.y, offset.x, offset.y, along, size)
+  lengths.turning_keeps_length(direction.x, direction.y, along, side, size)
+  errors_chain(actual.x, offset.x + direction.x * (along - ahead), meant.x, size)
+  errors_chain(actual.y, offset.y + direction.y * (along - ahead), meant.y, size)
+  lengths.hypotenuse_stays_near(
+    meant.x,
+    meant.y,
+    actual.x,
+    actual.y,
+    6e-14 * size,
+    6e-14 * size,
+    size,
+  )
+  lengths_chain(hypotenuse(meant.x, meant.y), hypotenuse(side.abs(), along), size)
+}
+
+proof fn errors_chain(actual: F64, between: F64, meant: F64, size: F64) {
+  require 1e-12 <= size <= 3e25,
+    actual.abs() <= 20.0 * size,
+    between.abs() <= 20.0 * size,
+    meant.abs() <= 3.0 * size
+  require (actual - between).abs() <= 2e-14 * size, (between - meant).abs() <= 3e-14 * size
+
+  claim actual.abs() <= meant.abs() + 6e-14 * size
+
+  prove (actual - meant).abs() <= 5.7e-14 * size
+}
+
+proof fn lengths_chain(turned: F64, length: F64, size: F64) {
+  require 1e-12 <= size <= 3e25, 0.0 <= length <= 1.1 * size, 0.0 <= turned <= length + 4e-14 * size
+
+  claim turned + 6e-14 * size + 6e-14 * size + 3.5e-14 * size <= length + 2e-13 * size
+}
+
+proof fn coordinate_is_along(
+  start: F64,
+  at: F64,
+  span: F64,
+  direction: F64,
+  run: F64,
+  way: F64,
+  size: F64,
+) {
+  require 1e-12 <= size <= 3e25, 2e-28 <= run <= 4.0 * size, direction.abs() <= 1.01
+  require start.abs() <= size,
+    at.abs() <= 3.0 * size,
+    span.abs() <= 2.01 * size,
+    way.abs() <= 11.0 * size
+  require (direction * run - span).abs() <= 2e-15 * size, 0.0 < way / run < 1.0
+
+  spec (actual, meant) = (start + span * (way / run) - at, (start - at) + direction * way)
+  claim (actual - meant).abs() <= 2e-14 * size
+    and actual.abs() <= 20.0 * size
+    and meant.abs() <= 20.0 * size
+
+  prove (run * (way / run) - way).abs() <= 4e-15 * size
+  same_way(span, direction, run, way / run, way, size)
+  same_sum(start, at, span * (way / run), direction * way, size)
+}
+
+proof fn same_way(span: F64, direction: F64, run: F64, fraction: F64, way: F64, size: F64) {
+  require 1e-12 <= size <= 3e25,
+    0.0 <= run <= 4.0 * size,
+    direction.abs() <= 1.01,
+    0.0 < fraction < 1.0
+  require span.abs() <= 2.01 * size, way.abs() <= 11.0 * size
+  require (direction * run - span).abs() <= 2e-15 * size,
+    (run * fraction - way).abs() <= 4e-15 * size
+
+  claim (span * fraction).abs() <= 2.1 * size and (direction * way).abs() <= 12.0 * size
+  claim (span * fraction - direction * way).abs() <= 1.4e-14 * size
+
+  prove ((direction * run - span) * fraction).abs() <= 2.1e-15 * size
+  prove (direction * (run * fraction - way)).abs() <= 4.1e-15 * size
+}
+
+proof fn same_sum(start: F64, at: F64, a: F64, b: F64, size: F64) {
+  require 1e-12 <= size <= 3e25, start.abs() <= size, at.abs() <= 3.0 * size
+  require a.abs() <= 2.1 * size, b.abs() <= 12.0 * size, (a - b).abs() <= 1.4e-14 * size
+
+  claim (start + a - at - ((start - at) + b)).abs() <= 2e-14 * size
+  claim (start + a - at).abs() <= 20.0 * size and ((start - at) + b).abs() <= 20.0 * size
+}
+
+// An offset is the sum of its parts along a direction and across it.
+proof fn parts_rebuild_offset(u: F64, v: F64, x: F64, y: F64, along: F64, size: F64) {
+  require 1e-12 <= size <= 3e25,
+    lengths.is_unit(u, v),
+    x.abs() <= 4.01 * size,
+    y.abs() <= 4.01 * size,
+    along.abs() <= 1.1 * size
+
+  spec (ahead, side) = (u * x + v * y, u * y - v * x)
+  claim (x + u * (along - ahead) - (u * along - v * side)).abs() <= 3e-14 * size
+  claim (y + v * (along - ahead) - (v * along + u * side)).abs() <= 3e-14 * size
+}
+
+proof fn line_rest_is_on_surface(tip: Tip, aside: F64, run: F64, climb: F64, size: F64) {
+  require meaning.is_usual(tip, size), 0.0 <= aside <= tip.radius + 3e-14 * size
+  require 2e-28 <= run <= 4.0 * size, climb.abs() <= 2.01 * size
+
+  spec rest = rest_on_line(tip, aside, run, climb)
+  spec (along, rise) = (rest.0, rest.1)
+  claim aside <= 1.1 * size and along.abs() <= 1.1 * size and hypotenuse(aside, along) <= 1.1 * size
+  claim meaning.is_on_surface(tip, hypotenuse(aside, along), rise, size)
+
+  spec reach = max(tip.radius, aside)
+  spec half_chord = larger((tip.radius - aside) * (tip.radius + aside), 0.0).sqrt()
+  chord_ends_at_rim(tip.radius, aside, size)
+  if tip.shape is :round {
+    lengths.square_rises(2e-28, run)
+    lengths.dividing_by_length(run, climb)
+    spec length = hypotenuse(run, climb)
+    prove run / length >= 0.0 by { lengths.sides_are_shorter(run, climb) }
+    ball_rests_on_chord(tip.radius, aside, half_chord, reach, run / length, climb / length, size)
+  } else {
+    rim_is_on_chord(half_chord, climb)
+    prove along.abs() <= half_chord
+    chord_is_within_rim(tip.radius, aside, half_chord, reach, along, size)
+    meaning.rise_is_on_surface(tip, aside * aside + along * along, size)
+  }
+}
+
+proof fn rim_is_on_chord(half_chord: F64, climb: F64) {
+  require 0.0 <= half_chord <= 1e27, climb.abs() <= 1e27
+  claim half_chord.copysign(climb).abs() <= half_chord
+}
+
+proof fn chord_ends_at_rim(radius: F64, aside: F64, size: F64) {
+  require 1e-12 <= radius <= size <= 3e25, 0.0 <= aside <= radius + 3e-14 * size
+
+  spec (reach, half_chord) =
+    (max(radius, aside), larger((radius - aside) * (radius + aside), 0.0).sqrt())
+  claim is_chord(radius, aside, half_chord, reach, size)
+
+  prove radius <= radius + 3e-14 * size <= 1.01 * size
+  if aside < radius {
+    spec square = larger((radius - aside) * (radius + aside), 0.0)
+    prove 0.0 <= square <= 1e55
+    prove aside * aside + square <= 1.000000000000001 * (radius * radius)
+    lengths.root_squared(square)
+    prove aside * aside + half_chord * half_chord <= 1.000000000000003 * (radius * radius)
+    lengths.root_is_at_most(square, radius)
+    prove half_chord <= 1.001 * radius
+  } else {
+    prove (radius - aside) * (radius + aside) <= 0.0
+    prove half_chord == 0.0
+  }
+}
+
+spec fn is_chord(radius: F64, aside: F64, half_chord: F64, reach: F64, size: F64) -> Bool {
+  1e-12 <= radius <= size <= 3e25
+    and radius <= reach <= radius + 3e-14 * size
+    and reach <= 1.01 * size
+    and 0.0 <= aside <= reach
+    and 0.0 <= half_chord <= 1.001 * reach
+    and aside * aside + half_chord * half_chord <= 1.000000000000003 * (reach * reach)
+}
+
+proof fn chord_is_within_rim(
+  radius: F64,
+  aside: F64,
+  half_chord: F64,
+  reach: F64,
+  along: F64,
+  size: F64,
+) {
+  require is_chord(radius, aside, half_chord, reach, size), along.abs() <= half_chord
+
+  claim aside <= 1.1 * size
+    and along.abs() <= 1.1 * size
+    and 0.0 <= aside * aside + along * along <= 1e55
+  claim hypotenuse(aside, along) <= radius + 6e-14 * size <= 1.1 * size
+
+  lengths.square_rises(along.abs(), half_chord)
+  prove along * along <= 1.000000000000001 * (half_chord * half_chord) + 1e-68
+  prove aside * aside + along * along
+    <= 1.000000000000002 * (aside * aside + half_chord * half_chord) + 1e-67
+  within_reach(aside * aside + along * along, radius, reach, size)
+}
+
+proof fn ball_rests_on_chord(
+  radius: F64,
+  aside: F64,
+  half_chord: F64,
+  reach: F64,
+  cos: F64,
+  sin: F64,
+  size: F64,
+) {
+  require is_chord(radius, aside, half_chord, reach, size), lengths.is_unit(cos, sin), cos >= 0.0
+
+  spec (along, below) = (half_chord * sin, half_chord * cos)
+  spec out = hypotenuse(aside, along)
+  claim aside <= 1.1 * size and along.abs() <= 1.1 * size and out <= 1.1 * size
+  claim 0.0 <= out <= radius + 1.5e-13 * size
+    and -2e-13 * size <= -(1.5e-13 * size) <= radius - below <= 1e54
+  claim hypotenuse(out, max(radius - (radius - below), 0.0)) <= radius + 1.5e-13 * size
+
+  chord_splits(aside, half_chord, reach, cos, sin)
+  prove reach <= radius + 6e-14 * size
+  meaning.is_near_ball(radius, aside * aside + along * along, below, reach, size)
+}
+
+proof fn chord_splits(aside: F64, half_chord: F64, reach: F64, cos: F64, sin: F64) {
+  require 1e-12 <= reach <= 4e25,
+    0.0 <= aside <= reach,
+    0.0 <= half_chord <= 1.001 * reach,
+    lengths.is_unit(cos, sin),
+    cos >= 0.0
+  require aside * aside + half_chord * half_chord <= 1.000000000000003 * (reach * reach)
+
+  spec (along, below) = (half_chord * sin, half_chord * cos)
+  claim along.abs() <= 1.02 * reach
+    and 0.0 <= below <= 1e27
+    and 0.0 <= aside * aside + along * along <= 1e55
+  claim aside * aside + along * along + below * below <= 1.000000000000008 * (reach * reach)
+
+  prove along * along + below * below
+    <= 1.0000000000000025 * (half_chord * half_chord) + 1e-16 * (reach * reach)
+  prove 0.0 <= below * below <= 1e55 and 0.0 <= along * along <= 1e55
+  chord_squares_add_up(
+    aside * aside,
+    along * along,
+    below * below,
+    half_chord * half_chord,
+    reach * reach,
+  )
+}
+
+proof fn chord_squares_add_up(aside: F64, along: F64, below: F64, chord: F64, reach: F64) {
+  require 1e-25 <= reach <= 1e55,
+    0.0 <= aside <= 1e55,
+    0.0 <= along <= 1e55,
+    0.0 <= below <= 1e55,
+    0.0 <= chord <= 1e55
+  require aside + chord <= 1.000000000000003 * reach,
+    along + below <= 1.0000000000000025 * chord + 1e-16 * reach
+
+  claim aside + along + below <= 1.000000000000008 * reach
+
+  spec both = along + below
+  prove aside + along + below <= 1.0000000000000006 * (aside + both) + 1e-60
+  prove aside + both <= aside + (1.0000000000000025 * chord + 1e-16 * reach)
+  prove aside + (1.0000000000000025 * chord + 1e-16 * reach)
+    <= 1.0000000000000033 * (aside + chord) + 2e-16 * reach
+  prove aside + both <= 1.000000000000007 * reach
+}
