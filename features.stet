@@ -4,7 +4,7 @@
 // tangent to an edge, or on a corner. Each solver proposes a real point of the triangle, so none
 // can hold the tip too high, and the highest of them is the answer.
 
-part proofs/corners, proofs/edges, proofs/on_feature, proofs/touching
+part proofs/corners, proofs/edges, proofs/faces, proofs/on_feature, proofs/touching
 
 import vectors { vec2, vec3 }
 import ./geometry { Point, Position, Triangle, at_x, is_position, larger, smaller }
@@ -191,13 +191,19 @@ fn rest_on_line(tip: Tip, aside: F64, run: F64, climb: F64) -> (F64, F64) {
 }
 
 fn touch_face(tip: Tip, at: Position, triangle: Triangle) -> Touch? {
-  normal = (triangle.b - triangle.a).cross(triangle.c - triangle.a)
+  across = (triangle.b - triangle.a).cross(triangle.c - triangle.a)
 
   // A face that's vertical, or has no area, is never met before its edges.
-  if normal.z == 0.0 { return none }
+  if across.z == 0.0 { return none }
 
+  touch_slope(tip, at, triangle, across / across.max_abs_component())
+}
+
+// The normal's largest part is 1 or -1, so that its squares don't depend on the triangle's size.
+fn touch_slope(tip: Tip, at: Position, triangle: Triangle, normal: Point) -> Touch? {
+  // With less tilt than this, the face rises by far less than a rounding across the whole tip.
   tilt_squared = normal.xy().length_squared()
-  if tilt_squared < F64.smallest_normal() { return touch_above(at, triangle, vec2(0.0, 0.0), 0.0) }
+  if tilt_squared < 1e-56 { return touch_above(at, triangle, vec2(0.0, 0.0), 0.0) }
 
   uphill = if normal.z > 0.0 { -normal.xy() } else { normal.xy() }
   match tip.shape {

@@ -11,8 +11,8 @@ pub type Position = Vec2<F64>
 // The corners may be in either order, and may coincide or lie on one line.
 pub data Triangle { a: Point, b: Point, c: Point }
 
-// Finding a face's slope takes a length to the fourth power, and if that overflowed or vanished,
-// the tip would fall through. These limits keep well clear of that, and within the range where the
+// Resting a cone on an edge squares a length times a slope, and if that overflowed or vanished, the
+// tip would fall through. These limits keep well clear of that, and within the range where the
 // prover can follow a squared length.
 pub const max_length = 1e25
 pub const min_radius = 1e-25

@@ -54,7 +54,7 @@ pub proof fn the_tip_touches_a_contacts_point(
   at: Position,
   contact: Contact,
 ) {
-  require model.is_contact(contact, tip, at), tip.radius >= 1e-12, contact.feature != :face
+  require model.is_contact(contact, tip, at), tip.radius >= 1e-12
 
   claim is_in_tip(contact.point, tip, at, contact.height, model.tolerance(tip))
 

@@ -90,7 +90,7 @@ proof fn point_is_on_face(
     2e-13 * size <= slack
 
   claim if touch_above(at, triangle, offset, rise) is some(found) {
-    is_on_face(found.point, triangle, slack)
+    is_on_face(found.point, triangle, slack) and found.point.z.abs() <= 7.0 * size
   }
 
   spec target = vec3(at.x, at.y, 0.0)
@@ -205,7 +205,7 @@ proof fn point_is_on_slice(
   spec target = vec3(at.x, at.y, 0.0)
   spec fraction = (offset.y - one.y) / (other.y - one.y)
   spec point = vec3(at.x + offset.x, at.y + offset.y, one.z + (other.z - one.z) * fraction)
-  claim is_between(point, one + target, other + target, slack)
+  claim is_between(point, one + target, other + target, slack) and point.z.abs() <= 7.0 * size
 
   fraction_leads_to(one.y, other.y, offset.y, size)
   prove offset.x.abs() <= 7.0 * size
@@ -270,6 +270,7 @@ proof fn level_mix_is_near(a: F64, b: F64, fraction: F64, size: F64, slack: F64)
     0.0 <= fraction <= 1.0
   require 2e-13 * size <= slack
 
+  claim (a + (b - a) * fraction).abs() <= 7.0 * size
   claim (a + (b - a) * fraction - ((a + 0.0) + ((b + 0.0) - (a + 0.0)) * fraction)).abs() <= slack
 
   prove (a + (b - a) * fraction - ((a + 0.0) + ((b + 0.0) - (a + 0.0)) * fraction)).abs()

@@ -10,7 +10,6 @@ pub proof fn tip_touches_point(
   size: F64,
 ) {
   require meaning.is_usual(tip, size), is_all_within(triangle, size), is_near_model(at, size)
-  require feature != :face
 
   claim if touch(tip, at, triangle, feature) is some(found) {
     meaning.rests_on(found.point, tip, at, found.height, size)
@@ -25,7 +24,7 @@ pub proof fn tip_touches_point(
     :edge(:ab) => tip_touches_edge(tip, at, reach, triangle.a, triangle.b, size)
     :edge(:bc) => tip_touches_edge(tip, at, reach, triangle.b, triangle.c, size)
     :edge(:ca) => tip_touches_edge(tip, at, reach, triangle.c, triangle.a, size)
-    :face => {}
+    :face => tip_touches_face(tip, at, triangle, size)
   }
 }
 
