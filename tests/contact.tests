@@ -1,9 +1,10 @@
 // Holds contacts to the spec's rules, as the slow judge in solid.tests sees them.
 
 import random
-import tipdrop { Model, Position, Tip, Triangle }
+import tipdrop { Contact, Model, Position, Sampling, Tip, Triangle }
 import vectors { Vec3, vec2, vec3 }
-import ./scenes { Hazard, Scene, any_position, any_solid, heap, scene }
+import ./frames { any_frame }
+import ./scenes { Hazard, Scene, any_position, any_solid, heap, scene, terrain }
 import ./solid { Kind, Solid, distance_to_feature, horizontal_distance }
 
 fn expect_true_contact(given: Scene) {
@@ -12,8 +13,12 @@ fn expect_true_contact(given: Scene) {
 
 fn expect_true_contact_on(triangles: [Triangle], solid: Solid, at: Position) {
   model = Model.new(copy triangles)
-  tolerance = model.tolerance(solid.tip())
-  contact = model.drop(solid.tip(), at) else {
+  expect_true_answer(model, solid, at, model.drop(solid.tip(), at))
+}
+
+fn expect_true_answer(model: Model, solid: Solid, at: Position, found: Contact?) {
+  (triangles, tolerance) = (model.triangles, model.tolerance(solid.tip()))
+  contact = found else {
     for triangle in triangles {
       expect horizontal_distance(at, triangle) >= solid.radius - tolerance
     }
@@ -76,4 +81,19 @@ test "an edge holds the tip however nearly vertical it is" {
   (foot, top) = (vec3(0.0, 0.0, 0.0), vec3(run, run, solid.radius))
   at = vec2(each(0.0, 0.5, 1.0) * solid.radius, 0.0)
   expect_true_contact_on([Triangle { a: foot, b: top, c: foot }], solid, at)
+}
+
+// Neighbors share their edges and corners here, so the tip mustn't slip through a seam.
+test "no sample of a path over a joined surface sinks in, whatever its size and place" (seed: u64) {
+  var rng = random.new(seed)
+  frame = any_frame(edit rng)
+  (triangles, solid) = (frame.triangles(terrain(edit rng)), frame.solid(any_solid(edit rng)))
+  waypoints = List.filled_by(3, _ => frame.position(any_position(edit rng)))
+  sampling = frame.sampling(Sampling { step: 3.0, max_change: 1.0, min_step: 0.5 })
+  model = Model.new(triangles)
+  samples = model.trace(solid.tip(), waypoints, sampling)
+  for _ in 0..3 {
+    sample = samples[rng.below(samples.size)]
+    expect_true_answer(model, solid, sample.position, sample.contact)
+  }
 }

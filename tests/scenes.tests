@@ -111,3 +111,24 @@ pub fn any_position(edit rng: Rng) -> Position {
   free = any_point(edit rng).xy() * 2.0
   if rng.chance(0.5) { free.map(x => x.round()) } else { free }
 }
+
+// A sheet of joined triangles over a grid from -3 to 3. With whole heights, many share a plane.
+pub fn terrain(edit rng: Rng) -> List<Triangle> {
+  (is_terraced, relief) = (rng.chance(0.5), one_of(edit rng, [1e-12, 0.3, 1.0, 100.0]))
+  nodes = List.filled_by(9, i => {
+    z = any_point(edit rng).z
+    vec3(
+      F64(3 * (i % 3) - 3),
+      F64(3 * (i / 3) - 3),
+      relief * if is_terraced { z.round() } else { z },
+    )
+  })
+
+  var triangles = List<Triangle>()
+  for i in [0, 1, 3, 4] {
+    triangles.push(Triangle { a: nodes[i], b: nodes[i + 1], c: nodes[i + 4] })
+    triangles.push(Triangle { a: nodes[i], b: nodes[i + 4], c: nodes[i + 3] })
+  }
+
+  triangles
+}
