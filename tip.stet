@@ -19,17 +19,32 @@ pub type Tip { pub readonly radius: Radius, internal shape: Shape }
 
 // A disc, like the end of a square end mill.
 pub fn Tip.flat(radius: F64) -> Tip fails Problem {
+  claim if 1e-25 <= radius <= 1e25 {
+    succeeds and result.radius == radius and result.shape == :flat
+  } else {
+    fails :bad_radius
+  }
+
   Tip { radius: checked_radius(radius), shape: :flat }
 }
 
 // The lower half of a ball.
 pub fn Tip.round(radius: F64) -> Tip fails Problem {
+  claim if 1e-25 <= radius <= 1e25 {
+    succeeds and result.radius == radius and result.shape == :round
+  } else {
+    fails :bad_radius
+  }
+
   Tip { radius: checked_radius(radius), shape: :round }
 }
 
 // A cone that points down, and widens until it has this radius. `degrees` is the whole angle at its
 // point, as V-bits are sold, so at 90 it's as long as its radius.
 pub fn Tip.cone(radius: F64, degrees: F64) -> Tip fails Problem {
+  claim fails == not (1e-25 <= radius <= 1e25 and 1e-23 <= degrees <= 180.0)
+  claim if succeeds { result.radius == radius and result.shape is :cone(_) }
+
   if not min_degrees <= degrees <= 180.0 { fail :bad_angle }
 
   slope = 1.0 / (degrees / 2.0).to_radians().tan()

@@ -1,3 +1,5 @@
+import random
+
 test "each tip has its profile" {
   expect Tip.flat(5.0).rise(9.0) == 0.0
   expect Tip.round(5.0).rise(0.0) == 0.0
@@ -25,4 +27,14 @@ test "an angle that makes no cone is refused" {
 test "the sharpest and bluntest cones can be made" {
   expect Tip.cone(1.0, 1e-23).rise(1.0) > 1e25
   expect Tip.cone(1.0, 180.0).rise(1.0) < 1e-15
+}
+
+test "a cone of any angle can be made, and has that angle" (seed: u64) {
+  var rng = random.new(seed)
+  for degrees in [180.0 * (1.0 - rng.float()), F64(10).pow(2.0 - 24.0 * rng.float())] {
+    expect (2.0 * F64(1).atan2(Tip.cone(1.0, degrees).rise(1.0)).to_degrees() / degrees).is_near(
+      1.0,
+      1e-14,
+    )
+  }
 }
