@@ -4,7 +4,7 @@ import random { Rng }
 import tipdrop { Model, Sampling, Triangle }
 import vectors { vec2, vec3 }
 import ./frames { any_frame }
-import ./scenes { any_solid, one_of }
+import ./scenes { any_point, any_solid, one_of }
 import ./shapes { square }
 import ./solid { Solid }
 
@@ -94,5 +94,25 @@ test "a thin wall or a spike is found if it's only just higher than max_change" 
     triangles = [wall] + if has_floor { square(20.0, 0.0) } else { [] }
     expect heights_in_any_frame(edit rng, triangles, solid, sampling)
       .any(found => found is some(height) and (not has_floor or (height - top.z).abs() < 1e-10))
+  }
+}
+
+test "any corner or edge is found if it lifts the tip only just more than max_change" (seed: u64) {
+  var rng = random.new(seed)
+  for _ in 0..20 {
+    (solid, center) = (any_solid(edit rng), vec3(5.0, 0.0, 4.0) + any_point(edit rng) / 2.0)
+    corners = List.filled_by(3, _ => center + any_point(edit rng) * 0.4)
+    triangles = [Triangle { a: corners[0], b: corners[1], c: corners[2] }] + square(20.0, 0.0)
+
+    // Drops along the way say how high the tip gets, at the least.
+    model = Model.new(triangles)
+    peak = model.drop_all(solid.tip(), List.filled_by(100, i => vec2(F64(i) / 10.0, 0.0)))
+        .filter_map(contact => contact?.height)
+        .max()
+      else panic("there's a floor")
+    if peak > 0.01 {
+      sampling = Sampling { step: F64.infinity(), max_change: 0.999 * peak, min_step: 0.01 }
+      expect heights_in_any_frame(edit rng, triangles, solid, sampling).size > 2
+    }
   }
 }
