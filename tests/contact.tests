@@ -97,3 +97,15 @@ test "no sample of a path over a joined surface sinks in, whatever its size and 
     expect_true_answer(model, solid, sample.position, sample.contact)
   }
 }
+
+test "a face holds the tip however nearly level it is" {
+  solid = Solid { kind: each(Kind.all), radius: 2.0, degrees: each(90.0, 180.0) }
+  climb = F64(10).powi(-each(0..32))
+  face = Triangle {
+    a: vec3(-6.0, -9.0, -climb),
+    b: vec3(6.0, 0.0, climb),
+    c: vec3(-6.0, 9.0, -climb),
+  }
+
+  expect_true_contact_on([face], solid, vec2(0.0, 0.0))
+}
