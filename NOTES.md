@@ -4,6 +4,7 @@
 - **What is the tolerance?** The spec gives no number. Here it only allows for rounding, so it isn't a setting: it's 10^-12 of the model's largest coordinate plus the tip's radius. It's a distance in space, and not a difference in height, since at the tip's rim the least sideways move can change the height by any amount.
 - **When do two contacts tie?** When their heights are within half that tolerance of the highest. Comparing exactly would let rounding choose between triangles that really do tie.
 - **What does "changes quickly" mean?** That somewhere between two samples, the height differs from either of them by more than `max_change`, or the tip goes between touching and missing. The caller chooses `max_change`.
+- **Does a wall always get a sample on top?** Not if it lifts the tip for less than `min_step`, as when the rim only clips it. Samples close in on it until they're `min_step` apart, and stop there as they do at a cliff. So a caller can't take two level samples that close together to mean that there's nothing between them.
 - **Is a round tip a ball?** Yes, with the tip's radius. There's no tip with a flat middle and a rounded rim.
 
 ## Rules that must always hold

@@ -40,7 +40,7 @@ That prints `7.000, on triangle 0's face`, and then the path. demo/main.stet is 
 
 The tip comes down from far above, and z points up. A `Contact` has the `height` of the tip's lowest point, the index of the `triangle`, the `feature` (`:corner(:a)`, `:edge(:bc)`, `:face` and so on) and the `point` that's touched. Heights within half the tolerance of the highest are ties. Those go to the lowest index, and within a triangle to a corner, then an edge, then the face.
 
-A path starts with even steps of at most `step`. Each is halved until the height stays within `max_change` of the samples at both of its ends, or they're `min_step` apart. That looks at the whole stretch between them, so a thin wall or a slot isn't stepped over, however long the step. Only a dip that's narrower than `min_step` can go unseen.
+A path starts with even steps of at most `step`. Each is halved until the height stays within `max_change` of the samples at both of its ends, or they're `min_step` apart. That looks at the whole stretch between them, so a thin wall or a slot isn't stepped over, however long the step. Only a dip that's narrower than `min_step` can go unseen. A wall that lifts the tip for less than `min_step` gets samples that close together around it, but maybe none on top.
 
 If you cut along a path, mind that the tolerance holds at the samples. A straight move between two of them can be up to `max_change` too low, or by any amount if they're within `min_step`, as at a cliff. There, go up before you go across.
 
@@ -50,14 +50,40 @@ A call fails with a `Problem` for a NaN, a coordinate beyond ±10^25, a radius o
 bench/main.stet times a hilly surface of a million triangles. The model takes 0.2 s and about 200 MB to make. On one core, a drop takes about 2 µs if the tip covers a few triangles, and 4 to 17 µs if it covers 3,000. A path's sample takes about one and a half times that.
 
 ## What's proved
-These hold exactly, with rounding taken into account, for calls that return. They take the height on each single triangle as the package works it out.
+These hold for every input, with rounding taken into account. What's said of a contact holds for `drop`, `drop_all` and each sample of a path.
+
+**Against the tip as a solid.** meaning.stet describes it apart from the solvers, and proved.stet has these laws.
+- No corner of any triangle is inside the tip by more than the tolerance, and none is that far within the rim at a miss. For the rest of a triangle, that's only tested.
+- A contact's point is on the feature and the triangle that it names, to within the tolerance.
+- The tip doesn't hover: grown by the tolerance on every side, it reaches that point.
+
+The first and the last are proved for a radius of 10^-12 or more, and tested below that. They take a cone by its slope, and working that out from its angle is only tested.
+
+**Given the height on each single feature,** as the package works it out:
 - The height is the greatest of any triangle in the model, so the search never passes over one that matters. A position is a miss exactly when the tip misses each triangle.
-- The triangle that's named is the first that ties for that height.
+- The triangle that's named is the first that ties for that height. Within it, a corner that ties is named before an edge, and an edge before the face.
 - Adding or reordering triangles never lowers a height, and never turns a contact into a miss.
-- `drop_all` and each sample of a path have that same height and triangle for their positions.
-- A path has a sample at every waypoint. Neighboring samples are both misses, or differ by at most `max_change`, or are within `min_step` (or too close for an F64 to split).
+
+**Paths.**
+- A path starts at its first waypoint, ends at its last, and stops at each of the others in order, even where it comes back to a place.
+- Neighboring samples are within `min_step` (or too close for an F64 to split), or else all of these hold:
+  - They're both misses, or their heights differ by at most `max_change`.
+  - The sweep between them passes over no triangle, however short the move. Whether one given triangle lifts the moving tip is only tested.
+  - The search for dips goes all the way down to `min_step`. At each cut of the stretch into halves, the tip is no more than `max_change` and the tolerance below them. It skips a piece only if one triangle holds the tip that high at both ends. That such a triangle holds it all the way is only tested.
+
+**Calls.**
+- The tolerance is what the table above says.
+- A tip, a model, a position or a path is refused if it breaks a limit that's given above. Otherwise it's accepted, except that a path may be refused for needing more than `max_samples`. That it really needs them is only tested.
+- `drop`, `drop_all` and `trace` don't panic, unless they run out of stack or memory. That they end is only tested.
 
 ## What's only tested
-- That the height on a single triangle is right: the tip sinks into nothing by more than the tolerance, touches the feature and point that it names, and misses only what it can't reach. A slow numerical search judges that, on slivers, walls, contacts at the rim and extreme sizes.
-- The size of the tolerance and of a tie, and the order of features within a triangle.
-- That a path's samples are in order, on its lines and at most `step` apart, and that no wall or slot hides between them.
+- That no point inside an edge or a face is in the tip by more than the tolerance, or is beneath a miss. A slow numerical search judges that, on slivers, walls, joined surfaces, contacts at the rim and extreme sizes.
+- That a path's samples between waypoints are in order, on its lines and at most `step` apart.
+- That no wall or slot hides between samples. Paths are probed between them, and sent over walls and slots that are only just large enough to count, at sizes from 10^-17 to 10^18 and far from the origin.
+- That the units make no difference: scaling everything by a power of two scales a path exactly.
+- That a path is accepted if its samples just fit in `max_samples`.
+- The size of a tie, and the order among a triangle's corners or among its edges.
+- The parts of the proofs above that are called tested there.
+
+## What's checked at run time
+`Tip.cone` checks that the slope that it works out is in range, and would panic if it weren't. No angle that it accepts has been seen to do that.
