@@ -28,7 +28,6 @@ pub proof fn smaller_square(a: F64, b: F64) {
   claim a <= 1.000000000000007 * b + 1e-30
 
   spec c = 1.000000000000007 * b + 1e-30
-  prove c * c > 1.000000000000012 * (b * b) + 1e-62
   if a > c { square_rises(c, a) }
 }
 
@@ -116,7 +115,6 @@ proof fn shorter_sides(x: F64, y: F64, a: F64, b: F64, length: F64) {
   claim 0.0 <= hypotenuse(x, y) <= 1.000000000000007 * length + 1e-30
 
   prove x * x <= 1.000000000000001 * a + 1e-68
-  prove y * y <= 1.000000000000001 * b + 1e-68
 
   root_is_at_most(x * x + y * y, length)
 }
@@ -203,14 +201,9 @@ pub proof fn parts_make_whole(square: F64, whole: F64) {
   spec (x, y) = (square.sqrt(), rest.sqrt())
   claim whole <= 1.000000000000007 * hypotenuse(x, y) + 1e-30
 
-  prove 0.0 <= rest <= whole * whole
   root_squared(square)
   root_squared(rest)
-  prove x <= 1e26 and y <= 1e26
   root_squared(x * x + y * y)
-  prove whole * whole <= 1.000000000000001 * (square + rest)
-  prove square + rest <= 1.000000000000002 * (x * x + y * y) + 1e-67
-  prove whole * whole <= 1.000000000000004 * (x * x + y * y) + 1e-66
   smaller_square(whole, hypotenuse(x, y))
 }
 
@@ -254,8 +247,6 @@ pub proof fn dividing_by_length(x: F64, y: F64) {
   spec length = hypotenuse(x, y)
   claim is_unit(x / length, y / length) and length >= 9e-29
 
-  sides_are_shorter(x, y)
-  prove length >= 9e-29
   prove (x / length).abs() <= 1.01 and (y / length).abs() <= 1.01
 }
 
@@ -297,7 +288,4 @@ proof fn near_square_is_bounded(square: F64, near: F64, bound: F64) {
   claim 0.0 <= near.sqrt() <= 1.000000000000011 * bound + 1e-29
 
   prove near <= square + 1.2e-14 * (bound * bound) by { cases near - square >= 0.0 }
-  prove near <= 1.000000000000013 * (bound * bound)
-
-  root_is_at_most(near, 1.000000000000003 * bound)
 }

@@ -63,6 +63,7 @@ pub fn Model.trace(self, tip: Tip, waypoints: [Position], sampling: Sampling) ->
     steps = ((to - from).length() / sampling.step).ceil().to_int(0, sampling.max_samples)
       else fail :too_many_samples(sampling.max_samples)
     for step in 1..steps {
+      // A leg only adds to the samples of the legs before it.
       invariant earlier.size <= samples.size and identical(samples[..earlier.size], earlier)
       invariant step <= samples.size
 

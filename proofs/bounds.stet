@@ -52,7 +52,6 @@ pub proof fn reached_box_is_near(box: Bounds, tip: Tip, at: Position, size: F64)
   claim at.x.abs() <= 3.0 * size and at.y.abs() <= 3.0 * size
 
   spec (x, y) = (gap(box.west, box.east, at.x), gap(box.south, box.north, at.y))
-  prove 0.0 <= x <= 5e25 and 0.0 <= y <= 5e25
   sides_are_short(x, y, tip.radius)
   short_gap_is_near(box.west, box.east, at.x, tip.radius, size)
   short_gap_is_near(box.south, box.north, at.y, tip.radius, size)
@@ -63,8 +62,6 @@ proof fn short_gap_is_near(low: F64, high: F64, at: F64, radius: F64, size: F64)
   require gap(low, high, at) <= 1.5 * radius
 
   claim at.abs() <= 3.0 * size
-
-  prove low - at <= 1.5 * radius and at - high <= 1.5 * radius
 }
 
 proof fn sides_are_short(x: F64, y: F64, radius: F64) {
@@ -128,8 +125,6 @@ proof fn gap_is_distance(x: F64, at: F64, size: F64) {
   require 1e-12 <= size <= 3e25, x.abs() <= 1e25, at.abs() <= 1e25, (x - at).abs() <= 2.0 * size
 
   claim 0.0 <= gap(x, x, at) <= 3e25 and gap(x, x, at) <= (x - at).abs() + 1e-14 * size
-
-  prove at - x <= (x - at).abs() + 1e-14 * size by { cases x - at >= 0.0 }
 }
 
 pub proof fn ceiling_is_in_range(box: Bounds, tip: Tip, at: Position) {

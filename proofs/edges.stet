@@ -39,8 +39,6 @@ proof fn span_is_short(start: Point, end: Point, size: F64) {
 
   claim is_within(end - start, 2.01 * size)
     and 0.0 <= hypotenuse(end.x - start.x, end.y - start.y) <= 1e27
-
-  lengths.sides_are_shorter(end.x - start.x, end.y - start.y)
 }
 
 proof fn height_is_in_range(z: F64, climb: F64, fraction: F64, size: F64) {
@@ -57,8 +55,6 @@ proof fn direction_is_unit(x: F64, y: F64, size: F64) {
   claim lengths.is_unit(x / run, y / run) and run <= 4.0 * size
   claim (x / run * run - x).abs() <= 2e-15 * size and (y / run * run - y).abs() <= 2e-15 * size
 
-  lengths.root_squared(x * x + y * y)
-  lengths.square_rises(2e-28, run)
   lengths.dividing_by_length(x, y)
   lengths.root_is_at_most(x * x + y * y, 3.0 * size)
 }
@@ -159,7 +155,6 @@ proof fn coordinate_is_along(
     and actual.abs() <= 20.0 * size
     and meant.abs() <= 20.0 * size
 
-  prove (run * (way / run) - way).abs() <= 4e-15 * size
   same_way(span, direction, run, way / run, way, size)
   same_sum(start, at, span * (way / run), direction * way, size)
 }
@@ -239,14 +234,9 @@ proof fn chord_ends_at_rim(radius: F64, aside: F64, size: F64) {
     (max(radius, aside), larger((radius - aside) * (radius + aside), 0.0).sqrt())
   claim is_chord(radius, aside, half_chord, reach, size)
 
-  prove radius <= radius + 3e-14 * size <= 1.01 * size
   if aside < radius {
     spec square = larger((radius - aside) * (radius + aside), 0.0)
-    prove 0.0 <= square <= 1e55
-    prove aside * aside + square <= 1.000000000000001 * (radius * radius)
     lengths.root_squared(square)
-    prove aside * aside + half_chord * half_chord <= 1.000000000000003 * (radius * radius)
-    lengths.root_is_at_most(square, radius)
     prove half_chord <= 1.001 * radius
   } else {
     prove (radius - aside) * (radius + aside) <= 0.0
@@ -344,11 +334,4 @@ proof fn chord_squares_add_up(aside: F64, along: F64, below: F64, chord: F64, re
     along + below <= 1.0000000000000025 * chord + 1e-16 * reach
 
   claim aside + along + below <= 1.000000000000008 * reach
-
-  spec both = along + below
-  prove aside + along + below <= 1.0000000000000006 * (aside + both) + 1e-60
-  prove aside + both <= aside + (1.0000000000000025 * chord + 1e-16 * reach)
-  prove aside + (1.0000000000000025 * chord + 1e-16 * reach)
-    <= 1.0000000000000033 * (aside + chord) + 2e-16 * reach
-  prove aside + both <= 1.000000000000007 * reach
 }

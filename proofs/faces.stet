@@ -11,15 +11,9 @@ proof fn tip_touches_face(tip: Tip, at: Position, triangle: Triangle, size: F64)
 
   spec across = (triangle.b - triangle.a).cross(triangle.c - triangle.a)
   if across.z != 0.0 {
-    cross_is_in_range(triangle)
     largest_becomes_one(across)
     tip_touches_slope(tip, at, triangle, across / across.max_abs_component(), size)
   }
-}
-
-proof fn cross_is_in_range(triangle: Triangle) {
-  require is_all_within(triangle, 3e25)
-  claim is_within((triangle.b - triangle.a).cross(triangle.c - triangle.a), 1e53)
 }
 
 proof fn largest_becomes_one(across: Point) {
@@ -35,7 +29,7 @@ proof fn largest_becomes_one(across: Point) {
 
 proof fn quotient_is_within_one(part: F64, whole: F64) {
   require part.abs() <= whole, 0.0 < whole <= 1e53
-  claim (part / whole).abs() <= 1.0 by { cases part >= 0.0 }
+  claim (part / whole).abs() <= 1.0
 }
 
 proof fn tip_touches_slope(tip: Tip, at: Position, triangle: Triangle, normal: Point, size: F64) {
@@ -52,7 +46,6 @@ proof fn tip_touches_slope(tip: Tip, at: Position, triangle: Triangle, normal: P
   spec uphill = if normal.z > 0.0 { -normal.xy() } else { normal.xy() }
   lowest_point_is_on_surface(tip, size)
   tip_touches_above(tip, at, triangle, vec2(0.0, 0.0), 0.0, 0.0, size)
-  prove 0.0 <= tilt_squared <= 3.0
   if tilt_squared >= 1e-56 {
     if tip.shape is :round {
       spec length = normal.length()
@@ -134,8 +127,6 @@ proof fn lowest_point_is_on_surface(tip: Tip, size: F64) {
 
   claim meaning.is_on_surface(tip, 0.0, 0.0, size) and hypotenuse(0.0, 0.0) <= 0.0 + 5e-14 * size
 
-  lengths.root_is_at_most(0.0 * 0.0 + tip.radius * tip.radius, tip.radius)
-  prove hypotenuse(0.0, max(tip.radius - 0.0, 0.0)) <= tip.radius + 1.5e-13 * size
   if tip.shape is :cone(slope) { meaning.is_near_cone(slope, 0.0, 0.0, size) }
 }
 
@@ -181,10 +172,6 @@ proof fn dividing_the_opposite(x: F64, y: F64) {
 
   spec length = hypotenuse(x, y)
   claim lengths.is_unit(-x / length, -y / length)
-
-  lengths.sides_are_shorter(x, y)
-  prove length >= 9e-29
-  prove (-x / length).abs() <= 1.01 and (-y / length).abs() <= 1.01
 }
 
 proof fn unit_reaches_radius(x: F64, y: F64, radius: F64, size: F64) {
@@ -192,10 +179,6 @@ proof fn unit_reaches_radius(x: F64, y: F64, radius: F64, size: F64) {
 
   claim (x * radius).abs() <= 1.1 * size and (y * radius).abs() <= 1.1 * size
   claim hypotenuse(x * radius, y * radius) <= radius + 5e-14 * size
-
-  spec square = (x * radius) * (x * radius) + (y * radius) * (y * radius)
-  prove 0.0 <= square <= 1.000000000000005 * (radius * radius)
-  lengths.root_is_at_most(square, radius)
 }
 
 proof fn ball_rests_on_slope(radius: F64, normal: Point, uphill: Position, size: F64) {

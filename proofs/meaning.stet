@@ -184,8 +184,6 @@ pub proof fn side_covers(slope: F64, size: F64) {
     and 0.0 <= slope * size <= 1.001 * (size * side)
 
   lengths.sides_are_shorter(1.0, slope)
-  prove 0.9999 <= side <= 2e26
-  prove slope <= 1.0001 * side
   lengths.product_rises(slope, 1.0001 * side, size)
   lengths.product_rises(0.9999, side, size)
 }
@@ -198,10 +196,6 @@ proof fn outward_on_cone(slope: F64, out: F64, new_out: F64, size: F64) {
 
   claim 0.0 <= slope * out <= 1.2 * (slope * size) + 1e-40
   claim 0.0 <= slope * new_out <= slope * out + 2.1e-13 * (slope * size) + 1e-40
-
-  lengths.product_rises(out, 1.1 * size, slope)
-  lengths.product_rises(new_out, out + 2e-13 * size, slope)
-  prove slope * out <= 1.2 * (slope * size) + 1e-40
 }
 
 proof fn more_margin_on_cone(margin: F64, new_margin: F64, side: F64, size: F64) {
@@ -318,7 +312,6 @@ pub proof fn holding_point_is_not_inside(
 
   if is_in_section(tip, out, z - height, -(1e-12 * size)) {
     well_inside_rim(tip.radius, out, square, size)
-    tips.rise_grows(tip, square, square)
     rise_is_not_negative(tip, square, size)
     no_further_up(z, tip.rise(square), height, size)
     nearby_is_in_section(
@@ -340,12 +333,6 @@ proof fn well_inside_rim(radius: F64, out: F64, square: F64, size: F64) {
   require 0.0 <= square <= 1e55, square.sqrt() <= out + 2e-13 * size
 
   claim square <= radius * radius and 0.0 <= square.sqrt()
-
-  lengths.root_squared(square)
-  prove out <= size
-  prove square.sqrt() <= 0.9999999999999 * radius
-  lengths.square_rises(square.sqrt(), 0.9999999999999 * radius)
-  prove square.sqrt() * square.sqrt() <= 0.9999999999999 * (radius * radius)
 }
 
 pub proof fn rise_is_not_negative(tip: Tip, square: F64, size: F64) {
@@ -368,5 +355,4 @@ proof fn no_further_up(z: F64, rise: F64, height: F64, size: F64) {
   prove z - height <= most
   prove most <= 1e56
   prove 0.999999999999997 * most - 5.2e-13 * size <= rise by { cases rise >= 0.0 }
-  prove 0.999999999999997 * (z - height) <= 0.999999999999997 * most
 }

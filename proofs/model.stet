@@ -18,7 +18,6 @@ pub proof fn contact_is_near_model(model: Model, tip: Tip, at: Position, contact
 
   spec triangle = model.triangles[contact.triangle]
   extent_covers(model, tip, contact.triangle)
-  prove Bounds.of(triangle).ceiling(tip, at) != -F64.infinity()
   boxes.reached_box_is_near(Bounds.of(triangle), tip, at, model.extent(tip))
 }
 

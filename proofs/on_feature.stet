@@ -97,9 +97,6 @@ proof fn point_is_on_face(
   spec (low, high) = left_to_right(triangle.a - target, triangle.b - target)
   spec (left, rest) = left_to_right(low, triangle.c - target)
   spec (middle, right) = left_to_right(rest, high)
-  prove is_within(triangle.a - target, 5.0 * size)
-    and is_within(triangle.b - target, 5.0 * size)
-    and is_within(triangle.c - target, 5.0 * size)
   prove left.x <= middle.x <= right.x
   if touch_above(at, triangle, offset, rise) is some(found) {
     spec is_left_half = offset.x < middle.x or middle.x == right.x
@@ -272,9 +269,6 @@ proof fn level_mix_is_near(a: F64, b: F64, fraction: F64, size: F64, slack: F64)
 
   claim (a + (b - a) * fraction).abs() <= 7.0 * size
   claim (a + (b - a) * fraction - ((a + 0.0) + ((b + 0.0) - (a + 0.0)) * fraction)).abs() <= slack
-
-  prove (a + (b - a) * fraction - ((a + 0.0) + ((b + 0.0) - (a + 0.0)) * fraction)).abs()
-    <= 1e-13 * size
 }
 
 // However close the two ends are, the quotient leads back to the number between them.

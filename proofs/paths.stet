@@ -23,7 +23,6 @@ proof fn slack_covers_a_tie(height: F64, level: F64, tolerance: F64) {
 
   prove 0.0 <= tolerance / 2.0 <= tolerance
   prove level - tolerance <= height - tolerance
-  prove height - tolerance <= height - tolerance / 2.0
 }
 
 // Rounding can't carry an even step past the limit, as no list has room for steps that fine.
@@ -32,6 +31,7 @@ proof fn even_step_is_in_range(from: F64, to: F64, step: Int, steps: Int) {
 
   claim -1e25 <= from + (to - from) * F64(step) / F64(steps) <= 1e25
 
+  // Even the last step stops short of the end by more than the rounding on the way.
   prove 1.0 <= F64(step) <= 0.999999999999997 * F64(steps)
 
   part_way_is_in_range(from, to, F64(step), F64(steps))
@@ -45,13 +45,6 @@ proof fn part_way_is_in_range(from: F64, to: F64, part: F64, whole: F64) {
 
   spec span = to - from
   spec way = span * part / whole
-  if span >= 1.0 {
-    prove 0.0 <= way < span
-  } else if span <= -1.0 {
-    prove 0.0 >= way > span
-  } else {
-    prove -2.0 <= way <= 2.0
-  }
 
   stops_short(from, to, way)
 }

@@ -65,7 +65,7 @@ proof fn tie_is_below(z: F64, rise: F64, size: F64) {
 
   spec highest = z - 0.999999999999999 * rise + 5.1e-13 * size
   claim highest - 1e-12 * size / 2.0 > z - rise by { cases rise >= 0.0 }
-  claim z - highest >= 0.999999999999997 * rise - 5.2e-13 * size by { cases rise >= 0.0 }
+  claim z - highest >= 0.999999999999997 * rise - 5.2e-13 * size
 }
 
 // `rise` gives a point of the surface, as far out as the rim or a rounding past it.
@@ -99,11 +99,6 @@ proof fn rim_is_near(radius: F64, out: F64, size: F64) {
   require 1e-12 <= radius <= size <= 3e25, 0.0 <= out <= radius + 6e-14 * size
 
   claim out <= (radius * radius).sqrt() + 8e-14 * size
-
-  lengths.root_squared(radius * radius)
-  lengths.smaller_square(radius, (radius * radius).sqrt())
-  lengths.root_is_at_most(radius * radius, radius)
-  prove radius <= (radius * radius).sqrt() + 1e-14 * size
 }
 
 pub proof fn is_near_cone(slope: F64, inner: F64, out: F64, size: F64) {
@@ -115,10 +110,6 @@ pub proof fn is_near_cone(slope: F64, inner: F64, out: F64, size: F64) {
   spec side = hypotenuse(1.0, slope)
   claim slope * out - slope * inner <= 1.5e-13 * size * side
 
-  side_covers(slope, size)
-  lengths.product_rises(out, inner + 8e-14 * size, slope)
-  lengths.product_rises(inner, 1.1 * size, slope)
-  prove 0.0 <= slope * inner <= 1.2 * (slope * size) + 1e-40
   prove slope * (inner + 8e-14 * size) - slope * inner <= 9e-14 * (slope * size) + 1e-40
   prove slope * out - slope * inner <= slope * (inner + 8e-14 * size) - slope * inner
   prove 9e-14 * (slope * size) + 1e-40 <= 1e-13 * (size * side)
@@ -134,15 +125,9 @@ proof fn ball_rise_is_on_surface(radius: F64, square: F64, size: F64) {
   spec below = (rim - if square < rim { square } else { rim }).sqrt()
   claim hypotenuse(square.sqrt(), max(radius - (radius - below), 0.0)) <= radius + 1.5e-13 * size
 
-  lengths.root_squared(square)
   if square < rim {
-    prove 0.0 <= rim - square <= rim
-    lengths.root_squared(rim - square)
-    prove square + below * below <= 1.000000000000003 * rim
     is_near_ball(radius, square, below, radius, size)
   } else {
-    prove below == 0.0
-    prove square + below * below <= 1.000000000000003 * (square.sqrt() * square.sqrt())
     is_near_ball(radius, square, below, square.sqrt(), size)
   }
 }

@@ -19,8 +19,6 @@ proof fn ceiling_covers(move: Move, tree: Tree, triangles: [Triangle], index: In
     ceiling_covers(move, halves.other, triangles, index)
     outer_ceiling_is_no_lower(move, tree.bounds, halves.one.bounds)
     outer_ceiling_is_no_lower(move, tree.bounds, halves.other.bounds)
-  } else {
-    outer_ceiling_is_no_lower(move, tree.bounds, tree.bounds)
   }
 }
 
@@ -78,7 +76,6 @@ proof fn outer_is_less_aside(move: Move, outer: Bounds, inner: Bounds) {
   range_still_covers(outer.west, outer.east, inner.west, inner.east, from.x, direction.y)
   boxes.difference_rises(y1.0, y2.0, x2.1, x1.1)
   boxes.difference_rises(x1.0, x2.0, y2.1, y1.1)
-  prove y2.0 - x2.1 <= 7e25 and x2.0 - y2.1 <= 7e25
 }
 
 proof fn range_still_covers(
@@ -108,6 +105,4 @@ proof fn scaling_keeps_order(a: F64, b: F64, from: F64, factor: F64) {
   } else {
     -3e25 <= (a - from) * factor <= (b - from) * factor <= 3e25
   }
-
-  prove a - from <= b - from
 }

@@ -74,9 +74,4 @@ proof fn within_reach(square: F64, radius: F64, reach: F64, size: F64) {
 
   claim square <= 1e55 and 0.0 <= square.sqrt() <= radius + 6e-14 * size
   claim square.sqrt() <= square.sqrt() + 2e-13 * size
-
-  prove reach <= 1.1 * size
-
-  lengths.root_is_at_most(square, reach)
-  prove 1.000000000000007 * reach + 1e-30 <= radius + 6e-14 * size
 }
