@@ -50,7 +50,7 @@ A call fails with a `Problem` for a NaN, a coordinate beyond ±10^25, a radius o
 bench/main.stet times a hilly surface of a million triangles. The model takes 0.2 s and about 200 MB to make. On one core, a drop takes about 2 µs if the tip covers a few triangles, and 4 to 17 µs if it covers 3,000. A path's sample takes about one and a half times that.
 
 ## What's proved
-These hold for every input, with rounding taken into account. What's said of a contact holds for `drop`, `drop_all` and each sample of a path.
+These hold for every call that returns, with rounding taken into account. What's said of a contact holds for `drop`, `drop_all` and each sample of a path.
 
 **Against the tip as a solid.** meaning.stet describes it apart from the solvers, and proved.stet has these laws.
 - No corner of any triangle is inside the tip by more than the tolerance, and none is that far within the rim at a miss. For the rest of a triangle, that's only tested.
@@ -74,14 +74,14 @@ The first and the last are proved for a radius of 10^-12 or more, and tested bel
 **Calls.**
 - The tolerance is what the table above says.
 - A tip, a model, a position or a path is refused if it breaks a limit that's given above. Otherwise it's accepted, except that a path may be refused for needing more than `max_samples`. That it really needs them is only tested.
-- `drop`, `drop_all` and `trace` don't panic, unless they run out of stack or memory. That they end is only tested.
+- `drop`, `drop_all` and `trace` don't panic, unless they run out of stack or memory. That they end is only tested, and so is that `Model.new` doesn't panic.
 
 ## What's only tested
 - That no point inside an edge or a face is in the tip by more than the tolerance, or is beneath a miss. A slow numerical search judges that, on slivers, walls, joined surfaces, contacts at the rim and extreme sizes.
 - That a path's samples between waypoints are in order, on its lines and at most `step` apart.
 - That no wall or slot hides between samples. Paths are probed between them, and sent over walls and slots that are only just large enough to count, at sizes from 10^-17 to 10^18 and far from the origin.
 - That the units make no difference: scaling everything by a power of two scales a path exactly.
-- That a path is accepted if its samples just fit in `max_samples`.
+- That a path gets no more samples than it needs, on a few simple shapes, and is accepted if they just fit in `max_samples`.
 - The size of a tie, and the order among a triangle's corners or among its edges.
 - The parts of the proofs above that are called tested there.
 
