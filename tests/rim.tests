@@ -1,9 +1,12 @@
 // Puts the tip at its own radius from a corner or an edge, as a path around an outline does. Few
 // such positions can be written exactly, and their rounding mustn't decide the answer.
 
-import tipdrop { Model, Sampling, Tip, Triangle }
+import random { Rng }
+import tipdrop { Feature, Model, Point, Sampling, Tip, Triangle }
 import vectors { vec2, vec3 }
-import ./frames { Frame }
+import ./frames { Frame, any_frame }
+import ./scenes { any_point, any_solid, one_of }
+import ./solid { Solid }
 
 // A level strip at z = 10, whose edge runs along the x axis from -3 to 3. The rest is south of it.
 fn ledge(count: Size) -> List<Triangle> {
@@ -31,4 +34,87 @@ test "a path beside a ledge, at the tip's radius, doesn't jump on and off it" {
   samples = Model.new(frame.triangles(ledge(60))).trace(Tip.flat(3.0), waypoints, sampling)
   expect samples.count(sample => sample.contact?.height != 10.0) == 0
   expect samples.size == 10
+}
+
+// The triangles share a corner at the origin, or an edge that runs through it along the x axis.
+// None goes north of that. Some hang straight down, and their sizes differ widely.
+fn any_cluster(edit rng: Rng) -> List<Triangle> {
+  origin = vec3(0.0, 0.0, 0.0)
+  (west, east) = (any_spoke(edit rng, -1.0), any_spoke(edit rng, 1.0))
+  has_edge = rng.chance(0.5)
+  List.filled_by(4, _ => if has_edge {
+    Triangle { a: west, b: east, c: any_point_behind(edit rng) }
+  } else {
+    Triangle { a: any_point_behind(edit rng), b: origin, c: any_point_behind(edit rng) }
+  })
+}
+
+fn any_spoke(edit rng: Rng, side: F64) -> Point {
+  vec3(side * any_size(edit rng) * (0.1 + rng.float()), 0.0, 0.0)
+}
+
+fn any_point_behind(edit rng: Rng) -> Point {
+  point = any_point(edit rng) * any_size(edit rng)
+  vec3(point.x, -point.y.abs() * one_of(edit rng, [0.0, 1.0]), -point.z.abs())
+}
+
+fn any_size(edit rng: Rng) -> F64 { one_of(edit rng, [1e-3, 1.0, 1e3]) }
+
+fn corners_of(triangle: Triangle, feature: Feature) -> List<Point> {
+  Triangle { a, b, c } = triangle
+  match feature {
+    :corner(:a) => [a]
+    :corner(:b) => [b]
+    :corner(:c) => [c]
+    :edge(:ab) => [a, b]
+    :edge(:bc) => [b, c]
+    :edge(:ca) => [c, a]
+    :face => [a, b, c]
+  }
+}
+
+test "what's at the rim or just inside is touched, and goes to the first triangle that has it" (
+  seed: u64,
+) {
+  var rng = random.new(seed)
+  for _ in 0..20 {
+    (frame, shrink) = (any_frame(edit rng), Frame { scale: one_of(edit rng, [1.0, 1e-6]) })
+    triangles = frame.triangles(shrink.triangles(any_cluster(edit rng)))
+    solid = Solid { ..any_solid(edit rng), degrees: one_of(edit rng, [1e-6, 1.0, 90.0, 179.0]) }
+    inset = one_of(edit rng, [0.0, F64(10).pow(-16.0 * rng.float())])
+    at = frame.position(vec2(0.0, solid.radius * (1.0 - inset)))
+
+    contact = Model.new(triangles).drop(frame.solid(solid).tip(), at) else panic("the tip missed")
+    named = corners_of(triangles[contact.triangle], contact.feature)
+    expect triangles.find_where(each => named.all(corner => each.corners().has(corner)))
+      == contact.triangle
+  }
+}
+
+test "a path at the tip's radius from any ledge stays on it, and needs no more samples" (
+  seed: u64,
+) {
+  var rng = random.new(seed)
+  (frame, solid) = (any_frame(edit rng), any_solid(edit rng))
+  model = Model.new(frame.triangles(ledge(1 + rng.below(200))))
+  waypoints = [frame.position(vec2(-3.0, solid.radius)), frame.position(vec2(3.0, solid.radius))]
+  sampling = frame.sampling(Sampling { step: 0.7, max_change: 0.01, min_step: 0.01 })
+  samples = model.trace(frame.solid(solid).tip(), waypoints, sampling)
+  expect samples.all(sample => sample.contact is not none) and samples.size == 10
+}
+
+test "a path that starts and ends clear of such a ledge doesn't step over it" (seed: u64) {
+  var rng = random.new(seed)
+  (frame, solid) = (any_frame(edit rng), any_solid(edit rng))
+  model = Model.new(frame.triangles(ledge(1 + rng.below(3))))
+  waypoints = [frame.position(vec2(-4.0, solid.radius)), frame.position(vec2(4.0, solid.radius))]
+  sampling = frame.sampling(Sampling { step: 9.0, max_change: 0.01, min_step: 0.01 })
+  samples = model.trace(frame.solid(solid).tip(), waypoints, sampling)
+  expect samples.any(sample => sample.contact is not none)
+}
+
+test "a speck at the origin is touched by the rim from every side" {
+  (origin, angle) = (vec3(0.0, 0.0, 0.0), F64(each(0..360)).to_radians())
+  model = Model.new([Triangle { a: origin, b: origin, c: origin }])
+  expect model.drop(Tip.flat(0.3), vec2(angle.cos(), angle.sin()) * 0.3) is not none
 }
