@@ -5,6 +5,7 @@
 - **When do two contacts tie?** When their heights are within half that tolerance of the highest. Comparing exactly would let rounding choose between triangles that really do tie.
 - **What does "changes quickly" mean?** That somewhere between two samples, the height differs from either of them by more than `max_change`, or the tip goes between touching and missing. The caller chooses `max_change`.
 - **Does a wall always get a sample on top?** Not if it lifts the tip for less than `min_step`, as when the rim only clips it. Samples close in on it until they're `min_step` apart, and stop there as they do at a cliff. So a caller can't take two level samples that close together to mean that there's nothing between them.
+- **Does the rim touch what's at exactly the radius?** Yes, so a path at that distance from a wall rides on top of it. To go down beside the wall, keep the tolerance further away. The other choice is a rim that slides past, which would suit cutting an outline.
 - **Is a round tip a ball?** Yes, with the tip's radius. There's no tip with a flat middle and a rounded rim.
 
 ## Rules that must always hold
@@ -16,7 +17,7 @@
 6. A traced path visits all of its waypoints in order, and steps over no wall or slot: samples are added until the height between each two neighbors stays within `max_change` of both, or they're `min_step` apart. Only a dip narrower than `min_step` can go unseen.
 
 ## Other rules
-- The rim is part of the tip, so a triangle at exactly the radius is touched. Where that distance can't be worked out exactly, rounding decides.
+- To allow for rounding, the rim reaches further by about 3 × 10^-14 of its radius or of the triangle's largest x or y, whichever is more. At the very limit of that, rounding still decides, and two triangles of different sizes can disagree about an edge that they share. A path can end up there if its waypoints are a hundred times further from the origin than both of those.
 - A tip has a shaft of its own radius above it, and never goes under an overhang.
 - A flat tip that lies on a level face, and on none of its edges, names the point under its axis.
 - A waypoint that's repeated at once gets one sample, and a path with no waypoints gets none.

@@ -40,6 +40,8 @@ That prints `7.000, on triangle 0's face`, and then the path. demo/main.stet is 
 
 The tip comes down from far above, and z points up. A `Contact` has the `height` of the tip's lowest point, the index of the `triangle`, the `feature` (`:corner(:a)`, `:edge(:bc)`, `:face` and so on) and the `point` that's touched. Heights within half the tolerance of the highest are ties. Those go to the lowest index, and within a triangle to a corner, then an edge, then the face.
 
+The rim is part of the tip, and touches whatever is at its radius, to within rounding. To go down beside a wall, stay `model.tolerance(tip)` further away than that.
+
 A path starts with even steps of at most `step`. Each is halved until the height stays within `max_change` of the samples at both of its ends, or they're `min_step` apart. That looks at the whole stretch between them, so a thin wall or a slot isn't stepped over, however long the step. Only a dip that's narrower than `min_step` can go unseen. A wall that lifts the tip for less than `min_step` gets samples that close together around it, but maybe none on top.
 
 If you cut along a path, mind that the tolerance holds at the samples. A straight move between two of them can be up to `max_change` too low, or by any amount if they're within `min_step`, as at a cliff. There, go up before you go across.
@@ -82,6 +84,7 @@ The first and the last are proved for a radius of 10^-12 or more, and tested bel
 - That no wall or slot hides between samples. Paths are probed between them, and sent over walls and slots that are only just large enough to count, at sizes from 10^-17 to 10^18 and far from the origin.
 - That the units make no difference: scaling everything by a power of two scales a path exactly.
 - That a path gets no more samples than it needs, on a few simple shapes, and is accepted if they just fit in `max_samples`.
+- That what's at the rim is touched despite rounding, and that triangles which share a corner or an edge tie on it.
 - The size of a tie, and the order among a triangle's corners or among its edges.
 - The parts of the proofs above that are called tested there.
 

@@ -7,7 +7,7 @@
 part proofs/corners, proofs/edges, proofs/faces, proofs/on_feature, proofs/touching
 
 import vectors { vec2, vec3 }
-import ./geometry { Point, Position, Triangle, at_x, is_position, larger, smaller }
+import ./geometry { Point, Position, Triangle, at_x, is_position, larger, rounding, smaller }
 import ./lengths { hypotenuse }
 import ./meaning {
   is_all_within, is_between, is_on, is_on_border, is_on_edge, is_on_face, is_within,
@@ -51,9 +51,8 @@ pub fn height(tip: Tip, at: Position, triangle: Triangle) -> F64 {
 }
 
 // The same for a tip at the origin, and a line from one point to another.
-pub fn height_on_segment(tip: Tip, start: Point, end: Point) -> F64 {
+pub fn height_on_segment(tip: Tip, reach: F64, start: Point, end: Point) -> F64 {
   at = vec2(0.0, 0.0)
-  reach = reach_with_margin(tip, at, Triangle { a: start, b: end, c: end })
   touches = [
     touch_corner(tip, at, reach, start),
     touch_corner(tip, at, reach, end),
@@ -113,7 +112,7 @@ spec fn reaches(tip: Tip, at: Position, triangle: Triangle, feature: Feature, le
 
 // Returns none if the feature is out of reach, or if the tip would slide off it onto its border.
 inline fn touch(tip: Tip, at: Position, triangle: Triangle, feature: Feature) -> Touch? {
-  reach = reach_with_margin(tip, at, triangle)
+  reach = reach_with_margin(tip, triangle)
   match feature {
     :corner(:a) => touch_corner(tip, at, reach, triangle.a)
     :corner(:b) => touch_corner(tip, at, reach, triangle.b)
@@ -125,16 +124,12 @@ inline fn touch(tip: Tip, at: Position, triangle: Triangle, feature: Feature) ->
   }
 }
 
-// When a contact is at the rim and on a feature's border, rounding can make the face leave it to an
-// edge that then finds it just out of reach, and the tip would fall through. So corners and edges
-// reach a little further than any such rounding.
-fn reach_with_margin(tip: Tip, at: Position, triangle: Triangle) -> F64 {
-  farthest = larger(
-    (triangle.a.xy() - at).max_abs_component(),
-    larger((triangle.b.xy() - at).max_abs_component(), (triangle.c.xy() - at).max_abs_component()),
-  )
-
-  tip.radius + 32.0 * F64.epsilon() * farthest
+// Corners and edges are touched from a little further away than the radius. Otherwise rounding
+// would decide whether the rim meets one, anew for each triangle and each sample of a path. And a
+// face could leave a contact to an edge that finds it just out of reach, so that the tip fell
+// through.
+pub fn reach_with_margin(tip: Tip, triangle: Triangle) -> F64 {
+  tip.radius + rounding * larger(tip.radius, triangle.horizontal_magnitude())
 }
 
 fn touch_corner(tip: Tip, at: Position, reach: F64, corner: Point) -> Touch? {

@@ -17,6 +17,10 @@ pub data Triangle { a: Point, b: Point, c: Point }
 pub const max_length = 1e25
 pub const min_radius = 1e-25
 
+// A horizontal distance is taken to be uncertain by this share of the numbers that it comes from.
+// That covers the caller's rounding as well as the solvers', and is far less than the tolerance.
+pub const rounding = 128.0 * F64.epsilon()
+
 // This is false for a NaN.
 pub fn is_coordinate(x: F64) -> Bool { -max_length <= x <= max_length }
 
@@ -30,6 +34,14 @@ pub fn Triangle.corners(self) -> [Point; 3] { [@a, @b, @c] }
 // The largest of its coordinates, ignoring signs.
 internal fn Triangle.magnitude(self) -> F64 {
   larger(@a.max_abs_component(), larger(@b.max_abs_component(), @c.max_abs_component()))
+}
+
+// The same, leaving out z.
+internal fn Triangle.horizontal_magnitude(self) -> F64 {
+  larger(
+    @a.xy().max_abs_component(),
+    larger(@b.xy().max_abs_component(), @c.xy().max_abs_component()),
+  )
 }
 
 // The point with this x on the line through two points, whose own x's have to differ.

@@ -73,7 +73,10 @@ fn Move.is_lifted_by(self, tree: Tree, triangles: [Triangle], level: F64) -> Boo
 // A prism that rests on a face does so along a line, which runs on to an edge or to an end.
 fn Move.is_lifted_by_edges(self, triangle: Triangle, level: F64) -> Bool {
   (a, b, c) = (@relative(triangle.a), @relative(triangle.b), @relative(triangle.c))
-  @height_on_edge(a, b) > level or @height_on_edge(b, c) > level or @height_on_edge(c, a) > level
+  reach = features.reach_with_margin(@tip, triangle)
+  @height_on_edge(reach, a, b) > level
+    or @height_on_edge(reach, b, c) > level
+    or @height_on_edge(reach, c, a) > level
 }
 
 // Nothing in the box holds the prism higher than this.
@@ -107,11 +110,11 @@ fn Move.relative(self, point: Point) -> Point {
 }
 
 // The height at which the prism rests on an edge, or minus infinity if it passes by.
-fn Move.height_on_edge(self, one: Point, other: Point) -> F64 {
+fn Move.height_on_edge(self, reach: F64, one: Point, other: Point) -> F64 {
   (back, front) = if one.x <= other.x { (one, other) } else { (other, one) }
   if front.x < 0.0 or back.x > @length { return -F64.infinity() }
 
   start = if back.x < 0.0 { at_x(back, front, 0.0) } else { back }
   end = if front.x > @length { at_x(back, front, @length) } else { front }
-  features.height_on_segment(@tip, vec3(0.0, start.y, start.z), vec3(0.0, end.y, end.z))
+  features.height_on_segment(@tip, reach, vec3(0.0, start.y, start.z), vec3(0.0, end.y, end.z))
 }

@@ -1,6 +1,6 @@
 // A tree of nested boxes, which lets a search pass over all but the triangles near the tip.
 
-import ./bounds { Bounds }
+import ./bounds as boxes { Bounds }
 import ./geometry { Point, Triangle }
 
 // `first` is the lowest index of a triangle in the tree. A leaf has only that one.
@@ -68,6 +68,7 @@ fn tree_of(triangles: [Triangle], edit items: [Item], depth: Int) -> Tree {
 
   if items.size == 1 {
     first = items[0].index
+    proof boxes.box_is_valid(triangles[first])
     return Tree { bounds: Bounds.of(triangles[first]), first, halves: none }
   }
 

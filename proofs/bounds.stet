@@ -1,5 +1,38 @@
 part of bounds
 
+// The margin only ever widens a box, and not by much.
+pub proof fn box_is_snug(triangle: Triangle, size: F64) {
+  require 1e-25 <= size <= 3e25, meaning.is_all_within(triangle, size)
+
+  spec box = Bounds.of(triangle)
+  spec (a, b, c) = (triangle.a, triangle.b, triangle.c)
+  claim -1.05 * size <= box.west <= smaller(a.x, smaller(b.x, c.x))
+  claim -1.05 * size <= box.south <= smaller(a.y, smaller(b.y, c.y))
+  claim larger(a.x, larger(b.x, c.x)) <= box.east <= 1.05 * size
+  claim larger(a.y, larger(b.y, c.y)) <= box.north <= 1.05 * size
+
+  spec most = triangle.horizontal_magnitude()
+  prove 0.0 <= most <= size
+  margin_is_small(smaller(a.x, smaller(b.x, c.x)), most, size)
+  margin_is_small(smaller(a.y, smaller(b.y, c.y)), most, size)
+  margin_is_small(larger(a.x, larger(b.x, c.x)), most, size)
+  margin_is_small(larger(a.y, larger(b.y, c.y)), most, size)
+}
+
+proof fn margin_is_small(x: F64, most: F64, size: F64) {
+  require 1e-25 <= size <= 3e25, x.abs() <= size, 0.0 <= most <= size
+
+  claim -1.05 * size <= x - rounding * most <= x <= x + rounding * most <= 1.05 * size
+}
+
+pub proof fn box_is_valid(triangle: Triangle) {
+  require triangle.is_valid()
+
+  claim Bounds.of(triangle).is_valid()
+
+  box_is_snug(triangle, 1e25)
+}
+
 // A box's ceiling is never below that of a box inside it, even after rounding.
 pub proof fn outer_ceiling_is_no_lower(outer: Bounds, inner: Bounds, tip: Tip, at: Position) {
   require outer.is_valid(), inner.is_valid(), outer.covers(inner), is_position(at)
@@ -19,12 +52,18 @@ pub proof fn outer_ceiling_is_no_lower(outer: Bounds, inner: Bounds, tip: Tip, a
 }
 
 pub proof fn nearer_is_no_lower(outer: Bounds, inner: Bounds, tip: Tip, near: F64, far: F64) {
-  require -1e25 <= inner.top <= outer.top <= 1e25, 0.0 <= near <= far
+  require -1e25 <= inner.top <= outer.top <= 1e25, 0.0 <= near <= far <= 1e55
 
   claim inner.ceiling_at(tip, far) <= outer.ceiling_at(tip, near)
 
-  tips.rise_grows(tip, near, far)
-  difference_rises(inner.top, outer.top, tip.rise(near), tip.rise(far))
+  least_square_rises(near, far)
+  tips.rise_grows(tip, least_square(near), least_square(far))
+  difference_rises(inner.top, outer.top, tip.rise(least_square(near)), tip.rise(least_square(far)))
+}
+
+proof fn least_square_rises(near: F64, far: F64) {
+  require 0.0 <= near <= far <= 1e55
+  claim 0.0 <= least_square(near) <= least_square(far) <= far
 }
 
 pub proof fn difference_rises(a: F64, b: F64, c: F64, d: F64) {
@@ -44,10 +83,8 @@ pub proof fn sum_rises(a: F64, b: F64, c: F64, d: F64) {
 
 pub proof fn reached_box_is_near(box: Bounds, tip: Tip, at: Position, size: F64) {
   require tip.radius <= size <= 3e25, is_position(at), box.ceiling(tip, at) != -F64.infinity()
-  require box.west.abs() <= size,
-    box.east.abs() <= size,
-    box.south.abs() <= size,
-    box.north.abs() <= size
+  require -1.05 * size <= box.west <= box.east <= 1.05 * size
+  require -1.05 * size <= box.south <= box.north <= 1.05 * size
 
   claim at.x.abs() <= 3.0 * size and at.y.abs() <= 3.0 * size
 
@@ -58,7 +95,8 @@ pub proof fn reached_box_is_near(box: Bounds, tip: Tip, at: Position, size: F64)
 }
 
 proof fn short_gap_is_near(low: F64, high: F64, at: F64, radius: F64, size: F64) {
-  require 1e-25 <= radius <= size <= 3e25, low.abs() <= size, high.abs() <= size, at.abs() <= 1e25
+  require 1e-25 <= radius <= size <= 3e25, at.abs() <= 1e25
+  require -1.05 * size <= low <= high <= 1.05 * size
   require gap(low, high, at) <= 1.5 * radius
 
   claim at.abs() <= 3.0 * size
@@ -66,7 +104,7 @@ proof fn short_gap_is_near(low: F64, high: F64, at: F64, radius: F64, size: F64)
 
 proof fn sides_are_short(x: F64, y: F64, radius: F64) {
   require 1e-25 <= radius <= 1e25, 0.0 <= x <= 5e25, 0.0 <= y <= 5e25
-  require not x * x + y * y > radius * radius
+  require not least_square(x * x + y * y) > radius * radius
 
   claim x <= 1.5 * radius and y <= 1.5 * radius
 
@@ -98,10 +136,20 @@ pub proof fn ceiling_clears_corner(
 
   spec (x, y) = (gap(corner.x, corner.x, at.x), gap(corner.y, corner.y, at.y))
   spec out = hypotenuse(corner.x - at.x, corner.y - at.y)
+  box_is_snug(triangle, 1e25)
   outer_ceiling_is_no_lower(Bounds.of(triangle), own, tip, at)
   if out <= tip.radius + -(1e-12 * size) {
     gaps_are_distances(corner.x, corner.y, at.x, at.y, tip.radius, size)
-    meaning.holding_point_is_not_inside(tip, out, x * x + y * y, corner.z, height, size)
+    least_square_rises(x * x + y * y, x * x + y * y)
+    tips.root_rises(least_square(x * x + y * y), x * x + y * y)
+    meaning.holding_point_is_not_inside(
+      tip,
+      out,
+      least_square(x * x + y * y),
+      corner.z,
+      height,
+      size,
+    )
   }
 }
 
@@ -134,5 +182,5 @@ pub proof fn ceiling_is_in_range(box: Bounds, tip: Tip, at: Position) {
 
   spec (x, y) = (gap(box.west, box.east, at.x), gap(box.south, box.north, at.y))
   prove 0.0 <= x <= 3e25 and 0.0 <= y <= 3e25
-  tips.rise_grows(tip, x * x + y * y, x * x + y * y)
+  tips.rise_grows(tip, least_square(x * x + y * y), least_square(x * x + y * y))
 }

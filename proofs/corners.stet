@@ -15,7 +15,7 @@ pub proof fn height_clears_corner(
   claim not meaning.is_in_tip(corner, tip, at, level, -(1e-12 * size))
 
   spec square = (corner.xy() - at).length_squared()
-  spec reach = reach_with_margin(tip, at, triangle)
+  spec reach = reach_with_margin(tip, triangle)
   spec name: Corner = if identical(corner, triangle.a) {
     :a
   } else if identical(corner, triangle.b) {
@@ -26,7 +26,7 @@ pub proof fn height_clears_corner(
 
   square_is_in_range(corner.x, corner.y, at.x, at.y)
   prove 0.0 <= square.sqrt() <= square.sqrt() + 2e-13 * size by { lengths.root_squared(square) }
-  reach_is_in_range(tip, at, triangle)
+  reach_is_in_range(tip, triangle)
   lengths.square_rises(tip.radius, reach)
   meaning.rise_is_not_negative(tip, square, size)
   prove identical(touch(tip, at, triangle, :corner(name)), touch_corner(tip, at, reach, corner))
@@ -39,17 +39,10 @@ proof fn square_is_in_range(x: F64, y: F64, at_x: F64, at_y: F64) {
   claim 0.0 <= (x - at_x) * (x - at_x) + (y - at_y) * (y - at_y) <= 1e55
 }
 
-proof fn reach_is_in_range(tip: Tip, at: Position, triangle: Triangle) {
-  require is_position(at), triangle.is_valid()
+proof fn reach_is_in_range(tip: Tip, triangle: Triangle) {
+  require triangle.is_valid()
 
-  claim tip.radius <= reach_with_margin(tip, at, triangle) <= 1e27
+  claim tip.radius <= reach_with_margin(tip, triangle) <= 1e27
 
-  prove 0.0 <= (triangle.a.xy() - at).max_abs_component() <= 3e25
-  prove 0.0 <= (triangle.b.xy() - at).max_abs_component() <= 3e25
-  prove 0.0 <= (triangle.c.xy() - at).max_abs_component() <= 3e25
-  prove every farthest: F64 {
-    if 0.0 <= farthest <= 3e25 {
-      tip.radius <= tip.radius + 32.0 * F64.epsilon() * farthest <= 1e27
-    }
-  }
+  prove 0.0 <= triangle.horizontal_magnitude() <= 1e25
 }

@@ -18,6 +18,7 @@ pub proof fn contact_is_near_model(model: Model, tip: Tip, at: Position, contact
 
   spec triangle = model.triangles[contact.triangle]
   extent_covers(model, tip, contact.triangle)
+  boxes.box_is_snug(triangle, model.extent(tip))
   boxes.reached_box_is_near(Bounds.of(triangle), tip, at, model.extent(tip))
 }
 
@@ -33,6 +34,7 @@ pub proof fn height_is_in_range(model: Model, tip: Tip, at: Position, contact: C
     ceiling == -F64.infinity() or -1e55 <= ceiling <= 1e55
   } by {
     extent_covers(model, tip, index)
+    boxes.box_is_valid(model.triangles[index])
     boxes.ceiling_is_in_range(Bounds.of(model.triangles[index]), tip, at)
   }
 }

@@ -15,7 +15,7 @@ pub proof fn point_is_on_feature(
     is_on(found.point, triangle, feature, 1e-12 * size)
   }
 
-  spec reach = reach_with_margin(tip, at, triangle)
+  spec reach = reach_with_margin(tip, triangle)
   spec slack = 1e-12 * size / 4.0
   prove 2e-13 * size <= slack
   match feature {

@@ -50,7 +50,7 @@ proof fn outer_ceiling_is_no_lower(move: Move, outer: Bounds, inner: Bounds) {
 }
 
 proof fn wider_is_nearer(low: F64, high: F64, inner_low: F64, inner_high: F64, from: F64, to: F64) {
-  require -1e25 <= low <= inner_low <= 1e25, -1e25 <= inner_high <= high <= 1e25
+  require -1.1e25 <= low <= inner_low <= 1.1e25, -1.1e25 <= inner_high <= high <= 1.1e25
   require -1e25 <= from <= 1e25, -1e25 <= to <= 1e25
 
   claim 0.0
@@ -86,7 +86,7 @@ proof fn range_still_covers(
   from: F64,
   factor: F64,
 ) {
-  require -1e25 <= low <= inner_low <= 1e25, -1e25 <= inner_high <= high <= 1e25
+  require -1.1e25 <= low <= inner_low <= 1.1e25, -1.1e25 <= inner_high <= high <= 1.1e25
   require -1e25 <= from <= 1e25, -1.0 <= factor <= 1.0
 
   spec outer = scaled_range(low - from, high - from, factor)
@@ -98,7 +98,7 @@ proof fn range_still_covers(
 }
 
 proof fn scaling_keeps_order(a: F64, b: F64, from: F64, factor: F64) {
-  require -1e25 <= a <= b <= 1e25, -1e25 <= from <= 1e25, -1.0 <= factor <= 1.0
+  require -1.1e25 <= a <= b <= 1.1e25, -1e25 <= from <= 1e25, -1.0 <= factor <= 1.0
 
   claim if factor < 0.0 {
     -3e25 <= (b - from) * factor <= (a - from) * factor <= 3e25

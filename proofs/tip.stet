@@ -26,7 +26,7 @@ pub proof fn rise_grows(tip: Tip, near: F64, far: F64) {
   }
 }
 
-proof fn root_rises(a: F64, b: F64) {
+pub proof fn root_rises(a: F64, b: F64) {
   require 0.0 <= a <= b
   claim a.sqrt() <= b.sqrt()
 }

@@ -15,8 +15,8 @@ pub proof fn tip_touches_point(
     meaning.rests_on(found.point, tip, at, found.height, size)
   }
 
-  spec reach = reach_with_margin(tip, at, triangle)
-  reach_is_near_radius(tip, at, triangle, size)
+  spec reach = reach_with_margin(tip, triangle)
+  reach_is_near_radius(tip, triangle, size)
   match feature {
     :corner(:a) => tip_touches_corner(tip, at, reach, triangle.a, size)
     :corner(:b) => tip_touches_corner(tip, at, reach, triangle.b, size)
@@ -28,17 +28,15 @@ pub proof fn tip_touches_point(
   }
 }
 
-proof fn reach_is_near_radius(tip: Tip, at: Position, triangle: Triangle, size: F64) {
-  require meaning.is_usual(tip, size), is_all_within(triangle, size), is_near_model(at, size)
+proof fn reach_is_near_radius(tip: Tip, triangle: Triangle, size: F64) {
+  require meaning.is_usual(tip, size), is_all_within(triangle, size)
 
-  claim tip.radius <= reach_with_margin(tip, at, triangle) <= tip.radius + 3e-14 * size
+  claim tip.radius <= reach_with_margin(tip, triangle) <= tip.radius + 3e-14 * size
 
-  offset_is_short(triangle.a, at, size)
-  offset_is_short(triangle.b, at, size)
-  offset_is_short(triangle.c, at, size)
-  prove every farthest: F64 {
-    if 0.0 <= farthest <= 4.01 * size {
-      tip.radius <= tip.radius + 32.0 * F64.epsilon() * farthest <= tip.radius + 3e-14 * size
+  prove 0.0 <= triangle.horizontal_magnitude() <= size
+  prove every most: F64 {
+    if 0.0 <= most <= size {
+      tip.radius <= tip.radius + rounding * most <= tip.radius + 3e-14 * size
     }
   }
 }
