@@ -51,6 +51,8 @@ A call fails with a `Problem` for a NaN, a coordinate beyond ±10^25, a radius o
 ## Speed
 bench/main.stet times a hilly surface of a million triangles. The model takes 0.2 s and about 200 MB to make. On one core, a drop takes about 2 µs if the tip covers a few triangles, and 4 to 17 µs if it covers 3,000. A path's sample takes about one and a half times that.
 
+How tall a model is makes little difference. What costs is how many triangles have the tip over their boxes, as seen from above. So long, thin, slanting triangles are slow: on a fan of 100,000, a drop takes 0.5 ms.
+
 ## What's proved
 These hold for every call that returns, with rounding taken into account. What's said of a contact holds for `drop`, `drop_all` and each sample of a path.
 
@@ -85,6 +87,7 @@ The first and the last are proved for a radius of 10^-12 or more, and tested bel
 - That the units make no difference: scaling everything by a power of two scales a path exactly.
 - That a path gets no more samples than it needs, on a few simple shapes, and is accepted if they just fit in `max_samples`.
 - That what's at the rim is touched despite rounding, and that triangles which share a corner or an edge tie on it.
+- That a search has few boxes to open, on surfaces of any height and with stray triangles far away.
 - The size of a tie, and the order among a triangle's corners or among its edges.
 - The parts of the proofs above that are called tested there.
 

@@ -1,7 +1,7 @@
 // A tree of nested boxes, which lets a search pass over all but the triangles near the tip.
 
 import ./bounds as boxes { Bounds }
-import ./geometry { Point, Triangle }
+import ./geometry { Position, Triangle }
 
 // `first` is the lowest index of a triangle in the tree. A leaf has only that one.
 pub type Tree {
@@ -31,11 +31,12 @@ pub spec fn Tree.fits(self, triangles: [Triangle]) -> Bool {
     and @first <= halves.other.first
 }
 
-// Cuts in space may take off one triangle at a time. Below this depth the list is just halved,
-// which keeps the tree shallow enough for any stack.
+// Cuts in space may take off one triangle at a time. Below this depth each cut leaves as many on
+// both sides, which is slower, but keeps the tree shallow enough for any stack.
 const max_cuts = 64
 
-data Item { index: Size, center: Point }
+// It has no z. A tip comes from above, so a cut across z would leave both halves beneath it.
+data Item { index: Size, center: Position }
 
 // Returns none if there are no triangles.
 pub fn build(triangles: [Triangle]) -> Tree? {
@@ -50,7 +51,7 @@ pub fn build(triangles: [Triangle]) -> Tree? {
 
   var items = List.filled_by(triangles.size, index => {
     Triangle { a, b, c } = triangles[index]
-    Item { index, center: (a + b + c) / 3.0 }
+    Item { index, center: (a + b + c).xy() / 3.0 }
   })
 
   tree_of(triangles, edit items, 0)
@@ -72,7 +73,7 @@ fn tree_of(triangles: [Triangle], edit items: [Item], depth: Int) -> Tree {
     return Tree { bounds: Bounds.of(triangles[first]), first, halves: none }
   }
 
-  middle = if depth < max_cuts { split(edit items) } else { items.size / 2 }
+  middle = split(edit items, is_even: depth >= max_cuts)
 
   // allow(deep-input): each level past max_cuts halves the list.
   one = tree_of(triangles, edit items[..middle], depth + 1)
@@ -84,9 +85,9 @@ fn tree_of(triangles: [Triangle], edit items: [Item], depth: Int) -> Tree {
   }
 }
 
-// Cuts the items in two across the middle of their longest side, and returns where the second part
-// starts.
-fn split(edit items: [Item]) -> Size {
+// Cuts the items in two across their longest side, and returns where the second part starts. The
+// cut is at the middle item if `is_even`, and otherwise at the middle of the side.
+fn split(edit items: [Item], is_even: Bool) -> Size {
   require items.size >= 2
 
   claim 0 < result < items.size
@@ -95,8 +96,12 @@ fn split(edit items: [Item]) -> Size {
   var low = items[0].center, high = low
   for item in items { (low, high) = (low.min(item.center), high.max(item.center)) }
   axis = (high - low).dominant_axis()
-  cut = (low.component(axis) + high.component(axis)) / 2.0
+  if is_even {
+    items.sort_by(item => item.center.component(axis))
+    return items.size / 2
+  }
 
+  cut = (low.component(axis) + high.component(axis)) / 2.0
   var below: Size = 0
   for at in 0..items.size {
     if items[at].center.component(axis) < cut {

@@ -3,7 +3,7 @@
 
 import random
 import vectors { vec2, vec3 }
-import ./geometry { Position }
+import ./geometry { Point }
 
 fn Tree.boxes_beneath(self, at: Position) -> Int {
   if not (@bounds.west <= at.x <= @bounds.east and @bounds.south <= at.y <= @bounds.north) {
