@@ -78,7 +78,7 @@ The first and the last are proved for a radius of 10^-12 or more, and tested bel
 **Calls.**
 - The tolerance is what the table above says.
 - A tip, a model, a position or a path is refused if it breaks a limit that's given above. Otherwise it's accepted, except that a path may be refused for needing more than `max_samples`. That it really needs them is only tested.
-- `drop`, `drop_all` and `trace` don't panic, unless they run out of stack or memory. That they end is only tested, and so is that `Model.new` doesn't panic.
+- `Model.new`, `drop`, `drop_all` and `trace` don't panic, unless they run out of stack or memory. That they end is only tested.
 
 ## What's only tested
 - That no point inside an edge or a face is in the tip by more than the tolerance, or is beneath a miss. A slow numerical search judges that, on slivers, walls, joined surfaces, contacts at the rim and extreme sizes.

@@ -24,7 +24,13 @@ pub const rounding = 128.0 * F64.epsilon()
 // This is false for a NaN.
 pub fn is_coordinate(x: F64) -> Bool { -max_length <= x <= max_length }
 
-pub fn is_position(at: Position) -> Bool { is_coordinate(at.x) and is_coordinate(at.y) }
+pub fn is_position(at: Position) -> Bool {
+  // The claims on what's refused use this too, so it's held to the README's limit.
+  claim result == (at.x.abs() <= 1e25 and at.y.abs() <= 1e25)
+
+  is_coordinate(at.x) and is_coordinate(at.y)
+}
+
 pub fn is_point(point: Point) -> Bool { is_position(point.xy()) and is_coordinate(point.z) }
 
 internal fn Triangle.is_valid(self) -> Bool { is_point(@a) and is_point(@b) and is_point(@c) }

@@ -33,7 +33,8 @@ pub type Model { pub readonly triangles: List<Triangle>, tree: Tree?, magnitude:
 type Magnitude = F64 where 0.0 <= it <= max_length
 
 pub fn Model.new(take triangles: List<Triangle>) -> Model fails Problem {
-  claim fails == (old triangles).any(triangle => not triangle.is_valid())
+  claim never panics except ["deep recursion"]
+  claim fails == (old triangles).any(triangle => not is_all_within(triangle, 1e25))
   claim if succeeds { identical(result.triangles, old triangles) }
 
   var magnitude = 0.0

@@ -49,15 +49,18 @@ pub fn build(triangles: [Triangle]) -> Tree? {
 
   if triangles.is_empty() { return none }
 
-  var items = List.filled_by(triangles.size, index => {
-    Triangle { a, b, c } = triangles[index]
-    Item { index, center: (a + b + c).xy() / 3.0 }
-  })
+  var items = List<Item>()
+  items.reserve(triangles.size)
+  for index, triangle in triangles {
+    invariant items.size == index and every at, item in items { item.index == at }
 
-  tree_of(triangles, edit items, 0)
+    items.push(Item { index, center: (triangle.a + triangle.b + triangle.c).xy() / 3.0 })
+  }
+
+  tree_of(triangles, edit items, max_cuts)
 }
 
-fn tree_of(triangles: [Triangle], edit items: [Item], depth: Int) -> Tree {
+fn tree_of(triangles: [Triangle], edit items: [Item], cuts: Size) -> Tree {
   require items.size > 0
   proved require every triangle in triangles { triangle.is_valid() }
   proved require every item in items { item.index < triangles.size }
@@ -73,11 +76,12 @@ fn tree_of(triangles: [Triangle], edit items: [Item], depth: Int) -> Tree {
     return Tree { bounds: Bounds.of(triangles[first]), first, halves: none }
   }
 
-  middle = split(edit items, is_even: depth >= max_cuts)
+  middle = split(edit items, is_even: cuts == 0)
+  cuts_left = max(cuts - 1, 0)
 
   // allow(deep-input): each level past max_cuts halves the list.
-  one = tree_of(triangles, edit items[..middle], depth + 1)
-  other = tree_of(triangles, edit items[middle..], depth + 1)
+  one = tree_of(triangles, edit items[..middle], cuts_left)
+  other = tree_of(triangles, edit items[middle..], cuts_left)
   Tree {
     bounds: one.bounds.union(other.bounds),
     first: min(one.first, other.first),
