@@ -82,6 +82,7 @@ The first and the last are proved for a radius of 10^-12 or more, and tested bel
 
 ## What's only tested
 - That no point inside an edge or a face is in the tip by more than the tolerance, or is beneath a miss. A slow numerical search judges that, on slivers, walls, joined surfaces, contacts at the rim and extreme sizes.
+- That a tip which is thinner than the tolerance doesn't slip between joined triangles. The first law says nothing of such a tip.
 - That a path's samples between waypoints are in order, on its lines and at most `step` apart.
 - That no wall or slot hides between samples. Paths are probed between them, and sent over walls and slots that are only just large enough to count, at sizes from 10^-17 to 10^18 and far from the origin.
 - That the units make no difference: scaling everything by a power of two scales a path exactly.

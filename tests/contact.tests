@@ -1,10 +1,10 @@
 // Holds contacts to the spec's rules, as the slow judge in solid.tests sees them.
 
-import random
+import random { Rng }
 import tipdrop { Contact, Model, Position, Sampling, Tip, Triangle }
 import vectors { Vec3, vec2, vec3 }
-import ./frames { any_frame }
-import ./scenes { Hazard, Scene, any_position, any_solid, heap, scene, terrain }
+import ./frames { Frame, any_frame }
+import ./scenes { Hazard, Scene, any_position, any_solid, heap, one_of, scene, terrain }
 import ./solid { Kind, Solid, distance_to_feature, horizontal_distance }
 
 fn expect_true_contact(given: Scene) {
@@ -108,4 +108,52 @@ test "a face holds the tip however nearly level it is" {
   }
 
   expect_true_contact_on([face], solid, vec2(0.0, 0.0))
+}
+
+// It's at or very near 0, the radius or a side of a 3-4-5 triangle, or else it's of an odd size.
+fn awkward_number(edit rng: Rng, radius: F64) -> F64 {
+  special = radius * one_of(edit rng, [0.0, 0.6, 0.8, 1.0])
+  odd = one_of(edit rng, [5e-324, 1e-170, 1e-30, 1e-8, 3.0 * rng.float(), 1e4])
+  nudge = if rng.chance(0.3) {
+    (rng.float() - 0.5) * F64(10).powi(-rng.between(6, 17))
+  } else {
+    0.0
+  }
+
+  (one_of(edit rng, [special, odd]) + nudge) * one_of(edit rng, [1.0, -1.0])
+}
+
+test "a contact is true when several awkward coordinates come together" (seed: u64) {
+  var rng = random.new(seed)
+  (solid, frame) = (any_solid(edit rng), any_frame(edit rng))
+  corners = List.filled_by(
+    3,
+    _ => vec3(
+      awkward_number(edit rng, solid.radius),
+      awkward_number(edit rng, solid.radius),
+      awkward_number(edit rng, solid.radius),
+    ),
+  )
+
+  (triangle, at) = (Triangle { a: corners[0], b: corners[1], c: corners[2] }, vec2(0.0, 0.0))
+  expect_true_contact_on([triangle], solid, at)
+  expect_true_contact_on(frame.triangles([triangle]), frame.solid(solid), frame.position(at))
+}
+
+// No point can be deeper than the tolerance in so thin a tip, so the judge would let it fall
+// through.
+test "a tip that's thinner than the tolerance doesn't slip through a seam" (seed: u64) {
+  var rng = random.new(seed)
+  frame = Frame { ..any_frame(edit rng), scale: 1.0 }
+  triangles = terrain(edit rng)
+  model = Model.new(frame.triangles(triangles))
+  for tip in [Tip.flat(1e-25), Tip.round(1e-25), Tip.cone(1.0, 1e-23)] {
+    // Each edge that leaves the sheet's middle is a seam.
+    middle = triangles[0].c
+    for triangle in triangles.filter(each => each.corners().has(middle)) {
+      along = one_of(edit rng, [0.0, 0.5, 0.9 * rng.float()])
+      point = frame.point(middle.mix(one_of(edit rng, triangle.corners()), along))
+      expect model.drop(tip, point.xy()) is some(contact) and contact.height.is_near(point.z, 1e-7)
+    }
+  }
 }
