@@ -52,8 +52,6 @@ pub fn build(triangles: [Triangle]) -> Tree? {
   var items = List<Item>()
   items.reserve(triangles.size)
   for index, triangle in triangles {
-    invariant items.size == index and every at, item in items { item.index == at }
-
     items.push(Item { index, center: (triangle.a + triangle.b + triangle.c).xy() / 3.0 })
   }
 

@@ -56,7 +56,6 @@ pub proof fn nearer_is_no_lower(outer: Bounds, inner: Bounds, tip: Tip, near: F6
 
   claim inner.ceiling_at(tip, far) <= outer.ceiling_at(tip, near)
 
-  least_square_rises(near, far)
   tips.rise_grows(tip, least_square(near), least_square(far))
   difference_rises(inner.top, outer.top, tip.rise(least_square(near)), tip.rise(least_square(far)))
 }

@@ -237,9 +237,7 @@ proof fn chord_ends_at_rim(radius: F64, aside: F64, size: F64) {
   if aside < radius {
     spec square = larger((radius - aside) * (radius + aside), 0.0)
     lengths.root_squared(square)
-    prove half_chord <= 1.001 * radius
   } else {
-    prove (radius - aside) * (radius + aside) <= 0.0
     prove half_chord == 0.0
   }
 }

@@ -353,6 +353,5 @@ proof fn no_further_up(z: F64, rise: F64, height: F64, size: F64) {
 
   spec most = z - (z - rise)
   prove z - height <= most
-  prove most <= 1e56
   prove 0.999999999999997 * most - 5.2e-13 * size <= rise by { cases rise >= 0.0 }
 }

@@ -97,7 +97,6 @@ proof fn point_is_on_face(
   spec (low, high) = left_to_right(triangle.a - target, triangle.b - target)
   spec (left, rest) = left_to_right(low, triangle.c - target)
   spec (middle, right) = left_to_right(rest, high)
-  prove left.x <= middle.x <= right.x
   if touch_above(at, triangle, offset, rise) is some(found) {
     spec is_left_half = offset.x < middle.x or middle.x == right.x
     spec (start, end) = if is_left_half { (left, middle) } else { (middle, right) }

@@ -110,8 +110,6 @@ pub proof fn is_near_cone(slope: F64, inner: F64, out: F64, size: F64) {
   spec side = hypotenuse(1.0, slope)
   claim slope * out - slope * inner <= 1.5e-13 * size * side
 
-  prove slope * (inner + 8e-14 * size) - slope * inner <= 9e-14 * (slope * size) + 1e-40
-  prove slope * out - slope * inner <= slope * (inner + 8e-14 * size) - slope * inner
   prove 9e-14 * (slope * size) + 1e-40 <= 1e-13 * (size * side)
   prove 1e-13 * (size * side) <= 1.5e-13 * size * side
 }
