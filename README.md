@@ -36,7 +36,7 @@ That prints `7.000, on triangle 0's face`, and then the path. demo/main.stet is 
 | `model.drop(tip, position)` | Returns a `Contact`, or none for a miss. |
 | `model.drop_all(tip, positions)` | Does that for each position, on all cores. |
 | `model.trace(tip, waypoints, sampling)` | Returns a `Sample` for each stop along the straight lines between the waypoints. Each has a position, and a contact or none. |
-| `model.tolerance(tip)` | Returns the distance that's allowed for rounding: 10^-12 of the largest coordinate plus the radius. |
+| `model.tolerance(tip)` | Returns the distance that's allowed for rounding: 10^-12 of the largest coordinate plus the radius. One huge triangle loosens it for the whole model. |
 
 The tip comes down from far above, and z points up. A `Contact` has the `height` of the tip's lowest point, the index of the `triangle`, the `feature` (`:corner(:a)`, `:edge(:bc)`, `:face` and so on) and the `point` that's touched. Heights within half the tolerance of the highest are ties. Those go to the lowest index, and within a triangle to a corner, then an edge, then the face.
 
@@ -63,7 +63,7 @@ These hold for every call that returns, with rounding taken into account. What's
 
 The first and the last are proved for a radius of 10^-12 or more, and tested below that. They take a cone by its slope, and working that out from its angle is only tested.
 
-**Given the height on each single feature,** as the package works it out:
+**Given the height on each single triangle,** as the package works it out from its features and caps it by its box:
 - The height is the greatest of any triangle in the model, so the search never passes over one that matters. A position is a miss exactly when the tip misses each triangle.
 - The triangle that's named is the first that ties for that height. Within it, a corner that ties is named before an edge, and an edge before the face.
 - Adding or reordering triangles never lowers a height, and never turns a contact into a miss.
