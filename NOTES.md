@@ -2,7 +2,7 @@
 
 ## Open questions about the spec
 - **What is the tolerance?** The spec gives no number. Here it only allows for rounding, so it isn't a setting: it's 10^-12 of the model's largest coordinate plus the tip's radius. It's a distance in space, and not a difference in height, since at the tip's rim the least sideways move can change the height by any amount.
-- **Should one huge or stray triangle loosen the tolerance everywhere?** It does. With a floor that reaches to 10^12, the tolerance is 1. A drop's height is as exact as before, but its contact may name a triangle that's 0.5 lower, and a path may overlook a dip that's 1 deep. The other choice is a tolerance for each contact, from the triangles that it involves.
+- **Should one huge or stray triangle loosen the tolerance everywhere?** It does. With a floor that reaches to 10^12, the tolerance is 1. Heights on the small triangles are still exact, but a contact may name a triangle that's 0.5 lower, and a path may overlook a dip that's 1 deep. The other choice is a tolerance for each contact, from the triangles that it involves.
 - **When do two contacts tie?** When their heights are within half that tolerance of the highest. Comparing exactly would let rounding choose between triangles that really do tie.
 - **What does "changes quickly" mean?** That somewhere between two samples, the height differs from either of them by more than `max_change`, or the tip goes between touching and missing. The caller chooses `max_change`.
 - **Does a wall always get a sample on top?** Not if it lifts the tip for less than `min_step`, as when the rim only clips it. Samples close in on it until they're `min_step` apart, and stop there as they do at a cliff. So a caller can't take two level samples that close together to mean that there's nothing between them.
