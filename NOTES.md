@@ -1,15 +1,10 @@
 # Notes
 
 ## Open questions about the spec
-- **What is the tolerance?** The spec gives no number. Here it only allows for rounding, so it isn't a setting: it's 10^-12 of the model's largest coordinate plus the tip's radius. It's a distance in space, and not a difference in height, since at the tip's rim the least sideways move can change the height by any amount.
-- **Should one huge or stray triangle loosen the tolerance everywhere?** It does. With a floor that reaches to 10^12, the tolerance is 1. Heights on the small triangles are still exact, but a contact may name a triangle that's 0.5 lower, and a path may overlook a dip that's 1 deep. The other choice is a tolerance for each contact, from the triangles that it involves.
-- **When do two contacts tie?** When their heights are within half that tolerance of the highest. Comparing exactly would let rounding choose between triangles that really do tie.
-- **What does "changes quickly" mean?** That somewhere between two samples, the height differs from either of them by more than `max_change`, or the tip goes between touching and missing. The caller chooses `max_change`.
-- **Does a wall always get a sample on top?** Not if it lifts the tip for less than `min_step`, as when the rim only clips it. Samples close in on it until they're `min_step` apart, and stop there as they do at a cliff. So a caller can't take two level samples that close together to mean that there's nothing between them.
-- **Does the rim touch what's at exactly the radius?** Yes, so a path at that distance from a wall rides on top of it. To go down beside the wall, keep the tolerance further away. The other choice is a rim that slides past, which would suit cutting an outline.
-- **Is a round tip a ball?** Yes, with the tip's radius. There's no tip with a flat middle and a rounded rim.
+None. The owner has settled the earlier ones, and their answers are under "Other rules".
 
 ## Rules that must always hold
+**Drops and traces**
 1. The tip never sinks into a triangle by more than the tolerance, at any position that's returned.
 2. The tip never hovers: it really touches the triangle, the feature and the point that a contact names.
 3. Of the triangles that tie, the one with the lowest index is named.
@@ -17,10 +12,25 @@
 5. A position is a miss exactly when no triangle is beneath the tip.
 6. A traced path visits all of its waypoints in order, and steps over no wall or slot: samples are added until the height between each two neighbors stays within `max_change` of both, or they're `min_step` apart. Only a dip narrower than `min_step` can go unseen.
 
+**Cuts**
+
+7. All along every move, cutting or travelling, the tip stays at least the allowance from every triangle and sinks into none, to within the cut's tolerance.
+8. No point is below its pass's level, or below the floor.
+9. Each pass visits its waypoints in order. It's nowhere below the wanted height, and nowhere more than the accuracy above the highest wanted height that's within the accuracy of there, along the path.
+
 ## Other rules
+- The tolerance only allows for rounding, so it isn't a setting. It's a distance in space, and not a difference in height, since at the tip's rim the least sideways move can change the height by any amount.
+- One huge or stray triangle loosens the tolerance everywhere. With a floor that reaches to 10^12, it's 1. Heights on the small triangles are still exact, but a contact may name a triangle that's 0.5 lower, a path may overlook a dip that's 1 deep, and a cut's accuracy has to be 1,000 or more.
+- A wall that lifts the tip for less than `min_step` may get no sample of a trace on top, so a caller can't take two level samples that close together to mean that there's nothing between them. A cut always goes over it.
+- A path at exactly the tip's radius from a wall rides on top of it. So does a cut at the radius plus the allowance.
 - To allow for rounding, the rim reaches further by about 3 × 10^-14 of its radius or of the triangle's largest x or y, whichever is more. At the very limit of that, rounding still decides, and two triangles can disagree about an edge that they share.
-- A path's samples are rounded as coarsely as its waypoints. If those are hundreds of times further out than a wall's triangles and the radius, a path at exactly the radius can still jump on and off that wall.
+- A path's samples and a cut's points are rounded as coarsely as their waypoints. If those are hundreds of times further out than a wall's triangles and the radius, a path at exactly the radius can still jump on and off that wall.
+- A round tip is a ball, with the tip's radius. There's no tip with a flat middle and a rounded rim.
 - A tip has a shaft of its own radius above it, and never goes under an overhang.
 - A flat tip that lies on a level face, and on none of its edges, names the point under its axis.
-- A waypoint that's repeated at once gets one sample, and a path with no waypoints gets none.
-- A model with no triangles is allowed, and every position misses it.
+- A waypoint that's repeated at once gets one sample, and a path with no waypoints gets none. In a cut it counts once too.
+- A model with no triangles is allowed, and every position misses it. A cut over it travels at the clearance above the stock's top.
+- A cut leaves out a level that's within its tolerance of the floor.
+- A pass stays below the travel height, even if the accuracy is more than the clearance. A clearance that rounding would lose is raised to a small part of the tolerance.
+- If a pass starts where the last one ended, the tip still goes up to the travel height between them, and that point is given once.
+- A cut's settings are checked even if it has no paths. Bad settings are reported first, then a bad waypoint, then too fine an accuracy.
