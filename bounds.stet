@@ -36,6 +36,16 @@ pub fn Bounds.union(self, other: Bounds) -> Bounds {
   }
 }
 
+pub fn Bounds.widened(self, margin: F64) -> Bounds {
+  Bounds {
+    west: @west - margin,
+    east: @east + margin,
+    south: @south - margin,
+    north: @north + margin,
+    top: @top,
+  }
+}
+
 // The height at which the tip would rest on the box itself, or minus infinity if it passes by.
 pub fn Bounds.ceiling(self, tip: Tip, at: Position) -> F64 {
   x = gap(@west, @east, at.x)

@@ -67,6 +67,11 @@ pub fn height_on_segment(tip: Tip, reach: F64, start: Point, end: Point) -> F64 
   highest
 }
 
+// The same for a tip at the origin and a face, leaving out its corners and edges.
+pub fn height_on_face(tip: Tip, triangle: Triangle) -> F64 {
+  touch_face(tip, vec2(0.0, 0.0), triangle)?.height else -F64.infinity()
+}
+
 // The first feature that holds the tip at `level` or above, and the point where it does.
 pub fn first_reaching(tip: Tip, at: Position, triangle: Triangle, level: F64) -> (Feature, Point)? {
   claim match result {
@@ -165,7 +170,7 @@ fn touch_edge(tip: Tip, at: Position, reach: F64, one: Point, other: Point) -> T
 // An endless line passes the tip's axis at the distance `aside`, and climbs by `climb` in each
 // `run`. Returns how far along the line the tip touches it, measured horizontally from the line's
 // nearest point, and how far above the tip's lowest point that is.
-fn rest_on_line(tip: Tip, aside: F64, run: F64, climb: F64) -> (F64, F64) {
+pub fn rest_on_line(tip: Tip, aside: F64, run: F64, climb: F64) -> (F64, F64) {
   half_chord = larger((tip.radius - aside) * (tip.radius + aside), 0.0).sqrt()
   uphill_rim = if climb == 0.0 { 0.0 } else { half_chord.copysign(climb) }
   match tip.shape {

@@ -4,7 +4,7 @@
 // land on. But between its ends, the moving tip fills a level prism whose cross-section is the
 // tip's own. Seen along the move, that's the tip standing still, so the same solvers apply.
 
-part proofs/sweep
+part gouges, proofs/sweep
 
 import vectors { vec2, vec3 }
 import ./bounds as boxes { Bounds }

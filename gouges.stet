@@ -1,0 +1,103 @@
+// Measures how deep a straight move would go into the model. It may climb or fall on the way.
+//
+// Seen from the moving tip, a triangle slides backward and fills a prism. The tip clears the
+// triangle all the way if it clears that prism standing still, so the same solvers apply.
+
+part of sweep
+
+// A move from `start` to `end`, which are places of the tip's lowest point.
+type Stroke { move: Move, start: Point, end: Point, slack: F64 }
+
+// How far the move has to be raised to clear every triangle, given that it does at both ends. The
+// search stops early once it finds more than `enough`.
+//
+// `slack` is a distance that covers the rounding of every coordinate. The tip is taken to be that
+// much narrower, so that rounding can't find a gouge where the drops at the ends found none.
+pub fn gouge(
+  tree: Tree,
+  triangles: [Triangle],
+  tip: Tip,
+  start: Point,
+  end: Point,
+  slack: F64,
+  enough: F64,
+) -> F64 {
+  // All of such a move is within the slack of its lower end, or above it.
+  if (end - start).xy().length() <= slack { return 0.0 }
+
+  stroke = Stroke { move: Move.new(tip, start.xy(), end.xy()), start, end, slack }
+  stroke.deepest(tree, triangles, stroke.ceiling(tree.bounds), 0.0, enough)
+}
+
+// The greater of `known` and the deepest gouge in the tree.
+fn Stroke.deepest(
+  self,
+  tree: Tree,
+  triangles: [Triangle],
+  ceiling: F64,
+  known: F64,
+  enough: F64,
+) -> F64 {
+  // Without the slack, rounding could have a flat tip try every triangle of a level floor.
+  if known > enough or ceiling <= known + @slack { return known }
+
+  halves = tree.halves else return larger(@depth_in(triangles[tree.first]), known)
+
+  // The more promising half goes first, so that it may rule out the other.
+  (one, other) = (@ceiling(halves.one.bounds), @ceiling(halves.other.bounds))
+  if one > other {
+    so_far = @deepest(halves.one, triangles, one, known, enough)
+    @deepest(halves.other, triangles, other, so_far, enough)
+  } else {
+    so_far = @deepest(halves.other, triangles, other, known, enough)
+    @deepest(halves.one, triangles, one, so_far, enough)
+  }
+}
+
+// The move goes no deeper than this into anything in the box.
+fn Stroke.ceiling(self, bounds: Bounds) -> F64 {
+  box = bounds.widened(@slack)
+  if_level = @move.ceiling(box) - smaller(@start.z, @end.z)
+  climb = @end.z - @start.z
+  if if_level <= 0.0 or climb == 0.0 { return if_level }
+
+  // On an endless slope, the worst that the box could hold is a point at its downhill end.
+  (back_x, front_x) = scaled_range(box.west - @start.x, box.east - @start.x, @move.direction.x)
+  (back_y, front_y) = scaled_range(box.south - @start.y, box.north - @start.y, @move.direction.y)
+  downhill = if climb > 0.0 { back_x + back_y } else { front_x + front_y }
+  (ahead, rise) = features.rest_on_line(@move.tip, @move.distance_aside(box), @move.length, climb)
+  smaller(box.top - rise - @start.z - climb * ((downhill - ahead) / @move.length), if_level)
+}
+
+// The prism's two ends are known to be clear, which leaves its three sides.
+fn Stroke.depth_in(self, triangle: Triangle) -> F64 {
+  // Moving everything away from the axis narrows the tip, and leaves its point and rim as high.
+  tip = @move.tip
+  stretch = 1.0 + @slack / larger(tip.radius, @slack)
+
+  // What's at the rim is still touched, though from less far than in a drop.
+  reach = stretch * larger((tip.radius + features.reach_with_margin(tip, triangle)) / 2.0, @slack)
+
+  corners = triangle.corners()
+  var deepest = -F64.infinity()
+  for index, corner in corners {
+    next = corners[(index + 1) % 3]
+    (a, b) = (seen_from(@start, corner, stretch), seen_from(@end, corner, stretch))
+    (c, d) = (seen_from(@end, next, stretch), seen_from(@start, next, stretch))
+    for depth in [
+      features.height_on_segment(tip, reach, a, b),
+      features.height_on_segment(tip, reach, a, c),
+      features.height_on_face(tip, Triangle { a, b, c }),
+      features.height_on_face(tip, Triangle { a, b: c, c: d }),
+    ] {
+      deepest = larger(depth, deepest)
+    }
+  }
+
+  deepest
+}
+
+fn seen_from(place: Point, point: Point, stretch: F64) -> Point {
+  offset = point - place
+  vec3(offset.x * stretch, offset.y * stretch, offset.z)
+}
