@@ -123,3 +123,16 @@ fn Model.contact(self, tip: Tip, at: Position) -> Contact? {
     else panic("a triangle's height comes from one of its features")
   Contact { height, triangle, feature, point }
 }
+
+// The greatest height, and a triangle that has exactly that.
+internal fn Model.hold(self, tip: Tip, at: Position) -> search.Hold? {
+  require is_position(at)
+
+  search.highest(try @tree, @triangles, tip, at, 0.0)
+}
+
+// See `sweep.gouge`.
+internal fn Model.gouge(self, tip: Tip, start: Point, end: Point, slack: F64, enough: F64) -> F64 {
+  tree = @tree else return 0.0
+  sweep.gouge(tree, @triangles, tip, start, end, slack, enough)
+}

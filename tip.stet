@@ -57,6 +57,19 @@ fn checked_radius(radius: F64) -> Radius fails Problem {
   radius
 }
 
+// The same shape, with a radius that's greater by `more`.
+internal fn Tip.enlarged(self, more: F64) -> Tip fails Problem {
+  Tip { radius: checked_radius(@radius + more), shape: @shape }
+}
+
+// How far the enlarged tip has to be raised for this one to stay `allowance` inside it.
+internal fn Tip.lift(self, allowance: F64) -> F64 {
+  match @shape {
+    :flat | :round => allowance
+    :cone(slope) => allowance * (1.0 + slope * slope).sqrt()
+  }
+}
+
 // How far the tip's surface is above its lowest point, at a squared distance from its axis. Just
 // past the rim, where rounding can put a point, it's the same as at the rim.
 internal fn Tip.rise(self, distance_squared: F64) -> F64 {

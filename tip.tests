@@ -38,3 +38,9 @@ test "a cone of any angle can be made, and has that angle" (seed: u64) {
     )
   }
 }
+
+test "the lift is the allowance, divided for a cone by the sine of half its angle" {
+  expect Tip.flat(1.0).lift(0.5) == 0.5 and Tip.round(1.0).lift(0.5) == 0.5
+  expect Tip.cone(1.0, 60.0).lift(0.5).is_near(1.0, 1e-15)
+  expect Tip.cone(1.0, 180.0).lift(0.5) == 0.5
+}

@@ -1,0 +1,104 @@
+// The height that a cut should have when its level is the floor, along one leg of a path.
+
+import vectors { Vec3, vec3 }
+import ./geometry { Point, Position, larger, smaller }
+import ./model as models { Model }
+import ./search
+import ./tip as tips { Tip }
+
+pub data Wanted {
+  model: read Model,
+  tip: Tip,  // Its radius includes the allowance.
+  lift: F64,
+  floor: F64,
+  accuracy: F64,
+  tolerance: F64,
+}
+
+// The straight line from one waypoint to the next.
+pub data Leg { wanted: Wanted, from: Position, to: Position }
+
+// The wanted height at some fraction of the way along a leg. It has no triangle on the floor.
+pub data Probe { fraction: F64, point: Point, triangle: Size? }
+
+// A difference in height that's put down to rounding.
+pub fn Wanted.slack(self) -> F64 { @tolerance / 4.0 }
+
+// How far a move has to be raised to be nowhere below the wanted height, if it isn't at either end.
+// Any depth that's more than `enough` may be returned in place of the greatest.
+pub fn Wanted.gouge(self, start: Point, end: Point, enough: F64 = F64.infinity()) -> F64 {
+  lift = vec3(0.0, 0.0, @lift)
+  @model.gouge(@tip, start - lift, end - lift, @tolerance / 32.0, enough)
+}
+
+// Whether a triangle alone makes the wanted height at least `z`. The tip is taken to be a little
+// wider, or else rounding could say no all along a wall that's at its rim.
+fn Wanted.holds(self, triangle: Size?, at: Position, z: F64) -> Bool {
+  index = triangle else return false
+  wider = @tip.enlarged(@tolerance / 8.0) catch :bad_radius { @tip }
+  search.height_on(wider, at, @model.triangles[index]) + @lift >= z
+}
+
+pub fn Leg.length(self) -> F64 { (@to - @from).length() }
+
+// The point with height `z` at some fraction of the way. Rounding never puts it past either end.
+pub fn Leg.point(self, fraction: F64, z: F64) -> Point {
+  if fraction == 1.0 { return Vec3.of(@to, z) }
+
+  at = @from + (@to - @from) * fraction
+  Vec3.of(at.max(@from.min(@to)).min(@from.max(@to)), z)
+}
+
+pub fn Leg.probe(self, fraction: F64) -> Probe {
+  floor = @point(fraction, @wanted.floor)
+  if @wanted.model.hold(@wanted.tip, floor.xy()) is some(hold)
+      and hold.height + @wanted.lift > floor.z {
+    point = Vec3.of(floor.xy(), hold.height + @wanted.lift)
+    return Probe { fraction, point, triangle: hold.triangle }
+  }
+
+  Probe { fraction, point: floor, triangle: none }
+}
+
+pub fn Leg.halfway(self, one: Probe, other: Probe) -> Probe {
+  @probe((one.fraction + other.fraction) / 2.0)
+}
+
+// No search looks between probes that are this close. The accuracy is so far above the rounding
+// that it takes under 40 halvings to get there.
+pub fn Leg.is_narrow(self, one: Probe, other: Probe) -> Bool {
+  (other.fraction - one.fraction) * @length() <= @wanted.accuracy / 2.0
+}
+
+// Whether the wanted height stays at or above the line from `start_z` to `end_z`, apart from dips
+// that are narrow.
+pub fn Leg.stays_above(self, start: Probe, end: Probe, start_z: F64, end_z: F64) -> Bool {
+  if not (@reaches(start, start_z) and @reaches(end, end_z)) { return false }
+  if @is_narrow(start, end) or @is_bridged(start, end, start_z, end_z) { return true }
+
+  (middle, middle_z) = (@halfway(start, end), (start_z + end_z) / 2.0)
+  @stays_above(start, middle, start_z, middle_z) and @stays_above(middle, end, middle_z, end_z)
+}
+
+// The lower of `known` and the lowest wanted height between two probes, apart from dips that are
+// narrow.
+pub fn Leg.lowest(self, start: Probe, end: Probe, known: F64) -> F64 {
+  lowest = smaller(smaller(start.point.z, end.point.z), known)
+  level = lowest - @wanted.slack()
+  if @is_narrow(start, end) or @is_bridged(start, end, level, level) { return lowest }
+
+  middle = @halfway(start, end)
+  @lowest(middle, end, @lowest(start, middle, lowest))
+}
+
+fn Leg.reaches(self, probe: Probe, z: F64) -> Bool {
+  probe.point.z >= z or @wanted.holds(probe.triangle, probe.point.xy(), z)
+}
+
+// Whether one thing holds the tip up to a straight line at both probes, given that each reaches it.
+// Along a leg, the height on any one triangle is concave, so it then holds the tip up all the way.
+fn Leg.is_bridged(self, start: Probe, end: Probe, start_z: F64, end_z: F64) -> Bool {
+  larger(start_z, end_z) <= @wanted.floor
+    or @wanted.holds(start.triangle, end.point.xy(), end_z)
+    or @wanted.holds(end.triangle, start.point.xy(), start_z)
+}
