@@ -57,9 +57,9 @@ fn checked_radius(radius: F64) -> Radius fails Problem {
   radius
 }
 
-// The same shape, with a radius that's greater by `more`.
-internal fn Tip.enlarged(self, more: F64) -> Tip fails Problem {
-  Tip { radius: checked_radius(@radius + more), shape: @shape }
+// The same shape, with a radius that's greater by `more`. Returns none if that's out of range.
+internal fn Tip.enlarged(self, more: F64) -> Tip? {
+  Tip { radius: try Radius.of(@radius + more), shape: @shape }
 }
 
 // How far the enlarged tip has to be raised for this one to stay `allowance` inside it.

@@ -11,6 +11,7 @@ pub data Wanted {
   tip: Tip,  // Its radius includes the allowance.
   lift: F64,
   floor: F64,
+  roof: F64,  // No wanted height is above it, and no pass may be.
   accuracy: F64,
   tolerance: F64,
 }
@@ -35,7 +36,7 @@ pub fn Wanted.gouge(self, start: Point, end: Point, enough: F64 = F64.infinity()
 // wider, or else rounding could say no all along a wall that's at its rim.
 fn Wanted.holds(self, triangle: Size?, at: Position, z: F64) -> Bool {
   index = triangle else return false
-  wider = @tip.enlarged(@tolerance / 8.0) catch :bad_radius { @tip }
+  wider = @tip.enlarged(@tolerance / 8.0) else @tip
   search.height_on(wider, at, @model.triangles[index]) + @lift >= z
 }
 

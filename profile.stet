@@ -1,0 +1,168 @@
+// Plans a path's pass at the floor. The passes at other levels are made from that.
+//
+// Each leg is halved until the wanted height is nearly straight on every piece. Above each piece
+// is a strip that's both safe and accurate, and the pass is threaded through those.
+
+import ./geometry { Point, Position, larger, smaller }
+import ./threading { Gate, Strip, Thread }
+import ./wanted { Leg, Probe, Wanted }
+
+// The pass along one leg. If it starts at another height than the last one ended, the tip goes
+// straight up or down between them.
+pub data Course {
+  start: Point,
+  bends: List<Point>,
+  end: Point,
+  peak: F64,  // The leg's highest wanted height.
+}
+
+pub data Profile {
+  courses: List<Course> = [],
+  // The path's lowest wanted height, apart from dips that are narrower than the accuracy.
+  lowest: F64 = F64.infinity(),
+  // How many bends and ends the courses have.
+  size: Size = 0,
+}
+
+pub type TooManyPoints {}
+
+// The shares of a strip's leeway that the wanted height may stray from straight by, above and
+// below.
+const bulge_share = 0.2
+const sag_share = 0.2
+
+// The share that's left unused, so that rounding can't take a pass beyond the accuracy.
+const spare_share = 0.05
+
+// How far uphill a strip looks, as a share of the accuracy. A narrow dip can take another half.
+const uphill_share = 0.45
+
+// A path that stays in one place gets a course that goes nowhere, and an empty one gets none.
+pub fn Profile.new(wanted: Wanted, waypoints: [Position], max_size: Int) -> Profile
+    fails TooManyPoints {
+  var profile = Profile {}
+  var arrival = Gate { fraction: 0.0, low: -F64.infinity(), high: F64.infinity() }
+  for index, to in waypoints {
+    leg = Leg { wanted, from: waypoints[max(index - 1, 0)], to }
+    is_plunge = index == waypoints.size - 1 and profile.courses.is_empty()
+    if leg.from == to and not is_plunge { continue }
+
+    (start, end) = (leg.probe(0.0), leg.probe(1.0))
+    (course, ending) = course_of(leg, start, end, arrival, max_size - profile.size)
+
+    // Where they can, two courses meet in one point.
+    if edit profile.courses.last() is some(last) and arrival.low <= course.start.z <= arrival.high {
+      last.end.z = course.start.z
+    }
+
+    arrival = Gate { ..ending, fraction: 0.0 }
+    profile.lowest = leg.lowest(start, end, profile.lowest)
+    profile.size += course.bends.size + 1
+    profile.courses.push(course)
+  }
+
+  profile
+}
+
+// Returns the course, and the heights that its end may be moved to.
+fn course_of(leg: Leg, start: Probe, end: Probe, arrival: Gate, max_size: Int) -> (Course, Gate)
+    fails TooManyPoints {
+  higher = larger(start.point.z, end.point.z)
+  if is_even(leg, start, end) {
+    course = Course { start: start.point, bends: [], end: end.point, peak: higher }
+    return (course, Gate { fraction: 1.0, low: end.point.z, high: end.point.z })
+  }
+
+  var thread = Thread.new(arrival)
+  add_strips(leg, start, end, edit thread, max_size)
+  ending = thread.finish()
+
+  points = thread.bends.map(bend => leg.point(bend.fraction, bend.z))
+  course = Course {
+    start: leg.point(0.0, points[0].z),
+    bends: points[1..points.size - 1],
+    end: leg.point(1.0, ending.low),
+    peak: peak_between(leg, start, end),
+  }
+
+  (course, ending)
+}
+
+// Whether one move can lie on the wanted height at both ends.
+fn is_even(leg: Leg, start: Probe, end: Probe) -> Bool {
+  // The slack is a distance in space, so it's more height on a slope.
+  slope = (end.point.z - start.point.z).abs() / larger(leg.length(), leg.wanted.tolerance)
+  slack = leg.wanted.slack() * (1.0 + slope)
+  sag = sag_share * leg.wanted.accuracy + slack
+  leg.stays_above(start, end, start.point.z - sag, end.point.z - sag)
+    and leg.wanted.gouge(start.point, end.point, enough: slack) <= slack
+}
+
+fn peak_between(leg: Leg, start: Probe, end: Probe) -> F64 {
+  z = larger(start.point.z, end.point.z)
+  z + leg.wanted.gouge(leg.point(start.fraction, z), leg.point(end.fraction, z))
+}
+
+fn add_strips(leg: Leg, start: Probe, end: Probe, edit thread: Thread, max_size: Int)
+    fails TooManyPoints {
+  if thread.bends.size > max_size { fail TooManyPoints {} }
+
+  if sloping_strip(leg, start, end) is some(strip) {
+    thread.add(strip)
+  } else if leg.is_narrow(start, end) {
+    thread.add(level_strip(leg, start, end))
+  } else {
+    middle = leg.halfway(start, end)
+    add_strips(leg, start, middle, edit thread, max_size)
+    add_strips(leg, middle, end, edit thread, max_size)
+  }
+}
+
+// A strip along the line between two probes, if the wanted height keeps close enough to that.
+fn sloping_strip(leg: Leg, start: Probe, end: Probe) -> Strip? {
+  // A pass is judged by the highest wanted height nearby. On a steep slope, that's well above the
+  // height where it is, so the strip can be thicker if the slope is found to go on.
+  climb = (end.point.z - start.point.z) / (end.fraction - start.fraction)
+  shift = uphill_shift(leg, start, end, climb)
+  gain = climb * shift
+  leeway = leg.wanted.accuracy + gain
+
+  (back, front) = if shift == 0.0 {
+    (start, end)
+  } else {
+    (leg.probe(start.fraction + shift), leg.probe(end.fraction + shift))
+  }
+
+  least = gain - sag_share * leeway
+  if not leg.stays_above(back, front, start.point.z + least, end.point.z + least) { return none }
+
+  bulge = leg.wanted.gouge(start.point, end.point, enough: bulge_share * leeway)
+  if bulge > bulge_share * leeway or larger(start.point.z, end.point.z) + bulge > leg.wanted.roof {
+    return none
+  }
+
+  most = (1.0 - sag_share - spare_share) * leeway
+  Strip {
+    start: gate(leg, start, start.point.z + bulge, start.point.z + most),
+    end: gate(leg, end, end.point.z + bulge, end.point.z + most),
+  }
+}
+
+// How far to look uphill, as a fraction of the leg. It's 0 if there'd be little to gain.
+fn uphill_shift(leg: Leg, start: Probe, end: Probe, climb: F64) -> F64 {
+  shift = (uphill_share * leg.wanted.accuracy / leg.length()).copysign(climb)
+  is_on_leg = start.fraction + shift >= 0.0 and end.fraction + shift <= 1.0
+  if is_on_leg and climb.abs() > leg.length() / 2.0 { shift } else { 0.0 }
+}
+
+// All of a narrow piece is within the accuracy of its peak, so the pass may be that high
+// throughout.
+fn level_strip(leg: Leg, start: Probe, end: Probe) -> Strip {
+  low = peak_between(leg, start, end)
+  high = low + (1.0 - spare_share) * leg.wanted.accuracy
+  Strip { start: gate(leg, start, low, high), end: gate(leg, end, low, high) }
+}
+
+fn gate(leg: Leg, probe: Probe, low: F64, high: F64) -> Gate {
+  Gate { fraction: probe.fraction, low, high: smaller(high, leg.wanted.roof) }
+}
