@@ -55,6 +55,13 @@ pub fn at_x(left: Point, right: Point, x: F64) -> Point {
   left + (right - left) * ((x - left.x) / (right.x - left.x))
 }
 
+// The position at some fraction of the way. Rounding never puts it past either end.
+pub fn part_way(from: Position, to: Position, fraction: F64) -> Position {
+  if fraction == 1.0 { return to }
+
+  (from + (to - from) * fraction).max(from.min(to)).min(from.max(to))
+}
+
 // These are quicker than `max` and `min`, which have to look for NaNs and signed zeros.
 pub fn larger(a: F64, b: F64) -> F64 {
   if a > b { a } else { b }

@@ -8,6 +8,7 @@ pub type Problem =
   | bad_position(Size)
   | bad_sampling
   | too_many_samples(Size)
+  | too_many_points(Size)
 
 pub Problem is Shown {
   fn text(self) -> Text {
@@ -18,6 +19,7 @@ pub Problem is Shown {
       :bad_position(index) => "position {index} has a coordinate that isn't from -1e25 to 1e25"
       :bad_sampling => "step, max_change and min_step have to be above 0"
       :too_many_samples(limit) => "the path needs more than max_samples, which is {limit}"
+      :too_many_points(limit) => "the cut needs more than max_points, which is {limit}"
     }
   }
 }

@@ -1,7 +1,7 @@
 // The height that a cut should have when its level is the floor, along one leg of a path.
 
 import vectors { Vec3, vec3 }
-import ./geometry { Point, Position, larger, smaller }
+import ./geometry { Point, Position, larger, part_way, smaller }
 import ./model as models { Model }
 import ./search
 import ./tip as tips { Tip }
@@ -42,12 +42,9 @@ fn Wanted.holds(self, triangle: Size?, at: Position, z: F64) -> Bool {
 
 pub fn Leg.length(self) -> F64 { (@to - @from).length() }
 
-// The point with height `z` at some fraction of the way. Rounding never puts it past either end.
+// The point with height `z` at some fraction of the way.
 pub fn Leg.point(self, fraction: F64, z: F64) -> Point {
-  if fraction == 1.0 { return Vec3.of(@to, z) }
-
-  at = @from + (@to - @from) * fraction
-  Vec3.of(at.max(@from.min(@to)).min(@from.max(@to)), z)
+  Vec3.of(part_way(@from, @to, fraction), z)
 }
 
 pub fn Leg.probe(self, fraction: F64) -> Probe {
