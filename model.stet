@@ -1,17 +1,23 @@
 // Lowers a tip onto a whole model.
 
-part paths, proofs/model, proofs/paths
+part cuts, paths, proofs/model, proofs/paths
 
 import parallel
+import vectors { vec3 }
 import ./bounds as boxes { Bounds }
 import ./features { Feature }
-import ./geometry { Point, Position, Triangle, is_position, larger, max_length, smaller }
+import ./geometry {
+  Point, Position, Triangle, is_coordinate, is_position, larger, max_length, smaller,
+}
 import ./meaning { has_coordinate, is_all_within }
+import ./passes { Move, Plan }
 import ./problem { Problem }
+import ./profile as profiles { Profile }
 import ./search
 import ./sweep
 import ./tip { Tip }
 import ./tree as trees { Tree }
+import ./wanted { Wanted }
 
 // Where a tip comes to rest.
 pub data Contact {

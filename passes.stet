@@ -21,6 +21,8 @@ pub fn Plan.new(max_points: Size, travel_height: F64, slack: F64) -> Plan {
   Plan { moves: [], max_points, travel_height, slack }
 }
 
+pub fn Plan.into_moves(take self) -> List<Move> { @moves }
+
 // Travels to the path's start, follows its profile wherever that's above the level, and goes up.
 pub fn Plan.add_pass(edit self, profile: Profile, level: F64) fails Problem {
   first = profile.courses.first() else return

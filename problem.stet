@@ -8,7 +8,22 @@ pub type Problem =
   | bad_position(Size)
   | bad_sampling
   | too_many_samples(Size)
+  | bad_setting(Setting)
+  | floor_above_top
+  | bad_enlarged_radius
+  | bad_travel_height
+  | bad_waypoint(Size, Size)  // The path's index, and then the waypoint's.
+  | accuracy_too_fine(F64)    // With the finest that's allowed.
   | too_many_points(Size)
+
+// The numbers in a cut's settings.
+pub type Setting = top | floor | depth | allowance | accuracy | clearance
+
+table range_of(setting: Setting) -> Str {
+  :top or :floor                    => "from -1e25 to 1e25"
+  :allowance                        => "from 0 to 1e25"
+  :depth or :accuracy or :clearance => "above 0, and at most 1e25"
+}
 
 pub Problem is Shown {
   fn text(self) -> Text {
@@ -19,6 +34,14 @@ pub Problem is Shown {
       :bad_position(index) => "position {index} has a coordinate that isn't from -1e25 to 1e25"
       :bad_sampling => "step, max_change and min_step have to be above 0"
       :too_many_samples(limit) => "the path needs more than max_samples, which is {limit}"
+      :bad_setting(setting) => "the {setting} has to be {range_of(setting)}"
+      :floor_above_top => "the floor is above the top"
+      :bad_enlarged_radius => "the tip's radius plus the allowance is beyond 1e25"
+      :bad_travel_height => "the travel height is beyond 1e25"
+      :bad_waypoint(path, index) =>
+        "path {path}, waypoint {index} has a coordinate that isn't from -1e25 to 1e25"
+      :accuracy_too_fine(finest) =>
+        "the accuracy has to be at least {finest}, which is 1,000 times the tolerance"
       :too_many_points(limit) => "the cut needs more than max_points, which is {limit}"
     }
   }

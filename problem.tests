@@ -2,3 +2,8 @@ test "a problem says what was wrong, and where" {
   expect "{Problem.bad_triangle(7)}" == "triangle 7 has a coordinate that isn't from -1e25 to 1e25"
   expect "{Problem.too_many_samples(50)}" == "the path needs more than max_samples, which is 50"
 }
+
+test "a cut's problem names the setting or the waypoint" {
+  expect "{Problem.bad_setting(:depth)}" == "the depth has to be above 0, and at most 1e25"
+  expect "{Problem.bad_waypoint(1, 2)}".starts_with("path 1, waypoint 2 has")
+}

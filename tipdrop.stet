@@ -5,6 +5,7 @@ pub module
 import ./features
 import ./geometry
 import ./model
+import ./passes
 import ./problem
 import ./tip as tips
 
@@ -20,3 +21,7 @@ pub type Corner = features.Corner
 pub type Edge = features.Edge
 pub type Sampling = model.Sampling
 pub type Sample = model.Sample
+pub type Cutting = model.Cutting
+pub type Setting = problem.Setting
+pub type Move = passes.Move
+pub type Motion = passes.Motion

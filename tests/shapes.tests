@@ -1,6 +1,7 @@
 // Models that several tests use.
 
-import tipdrop { Tip, Triangle }
+import math { tau }
+import tipdrop { Point, Tip, Triangle }
 import vectors { vec3 }
 
 pub fn each_tip(radius: F64) -> Tip {
@@ -25,4 +26,22 @@ pub fn pyramid() -> List<Triangle> {
     vec3(-10.0, -10.0, 0.0),
   ]
   List.filled_by(4, i => Triangle { a: base[i], b: base[(i + 1) % 4], c: vec3(0.0, 0.0, 7.5) })
+}
+
+// The upper half of a sphere, meshed evenly.
+pub fn dome(center: Point, radius: F64, rings: Size, sectors: Size) -> List<Triangle> {
+  nodes = List.filled_by((rings + 1) * sectors, i => {
+    (up, around) =
+      (tau / 4.0 * F64(i / sectors) / F64(rings), tau * F64(i % sectors) / F64(sectors))
+    center + vec3(up.cos() * around.cos(), up.cos() * around.sin(), up.sin()) * radius
+  })
+
+  var triangles = List<Triangle>()
+  for i in 0..rings * sectors {
+    next = i - i % sectors + (i + 1) % sectors
+    triangles.push(Triangle { a: nodes[i], b: nodes[next], c: nodes[next + sectors] })
+    triangles.push(Triangle { a: nodes[i], b: nodes[next + sectors], c: nodes[i + sectors] })
+  }
+
+  triangles
 }

@@ -1,0 +1,190 @@
+// Cuts whose answers are known.
+
+import tipdrop { Cutting, Model, Motion, Move, Point, Position, Tip, Triangle }
+import vectors { vec2, vec3 }
+import ./shapes { dome, square }
+
+const usual = Cutting { top: 6.0, floor: 0.0, depth: 10.0, accuracy: 0.01, clearance: 2.0 }
+
+fn slab() -> Model { Model.new(square(10.0, 5.0)) }
+
+// It runs along x.
+fn line(from: F64, to: F64, y: F64 = 0.0) -> List<Position> { [vec2(from, y), vec2(to, y)] }
+
+fn travel(x: F64, y: F64, z: F64) -> Move { Move { motion: :travel, to: vec3(x, y, z) } }
+fn cut(x: F64, y: F64, z: F64) -> Move { Move { motion: :cut, to: vec3(x, y, z) } }
+
+fn level_pass(path: [Position], z: F64, travel_z: F64) -> List<Move> {
+  (first, last) = (path[0], path[path.size - 1])
+  [travel(first.x, first.y, travel_z)]
+    + path.map(at => cut(at.x, at.y, z))
+    + [travel(last.x, last.y, travel_z)]
+}
+
+fn expect_moves(found: [Move], expected: [Move]) {
+  expect found.map(move => move.motion) == expected.map(move => move.motion)
+  for index, move in found { expect (move.to - expected[index].to).length() <= 1e-11 }
+}
+
+fn only_pass(moves: [Move]) -> List<Point> {
+  expect moves.count(move => move.motion == :travel) == 2
+  moves.filter(move => move.motion == :cut).map(move => move.to)
+}
+
+// Every height that a pass along x has from one x to another is within a range.
+fn expect_heights(pass: [Point], from: F64, to: F64, low: F64, high: F64) {
+  var heights = pass.filter(point => from <= point.x <= to).map(point => point.z)
+  for index in 1..pass.size {
+    (a, b) = (pass[index - 1], pass[index])
+    for x in [from, to] {
+      if a.x < x < b.x { heights.push(a.mix(b, (x - a.x) / (b.x - a.x)).z) }
+    }
+  }
+
+  expect not heights.is_empty()
+  for z in heights { expect low - 1e-11 <= z <= high + 1e-11 }
+}
+
+test "an even slope is one move, and the allowance raises it" {
+  ramp = Triangle { a: vec3(0.0, -20.0, 0.0), b: vec3(40.0, 0.0, 30.0), c: vec3(0.0, 20.0, 0.0) }
+  (allowance, up, start, end) = each((0.0, 32.0, 7.0, 16.0), (1.0, 33.0, 8.25, 17.25))
+  cutting = Cutting { ..usual, top: 20.0, depth: 20.0, allowance }
+  expect_moves(Model.new([ramp]).plan_cut(Tip.round(4.0), [line(8.0, 20.0)], cutting), [
+    travel(8.0, 0.0, up),
+    cut(8.0, 0.0, start),
+    cut(20.0, 0.0, end),
+    travel(20.0, 0.0, up),
+  ])
+}
+
+test "every path gets one level before any gets the next, and the limit on points is exact" {
+  paths: List<List<Position>> = [line(0.0, 10.0), [], [vec2(0.0, 5.0)]]
+  cutting = Cutting { ..usual, top: 0.9, depth: 0.3, max_points: 21 }
+  expect_moves(
+    Model.new([]).plan_cut(Tip.flat(1.0), paths, cutting),
+    [0.6, 0.3, 0.0].flat_map(z => level_pass(paths[0], z, 2.9) + level_pass(paths[2], z, 2.9)),
+  )
+
+  expect Model.new([])
+    .plan_cut(Tip.flat(1.0), paths, Cutting { ..cutting, max_points: 20 }) fails :too_many_points(
+      20
+    )
+}
+
+test "a flat tip goes over cliffs in few points" {
+  pass = only_pass(slab().plan_cut(Tip.flat(1.0), [line(-20.0, 20.0)], usual))
+  expect pass.size == 6
+  expect_heights(pass, -11.0, 11.0, 5.0, 5.01)
+  expect_heights(pass, -20.0, -11.01, 0.0, 0.01)
+  expect_heights(pass, 11.01, 20.0, 0.0, 0.01)
+}
+
+test "a ball rolls over cliffs in few points" {
+  pass = only_pass(slab().plan_cut(Tip.round(3.0), [line(-20.0, 20.0)], usual))
+  expect pass.size <= 80
+  expect_heights(pass, -11.8, -11.8, 4.4, 4.418)
+}
+
+test "a pass goes over a wall that the rim only clips" {
+  y = 0.9999999
+  wall = Triangle { a: vec3(0.3, y, 0.0), b: vec3(0.3, y, 5.0), c: vec3(0.3, 3.0, 0.0) }
+  pass = only_pass(Model.new([wall]).plan_cut(Tip.flat(1.0), [line(-10.0, 10.0)], usual))
+  expect_heights(pass, 0.2996, 0.3004, 5.0, 5.01)
+  expect_heights(pass, -10.0, 0.289, 0.0, 0.01)
+  expect_heights(pass, 0.311, 10.0, 0.0, 0.01)
+}
+
+test "a path gets no more passes once the model has held the tip all the way" {
+  (a, b) = (line(-5.0, 5.0), line(15.0, 20.0))
+  expect_moves(
+    slab().plan_cut(Tip.flat(1.0), [a, b], Cutting { ..usual, top: 8.0, depth: 2.0 }),
+    [(a, 6.0), (b, 6.0), (a, 5.0), (b, 4.0), (b, 2.0), (b, 0.0)].flat_map(
+      ((path, z)) => level_pass(path, z, 10.0)
+    ),
+  )
+}
+
+test "the allowance lifts a cone by more, and widens the tip" {
+  cutting = Cutting { ..usual, allowance: 0.5 }
+  (tip, y, z) =
+    each((Tip.cone(3.0, 60.0), 0.0, 6.0), (Tip.flat(1.0), 11.4, 5.5), (Tip.flat(1.0), 11.6, 0.0))
+
+  path = line(-5.0, 5.0, y)
+  expect_moves(slab().plan_cut(tip, [path], cutting), level_pass(path, z, 8.0))
+}
+
+test "a finishing raster has few points" {
+  set_time_limit(120s)
+  model =
+    Model.new(square(60.0, 0.0) + square(25.0, 10.0) + dome(vec3(0.0, 0.0, 10.0), 15.0, 40, 160))
+  path = List.filled_by(
+    322,
+    i => vec2(if i % 4 is 1 | 2 { 40.0 } else { -40.0 }, F64(i / 2) / 2.0 - 40.0),
+  )
+  moves = model.plan_cut(Tip.round(3.0), [path], Cutting { ..usual, top: 25.0, depth: 25.0 })
+  expect only_pass(moves).size <= 20_000
+}
+
+test "a floor at the top gives one level pass, and no paths give no points" {
+  path = line(-20.0, 20.0)
+  cutting = Cutting { ..usual, floor: 6.0 }
+  expect_moves(slab().plan_cut(Tip.flat(1.0), [path], cutting), level_pass(path, 6.0, 8.0))
+  expect slab().plan_cut(Tip.flat(1.0), [], usual).is_empty()
+  expect slab().plan_cut(Tip.flat(1.0), [[], []], Cutting { ..usual, depth: 1e-300 }).is_empty()
+}
+
+fn cut_slab(cutting: Cutting) -> List<Move> {
+  slab().plan_cut(Tip.flat(1.0), [line(-20.0, 20.0)], cutting)
+}
+
+test "a cut is refused for settings that make no sense" {
+  expect cut_slab(Cutting { ..usual, floor: 7.0 }) fails :floor_above_top
+  expect cut_slab(Cutting { ..usual, depth: 0.0 }) fails :bad_setting(:depth)
+  expect cut_slab(Cutting { ..usual, allowance: -0.1 }) fails :bad_setting(:allowance)
+  expect cut_slab(Cutting { ..usual, clearance: 0.0 }) fails :bad_setting(:clearance)
+  expect cut_slab(Cutting { ..usual, accuracy: 1e-9 }) fails :accuracy_too_fine(_)
+  expect cut_slab(Cutting { ..usual, depth: 1e-12 }) fails :too_many_points(10_000_000)
+}
+
+test "a cut is refused for a NaN, or a setting beyond the limits" {
+  bad = each(F64.nan(), F64.infinity(), 1.1e25, -1.1e25)
+  expect cut_slab(Cutting { ..usual, top: bad }) fails :bad_setting(:top)
+  expect cut_slab(Cutting { ..usual, floor: bad }) fails :bad_setting(:floor)
+  expect cut_slab(Cutting { ..usual, depth: bad }) fails :bad_setting(:depth)
+  expect cut_slab(Cutting { ..usual, allowance: bad }) fails :bad_setting(:allowance)
+  expect cut_slab(Cutting { ..usual, accuracy: bad }) fails :bad_setting(:accuracy)
+  expect cut_slab(Cutting { ..usual, clearance: bad }) fails :bad_setting(:clearance)
+}
+
+test "a cut is refused if what's worked out from its settings is beyond the limits" {
+  expect cut_slab(Cutting { ..usual, top: 6e24, clearance: 6e24 }) fails :bad_travel_height
+  expect slab().plan_cut(Tip.cone(1.0, 1e-23), [], Cutting {
+    ..usual,
+    allowance: 1.0,
+  }) fails :bad_travel_height
+
+  expect slab()
+    .plan_cut(Tip.flat(6e24), [], Cutting { ..usual, allowance: 6e24 }) fails :bad_enlarged_radius
+}
+
+test "a bad waypoint is named by its path and its index" {
+  paths = [line(-20.0, 20.0), line(0.0, 1.0) + [vec2(each(1e26, F64.nan()), 0.0)]]
+  expect slab().plan_cut(Tip.flat(1.0), paths, usual) fails :bad_waypoint(1, 2)
+}
+
+test "the tolerance counts the model, the waypoints, the heights and the enlarged radius" {
+  (model, x, cutting, size) = each(
+    (Model.new(square(900.0, 0.0)), 20.0, usual, 901.0),
+    (slab(), -900.0, usual, 901.0),
+    (slab(), 20.0, Cutting { ..usual, floor: -900.0 }, 901.0),
+    (slab(), 20.0, Cutting { ..usual, top: 400.0, clearance: 500.0 }, 901.0),
+    (slab(), 20.0, Cutting { ..usual, allowance: 3.0 }, 24.0),
+  )
+
+  (tip, paths) = (Tip.flat(1.0), [line(0.0, x)])
+  expect model.plan_cut(tip, paths, Cutting { ..cutting, accuracy: 1.0001e-9 * size }) succeeds
+  expect model.plan_cut(tip, paths, Cutting {
+    ..cutting,
+    accuracy: 0.9999e-9 * size,
+  }) fails :accuracy_too_fine(_)
+}
