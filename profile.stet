@@ -26,15 +26,13 @@ pub data Profile {
 
 pub type TooManyPoints {}
 
-// The shares of a strip's leeway that the wanted height may stray from straight by, above and
-// below.
-const bulge_share = 0.2
-const sag_share = 0.2
+// The share of a strip's leeway that the wanted height may stray from straight by, on either side.
+// Less gives a pass fewer points, and takes longer.
+const stray_share = 0.125
 
-// The share that's left unused, so that rounding can't take a pass beyond the accuracy.
-const spare_share = 0.05
-
-// How far uphill a strip looks, as a share of the accuracy. A narrow dip can take another half.
+// How much of the accuracy a pass may use, upward and along the path. A narrow dip can take another
+// half along the path, and the rest is left for rounding.
+const height_share = 0.95
 const uphill_share = 0.45
 
 // A path that stays in one place gets a course that goes nowhere, and an empty one gets none.
@@ -88,13 +86,12 @@ fn course_of(leg: Leg, start: Probe, end: Probe, arrival: Gate, max_size: Int) -
   (course, ending)
 }
 
-// Whether one move can lie on the wanted height at both ends.
+// Whether one move can lie on the wanted height all the way.
 fn is_even(leg: Leg, start: Probe, end: Probe) -> Bool {
   // The slack is a distance in space, so it's more height on a slope.
   slope = (end.point.z - start.point.z).abs() / larger(leg.length(), leg.wanted.tolerance)
   slack = leg.wanted.slack() * (1.0 + slope)
-  sag = sag_share * leg.wanted.accuracy + slack
-  leg.stays_above(start, end, start.point.z - sag, end.point.z - sag)
+  leg.stays_above(start, end, start.point.z - slack, end.point.z - slack)
     and leg.wanted.gouge(start.point, end.point, enough: slack) <= slack
 }
 
@@ -118,48 +115,42 @@ fn add_strips(leg: Leg, start: Probe, end: Probe, edit thread: Thread, max_size:
   }
 }
 
-// A strip along the line between two probes, if the wanted height keeps close enough to that.
+// A strip along the line between two probes, if the wanted height keeps close enough to straight.
 fn sloping_strip(leg: Leg, start: Probe, end: Probe) -> Strip? {
-  // A pass is judged by the highest wanted height nearby. On a steep slope, that's well above the
-  // height where it is, so the strip can be thicker if the slope is found to go on.
-  climb = (end.point.z - start.point.z) / (end.fraction - start.fraction)
-  shift = uphill_shift(leg, start, end, climb)
-  gain = climb * shift
-  leeway = leg.wanted.accuracy + gain
+  (back, front) = uphill_probes(leg, start, end)
+  leeway = leg.wanted.accuracy + smaller(back.point.z - start.point.z, front.point.z - end.point.z)
+  stray = stray_share * leeway
+  if not leg.stays_above(back, front, back.point.z - stray, front.point.z - stray) { return none }
 
-  (back, front) = if shift == 0.0 {
-    (start, end)
-  } else {
-    (leg.probe(start.fraction + shift), leg.probe(end.fraction + shift))
-  }
+  bulge = leg.wanted.gouge(start.point, end.point, enough: stray)
+  if bulge > stray or larger(start.point.z, end.point.z) + bulge > leg.wanted.roof { return none }
 
-  least = gain - sag_share * leeway
-  if not leg.stays_above(back, front, start.point.z + least, end.point.z + least) { return none }
-
-  bulge = leg.wanted.gouge(start.point, end.point, enough: bulge_share * leeway)
-  if bulge > bulge_share * leeway or larger(start.point.z, end.point.z) + bulge > leg.wanted.roof {
-    return none
-  }
-
-  most = (1.0 - sag_share - spare_share) * leeway
+  more = height_share * leg.wanted.accuracy - stray
   Strip {
-    start: gate(leg, start, start.point.z + bulge, start.point.z + most),
-    end: gate(leg, end, end.point.z + bulge, end.point.z + most),
+    start: gate(leg, start, start.point.z + bulge, back.point.z + more),
+    end: gate(leg, end, end.point.z + bulge, front.point.z + more),
   }
 }
 
-// How far to look uphill, as a fraction of the leg. It's 0 if there'd be little to gain.
-fn uphill_shift(leg: Leg, start: Probe, end: Probe, climb: F64) -> F64 {
+// The probes that a strip's ceiling goes by. A pass is judged by the highest wanted height nearby,
+// so on a steep slope, looking a little way uphill makes the strip much thicker.
+fn uphill_probes(leg: Leg, start: Probe, end: Probe) -> (Probe, Probe) {
+  climb = end.point.z - start.point.z
   shift = (uphill_share * leg.wanted.accuracy / leg.length()).copysign(climb)
-  is_on_leg = start.fraction + shift >= 0.0 and end.fraction + shift <= 1.0
-  if is_on_leg and climb.abs() > leg.length() / 2.0 { shift } else { 0.0 }
+  is_steep = climb.abs() > (end.fraction - start.fraction) * leg.length() / 2.0
+  if is_steep and start.fraction + shift >= 0.0 and end.fraction + shift <= 1.0 {
+    (back, front) = (leg.probe(start.fraction + shift), leg.probe(end.fraction + shift))
+    if back.point.z > start.point.z and front.point.z > end.point.z { return (back, front) }
+  }
+
+  (start, end)
 }
 
 // All of a narrow piece is within the accuracy of its peak, so the pass may be that high
 // throughout.
 fn level_strip(leg: Leg, start: Probe, end: Probe) -> Strip {
   low = peak_between(leg, start, end)
-  high = low + (1.0 - spare_share) * leg.wanted.accuracy
+  high = low + height_share * leg.wanted.accuracy
   Strip { start: gate(leg, start, low, high), end: gate(leg, end, low, high) }
 }
 
