@@ -1,7 +1,7 @@
 // Carries a test that's built near the origin, a few units across, to any size, place and bearing.
 
 import random { Rng }
-import tipdrop { Point, Position, Sampling, Triangle }
+import tipdrop { Cutting, Point, Position, Sampling, Triangle }
 import vectors { Vec3, vec2, vec3 }
 import ./scenes { any_direction, any_point, one_of }
 import ./solid { Solid }
@@ -36,5 +36,17 @@ pub fn Frame.sampling(self, sampling: Sampling) -> Sampling {
     step: sampling.step * @scale,
     max_change: sampling.max_change * @scale,
     min_step: sampling.min_step * @scale,
+  }
+}
+
+pub fn Frame.cutting(self, cutting: Cutting) -> Cutting {
+  Cutting {
+    ..cutting,
+    top: @height(cutting.top),
+    floor: @height(cutting.floor),
+    depth: cutting.depth * @scale,
+    allowance: cutting.allowance * @scale,
+    accuracy: cutting.accuracy * @scale,
+    clearance: cutting.clearance * @scale,
   }
 }

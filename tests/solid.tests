@@ -29,6 +29,11 @@ pub fn Solid.clearance(self, bottom: Point, triangle: Triangle) -> F64 {
   )
 }
 
+// The least clearance anywhere on a straight move.
+pub fn Solid.clearance_along(self, start: Point, end: Point, triangle: Triangle) -> F64 {
+  least(t => @clearance(start + (end - start) * t, triangle))
+}
+
 // The sine and cosine of the angle between a cone's side and its axis.
 fn Solid.lean(self) -> (F64, F64) {
   half = @degrees.to_radians() / 2.0

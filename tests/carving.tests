@@ -1,0 +1,104 @@
+// Plans cuts over random models, at any size and place, and has the slow judge look them over.
+
+import random { Rng }
+import tipdrop { Cutting, Model, Position }
+import vectors { vec2 }
+import ./frames { Frame, any_frame }
+import ./judge { Job }
+import ./scenes { Hazard, any_direction, any_position, any_solid, heap, one_of, scene, terrain }
+import ./solid { Solid }
+
+fn any_cutting(edit rng: Rng) -> Cutting {
+  Cutting {
+    top: one_of(edit rng, [3.0, 0.0, 4.0 * rng.float()]),
+    floor: one_of(edit rng, [-4.0, 0.0, -4.0 * rng.float()]),
+    depth: one_of(edit rng, [99.0, 2.0, 1.0 + 3.0 * rng.float()]),
+    allowance: one_of(edit rng, [0.0, 0.0, 1.0, 0.3 * rng.float()]),
+    accuracy: one_of(edit rng, [0.01, 5.0, F64(10).pow(-3.0 * rng.float())]),
+    clearance: one_of(edit rng, [2.0, 1e-3, 1e-30]),
+  }
+}
+
+// Its legs are long, or shorter than most accuracies, or go nowhere.
+fn any_path(edit rng: Rng) -> List<Position> {
+  var path: List<Position> = [any_position(edit rng)]
+  for _ in 0..rng.below(5) {
+    step = any_direction(edit rng) * one_of(edit rng, [0.0, 1e-3, 0.3])
+    path.push(if rng.chance(0.7) { any_position(edit rng) } else { path[path.size - 1] + step })
+  }
+
+  path
+}
+
+fn any_job(edit rng: Rng, count: Size) -> Job {
+  frame = any_frame(edit rng)
+  triangles = if rng.chance(0.6) { heap(edit rng, count) } else { terrain(edit rng) }
+  Job {
+    model: Model.new(frame.triangles(triangles)),
+    solid: frame.solid(any_solid(edit rng)),
+    path: any_path(edit rng).map(at => frame.position(at)),
+    cutting: frame.cutting(any_cutting(edit rng)),
+  }
+}
+
+// A path through a triangle whose rounding matters, which often grazes it or runs along it.
+fn hazardous_job(edit rng: Rng, hazard: Hazard) -> Job {
+  found = scene(edit rng, hazard)
+  (radius, triangle) = (found.solid.radius, found.triangle)
+  along = (triangle.b - triangle.a).xy().normalize() else vec2(1.0, 0.0)
+  way = one_of(edit rng, [along, along.perpendicular(), any_direction(edit rng)]) * radius
+  frame = Frame { shift: triangle.a.mix(triangle.b, 0.5) / radius, scale: radius }
+  cutting = frame.cutting(any_cutting(edit rng))
+  Job {
+    model: Model.new([triangle]),
+    solid: found.solid,
+    path: [found.at - way * 4.0, found.at + way * one_of(edit rng, [0.0, 4.0, 3.0 * rng.float()])],
+    cutting: Cutting { ..cutting, clearance: radius },
+  }
+}
+
+test "a cut over any model is neither too low nor too high" (seed: u64) {
+  set_time_limit(120s)
+  var rng = random.new(seed)
+  job = any_job(edit rng, 8)
+  job.expect_good(job.plan(), edit rng)
+}
+
+test "nor is one over a sliver, a wall, a speck or something at the rim" (
+  seed: u64,
+  hazard: Hazard,
+) {
+  set_time_limit(120s)
+  var rng = random.new(seed)
+  job = hazardous_job(edit rng, hazard)
+  job.expect_good(job.plan(), edit rng)
+}
+
+// This doesn't go by the wanted height at all, but by the real tip and the whole of a move.
+test "all along a move, the tip stays the allowance from a triangle" (seed: u64, hazard: Hazard?) {
+  set_time_limit(120s)
+  var rng = random.new(seed)
+  job = if hazard is some(kind) { hazardous_job(edit rng, kind) } else { any_job(edit rng, 3) }
+  moves = job.plan()
+
+  // The search is slow, so it's given the moves that come nearest to a triangle at their middles.
+  pairs = List.filled_by(30, _ => {
+    index = 1 + rng.below(moves.size - 1)
+    (moves[index - 1].to, moves[index].to, one_of(edit rng, job.model.triangles))
+  })
+
+  nearest = pairs.map(((from, to, triangle)) => job.solid.clearance(from.mix(to, 0.5), triangle))
+  (from, to, triangle) = pairs[nearest.find_min_by(gap => gap) else panic("there are 30")]
+  expect job.solid.clearance_along(from, to, triangle) >= job.cutting.allowance - job.tolerance()
+}
+
+test "a cut is accepted if it just fits the limit on points, and not if it's one over" (seed: u64) {
+  var rng = random.new(seed)
+  job = any_job(edit rng, 8)
+  moves = job.plan()
+  expect Job { ..job, cutting: Cutting { ..job.cutting, max_points: moves.size } }.plan() == moves
+  expect Job {
+    ..job,
+    cutting: Cutting { ..job.cutting, max_points: moves.size - 1 },
+  }.plan() fails :too_many_points(_)
+}
