@@ -74,6 +74,25 @@ test "nor is one over a sliver, a wall, a speck or something at the rim" (
   job.expect_good(job.plan(), edit rng)
 }
 
+test "nor is one with a needle or a speck for a tip, or far waypoints, or the finest accuracy" (
+  seed: u64,
+) {
+  set_time_limit(120s)
+  var rng = random.new(seed)
+  var job = any_job(edit rng, 3)
+  job.cutting.allowance = 0.0
+  job.solid.degrees = one_of(edit rng, [1e-23, 1e-6, 0.01, 180.0])
+  job.solid.radius = max(job.solid.radius * one_of(edit rng, [1.0, 1e-6, 1e-13, 1e-20]), 1e-25)
+  if rng.chance(0.3) and job.path is [from, to, ..] {
+    job.path = [from + (from - to) * 1e4, to + (to - from) * 1e4]
+  }
+
+  // A curve takes thousands of points at the finest accuracy, which is too many to judge often.
+  finest = job.finest().cutting.accuracy
+  job.cutting.accuracy = if rng.chance(0.1) { finest } else { max(job.cutting.accuracy, finest) }
+  job.expect_good(job.plan(), edit rng)
+}
+
 // This doesn't go by the wanted height at all, but by the real tip and the whole of a move.
 test "all along a move, the tip stays the allowance from a triangle" (seed: u64, hazard: Hazard?) {
   set_time_limit(120s)

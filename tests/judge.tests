@@ -3,7 +3,7 @@
 
 import math { tau }
 import random { Rng }
-import tipdrop { Cutting, Model, Move, Point, Position, Tip }
+import tipdrop { Cutting, Model, Move, Point, Position }
 import vectors { Vec3, vec2, vec3 }
 import ./solid { Solid }
 
@@ -32,6 +32,16 @@ pub fn Job.tolerance(self) -> F64 {
   heights = vec3(@cutting.top, @cutting.floor, @travel_height())
   largest = points.map(point => point.max_abs_component()).max() else 0.0
   1e-12 * (max(largest, heights.max_abs_component()) + @enlarged().radius)
+}
+
+// The same job, with an accuracy that's only just allowed.
+pub fn Job.finest(self) -> Job {
+  Job { ..self, cutting: Cutting { ..@cutting, accuracy: 1000.001 * @tolerance() } }
+}
+
+// The wanted height, before the level is taken into account.
+pub fn Job.held(self, at: Position) -> F64 {
+  (@model.drop(@enlarged().tip(), at)?.height else -F64.infinity()) + @lift()
 }
 
 // The points of each pass, after checking the travel around it.
@@ -65,7 +75,7 @@ pub fn Job.expect_good(self, moves: [Move], edit rng: Rng) {
     below_top = @cutting.top - F64(index + 1) * @cutting.depth
     is_floor = below_top <= @cutting.floor + tolerance
     level = if is_floor { @cutting.floor } else { below_top }
-    judge = Judge { job: self, tip: @enlarged().tip(), lift: @lift(), level, tolerance }
+    judge = Judge { job: self, level, tolerance }
     judge.expect_good(pass, edit rng)
 
     is_last = index == passes.size - 1
@@ -74,7 +84,7 @@ pub fn Job.expect_good(self, moves: [Move], edit rng: Rng) {
   }
 }
 
-data Judge { job: read Job, tip: Tip, lift: F64, level: F64, tolerance: F64 }
+data Judge { job: read Job, level: F64, tolerance: F64 }
 
 fn Judge.expect_good(self, pass: [Point], edit rng: Rng) {
   expect pass.all(point => point.z >= @level)
@@ -117,11 +127,7 @@ fn Judge.distances_along(self, pass: [Point]) -> List<F64> {
 }
 
 // It's the level for a miss.
-fn Judge.wanted(self, at: Position) -> F64 { max(@held(at), @level) }
-
-fn Judge.held(self, at: Position) -> F64 {
-  (@job.model.drop(@tip, at)?.height else -F64.infinity()) + @lift
-}
+fn Judge.wanted(self, at: Position) -> F64 { max(@job.held(at), @level) }
 
 // Whether it's below the wanted height there, and all around at the distance of the tolerance.
 fn Judge.is_too_low(self, point: Point) -> Bool {
@@ -146,7 +152,7 @@ fn Judge.is_too_high(self, z: F64, distance: F64) -> Bool {
     end = done + (@job.path[index] - @job.path[index - 1]).length()
     (from, to) = (max(done, distance - accuracy), min(end, distance + accuracy))
     (back, front) =
-      (Vec3.of(@position(from), needed - @lift), Vec3.of(@position(to), needed - @lift))
+      (Vec3.of(@position(from), needed - @job.lift()), Vec3.of(@position(to), needed - @job.lift()))
     solid = @job.enlarged()
     if from <= to and @job.model.triangles.any(triangle => {
       solid.clearance(back, triangle) <= 2.0 * accuracy + @tolerance
@@ -168,7 +174,7 @@ fn Judge.expect_no_wide_dip(self, edit rng: Rng) {
     start = length * rng.float()
     expect List
       .filled_by(9, i => start + @job.cutting.accuracy * (F64(i) / 8.0 - 0.5))
-      .any(distance => @held(@position(distance)) >= @level - @tolerance)
+      .any(distance => @job.held(@position(distance)) >= @level - @tolerance)
   }
 }
 

@@ -2,9 +2,10 @@
 // such positions can be written exactly, and their rounding mustn't decide the answer.
 
 import random { Rng }
-import tipdrop { Feature, Model, Point, Sampling, Tip, Triangle }
+import tipdrop { Cutting, Feature, Model, Point, Sampling, Tip, Triangle }
 import vectors { vec2, vec3 }
 import ./frames { Frame, any_frame }
+import ./judge { Job }
 import ./scenes { any_point, any_solid, one_of }
 import ./solid { Solid }
 
@@ -117,4 +118,29 @@ test "a speck at the origin is touched by the rim from every side" {
   (origin, angle) = (vec3(0.0, 0.0, 0.0), F64(each(0..360)).to_radians())
   model = Model.new([Triangle { a: origin, b: origin, c: origin }])
   expect model.drop(Tip.flat(0.3), vec2(angle.cos(), angle.sin()) * 0.3) is not none
+}
+
+test "a cut at the radius plus the allowance from any ledge rides on it in one move" (seed: u64) {
+  var rng = random.new(seed)
+  (frame, solid) = (any_frame(edit rng), any_solid(edit rng))
+  allowance = one_of(edit rng, [0.0, rng.float()])
+  aside = solid.radius + allowance
+  cutting = Cutting {
+    top: 20.0,
+    floor: -500.0,
+    depth: 999.0,
+    allowance,
+    accuracy: 0.01,
+    clearance: 1.0,
+  }
+
+  job = Job {
+    model: Model.new(frame.triangles(ledge(1 + rng.below(200)))),
+    solid: frame.solid(solid),
+    path: [frame.position(vec2(-3.0, aside)), frame.position(vec2(3.0, aside))],
+    cutting: frame.cutting(cutting),
+  }
+
+  moves = each(job, job.finest()).plan()
+  expect moves.size == 4 and moves.all(move => move.to.z > job.cutting.floor)
 }
