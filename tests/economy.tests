@@ -42,7 +42,7 @@ fn job_in(
   }
 }
 
-const usual = Cutting { top: 9.0, floor: -9.0, depth: 1e7, accuracy: 0.01, clearance: 1.0 }
+const usual = Cutting { top: 9.0, floor: -9.0, depth: 5e5, accuracy: 0.01, clearance: 1.0 }
 
 test "each leg on a plane is one move that lies on it, even between legs that leave it" (
   seed: u64,
