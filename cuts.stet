@@ -44,7 +44,7 @@ pub fn Model.plan_cut(self, tip: Tip, paths: [List<Position>], cutting: Cutting)
   clearance = larger(cutting.clearance, tolerance / 4.0)
   wanted = Wanted {
     model: self,
-    tip: enlarged,
+    tip: enlarged.at_least(tolerance / 8.0),
     lift,
     floor: cutting.floor,
     roof: summit + clearance / 2.0,

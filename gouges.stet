@@ -11,8 +11,9 @@ type Stroke { move: Move, start: Point, end: Point, slack: F64 }
 // How far the move has to be raised to clear every triangle, given that it does at both ends. The
 // search stops early once it finds more than `enough`.
 //
-// `slack` is a distance that covers the rounding of every coordinate. The tip is taken to be that
-// much narrower, so that rounding can't find a gouge where the drops at the ends found none.
+// `slack` is a distance that covers the rounding of every coordinate, and is less than the radius.
+// The tip is taken to be that much narrower, so that rounding can't find a gouge all along a wall
+// where drops find none.
 pub fn gouge(
   tree: Tree,
   triangles: [Triangle],
@@ -73,10 +74,10 @@ fn Stroke.ceiling(self, bounds: Bounds) -> F64 {
 fn Stroke.depth_in(self, triangle: Triangle) -> F64 {
   // Moving everything away from the axis narrows the tip, and leaves its point and rim as high.
   tip = @move.tip
-  stretch = 1.0 + @slack / larger(tip.radius, @slack)
+  stretch = 1.0 + @slack / tip.radius
 
   // What's at the rim is still touched, though from less far than in a drop.
-  reach = stretch * larger((tip.radius + features.reach_with_margin(tip, triangle)) / 2.0, @slack)
+  reach = stretch * (tip.radius + features.reach_with_margin(tip, triangle)) / 2.0
 
   corners = triangle.corners()
   var deepest = -F64.infinity()

@@ -62,6 +62,13 @@ internal fn Tip.enlarged(self, more: F64) -> Tip? {
   Tip { radius: try Radius.of(@radius + more), shape: @shape }
 }
 
+// The same shape, with a radius that's no less than this.
+internal fn Tip.at_least(self, radius: F64) -> Tip {
+  require radius <= max_length
+
+  if radius > @radius { Tip { radius, shape: @shape } } else { self }
+}
+
 // How far the enlarged tip has to be raised for this one to stay `allowance` inside it.
 internal fn Tip.lift(self, allowance: F64) -> F64 {
   match @shape {

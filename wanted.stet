@@ -8,7 +8,8 @@ import ./tip as tips { Tip }
 
 pub data Wanted {
   model: read Model,
-  tip: Tip,  // Its radius includes the allowance.
+  // Its radius includes the allowance, and isn't so small that rounding could lose it.
+  tip: Tip,
   lift: F64,
   floor: F64,
   roof: F64,  // No wanted height is above it, and no pass may be.

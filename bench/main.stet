@@ -1,6 +1,6 @@
 // Times the package on a hilly 100 by 100 surface of a million triangles.
 
-import tipdrop { Model, Point, Position, Sampling, Tip, Triangle }
+import tipdrop { Cutting, Model, Point, Position, Sampling, Tip, Triangle }
 import vectors { vec2, vec3 }
 
 const cells = 708
@@ -56,6 +56,11 @@ fn time_tip(name: Str, model: Model, tip: Tip, positions: [Position]) {
   count =
     model.trace(tip, waypoints, Sampling { step: 0.5, max_change: 0.05, min_step: 0.001 }).size
   Console.print("    a path of {count} samples: {micros_each(trace_start, count)} us a sample")
+
+  cutting = Cutting { top: 6.0, floor: -6.0, depth: 12.0, accuracy: 0.01, clearance: 2.0 }
+  cut_start = Clock.monotonic()
+  points = model.plan_cut(tip, [waypoints], cutting).size
+  Console.print("    a cut of {points} points along it: {Clock.monotonic() - cut_start}")
 }
 
 fn micros_each(start: MonotonicTime, count: Int) -> Text {

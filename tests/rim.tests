@@ -144,3 +144,11 @@ test "a cut at the radius plus the allowance from any ledge rides on it in one m
   moves = each(job, job.finest()).plan()
   expect moves.size == 4 and moves.all(move => move.to.z > job.cutting.floor)
 }
+
+// If the drops and the sweep disagreed, this would be halved all the way down to the accuracy.
+test "a cut with a speck for a tip, within rounding of a ledge, is planned at once" {
+  y = 1e-14 * F64(each(0..200))
+  path = [vec2(-5.0, y), vec2(5.0, y)]
+  cutting = Cutting { top: 20.0, floor: 0.0, depth: 20.0, accuracy: 1e-7, clearance: 1.0 }
+  expect Model.new(ledge(3)).plan_cut(Tip.flat(1e-20), [path], cutting).size <= 8
+}
