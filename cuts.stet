@@ -20,10 +20,47 @@ pub data Cutting {
   max_points: Size = 10_000_000,
 }
 
+// This is false for a NaN.
+pub spec fn Cutting.is_valid(self) -> Bool {
+  -1e25 <= @floor <= @top <= 1e25
+    and 0.0 < @depth <= 1e25
+    and 0.0 <= @allowance <= 1e25
+    and 0.0 < @accuracy <= 1e25
+    and 0.0 < @clearance <= 1e25
+}
+
 // Returns the moves that cut along each path, down to the model or the floor. Every path gets its
 // pass at one level before any gets the next.
 pub fn Model.plan_cut(self, tip: Tip, paths: [List<Position>], cutting: Cutting) -> List<Move>
     fails Problem {
+  claim cutting.is_valid() == not (fails :bad_setting(_) or fails :floor_above_top)
+  claim if fails :bad_waypoint(path, index) {
+    path < paths.size and index < paths[path].size and not is_position(paths[path][index])
+  }
+
+  claim if succeeds {
+    every waypoints in paths { waypoints.all(at => is_position(at)) }
+  }
+
+  claim if succeeds {
+    result.size <= cutting.max_points and passes.has_no_repeats(result)
+  }
+
+  claim if succeeds {
+    every move in result { move.to.z >= cutting.floor }
+  }
+
+  // All travel is at one height, which isn't inside the stock.
+  claim if succeeds {
+    every move in result {
+      if move.motion == :travel {
+        move.to.z >= cutting.top and every other in result {
+          if other.motion == :travel { other.to.z == move.to.z }
+        }
+      }
+    }
+  }
+
   cutting.check()
   enlarged = tip.enlarged(cutting.allowance) else fail :bad_enlarged_radius
   lift = tip.lift(cutting.allowance)
@@ -52,12 +89,17 @@ pub fn Model.plan_cut(self, tip: Tip, paths: [List<Position>], cutting: Cutting)
     tolerance,
   }
 
+  prove cutting.top <= summit and 0.0 < clearance <= 1e25 and summit + clearance >= cutting.top
   var plan = Plan.new(cutting.max_points, summit + clearance, wanted.slack())
   add_levels(edit plan, profiles_of(wanted, paths, cutting), cutting, tolerance)
+  prove plan.travel_height >= cutting.top
+  prove every move in plan.moves { move.keeps_to(plan.travel_height, cutting.floor) }
   plan.into_moves()
 }
 
 fn Cutting.check(self) fails Problem {
+  claim if @is_valid() { succeeds } else { fails :bad_setting(_) or fails :floor_above_top }
+
   if not is_coordinate(@top) { fail :bad_setting(:top) }
   if not is_coordinate(@floor) { fail :bad_setting(:floor) }
   if not 0.0 < @depth <= max_length { fail :bad_setting(:depth) }
@@ -69,9 +111,24 @@ fn Cutting.check(self) fails Problem {
 
 // It ignores signs, and refuses one that's beyond the limit.
 fn largest_coordinate(paths: [List<Position>]) -> F64 fails Problem {
+  claim if succeeds {
+    0.0 <= result <= max_length
+      and every waypoints in paths { waypoints.all(at => is_position(at)) }
+  } else {
+    fails :bad_waypoint(path, index)
+      and path < paths.size
+      and index < paths[path].size
+      and not is_position(paths[path][index])
+  }
+
   var largest = 0.0
   for path, waypoints in paths {
+    invariant 0.0 <= largest <= max_length
+    invariant every seen in paths[..path] { seen.all(at => is_position(at)) }
+
     for index, at in waypoints {
+      invariant 0.0 <= largest <= max_length and waypoints[..index].all(seen => is_position(seen))
+
       if not is_position(at) { fail :bad_waypoint(path, index) }
       largest = larger(at.max_abs_component(), largest)
     }
@@ -84,6 +141,8 @@ fn largest_coordinate(paths: [List<Position>]) -> F64 fails Problem {
 // toward the limit already.
 fn profiles_of(wanted: Wanted, paths: [List<Position>], cutting: Cutting) -> List<Profile>
     fails Problem {
+  claim succeeds or fails :too_many_points(_)
+
   var found = List<Profile>(), points_left: Int = cutting.max_points
   for waypoints in paths {
     if waypoints.is_empty() { continue }
@@ -93,8 +152,8 @@ fn profiles_of(wanted: Wanted, paths: [List<Position>], cutting: Cutting) -> Lis
     }
 
     // Each pass has at least two points, so a depth that's far too small is refused at once.
-    passes = (cutting.top - profile.lowest - wanted.tolerance) / cutting.depth
-    if passes > F64(points_left) { fail :too_many_points(cutting.max_points) }
+    fewest_passes = (cutting.top - profile.lowest - wanted.tolerance) / cutting.depth
+    if fewest_passes > F64(points_left) { fail :too_many_points(cutting.max_points) }
 
     points_left -= profile.size
     found.push(profile)
@@ -105,11 +164,22 @@ fn profiles_of(wanted: Wanted, paths: [List<Position>], cutting: Cutting) -> Lis
 
 fn add_levels(edit plan: Plan, take unfinished: List<Profile>, cutting: Cutting, tolerance: F64)
     fails Problem {
+  proved require cutting.is_valid(), tolerance >= 0.0
+
+  claim succeeds or fails :too_many_points(_)
+  claim if succeeds { plan.extends(old plan, cutting.floor) }
+
   var count = 0
   while not unfinished.is_empty() {
+    invariant plan.extends(old plan, cutting.floor)
+
     count += 1
     level = cutting.level(count, tolerance)
-    for profile in unfinished { plan.add_pass(profile, level) }
+    for profile in unfinished {
+      invariant plan.extends(old plan, cutting.floor)
+
+      plan.add_pass(profile, level)
+    }
 
     // No wanted height is below the floor, so that level finishes every path.
     unfinished.retain(profile => profile.lowest < level - tolerance / 4.0)
@@ -118,6 +188,8 @@ fn add_levels(edit plan: Plan, take unfinished: List<Profile>, cutting: Cutting,
 
 // They count from 1. Each is worked out from the top, so that rounding doesn't build up.
 fn Cutting.level(self, count: Int, tolerance: F64) -> F64 {
+  claim if @is_valid() and tolerance >= 0.0 { result >= @floor }
+
   level = @top - F64(count) * @depth
   if level > @floor + tolerance { level } else { @floor }
 }

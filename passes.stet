@@ -12,12 +12,47 @@ pub data Move { motion: Motion, to: Point }
 
 pub type Plan {
   pub readonly moves: List<Move>,
-  max_points: Size,
-  travel_height: F64,
-  slack: F64,  // A height that's this near a level counts as on it.
+  pub readonly max_points: Size,
+  pub readonly travel_height: F64,
+  slack: Slack,
+}
+  claim @moves.size <= @max_points and has_no_repeats(@moves)
+
+// A height that's this near a level counts as on it.
+pub type Slack = F64 where 0.0 <= it <= 1e25
+
+pub spec fn has_no_repeats(moves: [Move]) -> Bool {
+  every index in 1..moves.size { moves[index - 1].to != moves[index].to }
 }
 
-pub fn Plan.new(max_points: Size, travel_height: F64, slack: F64) -> Plan {
+// A travel is at the travel height, and a cut is at the level or above.
+pub spec fn Move.keeps_to(self, travel_height: F64, level: F64) -> Bool {
+  if @motion == :travel { identical(@to.z, travel_height) } else { @to.z >= level }
+}
+
+// From the move at `first` on, there's one at `start`, and then one at each course's end in turn.
+pub spec fn visits_in_order(moves: [Move], first: Int, start: Position, courses: [Course]) -> Bool {
+  course = courses.last() else return first < moves.size and ends_at(moves, start)
+  ends_at(moves, course.end.xy()) and any count in 0..=moves.size {
+    visits_in_order(moves[..count], first, start, courses[..courses.size - 1])
+  }
+}
+
+spec fn ends_at(moves: [Move], at: Position) -> Bool {
+  moves.last() is some(last) and (last.to.xy() == at or identical(last.to.xy(), at))
+}
+
+// It's the earlier plan with more moves, which keep to the level.
+pub spec fn Plan.extends(self, earlier: Plan, level: F64) -> Bool {
+  identical(self, Plan { ..earlier, moves: @moves })
+    and earlier.moves.size <= @moves.size
+    and identical(@moves[..earlier.moves.size], earlier.moves)
+    and every index in earlier.moves.size..@moves.size {
+      @moves[index].keeps_to(@travel_height, level)
+    }
+}
+
+pub fn Plan.new(max_points: Size, travel_height: F64, slack: Slack) -> Plan {
   Plan { moves: [], max_points, travel_height, slack }
 }
 
@@ -25,15 +60,57 @@ pub fn Plan.into_moves(take self) -> List<Move> { @moves }
 
 // Travels to the path's start, follows its profile wherever that's above the level, and goes up.
 pub fn Plan.add_pass(edit self, profile: Profile, level: F64) fails Problem {
+  proved require not level.is_nan()
+
+  claim succeeds or fails :too_many_points(_)
+  claim if succeeds { @extends(old self, level) }
+  claim if succeeds and profile.courses.first() is some(course) {
+    any count in 0..=@moves.size {
+      visits_in_order(@moves[..count], (old @moves).size - 1, course.start.xy(), profile.courses)
+    }
+  }
+
   first = profile.courses.first() else return
   last = profile.courses.last() else return
 
   @add(:travel, first.start.xy(), @travel_height)
-  for course in profile.courses { @add_course(course, level) }
+  for index, course in profile.courses {
+    invariant @extends(old self, level)
+    invariant visits_in_order(
+      @moves,
+      (old @moves).size - 1,
+      first.start.xy(),
+      profile.courses[..index],
+    )
+
+    spec earlier = @moves
+    @add_course(course, level)
+    prove visits_in_order(
+      @moves[..earlier.size],
+      (old @moves).size - 1,
+      first.start.xy(),
+      profile.courses[..index],
+    )
+  }
+
+  spec cuts = @moves
   @add(:travel, last.end.xy(), @travel_height)
+  prove visits_in_order(
+    @moves[..cuts.size],
+    (old @moves).size - 1,
+    first.start.xy(),
+    profile.courses,
+  )
 }
 
 fn Plan.add_course(edit self, course: Course, level: F64) fails Problem {
+  proved require not level.is_nan()
+
+  claim succeeds or fails :too_many_points(_)
+  claim if succeeds {
+    @extends(old self, level) and ends_at(@moves, course.end.xy())
+  }
+
   // The profile may be above the level where the wanted height isn't, so the peak decides.
   if course.peak <= level + @slack {
     @add(:cut, course.start.xy(), level)
@@ -44,6 +121,8 @@ fn Plan.add_course(edit self, course: Course, level: F64) fails Problem {
   @add_waypoint(course.start, level)
   var previous = course.start
   for bend in course.bends {
+    invariant @extends(old self, level)
+
     @add_crossing(previous, bend, level)
     if @is_above(bend, level) { @add(:cut, bend.xy(), bend.z) }
     previous = bend
@@ -61,6 +140,11 @@ fn Plan.add_waypoint(edit self, point: Point, level: F64) fails Problem {
 
 // Adds the point where the profile leaves the level or comes down to it, if it does on this move.
 fn Plan.add_crossing(edit self, from: Point, to: Point, level: F64) fails Problem {
+  proved require not level.is_nan()
+
+  claim succeeds or fails :too_many_points(_)
+  claim if succeeds { @extends(old self, level) }
+
   if @is_above(from, level) == @is_above(to, level) { return }
 
   (low, high) = if from.z < to.z { (from, to) } else { (to, from) }

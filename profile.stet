@@ -3,6 +3,7 @@
 // Each leg is halved until the wanted height is nearly straight on every piece. Above each piece
 // is a strip that's both safe and accurate, and the pass is threaded through those.
 
+import vectors { Vec3 }
 import ./geometry { Point, Position, larger, smaller }
 import ./threading { Gate, Strip, Thread }
 import ./wanted { Leg, Probe, Wanted }
@@ -24,6 +25,19 @@ pub data Profile {
   size: Size = 0,
 }
 
+// It has a course from each stop to the next, or one for a single stop.
+pub spec fn Profile.follows(self, stops: [Position]) -> Bool {
+  stops.size > 0
+    and @courses.size == max(stops.size - 1, 1)
+    and every index in 0..@courses.size { @courses[index].is_leg(stops, index) }
+}
+
+pub spec fn Course.is_leg(self, stops: [Position], index: Int) -> Bool {
+  0 <= index < stops.size
+    and identical(@start.xy(), stops[index])
+    and identical(@end.xy(), stops[min(index + 1, stops.size - 1)])
+}
+
 pub type TooManyPoints {}
 
 // The share of a strip's leeway that the wanted height may stray from straight by, on either side.
@@ -35,16 +49,23 @@ const stray_share = 0.125
 const height_share = 0.95
 const uphill_share = 0.45
 
-// A path that stays in one place gets a course that goes nowhere, and an empty one gets none.
+// A path that stays in one place gets a course that goes nowhere.
 pub fn Profile.new(wanted: Wanted, waypoints: [Position], max_size: Int) -> Profile
     fails TooManyPoints {
+  require not waypoints.is_empty()
+
+  claim if succeeds { result.follows(waypoints.deduped()) }
+
+  var stops = copy waypoints
+  stops.dedup()
+
   var profile = Profile {}
   var arrival = Gate { fraction: 0.0, low: -F64.infinity(), high: F64.infinity() }
-  for index, to in waypoints {
-    leg = Leg { wanted, from: waypoints[max(index - 1, 0)], to }
-    is_plunge = index == waypoints.size - 1 and profile.courses.is_empty()
-    if leg.from == to and not is_plunge { continue }
+  for index in 0..max(stops.size - 1, 1) {
+    invariant profile.courses.size == index
+    invariant every done in 0..index { profile.courses[done].is_leg(stops, done) }
 
+    leg = Leg { wanted, from: stops[index], to: stops[min(index + 1, stops.size - 1)] }
     (start, end) = (leg.probe(0.0), leg.probe(1.0))
     (course, ending) = course_of(leg, start, end, arrival, max_size - profile.size)
 
@@ -65,9 +86,19 @@ pub fn Profile.new(wanted: Wanted, waypoints: [Position], max_size: Int) -> Prof
 // Returns the course, and the heights that its end may be moved to.
 fn course_of(leg: Leg, start: Probe, end: Probe, arrival: Gate, max_size: Int) -> (Course, Gate)
     fails TooManyPoints {
+  claim if succeeds {
+    identical(result.0.start.xy(), leg.from) and identical(result.0.end.xy(), leg.to)
+  }
+
   higher = larger(start.point.z, end.point.z)
   if is_even(leg, start, end) {
-    course = Course { start: start.point, bends: [], end: end.point, peak: higher }
+    course = Course {
+      start: Vec3.of(leg.from, start.point.z),
+      bends: [],
+      end: Vec3.of(leg.to, end.point.z),
+      peak: higher,
+    }
+
     return (course, Gate { fraction: 1.0, low: end.point.z, high: end.point.z })
   }
 
@@ -77,9 +108,9 @@ fn course_of(leg: Leg, start: Probe, end: Probe, arrival: Gate, max_size: Int) -
 
   points = thread.bends.map(bend => leg.point(bend.fraction, bend.z))
   course = Course {
-    start: leg.point(0.0, points[0].z),
+    start: Vec3.of(leg.from, points[0].z),
     bends: points[1..points.size - 1],
-    end: leg.point(1.0, ending.low),
+    end: Vec3.of(leg.to, ending.low),
     peak: peak_between(leg, start, end),
   }
 
@@ -110,6 +141,8 @@ fn add_strips(leg: Leg, start: Probe, end: Probe, edit thread: Thread, max_size:
     thread.add(level_strip(leg, start, end))
   } else {
     middle = leg.halfway(start, end)
+
+    // allow(may-not-terminate): each call halves the piece, and stops once it's narrow.
     add_strips(leg, start, middle, edit thread, max_size)
     add_strips(leg, middle, end, edit thread, max_size)
   }

@@ -34,7 +34,6 @@ test "short legs over a curve meet in one point each" {
 
 test "a repeated waypoint gets no course, unless the path stays there" {
   (model, tip) = (Model.new([]), Tip.flat(1.0))
-  expect profile_over(model, tip, []).courses.size == 0
   expect profile_over(model, tip, [1.0, 1.0, 1.0]).courses.size == 1
   expect profile_over(model, tip, [1.0, 1.0, 2.0, 2.0, 1.0, 1.0]).courses.size == 2
 }

@@ -76,6 +76,8 @@ pub fn Leg.stays_above(self, start: Probe, end: Probe, start_z: F64, end_z: F64)
   if @is_narrow(start, end) or @is_bridged(start, end, start_z, end_z) { return true }
 
   (middle, middle_z) = (@halfway(start, end), (start_z + end_z) / 2.0)
+
+  // allow(may-not-terminate): each call halves the piece, and stops once it's narrow.
   @stays_above(start, middle, start_z, middle_z) and @stays_above(middle, end, middle_z, end_z)
 }
 
@@ -87,6 +89,8 @@ pub fn Leg.lowest(self, start: Probe, end: Probe, known: F64) -> F64 {
   if @is_narrow(start, end) or @is_bridged(start, end, level, level) { return lowest }
 
   middle = @halfway(start, end)
+
+  // allow(may-not-terminate): each call halves the piece, and stops once it's narrow.
   @lowest(middle, end, @lowest(start, middle, lowest))
 }
 
