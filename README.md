@@ -1,5 +1,5 @@
 # tipdrop
-Finds the height at which a flat, round or conical tip first touches a model made of triangles, and traces that height along paths. Use it to carve, to probe, or to let a ball ride over a surface.
+Finds the height at which a flat, round or conical tip first touches a model made of triangles, traces that height along paths, and plans cuts that a machine can run. Use it to carve, to probe, or to let a ball ride over a surface.
 
 Add it to your project with `stet add DIR local/tipdrop`, where DIR is this folder.
 
@@ -27,6 +27,46 @@ fn main() {
 ```
 That prints `7.000, on triangle 0's face`, and then the path. demo/main.stet is a longer program, which prints an SVG picture of each tip's path over a carving.
 
+## Roughing out a carving, and finishing it
+A carving takes two cuts over the same model. The first takes the stock off a level at a time with a wide tip, and leaves an allowance. The second takes off that allowance with a small one.
+
+```stet
+import local/tipdrop { Cutting, Model, Position, Tip, Triangle }
+import vectors { vec2, vec3 }
+
+// Goes back and forth over the stock, which is 30 wide, in that many rows.
+fn zigzag(rows: Int) -> List<Position> {
+  List.filled_by(2 * rows, i => {
+    vec2(if i % 4 is 1 | 2 { 15.0 } else { -15.0 }, 30.0 * F64(i / 2) / F64(rows - 1) - 15.0)
+  })
+}
+
+fn main() {
+  // A pyramid that's 20 wide and 8 high, in stock that's 10 high.
+  base = [vec3(10.0, -10.0, 0.0), vec3(10.0, 10.0, 0.0), vec3(-10.0, 10.0, 0.0), vec3(-10.0, -10.0, 0.0)]
+  top = vec3(0.0, 0.0, 8.0)
+  model = Model.new(List.filled_by(4, i => Triangle { a: base[i], b: base[(i + 1) % 4], c: top }))
+
+  // Take off 2 at a time. The allowance is only for the model, so the floor is raised too.
+  rough = Cutting { top: 10.0, floor: 0.5, depth: 2.0, allowance: 0.5, accuracy: 0.1, clearance: 3.0 }
+  roughing = model.plan_cut(Tip.flat(3.0), [zigzag(11)], rough)
+
+  // Little is left by then, so go the whole depth in one pass, with close rows.
+  finish = Cutting { top: 10.0, floor: 0.0, depth: 10.0, accuracy: 0.01, clearance: 3.0 }
+  finishing = model.plan_cut(Tip.round(1.5), [zigzag(101)], finish)
+
+  // Each cut is a job of its own, since the tip is changed between them.
+  for (name, moves) in [("roughing", roughing), ("finishing", finishing)] {
+    Console.print("({name})")
+    for move in moves {
+      command = if move.motion == :cut { "G1" } else { "G0" }
+      Console.print("{command} X{move.to.x.to_fixed(4)} Y{move.to.y.to_fixed(4)} Z{move.to.z.to_fixed(4)}")
+    }
+  }
+}
+```
+That prints G-code, and demo/carve/main.stet is a copy to run. Feeds, speeds and changing the tip are up to you. So is raising the tip to the travel height before the first move. A cut doesn't know what an earlier one took off, so check that the wide tip reaches everywhere that the small one goes deep.
+
 ## Calls
 | Call | What it does |
 |-|-|
@@ -36,6 +76,7 @@ That prints `7.000, on triangle 0's face`, and then the path. demo/main.stet is 
 | `model.drop(tip, position)` | Returns a `Contact`, or none for a miss. |
 | `model.drop_all(tip, positions)` | Does that for each position, on all cores. |
 | `model.trace(tip, waypoints, sampling)` | Returns a `Sample` for each stop along the straight lines between the waypoints. Each has a position, and a contact or none. |
+| `model.plan_cut(tip, paths, cutting)` | Returns the `Move`s that cut along each list of waypoints. Each has a `motion`, which is `:cut` or `:travel`, and the point that the tip's lowest point goes straight `to`. |
 | `model.tolerance(tip)` | Returns the distance that's allowed for rounding: 10^-12 of the largest coordinate plus the radius. One huge triangle loosens it for the whole model. |
 
 The tip comes down from far above, and z points up. A `Contact` has the `height` of the tip's lowest point, the index of the `triangle`, the `feature` (`:corner(:a)`, `:edge(:bc)`, `:face` and so on) and the `point` that's touched. Heights within half the tolerance of the highest are ties. Those go to the lowest index, and within a triangle to a corner, then an edge, then the face.
@@ -44,9 +85,31 @@ The rim is part of the tip, and touches whatever is at its radius, to within rou
 
 A path starts with even steps of at most `step`. Each is halved until the height stays within `max_change` of the samples at both of its ends, or they're `min_step` apart. That looks at the whole stretch between them, so a thin wall or a slot isn't stepped over, however long the step. Only a dip that's narrower than `min_step` can go unseen. A wall that lifts the tip for less than `min_step` gets samples that close together around it, but maybe none on top.
 
-If you cut along a path, mind that the tolerance holds at the samples. A straight move between two of them can be up to `max_change` too low, or by any amount if they're within `min_step`, as at a cliff. There, go up before you go across.
+Don't send a trace to a machine. The tolerance holds only at its samples, and a straight move between two of them can gouge the model. Use `plan_cut` for that.
 
 A call fails with a `Problem` for a NaN, a coordinate beyond ±10^25, a radius outside 10^-25 to 10^25, an angle outside 10^-23 to 180, a sampling distance that isn't above 0, or a path that needs more than `max_samples` (ten million, unless you set it).
+
+## Cuts
+| `Cutting` | What it is |
+|-|-|
+| `top`, `floor` | The top of the stock, and the lowest that the tip may go. |
+| `depth` | How much each pass takes off. |
+| `allowance` | How much to leave on the model. It's 0 unless you set it. |
+| `accuracy` | How much more than that may be left, to save points. |
+| `clearance` | How far to travel above the stock and the model. |
+| `max_points` | A cut that needs more is refused. It's ten million unless you set it. |
+
+**Levels** are the top less one depth, less two, and so on, and last the floor. Each path gets its pass at one level, in order, before the next level starts. A path gets no more passes after one where the model held the tip at or above the level all the way. Dips narrower than the accuracy may not count.
+
+**The wanted height** is that of the tip dropped with its radius greater by the allowance, plus a lift. The lift is the allowance, divided for a cone by the sine of half its angle. If that's below the level, or a miss, the level is wanted.
+
+**A pass** goes forward along its path, with a point at each waypoint, and may go straight up or down. It's nowhere below the wanted height, however briefly a wall lifts the tip. It's nowhere more than the accuracy above the highest wanted height that's within the accuracy of there, along the path. Where the wanted height is level or evenly sloped from one waypoint to the next, that's one move, lying on it. A path of one waypoint is a plunge, and an empty path gets nothing.
+
+**Travel** is at the clearance above the top, or above the model's highest corner plus the lift if that's more. For each pass, the tip travels to above the first waypoint, cuts straight down, cuts the pass, and travels straight up. No point is repeated at once.
+
+**A cut's tolerance** is 10^-12 of the largest coordinate plus the enlarged radius. That counts the waypoints, the top, the floor and the travel height, as well as the model. To go down beside a wall, stay that much further away than the enlarged radius.
+
+A cut fails with a `Problem` for a NaN; a setting, waypoint, travel height or enlarged radius beyond ±10^25; a depth or clearance that isn't above 0; a negative allowance; a floor above the top; an accuracy under 1,000 times its tolerance; or more than `max_points`.
 
 ## Speed
 bench/main.stet times a hilly surface of a million triangles. The model takes 0.2 s and about 200 MB to make. On one core, a drop takes about 2 µs if the tip covers a few triangles, and 4 to 17 µs if it covers 3,000. A path's sample takes about one and a half times that.
