@@ -1,8 +1,11 @@
 // Cuts whose answers are known.
 
+import random
 import tipdrop { Cutting, Model, Motion, Move, Point, Position, Tip, Triangle }
 import vectors { vec2, vec3 }
+import ./judge { Job }
 import ./shapes { dome, square }
+import ./solid { Solid }
 
 const usual = Cutting { top: 6.0, floor: 0.0, depth: 10.0, accuracy: 0.01, clearance: 2.0 }
 
@@ -113,7 +116,7 @@ test "the allowance lifts a cone by more, and widens the tip" {
   expect_moves(slab().plan_cut(tip, [path], cutting), level_pass(path, z, 8.0))
 }
 
-test "a finishing raster has few points" {
+test "a finishing raster has few points, and is neither too low nor too high" {
   set_time_limit(120s)
   model =
     Model.new(square(60.0, 0.0) + square(25.0, 10.0) + dome(vec3(0.0, 0.0, 10.0), 15.0, 40, 160))
@@ -121,8 +124,13 @@ test "a finishing raster has few points" {
     322,
     i => vec2(if i % 4 is 1 | 2 { 40.0 } else { -40.0 }, F64(i / 2) / 2.0 - 40.0),
   )
-  moves = model.plan_cut(Tip.round(3.0), [path], Cutting { ..usual, top: 25.0, depth: 25.0 })
+  solid = Solid { kind: :round, radius: 3.0, degrees: 90.0 }
+  job = Job { model, solid, path, cutting: Cutting { ..usual, top: 25.0, depth: 25.0 } }
+  moves = job.plan()
   expect only_pass(moves).size <= 20_000
+
+  var rng = random.new(1)
+  job.expect_good(moves, edit rng)
 }
 
 test "a floor at the top gives one level pass, and no paths give no points" {

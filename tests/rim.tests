@@ -145,6 +145,21 @@ test "a cut at the radius plus the allowance from any ledge rides on it in one m
   expect moves.size == 4 and moves.all(move => move.to.z > job.cutting.floor)
 }
 
+test "a cut goes over a corner that's exactly at the rim, which lifts the tip for no distance" (
+  seed: u64,
+) {
+  var rng = random.new(seed)
+  frame = any_frame(edit rng)
+  solid = Solid { ..any_solid(edit rng), degrees: 90.0 }
+  corner = vec3(rng.float(), solid.radius, 10.0)
+  fin = Triangle { a: corner, b: vec3(-3.0, 9.0, 0.0), c: vec3(3.0, 9.0, 0.0) }
+  path = [frame.position(vec2(-4.0, 0.0)), frame.position(vec2(4.0, 0.0))]
+  cutting = Cutting { top: 20.0, floor: 0.0, depth: 20.0, accuracy: 0.01, clearance: 1.0 }
+  moves = Model.new(frame.triangles([fin]))
+    .plan_cut(frame.solid(solid).tip(), [path], frame.cutting(cutting))
+  expect moves.any(move => move.motion == :cut and move.to.z >= frame.height(9.999 - solid.radius))
+}
+
 // If the drops and the sweep disagreed, this would be halved all the way down to the accuracy.
 test "a cut with a speck for a tip, within rounding of a ledge, is planned at once" {
   y = 1e-14 * F64(each(0..200))
