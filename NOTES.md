@@ -31,6 +31,8 @@ None. The owner has settled the earlier ones, and their answers are under "Other
 - A waypoint that's repeated at once gets one sample, and a path with no waypoints gets none. In a cut it counts once too.
 - A model with no triangles is allowed, and every position misses it. A cut over it travels at the clearance above the stock's top.
 - A cut leaves out a level that's within its tolerance of the floor.
+- A cut takes a tip to have a radius of at least an eighth of its tolerance.
+- Rounding alone can move the wanted height by more than the accuracy, if a cone's angle is a tiny fraction of a degree and its path runs exactly along a ridge. The pass then follows that, with many points.
 - A pass stays below the travel height, even if the accuracy is more than the clearance. A clearance that rounding would lose is raised to a small part of the tolerance.
 - If a pass starts where the last one ended, the tip still goes up to the travel height between them, and that point is given once.
 - A cut's settings are checked even if it has no paths. Bad settings are reported first, then a bad waypoint, then too fine an accuracy.

@@ -116,6 +116,8 @@ bench/main.stet times a hilly surface of a million triangles. The model takes 0.
 
 How tall a model is makes little difference. What costs is how many triangles have the tip over their boxes, as seen from above. So long, thin, slanting triangles are slow: on a fan of 100,000, a drop takes 0.5 ms.
 
+A cut is planned on one core. A finishing raster of 161 lines over a dome of 12,800 triangles takes about a second, and has 8,300 points. On the million triangles, a point takes 0.1 to 0.6 ms. Each path is worked out once, so more levels cost almost nothing. On curves, an accuracy that's 100 times finer gives up to 10 times the points, and a cut that's far too fine can take minutes to reach `max_points`. Ten million points take 250 MB, or about 1 GB if each is a waypoint.
+
 ## What's proved
 These hold for every call that returns, with rounding taken into account. What's said of a contact holds for `drop`, `drop_all` and each sample of a path.
 
@@ -138,6 +140,13 @@ The first and the last are proved for a radius of 10^-12 or more, and tested bel
   - The sweep between them passes over no triangle, however short the move. Whether one given triangle lifts the moving tip is only tested.
   - The search for dips goes all the way down to `min_step`. At each cut of the stretch into halves, the tip is no more than `max_change` and the tolerance below them. It skips a piece only if one triangle holds the tip that high at both ends. That such a triangle holds it all the way is only tested.
 
+**Cuts.** What's proved is the form of a cut. That it clears the model, and is accurate, is only tested.
+- No point is below the floor or repeated at once, and there are no more than `max_points`.
+- All travel is at one height, which is no lower than the stock's top.
+- Given its path and its level, a pass has a point at each waypoint in order, and no cut below the level. Which passes there are, and their levels, is only tested.
+- A setting that's a NaN, beyond the limits or of the wrong sign is refused, and so is a floor above the top. No other cut is refused for those reasons.
+- A cut with a bad waypoint is refused, and a waypoint that's named as bad really is.
+
 **Calls.**
 - The tolerance is what the table above says.
 - A tip, a model, a position or a path is refused if it breaks a limit that's given above. Otherwise it's accepted, except that a path may be refused for needing more than `max_samples`. That it really needs them is only tested.
@@ -152,6 +161,11 @@ The first and the last are proved for a radius of 10^-12 or more, and tested bel
 - That a path gets no more samples than it needs, on a few simple shapes, and is accepted if they just fit in `max_samples`.
 - That what's at the rim is touched despite rounding, and that triangles which share a corner or an edge tie on it.
 - That a search has few boxes to open, on surfaces of any height and with stray triangles far away.
+- That all along a cut's moves, the tip stays the allowance from every triangle. The slow search judges that over whole moves, on slivers, walls and contacts at the rim, at any size.
+- That a pass goes forward along its lines, is nowhere below the wanted height, and is within the accuracy. Drops judge that on random models, with needles and specks for tips, and down to the finest accuracy.
+- That an even leg is one move, that a cut has few points, and that a path is finished as early as it should be, and no earlier.
+- A cut's levels and their order, its travel height, and that it goes straight down and up.
+- A cut's other refusals, that it's accepted if it just fits in `max_points`, and that `plan_cut` ends without a panic.
 - The size of a tie, and the order among a triangle's corners or among its edges.
 - The parts of the proofs above that are called tested there.
 
