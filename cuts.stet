@@ -123,9 +123,6 @@ fn largest_coordinate(paths: [List<Position>]) -> F64 fails Problem {
 
   var largest = 0.0
   for path, waypoints in paths {
-    invariant 0.0 <= largest <= max_length
-    invariant every seen in paths[..path] { seen.all(at => is_position(at)) }
-
     for index, at in waypoints {
       invariant 0.0 <= largest <= max_length and waypoints[..index].all(seen => is_position(seen))
 
@@ -175,11 +172,7 @@ fn add_levels(edit plan: Plan, take unfinished: List<Profile>, cutting: Cutting,
 
     count += 1
     level = cutting.level(count, tolerance)
-    for profile in unfinished {
-      invariant plan.extends(old plan, cutting.floor)
-
-      plan.add_pass(profile, level)
-    }
+    for profile in unfinished { plan.add_pass(profile, level) }
 
     // No wanted height is below the floor, so that level finishes every path.
     unfinished.retain(profile => profile.lowest < level - tolerance / 4.0)

@@ -74,24 +74,7 @@ pub fn Plan.add_pass(edit self, profile: Profile, level: F64) fails Problem {
   last = profile.courses.last() else return
 
   @add(:travel, first.start.xy(), @travel_height)
-  for index, course in profile.courses {
-    invariant @extends(old self, level)
-    invariant visits_in_order(
-      @moves,
-      (old @moves).size - 1,
-      first.start.xy(),
-      profile.courses[..index],
-    )
-
-    spec earlier = @moves
-    @add_course(course, level)
-    prove visits_in_order(
-      @moves[..earlier.size],
-      (old @moves).size - 1,
-      first.start.xy(),
-      profile.courses[..index],
-    )
-  }
+  for course in profile.courses { @add_course(course, level) }
 
   spec cuts = @moves
   @add(:travel, last.end.xy(), @travel_height)

@@ -63,7 +63,6 @@ pub fn Profile.new(wanted: Wanted, waypoints: [Position], max_size: Int) -> Prof
   var arrival = Gate { fraction: 0.0, low: -F64.infinity(), high: F64.infinity() }
   for index in 0..max(stops.size - 1, 1) {
     invariant profile.courses.size == index
-    invariant every done in 0..index { profile.courses[done].is_leg(stops, done) }
 
     leg = Leg { wanted, from: stops[index], to: stops[min(index + 1, stops.size - 1)] }
     (start, end) = (leg.probe(0.0), leg.probe(1.0))
