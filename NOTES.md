@@ -1,7 +1,8 @@
 # Notes
 
 ## Open questions about the spec
-None. The owner has settled the earlier ones, and their answers are under "Other rules".
+1. **May a resolution round a height down?** The ticket rounds z to the nearest step. Where that's down, it would sink the tip into the model or its allowance, or put it below the level or the floor, which rules 7 to 9 forbid. So those rules win, and a pass's heights go up to the next step: over a face at 5.0004, with steps of 0.001, the pass is at 5.001.
+2. **Is a pass's level the one before rounding?** It's taken to be, so rule 8 sends a level of 0.6662 up to 0.667, and a path is finished early just as it is without a resolution. If the rounded level is meant, any level but the floor could go to the nearest step.
 
 ## Rules that must always hold
 **Drops and traces**
@@ -16,7 +17,8 @@ None. The owner has settled the earlier ones, and their answers are under "Other
 
 7. All along every move, cutting or travelling, the tip stays at least the allowance from every triangle and sinks into none, to within the cut's tolerance.
 8. No point is below its pass's level, or below the floor.
-9. Each pass visits its waypoints in order. It's nowhere below the wanted height, and nowhere more than the accuracy above the highest wanted height that's within the accuracy of there, along the path.
+9. Each pass visits its waypoints in order. It's nowhere below the wanted height, and nowhere more than the accuracy above the highest wanted height that's within the accuracy of there, along the path. With a resolution, the path runs through the rounded waypoints, and a wanted height up to one step to either side of it counts too.
+10. With a resolution, every coordinate of every point is a whole multiple of it, to within the tolerance. Rules 7 to 9 hold of those points and the moves between them.
 
 ## Other rules
 - The tolerance only allows for rounding, so it isn't a setting. It's a distance in space, and not a difference in height, since at the tip's rim the least sideways move can change the height by any amount.
@@ -35,4 +37,7 @@ None. The owner has settled the earlier ones, and their answers are under "Other
 - Rounding alone can move the wanted height by more than the accuracy, if a cone's angle is a tiny fraction of a degree and its path runs exactly along a ridge. The pass then follows that, with many points.
 - A pass stays below the travel height, even if the accuracy is more than the clearance. A clearance that rounding would lose is raised to a small part of the tolerance.
 - If a pass starts where the last one ended, the tip still goes up to the travel height between them, and that point is given once.
-- A cut's settings are checked even if it has no paths. Bad settings are reported first, then a bad waypoint, then too fine an accuracy.
+- A cut's settings are checked even if it has no paths. Bad settings are reported first, then an accuracy or a depth that's too small for the resolution, then a bad waypoint, too fine an accuracy, and too fine a resolution.
+- The travel height goes to the nearest step, unless that wouldn't be above the stock's top and every pass. Then it's the first step that is.
+- A number that's halfway between two steps but for its last digits, as 1.0005 is with steps of 0.001, counts as halfway. A height that's over a step by a quarter of the tolerance or less counts as on it.
+- A waypoint or a travel height that rounds to beyond the limits for coordinates is refused. The tolerance goes by the numbers before they're rounded.
