@@ -5,8 +5,9 @@
 
 part of sweep
 
-// A move from `start` to `end`, which are places of the tip's lowest point.
-type Stroke { move: Move, start: Point, end: Point, slack: F64 }
+// A move from `start` to `end`, which are places of the tip's lowest point. It may be shifted by
+// up to `stray` to either side.
+type Stroke { move: Move, start: Point, end: Point, slack: F64, stray: F64 }
 
 // How far the move has to be raised to clear every triangle, given that it does at both ends. The
 // search stops early once it finds more than `enough`.
@@ -14,6 +15,9 @@ type Stroke { move: Move, start: Point, end: Point, slack: F64 }
 // `slack` is a distance that covers the rounding of every coordinate, and is less than the radius.
 // The tip is taken to be that much narrower, so that rounding can't find a gouge all along a wall
 // where drops find none.
+//
+// With a `stray`, that's for the worst of the moves that are up to that far to either side. All of
+// their ends have to be clear.
 pub fn gouge(
   tree: Tree,
   triangles: [Triangle],
@@ -22,11 +26,12 @@ pub fn gouge(
   end: Point,
   slack: F64,
   enough: F64,
+  stray: F64 = 0.0,
 ) -> F64 {
   // All of such a move is within the slack of its lower end, or above it.
   if (end - start).xy().length() <= slack { return 0.0 }
 
-  stroke = Stroke { move: Move.new(tip, start.xy(), end.xy()), start, end, slack }
+  stroke = Stroke { move: Move.new(tip, start.xy(), end.xy()), start, end, slack, stray }
   stroke.deepest(tree, triangles, stroke.ceiling(tree.bounds), 0.0, enough)
 }
 
@@ -57,7 +62,7 @@ fn Stroke.deepest(
 
 // The move goes no deeper than this into anything in the box.
 fn Stroke.ceiling(self, bounds: Bounds) -> F64 {
-  box = bounds.widened(@slack)
+  box = bounds.widened(@slack + @stray)
   if_level = @move.ceiling(box) - smaller(@start.z, @end.z)
   climb = @end.z - @start.z
   if if_level <= 0.0 or climb == 0.0 { return if_level }
@@ -70,7 +75,6 @@ fn Stroke.ceiling(self, bounds: Bounds) -> F64 {
   smaller(box.top - rise - @start.z - climb * ((downhill - ahead) / @move.length), if_level)
 }
 
-// The prism's two ends are known to be clear, which leaves its three sides.
 fn Stroke.depth_in(self, triangle: Triangle) -> F64 {
   // Moving everything away from the axis narrows the tip, and leaves its point and rim as high.
   tip = @move.tip
@@ -79,17 +83,50 @@ fn Stroke.depth_in(self, triangle: Triangle) -> F64 {
   // What's at the rim is still touched, though from less far than in a drop.
   reach = stretch * (tip.radius + features.reach_with_margin(tip, triangle)) / 2.0
 
-  corners = triangle.corners()
+  narrowed = Narrowed { tip, stretch, reach }
+  if @stray == 0.0 { return narrowed.depth_in(triangle.corners(), @start, @end) }
+
+  // The worst move is at a side of the swath that the triangle reaches, or right under a corner.
+  corners = arrays.map(triangle.corners(), corner => @move.relative(corner))
+  var deepest = -F64.infinity()
+  for side in [-@stray, @stray] {
+    if corners.any(corner => corner.y / side >= 1.0) {
+      (start, end) = @shifted(side)
+      deepest = larger(narrowed.depth_in(corners, start, end), deepest)
+    }
+  }
+
+  for corner in corners {
+    if corner.y.abs() < @stray {
+      (start, end) = @shifted(corner.y)
+      (a, b) = (seen_from(start, corner, stretch), seen_from(end, corner, stretch))
+      deepest = larger(features.height_on_segment(tip, reach, a, b), deepest)
+    }
+  }
+
+  deepest
+}
+
+// The ends of the move that's this far to one side, with x along the move and y across it.
+fn Stroke.shifted(self, aside: F64) -> (Point, Point) {
+  (vec3(0.0, aside, @start.z), vec3(@move.length, aside, @end.z))
+}
+
+// A tip that sees everything `stretch` times as far from its axis.
+type Narrowed { tip: Tip, stretch: F64, reach: F64 }
+
+// The prism's two ends are known to be clear, which leaves its three sides.
+fn Narrowed.depth_in(self, corners: [Point; 3], start: Point, end: Point) -> F64 {
   var deepest = -F64.infinity()
   for index, corner in corners {
     next = corners[(index + 1) % 3]
-    (a, b) = (seen_from(@start, corner, stretch), seen_from(@end, corner, stretch))
-    (c, d) = (seen_from(@end, next, stretch), seen_from(@start, next, stretch))
+    (a, b) = (seen_from(start, corner, @stretch), seen_from(end, corner, @stretch))
+    (c, d) = (seen_from(end, next, @stretch), seen_from(start, next, @stretch))
     for depth in [
-      features.height_on_segment(tip, reach, a, b),
-      features.height_on_segment(tip, reach, a, c),
-      features.height_on_face(tip, Triangle { a, b, c }),
-      features.height_on_face(tip, Triangle { a, b: c, c: d }),
+      features.height_on_segment(@tip, @reach, a, b),
+      features.height_on_segment(@tip, @reach, a, c),
+      features.height_on_face(@tip, Triangle { a, b, c }),
+      features.height_on_face(@tip, Triangle { a, b: c, c: d }),
     ] {
       deepest = larger(depth, deepest)
     }

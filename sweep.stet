@@ -4,12 +4,14 @@
 // land on. But between its ends, the moving tip fills a level prism whose cross-section is the
 // tip's own. Seen along the move, that's the tip standing still, so the same solvers apply.
 
-part gouges, proofs/sweep
+part gouges, swaths, proofs/sweep
 
+import arrays
 import vectors { vec2, vec3 }
 import ./bounds as boxes { Bounds }
 import ./features
 import ./geometry { Point, Position, Triangle, at_x, is_position, larger, smaller }
+import ./search { Hold }
 import ./tip { Tip }
 import ./tree { Tree }
 
