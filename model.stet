@@ -137,8 +137,21 @@ internal fn Model.hold(self, tip: Tip, at: Position) -> search.Hold? {
   search.highest(try @tree, @triangles, tip, at, 0.0)
 }
 
+// The same for anywhere on a short line.
+internal fn Model.hold_across(self, tip: Tip, from: Position, to: Position) -> search.Hold? {
+  sweep.highest_across(try @tree, @triangles, tip, from, to)
+}
+
 // See `sweep.gouge`.
-internal fn Model.gouge(self, tip: Tip, start: Point, end: Point, slack: F64, enough: F64) -> F64 {
+internal fn Model.gouge(
+  self,
+  tip: Tip,
+  start: Point,
+  end: Point,
+  slack: F64,
+  enough: F64,
+  stray: F64,
+) -> F64 {
   tree = @tree else return 0.0
-  sweep.gouge(tree, @triangles, tip, start, end, slack, enough)
+  sweep.gouge(tree, @triangles, tip, start, end, slack, enough, stray)
 }

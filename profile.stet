@@ -2,6 +2,9 @@
 //
 // Each leg is halved until the wanted height is nearly straight on every piece. Above each piece
 // is a strip that's both safe and accurate, and the pass is threaded through those.
+//
+// On a machine's steps, the pieces end at stations, and the strips are safe all across the swath
+// that those stray in. Heights aren't rounded here.
 
 import vectors { Vec3 }
 import ./geometry { Point, Position, larger, smaller }
@@ -21,7 +24,7 @@ pub data Profile {
   courses: List<Course> = [],
   // The path's lowest wanted height, apart from dips that are narrower than the accuracy.
   lowest: F64 = F64.infinity(),
-  // How many bends and ends the courses have.
+  // How many of the courses' bends and ends are sure to be points of the path's last pass.
   size: Size = 0,
 }
 
@@ -66,7 +69,9 @@ pub fn Profile.new(wanted: Wanted, waypoints: [Position], max_size: Int) -> Prof
 
     leg = Leg { wanted, from: stops[index], to: stops[min(index + 1, stops.size - 1)] }
     (start, end) = (leg.probe(0.0), leg.probe(1.0))
-    (course, ending) = course_of(leg, start, end, arrival, max_size - profile.size)
+    profile.lowest = leg.lowest(start, end, profile.lowest)
+    var draft = Draft.new(wanted, arrival, profile.lowest, max_size - profile.size)
+    (course, ending) = course_of(leg, start, end, edit draft)
 
     // Where they can, two courses meet in one point.
     if edit profile.courses.last() is some(last) and arrival.low <= course.start.z <= arrival.high {
@@ -74,8 +79,7 @@ pub fn Profile.new(wanted: Wanted, waypoints: [Position], max_size: Int) -> Prof
     }
 
     arrival = Gate { ..ending, fraction: 0.0 }
-    profile.lowest = leg.lowest(start, end, profile.lowest)
-    profile.size += course.bends.size + 1
+    profile.size += draft.size + 1
     profile.courses.push(course)
   }
 
@@ -83,7 +87,7 @@ pub fn Profile.new(wanted: Wanted, waypoints: [Position], max_size: Int) -> Prof
 }
 
 // Returns the course, and the heights that its end may be moved to.
-fn course_of(leg: Leg, start: Probe, end: Probe, arrival: Gate, max_size: Int) -> (Course, Gate)
+fn course_of(leg: Leg, start: Probe, end: Probe, edit draft: Draft) -> (Course, Gate)
     fails TooManyPoints {
   claim if succeeds {
     identical(result.0.start.xy(), leg.from) and identical(result.0.end.xy(), leg.to)
@@ -101,16 +105,13 @@ fn course_of(leg: Leg, start: Probe, end: Probe, arrival: Gate, max_size: Int) -
     return (course, Gate { fraction: 1.0, low: end.point.z, high: end.point.z })
   }
 
-  var thread = Thread.new(arrival)
-  add_strips(leg, start, end, edit thread, max_size)
-  ending = thread.finish()
-
-  points = thread.bends.map(bend => leg.point(bend.fraction, bend.z))
+  peak = peak_between(leg, start, end)
+  (points, ending) = draft.follow(leg, start, end, peak)
   course = Course {
     start: Vec3.of(leg.from, points[0].z),
     bends: points[1..points.size - 1],
     end: Vec3.of(leg.to, ending.low),
-    peak: peak_between(leg, start, end),
+    peak,
   }
 
   (course, ending)
@@ -122,29 +123,72 @@ fn is_even(leg: Leg, start: Probe, end: Probe) -> Bool {
   slope = (end.point.z - start.point.z).abs() / larger(leg.length(), leg.wanted.tolerance)
   slack = leg.wanted.slack() * (1.0 + slope)
   leg.stays_above(start, end, start.point.z - slack, end.point.z - slack)
-    and leg.wanted.gouge(start.point, end.point, enough: slack) <= slack
+    and leg.gouge(start.point, end.point, enough: slack) <= slack
 }
 
 fn peak_between(leg: Leg, start: Probe, end: Probe) -> F64 {
   z = larger(start.point.z, end.point.z)
-  z + leg.wanted.gouge(leg.point(start.fraction, z), leg.point(end.fraction, z))
+  z + leg.gouge(leg.point(start.fraction, z), leg.point(end.fraction, z))
 }
 
-fn add_strips(leg: Leg, start: Probe, end: Probe, edit thread: Thread, max_size: Int)
+// One leg's line, as far as it has got. It gives up once it's sure to need too many points, so it
+// doesn't count a bend that a level could hide, or that rounding could merge with the one before.
+type Draft {
+  thread: Thread,
+  step: F64,   // It's 0 if nothing is rounded.
+  level: F64,  // Bends that are above this count.
+  max_size: Int,
+  size: Size = 0,
+  counted: Size = 1,  // How many of the thread's bends have been looked at.
+}
+
+// The line is going to be cut at a level that's no higher than `lowest`, before that's rounded.
+fn Draft.new(wanted: Wanted, arrival: Gate, lowest: F64, max_size: Int) -> Draft {
+  step = wanted.steps.size else 0.0
+  Draft { thread: Thread.new(arrival), step, level: lowest + step + wanted.tolerance, max_size }
+}
+
+// Returns the line's points from end to end, and the heights that the last may be moved to.
+fn Draft.follow(edit self, leg: Leg, start: Probe, end: Probe, peak: F64) -> (List<Point>, Gate)
     fails TooManyPoints {
-  if thread.bends.size > max_size { fail TooManyPoints {} }
+  // A level that's at the peak hides every bend, however high.
+  if peak <= @level { @level = F64.infinity() }
+
+  swath = leg.on_steps()
+  if swath.stray == 0.0 {
+    @add_strips(swath, start, end)
+  } else {
+    @add_strips(swath, swath.probe(0.0), swath.probe(1.0))
+  }
+
+  ending = @thread.finish()
+  @count_bends(@thread.bends.size - 1)
+  (@thread.bends.map(bend => swath.bend(bend.fraction, bend.z)), ending)
+}
+
+fn Draft.add_strips(edit self, leg: Leg, start: Probe, end: Probe) fails TooManyPoints {
+  @count_bends(@thread.bends.size)
 
   if sloping_strip(leg, start, end) is some(strip) {
-    thread.add(strip)
-  } else if leg.is_narrow(start, end) {
-    thread.add(level_strip(leg, start, end))
-  } else {
-    middle = leg.halfway(start, end)
-
+    @thread.add(strip)
+  } else if leg.split(start, end) is some(middle) {
     // allow(may-not-terminate): each call halves the piece, and stops once it's narrow.
-    add_strips(leg, start, middle, edit thread, max_size)
-    add_strips(leg, middle, end, edit thread, max_size)
+    @add_strips(leg, start, middle)
+    @add_strips(leg, middle, end)
+  } else {
+    @thread.add(level_strip(leg, start, end))
   }
+}
+
+fn Draft.count_bends(edit self, up_to: Int) fails TooManyPoints {
+  while @counted < up_to {
+    (before, bend) = (@thread.bends[@counted - 1], @thread.bends[@counted])
+    is_apart = bend.fraction > before.fraction or (bend.z - before.z).abs() > 2.0 * @step
+    if is_apart and bend.z > @level { @size += 1 }
+    @counted += 1
+  }
+
+  if @size > @max_size { fail TooManyPoints {} }
 }
 
 // A strip along the line between two probes, if the wanted height keeps close enough to straight.
@@ -154,7 +198,7 @@ fn sloping_strip(leg: Leg, start: Probe, end: Probe) -> Strip? {
   stray = stray_share * leeway
   if not leg.stays_above(back, front, back.point.z - stray, front.point.z - stray) { return none }
 
-  bulge = leg.wanted.gouge(start.point, end.point, enough: stray)
+  bulge = leg.gouge(start.point, end.point, enough: stray)
   if bulge > stray or larger(start.point.z, end.point.z) + bulge > leg.wanted.roof { return none }
 
   more = height_share * leg.wanted.accuracy - stray

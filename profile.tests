@@ -1,5 +1,7 @@
 import vectors { vec2, vec3 }
 import ./model { Model }
+import ./geometry { Triangle }
+import ./steps as stepping { Steps }
 import ./tests/shapes { pyramid, square }
 import ./tip { Tip }
 
@@ -45,4 +47,37 @@ test "planning stops once there are too many points" {
     [-20.0, 20.0],
     5,
   ) fails TooManyPoints {}
+}
+
+const microns = Steps { size: 0.001, slack: 1e-12 }
+
+fn course_on_steps(triangles: List<Triangle>, from: Position, to: Position) -> Course {
+  (model, tip) = (Model.new(triangles), Tip.flat(1.0))
+  wanted = Wanted {
+    model,
+    tip,
+    lift: 0.0,
+    floor: 0.0,
+    roof: 9.0,
+    accuracy: 0.0025,
+    tolerance: 1e-11,
+    steps: microns,
+  }
+
+  Profile.new(wanted, [from, to], 999).courses[0]
+}
+
+test "on steps, a cliff is climbed at a station that's just outside it" {
+  course = course_on_steps(square(10.0004, 5.0), vec2(-20.0, -3.0), vec2(20.0, 4.0))
+  expect course.bends.map(bend => bend.z) == [0.0, 5.0, 5.0, 0.0]
+  expect course.bends.all(bend => bend.xy() == microns.nearest_position(bend.xy()))
+  expect course.bends.all(bend => 11.0004 < bend.x.abs() < 11.003)
+}
+
+test "a leg whose stations stray goes over what they could hit, and one along an axis needn't" {
+  (way, is_lifted) = each((vec2(0.8, 0.6), true), (vec2(1.0, 0.0), false))
+  post = Vec3.of(way * 5.0 + way.perpendicular() * 1.0003, 7.0)
+  triangles = square(1.0, 2.0) + [Triangle { a: post, b: post, c: post }]
+  course = course_on_steps(triangles, vec2(0.0, 0.0), way * 10.0)
+  expect course.peak == 2.0 and course.bends.any(bend => bend.z == 7.0) == is_lifted
 }

@@ -4,6 +4,8 @@ import vectors { Vec3, vec3 }
 import ./geometry { Point, Position, larger, part_way, smaller }
 import ./model as models { Model }
 import ./search
+import ./steps as stepping { Stations, Steps }
+import ./sweep
 import ./tip as tips { Tip }
 
 pub data Wanted {
@@ -15,10 +17,19 @@ pub data Wanted {
   roof: F64,  // No wanted height is above it, and no pass may be.
   accuracy: F64,
   tolerance: F64,
+  steps: Steps = Steps {},
 }
 
 // The straight line from one waypoint to the next.
-pub data Leg { wanted: Wanted, from: Position, to: Position }
+pub data Leg {
+  wanted: Wanted,
+  from: Position,
+  to: Position,
+  // With these, a pass may only bend at a station.
+  stations: Stations? = none,
+  // What's wanted at each place is the highest that's wanted up to this far to either side.
+  stray: F64 = 0.0,
+}
 
 // The wanted height at some fraction of the way along a leg. It has no triangle on the floor.
 pub data Probe { fraction: F64, point: Point, triangle: Size? }
@@ -28,18 +39,32 @@ pub fn Wanted.slack(self) -> F64 { @tolerance / 4.0 }
 
 // How far a move has to be raised to be nowhere below the wanted height, if it isn't at either end.
 // Any depth that's more than `enough` may be returned in place of the greatest.
-pub fn Wanted.gouge(self, start: Point, end: Point, enough: F64 = F64.infinity()) -> F64 {
-  lift = vec3(0.0, 0.0, @lift)
-  @model.gouge(@tip, start - lift, end - lift, @tolerance / 32.0, enough)
+pub fn Leg.gouge(self, start: Point, end: Point, enough: F64 = F64.infinity()) -> F64 {
+  (lift, slack) = (vec3(0.0, 0.0, @wanted.lift), @wanted.tolerance / 32.0)
+  @wanted.model.gouge(@wanted.tip, start - lift, end - lift, slack, enough, @stray)
 }
 
 // Whether a triangle alone makes the wanted height at least `z`. The tip is taken to be a little
 // wider, or else rounding could say no all along a wall that's at its rim.
-fn Wanted.holds(self, triangle: Size?, at: Position, z: F64) -> Bool {
-  index = triangle else return false
-  wider = @tip.enlarged(@tolerance / 8.0) else @tip
-  search.height_on(wider, at, @model.triangles[index]) + @lift >= z
+fn Leg.holds(self, index: Size?, at: Position, z: F64) -> Bool {
+  triangle = @wanted.model.triangles[index else return false]
+  wider = @wanted.tip.enlarged(@wanted.tolerance / 8.0) else @wanted.tip
+  height = if @stray == 0.0 {
+    search.height_on(wider, at, triangle)
+  } else {
+    sweep.height_across(wider, at - @aside(), at + @aside(), triangle)
+  }
+
+  height + @wanted.lift >= z
 }
+
+// The same leg, for a pass whose bends have to be on steps, and so may be off its line.
+pub fn Leg.on_steps(self) -> Leg {
+  stations = @wanted.steps.stations(@from, @to) else return self
+  Leg { ..self, stations, stray: stations.stray() }
+}
+
+fn Leg.aside(self) -> Position { (@to - @from).perpendicular() * (@stray / @length()) }
 
 pub fn Leg.length(self) -> F64 { (@to - @from).length() }
 
@@ -48,10 +73,21 @@ pub fn Leg.point(self, fraction: F64, z: F64) -> Point {
   Vec3.of(part_way(@from, @to, fraction), z)
 }
 
+// The same for a bend, which is at a station if there are any.
+pub fn Leg.bend(self, fraction: F64, z: F64) -> Point {
+  stations = @stations else return @point(fraction, z)
+  Vec3.of(stations.position_at(fraction), z)
+}
+
 pub fn Leg.probe(self, fraction: F64) -> Probe {
   floor = @point(fraction, @wanted.floor)
-  if @wanted.model.hold(@wanted.tip, floor.xy()) is some(hold)
-      and hold.height + @wanted.lift > floor.z {
+  highest = if @stray == 0.0 {
+    @wanted.model.hold(@wanted.tip, floor.xy())
+  } else {
+    @wanted.model.hold_across(@wanted.tip, floor.xy() - @aside(), floor.xy() + @aside())
+  }
+
+  if highest is some(hold) and hold.height + @wanted.lift > floor.z {
     point = Vec3.of(floor.xy(), hold.height + @wanted.lift)
     return Probe { fraction, point, triangle: hold.triangle }
   }
@@ -59,13 +95,22 @@ pub fn Leg.probe(self, fraction: F64) -> Probe {
   Probe { fraction, point: floor, triangle: none }
 }
 
-pub fn Leg.halfway(self, one: Probe, other: Probe) -> Probe {
+// A probe about halfway between two others, where a pass may bend. There's none on a piece that's
+// narrow, or between neighboring stations.
+pub fn Leg.split(self, one: Probe, other: Probe) -> Probe? {
+  if @is_narrow(one, other) { return none }
+
+  stations = @stations else return @halfway(one, other)
+  @probe(try stations.between(one.fraction, other.fraction))
+}
+
+fn Leg.halfway(self, one: Probe, other: Probe) -> Probe {
   @probe((one.fraction + other.fraction) / 2.0)
 }
 
 // No search looks between probes that are this close. The accuracy is so far above the rounding
 // that it takes under 40 halvings to get there.
-pub fn Leg.is_narrow(self, one: Probe, other: Probe) -> Bool {
+fn Leg.is_narrow(self, one: Probe, other: Probe) -> Bool {
   (other.fraction - one.fraction) * @length() <= @wanted.accuracy / 2.0
 }
 
@@ -95,13 +140,13 @@ pub fn Leg.lowest(self, start: Probe, end: Probe, known: F64) -> F64 {
 }
 
 fn Leg.reaches(self, probe: Probe, z: F64) -> Bool {
-  probe.point.z >= z or @wanted.holds(probe.triangle, probe.point.xy(), z)
+  probe.point.z >= z or @holds(probe.triangle, probe.point.xy(), z)
 }
 
 // Whether one thing holds the tip up to a straight line at both probes, given that each reaches it.
 // Along a leg, the height on any one triangle is concave, so it then holds the tip up all the way.
 fn Leg.is_bridged(self, start: Probe, end: Probe, start_z: F64, end_z: F64) -> Bool {
   larger(start_z, end_z) <= @wanted.floor
-    or @wanted.holds(start.triangle, end.point.xy(), end_z)
-    or @wanted.holds(end.triangle, start.point.xy(), start_z)
+    or @holds(start.triangle, end.point.xy(), end_z)
+    or @holds(end.triangle, start.point.xy(), start_z)
 }

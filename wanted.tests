@@ -26,7 +26,7 @@ test "the lift is added to a drop, and the floor is wanted for a miss or anythin
 test "a gouge counts the lift" {
   model = Model.new(pyramid())
   leg = leg_over(model, Tip.round(1.0), -20.0, 20.0, lift: 0.5)
-  expect leg.wanted.gouge(leg.point(0.0, 1.0), leg.point(1.0, 1.0)).is_near(7.0, 1e-11)
+  expect leg.gouge(leg.point(0.0, 1.0), leg.point(1.0, 1.0)).is_near(7.0, 1e-11)
 }
 
 test "a slot that's wider than half of the accuracy is found, however shallow" {
