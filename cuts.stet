@@ -90,7 +90,7 @@ pub fn Model.plan_cut(self, tip: Tip, paths: [List<Position>], cutting: Cutting)
   }
 
   prove cutting.top <= summit and 0.0 < clearance <= 1e25 and summit + clearance >= cutting.top
-  var plan = Plan.new(cutting.max_points, summit + clearance, wanted.slack())
+  var plan = Plan.new(cutting.max_points, summit + clearance, Steps { slack: wanted.slack() })
   add_levels(edit plan, profiles_of(wanted, paths, cutting), cutting, tolerance)
   prove plan.travel_height >= cutting.top
   prove every move in plan.moves { move.keeps_to(plan.travel_height, cutting.floor) }

@@ -14,6 +14,7 @@ import ./passes { Move, Plan }
 import ./problem { Problem }
 import ./profile as profiles { Profile }
 import ./search
+import ./steps as stepping { Steps }
 import ./sweep
 import ./tip { Tip }
 import ./tree as trees { Tree }

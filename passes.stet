@@ -1,9 +1,10 @@
 // Turns profiles into passes at a level, with the travel between them.
 
 import vectors { Vec3 }
-import ./geometry { Point, Position, part_way }
+import ./geometry { Point, Position, larger, part_way }
 import ./problem { Problem }
 import ./profile as profiles { Course, Profile }
+import ./steps as stepping { Steps }
 
 pub type Motion = travel | cut
 
@@ -14,12 +15,9 @@ pub type Plan {
   pub readonly moves: List<Move>,
   pub readonly max_points: Size,
   pub readonly travel_height: F64,
-  slack: Slack,
+  steps: Steps,
 }
   claim @moves.size <= @max_points and has_no_repeats(@moves)
-
-// A height that's this near a level counts as on it.
-pub type Slack = F64 where 0.0 <= it <= 1e25
 
 pub spec fn has_no_repeats(moves: [Move]) -> Bool {
   every index in 1..moves.size { moves[index - 1].to != moves[index].to }
@@ -52,13 +50,14 @@ pub spec fn Plan.extends(self, earlier: Plan, level: F64) -> Bool {
     }
 }
 
-pub fn Plan.new(max_points: Size, travel_height: F64, slack: Slack) -> Plan {
-  Plan { moves: [], max_points, travel_height, slack }
+pub fn Plan.new(max_points: Size, travel_height: F64, steps: Steps) -> Plan {
+  Plan { moves: [], max_points, travel_height, steps }
 }
 
 pub fn Plan.into_moves(take self) -> List<Move> { @moves }
 
 // Travels to the path's start, follows its profile wherever that's above the level, and goes up.
+// With steps, the level has to be on one, and the profile has to be prepared for it.
 pub fn Plan.add_pass(edit self, profile: Profile, level: F64) fails Problem {
   proved require not level.is_nan()
 
@@ -95,34 +94,36 @@ fn Plan.add_course(edit self, course: Course, level: F64) fails Problem {
   }
 
   // The profile may be above the level where the wanted height isn't, so the peak decides.
-  if course.peak <= level + @slack {
+  if course.peak <= level + @steps.slack {
     @add(:cut, course.start.xy(), level)
     @add(:cut, course.end.xy(), level)
     return
   }
 
-  @add_waypoint(course.start, level)
+  @add_point(course.start, level)
   var previous = course.start
   for bend in course.bends {
     invariant @extends(old self, level)
 
-    @add_crossing(previous, bend, level)
-    if @is_above(bend, level) { @add(:cut, bend.xy(), bend.z) }
+    @add_crossing(course, previous, bend, level)
+    if @is_above(bend, level) { @add_point(bend, level) }
     previous = bend
   }
 
-  @add_crossing(previous, course.end, level)
-  @add_waypoint(course.end, level)
+  @add_crossing(course, previous, course.end, level)
+  @add_point(course.end, level)
 }
 
-fn Plan.is_above(self, point: Point, level: F64) -> Bool { point.z > level + @slack }
+fn Plan.is_above(self, point: Point, level: F64) -> Bool { point.z > level + @steps.slack }
 
-fn Plan.add_waypoint(edit self, point: Point, level: F64) fails Problem {
-  @add(:cut, point.xy(), if @is_above(point, level) { point.z } else { level })
+// The height goes up to a step, since the nearest could be inside the model.
+fn Plan.add_point(edit self, point: Point, level: F64) fails Problem {
+  z = if @is_above(point, level) { larger(@steps.raised(point.z), level) } else { level }
+  @add(:cut, point.xy(), z)
 }
 
 // Adds the point where the profile leaves the level or comes down to it, if it does on this move.
-fn Plan.add_crossing(edit self, from: Point, to: Point, level: F64) fails Problem {
+fn Plan.add_crossing(edit self, course: Course, from: Point, to: Point, level: F64) fails Problem {
   proved require not level.is_nan()
 
   claim succeeds or fails :too_many_points(_)
@@ -134,8 +135,16 @@ fn Plan.add_crossing(edit self, from: Point, to: Point, level: F64) fails Proble
   crossing = part_way(low.xy(), high.xy(), (level - low.z) / (high.z - low.z))
 
   // An even slope that ends on the level mustn't get a second move from rounding.
-  ends_on_level = low.z >= level - @slack or (crossing - low.xy()).length() <= @slack
-  @add(:cut, if ends_on_level { low.xy() } else { crossing }, level)
+  at = if @steps.reaches(low.z, level) or (crossing - low.xy()).length() <= @steps.slack {
+    low.xy()
+  } else if @steps.stations(course.start.xy(), course.end.xy()) is some(stations) {
+    // From a station on the low side, the move to the high end stays above the profile.
+    stations.short_of(crossing, low.xy(), @steps.slack)
+  } else {
+    crossing
+  }
+
+  @add(:cut, at, level)
 }
 
 fn Plan.add(edit self, motion: Motion, at: Position, z: F64) fails Problem {

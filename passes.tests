@@ -11,8 +11,8 @@ fn profile_of(legs: [List<(F64, F64)>], peak: F64) -> Profile {
   Profile { courses }
 }
 
-fn cuts_at(level: F64, profile: Profile) -> List<(F64, F64)> {
-  var plan = Plan.new(99, 9.0, 1e-12)
+fn cuts_at(level: F64, profile: Profile, step: F64? = none) -> List<(F64, F64)> {
+  var plan = Plan.new(99, 9.0, Steps { size: step, slack: 1e-12 })
   plan.add_pass(profile, level)
   plan.moves.filter(move => move.motion == :cut).map(move => (move.to.x, move.to.z))
 }
@@ -41,10 +41,20 @@ test "legs that end at different heights are joined straight up or down" {
 
 test "two plunges in one place share the travel between them, and the limit counts it once" {
   plunge = profile_of([[(0.0, 0.0), (0.0, 0.0)]], 0.0)
-  var plan = Plan.new(5, 9.0, 1e-12)
+  var plan = Plan.new(5, 9.0, Steps { slack: 1e-12 })
   plan.add_pass(plunge, 2.0)
   plan.add_pass(plunge, 1.0)
   expect plan.moves.map(move => (move.motion, move.to.z))
     == [(:travel, 9.0), (:cut, 2.0), (:travel, 9.0), (:cut, 1.0), (:travel, 9.0)]
   expect plan.add_pass(plunge, 0.0) fails :too_many_points(5)
+}
+
+test "on steps, heights go up, and a level is crossed at the station on the low side" {
+  hill = profile_of([[(0.0, 0.0), (4.0, 4.1), (8.0, 0.0)]], 4.1)
+  expect cuts_at(2.0, hill, 0.5) == [(0.0, 2.0), (1.5, 2.0), (4.0, 4.5), (6.5, 2.0), (8.0, 2.0)]
+}
+
+test "a slope that starts less than a step below the level is one move" {
+  slope = profile_of([[(0.0, 1.6), (9.0, 2.6)]], 2.6)
+  expect cuts_at(2.0, slope, 0.5) == [(0.0, 2.0), (9.0, 3.0)]
 }

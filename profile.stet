@@ -26,6 +26,8 @@ pub data Profile {
   lowest: F64 = F64.infinity(),
   // How many of the courses' bends and ends are sure to be points of the path's last pass.
   size: Size = 0,
+  // The courses that slope evenly on a line that their stations stray from.
+  slopes: List<Size> = [],
 }
 
 // It has a course from each stop to the next, or one for a single stop.
@@ -52,6 +54,8 @@ const stray_share = 0.125
 const height_share = 0.95
 const uphill_share = 0.45
 
+const anywhere = Gate { fraction: 0.0, low: -F64.infinity(), high: F64.infinity() }
+
 // A path that stays in one place gets a course that goes nowhere.
 pub fn Profile.new(wanted: Wanted, waypoints: [Position], max_size: Int) -> Profile
     fails TooManyPoints {
@@ -63,7 +67,7 @@ pub fn Profile.new(wanted: Wanted, waypoints: [Position], max_size: Int) -> Prof
   stops.dedup()
 
   var profile = Profile {}
-  var arrival = Gate { fraction: 0.0, low: -F64.infinity(), high: F64.infinity() }
+  var arrival = anywhere
   for index in 0..max(stops.size - 1, 1) {
     invariant profile.courses.size == index
 
@@ -80,10 +84,29 @@ pub fn Profile.new(wanted: Wanted, waypoints: [Position], max_size: Int) -> Prof
 
     arrival = Gate { ..ending, fraction: 0.0 }
     profile.size += draft.size + 1
+    if draft.is_unused() and course.start.z != course.end.z and leg.on_steps().stray > 0.0 {
+      profile.slopes.push(index)
+    }
+
     profile.courses.push(course)
   }
 
   profile
+}
+
+// An even slope is one move on its own line. But a level that crosses it does so at a station,
+// which is off that line. So for the pass at such a level, it's given bends that clear its swath.
+pub fn Profile.prepare(edit self, wanted: Wanted, level: F64, max_size: Int) fails TooManyPoints {
+  for index in @slopes {
+    edit course = @courses[index]
+    if wanted.steps.reaches(smaller(course.start.z, course.end.z), level) {
+      course.bends.clear()
+    } else if course.peak > level and course.bends.is_empty() {
+      leg = Leg { wanted, from: course.start.xy(), to: course.end.xy() }
+      var draft = Draft.new(wanted, anywhere, level, max_size)
+      course.bends = draft.follow(leg, leg.probe(0.0), leg.probe(1.0), course.peak).0
+    }
+  }
 }
 
 // Returns the course, and the heights that its end may be moved to.
@@ -147,6 +170,8 @@ fn Draft.new(wanted: Wanted, arrival: Gate, lowest: F64, max_size: Int) -> Draft
   step = wanted.steps.size else 0.0
   Draft { thread: Thread.new(arrival), step, level: lowest + step + wanted.tolerance, max_size }
 }
+
+fn Draft.is_unused(self) -> Bool { @thread.bends.is_empty() }
 
 // Returns the line's points from end to end, and the heights that the last may be moved to.
 fn Draft.follow(edit self, leg: Leg, start: Probe, end: Probe, peak: F64) -> (List<Point>, Gate)

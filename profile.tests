@@ -51,11 +51,10 @@ test "planning stops once there are too many points" {
 
 const microns = Steps { size: 0.001, slack: 1e-12 }
 
-fn course_on_steps(triangles: List<Triangle>, from: Position, to: Position) -> Course {
-  (model, tip) = (Model.new(triangles), Tip.flat(1.0))
-  wanted = Wanted {
+fn wanted_on_steps(model: Model) -> Wanted {
+  Wanted {
     model,
-    tip,
+    tip: Tip.flat(1.0),
     lift: 0.0,
     floor: 0.0,
     roof: 9.0,
@@ -63,8 +62,11 @@ fn course_on_steps(triangles: List<Triangle>, from: Position, to: Position) -> C
     tolerance: 1e-11,
     steps: microns,
   }
+}
 
-  Profile.new(wanted, [from, to], 999).courses[0]
+fn course_on_steps(triangles: List<Triangle>, from: Position, to: Position) -> Course {
+  model = Model.new(triangles)
+  Profile.new(wanted_on_steps(model), [from, to], 999).courses[0]
 }
 
 test "on steps, a cliff is climbed at a station that's just outside it" {
@@ -80,4 +82,14 @@ test "a leg whose stations stray goes over what they could hit, and one along an
   triangles = square(1.0, 2.0) + [Triangle { a: post, b: post, c: post }]
   course = course_on_steps(triangles, vec2(0.0, 0.0), way * 10.0)
   expect course.peak == 2.0 and course.bends.any(bend => bend.z == 7.0) == is_lifted
+}
+
+test "an even slope whose stations stray has bends only for a level that crosses it" {
+  model = Model.new(pyramid())
+  wanted = wanted_on_steps(model)
+  var profile = Profile.new(wanted, [vec2(-9.0, 0.0), vec2(-5.0, 1.0)], 999)
+  for (level, size) in [(5.0, 0), (4.0, 2), (2.0, 2), (1.5, 0), (0.0, 0)] {
+    profile.prepare(wanted, level, 999)
+    expect profile.courses[0].bends.size == size
+  }
 }

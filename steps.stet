@@ -3,11 +3,10 @@
 import ./geometry { Position, is_coordinate, max_length }
 
 // Without a size, nothing is rounded.
-pub data Steps {
-  size: F64? = none,
-  // A height that's no further than this above a step counts as on it.
-  slack: F64 = 0.0,
-}
+pub data Steps { size: F64? = none, slack: Slack = 0.0 }
+
+// A height that's this near a step or a level counts as on it.
+pub type Slack = F64 where 0.0 <= it <= 1e25
 
 // A decimal number, and its quotient by another, are inexact by less than this factor.
 const last_digits = 1.0 + 4.0 * F64.epsilon()
@@ -27,6 +26,9 @@ pub fn Steps.raised(self, z: F64) -> F64 {
   size = @size else return z
   multiple(size, ((z - @slack) / size).ceil())
 }
+
+// Whether this height is at the level or above, once it's raised.
+pub fn Steps.reaches(self, z: F64, level: F64) -> Bool { @raised(z) >= level - @slack }
 
 // Every coordinate on a step comes from here, so that one step is always the very same number.
 fn multiple(size: F64, count: F64) -> F64 {
