@@ -18,6 +18,8 @@ pub data Cutting {
   clearance: F64,
   // A cut that needs more is refused, so that a slip in the units can't fill the memory.
   max_points: Size = 10_000_000,
+  // The size of the machine's steps. With one, every coordinate is a whole multiple of it.
+  resolution: F64? = none,
 }
 
 // This is false for a NaN.
@@ -27,7 +29,12 @@ pub spec fn Cutting.is_valid(self) -> Bool {
     and 0.0 <= @allowance <= 1e25
     and 0.0 < @accuracy <= 1e25
     and 0.0 < @clearance <= 1e25
+    and if @resolution is some(step) { 0.0 < step <= 1e25 }
 }
+
+// A pass leaves this many steps of the accuracy for rounding. A height goes up by less than one,
+// and the place where it crosses a level moves by less than the diagonal of one.
+const steps_for_rounding = 1.5
 
 // Returns the moves that cut along each path, down to the model or the floor. Every path gets its
 // pass at one level before any gets the next.
@@ -62,14 +69,11 @@ pub fn Model.plan_cut(self, tip: Tip, paths: [List<Position>], cutting: Cutting)
   }
 
   cutting.check()
+  cutting.check_steps()
   enlarged = tip.enlarged(cutting.allowance) else fail :bad_enlarged_radius
   lift = tip.lift(cutting.allowance)
-  summit = if @tree is some(tree) {
-    larger(tree.bounds.top + lift, cutting.top)
-  } else {
-    cutting.top
-  }
-
+  peak = if @tree is some(tree) { tree.bounds.top + lift } else { -F64.infinity() }
+  summit = larger(peak, cutting.top)
   if not is_coordinate(summit + cutting.clearance) { fail :bad_travel_height }
 
   heights = vec3(cutting.top, cutting.floor, summit + cutting.clearance)
@@ -77,21 +81,26 @@ pub fn Model.plan_cut(self, tip: Tip, paths: [List<Position>], cutting: Cutting)
   tolerance = 1e-12 * (magnitude + enlarged.radius)
   if cutting.accuracy < 1000.0 * tolerance { fail :accuracy_too_fine(1000.0 * tolerance) }
 
-  // Passes keep out of the upper half of the clearance, which rounding mustn't swallow.
-  clearance = larger(cutting.clearance, tolerance / 4.0)
+  steps = Steps { size: cutting.resolution, slack: tolerance / 4.0 }
+  if cutting.resolution is some(step) {
+    if step < 1000.0 * tolerance { fail :resolution_too_fine(1000.0 * tolerance) }
+    check_rounded(paths, steps)
+  }
+
+  (roof, travel_height) = cutting.roof_and_travel_height(peak, steps, tolerance)
   wanted = Wanted {
     model: self,
     tip: enlarged.at_least(tolerance / 8.0),
     lift,
     floor: cutting.floor,
-    roof: summit + clearance / 2.0,
-    accuracy: cutting.accuracy,
+    roof,
+    accuracy: cutting.accuracy - steps_for_rounding * (cutting.resolution else 0.0),
     tolerance,
+    steps,
   }
 
-  prove cutting.top <= summit and 0.0 < clearance <= 1e25 and summit + clearance >= cutting.top
-  var plan = Plan.new(cutting.max_points, summit + clearance, Steps { slack: wanted.slack() })
-  add_levels(edit plan, profiles_of(wanted, paths, cutting), cutting, tolerance)
+  var plan = Plan.new(cutting.max_points, travel_height, steps)
+  add_levels(edit plan, profiles_of(wanted, paths, cutting), wanted, cutting)
   prove plan.travel_height >= cutting.top
   prove every move in plan.moves { move.keeps_to(plan.travel_height, cutting.floor) }
   plan.into_moves()
@@ -106,7 +115,34 @@ fn Cutting.check(self) fails Problem {
   if not 0.0 <= @allowance <= max_length { fail :bad_setting(:allowance) }
   if not 0.0 < @accuracy <= max_length { fail :bad_setting(:accuracy) }
   if not 0.0 < @clearance <= max_length { fail :bad_setting(:clearance) }
+  if @resolution is some(step) and not 0.0 < step <= max_length { fail :bad_setting(:resolution) }
   if @floor > @top { fail :floor_above_top }
+}
+
+fn Cutting.check_steps(self) fails Problem {
+  step = @resolution else return
+  if @accuracy < 4.0 * step { fail :accuracy_under_four_steps }
+  if @depth < step { fail :depth_under_one_step }
+}
+
+// Returns the highest that a pass may be planned, and the travel height, which is above that.
+// `peak` is the model's highest corner plus the lift.
+fn Cutting.roof_and_travel_height(self, peak: F64, steps: Steps, tolerance: F64) -> (F64, F64)
+    fails Problem {
+  summit = larger(peak, @top)
+  step = steps.size else {
+    // Passes keep out of the upper half of the clearance, which rounding mustn't swallow.
+    clearance = larger(@clearance, tolerance / 4.0)
+    return (summit + clearance / 2.0, summit + clearance)
+  }
+
+  // With a small clearance, the nearest step could be in the stock, or be one that a pass needs.
+  highest = larger(peak, @level(1, tolerance)) + tolerance / 8.0
+  lowest_clear = steps.above(larger(steps.raised(highest), @top))
+  travel_height = larger(steps.nearest(summit + @clearance), lowest_clear)
+  if not is_coordinate(travel_height) { fail :bad_travel_height }
+
+  (larger(travel_height - step, highest), travel_height)
 }
 
 // It ignores signs, and refuses one that's beyond the limit.
@@ -134,8 +170,17 @@ fn largest_coordinate(paths: [List<Position>]) -> F64 fails Problem {
   largest
 }
 
-// Leaves out the empty paths. A path's last pass has all of its profile's points, so those count
-// toward the limit already.
+// Rounding can take a waypoint beyond the limit.
+fn check_rounded(paths: [List<Position>], steps: Steps) fails Problem {
+  for path, waypoints in paths {
+    if waypoints.find_where(at => not is_position(steps.nearest_position(at))) is some(index) {
+      fail :bad_waypoint(path, index)
+    }
+  }
+}
+
+// Leaves out the empty paths. A profile's size is of points that its path's last pass is sure to
+// have, so those count toward the limit already.
 fn profiles_of(wanted: Wanted, paths: [List<Position>], cutting: Cutting) -> List<Profile>
     fails Problem {
   claim succeeds or fails :too_many_points(_)
@@ -159,23 +204,36 @@ fn profiles_of(wanted: Wanted, paths: [List<Position>], cutting: Cutting) -> Lis
   found
 }
 
-fn add_levels(edit plan: Plan, take unfinished: List<Profile>, cutting: Cutting, tolerance: F64)
+fn add_levels(edit plan: Plan, take unfinished: List<Profile>, wanted: Wanted, cutting: Cutting)
     fails Problem {
-  proved require cutting.is_valid(), tolerance >= 0.0
+  proved require cutting.is_valid(), wanted.tolerance >= 0.0
 
   claim succeeds or fails :too_many_points(_)
   claim if succeeds { plan.extends(old plan, cutting.floor) }
 
-  var count = 0
+  var count = 0, last_height = F64.infinity()
   while not unfinished.is_empty() {
     invariant plan.extends(old plan, cutting.floor)
 
     count += 1
-    level = cutting.level(count, tolerance)
-    for profile in unfinished { plan.add_pass(profile, level) }
+    level = cutting.level(count, wanted.tolerance)
+
+    // A level goes up to a step, so that no point is below it. Two on one step count once.
+    height = larger(cutting.floor, wanted.steps.raised(level))
+    if cutting.resolution is none or height < last_height {
+      for edit profile in unfinished {
+        profile.prepare(wanted, height, cutting.max_points) catch _ {
+          fail :too_many_points(cutting.max_points)
+        }
+
+        plan.add_pass(profile, height)
+      }
+    }
+
+    last_height = height
 
     // No wanted height is below the floor, so that level finishes every path.
-    unfinished.retain(profile => profile.lowest < level - tolerance / 4.0)
+    unfinished.retain(profile => profile.lowest < level - wanted.slack())
   }
 }
 

@@ -15,14 +15,17 @@ pub type Problem =
   | bad_waypoint(Size, Size)  // The path's index, and then the waypoint's.
   | accuracy_too_fine(F64)    // With the finest that's allowed.
   | too_many_points(Size)
+  | resolution_too_fine(F64)  // With the finest that's allowed.
+  | accuracy_under_four_steps
+  | depth_under_one_step
 
 // The numbers in a cut's settings.
-pub type Setting = top | floor | depth | allowance | accuracy | clearance
+pub type Setting = top | floor | depth | allowance | accuracy | clearance | resolution
 
 table range_of(setting: Setting) -> Str {
-  :top or :floor                    => "from -1e25 to 1e25"
-  :allowance                        => "from 0 to 1e25"
-  :depth or :accuracy or :clearance => "above 0, and at most 1e25"
+  :top or :floor                                   => "from -1e25 to 1e25"
+  :allowance                                       => "from 0 to 1e25"
+  :depth or :accuracy or :clearance or :resolution => "above 0, and at most 1e25"
 }
 
 pub Problem is Shown {
@@ -43,6 +46,10 @@ pub Problem is Shown {
       :accuracy_too_fine(finest) =>
         "the accuracy has to be at least {finest}, which is 1,000 times the tolerance"
       :too_many_points(limit) => "the cut needs more than max_points, which is {limit}"
+      :resolution_too_fine(finest) =>
+        "the resolution has to be at least {finest}, which is 1,000 times the tolerance"
+      :accuracy_under_four_steps => "the accuracy has to be at least four times the resolution"
+      :depth_under_one_step => "the depth has to be at least the resolution"
     }
   }
 }

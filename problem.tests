@@ -7,3 +7,9 @@ test "a cut's problem names the setting or the waypoint" {
   expect "{Problem.bad_setting(:depth)}" == "the depth has to be above 0, and at most 1e25"
   expect "{Problem.bad_waypoint(1, 2)}".starts_with("path 1, waypoint 2 has")
 }
+
+test "a problem with the resolution says what's allowed" {
+  expect "{Problem.bad_setting(:resolution)}"
+    == "the resolution has to be above 0, and at most 1e25"
+  expect "{Problem.resolution_too_fine(0.5)}".starts_with("the resolution has to be at least 0.5,")
+}

@@ -56,14 +56,16 @@ const uphill_share = 0.45
 
 const anywhere = Gate { fraction: 0.0, low: -F64.infinity(), high: F64.infinity() }
 
-// A path that stays in one place gets a course that goes nowhere.
+// The waypoints are rounded first. A path that stays in one place gets a course that goes nowhere.
 pub fn Profile.new(wanted: Wanted, waypoints: [Position], max_size: Int) -> Profile
     fails TooManyPoints {
   require not waypoints.is_empty()
 
-  claim if succeeds { result.follows(waypoints.deduped()) }
+  claim if succeeds {
+    result.follows(waypoints.map(at => wanted.steps.nearest_position(at)).deduped())
+  }
 
-  var stops = copy waypoints
+  var stops = waypoints.map(at => wanted.steps.nearest_position(at))
   stops.dedup()
 
   var profile = Profile {}

@@ -27,6 +27,12 @@ pub fn Steps.raised(self, z: F64) -> F64 {
   multiple(size, ((z - @slack) / size).ceil())
 }
 
+// The lowest step that's above this height.
+pub fn Steps.above(self, z: F64) -> F64 {
+  size = @size else return z
+  multiple(size, ((z + @slack) / size).floor() + 1.0)
+}
+
 // Whether this height is at the level or above, once it's raised.
 pub fn Steps.reaches(self, z: F64, level: F64) -> Bool { @raised(z) >= level - @slack }
 

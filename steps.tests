@@ -14,6 +14,11 @@ test "a height is raised to a step, unless only rounding has put it above one" {
   expect microns.raised(z) == F64(count) * 0.001
 }
 
+test "the step above a height is never the one that it's on" {
+  (z, count) = each((5.0004, 5001), (5.0, 5001), (5.0 - 1e-13, 5001), (-0.0019, -1))
+  expect microns.above(z) == F64(count) * 0.001
+}
+
 test "no step is at minus zero, which would be printed with its sign" {
   expect microns.nearest(-0.0004).bits() == 0 and microns.raised(-0.0009).bits() == 0
 }

@@ -4,49 +4,13 @@ import random
 import tipdrop { Cutting, Model, Motion, Move, Point, Position, Tip, Triangle }
 import vectors { vec2, vec3 }
 import ./judge { Job }
+import ./moves { cut, expect_heights, expect_moves, level_pass, line, only_pass, travel }
 import ./shapes { dome, square }
 import ./solid { Solid }
 
 const usual = Cutting { top: 6.0, floor: 0.0, depth: 10.0, accuracy: 0.01, clearance: 2.0 }
 
 fn slab() -> Model { Model.new(square(10.0, 5.0)) }
-
-// It runs along x.
-fn line(from: F64, to: F64, y: F64 = 0.0) -> List<Position> { [vec2(from, y), vec2(to, y)] }
-
-fn travel(x: F64, y: F64, z: F64) -> Move { Move { motion: :travel, to: vec3(x, y, z) } }
-fn cut(x: F64, y: F64, z: F64) -> Move { Move { motion: :cut, to: vec3(x, y, z) } }
-
-fn level_pass(path: [Position], z: F64, travel_z: F64) -> List<Move> {
-  (first, last) = (path[0], path[path.size - 1])
-  [travel(first.x, first.y, travel_z)]
-    + path.map(at => cut(at.x, at.y, z))
-    + [travel(last.x, last.y, travel_z)]
-}
-
-fn expect_moves(found: [Move], expected: [Move]) {
-  expect found.map(move => move.motion) == expected.map(move => move.motion)
-  for index, move in found { expect (move.to - expected[index].to).length() <= 1e-11 }
-}
-
-fn only_pass(moves: [Move]) -> List<Point> {
-  expect moves.count(move => move.motion == :travel) == 2
-  moves.filter(move => move.motion == :cut).map(move => move.to)
-}
-
-// Every height that a pass along x has from one x to another is within a range.
-fn expect_heights(pass: [Point], from: F64, to: F64, low: F64, high: F64) {
-  var heights = pass.filter(point => from <= point.x <= to).map(point => point.z)
-  for index in 1..pass.size {
-    (a, b) = (pass[index - 1], pass[index])
-    for x in [from, to] {
-      if a.x < x < b.x { heights.push(a.mix(b, (x - a.x) / (b.x - a.x)).z) }
-    }
-  }
-
-  expect not heights.is_empty()
-  for z in heights { expect low - 1e-11 <= z <= high + 1e-11 }
-}
 
 test "an even slope is one move, and the allowance raises it" {
   ramp = Triangle { a: vec3(0.0, -20.0, 0.0), b: vec3(40.0, 0.0, 30.0), c: vec3(0.0, 20.0, 0.0) }
