@@ -57,10 +57,15 @@ fn hazardous_job(edit rng: Rng, hazard: Hazard) -> Job {
   }
 }
 
+// Each test runs with no resolution, and with one.
+fn each_way(edit rng: Rng, job: Job) -> Job {
+  if each(false, true) { job.on_steps(edit rng) } else { job }
+}
+
 test "a cut over any model is neither too low nor too high" (seed: u64) {
   set_time_limit(120s)
   var rng = random.new(seed)
-  job = any_job(edit rng, 8)
+  job = each_way(edit rng, any_job(edit rng, 8))
   job.expect_good(job.plan(), edit rng)
 }
 
@@ -70,7 +75,7 @@ test "nor is one over a sliver, a wall, a speck or something at the rim" (
 ) {
   set_time_limit(120s)
   var rng = random.new(seed)
-  job = hazardous_job(edit rng, hazard)
+  job = each_way(edit rng, hazardous_job(edit rng, hazard))
   job.expect_good(job.plan(), edit rng)
 }
 
@@ -90,6 +95,7 @@ test "nor is one with a needle or a speck for a tip, or far waypoints, or the fi
   // A curve takes thousands of points at the finest accuracy, which is too many to judge often.
   finest = job.finest().cutting.accuracy
   job.cutting.accuracy = if rng.chance(0.1) { finest } else { max(job.cutting.accuracy, finest) }
+  job = each_way(edit rng, job)
   job.expect_good(job.plan(), edit rng)
 }
 
@@ -97,7 +103,8 @@ test "nor is one with a needle or a speck for a tip, or far waypoints, or the fi
 test "all along a move, the tip stays the allowance from a triangle" (seed: u64, hazard: Hazard?) {
   set_time_limit(120s)
   var rng = random.new(seed)
-  job = if hazard is some(kind) { hazardous_job(edit rng, kind) } else { any_job(edit rng, 3) }
+  plain = if hazard is some(kind) { hazardous_job(edit rng, kind) } else { any_job(edit rng, 3) }
+  job = each_way(edit rng, plain)
   moves = job.plan()
 
   // The search is slow, so it's given the moves that come nearest to a triangle at their middles.
@@ -113,7 +120,7 @@ test "all along a move, the tip stays the allowance from a triangle" (seed: u64,
 
 test "a cut is accepted if it just fits the limit on points, and not if it's one over" (seed: u64) {
   var rng = random.new(seed)
-  job = any_job(edit rng, 8)
+  job = each_way(edit rng, any_job(edit rng, 8))
   moves = job.plan()
   expect Job { ..job, cutting: Cutting { ..job.cutting, max_points: moves.size } }.plan() == moves
   expect Job {

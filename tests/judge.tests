@@ -5,6 +5,7 @@ import math { tau }
 import random { Rng }
 import tipdrop { Cutting, Model, Move, Point, Position }
 import vectors { Vec3, vec2, vec3 }
+import ./scenes { one_of }
 import ./solid { Solid }
 
 pub data Job { model: Model, solid: Solid, path: List<Position>, cutting: Cutting }
@@ -22,9 +23,32 @@ fn Job.lift(self) -> F64 {
 
 fn Job.corners(self) -> List<Point> { @model.triangles.flat_map(each => [each.a, each.b, each.c]) }
 
-pub fn Job.travel_height(self) -> F64 {
-  highest = @corners().map(corner => corner.z).max() else -F64.infinity()
-  max(@cutting.top, highest + @lift()) + @cutting.clearance
+fn Job.peak(self) -> F64 {
+  (@corners().map(corner => corner.z).max() else -F64.infinity()) + @lift()
+}
+
+// It's the one before any rounding.
+fn Job.travel_height(self) -> F64 { max(@cutting.top, @peak()) + @cutting.clearance }
+
+// It's 0 with no resolution.
+fn Job.step(self) -> F64 { @cutting.resolution else 0.0 }
+
+fn Job.nearest(self, x: F64) -> F64 {
+  step = @cutting.resolution else return x
+  (x / step + F64(0.5).copysign(x)).trunc() * step
+}
+
+fn Job.raised(self, z: F64) -> F64 {
+  if @nearest(z) >= z - @tolerance() / 4.0 { @nearest(z) } else { @nearest(z) + @step() }
+}
+
+// The nearest step, or else the first that's above the stock and above what any pass needs.
+fn Job.rounded_travel_height(self) -> F64 {
+  step = @cutting.resolution else return @travel_height()
+  needed = max(@peak(), max(@cutting.top - @cutting.depth, @cutting.floor)) + @tolerance() / 8.0
+  var z = @nearest(@travel_height())
+  while z <= @cutting.top + @tolerance() / 4.0 or z <= @raised(needed) + step / 2.0 { z += step }
+  z
 }
 
 pub fn Job.tolerance(self) -> F64 {
@@ -39,6 +63,15 @@ pub fn Job.finest(self) -> Job {
   Job { ..self, cutting: Cutting { ..@cutting, accuracy: 1000.001 * @tolerance() } }
 }
 
+// The same job with some resolution that's allowed. It's often coarse, since that shows the most.
+pub fn Job.on_steps(self, edit rng: Rng) -> Job {
+  coarsest = min(@cutting.accuracy / 4.0, @cutting.depth)
+  share = one_of(edit rng, [1.0, 1.0, 0.4, rng.float(), 0.0])
+  step = max(coarsest * share, 1000.001 * @tolerance())
+  (accuracy, depth) = (max(@cutting.accuracy, 4.0 * step), max(@cutting.depth, step))
+  Job { ..self, cutting: Cutting { ..@cutting, accuracy, depth, resolution: step } }
+}
+
 // The wanted height, before the level is taken into account.
 pub fn Job.held(self, at: Position) -> F64 {
   (@model.drop(@enlarged().tip(), at)?.height else -F64.infinity()) + @lift()
@@ -47,12 +80,17 @@ pub fn Job.held(self, at: Position) -> F64 {
 // The points of each pass, after checking the travel around it.
 pub fn Job.passes(self, moves: [Move]) -> List<List<Point>> {
   var passes = List<List<Point>>()
+  (travel_height, tolerance) = (@rounded_travel_height(), @tolerance())
+  for move in moves {
+    expect (move.to - move.to.map(x => @nearest(x))).length() <= tolerance
+  }
+
   expect moves[0].motion == :travel and moves[moves.size - 1].motion == :travel
   for index in 1..moves.size {
     (from, to) = (moves[index - 1], moves[index])
-    expect from.to != to.to
+    expect from.to != to.to and (from.to - to.to).length() >= @step() / 2.0
     for (one, other) in [(from, to), (to, from)] {
-      if one.motion == :travel { expect one.to.z.is_near(@travel_height(), @tolerance()) }
+      if one.motion == :travel { expect one.to.z.is_near(travel_height, tolerance) }
       if one.motion == :travel and other.motion == :cut {
         expect one.to.xy() == other.to.xy() and one.to.z > other.to.z
       }
@@ -71,23 +109,29 @@ pub fn Job.passes(self, moves: [Move]) -> List<List<Point>> {
 pub fn Job.expect_good(self, moves: [Move], edit rng: Rng) {
   passes = @passes(moves)
   tolerance = @tolerance()
+  path = @path.map(at => at.map(x => @nearest(x)))
   for index, pass in passes {
     below_top = @cutting.top - F64(index + 1) * @cutting.depth
     is_floor = below_top <= @cutting.floor + tolerance
     level = if is_floor { @cutting.floor } else { below_top }
-    judge = Judge { job: self, level, tolerance }
+    judge = Judge { job: self, path, level, tolerance }
     judge.expect_good(pass, edit rng)
 
+    // A level that's on the floor's step stands for the floor too.
+    is_lowest = is_floor or @raised(level) < @raised(@cutting.floor) + @step() / 2.0
     is_last = index == passes.size - 1
-    expect is_last or not is_floor
-    if is_last and not is_floor { judge.expect_no_wide_dip(edit rng) }
+    expect is_last or not is_lowest
+    if is_last and not is_lowest { judge.expect_no_wide_dip(edit rng) }
   }
 }
 
-data Judge { job: read Job, level: F64, tolerance: F64 }
+// Its path runs through the rounded waypoints.
+data Judge { job: read Job, path: List<Position>, level: F64, tolerance: F64 }
 
 fn Judge.expect_good(self, pass: [Point], edit rng: Rng) {
-  expect pass.all(point => point.z >= @level)
+  // Only rounding may put a level's own step below it, and never below the floor.
+  lowest = if @job.cutting.resolution is none { @level } else { @level - @tolerance }
+  expect pass.all(point => point.z >= lowest and point.z >= @job.cutting.floor)
 
   distances = @distances_along(pass)
   for index in 0..pass.size {
@@ -106,7 +150,7 @@ fn Judge.expect_good(self, pass: [Point], edit rng: Rng) {
 // How far along the path each point is, after checking that they go forward along its lines and
 // stop at each waypoint.
 fn Judge.distances_along(self, pass: [Point]) -> List<F64> {
-  var path = copy @job.path, distances = List<F64>(), leg = 0, done = 0.0, last = 0.0
+  var path = copy @path, distances = List<F64>(), leg = 0, done = 0.0, last = 0.0
   path.dedup()
   expect pass[0].xy() == path[0]
   for point in pass {
@@ -115,8 +159,8 @@ fn Judge.distances_along(self, pass: [Point]) -> List<F64> {
     }
 
     (span, offset) = (path[min(leg + 1, path.size - 1)] - path[leg], point.xy() - path[leg])
-    along = min(offset.length(), span.length())
-    expect (offset - span.normalize_or_zero() * along).length() <= @tolerance
+    along = offset.dot(span.normalize_or_zero()).clamp(0.0, span.length())
+    expect (offset - span.normalize_or_zero() * along).length() <= @job.step() + @tolerance
     expect done + along >= last
     last = done + along
     distances.push(last)
@@ -147,19 +191,17 @@ fn Judge.is_too_high(self, z: F64, distance: F64) -> Bool {
   }
 
   // Drops can step over a peak, so look for any triangle that the tip would touch at that height.
+  // A step to either side of the path counts too.
+  step = @job.step()
   var done = 0.0
-  for index in 1..@job.path.size {
-    end = done + (@job.path[index] - @job.path[index - 1]).length()
+  for index in 1..@path.size {
+    end = done + (@path[index] - @path[index - 1]).length()
     (from, to) = (max(done, distance - accuracy), min(end, distance + accuracy))
     (back, front) =
       (Vec3.of(@position(from), needed - @job.lift()), Vec3.of(@position(to), needed - @job.lift()))
-    solid = @job.enlarged()
-    if from <= to and @job.model.triangles.any(triangle => {
-      solid.clearance(back, triangle) <= 2.0 * accuracy + @tolerance
-        and solid.clearance_along(back, front, triangle) <= @tolerance
-    }) {
-      return false
-    }
+    way = (@path[index] - @path[index - 1]).normalize_or_zero()
+    aside = Vec3.of(way.perpendicular() * step, 0.0)
+    if from <= to and @is_held_near(back, front, aside) { return false }
 
     done = end
   }
@@ -167,9 +209,30 @@ fn Judge.is_too_high(self, z: F64, distance: F64) -> Bool {
   true
 }
 
+// Whether the tip touches a triangle on this level move, or on one that's up to `aside` from it.
+// The quicker ways to find out come first.
+fn Judge.is_held_near(self, back: Point, front: Point, aside: Point) -> Bool {
+  has_width = aside.length() > 0.0
+  if has_width and List.filled_by(81, i => i).any(i => {
+    at = back.mix(front, F64(i / 9) / 8.0) + aside * (F64(i % 9) / 4.0 - 1.0)
+    @job.held(at.xy()) >= back.z + @job.lift()
+  }) {
+    return true
+  }
+
+  solid = @job.enlarged()
+  reach = 2.0 * @job.cutting.accuracy + aside.length() + @tolerance
+  near = @job.model.triangles.filter(triangle => solid.clearance(back, triangle) <= reach)
+  near.any(triangle => solid.clearance_along(back, front, triangle) <= @tolerance)
+    or (has_width and near.any(triangle => {
+      solid.clearance_along(back, front, triangle) <= aside.length() + @tolerance
+        and solid.clearance_beside(back, front, aside, triangle) <= @tolerance
+    }))
+}
+
 fn Judge.expect_no_wide_dip(self, edit rng: Rng) {
   var length = 0.0
-  for index in 1..@job.path.size { length += (@job.path[index] - @job.path[index - 1]).length() }
+  for index in 1..@path.size { length += (@path[index] - @path[index - 1]).length() }
   for _ in 0..100 {
     start = length * rng.float()
     expect List
@@ -181,11 +244,11 @@ fn Judge.expect_no_wide_dip(self, edit rng: Rng) {
 // The position at some distance along the path, or the nearer end.
 fn Judge.position(self, distance: F64) -> Position {
   var left = max(distance, 0.0)
-  for index in 1..@job.path.size {
-    (from, span) = (@job.path[index - 1], @job.path[index] - @job.path[index - 1])
+  for index in 1..@path.size {
+    (from, span) = (@path[index - 1], @path[index] - @path[index - 1])
     if left < span.length() { return from + span * (left / span.length()) }
     left -= span.length()
   }
 
-  @job.path[@job.path.size - 1]
+  @path[@path.size - 1]
 }

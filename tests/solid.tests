@@ -34,6 +34,19 @@ pub fn Solid.clearance_along(self, start: Point, end: Point, triangle: Triangle)
   least(t => @clearance(start + (end - start) * t, triangle))
 }
 
+// The same for all the moves that are shifted by up to `aside`, either way.
+pub fn Solid.clearance_beside(
+  self,
+  start: Point,
+  end: Point,
+  aside: Point,
+  triangle: Triangle,
+) -> F64 {
+  least(
+    t => @clearance_along(start + aside * (2.0 * t - 1.0), end + aside * (2.0 * t - 1.0), triangle)
+  )
+}
+
 // The sine and cosine of the angle between a cone's side and its axis.
 fn Solid.lean(self) -> (F64, F64) {
   half = @degrees.to_radians() / 2.0
