@@ -1,8 +1,8 @@
 // Plans cuts over random models, at any size and place, and has the slow judge look them over.
 
 import random { Rng }
-import tipdrop { Cutting, Model, Position }
-import vectors { vec2 }
+import tipdrop { Cutting, Model, Position, Triangle }
+import vectors { vec2, vec3 }
 import ./frames { Frame, any_frame }
 import ./judge { Job }
 import ./scenes { Hazard, any_direction, any_position, any_solid, heap, one_of, scene, terrain }
@@ -97,6 +97,84 @@ test "nor is one with a needle or a speck for a tip, or far waypoints, or the fi
   job.cutting.accuracy = if rng.chance(0.1) { finest } else { max(job.cutting.accuracy, finest) }
   job = each_way(edit rng, job)
   job.expect_good(job.plan(), edit rng)
+}
+
+// On such gentle slopes, the wanted height nearby leaves no room for a slip in the accuracy.
+test "nor is one on the coarsest steps, over low hills" (seed: u64) {
+  var rng = random.new(seed)
+  tops = List.filled_by(9, _ => vec3(9.0 * rng.float(), rng.float(), 1.0 + 0.01 * rng.float()))
+  job = Job {
+    model: Model.new(tops.map(a => Triangle { a, b: a, c: a })),
+    solid: Solid { kind: :round, radius: 30.0, degrees: 90.0 },
+    path: [vec2(-1.0, 0.0), vec2(10.0, one_of(edit rng, [0.0, 1.0]))],
+    cutting: Cutting {
+      top: 2.0,
+      floor: 0.0,
+      depth: 1.0,
+      accuracy: 0.004,
+      clearance: 1.0,
+      resolution: 0.001,
+    },
+  }
+
+  job.expect_good(job.plan(), edit rng)
+}
+
+// A slanting leg on level ground or an even slope, whose stations could hit what the leg itself
+// only just misses. That's a wall beside it, or some spikes.
+fn grazing_job(edit rng: Rng) -> Job {
+  step = one_of(edit rng, [0.25, 0.1, 0.001])
+  end = (any_direction(edit rng) * 8.0 / step).map(x => x.round()) * step
+  frame = Frame { turn: end.normalize_or_zero() }
+  solid = Solid { ..any_solid(edit rng), radius: one_of(edit rng, [1.0, 0.3, step / 10.0]) }
+  grade = one_of(edit rng, [0.0, 0.3, -0.3])
+  var triangles: List<Triangle> = [
+    Triangle {
+      a: vec3(-9.0, -9.0, -9.0 * grade),
+      b: vec3(-9.0, 9.0, -9.0 * grade),
+      c: vec3(30.0, 0.0, 30.0 * grade),
+    },
+  ]
+
+  for _ in 0..1 + rng.below(3) {
+    aside = (solid.radius + step * 0.6 * rng.float()) * one_of(edit rng, [1.0, -1.0])
+    a = vec3(9.0 * rng.float() - 2.0, aside, 3.0 + 9.0 * rng.float())
+    b = a + vec3(one_of(edit rng, [0.0, step, 9.0]), 0.0, rng.float())
+    triangles.push(Triangle { a, b, c: vec3(a.x, aside, -9.0) })
+  }
+
+  accuracy = step * one_of(edit rng, [4.0, 10.0])
+  Job {
+    model: Model.new(frame.triangles(triangles)),
+    solid,
+    path: [vec2(0.0, 0.0), end] + if rng.chance(0.5) { [end * 0.4] } else { [] },
+    cutting: Cutting {
+      top: 3.0,
+      floor: -3.0,
+      depth: 0.5 + rng.float(),
+      accuracy,
+      clearance: 1.0,
+      resolution: step,
+    },
+  }
+}
+
+test "nor is one on steps, whose stations are off its line and nearer to a wall" (seed: u64) {
+  set_time_limit(120s)
+  var rng = random.new(seed)
+  job = grazing_job(edit rng)
+  moves = job.plan()
+  job.expect_good(moves, edit rng)
+  expect job.passes(moves).all(pass => pass.size <= 250)
+
+  // The judge only samples a move, and a spike is easy to miss.
+  for triangle in job.model.triangles[1..] {
+    nearest = moves.find_min_by(move => (move.to.xy() - triangle.a.xy()).length())
+      else panic("there are moves")
+    index = (nearest + rng.below(2)).clamp(1, moves.size - 1)
+    expect job.solid.clearance_along(moves[index - 1].to, moves[index].to, triangle)
+      >= -job.tolerance()
+  }
 }
 
 // This doesn't go by the wanted height at all, but by the real tip and the whole of a move.

@@ -89,7 +89,8 @@ test "a finishing raster has few points, and is neither too low nor too high" {
     i => vec2(if i % 4 is 1 | 2 { 40.0 } else { -40.0 }, F64(i / 2) / 2.0 - 40.0),
   )
   solid = Solid { kind: :round, radius: 3.0, degrees: 90.0 }
-  job = Job { model, solid, path, cutting: Cutting { ..usual, top: 25.0, depth: 25.0 } }
+  resolution: F64? = each(none, 0.001)
+  job = Job { model, solid, path, cutting: Cutting { ..usual, top: 25.0, depth: 25.0, resolution } }
   moves = job.plan()
   expect only_pass(moves).size <= 20_000
 

@@ -126,3 +126,31 @@ test "several paths get the passes that each gets alone, a level at a time" (see
 
   expect jobs[0].passes(model.plan_cut(solid.tip(), paths, cutting)) == expected
 }
+
+test "on steps, each leg on a plane is one move, on the first step above it" (seed: u64) {
+  var rng = random.new(seed)
+  grade = any_direction(edit rng) * one_of(edit rng, [0.0, 1e-9, 0.75, 30.0, 1e4])
+  path = List.filled_by(4, _ => any_point(edit rng).xy() * 2.0)
+  cutting = Cutting { ..usual, floor: -2e5, allowance: one_of(edit rng, [0.0, rng.float()]) }
+  job = job_in(any_frame(edit rng), plane(grade), any_solid(edit rng), path, cutting)
+    .on_steps(edit rng)
+  step = job.cutting.resolution else panic("it's on steps")
+
+  [pass] = job.passes(job.plan()) else panic("there's one level")
+  expect pass.size <= path.size
+  for point in pass {
+    expect -job.tolerance() <= point.z - job.held(point.xy()) < step
+  }
+}
+
+test "on steps, a slanting leg along a ridge or a wall has few points" (seed: u64) {
+  var rng = random.new(seed)
+  solid = any_solid(edit rng)
+  aside = one_of(edit rng, [0.0, solid.radius]) + 0.002 * (rng.float() - 0.5)
+  (a, b) = (vec3(-9.0, aside, 2.0), vec3(9.0, aside, 2.0 + 5.0 * rng.float()))
+  triangles = [Triangle { a, b, c: vec3(0.0, aside + one_of(edit rng, [0.0, 3.0]), -9.0) }]
+  frame = Frame { turn: any_direction(edit rng) }
+  cutting = Cutting { ..usual, accuracy: 0.004, resolution: 0.001 }
+  job = job_in(frame, triangles, solid, [vec2(-12.0, 0.0), vec2(12.0, 0.0)], cutting)
+  expect job.plan().size <= 150
+}

@@ -213,11 +213,17 @@ fn Judge.is_too_high(self, z: F64, distance: F64) -> Bool {
 // The quicker ways to find out come first.
 fn Judge.is_held_near(self, back: Point, front: Point, aside: Point) -> Bool {
   has_width = aside.length() > 0.0
-  if has_width and List.filled_by(81, i => i).any(i => {
-    at = back.mix(front, F64(i / 9) / 8.0) + aside * (F64(i % 9) / 4.0 - 1.0)
-    @job.held(at.xy()) >= back.z + @job.lift()
-  }) {
-    return true
+  if has_width {
+    // These are as near to each corner as the tip may go, or on an even grid.
+    shares = @job.corners().map(corner => {
+      vec2(share_of(corner - back, front - back, 0.0), share_of(corner - back, aside, -1.0))
+    }) + List.filled_by(81, i => vec2(F64(i / 9) / 8.0, F64(i % 9) / 4.0 - 1.0))
+
+    if shares.any(share => {
+      @job.held((back.mix(front, share.x) + aside * share.y).xy()) >= back.z + @job.lift()
+    }) {
+      return true
+    }
   }
 
   solid = @job.enlarged()
@@ -228,6 +234,11 @@ fn Judge.is_held_near(self, back: Point, front: Point, aside: Point) -> Bool {
       solid.clearance_along(back, front, triangle) <= aside.length() + @tolerance
         and solid.clearance_beside(back, front, aside, triangle) <= @tolerance
     }))
+}
+
+// The multiple of a level span, from `least` to 1, that's nearest to the offset.
+fn share_of(offset: Point, span: Point, least: F64) -> F64 {
+  if span.length() == 0.0 { 0.0 } else { (offset.dot(span) / span.dot(span)).clamp(least, 1.0) }
 }
 
 fn Judge.expect_no_wide_dip(self, edit rng: Rng) {

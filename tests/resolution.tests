@@ -2,6 +2,7 @@
 
 import tipdrop { Cutting, Model, Move, Position, Tip, Triangle }
 import vectors { vec2, vec3 }
+import ./frames { Frame }
 import ./moves { cut, expect_heights, expect_moves, level_pass, line, only_pass, travel }
 import ./shapes { square }
 
@@ -157,4 +158,15 @@ test "a waypoint or a travel height that's rounded to beyond the limits is refus
   expect cut_nothing([line(0.0, 9.7e24)], cutting) succeeds
   expect cut_nothing([[], line(0.0, -9.8e24)], cutting) fails :bad_waypoint(1, 1)
   expect cut_nothing([], Cutting { ..cutting, clearance: 9.8e24 }) fails :bad_travel_height
+}
+
+test "the limit doesn't count bends that a level hides" {
+  // The teeth are lower than the floor's step, or beside a leg whose own ground is.
+  (aside, z) = each((0.0, 0.0009), (1.0002, 5.0))
+  frame = Frame { turn: vec2(0.8, 0.6) }
+  teeth = List.filled_by(50, i => vec3(F64(i), aside, z)) + [vec3(3.0, 0.0, 0.0005)]
+  model = Model.new(frame.triangles(teeth.map(a => Triangle { a, b: a, c: a })))
+  path: List<Position> = [vec2(-4.0, -3.0), vec2(40.0, 30.0)]
+  cutting = Cutting { ..usual, floor: 0.0001, max_points: 4 }
+  expect_moves(model.plan_cut(Tip.flat(1.0), [path], cutting), level_pass(path, 0.001, 8.0))
 }
