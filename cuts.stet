@@ -32,6 +32,15 @@ pub spec fn Cutting.is_valid(self) -> Bool {
     and if @resolution is some(step) { 0.0 < step <= 1e25 }
 }
 
+pub spec fn Cutting.fits_its_steps(self) -> Bool {
+  if @resolution is some(step) { @accuracy >= 4.0 * step and @depth >= step }
+}
+
+// The waypoint is within the limits for coordinates, both as it's given and once it's rounded.
+pub spec fn Cutting.allows(self, at: Position) -> Bool {
+  is_position(at) and is_position(Steps { size: @resolution }.nearest_position(at))
+}
+
 // A pass leaves this many steps of the accuracy for rounding. A height goes up by less than one,
 // and the place where it crosses a level moves by less than the diagonal of one.
 const steps_for_rounding = 1.5
@@ -41,12 +50,22 @@ const steps_for_rounding = 1.5
 pub fn Model.plan_cut(self, tip: Tip, paths: [List<Position>], cutting: Cutting) -> List<Move>
     fails Problem {
   claim cutting.is_valid() == not (fails :bad_setting(_) or fails :floor_above_top)
+  claim (fails :accuracy_under_four_steps or fails :depth_under_one_step)
+    == (cutting.is_valid() and not cutting.fits_its_steps())
   claim if fails :bad_waypoint(path, index) {
-    path < paths.size and index < paths[path].size and not is_position(paths[path][index])
+    path < paths.size and index < paths[path].size and not cutting.allows(paths[path][index])
   }
 
   claim if succeeds {
-    every waypoints in paths { waypoints.all(at => is_position(at)) }
+    every waypoints in paths { waypoints.all(at => cutting.allows(at)) }
+  }
+
+  // A floor is only used as it is if it's a hair above its step.
+  claim if succeeds {
+    every move in result {
+      is_on_steps(move.to.xy(), cutting.resolution)
+        and (is_on_step(move.to.z, cutting.resolution) or identical(move.to.z, cutting.floor))
+    }
   }
 
   claim if succeeds {
@@ -85,6 +104,7 @@ pub fn Model.plan_cut(self, tip: Tip, paths: [List<Position>], cutting: Cutting)
   if cutting.resolution is some(step) {
     if step < 1000.0 * tolerance { fail :resolution_too_fine(1000.0 * tolerance) }
     check_rounded(paths, steps)
+    proof stepping.cut_suits_its_steps(cutting.top, magnitude + enlarged.radius, step, tolerance)
   }
 
   (roof, travel_height) = cutting.roof_and_travel_height(peak, steps, tolerance)
@@ -103,6 +123,7 @@ pub fn Model.plan_cut(self, tip: Tip, paths: [List<Position>], cutting: Cutting)
   add_levels(edit plan, profiles_of(wanted, paths, cutting), wanted, cutting)
   prove plan.travel_height >= cutting.top
   prove every move in plan.moves { move.keeps_to(plan.travel_height, cutting.floor) }
+  prove every move in plan.moves { move.keeps_to_steps(cutting.resolution, cutting.floor) }
   plan.into_moves()
 }
 
@@ -120,6 +141,14 @@ fn Cutting.check(self) fails Problem {
 }
 
 fn Cutting.check_steps(self) fails Problem {
+  proved require @is_valid()
+
+  claim if @fits_its_steps() {
+    succeeds
+  } else {
+    fails :accuracy_under_four_steps or fails :depth_under_one_step
+  }
+
   step = @resolution else return
   if @accuracy < 4.0 * step { fail :accuracy_under_four_steps }
   if @depth < step { fail :depth_under_one_step }
@@ -129,6 +158,14 @@ fn Cutting.check_steps(self) fails Problem {
 // `peak` is the model's highest corner plus the lift.
 fn Cutting.roof_and_travel_height(self, peak: F64, steps: Steps, tolerance: F64) -> (F64, F64)
     fails Problem {
+  proved require @is_valid(), 0.0 <= tolerance <= 1e25, steps.slack == tolerance / 4.0
+  proved require if steps.size is some(step) {
+    stepping.is_in_range(@top + tolerance, step, steps.slack)
+  }
+
+  claim succeeds or fails :bad_travel_height
+  claim if succeeds { result.1 >= @top and is_on_step(result.1, steps.size) }
+
   summit = larger(peak, @top)
   step = steps.size else {
     // Passes keep out of the upper half of the clearance, which rounding mustn't swallow.
@@ -138,8 +175,10 @@ fn Cutting.roof_and_travel_height(self, peak: F64, steps: Steps, tolerance: F64)
 
   // With a small clearance, the nearest step could be in the stock, or be one that a pass needs.
   highest = larger(peak, @level(1, tolerance)) + tolerance / 8.0
-  lowest_clear = steps.above(larger(steps.raised(highest), @top))
-  travel_height = larger(steps.nearest(summit + @clearance), lowest_clear)
+  over_passes = steps.raised(steps.raised(highest) + step / 2.0)
+  over_stock = steps.raised(@top + tolerance)
+  prove over_stock >= @top by { stepping.slack_leaves_room(@top, tolerance, steps.slack) }
+  travel_height = larger(larger(steps.nearest(summit + @clearance), over_passes), over_stock)
   if not is_coordinate(travel_height) { fail :bad_travel_height }
 
   (larger(travel_height - step, highest), travel_height)
@@ -172,6 +211,15 @@ fn largest_coordinate(paths: [List<Position>]) -> F64 fails Problem {
 
 // Rounding can take a waypoint beyond the limit.
 fn check_rounded(paths: [List<Position>], steps: Steps) fails Problem {
+  claim if succeeds {
+    every waypoints in paths { waypoints.all(at => is_position(steps.nearest_position(at))) }
+  } else {
+    fails :bad_waypoint(path, index)
+      and path < paths.size
+      and index < paths[path].size
+      and not is_position(steps.nearest_position(paths[path][index]))
+  }
+
   for path, waypoints in paths {
     if waypoints.find_where(at => not is_position(steps.nearest_position(at))) is some(index) {
       fail :bad_waypoint(path, index)
@@ -184,9 +232,14 @@ fn check_rounded(paths: [List<Position>], steps: Steps) fails Problem {
 fn profiles_of(wanted: Wanted, paths: [List<Position>], cutting: Cutting) -> List<Profile>
     fails Problem {
   claim succeeds or fails :too_many_points(_)
+  claim if succeeds {
+    every profile in result { profile.is_on_steps(wanted.steps.size) }
+  }
 
   var found = List<Profile>(), points_left: Int = cutting.max_points
   for waypoints in paths {
+    invariant every profile in found { profile.is_on_steps(wanted.steps.size) }
+
     if waypoints.is_empty() { continue }
 
     profile = Profile.new(wanted, waypoints, points_left) catch _ {
@@ -206,7 +259,8 @@ fn profiles_of(wanted: Wanted, paths: [List<Position>], cutting: Cutting) -> Lis
 
 fn add_levels(edit plan: Plan, take unfinished: List<Profile>, wanted: Wanted, cutting: Cutting)
     fails Problem {
-  proved require cutting.is_valid(), wanted.tolerance >= 0.0
+  proved require cutting.is_valid(), wanted.tolerance >= 0.0, identical(plan.steps, wanted.steps)
+  proved require every profile in unfinished { profile.is_on_steps(wanted.steps.size) }
 
   claim succeeds or fails :too_many_points(_)
   claim if succeeds { plan.extends(old plan, cutting.floor) }
@@ -214,26 +268,45 @@ fn add_levels(edit plan: Plan, take unfinished: List<Profile>, wanted: Wanted, c
   var count = 0, last_height = F64.infinity()
   while not unfinished.is_empty() {
     invariant plan.extends(old plan, cutting.floor)
+    invariant every profile in unfinished { profile.is_on_steps(wanted.steps.size) }
 
     count += 1
     level = cutting.level(count, wanted.tolerance)
 
     // A level goes up to a step, so that no point is below it. Two on one step count once.
-    height = larger(cutting.floor, wanted.steps.raised(level))
+    raised = wanted.steps.raised(level)
+    height = if raised >= cutting.floor { raised } else { cutting.floor }
     if cutting.resolution is none or height < last_height {
-      for edit profile in unfinished {
-        profile.prepare(wanted, height, cutting.max_points) catch _ {
-          fail :too_many_points(cutting.max_points)
-        }
-
-        plan.add_pass(profile, height)
-      }
+      add_level(edit plan, edit unfinished, wanted, height)
     }
 
     last_height = height
 
     // No wanted height is below the floor, so that level finishes every path.
     unfinished.retain(profile => profile.lowest < level - wanted.slack())
+  }
+}
+
+fn add_level(edit plan: Plan, edit unfinished: List<Profile>, wanted: Wanted, level: F64)
+    fails Problem {
+  proved require not level.is_nan(), identical(plan.steps, wanted.steps)
+  proved require every profile in unfinished { profile.is_on_steps(wanted.steps.size) }
+
+  claim succeeds or fails :too_many_points(_)
+  claim if succeeds { plan.extends(old plan, level) }
+  claim if succeeds {
+    every profile in unfinished { profile.is_on_steps(wanted.steps.size) }
+  }
+
+  for index in 0..unfinished.size {
+    invariant plan.extends(old plan, level)
+    invariant every profile in unfinished { profile.is_on_steps(wanted.steps.size) }
+
+    unfinished[index].prepare(wanted, level, plan.max_points) catch _ {
+      fail :too_many_points(plan.max_points)
+    }
+
+    plan.add_pass(unfinished[index], level)
   }
 }
 

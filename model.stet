@@ -14,7 +14,7 @@ import ./passes { Move, Plan }
 import ./problem { Problem }
 import ./profile as profiles { Profile }
 import ./search
-import ./steps as stepping { Steps }
+import ./steps as stepping { Steps, is_on_step, is_on_steps }
 import ./sweep
 import ./tip { Tip }
 import ./tree as trees { Tree }

@@ -4,7 +4,7 @@ import vectors { Vec3 }
 import ./geometry { Point, Position, larger, part_way }
 import ./problem { Problem }
 import ./profile as profiles { Course, Profile }
-import ./steps as stepping { Steps }
+import ./steps as stepping { Steps, is_on_step, is_on_steps }
 
 pub type Motion = travel | cut
 
@@ -15,7 +15,7 @@ pub type Plan {
   pub readonly moves: List<Move>,
   pub readonly max_points: Size,
   pub readonly travel_height: F64,
-  steps: Steps,
+  pub readonly steps: Steps,
 }
   claim @moves.size <= @max_points and has_no_repeats(@moves)
 
@@ -26,6 +26,12 @@ pub spec fn has_no_repeats(moves: [Move]) -> Bool {
 // A travel is at the travel height, and a cut is at the level or above.
 pub spec fn Move.keeps_to(self, travel_height: F64, level: F64) -> Bool {
   if @motion == :travel { identical(@to.z, travel_height) } else { @to.z >= level }
+}
+
+// It's on steps, apart from a height that was given, which is the travel height or the level.
+pub spec fn Move.keeps_to_steps(self, step: F64?, level: F64) -> Bool {
+  is_on_steps(@to.xy(), step)
+    and (@motion == :travel or identical(@to.z, level) or is_on_step(@to.z, step))
 }
 
 // From the move at `first` on, there's one at `start`, and then one at each course's end in turn.
@@ -40,13 +46,14 @@ spec fn ends_at(moves: [Move], at: Position) -> Bool {
   moves.last() is some(last) and (last.to.xy() == at or identical(last.to.xy(), at))
 }
 
-// It's the earlier plan with more moves, which keep to the level.
+// It's the earlier plan with more moves, which keep to the level and the steps.
 pub spec fn Plan.extends(self, earlier: Plan, level: F64) -> Bool {
   identical(self, Plan { ..earlier, moves: @moves })
     and earlier.moves.size <= @moves.size
     and identical(@moves[..earlier.moves.size], earlier.moves)
     and every index in earlier.moves.size..@moves.size {
       @moves[index].keeps_to(@travel_height, level)
+        and @moves[index].keeps_to_steps(@steps.size, level)
     }
 }
 
@@ -59,7 +66,7 @@ pub fn Plan.into_moves(take self) -> List<Move> { @moves }
 // Travels to the path's start, follows its profile wherever that's above the level, and goes up.
 // With steps, the level has to be on one, and the profile has to be prepared for it.
 pub fn Plan.add_pass(edit self, profile: Profile, level: F64) fails Problem {
-  proved require not level.is_nan()
+  proved require not level.is_nan(), profile.is_on_steps(@steps.size)
 
   claim succeeds or fails :too_many_points(_)
   claim if succeeds { @extends(old self, level) }
@@ -86,7 +93,7 @@ pub fn Plan.add_pass(edit self, profile: Profile, level: F64) fails Problem {
 }
 
 fn Plan.add_course(edit self, course: Course, level: F64) fails Problem {
-  proved require not level.is_nan()
+  proved require not level.is_nan(), course.is_on_steps(@steps.size)
 
   claim succeeds or fails :too_many_points(_)
   claim if succeeds {
@@ -103,7 +110,7 @@ fn Plan.add_course(edit self, course: Course, level: F64) fails Problem {
   @add_point(course.start, level)
   var previous = course.start
   for bend in course.bends {
-    invariant @extends(old self, level)
+    invariant @extends(old self, level) and is_on_steps(previous.xy(), @steps.size)
 
     @add_crossing(course, previous, bend, level)
     if @is_above(bend, level) { @add_point(bend, level) }
@@ -125,6 +132,7 @@ fn Plan.add_point(edit self, point: Point, level: F64) fails Problem {
 // Adds the point where the profile leaves the level or comes down to it, if it does on this move.
 fn Plan.add_crossing(edit self, course: Course, from: Point, to: Point, level: F64) fails Problem {
   proved require not level.is_nan()
+  proved require is_on_steps(from.xy(), @steps.size), is_on_steps(to.xy(), @steps.size)
 
   claim succeeds or fails :too_many_points(_)
   claim if succeeds { @extends(old self, level) }

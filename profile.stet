@@ -8,6 +8,7 @@
 
 import vectors { Vec3 }
 import ./geometry { Point, Position, larger, smaller }
+import ./steps { is_on_steps }
 import ./threading { Gate, Strip, Thread }
 import ./wanted { Leg, Probe, Wanted }
 
@@ -43,6 +44,17 @@ pub spec fn Course.is_leg(self, stops: [Position], index: Int) -> Bool {
     and identical(@end.xy(), stops[min(index + 1, stops.size - 1)])
 }
 
+pub spec fn Profile.is_on_steps(self, step: F64?) -> Bool {
+  every course in @courses { course.is_on_steps(step) }
+}
+
+// That's as seen from above.
+pub spec fn Course.is_on_steps(self, step: F64?) -> Bool {
+  is_on_steps(@start.xy(), step)
+    and is_on_steps(@end.xy(), step)
+    and every bend in @bends { is_on_steps(bend.xy(), step) }
+}
+
 pub type TooManyPoints {}
 
 // The share of a strip's leeway that the wanted height may stray from straight by, on either side.
@@ -65,13 +77,15 @@ pub fn Profile.new(wanted: Wanted, waypoints: [Position], max_size: Int) -> Prof
     result.follows(waypoints.map(at => wanted.steps.nearest_position(at)).deduped())
   }
 
+  claim if succeeds { result.is_on_steps(wanted.steps.size) }
+
   var stops = waypoints.map(at => wanted.steps.nearest_position(at))
   stops.dedup()
 
   var profile = Profile {}
   var arrival = anywhere
   for index in 0..max(stops.size - 1, 1) {
-    invariant profile.courses.size == index
+    invariant profile.courses.size == index and profile.is_on_steps(wanted.steps.size)
 
     leg = Leg { wanted, from: stops[index], to: stops[min(index + 1, stops.size - 1)] }
     (start, end) = (leg.probe(0.0), leg.probe(1.0))
@@ -99,7 +113,13 @@ pub fn Profile.new(wanted: Wanted, waypoints: [Position], max_size: Int) -> Prof
 // An even slope is one move on its own line. But a level that crosses it does so at a station,
 // which is off that line. So for the pass at such a level, it's given bends that clear its swath.
 pub fn Profile.prepare(edit self, wanted: Wanted, level: F64, max_size: Int) fails TooManyPoints {
+  proved require @is_on_steps(wanted.steps.size)
+
+  claim if succeeds { @is_on_steps(wanted.steps.size) }
+
   for index in @slopes {
+    invariant @is_on_steps(wanted.steps.size)
+
     edit course = @courses[index]
     if wanted.steps.reaches(smaller(course.start.z, course.end.z), level) {
       course.bends.clear()
@@ -116,6 +136,10 @@ fn course_of(leg: Leg, start: Probe, end: Probe, edit draft: Draft) -> (Course, 
     fails TooManyPoints {
   claim if succeeds {
     identical(result.0.start.xy(), leg.from) and identical(result.0.end.xy(), leg.to)
+  }
+
+  claim if succeeds {
+    every bend in result.0.bends { is_on_steps(bend.xy(), leg.wanted.steps.size) }
   }
 
   higher = larger(start.point.z, end.point.z)
@@ -178,6 +202,10 @@ fn Draft.is_unused(self) -> Bool { @thread.bends.is_empty() }
 // Returns the line's points from end to end, and the heights that the last may be moved to.
 fn Draft.follow(edit self, leg: Leg, start: Probe, end: Probe, peak: F64) -> (List<Point>, Gate)
     fails TooManyPoints {
+  claim if succeeds {
+    every point in result.0 { is_on_steps(point.xy(), leg.wanted.steps.size) }
+  }
+
   // A level that's at the peak hides every bend, however high.
   if peak <= @level { @level = F64.infinity() }
 

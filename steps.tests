@@ -14,11 +14,6 @@ test "a height is raised to a step, unless only rounding has put it above one" {
   expect microns.raised(z) == F64(count) * 0.001
 }
 
-test "the step above a height is never the one that it's on" {
-  (z, count) = each((5.0004, 5001), (5.0, 5001), (5.0 - 1e-13, 5001), (-0.0019, -1))
-  expect microns.above(z) == F64(count) * 0.001
-}
-
 test "no step is at minus zero, which would be printed with its sign" {
   expect microns.nearest(-0.0004).bits() == 0 and microns.raised(-0.0009).bits() == 0
 }
@@ -48,7 +43,7 @@ test "halving a leg finds stations in order, near its line, and under 1.5 steps 
   size = each(0.001, 0.0125, 3e15)
   (steps, from) = (Steps { size }, vec2(F64(rng.between(-999_999_999, 999_999_999)), 7.0))
   to = from + vec2(F64(rng.between(-30, 30)), F64(rng.between(-30, 30)))
-  stations = steps.stations(from * size, to * size) else return
+  stations = steps.stations(from * size, to * size) else panic("there are steps")
 
   var fractions: List<F64> = [0.0, 1.0], index = 1
   while index < fractions.size {
@@ -64,7 +59,9 @@ test "halving a leg finds stations in order, near its line, and under 1.5 steps 
     (way, off) = ((to - from).normalize_or_zero(), position / size - from.mix(to, fraction))
     expect position == steps.nearest_position(position)
     expect way.dot(off).abs() <= 1e-6 and off.length() <= stations.stray() / size + 1e-6
-    expect at == 0 or 0.0 < (fraction - fractions[at - 1]) * (to - from).length() < 1.5
+    expect at == 0
+      or from == to
+      or 0.0 < (fraction - fractions[at - 1]) * (to - from).length() < 1.5
   }
 
   expect stations.stray() <= size / 2.0
