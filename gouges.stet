@@ -6,8 +6,8 @@
 part of sweep
 
 // A move from `start` to `end`, which are places of the tip's lowest point. It may be shifted by
-// up to `stray` to either side.
-type Stroke { move: Move, start: Point, end: Point, slack: F64, stray: F64 }
+// up to `half_width` to either side.
+type Stroke { move: Move, start: Point, end: Point, slack: F64, half_width: F64 }
 
 // How far the move has to be raised to clear every triangle, given that it does at both ends. The
 // search stops early once it finds more than `enough`.
@@ -16,8 +16,8 @@ type Stroke { move: Move, start: Point, end: Point, slack: F64, stray: F64 }
 // The tip is taken to be that much narrower, so that rounding can't find a gouge all along a wall
 // where drops find none.
 //
-// With a `stray`, that's for the worst of the moves that are up to that far to either side. All of
-// their ends have to be clear.
+// With a `half_width`, that's for the worst of the moves that are up to that far to either side.
+// All of their ends have to be clear.
 pub fn gouge(
   tree: Tree,
   triangles: [Triangle],
@@ -26,12 +26,12 @@ pub fn gouge(
   end: Point,
   slack: F64,
   enough: F64,
-  stray: F64 = 0.0,
+  half_width: F64 = 0.0,
 ) -> F64 {
   // All of such a move is within the slack of its lower end, or above it.
   if (end - start).xy().length() <= slack { return 0.0 }
 
-  stroke = Stroke { move: Move.new(tip, start.xy(), end.xy()), start, end, slack, stray }
+  stroke = Stroke { move: Move.new(tip, start.xy(), end.xy()), start, end, slack, half_width }
   stroke.deepest(tree, triangles, stroke.ceiling(tree.bounds), 0.0, enough)
 }
 
@@ -62,7 +62,7 @@ fn Stroke.deepest(
 
 // The move goes no deeper than this into anything in the box.
 fn Stroke.ceiling(self, bounds: Bounds) -> F64 {
-  box = bounds.widened(@slack + @stray)
+  box = bounds.widened(@slack + @half_width)
   if_level = @move.ceiling(box) - smaller(@start.z, @end.z)
   climb = @end.z - @start.z
   if if_level <= 0.0 or climb == 0.0 { return if_level }
@@ -84,12 +84,12 @@ fn Stroke.depth_in(self, triangle: Triangle) -> F64 {
   reach = stretch * (tip.radius + features.reach_with_margin(tip, triangle)) / 2.0
 
   narrowed = Narrowed { tip, stretch, reach }
-  if @stray == 0.0 { return narrowed.depth_in(triangle.corners(), @start, @end) }
+  if @half_width == 0.0 { return narrowed.depth_in(triangle.corners(), @start, @end) }
 
   // The worst move is at a side of the swath that the triangle reaches, or right under a corner.
   corners = arrays.map(triangle.corners(), corner => @move.relative(corner))
   var deepest = -F64.infinity()
-  for side in [-@stray, @stray] {
+  for side in [-@half_width, @half_width] {
     if corners.any(corner => corner.y / side >= 1.0) {
       (start, end) = @shifted(side)
       deepest = larger(narrowed.depth_in(corners, start, end), deepest)
@@ -97,7 +97,7 @@ fn Stroke.depth_in(self, triangle: Triangle) -> F64 {
   }
 
   for corner in corners {
-    if corner.y.abs() < @stray {
+    if corner.y.abs() < @half_width {
       (start, end) = @shifted(corner.y)
       (a, b) = (seen_from(start, corner, stretch), seen_from(end, corner, stretch))
       deepest = larger(features.height_on_segment(tip, reach, a, b), deepest)

@@ -151,8 +151,8 @@ internal fn Model.gouge(
   end: Point,
   slack: F64,
   enough: F64,
-  stray: F64,
+  half_width: F64,
 ) -> F64 {
   tree = @tree else return 0.0
-  sweep.gouge(tree, @triangles, tip, start, end, slack, enough, stray)
+  sweep.gouge(tree, @triangles, tip, start, end, slack, enough, half_width)
 }

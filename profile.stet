@@ -100,7 +100,7 @@ pub fn Profile.new(wanted: Wanted, waypoints: [Position], max_size: Int) -> Prof
 
     arrival = Gate { ..ending, fraction: 0.0 }
     profile.size += draft.size + 1
-    if draft.is_unused() and course.start.z != course.end.z and leg.on_steps().stray > 0.0 {
+    if draft.is_unused() and course.start.z != course.end.z and leg.on_steps().half_width > 0.0 {
       profile.slopes.push(index)
     }
 
@@ -210,7 +210,7 @@ fn Draft.follow(edit self, leg: Leg, start: Probe, end: Probe, peak: F64) -> (Li
   if peak <= @level { @level = F64.infinity() }
 
   swath = leg.on_steps()
-  if swath.stray == 0.0 {
+  if swath.half_width == 0.0 {
     @add_strips(swath, start, end)
   } else {
     @add_strips(swath, swath.probe(0.0), swath.probe(1.0))

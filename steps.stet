@@ -93,8 +93,8 @@ pub fn Steps.stations(self, from: Position, to: Position) -> Stations? {
   Stations { size, start, span: end - start }
 }
 
-// No station is further than this from the leg's line.
-pub fn Stations.stray(self) -> F64 {
+// The stations are in a swath that reaches this far to either side of the leg's line.
+pub fn Stations.half_width(self) -> F64 {
   if @span.x == 0.0 or @span.y == 0.0 or @span.x.abs() == @span.y.abs() { return 0.0 }
 
   @size / 2.0 * @last() / @span.length()

@@ -58,11 +58,11 @@ test "halving a leg finds stations in order, near its line, and under 1.5 steps 
     position = stations.position_at(fraction)
     (way, off) = ((to - from).normalize_or_zero(), position / size - from.mix(to, fraction))
     expect position == steps.nearest_position(position)
-    expect way.dot(off).abs() <= 1e-6 and off.length() <= stations.stray() / size + 1e-6
+    expect way.dot(off).abs() <= 1e-6 and off.length() <= stations.half_width() / size + 1e-6
     expect at == 0
       or from == to
       or 0.0 < (fraction - fractions[at - 1]) * (to - from).length() < 1.5
   }
 
-  expect stations.stray() <= size / 2.0
+  expect stations.half_width() <= size / 2.0
 }

@@ -6,9 +6,15 @@ import ./search
 import ./tests/scenes { any_point, any_position, any_solid, heap, one_of, terrain }
 import ./tree as trees
 
-fn gouge_in(triangles: [Triangle], tip: Tip, start: Point, end: Point, stray: F64 = 0.0) -> F64 {
+fn gouge_in(
+  triangles: [Triangle],
+  tip: Tip,
+  start: Point,
+  end: Point,
+  half_width: F64 = 0.0,
+) -> F64 {
   tree = trees.build(triangles) else panic("there are no triangles")
-  gouge(tree, triangles, tip, start, end, 1e-12, F64.infinity(), stray)
+  gouge(tree, triangles, tip, start, end, 1e-12, F64.infinity(), half_width)
 }
 
 fn height_over(triangles: [Triangle], tip: Tip, from: Position, to: Position) -> F64 {
@@ -117,14 +123,14 @@ fn depth_by_moves(triangle: Triangle, tip: Tip, start: Point, end: Point, aside:
 test "a swath's gouge is that of the worst move in it" (seed: u64) {
   var rng = random.new(seed)
   triangles = if rng.chance(0.5) { heap(edit rng, 4) } else { terrain(edit rng) }
-  (tip, stray) = (any_solid(edit rng).tip(), one_of(edit rng, [1.0, 0.1, 1e-4]))
+  (tip, half_width) = (any_solid(edit rng).tip(), one_of(edit rng, [1.0, 0.1, 1e-4]))
   (from, to) = (any_point(edit rng).xy() * 2.0, any_point(edit rng).xy() * 2.0)
-  aside = (to - from).normalize_or_zero().perpendicular() * stray
+  aside = (to - from).normalize_or_zero().perpendicular() * half_width
   [start, end] = [from, to].map(at => {
     Vec3.of(at, max(height_over(triangles, tip, at - aside, at + aside), -4.0))
   }) else panic("a move has two ends")
 
-  found = gouge_in(triangles, tip, start, end, stray)
+  found = gouge_in(triangles, tip, start, end, half_width)
   depths = triangles.map(triangle => depth_by_moves(triangle, tip, start, end, aside))
   expect found.is_near(depths.max() else 0.0, 1e-7)
 }

@@ -28,7 +28,7 @@ pub data Leg {
   // With these, a pass may only bend at a station.
   stations: Stations? = none,
   // What's wanted at each place is the highest that's wanted up to this far to either side.
-  stray: F64 = 0.0,
+  half_width: F64 = 0.0,
 }
 
 // The wanted height at some fraction of the way along a leg. It has no triangle on the floor.
@@ -41,7 +41,7 @@ pub fn Wanted.slack(self) -> F64 { @tolerance / 4.0 }
 // Any depth that's more than `enough` may be returned in place of the greatest.
 pub fn Leg.gouge(self, start: Point, end: Point, enough: F64 = F64.infinity()) -> F64 {
   (lift, slack) = (vec3(0.0, 0.0, @wanted.lift), @wanted.tolerance / 32.0)
-  @wanted.model.gouge(@wanted.tip, start - lift, end - lift, slack, enough, @stray)
+  @wanted.model.gouge(@wanted.tip, start - lift, end - lift, slack, enough, @half_width)
 }
 
 // Whether a triangle alone makes the wanted height at least `z`. The tip is taken to be a little
@@ -49,7 +49,7 @@ pub fn Leg.gouge(self, start: Point, end: Point, enough: F64 = F64.infinity()) -
 fn Leg.holds(self, index: Size?, at: Position, z: F64) -> Bool {
   triangle = @wanted.model.triangles[index else return false]
   wider = @wanted.tip.enlarged(@wanted.tolerance / 8.0) else @wanted.tip
-  height = if @stray == 0.0 {
+  height = if @half_width == 0.0 {
     search.height_on(wider, at, triangle)
   } else {
     sweep.height_across(wider, at - @aside(), at + @aside(), triangle)
@@ -61,10 +61,10 @@ fn Leg.holds(self, index: Size?, at: Position, z: F64) -> Bool {
 // The same leg, for a pass whose bends have to be on steps, and so may be off its line.
 pub fn Leg.on_steps(self) -> Leg {
   stations = @wanted.steps.stations(@from, @to) else return self
-  Leg { ..self, stations, stray: stations.stray() }
+  Leg { ..self, stations, half_width: stations.half_width() }
 }
 
-fn Leg.aside(self) -> Position { (@to - @from).perpendicular() * (@stray / @length()) }
+fn Leg.aside(self) -> Position { (@to - @from).perpendicular() * (@half_width / @length()) }
 
 pub fn Leg.length(self) -> F64 { (@to - @from).length() }
 
@@ -81,7 +81,7 @@ pub fn Leg.bend(self, fraction: F64, z: F64) -> Point {
 
 pub fn Leg.probe(self, fraction: F64) -> Probe {
   floor = @point(fraction, @wanted.floor)
-  highest = if @stray == 0.0 {
+  highest = if @half_width == 0.0 {
     @wanted.model.hold(@wanted.tip, floor.xy())
   } else {
     @wanted.model.hold_across(@wanted.tip, floor.xy() - @aside(), floor.xy() + @aside())
