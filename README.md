@@ -47,12 +47,15 @@ fn main() {
   top = vec3(0.0, 0.0, 8.0)
   model = Model.new(List.filled_by(4, i => Triangle { a: base[i], b: base[(i + 1) % 4], c: top }))
 
+  // The machine moves in steps of this size, which three decimals print exactly.
+  resolution = 0.001
+
   // Take off 2 at a time. The allowance is only for the model, so the floor is raised too.
-  rough = Cutting { top: 10.0, floor: 0.5, depth: 2.0, allowance: 0.5, accuracy: 0.1, clearance: 3.0 }
+  rough = Cutting { top: 10.0, floor: 0.5, depth: 2.0, allowance: 0.5, accuracy: 0.1, clearance: 3.0, resolution }
   roughing = model.plan_cut(Tip.flat(3.0), [zigzag(11)], rough)
 
   // Little is left by then, so go the whole depth in one pass, with close rows.
-  finish = Cutting { top: 10.0, floor: 0.0, depth: 10.0, accuracy: 0.01, clearance: 3.0 }
+  finish = Cutting { top: 10.0, floor: 0.0, depth: 10.0, accuracy: 0.01, clearance: 3.0, resolution }
   finishing = model.plan_cut(Tip.round(1.5), [zigzag(101)], finish)
 
   // Each cut is a job of its own, since the tip is changed between them.
@@ -60,7 +63,7 @@ fn main() {
     Console.print("({name})")
     for move in moves {
       command = if move.motion == :cut { "G1" } else { "G0" }
-      Console.print("{command} X{move.to.x.to_fixed(4)} Y{move.to.y.to_fixed(4)} Z{move.to.z.to_fixed(4)}")
+      Console.print("{command} X{move.to.x.to_fixed(3)} Y{move.to.y.to_fixed(3)} Z{move.to.z.to_fixed(3)}")
     }
   }
 }
@@ -98,6 +101,7 @@ A call fails with a `Problem` for a NaN, a coordinate beyond ±10^25, a radius o
 | `accuracy` | How much more than that may be left, to save points. |
 | `clearance` | How far to travel above the stock and the model. |
 | `max_points` | A cut that needs more is refused. It's ten million unless you set it. |
+| `resolution` | The size of the machine's steps. There's none unless you set it. |
 
 **Levels** are the top less one depth, less two, and so on, and last the floor. Each path gets its pass at one level, in order, before the next level starts. A path gets no more passes after one where the model held the tip at or above the level all the way. Dips narrower than the accuracy may not count.
 
@@ -107,9 +111,15 @@ A call fails with a `Problem` for a NaN, a coordinate beyond ±10^25, a radius o
 
 **Travel** is at the clearance above the top, or above the model's highest corner plus the lift if that's more. For each pass, the tip travels to above the first waypoint, cuts straight down, cuts the pass, and travels straight up. No point is repeated at once.
 
+**With a resolution,** every coordinate is a whole multiple of it, and the rules above hold of those very points. Set it rather than rounding a cut yourself, which can gouge the model.
+- Waypoints go to the nearest step, and halfway goes away from zero. The path runs through the rounded ones, and neighbors that fall together count once.
+- **A pass's heights go up to a step,** since the nearest could be inside the model, or below the level or the floor. Over a face at 5.0004, with steps of 0.001, the pass is at 5.001. An even leg is still one move, less than a step above the wanted height. Levels that go to the same step count once.
+- Travel is at the nearest step, or else the first that's above the stock and every pass.
+- Between waypoints, a point may be up to a step from the path's line. So a wanted height up to a step to either side counts for the accuracy, and a slanting leg may go over a wall that it passes that closely. To go down beside one, stay a step further away, after rounding.
+
 **A cut's tolerance** is 10^-12 of the largest coordinate plus the enlarged radius. That counts the waypoints, the top, the floor and the travel height, as well as the model. To go down beside a wall, stay that much further away than the enlarged radius.
 
-A cut fails with a `Problem` for a NaN; a setting, waypoint, travel height or enlarged radius beyond ±10^25; a depth or clearance that isn't above 0; a negative allowance; a floor above the top; an accuracy under 1,000 times its tolerance; or more than `max_points`.
+A cut fails with a `Problem` for a NaN; a setting, waypoint, travel height or enlarged radius beyond ±10^25; a depth or clearance that isn't above 0; a negative allowance; a floor above the top; an accuracy under 1,000 times its tolerance; or more than `max_points`. With a resolution, it also fails if that isn't above 0 or is under 1,000 times the tolerance, if the accuracy is under four steps, or if the depth is under one.
 
 ## Speed
 bench/main.stet times a hilly surface of a million triangles. The model takes 0.2 s and about 200 MB to make. On one core, a drop takes about 2 µs if the tip covers a few triangles, and 4 to 17 µs if it covers 3,000. A path's sample takes about one and a half times that.

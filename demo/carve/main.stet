@@ -3,6 +3,9 @@
 import tipdrop { Cutting, Model, Move, Position, Tip, Triangle }
 import vectors { vec2, vec3 }
 
+// The machine moves in steps of this size, which three decimals print exactly.
+const resolution = 0.001
+
 // It's 20 wide and 8 high.
 fn pyramid() -> Model {
   base = [
@@ -31,6 +34,7 @@ fn rough(model: Model) -> List<Move> {
     allowance: 0.5,
     accuracy: 0.1,
     clearance: 3.0,
+    resolution,
   }
 
   model.plan_cut(Tip.flat(3.0), [zigzag(11)], cutting)
@@ -38,13 +42,21 @@ fn rough(model: Model) -> List<Move> {
 
 // Little is left by then, so a small ball goes the whole depth in one pass, with close rows.
 fn finish(model: Model) -> List<Move> {
-  cutting = Cutting { top: 10.0, floor: 0.0, depth: 10.0, accuracy: 0.01, clearance: 3.0 }
+  cutting = Cutting {
+    top: 10.0,
+    floor: 0.0,
+    depth: 10.0,
+    accuracy: 0.01,
+    clearance: 3.0,
+    resolution,
+  }
+
   model.plan_cut(Tip.round(1.5), [zigzag(101)], cutting)
 }
 
 fn g_code(move: Move) -> Text {
   command = if move.motion == :cut { "G1" } else { "G0" }
-  "{command} X{move.to.x.to_fixed(4)} Y{move.to.y.to_fixed(4)} Z{move.to.z.to_fixed(4)}"
+  "{command} X{move.to.x.to_fixed(3)} Y{move.to.y.to_fixed(3)} Z{move.to.z.to_fixed(3)}"
 }
 
 fn main() {
