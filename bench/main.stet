@@ -61,6 +61,12 @@ fn time_tip(name: Str, model: Model, tip: Tip, positions: [Position]) {
   cut_start = Clock.monotonic()
   points = model.plan_cut(tip, [waypoints], cutting).size
   Console.print("    a cut of {points} points along it: {Clock.monotonic() - cut_start}")
+
+  // Slanting rows are the slowest on steps, since their points can't stay on their lines.
+  slanting = waypoints.map(at => at + vec2(0.0, at.x / 300.0))
+  steps_start = Clock.monotonic()
+  stepped = model.plan_cut(tip, [slanting], Cutting { ..cutting, resolution: 0.001 }).size
+  Console.print("    {stepped} points, slanting and on steps: {Clock.monotonic() - steps_start}")
 }
 
 fn micros_each(start: MonotonicTime, count: Int) -> Text {

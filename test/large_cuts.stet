@@ -19,7 +19,8 @@ fn on_dome(ring: Int, sector: Int) -> Point {
   vec3(up.cos() * around.cos(), up.cos() * around.sin(), up.sin()) * 15.0 + vec3(0.0, 0.0, 10.0)
 }
 
-fn has_small_raster() -> Bool {
+// The raster is turned by that many radians.
+fn has_small_raster(angle: F64, resolution: F64?) -> Bool {
   var triangles = square(60.0, 0.0) + square(25.0, 10.0)
   for i in 0..40 * 160 {
     (ring, sector) = (i / 160, i % 160)
@@ -37,8 +38,9 @@ fn has_small_raster() -> Bool {
     322,
     i => vec2(if i % 4 is 1 | 2 { 40.0 } else { -40.0 }, F64(i / 2) / 2.0 - 40.0),
   )
-  cutting = Cutting { ..usual, top: 25.0, depth: 25.0 }
-  Model.new(triangles).plan_cut(Tip.round(3.0), [path], cutting).size <= 20_000
+  turned = path.map(at => at.rotate(vec2(angle.cos(), angle.sin())))
+  cutting = Cutting { ..usual, top: 25.0, depth: 25.0, resolution }
+  Model.new(triangles).plan_cut(Tip.round(3.0), [turned], cutting).size <= 20_000
 }
 
 // Returns none if there are too many points.
@@ -63,11 +65,20 @@ fn check(name: Str, holds: fn() -> Bool fails tipdrop.Problem) {
 }
 
 fn main() {
-  check("a finishing raster", has_small_raster)
+  check("a finishing raster", () => has_small_raster(0.0, none))
+  check("the raster on steps", () => has_small_raster(0.0, 0.001))
+  check("a slanting raster on the coarsest steps", () => has_small_raster(0.5, 0.0025))
   check("a depth of 1e-12", () => points_over_slab(Cutting { ..usual, depth: 1e-12 }) is none)
 
   // Below the slab's top, each pass has eight points.
   fine = Cutting { ..usual, top: 5.0, depth: 5.0 / 1_250_000.0 }
   check("ten million points", () => points_over_slab(fine) == 10_000_000)
   check("one pass more", () => points_over_slab(Cutting { ..fine, top: 5.0 + fine.depth }) is none)
+
+  stepped = Cutting { ..fine, resolution: fine.depth }
+  check("ten million points on steps", () => points_over_slab(stepped) == 10_000_000)
+  check(
+    "one point too many",
+    () => points_over_slab(Cutting { ..stepped, max_points: 9_999_999 }) is none,
+  )
 }
