@@ -287,7 +287,7 @@ fn add_levels(edit plan: Plan, take unfinished: List<Profile>, wanted: Wanted, c
   }
 }
 
-fn add_level(edit plan: Plan, edit unfinished: List<Profile>, wanted: Wanted, level: F64)
+inline fn add_level(edit plan: Plan, edit unfinished: List<Profile>, wanted: Wanted, level: F64)
     fails Problem {
   proved require not level.is_nan(), identical(plan.steps, wanted.steps)
   proved require every profile in unfinished { profile.is_on_steps(wanted.steps.size) }

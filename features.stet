@@ -51,7 +51,7 @@ pub fn height(tip: Tip, at: Position, triangle: Triangle) -> F64 {
 }
 
 // The same for a tip at the origin, and a line from one point to another.
-pub fn height_on_segment(tip: Tip, reach: F64, start: Point, end: Point) -> F64 {
+pub inline fn height_on_segment(tip: Tip, reach: F64, start: Point, end: Point) -> F64 {
   at = vec2(0.0, 0.0)
   touches = [
     touch_corner(tip, at, reach, start),

@@ -47,7 +47,14 @@ fn Stroke.deepest(
   // Without the slack, rounding could have a flat tip try every triangle of a level floor.
   if known > enough or ceiling <= known + @slack { return known }
 
-  halves = tree.halves else return larger(@depth_in(triangles[tree.first]), known)
+  halves = tree.halves else {
+    triangle = triangles[tree.first]
+    if @half_width > 0.0 {
+      return larger(@depth_across(triangle, @reach(triangle)), known)
+    }
+
+    return larger(@depth_in(triangle, @reach(triangle)), known)
+  }
 
   // The more promising half goes first, so that it may rule out the other.
   (one, other) = (@ceiling(halves.one.bounds), @ceiling(halves.other.bounds))
@@ -75,64 +82,61 @@ fn Stroke.ceiling(self, bounds: Bounds) -> F64 {
   smaller(box.top - rise - @start.z - climb * ((downhill - ahead) / @move.length), if_level)
 }
 
-fn Stroke.depth_in(self, triangle: Triangle) -> F64 {
-  // Moving everything away from the axis narrows the tip, and leaves its point and rim as high.
-  tip = @move.tip
-  stretch = 1.0 + @slack / tip.radius
-
-  // What's at the rim is still touched, though from less far than in a drop.
-  reach = stretch * (tip.radius + features.reach_with_margin(tip, triangle)) / 2.0
-
-  narrowed = Narrowed { tip, stretch, reach }
-  if @half_width == 0.0 { return narrowed.depth_in(triangle.corners(), @start, @end) }
-
-  // The worst move is at a side of the swath that the triangle reaches, or right under a corner.
-  corners = arrays.map(triangle.corners(), corner => @move.relative(corner))
-  var deepest = -F64.infinity()
-  for side in [-@half_width, @half_width] {
-    if corners.any(corner => corner.y / side >= 1.0) {
-      (start, end) = @shifted(side)
-      deepest = larger(narrowed.depth_in(corners, start, end), deepest)
-    }
-  }
-
-  for corner in corners {
-    if corner.y.abs() < @half_width {
-      (start, end) = @shifted(corner.y)
-      (a, b) = (seen_from(start, corner, stretch), seen_from(end, corner, stretch))
-      deepest = larger(features.height_on_segment(tip, reach, a, b), deepest)
-    }
-  }
-
-  deepest
-}
-
-// The ends of the move that's this far to one side, with x along the move and y across it.
-fn Stroke.shifted(self, aside: F64) -> (Point, Point) {
-  (vec3(0.0, aside, @start.z), vec3(@move.length, aside, @end.z))
-}
-
-// A tip that sees everything `stretch` times as far from its axis.
-type Narrowed { tip: Tip, stretch: F64, reach: F64 }
-
 // The prism's two ends are known to be clear, which leaves its three sides.
-fn Narrowed.depth_in(self, corners: [Point; 3], start: Point, end: Point) -> F64 {
+simd fn Stroke.depth_in(self, triangle: Triangle, reach: F64) -> F64 {
+  (tip, stretch) = (@move.tip, @stretch())
+  corners = triangle.corners()
   var deepest = -F64.infinity()
   for index, corner in corners {
     next = corners[(index + 1) % 3]
-    (a, b) = (seen_from(start, corner, @stretch), seen_from(end, corner, @stretch))
-    (c, d) = (seen_from(end, next, @stretch), seen_from(start, next, @stretch))
+    (a, b) = (seen_from(@start, corner, stretch), seen_from(@end, corner, stretch))
+    (c, d) = (seen_from(@end, next, stretch), seen_from(@start, next, stretch))
     for depth in [
-      features.height_on_segment(@tip, @reach, a, b),
-      features.height_on_segment(@tip, @reach, a, c),
-      features.height_on_face(@tip, Triangle { a, b, c }),
-      features.height_on_face(@tip, Triangle { a, b: c, c: d }),
+      features.height_on_segment(tip, reach, a, b),
+      features.height_on_segment(tip, reach, a, c),
+      features.height_on_face(tip, Triangle { a, b, c }),
+      features.height_on_face(tip, Triangle { a, b: c, c: d }),
     ] {
       deepest = larger(depth, deepest)
     }
   }
 
   deepest
+}
+
+// The worst move is at a side of the swath that the triangle reaches, or right under a corner.
+fn Stroke.depth_across(self, triangle: Triangle, reach: F64) -> F64 {
+  (a, b, c) = (@move.relative(triangle.a), @move.relative(triangle.b), @move.relative(triangle.c))
+  var deepest = -F64.infinity()
+  for side in [-@half_width, @half_width] {
+    if [a, b, c].any(corner => corner.y / side >= 1.0) {
+      deepest = larger(@shifted(side).depth_in(Triangle { a, b, c }, reach), deepest)
+    }
+  }
+
+  for corner in [a, b, c] {
+    if corner.y.abs() < @half_width {
+      under = @shifted(corner.y)
+      (from, to) =
+        (seen_from(under.start, corner, @stretch()), seen_from(under.end, corner, @stretch()))
+      deepest = larger(features.height_on_segment(@move.tip, reach, from, to), deepest)
+    }
+  }
+
+  deepest
+}
+
+// The stroke that's this far to one side. Its ends have x along the move, and y across it.
+fn Stroke.shifted(self, aside: F64) -> Stroke {
+  Stroke { ..self, start: vec3(0.0, aside, @start.z), end: vec3(@move.length, aside, @end.z) }
+}
+
+// Moving everything away from the axis narrows the tip, and leaves its point and rim as high.
+fn Stroke.stretch(self) -> F64 { 1.0 + @slack / @move.tip.radius }
+
+// What's at the rim is still touched, though from less far than in a drop.
+fn Stroke.reach(self, triangle: Triangle) -> F64 {
+  @stretch() * (@move.tip.radius + features.reach_with_margin(@move.tip, triangle)) / 2.0
 }
 
 fn seen_from(place: Point, point: Point, stretch: F64) -> Point {

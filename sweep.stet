@@ -6,7 +6,6 @@
 
 part gouges, swaths, proofs/sweep
 
-import arrays
 import vectors { vec2, vec3 }
 import ./bounds as boxes { Bounds }
 import ./features
