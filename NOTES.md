@@ -38,6 +38,6 @@
 - A pass stays below the travel height, even if the accuracy is more than the clearance. A clearance that rounding would lose is raised to a small part of the tolerance.
 - If a pass starts where the last one ended, the tip still goes up to the travel height between them, and that point is given once.
 - A cut's settings are checked even if it has no paths. Bad settings are reported first, then an accuracy or a depth that's too small for the resolution, then a bad waypoint, too fine an accuracy, and too fine a resolution.
-- The travel height goes to the nearest step, unless that wouldn't be above the stock's top and every pass. Then it's the first step that is.
+- With a small clearance, the travel height's step is above the highest that any pass could be, which is the first level or the model's highest corner plus the lift, even if no path goes there.
 - A number that's halfway between two steps but for its last digits, as 1.0005 is with steps of 0.001, counts as halfway. A height that's over a step by a quarter of the tolerance or less counts as on it.
 - A waypoint or a travel height that rounds to beyond the limits for coordinates is refused. The tolerance goes by the numbers before they're rounded.

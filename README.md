@@ -128,6 +128,8 @@ How tall a model is makes little difference. What costs is how many triangles ha
 
 A cut is planned on one core. A finishing raster of 161 lines over a dome of 12,800 triangles takes about a second, and has 8,300 points. On the million triangles, a point takes 0.1 to 0.6 ms. Each path is worked out once, so more levels cost almost nothing. On curves, an accuracy that's 100 times finer gives up to 10 times the points, and a cut that's far too fine can take minutes to reach `max_points`. Ten million points take 250 MB, or about 1 GB if each is a waypoint.
 
+A resolution adds up to a tenth to the points if the accuracy is ten steps, and up to a quarter if it's four. Legs along an axis or a diagonal take about as long. Other legs take up to twice as long, since they have to clear the model to either side too. An even slope among those takes three times as long if levels cross it, and may get a tiny step up or down at its waypoints in those passes.
+
 ## What's proved
 These hold for every call that returns, with rounding taken into account. What's said of a contact holds for `drop`, `drop_all` and each sample of a path.
 
@@ -153,9 +155,12 @@ The first and the last are proved for a radius of 10^-12 or more, and tested bel
 **Cuts.** What's proved is the form of a cut. That it clears the model, and is accurate, is only tested.
 - No point is below the floor or repeated at once, and there are no more than `max_points`.
 - All travel is at one height, which is no lower than the stock's top.
-- Given its path and its level, a pass has a point at each waypoint in order, and no cut below the level. Which passes there are, and their levels, is only tested.
+- Given its path and its level, a pass has a point at each waypoint in order, and no cut below the level. With a resolution, those are the rounded ones. Which passes there are, and their levels, is only tested.
+- With a resolution, each coordinate is a whole number times it, or else is a height that's exactly the floor. That such a floor is on a step to within the tolerance, and that no x or y is a NaN, is only tested.
+- For a number of the cut's own size, rounding moves it by at most 0.5001 of a step. Raising it to a step moves it up by at most 1.001 steps, and down by at most half the tolerance. Which numbers get which, and where halfway goes, is only tested.
 - A setting that's a NaN, beyond the limits or of the wrong sign is refused, and so is a floor above the top. No other cut is refused for those reasons.
-- A cut with a bad waypoint is refused, and a waypoint that's named as bad really is.
+- Otherwise, an accuracy under four steps or a depth under one is refused, and no other cut is refused for those reasons.
+- A cut with a bad waypoint is refused, and a waypoint that's named as bad really is, before or after rounding.
 
 **Calls.**
 - The tolerance is what the table above says.
@@ -173,6 +178,7 @@ The first and the last are proved for a radius of 10^-12 or more, and tested bel
 - That a search has few boxes to open, on surfaces of any height and with stray triangles far away.
 - That all along a cut's moves, the tip stays the allowance from every triangle. The slow search judges that over whole moves, on slivers, walls and contacts at the rim, at any size.
 - That a pass goes forward along its lines, is nowhere below the wanted height, and is within the accuracy. Drops judge that on random models, with needles and specks for tips, and down to the finest accuracy.
+- That both of those hold on a machine's steps, from the coarsest to the finest, and beside walls and spikes that only a point off the path's line could hit.
 - That an even leg is one move, that a cut has few points, and that a path is finished as early as it should be, and no earlier.
 - A cut's levels and their order, its travel height, and that it goes straight down and up.
 - A cut's other refusals, that it's accepted if it just fits in `max_points`, and that `plan_cut` ends without a panic.
