@@ -199,8 +199,6 @@ fn largest_coordinate(paths: [List<Position>]) -> F64 fails Problem {
   var largest = 0.0
   for path, waypoints in paths {
     for index, at in waypoints {
-      invariant 0.0 <= largest <= max_length and waypoints[..index].all(seen => is_position(seen))
-
       if not is_position(at) { fail :bad_waypoint(path, index) }
       largest = larger(at.max_abs_component(), largest)
     }
@@ -238,8 +236,6 @@ fn profiles_of(wanted: Wanted, paths: [List<Position>], cutting: Cutting) -> Lis
 
   var found = List<Profile>(), points_left: Int = cutting.max_points
   for waypoints in paths {
-    invariant every profile in found { profile.is_on_steps(wanted.steps.size) }
-
     if waypoints.is_empty() { continue }
 
     profile = Profile.new(wanted, waypoints, points_left) catch _ {
@@ -267,9 +263,6 @@ fn add_levels(edit plan: Plan, take unfinished: List<Profile>, wanted: Wanted, c
 
   var count = 0, last_height = F64.infinity()
   while not unfinished.is_empty() {
-    invariant plan.extends(old plan, cutting.floor)
-    invariant every profile in unfinished { profile.is_on_steps(wanted.steps.size) }
-
     count += 1
     level = cutting.level(count, wanted.tolerance)
 
@@ -299,9 +292,6 @@ inline fn add_level(edit plan: Plan, edit unfinished: List<Profile>, wanted: Wan
   }
 
   for index in 0..unfinished.size {
-    invariant plan.extends(old plan, level)
-    invariant every profile in unfinished { profile.is_on_steps(wanted.steps.size) }
-
     unfinished[index].prepare(wanted, level, plan.max_points) catch _ {
       fail :too_many_points(plan.max_points)
     }

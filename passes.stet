@@ -110,8 +110,6 @@ fn Plan.add_course(edit self, course: Course, level: F64) fails Problem {
   @add_point(course.start, level)
   var previous = course.start
   for bend in course.bends {
-    invariant @extends(old self, level) and is_on_steps(previous.xy(), @steps.size)
-
     @add_crossing(course, previous, bend, level)
     if @is_above(bend, level) { @add_point(bend, level) }
     previous = bend

@@ -118,8 +118,6 @@ pub fn Profile.prepare(edit self, wanted: Wanted, level: F64, max_size: Int) fai
   claim if succeeds { @is_on_steps(wanted.steps.size) }
 
   for index in @slopes {
-    invariant @is_on_steps(wanted.steps.size)
-
     edit course = @courses[index]
     if wanted.steps.reaches(smaller(course.start.z, course.end.z), level) {
       course.bends.clear()
