@@ -128,7 +128,7 @@ How tall a model is makes little difference. What costs is how many triangles ha
 
 A cut is planned on one core. A finishing raster of 161 lines over a dome of 12,800 triangles takes about a second, and has 8,300 points. On the million triangles, a point takes 0.1 to 0.6 ms. Each path is worked out once, so more levels cost almost nothing. On curves, an accuracy that's 100 times finer gives up to 10 times the points, and a cut that's far too fine can take minutes to reach `max_points`. Ten million points take 250 MB, or about 1 GB if each is a waypoint.
 
-A resolution adds up to a tenth to the points if the accuracy is ten steps, and up to a quarter if it's four. Legs along an axis or a diagonal take about as long. Other legs take up to twice as long, since they have to clear the model to either side too. An even slope among those takes three times as long if levels cross it, and may get a tiny step up or down at its waypoints in those passes.
+On curves, a resolution adds about a tenth to the points if the accuracy is ten steps, and a quarter if it's four. Legs along an axis or a diagonal take about as long. Other legs take up to about twice as long, since they have to clear the model to either side too. An even slope among those takes three times as long if levels cross it, and may get a tiny step up or down at its waypoints in those passes.
 
 ## What's proved
 These hold for every call that returns, with rounding taken into account. What's said of a contact holds for `drop`, `drop_all` and each sample of a path.
