@@ -131,7 +131,7 @@ A cut is planned on one core. A finishing raster of 161 lines over a dome of 12,
 On curves, a resolution adds about a tenth to the points if the accuracy is ten steps, and a quarter if it's four. Legs along an axis or a diagonal take about as long. Other legs take up to about twice as long, since they have to clear the model to either side too. An even slope among those takes three times as long if levels cross it, and may get a tiny step up or down at its waypoints in those passes.
 
 ## What's proved
-These hold for every call that returns, with rounding taken into account. What's said of a contact holds for `drop`, `drop_all` and each sample of a path.
+These hold for every call that returns, with rounding taken into account. What's said of a contact holds for `drop`, `drop_all` and each sample of a trace.
 
 **Against the tip as a solid.** meaning.stet describes it apart from the solvers, and proved.stet has these laws.
 - No corner of any triangle is inside the tip by more than the tolerance, and none is that far within the rim at a miss. For the rest of a triangle, that's only tested.
@@ -140,31 +140,32 @@ These hold for every call that returns, with rounding taken into account. What's
 
 The first and the last are proved for a radius of 10^-12 or more, and tested below that. They take a cone by its slope, and working that out from its angle is only tested.
 
-**Given the height on each single triangle,** as the package works it out from its features and caps it by its box:
-- The height is the greatest of any triangle in the model, so the search never passes over one that matters. A position is a miss exactly when the tip misses each triangle.
+**Choosing among triangles.** These take the height on each single triangle as the package works it out.
+- The height is the greatest of any triangle in the model, so the search never skips one that matters. A position is a miss exactly when the tip misses each triangle.
 - The triangle that's named is the first that ties for that height. Within it, a corner that ties is named before an edge, and an edge before the face.
 - Adding or reordering triangles never lowers a height, and never turns a contact into a miss.
 
-**Paths.**
-- A path starts at its first waypoint, ends at its last, and stops at each of the others in order, even where it comes back to a place.
+**Traces.**
+- A trace starts at its first waypoint, ends at its last, and stops at each of the others in order, even where it comes back to a place.
 - Neighboring samples are within `min_step` (or too close for an F64 to split), or else all of these hold:
   - They're both misses, or their heights differ by at most `max_change`.
-  - The sweep between them passes over no triangle, however short the move. Whether one given triangle lifts the moving tip is only tested.
-  - The search for dips goes all the way down to `min_step`. At each cut of the stretch into halves, the tip is no more than `max_change` and the tolerance below them. It skips a piece only if one triangle holds the tip that high at both ends. That such a triangle holds it all the way is only tested.
+  - The search for a wall between them skips no triangle. Whether one given triangle lifts the moving tip is only tested.
+  - The search for a dip between them halves the stretch all the way down to `min_step`. At each halfway point, the tip is no more than `max_change` and the tolerance below them. A piece is skipped only if one triangle holds the tip that high at both ends. That it then holds it all the way is only tested.
 
-**Cuts.** What's proved is the form of a cut. That it clears the model, and is accurate, is only tested.
+**Cuts.** What's proved is the form of a cut. That it clears the model, is accurate, and has the right passes at the right levels is only tested. That a pass takes off no more than the depth isn't proved, and REVIEWS.md has a cut with a resolution where one takes off far more.
 - No point is below the floor or repeated at once, and there are no more than `max_points`.
 - All travel is at one height, which is no lower than the stock's top.
-- Given its path and its level, a pass has a point at each waypoint in order, and no cut below the level. With a resolution, those are the rounded ones. Which passes there are, and their levels, is only tested.
-- With a resolution, each coordinate is a whole number times it, or else is a height that's exactly the floor. That such a floor is on a step to within the tolerance, and that no x or y is a NaN, is only tested.
-- For a number of the cut's own size, rounding moves it by at most 0.5001 of a step. Raising it to a step moves it up by at most 1.001 steps, and down by at most half the tolerance. Which numbers get which, and where halfway goes, is only tested.
+- A pass has no cut below its level.
+- A pass has a point at each waypoint in order, after any rounding. That's proved of planning a path's legs, and of turning legs into moves. In between, the legs are adjusted for each level, and that this keeps their waypoints is only tested.
+- With a resolution, each coordinate is a whole multiple of it, or else is a height that's exactly the floor. That such a floor is on a step to within the tolerance, and that no coordinate is infinite or a NaN, is only tested.
+- Going to the nearest step moves a number by at most 0.5001 of a step. Going up to a step raises it by at most 1.001 steps, and never lowers it by more than half the tolerance. Both are for numbers up to the cut's largest coordinate. Which numbers are rounded which way, and where halfway goes, is only tested.
 - A setting that's a NaN, beyond the limits or of the wrong sign is refused, and so is a floor above the top. No other cut is refused for those reasons.
 - Otherwise, an accuracy under four steps or a depth under one is refused, and no other cut is refused for those reasons.
 - A cut with a bad waypoint is refused, and a waypoint that's named as bad really is, before or after rounding.
 
 **Calls.**
-- The tolerance is what the table above says.
-- A tip, a model, a position or a path is refused if it breaks a limit that's given above. Otherwise it's accepted, except that a path may be refused for needing more than `max_samples`. That it really needs them is only tested.
+- `model.tolerance` is what the table above says.
+- A tip, a model, a drop or a trace is refused if it breaks a limit that's given above. Otherwise it's accepted, except that a trace may be refused for needing more than `max_samples`. That it really needs them is only tested.
 - `Model.new`, `drop`, `drop_all` and `trace` don't panic, unless they run out of stack or memory. That they end is only tested.
 
 ## What's only tested
