@@ -1,0 +1,66 @@
+// Cuts up a ramp on a machine's steps, close beside a wall, and looks at how the passes step down.
+
+import tipdrop { Cutting, Model, Point, Triangle }
+import vectors { vec2, vec3 }
+import ./judge { Job }
+import ./solid { Solid }
+
+const ramp = Triangle {
+  a: vec3(0.0, -300.0, 0.0),
+  b: vec3(48.0, 0.0, 12.0),
+  c: vec3(0.0, 300.0, 0.0),
+}
+
+// It's 12 high, and runs beside the path through (0, y), which is 0.8 y away from it.
+fn wall(y: F64) -> Triangle {
+  Triangle {
+    a: vec3(-40.0, y - 30.0, 12.0),
+    b: vec3(80.0, y + 60.0, 12.0),
+    c: vec3(80.0, y + 60.0, 0.0),
+  }
+}
+
+// The tip is 0.25 high at the path's start, and 10.25 at its end.
+fn up_the_ramp(walls: [Triangle]) -> Job {
+  Job {
+    model: Model.new([ramp] + walls),
+    solid: Solid { kind: :flat, radius: 1.0, degrees: 90.0 },
+    path: [vec2(0.0, 0.0), vec2(40.0, 30.0)],
+    cutting: Cutting {
+      top: 12.0,
+      floor: 0.0,
+      depth: 1.0,
+      accuracy: 0.01,
+      clearance: 2.0,
+      resolution: 0.001,
+    },
+  }
+}
+
+fn height_halfway(pass: [Point]) -> F64 {
+  after = pass.find_where(point => point.x > 20.0) else panic("the path ends at 40")
+  (from, to) = (pass[after - 1], pass[after])
+  from.mix(to, (20.0 - from.x) / (to.x - from.x)).z
+}
+
+test "no pass takes off more than the depth, less than a step from one wall or two" {
+  job = up_the_ramp([wall(1.2503)] + each([], [wall(-1.2503)]))
+  var stock = 12.0
+  for pass in job.passes(job.plan()) {
+    expect stock - height_halfway(pass) <= 1.01
+    stock = min(stock, height_halfway(pass))
+  }
+}
+
+test "a whole step further away, the passes go down beside the wall, and the last is one move" {
+  job = up_the_ramp([wall(1.2513)])
+  passes = job.passes(job.plan())
+  expect passes.size == 12
+  for index, pass in passes {
+    expect -1e-10 <= height_halfway(pass) - max(11.0 - F64(index), 5.25) <= 0.013
+  }
+
+  expect passes[11] is [start, end]
+    and (start - vec3(0.0, 0.0, 0.25)).length() <= 1e-10
+    and (end - vec3(40.0, 30.0, 10.25)).length() <= 1e-10
+}
