@@ -110,12 +110,15 @@ pub fn Job.expect_good(self, moves: [Move], edit rng: Rng) {
   passes = @passes(moves)
   tolerance = @tolerance()
   path = @path.map(at => at.map(x => @nearest(x)))
+  var earlier = List<Track>()
   for index, pass in passes {
     below_top = @cutting.top - F64(index + 1) * @cutting.depth
     is_floor = below_top <= @cutting.floor + tolerance
     level = if is_floor { @cutting.floor } else { below_top }
     judge = Judge { job: self, path, level, tolerance }
-    judge.expect_good(pass, edit rng)
+    track = Track { points: pass, distances: judge.distances_along(pass) }
+    judge.expect_good(track, earlier, edit rng)
+    earlier.push(track)
 
     // A level that's on the floor's step stands for the floor too.
     is_lowest = is_floor or @raised(level) < @raised(@cutting.floor) + @step() / 2.0
@@ -125,26 +128,74 @@ pub fn Job.expect_good(self, moves: [Move], edit rng: Rng) {
   }
 }
 
+// A pass's points, and how far along the path each is.
+data Track { points: List<Point>, distances: List<F64> }
+
+// The lowest that the pass comes from one distance along the path to another.
+fn Track.lowest(self, from: F64, to: F64) -> F64 {
+  var lowest = F64.infinity()
+  for index in @distances.partition_point(distance => distance < from)..@points.size {
+    before = max(index - 1, 0)
+    (back, front) = (@distances[before], @distances[index])
+    for end in [from, to] {
+      if back < end < front {
+        lowest = min(lowest, @points[before].mix(@points[index], (end - back) / (front - back)).z)
+      }
+    }
+
+    if front > to { break }
+    lowest = min(lowest, @points[index].z)
+  }
+
+  lowest
+}
+
 // Its path runs through the rounded waypoints.
 data Judge { job: read Job, path: List<Position>, level: F64, tolerance: F64 }
 
-fn Judge.expect_good(self, pass: [Point], edit rng: Rng) {
+fn Judge.expect_good(self, track: Track, earlier: [Track], edit rng: Rng) {
+  (pass, distances) = (track.points, track.distances)
+
   // Only rounding may put a level's own step below it, and never below the floor.
   lowest = if @job.cutting.resolution is none { @level } else { @level - @tolerance }
   expect pass.all(point => point.z >= lowest and point.z >= @job.cutting.floor)
 
-  distances = @distances_along(pass)
   for index in 0..pass.size {
     before = max(index - 1, 0)
     for t in [1.0, 0.5, rng.float(), rng.float().powi(8), 1.0 - rng.float().powi(8)] {
       point = pass[before] + (pass[index] - pass[before]) * t
+      distance = distances[before] + (distances[index] - distances[before]) * t
       expect not @is_too_low(point)
-      expect not @is_too_high(
-        point.z,
-        distances[before] + (distances[index] - distances[before]) * t,
-      )
+      expect not @is_too_high(point.z, distance)
     }
   }
+
+  if earlier.last() is some(last) {
+    // The stock is highest around the last pass's points, and where it's furthest from any.
+    for index, distance in last.distances {
+      before = last.distances[max(index - 1, 0)]
+      for t in [0.5, rng.float()] {
+        @expect_depth_kept(track, earlier, before + (distance - before) * t)
+      }
+
+      for way in [-1.001, 0.0, 1.001] {
+        @expect_depth_kept(track, earlier, distance + way * @job.cutting.accuracy)
+      }
+    }
+  }
+
+  for distance in distances { @expect_depth_kept(track, earlier, distance) }
+}
+
+// The stock that's left is the top, or the lowest that an earlier pass came within the accuracy.
+fn Judge.expect_depth_kept(self, track: Track, earlier: [Track], distance: F64) {
+  Cutting { top, depth, accuracy, .. } = @job.cutting
+  var stock = top
+  for each in earlier {
+    stock = min(stock, each.lowest(distance - accuracy, distance + accuracy))
+  }
+
+  expect stock - track.lowest(distance, distance) <= depth + accuracy + @tolerance
 }
 
 // How far along the path each point is, after checking that they go forward along its lines and
