@@ -19,6 +19,7 @@
 8. No point is below its pass's level, or below the floor.
 9. Each pass visits its waypoints in order. It's nowhere below the wanted height, and nowhere more than the accuracy above the highest wanted height that's within the accuracy of there, along the path. With a resolution, the path runs through the rounded waypoints, and a wanted height up to one step to either side of it counts too.
 10. With a resolution, every coordinate of every point is a whole multiple of it, to within the tolerance. Rules 7 to 9 hold of those points and the moves between them.
+11. No pass goes more than the depth plus the accuracy below the stock that's left, with a resolution or without. That's the top, or if lower, the lowest that an earlier pass on that path came within the accuracy of there, along the path. This outranks an even leg's being one move.
 
 ## Other rules
 - The tolerance only allows for rounding, so it isn't a setting. It's a distance in space, and not a difference in height, since at the tip's rim the least sideways move can change the height by any amount.
@@ -41,3 +42,4 @@
 - With a small clearance, the travel height's step is above the highest that any pass could be, which is the first level or the model's highest corner plus the lift, even if no path goes there.
 - A number that's halfway between two steps but for its last digits, as 1.0005 is with steps of 0.001, counts as halfway. A height that's over a step by a quarter of the tolerance or less counts as on it.
 - A waypoint or a travel height that rounds to beyond the limits for coordinates is refused. The tolerance goes by the numbers before they're rounded.
+- In deciding whether an even leg can be one move and keep to the depth, a step and a half of the accuracy is kept for rounding. So one that would only just keep to it may stay over a wall.

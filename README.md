@@ -96,7 +96,7 @@ A call fails with a `Problem` for a NaN, a coordinate beyond ±10^25, a radius o
 | `Cutting` | What it is |
 |-|-|
 | `top`, `floor` | The top of the stock, and the lowest that the tip may go. |
-| `depth` | How much each pass takes off. |
+| `depth` | How much each pass takes off. None takes off more than this plus the accuracy. |
 | `allowance` | How much to leave on the model. It's 0 unless you set it. |
 | `accuracy` | How much more than that may be left, to save points. |
 | `clearance` | How far to travel above the stock and the model. |
@@ -109,13 +109,16 @@ A call fails with a `Problem` for a NaN, a coordinate beyond ±10^25, a radius o
 
 **A pass** goes forward along its path, with a point at each waypoint, and may go straight up or down. It's nowhere below the wanted height, however briefly a wall lifts the tip. It's nowhere more than the accuracy above the highest wanted height that's within the accuracy of there, along the path. Where the wanted height is level or evenly sloped from one waypoint to the next, that's one move, lying on it. A path of one waypoint is a plunge, and an empty path gets nothing.
 
+**The stock that's left** at each place is the top, or if lower, the lowest that an earlier pass on that path came within the accuracy of there, along the path. No pass goes more than the depth plus the accuracy below it.
+
 **Travel** is at the clearance above the top, or above the model's highest corner plus the lift if that's more. For each pass, the tip travels to above the first waypoint, cuts straight down, cuts the pass, and travels straight up. No point is repeated at once.
 
 **With a resolution,** every coordinate is a whole multiple of it, and the rules above hold of those very points. Set it rather than rounding a cut yourself, which can gouge the model.
 - Waypoints go to the nearest step, and halfway goes away from zero. The path runs through the rounded ones, and neighbors that fall together count once.
-- **A pass's heights go up to a step,** since the nearest could be inside the model, or below the level or the floor. Over a face at 5.0004, with steps of 0.001, the pass is at 5.001. An even leg is still one move, less than a step above the wanted height. Levels that go to the same step count once.
+- **A pass's heights go up to a step,** since the nearest could be inside the model, or below the level or the floor. Over a face at 5.0004, with steps of 0.001, the pass is at 5.001. An even leg is still one move, less than a step above the wanted height, unless that would take off too much. Levels that go to the same step count once.
 - Travel is at the nearest step, or else the first that's above the stock and every pass.
 - Between waypoints, a point may be up to a step from the path's line. So a wanted height up to a step to either side counts for the accuracy, and a slanting leg may go over a wall that it passes that closely. To go down beside one, stay a step further away, after rounding.
+- **The depth comes before one move.** If earlier passes went over such a wall, and left more stock than one pass may take off, the later ones stay over it too, even on an even slope. That stock is never cut.
 
 **A cut's tolerance** is 10^-12 of the largest coordinate plus the enlarged radius. That counts the waypoints, the top, the floor and the travel height, as well as the model. To go down beside a wall, stay that much further away than the enlarged radius.
 
@@ -128,7 +131,7 @@ How tall a model is makes little difference. What costs is how many triangles ha
 
 A cut is planned on one core. A finishing raster of 161 lines over a dome of 12,800 triangles takes about a second, and has 8,300 points. On the million triangles, a point takes 0.1 to 0.6 ms. Each path is worked out once, so more levels cost almost nothing. On curves, an accuracy that's 100 times finer gives up to 10 times the points, and a cut that's far too fine can take minutes to reach `max_points`. Ten million points take 250 MB, or about 1 GB if each is a waypoint.
 
-On curves, a resolution adds about a tenth to the points if the accuracy is ten steps, and a quarter if it's four. Legs along an axis or a diagonal take about as long. Other legs take up to about twice as long, since they have to clear the model to either side too. An even slope among those takes three times as long if levels cross it, and may get a tiny step up or down at its waypoints in those passes.
+On curves, a resolution adds about a tenth to the points if the accuracy is ten steps, and a quarter if it's four. Legs along an axis or a diagonal take about as long. Other legs take up to about twice as long, since they have to clear the model to either side too. An even slope among those takes three times as long if levels cross it, and may get a step up or down at its waypoints in those passes. That's tiny, unless they go over a wall.
 
 ## What's proved
 These hold for every call that returns, with rounding taken into account. What's said of a contact holds for `drop`, `drop_all` and each sample of a trace.
@@ -152,7 +155,7 @@ The first and the last are proved for a radius of 10^-12 or more, and tested bel
   - The search for a wall between them skips no triangle. Whether one given triangle lifts the moving tip is only tested.
   - The search for a dip between them halves the stretch all the way down to `min_step`. At each halfway point, the tip is no more than `max_change` and the tolerance below them. A piece is skipped only if one triangle holds the tip that high at both ends. That it then holds it all the way is only tested.
 
-**Cuts.** What's proved is the form of a cut. That it clears the model, is accurate, and has the right passes at the right levels is only tested. That a pass takes off no more than the depth isn't proved, and REVIEWS.md has a cut with a resolution where one takes off far more.
+**Cuts.** What's proved is the form of a cut. That it clears the model, is accurate, keeps to the depth, and has the right passes at the right levels is only tested.
 - No point is below the floor or repeated at once, and there are no more than `max_points`.
 - All travel is at one height, which is no lower than the stock's top.
 - A pass has no cut below its level.
@@ -179,7 +182,8 @@ The first and the last are proved for a radius of 10^-12 or more, and tested bel
 - That a search has few boxes to open, on surfaces of any height and with stray triangles far away.
 - That all along a cut's moves, the tip stays the allowance from every triangle. The slow search judges that over whole moves, on slivers, walls and contacts at the rim, at any size.
 - That a pass goes forward along its lines, is nowhere below the wanted height, and is within the accuracy. Drops judge that on random models, with needles and specks for tips, and down to the finest accuracy.
-- That both of those hold on a machine's steps, from the coarsest to the finest, and beside walls and spikes that only a point off the path's line could hit.
+- That no pass takes off more than the depth plus the accuracy. Each of those cuts is measured against its own earlier passes.
+- That all three of those hold on a machine's steps, from the coarsest to the finest, and beside walls and spikes that only a point off the path's line could hit.
 - That an even leg is one move, that a cut has few points, and that a path is finished as early as it should be, and no earlier.
 - A cut's levels and their order, its travel height, and that it goes straight down and up.
 - A cut's other refusals, that it's accepted if it just fits in `max_points`, and that `plan_cut` ends without a panic.

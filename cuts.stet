@@ -112,7 +112,9 @@ pub fn Model.plan_cut(self, tip: Tip, paths: [List<Position>], cutting: Cutting)
     model: self,
     tip: enlarged.at_least(tolerance / 8.0),
     lift,
+    top: cutting.top,
     floor: cutting.floor,
+    depth: cutting.depth,
     roof,
     accuracy: cutting.accuracy - steps_for_rounding * (cutting.resolution else 0.0),
     tolerance,

@@ -7,7 +7,18 @@ import ./tip { Tip }
 
 // The waypoints are on the x axis, and the accuracy is 0.01.
 fn profile_over(model: Model, tip: Tip, xs: [F64], max_size: Int = 999) -> Profile {
-  wanted = Wanted { model, tip, lift: 0.0, floor: 0.0, roof: 9.0, accuracy: 0.01, tolerance: 1e-11 }
+  wanted = Wanted {
+    model,
+    tip,
+    lift: 0.0,
+    top: 8.0,
+    floor: 0.0,
+    depth: 2.0,
+    roof: 9.0,
+    accuracy: 0.01,
+    tolerance: 1e-11,
+  }
+
   Profile.new(wanted, xs.map(x => vec2(x, 0.0)), max_size)
 }
 
@@ -56,7 +67,9 @@ fn wanted_on_steps(model: Model) -> Wanted {
     model,
     tip: Tip.flat(1.0),
     lift: 0.0,
+    top: 8.0,
     floor: 0.0,
+    depth: 2.0,
     roof: 9.0,
     accuracy: 0.0025,
     tolerance: 1e-11,

@@ -13,7 +13,9 @@ pub data Wanted {
   // Its radius includes the allowance, and isn't so small that rounding could lose it.
   tip: Tip,
   lift: F64,
+  top: F64,
   floor: F64,
+  depth: F64,
   roof: F64,  // No wanted height is above it, and no pass may be.
   accuracy: F64,
   tolerance: F64,

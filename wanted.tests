@@ -4,7 +4,18 @@ import ./tests/shapes { pyramid, square }
 
 // It runs along the x axis, with an accuracy of 0.01.
 fn leg_over(model: Model, tip: Tip, from: F64, to: F64, lift: F64 = 0.0) -> Leg {
-  wanted = Wanted { model, tip, lift, floor: 0.0, roof: 9.0, accuracy: 0.01, tolerance: 1e-11 }
+  wanted = Wanted {
+    model,
+    tip,
+    lift,
+    top: 8.0,
+    floor: 0.0,
+    depth: 2.0,
+    roof: 9.0,
+    accuracy: 0.01,
+    tolerance: 1e-11,
+  }
+
   Leg { wanted, from: vec2(from, 0.0), to: vec2(to, 0.0) }
 }
 

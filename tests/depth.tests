@@ -1,5 +1,6 @@
 // Cuts up a ramp on a machine's steps, close beside a wall, and looks at how the passes step down.
 
+import random
 import tipdrop { Cutting, Model, Point, Triangle }
 import vectors { vec2, vec3 }
 import ./judge { Job }
@@ -45,8 +46,12 @@ fn height_halfway(pass: [Point]) -> F64 {
 
 test "no pass takes off more than the depth, less than a step from one wall or two" {
   job = up_the_ramp([wall(1.2503)] + each([], [wall(-1.2503)]))
+  moves = job.plan()
+  var rng = random.new(1)
+  job.expect_good(moves, edit rng)
+
   var stock = 12.0
-  for pass in job.passes(job.plan()) {
+  for pass in job.passes(moves) {
     expect stock - height_halfway(pass) <= 1.01
     stock = min(stock, height_halfway(pass))
   }
@@ -63,4 +68,22 @@ test "a whole step further away, the passes go down beside the wall, and the las
   expect passes[11] is [start, end]
     and (start - vec3(0.0, 0.0, 0.25)).length() <= 1e-10
     and (end - vec3(40.0, 30.0, 10.25)).length() <= 1e-10
+}
+
+test "the last pass is still one move beside a wall, if that keeps to the depth" {
+  // The wall is a little higher than the tip all along, or is only beside the end of the path.
+  (from, to, is_one_move) = each(
+    (vec2(0.0, 1.2), vec2(40.0, 11.2), true),
+    (vec2(0.0, 1.3), vec2(40.0, 11.3), false),
+    (vec2(39.0, 12.0), vec2(40.0, 12.0), true),
+    (vec2(38.0, 12.0), vec2(40.0, 12.0), false),
+  )
+
+  [a, b] = [from, to].map(end => vec3(end.x - 0.6, 0.75 * end.x + 0.8003, end.y))
+    else panic("a wall has two ends")
+  job = up_the_ramp([Triangle { a, b, c: vec3(b.x, b.y, 0.0) }])
+  moves = job.plan()
+  var rng = random.new(1)
+  job.expect_good(moves, edit rng)
+  expect (job.passes(moves)[11].size == 2) == is_one_move
 }
