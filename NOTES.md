@@ -1,8 +1,7 @@
 # Notes
 
 ## Open questions about the spec
-1. **May a resolution round a height down?** The ticket rounds z to the nearest step. Where that's down, it would sink the tip into the model or its allowance, or put it below the level or the floor, which rules 7 to 9 forbid. So those rules win, and a pass's heights go up to the next step: over a face at 5.0004, with steps of 0.001, the pass is at 5.001.
-2. **Is a pass's level the one before rounding?** It's taken to be, so rule 8 sends a level of 0.6662 up to 0.667, and a path is finished early just as it is without a resolution. If the rounded level is meant, any level but the floor could go to the nearest step.
+None.
 
 ## Rules that must always hold
 **Drops and traces**
@@ -16,9 +15,9 @@
 **Cuts**
 
 7. All along every move, cutting or travelling, the tip stays at least the allowance from every triangle and sinks into none, to within the cut's tolerance.
-8. No point is below its pass's level, or below the floor.
+8. No point is below its pass's level, or below the floor. With a resolution, a pass's level is the one before rounding, so levels go up to a step, and a path is finished early just as it is without one.
 9. Each pass visits its waypoints in order. It's nowhere below the wanted height, and nowhere more than the accuracy above the highest wanted height that's within the accuracy of there, along the path. With a resolution, the path runs through the rounded waypoints, and a wanted height up to one step to either side of it counts too.
-10. With a resolution, every coordinate of every point is a whole multiple of it, to within the tolerance. Rules 7 to 9 hold of those points and the moves between them.
+10. With a resolution, every coordinate of every point is a whole multiple of it, to within the tolerance. A pass's heights go up to a step, and never down to a nearer one. Rules 7 to 9 hold of those points and the moves between them.
 11. No pass goes more than the depth plus the accuracy below the stock that's left, with a resolution or without. That's the top, or if lower, the lowest that an earlier pass on that path came within the accuracy of there, along the path. This outranks an even leg's being one move.
 
 ## Other rules

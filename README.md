@@ -115,7 +115,7 @@ A call fails with a `Problem` for a NaN, a coordinate beyond ±10^25, a radius o
 
 **With a resolution,** every coordinate is a whole multiple of it, and the rules above hold of those very points. Set it rather than rounding a cut yourself, which can gouge the model.
 - Waypoints go to the nearest step, and halfway goes away from zero. The path runs through the rounded ones, and neighbors that fall together count once.
-- **A pass's heights go up to a step,** since the nearest could be inside the model, or below the level or the floor. Over a face at 5.0004, with steps of 0.001, the pass is at 5.001. An even leg is still one move, less than a step above the wanted height, unless that would take off too much. Levels that go to the same step count once.
+- **A pass's heights go up to a step,** since the nearest could be inside the model, or below the level or the floor. Over a face at 5.0004, with steps of 0.001, the pass is at 5.001. An even leg is still one move, less than a step above the wanted height, unless that would take off too much. Levels go up too, so one of 0.6662 is cut at 0.667, and those that go to the same step count once.
 - Travel is at the nearest step, or else the first that's above the stock and every pass.
 - Between waypoints, a point may be up to a step from the path's line. So a wanted height up to a step to either side counts for the accuracy, and a slanting leg may go over a wall that it passes that closely. To go down beside one, stay a step further away, after rounding.
 - **The depth comes before one move.** If earlier passes went over such a wall, and left more stock than one pass may take off, the later ones stay over it too, even on an even slope. That stock is never cut.

@@ -54,6 +54,14 @@ test "levels and travel are on steps, and levels on one step count once, in the 
   expect cut_nothing([path], Cutting { ..raised, max_points: 11 }) fails :too_many_points(11)
 }
 
+test "a level goes up to a step, even if the one below is nearer" {
+  path = line(0.0, 10.0)
+  expect_moves(
+    cut_nothing([path], Cutting { ..usual, top: 1.0, floor: 0.0004, depth: 0.3338 }),
+    [0.667, 0.333, 0.001].flat_map(z => level_pass(path, z, 3.0)),
+  )
+}
+
 test "an even slope is one move, between the rounded waypoints" {
   (path, from, start, to, end) = each(
     (line(8.0012, 20.0049), 8.001, 7.001, 20.005, 16.004),
