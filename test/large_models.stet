@@ -1,6 +1,8 @@
 // Compares the times of like jobs on large models, in a real build.
 
-import tipdrop { Model, Point, Sampling, Tip, Triangle }
+import math { tau }
+import random { Rng }
+import tipdrop { Cutting, Model, Position, Sampling, Tip, Triangle }
 import vectors { vec2, vec3 }
 
 // The best of three runs, since the machine may be busy.
@@ -21,7 +23,7 @@ fn check(name: Str, took: Duration, usual: Duration) {
 }
 
 // It goes from (0, 0) to (100, -100), a row at a time. `height` takes a corner's column and row.
-fn plate(cells: Int, height: fn(Int, Int) -> F64) -> Model {
+fn plate(cells: Int, height: fn(Int, Int) -> F64) -> List<Triangle> {
   var triangles = List<Triangle>()
   for cell in 0..cells * cells {
     (i, j) = (cell % cells, cell / cells)
@@ -32,7 +34,7 @@ fn plate(cells: Int, height: fn(Int, Int) -> F64) -> Model {
     triangles.extend([Triangle { a, b, c }, Triangle { a, b: c, c: d }])
   }
 
-  Model.new(triangles)
+  triangles
 }
 
 fn trace_level(model: Model, tip: Tip) {
@@ -44,9 +46,9 @@ fn trace_level(model: Model, tip: Tip) {
 
 // Its grade is the cosine of a quarter turn, as an F64.
 fn check_turned_plate() {
-  level = plate(708, (_, _) => 0.0)
+  level = Model.new(plate(708, (_, _) => 0.0))
   for grade in [6.123233995736766e-17, -6.123233995736766e-17] {
-    turned = plate(708, (_, row) => grade * 100.0 * F64(row) / 708.0)
+    turned = Model.new(plate(708, (_, row) => grade * 100.0 * F64(row) / 708.0))
     for tip in [Tip.flat(3.0), Tip.flat(10.0)] {
       check(
         "a radius of {tip.radius} on a grade of {grade}",
@@ -57,4 +59,59 @@ fn check_turned_plate() {
   }
 }
 
-fn main() { check_turned_plate() }
+type Job = drops | trace | cut
+
+// The drops are spread along the path.
+fn run(job: Job, model: Model, tip: Tip, path: [Position]) {
+  match job {
+    :drops => for index in 1..path.size {
+      for step in 0..500 {
+        _ = model.drop(tip, path[index - 1].mix(path[index], F64(step) / 500.0))
+      }
+    }
+    :trace => _ = model.trace(tip, path, Sampling { step: 0.2, max_change: 0.1, min_step: 0.001 })
+    :cut => _ = model.plan_cut(tip, [copy path], cutting)
+  }
+}
+
+const cutting = Cutting { top: 30.0, floor: -1.0, depth: 31.0, accuracy: 0.01, clearance: 2.0 }
+
+// Back and forth from -40 to 40, in that many lines.
+fn zigzag(lines: Int) -> List<Position> {
+  List.filled_by(2 * lines, i => {
+    vec2(if i % 4 is 1 | 2 { 40.0 } else { -40.0 }, 80.0 * F64(i / 2) / F64(lines - 1) - 40.0)
+  })
+}
+
+fn direction(radians: F64) -> Position { vec2(radians.cos(), radians.sin()) }
+
+// Its heights tilt any way, and may be noisy, but all of them tie.
+fn check_any_floor(edit rng: Rng) {
+  base = rng.choice([0.0, 5.0]) else panic("it has choices")
+  spread = F64(10).powi(-rng.between(12, 16))
+  grade = direction(tau * rng.float()) * spread / 250.0
+  roughness = spread * (rng.choice([0.0, 0.01, 1.0]) else panic("it has choices"))
+  noise = List.filled_by(251 * 251, _ => roughness * rng.float())
+  var rough = plate(250, (i, j) => base + grade.dot(vec2(F64(i), F64(j))) + noise[251 * j + i])
+  var level = plate(250, (_, _) => base)
+  if rng.chance(0.5) {
+    rough.reverse()
+    level.reverse()
+  }
+
+  (rough_model, level_model) = (Model.new(rough), Model.new(level))
+  path = zigzag(9).map(at => at + vec2(50.0, -50.0))
+  for job in Job.all {
+    check(
+      "{job} on a floor at {base}, with a grade of {grade} and a roughness of {roughness}",
+      time_of(() => run(job, rough_model, Tip.flat(10.0), path)),
+      time_of(() => run(job, level_model, Tip.flat(10.0), path)),
+    )
+  }
+}
+
+fn main() {
+  var rng = random.new(1)
+  for _ in 0..12 { check_any_floor(edit rng) }
+  check_turned_plate()
+}
