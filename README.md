@@ -127,6 +127,8 @@ A cut fails with a `Problem` for a NaN; a setting, waypoint, travel height or en
 ## Speed
 bench/main.stet times a hilly surface of a million triangles. The model takes 0.2 s and about 200 MB to make. On one core, a drop takes about 2 µs if the tip covers a few triangles, and 4 to 17 µs if it covers 3,000. A path's sample takes about one and a half times that.
 
+A floor that's level but for rounding takes about as long as a slope, which for a wide flat tip is up to four times as long as an exactly level one.
+
 How tall a model is makes little difference. What costs is how many triangles have the tip over their boxes, as seen from above. So long, thin, slanting triangles are slow: on a fan of 100,000, a drop takes 0.5 ms.
 
 A cut is planned on one core. A finishing raster of 161 lines over a dome of 12,800 triangles takes about a second, and has 8,300 points. On the million triangles, a point takes 0.1 to 0.6 ms. Each path is worked out once, so more levels cost almost nothing. On curves, an accuracy that's 100 times finer gives up to 10 times the points, and a cut that's far too fine can take minutes to reach `max_points`. Ten million points take 250 MB, or about 1 GB if each is a waypoint.

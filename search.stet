@@ -51,6 +51,8 @@ type Search {
   best: Hold = Hold { triangle: 0, height: -F64.infinity() },
   // Each hold that was the best, or tied with it, when it was found.
   contenders: List<Hold> = [],
+  // The first triangle of those that were passed over as no higher than the best, and might tie.
+  untried: Int = Int.max_value(),
 }
 
 // Returns the greatest height, with the first triangle that's within `margin` of it.
@@ -80,6 +82,10 @@ pub fn highest(tree: Tree, triangles: [Triangle], tip: Tip, at: Position, margin
     if hold.height >= search.level(query) and hold.triangle < first { first = hold.triangle }
   }
 
+  if search.untried < first {
+    first = first_at(tree, triangles, query, search.level(query), first)
+  }
+
   prove every index in 0..first {
     not ties(height_on(tip, at, triangles[index]), search.best.height, margin)
   } by {
@@ -103,9 +109,9 @@ fn Search.visit(edit self, triangles: [Triangle], query: Query, tree: Tree, ceil
     }
   }
 
-  // The second test keeps a flat tip on a level floor from trying every triangle beneath it. It
-  // also rules out a box that's out of reach.
-  if ceiling < @level(query) or (ceiling <= @best.height and tree.first >= @best.triangle) {
+  // A box that could only tie is left for later. On a floor that's level but for rounding, a flat
+  // tip would otherwise try every triangle beneath it. This also rules out what's out of reach.
+  if ceiling < @best.height or (ceiling <= @best.height and tree.first >= @best.triangle) {
     prove every index in 0..triangles.size {
       if tree.has(index) {
         index >= tree.first and height_on(query.tip, query.at, triangles[index]) <= ceiling
@@ -114,6 +120,7 @@ fn Search.visit(edit self, triangles: [Triangle], query: Query, tree: Tree, ceil
       ceiling_covers(tree, triangles, query, index)
     }
 
+    if ceiling >= @level(query) and ceiling < @best.height { @untried = min(tree.first, @untried) }
     return
   }
 
@@ -153,5 +160,28 @@ fn Search.offer(edit self, triangles: [Triangle], query: Query, hold: Hold) {
       or (hold.height == @best.height and hold.triangle < @best.triangle) {
     proof level_rises(@best.height, hold.height, query.margin)
     @best = hold
+  }
+}
+
+// The lower of `known` and the first of the tree's triangles that holds the tip at `level` or
+// above.
+fn first_at(tree: Tree, triangles: [Triangle], query: Query, level: F64, known: Size) -> Size {
+  if tree.first >= known or tree.bounds.ceiling(query.tip, query.at) < level { return known }
+
+  halves = tree.halves else {
+    return if height_on(query.tip, query.at, triangles[tree.first]) >= level {
+      tree.first
+    } else {
+      known
+    }
+  }
+
+  // The half with the first triangle goes first, so that it may rule out the other.
+  if halves.one.first < halves.other.first {
+    so_far = first_at(halves.one, triangles, query, level, known)
+    first_at(halves.other, triangles, query, level, so_far)
+  } else {
+    so_far = first_at(halves.other, triangles, query, level, known)
+    first_at(halves.one, triangles, query, level, so_far)
   }
 }

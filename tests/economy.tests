@@ -3,29 +3,12 @@
 
 import random { Rng }
 import tipdrop { Cutting, Model, Move, Point, Position, Triangle }
-import vectors { Vec3, vec2, vec3 }
+import vectors { vec2, vec3 }
 import ./frames { Frame, any_frame }
 import ./judge { Job }
 import ./scenes { any_direction, any_point, any_position, any_solid, heap, one_of }
-import ./shapes { square }
+import ./shapes { plane, square }
 import ./solid { Solid }
-
-// 288 triangles from -12 to 12, in a plane through the origin that climbs by `grade`.
-fn plane(grade: Position) -> List<Triangle> {
-  nodes = List.filled_by(169, i => {
-    at = vec2(F64(i % 13), F64(i / 13)) * 2.0 - 12.0
-    Vec3.of(at, grade.dot(at))
-  })
-
-  var triangles = List<Triangle>()
-  for i in 0..156 {
-    if i % 13 == 12 { continue }
-    triangles.push(Triangle { a: nodes[i], b: nodes[i + 1], c: nodes[i + 14] })
-    triangles.push(Triangle { a: nodes[i], b: nodes[i + 14], c: nodes[i + 13] })
-  }
-
-  triangles
-}
 
 fn job_in(
   frame: Frame,

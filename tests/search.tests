@@ -3,8 +3,8 @@
 import random
 import tipdrop { Model, Position, Tip, Triangle }
 import vectors { vec2, vec3 }
-import ./scenes { any_position, any_solid, heap }
-import ./shapes { each_tip }
+import ./scenes { any_direction, any_position, any_solid, heap }
+import ./shapes { each_tip, plane }
 
 // The greatest height, and the first triangle that ties with it.
 fn scan(model: Model, tip: Tip, at: Position) -> (F64, Int)? {
@@ -41,6 +41,20 @@ test "adding triangles never lowers a height" (seed: u64, count: u8) {
       expect after.drop(tip, at) is some(high) and high.height >= low.height
     }
   }
+}
+
+test "on a floor that's level but for rounding, the first triangle beneath the tip is named" (
+  seed: u64,
+) {
+  var rng = random.new(seed)
+  grade = any_direction(edit rng) * F64(10).pow(-11.0 - 6.0 * rng.float())
+  var triangles = plane(grade)
+  if rng.chance(0.5) { rng.shuffle(edit triangles) }
+  expect_same_as_scan(
+    Model.new(triangles),
+    Tip.flat(9.0 * rng.float() + 0.1),
+    any_position(edit rng),
+  )
 }
 
 test "many copies of one triangle go to the first" {

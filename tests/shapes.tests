@@ -1,8 +1,8 @@
 // Models that several tests use.
 
 import math { tau }
-import tipdrop { Point, Tip, Triangle }
-import vectors { vec3 }
+import tipdrop { Point, Position, Tip, Triangle }
+import vectors { Vec3, vec2, vec3 }
 
 pub fn each_tip(radius: F64) -> Tip {
   each(Tip.flat(radius), Tip.round(radius), Tip.cone(radius, 90.0))
@@ -41,6 +41,23 @@ pub fn dome(center: Point, radius: F64, rings: Size, sectors: Size) -> List<Tria
     next = i - i % sectors + (i + 1) % sectors
     triangles.push(Triangle { a: nodes[i], b: nodes[next], c: nodes[next + sectors] })
     triangles.push(Triangle { a: nodes[i], b: nodes[next + sectors], c: nodes[i + sectors] })
+  }
+
+  triangles
+}
+
+// 288 triangles from -12 to 12, in a plane through the origin that climbs by `grade`.
+pub fn plane(grade: Position) -> List<Triangle> {
+  nodes = List.filled_by(169, i => {
+    at = vec2(F64(i % 13), F64(i / 13)) * 2.0 - 12.0
+    Vec3.of(at, grade.dot(at))
+  })
+
+  var triangles = List<Triangle>()
+  for i in 0..156 {
+    if i % 13 == 12 { continue }
+    triangles.push(Triangle { a: nodes[i], b: nodes[i + 1], c: nodes[i + 14] })
+    triangles.push(Triangle { a: nodes[i], b: nodes[i + 14], c: nodes[i + 13] })
   }
 
   triangles
