@@ -247,3 +247,18 @@ test "bad sampling and bad waypoints are refused" {
   expect along_x(model, tip, 0.0, 1.0, sampling) fails :bad_sampling
   expect along_x(model, tip, 0.0, F64.infinity()) fails :bad_position(1)
 }
+
+// It goes through the origin, from 1 to -2 times this far along (-1, -3).
+fn across_a_square(far: F64, step: F64) -> List<Sample> {
+  waypoints = [vec2(-1.0, -3.0) * far, vec2(2.0, 6.0) * far]
+  Model.new(square(1.0, 5.0)).trace(Tip.round(1.0), waypoints, Sampling { ..usual, step })
+}
+
+fn reaches(samples: [Sample], z: F64) -> Bool { samples.any(sample => height(sample.contact) >= z) }
+
+test "a path from very far away meets the model, or is refused" {
+  expect reaches(across_a_square(1e9, 6e8), 4.9)
+
+  samples = across_a_square(1e17, each(5e16, 1e17 / 1.7)) catch _ { return }
+  expect reaches(samples, 4.9)
+}
