@@ -2,7 +2,7 @@ import random { Rng }
 import tipdrop { Contact, Model, Position, Sample, Sampling, Tip, Triangle }
 import vectors { vec2, vec3 }
 import ./frames { Frame, any_frame }
-import ./scenes { any_position, any_solid, heap }
+import ./scenes { any_position, any_solid, heap, one_of }
 import ./shapes { each_tip, pyramid, square }
 import ./solid { Solid }
 
@@ -261,4 +261,36 @@ test "a path from very far away meets the model, or is refused" {
 
   samples = across_a_square(1e17, each(5e16, 1e17 / 1.7)) catch _ { return }
   expect reaches(samples, 4.9)
+}
+
+// Whole numbers and powers of two keep the line exactly on the square's middle, however long it is.
+test "a path that's aimed at a square meets it from any distance, or is refused for being far" (
+  seed: u64,
+) {
+  var rng = random.new(seed)
+  for _ in 0..20 {
+    way = vec2(F64(rng.between(1, 10)), F64(rng.between(-9, 10)))
+    middle = vec3(way.x, way.y, 0.0) * one_of(edit rng, [0.0, 1e7])
+    shift = middle + vec3(0.0, 0.0, one_of(edit rng, [5.0, 1e7]))
+    half = one_of(edit rng, [1.0, 0.01])
+    frame = Frame { shift, scale: F64(2).powi(rng.between(-20, 1)) }
+    model = Model.new(frame.triangles(square(half, 0.0)))
+    solid = Solid { ..any_solid(edit rng), radius: one_of(edit rng, [1.0, 1e3, 1e-9]) }
+
+    far = F64(2).powi(rng.below(70))
+    waypoints = [-1.0, 1.0].map(side => {
+      (middle.xy() + way * side * far * F64(rng.between(2, 99))) * frame.scale
+    })
+
+    if waypoints.any(at => at.cross(way) != 0.0) { continue }
+
+    step = far * 200.0 * (0.1 + rng.float())
+    sampling = frame.sampling(Sampling { ..usual, step })
+    samples = model.trace(frame.solid(solid).tip(), waypoints, sampling) catch _ {
+      expect far > 1e9 * solid.radius
+      continue
+    }
+
+    expect samples.any(sample => sample.contact is not none)
+  }
 }
