@@ -10,7 +10,7 @@ None.
 3. Of the triangles that tie, the one with the lowest index is named.
 4. Adding triangles never lowers a height, not even by a rounding, and never turns a contact into a miss.
 5. A position is a miss exactly when no triangle is beneath the tip.
-6. A traced path visits all of its waypoints in order, and steps over no wall or slot: samples are added until the height between each two neighbors stays within `max_change` of both, or they're `min_step` apart. Only a dip narrower than `min_step` can go unseen.
+6. A traced path visits all of its waypoints in order, and steps over no wall or slot: samples are added until the height between each two neighbors stays within `max_change` of both, or they're `min_step` apart. Only a dip narrower than `min_step` can go unseen. A trace whose waypoints are so far out that rounding could take it past the model is refused.
 
 **Cuts**
 
@@ -27,6 +27,7 @@ None.
 - A path at exactly the tip's radius from a wall rides on top of it. So does a cut at the radius plus the allowance.
 - To allow for rounding, the rim reaches further by about 3 × 10^-14 of its radius or of the triangle's largest x or y, whichever is more. At the very limit of that, rounding still decides, and two triangles can disagree about an edge that they share.
 - A path's samples and a cut's points are rounded as coarsely as their waypoints. If those are hundreds of times further out than a wall's triangles and the radius, a path at exactly the radius can still jump on and off that wall.
+- A waypoint that's too far out is refused even if its path goes nowhere near the model. Bad sampling is reported first, then a waypoint beyond ±10^25, and then one that's too far out.
 - A round tip is a ball, with the tip's radius. There's no tip with a flat middle and a rounded rim.
 - A tip has a shaft of its own radius above it, and never goes under an overhang.
 - A flat tip that lies on a level face, and on none of its edges, names the point under its axis.

@@ -92,6 +92,8 @@ Don't send a trace to a machine. The tolerance holds only at its samples, and a 
 
 A call fails with a `Problem` for a NaN, a coordinate beyond ±10^25, a radius outside 10^-25 to 10^25, an angle outside 10^-23 to 180, a sampling distance that isn't above 0, or a path that needs more than `max_samples` (ten million, unless you set it).
 
+A trace is also refused if a waypoint's x or y is beyond ±(10^12 times the radius, plus 1,000 times the model's largest coordinate). Samples are rounded as coarsely as their waypoints, so from further out they could pass the model by. A model with no triangles has no such limit.
+
 ## Cuts
 | `Cutting` | What it is |
 |-|-|
@@ -178,6 +180,7 @@ The first and the last are proved for a radius of 10^-12 or more, and tested bel
 - That a tip which is thinner than the tolerance doesn't slip between joined triangles. The first law says nothing of such a tip.
 - That a path's samples between waypoints are in order, on its lines and at most `step` apart.
 - That no wall or slot hides between samples. Paths are probed between them, and sent over walls and slots that are only just large enough to count, at sizes from 10^-17 to 10^18 and far from the origin.
+- That a path which is aimed at a square meets it, from as far away as is allowed.
 - That the units make no difference: scaling everything by a power of two scales a path exactly.
 - That a path gets no more samples than it needs, on a few simple shapes, and is accepted if they just fit in `max_samples`.
 - That what's at the rim is touched despite rounding, and that triangles which share a corner or an edge tie on it.

@@ -33,6 +33,8 @@ pub fn Model.trace(self, tip: Tip, waypoints: [Position], sampling: Sampling) ->
     fails :bad_sampling
   } else if waypoints.find_where(at => not is_position(at)) is some(index) {
     fails :bad_position(named) and named == index
+  } else if waypoints.find_where(at => @is_too_far(tip, at)) is some(index) {
+    fails :waypoint_too_far(named, _) and named == index
   } else {
     succeeds or (fails :too_many_samples(limit) and limit == sampling.max_samples)
   }
@@ -50,6 +52,9 @@ pub fn Model.trace(self, tip: Tip, waypoints: [Position], sampling: Sampling) ->
   }
 
   check_positions(waypoints)
+  if waypoints.find_where(at => @is_too_far(tip, at)) is some(index) {
+    fail :waypoint_too_far(index, @furthest_waypoint(tip))
+  }
 
   var samples = List<Sample>()
   for index, to in waypoints {
@@ -78,6 +83,15 @@ pub fn Model.trace(self, tip: Tip, waypoints: [Position], sampling: Sampling) ->
 
   samples
 }
+
+// A model with no triangles has nothing to pass by.
+fn Model.is_too_far(self, tip: Tip, at: Position) -> Bool {
+  not @triangles.is_empty() and at.max_abs_component() > @furthest_waypoint(tip)
+}
+
+// Samples are rounded as coarsely as their waypoints, which takes them off the path's line. Within
+// this limit, that's by about a thousandth of the radius plus the tolerance at most.
+fn Model.furthest_waypoint(self, tip: Tip) -> F64 { 1e12 * tip.radius + 1000.0 * @magnitude }
 
 // The samples start at the first waypoint, end at the last, and stop at each of the others in turn.
 // A place that the path comes back to needs a new sample, unless it never left.

@@ -18,6 +18,7 @@ pub type Problem =
   | resolution_too_fine(F64)  // With the finest that's allowed.
   | accuracy_under_four_steps
   | depth_under_one_step
+  | waypoint_too_far(Size, F64)  // With the furthest that's allowed.
 
 // The numbers in a cut's settings.
 pub type Setting = top | floor | depth | allowance | accuracy | clearance | resolution
@@ -50,6 +51,8 @@ pub Problem is Shown {
         "the resolution has to be at least {finest}, which is 1,000 times the tolerance"
       :accuracy_under_four_steps => "the accuracy has to be at least four times the resolution"
       :depth_under_one_step => "the depth has to be at least the resolution"
+      :waypoint_too_far(index, limit) =>
+        "waypoint {index} has a coordinate beyond ±{limit}, so rounding could hide the model"
     }
   }
 }

@@ -259,8 +259,18 @@ fn reaches(samples: [Sample], z: F64) -> Bool { samples.any(sample => height(sam
 test "a path from very far away meets the model, or is refused" {
   expect reaches(across_a_square(1e9, 6e8), 4.9)
 
-  samples = across_a_square(1e17, each(5e16, 1e17 / 1.7)) catch _ { return }
-  expect reaches(samples, 4.9)
+  expect across_a_square(1e17, each(5e16, 1e17 / 1.7)) fails :waypoint_too_far(0, _)
+}
+
+test "a waypoint may be 10^12 radii and 1,000 times the model out, or anywhere with no model" {
+  (radius, limit) = each((2.0, 2_000_000_005_000.0), (1e-25, 5000.0))
+  (model, tip) = (Model.new(square(1.0, 5.0)), Tip.flat(radius))
+  sampling = Sampling { ..usual, step: F64.infinity() }
+  (start, end) = (vec2(0.0, 0.0), each(vec2(limit, 0.0), vec2(0.0, -limit)))
+  expect model.trace(tip, [start, end], sampling) succeeds
+  expect model.trace(tip, [start, end * 1.000001], sampling) fails :waypoint_too_far(1, named)
+    and named == limit
+  expect Model.new([]).trace(tip, [start, end * 1e12], sampling) succeeds
 }
 
 // Whole numbers and powers of two keep the line exactly on the square's middle, however long it is.
@@ -285,8 +295,12 @@ test "a path that's aimed at a square meets it from any distance, or is refused 
     if waypoints.any(at => at.cross(way) != 0.0) { continue }
 
     step = far * 200.0 * (0.1 + rng.float())
-    sampling = frame.sampling(Sampling { ..usual, step })
-    samples = model.trace(frame.solid(solid).tip(), waypoints, sampling) catch _ {
+    sampling = frame.sampling(Sampling { ..usual, step, max_change: F64.infinity() })
+    samples = model.trace(
+      frame.solid(solid).tip(),
+      waypoints,
+      sampling,
+    ) catch :waypoint_too_far(_, _) {
       expect far > 1e9 * solid.radius
       continue
     }
