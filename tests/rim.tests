@@ -167,3 +167,18 @@ test "a cut with a speck for a tip, within rounding of a ledge, is planned at on
   cutting = Cutting { top: 20.0, floor: 0.0, depth: 20.0, accuracy: 1e-7, clearance: 1.0 }
   expect Model.new(ledge(3)).plan_cut(Tip.flat(1e-20), [path], cutting).size <= 8
 }
+
+test "a shared corner at the rim goes to the first triangle, though an edge is tangent there" {
+  (a, b) = (vec3(4.0, 3.0, 0.0), vec3(8.0, 6.0, 0.0))
+  level = Triangle { a, b: vec3(19.0, -17.0, 0.0), c: b }
+  sloping = Triangle { a, b, c: vec3(-11.0, 23.0, 10.0) }
+  (tip, height) = each((Tip.flat(5.0), 0.0), (Tip.round(5.0), -5.0), (Tip.cone(5.0, 90.0), -5.0))
+  expect Model.new(each([level, sloping], [sloping])).drop(tip, vec2(0.0, 0.0)) is some(contact)
+    and (contact.triangle, contact.feature, contact.point) == (0, :corner(:a), a)
+    and contact.height.is_near(height, 1e-14)
+
+  // A little further in, the edge really is higher.
+  expect Model.new([level, sloping]).drop(Tip.flat(5.0), vec2(0.0004, 0.0003)) is some(inside)
+    and (inside.triangle, inside.feature) == (1, :edge(:ca))
+    and 0.02828 < inside.height < 0.02829
+}
