@@ -2,8 +2,8 @@
 // such positions can be written exactly, and their rounding mustn't decide the answer.
 
 import random { Rng }
-import tipdrop { Cutting, Feature, Model, Point, Sampling, Tip, Triangle }
-import vectors { vec2, vec3 }
+import tipdrop { Cutting, Feature, Model, Point, Position, Sampling, Tip, Triangle }
+import vectors { Vec3, vec2, vec3 }
 import ./frames { Frame, any_frame }
 import ./judge { Job }
 import ./scenes { any_point, any_solid, one_of }
@@ -181,4 +181,62 @@ test "a shared corner at the rim goes to the first triangle, though an edge is t
   expect Model.new([level, sloping]).drop(Tip.flat(5.0), vec2(0.0004, 0.0003)) is some(inside)
     and (inside.triangle, inside.feature) == (1, :edge(:ca))
     and 0.02828 < inside.height < 0.02829
+}
+
+// A point in whole numbers that's a whole distance from the origin. Returns it, that distance, and
+// the way along its tangent, which is in smaller whole numbers.
+fn any_whole_spot(edit rng: Rng) -> (Position, F64, Position) {
+  most = one_of(edit rng, [3, 8, 100])
+  (m, n) = (F64(rng.between(1, most)), F64(rng.between(-most, most)))
+  (way, factor) = (vec2(m * m - n * n, 2.0 * m * n), F64(one_of(edit rng, [1, -1, 7, -30])))
+  (way * factor, (m * m + n * n) * factor.abs(), way.perpendicular())
+}
+
+// A move in whole numbers that leads away from a spot on the rim. It's often tangent, or nearly so.
+fn any_way_out(edit rng: Rng, spot: Position, tangent: Position) -> Point {
+  free = one_of(edit rng, [
+    tangent * F64(rng.between(-9, 10)),
+    tangent * 18.0 * (rng.float() - 0.5),
+    any_point(edit rng).xy() * tangent.length(),
+  ]).map(x => x.round())
+
+  way = if free.dot(spot) < 0.0 { -free } else { free }
+  Vec3.of(way, (way.length() * any_point(edit rng).z * one_of(edit rng, [0.1, 10.0])).round())
+}
+
+// It meets the rim only at `point`, which is its corner a, or is on its edge ab.
+fn any_touching(edit rng: Rng, point: Point, spot: Position, tangent: Position) -> Triangle {
+  (one, other) = (any_way_out(edit rng, spot, tangent), any_way_out(edit rng, spot, tangent))
+  normal = one.cross(other)
+  has_gentle_face = normal.xy().length() < 100.0 * normal.z.abs()
+  is_on_edge = one.xy().dot(spot) == 0.0 and rng.chance(0.5)
+  Triangle {
+    a: if is_on_edge { point - one } else { point },
+    b: point + one,
+    c: if has_gentle_face { point + other } else { point + one },
+  }
+}
+
+// If the numbers aren't whole, the limit is on how far from that point the contact may be.
+test "a point on the rim goes to the first triangle, whatever leads away from it" (seed: u64) {
+  var rng = random.new(seed)
+  for _ in 0..50 {
+    (spot, radius, tangent) = any_whole_spot(edit rng)
+    at = (any_point(edit rng).xy() * one_of(edit rng, [0.0, 1e5])).map(x => x.round())
+    point = Vec3.of(at + spot, F64(rng.between(-9, 10)))
+    triangles = List.filled_by(3, _ => any_touching(edit rng, point, spot, tangent))
+    solid = Solid { ..any_solid(edit rng), radius, degrees: 90.0 }
+
+    model = Model.new(triangles)
+    contact = model.drop(solid.tip(), at) else panic("the tip missed")
+    expect contact.triangle == 0
+    expect contact.feature == if triangles[0].a == point { :corner(:a) } else { :edge(:ab) }
+    rise = if solid.kind == :flat { 0.0 } else { radius }
+    expect contact.height.is_near(point.z - rise, model.tolerance(solid.tip()))
+
+    frame = Frame { ..any_frame(edit rng), scale: rng.float() + 0.01 }
+    (moved, tip) = (Model.new(frame.triangles(triangles)), frame.solid(solid).tip())
+    rounded = moved.drop(tip, frame.position(at)) else panic("the tip missed")
+    expect (rounded.point - frame.point(point)).xy().length() <= 1e5 * moved.tolerance(tip)
+  }
 }
