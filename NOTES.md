@@ -7,7 +7,7 @@ None.
 **Drops and traces**
 1. The tip never sinks into a triangle by more than the tolerance, at any position that's returned.
 2. The tip never hovers: it really touches the triangle, the feature and the point that a contact names.
-3. Of the triangles that tie, the one with the lowest index is named.
+3. Of the triangles that tie, the one with the lowest index is named. README.md has the limit for a tie that's exactly at the rim.
 4. Adding triangles never lowers a height, not even by a rounding, and never turns a contact into a miss.
 5. A position is a miss exactly when no triangle is beneath the tip.
 6. A traced path visits all of its waypoints in order, and steps over no wall or slot: samples are added until the height between each two neighbors stays within `max_change` of both, or they're `min_step` apart. Only a dip narrower than `min_step` can go unseen. A trace whose waypoints are so far out that rounding could take it past the model is refused.

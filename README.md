@@ -86,6 +86,8 @@ The tip comes down from far above, and z points up. A `Contact` has the `height`
 
 The rim is part of the tip, and touches whatever is at its radius, to within rounding. To go down beside a wall, stay `model.tolerance(tip)` further away than that.
 
+A tie at the rim is settled exactly if the input is in whole numbers up to a million, no face there climbs by more than 100 in 1, and the edges there are tangent to the rim or lead away from it. Otherwise rounding can put an edge that's nearly tangent just inside. The contact may then be up to 100,000 tolerances along that edge from the corner, with the height that it has there, and name that edge's triangle.
+
 A path starts with even steps of at most `step`. Each is halved until the height stays within `max_change` of the samples at both of its ends, or they're `min_step` apart. That looks at the whole stretch between them, so a thin wall or a slot isn't stepped over, however long the step. Only a dip that's narrower than `min_step` can go unseen. A wall that lifts the tip for less than `min_step` gets samples that close together around it, but maybe none on top.
 
 Don't send a trace to a machine. The tolerance holds only at its samples, and a straight move between two of them can gouge the model. Use `plan_cut` for that.
@@ -183,7 +185,7 @@ The first and the last are proved for a radius of 10^-12 or more, and tested bel
 - That a path which is aimed at a square meets it, from as far away as is allowed.
 - That the units make no difference: scaling everything by a power of two scales a path exactly.
 - That a path gets no more samples than it needs, on a few simple shapes, and is accepted if they just fit in `max_samples`.
-- That what's at the rim is touched despite rounding, and that triangles which share a corner or an edge tie on it.
+- That what's at the rim is touched despite rounding, and that triangles which share a corner or an edge tie on it. That includes the limits above for a tie at the rim.
 - That a search has few boxes to open, on surfaces of any height and with stray triangles far away.
 - That all along a cut's moves, the tip stays the allowance from every triangle. The slow search judges that over whole moves, on slivers, walls and contacts at the rim, at any size.
 - That a pass goes forward along its lines, is nowhere below the wanted height, and is within the accuracy. Drops judge that on random models, with needles and specks for tips, and down to the finest accuracy.

@@ -154,17 +154,27 @@ fn touch_edge(tip: Tip, at: Position, reach: F64, one: Point, other: Point) -> T
   // in the rounding of the radius, and is also too short for the prover to follow a division by.
   if run < smaller(F64.epsilon() * tip.radius, 2e-28) { return none }
 
-  direction = span.xy() / run
+  // Near the rim, a rounding of this moves the contact by its square root. Dividing last keeps it
+  // exact for a tangent in whole numbers.
   offset = start.xy() - at
-  aside = direction.cross(offset).abs()
+  aside = (span.xy().cross(offset) / run).abs()
   if aside > reach { return none }
 
   (along, rise) = rest_on_line(tip, aside, run, span.z)
-  fraction = (along - direction.dot(offset)) / run
+  fraction = (along - (span.xy() / run).dot(offset)) / run
   if not 0.0 < fraction < 1.0 { return none }
+  if leads_away(tip, offset, span.xy()) or leads_away(tip, end.xy() - at, -span.xy()) {
+    return none
+  }
 
   point = start + span * fraction
   Touch { height: point.z - rise, point }
+}
+
+// Whether an edge starts at the rim or beyond, and only gets further from the axis. The tip can
+// then touch nothing but its corner, though rounding may find a contact just past that.
+fn leads_away(tip: Tip, offset: Position, span: Position) -> Bool {
+  offset.length_squared() >= tip.radius * tip.radius and offset.dot(span) >= 0.0
 }
 
 // An endless line passes the tip's axis at the distance `aside`, and climbs by `climb` in each
