@@ -3,7 +3,7 @@
 import math { tau }
 import random { Rng }
 import tipdrop { Cutting, Model, Position, Sampling, Tip, Triangle }
-import vectors { vec2, vec3 }
+import vectors { Vec3, vec2, vec3 }
 
 // The best of three runs, since the machine may be busy.
 fn time_of(job: fn() fails tipdrop.Problem) -> Duration {
@@ -48,11 +48,11 @@ fn trace_level(model: Model, tip: Tip) {
 fn check_turned_plate() {
   level = Model.new(plate(708, (_, _) => 0.0))
   for grade in [6.123233995736766e-17, -6.123233995736766e-17] {
-    turned = Model.new(plate(708, (_, row) => grade * 100.0 * F64(row) / 708.0))
+    tilted = Model.new(plate(708, (_, row) => grade * 100.0 * F64(row) / 708.0))
     for tip in [Tip.flat(3.0), Tip.flat(10.0)] {
       check(
         "a radius of {tip.radius} on a grade of {grade}",
-        time_of(() => trace_level(turned, tip)),
+        time_of(() => trace_level(tilted, tip)),
         time_of(() => trace_level(level, tip)),
       )
     }
@@ -110,7 +110,47 @@ fn check_any_floor(edit rng: Rng) {
   }
 }
 
+// It lies along x from -40 to 40, and has no ends.
+fn cylinder(sides: Int) -> List<Triangle> {
+  var triangles = List<Triangle>()
+  for side in 0..sides {
+    [one, other] = [side, side + 1].map(index => direction(tau * F64(index) / F64(sides)) * 15.0)
+      else panic("a side has two edges")
+    (a, c) = (vec3(-40.0, one.x, 15.0 + one.y), vec3(40.0, other.x, 15.0 + other.y))
+    triangles.push(Triangle { a, b: vec3(40.0, a.y, a.z), c })
+    triangles.push(Triangle { a, b: c, c: vec3(-40.0, c.y, c.z) })
+  }
+
+  triangles
+}
+
+fn turned(triangles: [Triangle], radians: F64) -> Model {
+  Model.new(triangles.map(triangle => {
+    [a, b, c] = triangle.corners()
+        .map(corner => Vec3.of(corner.xy().rotate(direction(radians)), corner.z))
+      else panic("a triangle has three corners")
+    Triangle { a, b, c }
+  }))
+}
+
+fn cut_cylinder(model: Model, path: [Position]) {
+  points =
+    model.plan_cut(Tip.flat(3.0), [copy path], Cutting { ..cutting, floor: 0.0, depth: 30.0 }).size
+  if not 5500 <= points <= 5570 { panic("the cylinder's cut has the wrong number of points") }
+}
+
+fn check_turned_cylinder() {
+  (slanting, straight) = (turned(cylinder(1440), tau / 8.0), Model.new(cylinder(1440)))
+  path = zigzag(81)
+  check(
+    "a cut over a cylinder that's turned by 45 degrees",
+    time_of(() => cut_cylinder(slanting, path)),
+    time_of(() => cut_cylinder(straight, path.map(at => at.rotate(direction(-tau / 8.0))))),
+  )
+}
+
 fn main() {
+  check_turned_cylinder()
   var rng = random.new(1)
   for _ in 0..12 { check_any_floor(edit rng) }
   check_turned_plate()
