@@ -2,7 +2,7 @@
 
 import math { tau }
 import random { Rng }
-import tipdrop { Cutting, Model, Position, Sampling, Tip, Triangle }
+import tipdrop { Cutting, Model, Point, Position, Sampling, Tip, Triangle }
 import vectors { Vec3, vec2, vec3 }
 
 // The best of three runs, since the machine may be busy.
@@ -59,7 +59,7 @@ fn check_turned_plate() {
   }
 }
 
-type Job = drops | trace | cut
+type Job = drops | trace | cut | cut_on_steps
 
 // The drops are spread along the path.
 fn run(job: Job, model: Model, tip: Tip, path: [Position]) {
@@ -71,6 +71,7 @@ fn run(job: Job, model: Model, tip: Tip, path: [Position]) {
     }
     :trace => _ = model.trace(tip, path, Sampling { step: 0.2, max_change: 0.1, min_step: 0.001 })
     :cut => _ = model.plan_cut(tip, [copy path], cutting)
+    :cut_on_steps => _ = model.plan_cut(tip, [copy path], Cutting { ..cutting, resolution: 0.001 })
   }
 }
 
@@ -85,12 +86,14 @@ fn zigzag(lines: Int) -> List<Position> {
 
 fn direction(radians: F64) -> Position { vec2(radians.cos(), radians.sin()) }
 
+fn one_of(edit rng: Rng, choices: [F64]) -> F64 { choices[rng.below(choices.size)] }
+
 // Its heights tilt any way, and may be noisy, but all of them tie.
 fn check_any_floor(edit rng: Rng) {
-  base = rng.choice([0.0, 5.0]) else panic("it has choices")
+  base = one_of(edit rng, [0.0, 5.0])
   spread = F64(10).powi(-rng.between(12, 16))
   grade = direction(tau * rng.float()) * spread / 250.0
-  roughness = spread * (rng.choice([0.0, 0.01, 1.0]) else panic("it has choices"))
+  roughness = spread * one_of(edit rng, [0.0, 0.01, 1.0])
   noise = List.filled_by(251 * 251, _ => roughness * rng.float())
   var rough = plate(250, (i, j) => base + grade.dot(vec2(F64(i), F64(j))) + noise[251 * j + i])
   var level = plate(250, (_, _) => base)
@@ -124,13 +127,14 @@ fn cylinder(sides: Int) -> List<Triangle> {
   triangles
 }
 
+fn reshaped(triangles: [Triangle], moved: fn(Point) -> Point) -> List<Triangle> {
+  triangles.map(each => Triangle { a: moved(each.a), b: moved(each.b), c: moved(each.c) })
+}
+
 fn turned(triangles: [Triangle], radians: F64) -> Model {
-  Model.new(triangles.map(triangle => {
-    [a, b, c] = triangle.corners()
-        .map(corner => Vec3.of(corner.xy().rotate(direction(radians)), corner.z))
-      else panic("a triangle has three corners")
-    Triangle { a, b, c }
-  }))
+  Model.new(
+    reshaped(triangles, corner => Vec3.of(corner.xy().rotate(direction(radians)), corner.z))
+  )
 }
 
 fn cut_cylinder(model: Model, path: [Position]) {
@@ -149,9 +153,36 @@ fn check_turned_cylinder() {
   )
 }
 
+// A rod that may taper, or be cut off at a slant, so that its triangles differ in way and length.
+fn any_rod(edit rng: Rng) -> List<Triangle> {
+  (taper, slant) = (one_of(edit rng, [0.0, 0.002]), one_of(edit rng, [0.0, 1.0]))
+  reshaped(cylinder(720), corner => {
+    vec3(corner.x + slant * corner.y, corner.y * (1.0 + taper * corner.x), corner.z)
+  })
+}
+
+// The model and the path are turned together, so it's the same job.
+fn check_any_turn(edit rng: Rng, tip: Tip) {
+  (triangles, turn) = (any_rod(edit rng), tau * rng.float())
+  bearing = one_of(edit rng, [0.0, tau / 4.0, -turn])
+  (slanting, straight) = (turned(triangles, turn), Model.new(triangles))
+  path = zigzag(17).map(at => at.rotate(direction(bearing)))
+  for job in Job.all {
+    check(
+      "{job} on a rod that's turned by {turn}, at a bearing of {bearing}",
+      time_of(() => run(job, slanting, tip, path.map(at => at.rotate(direction(turn))))),
+      time_of(() => run(job, straight, tip, path)),
+    )
+  }
+}
+
 fn main() {
-  check_turned_cylinder()
   var rng = random.new(1)
+  for tip in [Tip.flat(3.0), Tip.round(3.0), Tip.cone(3.0, 90.0)] {
+    for _ in 0..4 { check_any_turn(edit rng, tip) }
+  }
+
+  check_turned_cylinder()
   for _ in 0..12 { check_any_floor(edit rng) }
   check_turned_plate()
 }
