@@ -133,7 +133,7 @@ bench/main.stet times a hilly surface of a million triangles. The model takes 0.
 
 A floor that's level but for rounding takes about as long as a slope, which for a wide flat tip is up to four times as long as an exactly level one.
 
-How tall a model is makes little difference. What costs is how many triangles have the tip over their boxes, as seen from above. So long, thin, slanting triangles are slow: on a fan of 100,000, a drop takes 0.5 ms.
+How tall a model is makes little difference, and nor does turning it about z. What costs is how many triangles are near the tip, as seen from above. On a fan of 100,000 long, thin ones, a drop takes 20 µs, and a model of a million such takes up to a second to make. They're slower if they climb along their length: a cut over a cylinder takes about six times as long with one end raised. They're also slow at a slant if the tip's radius is under 10^-12.
 
 A cut is planned on one core. A finishing raster of 161 lines over a dome of 12,800 triangles takes about a second, and has 8,300 points. On the million triangles, a point takes 0.1 to 0.6 ms. Each path is worked out once, so more levels cost almost nothing. On curves, an accuracy that's 100 times finer gives up to 10 times the points, and a cut that's far too fine can take minutes to reach `max_points`. Ten million points take 250 MB, or about 1 GB if each is a waypoint.
 
@@ -186,7 +186,7 @@ The first and the last are proved for a radius of 10^-12 or more, and tested bel
 - That the units make no difference: scaling everything by a power of two scales a path exactly.
 - That a path gets no more samples than it needs, on a few simple shapes, and is accepted if they just fit in `max_samples`.
 - That what's at the rim is touched despite rounding, and that triangles which share a corner or an edge tie on it. That includes the limits above for a tie at the rim.
-- That a search has few boxes to open, on surfaces of any height and with stray triangles far away.
+- That a search has few boxes to open, on surfaces of any height, with stray triangles far away, and among long strips at any angle. A script holds floors that are level but for rounding, and models that are turned, to ten times the usual time.
 - That all along a cut's moves, the tip stays the allowance from every triangle. The slow search judges that over whole moves, on slivers, walls and contacts at the rim, at any size.
 - That a pass goes forward along its lines, is nowhere below the wanted height, and is within the accuracy. Drops judge that on random models, with needles and specks for tips, and down to the finest accuracy.
 - That no pass takes off more than the depth plus the accuracy. Each of those cuts is measured against its own earlier passes.

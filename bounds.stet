@@ -46,6 +46,8 @@ pub fn Bounds.widened(self, margin: F64) -> Bounds {
   }
 }
 
+pub fn Bounds.girth(self) -> F64 { (@east - @west) + (@north - @south) }
+
 // The height at which the tip would rest on the box itself, or minus infinity if it passes by.
 pub fn Bounds.ceiling(self, tip: Tip, at: Position) -> F64 {
   x = gap(@west, @east, at.x)

@@ -144,7 +144,7 @@ fn touch_corner(tip: Tip, at: Position, reach: F64, corner: Point) -> Touch? {
   Touch { height: corner.z - tip.rise(distance_squared), point: corner }
 }
 
-fn touch_edge(tip: Tip, at: Position, reach: F64, one: Point, other: Point) -> Touch? {
+inline fn touch_edge(tip: Tip, at: Position, reach: F64, one: Point, other: Point) -> Touch? {
   // Triangles that share an edge get the same answer from it, whichever way round they have it.
   (start, end) = left_to_right(one, other)
   span = end - start
@@ -161,7 +161,7 @@ fn touch_edge(tip: Tip, at: Position, reach: F64, one: Point, other: Point) -> T
   if aside > reach { return none }
 
   (along, rise) = rest_on_line(tip, aside, run, span.z)
-  fraction = (along - (span.xy() / run).dot(offset)) / run
+  fraction = (along - span.xy().dot(offset) / run) / run
   if not 0.0 < fraction < 1.0 { return none }
   if leads_away(tip, offset, span.xy()) or leads_away(tip, end.xy() - at, -span.xy()) {
     return none

@@ -32,7 +32,7 @@ pub fn gouge(
   if (end - start).xy().length() <= slack { return 0.0 }
 
   stroke = Stroke { move: Move.new(tip, start.xy(), end.xy()), start, end, slack, half_width }
-  stroke.deepest(tree, triangles, stroke.ceiling(tree.bounds), 0.0, enough)
+  stroke.deepest(tree, triangles, stroke.tree_ceiling(tree), 0.0, enough)
 }
 
 // The greater of `known` and the deepest gouge in the tree.
@@ -57,7 +57,7 @@ fn Stroke.deepest(
   }
 
   // The more promising half goes first, so that it may rule out the other.
-  (one, other) = (@ceiling(halves.one.bounds), @ceiling(halves.other.bounds))
+  (one, other) = (@tree_ceiling(halves.one), @tree_ceiling(halves.other))
   if one > other {
     so_far = @deepest(halves.one, triangles, one, known, enough)
     @deepest(halves.other, triangles, other, so_far, enough)
@@ -67,7 +67,16 @@ fn Stroke.deepest(
   }
 }
 
-// The move goes no deeper than this into anything in the box.
+// The move goes no deeper than this into anything in the tree.
+inline fn Stroke.tree_ceiling(self, tree: Tree) -> F64 {
+  ceiling = @ceiling(tree.bounds)
+  band = tree.band else return ceiling
+  hint.cold_path()
+  if_level = @move.band_ceiling(band, tree.bounds.top, @slack + @half_width)
+  smaller(if_level - smaller(@start.z, @end.z), ceiling)
+}
+
+// The same for a box.
 fn Stroke.ceiling(self, bounds: Bounds) -> F64 {
   box = bounds.widened(@slack + @half_width)
   if_level = @move.ceiling(box) - smaller(@start.z, @end.z)

@@ -64,7 +64,7 @@ pub fn highest(tree: Tree, triangles: [Triangle], tip: Tip, at: Position, margin
 
   query = Query { tip, at, margin }
   var search = Search {}
-  search.visit(triangles, query, tree, tree.bounds.ceiling(tip, at))
+  search.visit(triangles, query, tree, tree.ceiling(tip, at))
   prove every index in 0..triangles.size {
     height_on(tip, at, triangles[index]) <= search.best.height
   } by {
@@ -100,7 +100,7 @@ fn Search.level(self, query: Query) -> F64 { @best.height - query.margin }
 
 fn Search.visit(edit self, triangles: [Triangle], query: Query, tree: Tree, ceiling: F64) {
   proved require is_position(query.at), tree.fits(triangles), @is_sound(triangles, query)
-  proved require identical(ceiling, tree.bounds.ceiling(query.tip, query.at))
+  proved require identical(ceiling, tree.ceiling(query.tip, query.at))
 
   claim @is_sound(triangles, query)
   claim every index in 0..triangles.size {
@@ -132,8 +132,8 @@ fn Search.visit(edit self, triangles: [Triangle], query: Query, tree: Tree, ceil
   }
 
   // The more promising half goes first, so that it may rule out the other.
-  one = halves.one.bounds.ceiling(query.tip, query.at)
-  other = halves.other.bounds.ceiling(query.tip, query.at)
+  one = halves.one.ceiling(query.tip, query.at)
+  other = halves.other.ceiling(query.tip, query.at)
   if one > other or (one == other and halves.one.first < halves.other.first) {
     @visit(triangles, query, halves.one, one)
     @visit(triangles, query, halves.other, other)
@@ -166,7 +166,7 @@ fn Search.offer(edit self, triangles: [Triangle], query: Query, hold: Hold) {
 // The lower of `known` and the first of the tree's triangles that holds the tip at `level` or
 // above.
 fn first_at(tree: Tree, triangles: [Triangle], query: Query, level: F64, known: Size) -> Size {
-  if tree.first >= known or tree.bounds.ceiling(query.tip, query.at) < level { return known }
+  if tree.first >= known or tree.ceiling(query.tip, query.at) < level { return known }
 
   halves = tree.halves else {
     return if height_on(query.tip, query.at, triangles[tree.first]) >= level {

@@ -15,7 +15,7 @@ pub fn highest_across(
 ) -> Hold? {
   move = Move.new(tip, from, to)
   nothing = Hold { triangle: 0, height: -F64.infinity() }
-  found = move.highest(tree, triangles, move.ceiling(tree.bounds), nothing)
+  found = move.highest(tree, triangles, move.tree_ceiling(tree), nothing)
   if found.height > nothing.height { found } else { none }
 }
 
@@ -34,7 +34,7 @@ fn Move.highest(self, tree: Tree, triangles: [Triangle], ceiling: F64, known: Ho
   }
 
   // The more promising half goes first, so that it may rule out the other.
-  (one, other) = (@ceiling(halves.one.bounds), @ceiling(halves.other.bounds))
+  (one, other) = (@tree_ceiling(halves.one), @tree_ceiling(halves.other))
   if one > other {
     @highest(halves.other, triangles, other, @highest(halves.one, triangles, one, known))
   } else {

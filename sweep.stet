@@ -6,7 +6,9 @@
 
 part gouges, swaths, proofs/sweep
 
+import hint
 import vectors { vec2, vec3 }
+import ./bands { Band }
 import ./bounds as boxes { Bounds }
 import ./features
 import ./geometry { Point, Position, Triangle, at_x, is_position, larger, smaller }
@@ -57,7 +59,7 @@ fn Move.is_lifted_by(self, tree: Tree, triangles: [Triangle], level: F64) -> Boo
   claim result
     == any index in 0..triangles.size { tree.has(index) and @meets(triangles[index], level) }
 
-  if @ceiling(tree.bounds) <= level {
+  if @tree_ceiling(tree) <= level {
     prove every index in 0..triangles.size {
       if tree.has(index) { @ceiling(Bounds.of(triangles[index])) <= level }
     } by {
@@ -78,6 +80,24 @@ fn Move.is_lifted_by_edges(self, triangle: Triangle, level: F64) -> Bool {
   @height_on_edge(reach, a, b) > level
     or @height_on_edge(reach, b, c) > level
     or @height_on_edge(reach, c, a) > level
+}
+
+// Nothing in the tree holds the prism higher than this.
+inline fn Move.tree_ceiling(self, tree: Tree) -> F64 {
+  ceiling = @ceiling(tree.bounds)
+  band = tree.band else return ceiling
+  hint.cold_path()
+  smaller(@band_ceiling(band, tree.bounds.top, 0.0), ceiling)
+}
+
+// The same for a band, if the move may be shifted by up to `stray`.
+fn Move.band_ceiling(self, band: Band, top: F64, stray: F64) -> F64 {
+  // On a shorter move, the direction may be too inexact for `relative` to keep distances.
+  if @length < 1e-27 { return F64.infinity() }
+
+  distance = distance_apart(band.low, band.high, band.across.dot(@from), band.across.dot(@to))
+  furthest = larger(@from.max_abs_component(), @to.max_abs_component())
+  bands.ceiling_at(top, @tip, distance - stray, 3.0 * (band.magnitude + furthest) + @tip.radius)
 }
 
 // Nothing in the box holds the prism higher than this.

@@ -1,16 +1,28 @@
 // A tree of nested boxes, which lets a search pass over all but the triangles near the tip.
 
+import hint
+import ./bands { Band }
 import ./bounds as boxes { Bounds }
-import ./geometry { Position, Triangle }
+import ./geometry { Position, Triangle, smaller }
+import ./tip { Tip }
 
 // `first` is the lowest index of a triangle in the tree. A leaf has only that one.
 pub type Tree {
   pub readonly bounds: Bounds,
+  pub readonly band: Box<Band>?,  // It only has one that's much narrower than its box.
   pub readonly first: Size,
   pub readonly halves: Box<Halves>?,
 }
 
 pub data Halves { one: Tree, other: Tree }
+
+// None of its triangles holds the tip higher than this.
+pub inline fn Tree.ceiling(self, tip: Tip, at: Position) -> F64 {
+  ceiling = @bounds.ceiling(tip, at)
+  band = @band else return ceiling
+  hint.cold_path()
+  smaller(band.ceiling(@bounds.top, tip, at), ceiling)
+}
 
 pub spec fn Tree.has(self, index: Int) -> Bool {
   halves = @halves else return index == @first
@@ -71,7 +83,8 @@ fn tree_of(triangles: [Triangle], edit items: [Item], cuts: Size) -> Tree {
   if items.size == 1 {
     first = items[0].index
     proof boxes.box_is_valid(triangles[first])
-    return Tree { bounds: Bounds.of(triangles[first]), first, halves: none }
+    bounds = Bounds.of(triangles[first])
+    return Tree { bounds, band: bands.around(triangles[first], bounds), first, halves: none }
   }
 
   middle = split(edit items, is_even: cuts == 0)
@@ -80,11 +93,26 @@ fn tree_of(triangles: [Triangle], edit items: [Item], cuts: Size) -> Tree {
   // allow(deep-input): each level past max_cuts halves the list.
   one = tree_of(triangles, edit items[..middle], cuts_left)
   other = tree_of(triangles, edit items[middle..], cuts_left)
+  bounds = one.bounds.union(other.bounds)
   Tree {
-    bounds: one.bounds.union(other.bounds),
+    bounds,
+    band: shared_band(triangles, one, other, bounds),
     first: min(one.first, other.first),
     halves: Box.of(Halves { one, other }),
   }
+}
+
+// It goes the way of one of their bands. The larger half is the surer guide to how they both lie.
+fn shared_band(triangles: [Triangle], one: Tree, other: Tree, bounds: Bounds) -> Box<Band>? {
+  is_led_by_one =
+    other.band is none or (one.band is not none and one.bounds.girth() > other.bounds.girth())
+  across = try if is_led_by_one { one.band?.across } else { other.band?.across }
+  one.band_across(triangles, across).union(other.band_across(triangles, across)).kept_for(bounds)
+}
+
+fn Tree.band_across(self, triangles: [Triangle], across: Position) -> Band {
+  halves = @halves else return Band.of(triangles[@first], across)
+  halves.one.band_across(triangles, across).union(halves.other.band_across(triangles, across))
 }
 
 // Cuts the items in two across their longest side, and returns where the second part starts. The

@@ -5,7 +5,9 @@ import tipdrop { Cutting, Model, Position, Triangle }
 import vectors { vec2, vec3 }
 import ./frames { Frame, any_frame }
 import ./judge { Job }
-import ./scenes { Hazard, any_direction, any_position, any_solid, heap, one_of, scene, terrain }
+import ./scenes {
+  Hazard, any_direction, any_position, any_solid, bundle, heap, one_of, scene, terrain,
+}
 import ./solid { Solid }
 
 fn any_cutting(edit rng: Rng) -> Cutting {
@@ -33,6 +35,10 @@ fn any_path(edit rng: Rng) -> List<Position> {
 fn any_job(edit rng: Rng, count: Size) -> Job {
   frame = any_frame(edit rng)
   triangles = if rng.chance(0.6) { heap(edit rng, count) } else { terrain(edit rng) }
+  job_over(edit rng, frame, triangles)
+}
+
+fn job_over(edit rng: Rng, frame: Frame, triangles: [Triangle]) -> Job {
   Job {
     model: Model.new(frame.triangles(triangles)),
     solid: frame.solid(any_solid(edit rng)),
@@ -66,6 +72,13 @@ test "a cut over any model is neither too low nor too high" (seed: u64) {
   set_time_limit(120s)
   var rng = random.new(seed)
   job = each_way(edit rng, any_job(edit rng, 8))
+  job.expect_good(job.plan(), edit rng)
+}
+
+test "nor is one over long, thin triangles that lie at a slant" (seed: u64) {
+  set_time_limit(120s)
+  var rng = random.new(seed)
+  job = each_way(edit rng, job_over(edit rng, any_frame(edit rng), bundle(edit rng, 6)))
   job.expect_good(job.plan(), edit rng)
 }
 

@@ -3,7 +3,7 @@
 import math { tau }
 import random { Rng }
 import tipdrop { Point, Position, Triangle }
-import vectors { vec2, vec3 }
+import vectors { Vec3, vec2, vec3 }
 import ./solid { Kind, Solid }
 
 pub data Scene { solid: Solid, at: Position, triangle: Triangle }
@@ -103,6 +103,19 @@ pub fn heap(edit rng: Rng, count: Size) -> List<Triangle> {
     })
 
     Triangle { a: corners[0], b: corners[1], c: corners[2] }
+  })
+}
+
+// Long, thin triangles that lie about the same way. Some are walls, and they may climb or fan out.
+pub fn bundle(edit rng: Rng, count: Size) -> List<Triangle> {
+  way = any_direction(edit rng)
+  (width, spread) = (one_of(edit rng, [0.0, 1e-9, 0.1]), one_of(edit rng, [0.0, 0.1]))
+  climb = one_of(edit rng, [0.0, 1.0])
+  List.filled_by(count, _ => {
+    middle = any_point(edit rng) * 0.3
+    half = Vec3.of(way * 4.0, climb * rng.float()) + any_point(edit rng) * spread
+    aside = Vec3.of(way.perpendicular() * width, -rng.float())
+    Triangle { a: middle - half, b: middle + half, c: middle + half * rng.float() + aside }
   })
 }
 
