@@ -1,8 +1,13 @@
 // Bands around long, thin triangles that lie at a slant, and how high anything in one could hold a
 // tip. Such triangles fill little of their boxes, so a box rules out few of them.
 
+part proofs/bands
+
 import ./bounds as boxes { Bounds }
-import ./geometry { Position, Triangle, larger, smaller }
+import ./features { Feature }
+import ./geometry { Point, Position, Triangle, larger, smaller }
+import ./lengths { hypotenuse }
+import ./meaning
 import ./tip as tips { Tip }
 
 // Seen from above, it's the strip between two parallel lines. It has no ends.
@@ -11,17 +16,23 @@ pub data Band {
   // How far the two lines are from the origin, that way.
   low: F64,
   high: F64,
+  top: F64,
   magnitude: F64,  // The largest coordinate of the triangles in it, ignoring signs.
 }
 
 // The band along a triangle's longest edge, if it's worth keeping beside the triangle's box.
 pub fn around(triangle: Triangle, box: Bounds) -> Box<Band>? {
+  proved require triangle.is_valid()
+
+  claim if result is some(band) { band.is_valid() and band.covers(triangle) }
+
   Triangle { a, b, c } = triangle
   edge = longer((b - a).xy(), longer((c - b).xy(), (a - c).xy()))
 
   // A shorter one's direction would be inexact.
   if edge.length_squared() < 1e-56 { return none }
 
+  proof lengths.dividing_by_length(edge.x, edge.y)
   Band.of(triangle, (edge / edge.length()).perpendicular()).kept_for(box)
 }
 
@@ -30,22 +41,35 @@ fn longer(one: Position, other: Position) -> Position {
 }
 
 pub fn Band.of(triangle: Triangle, across: Position) -> Band {
+  proved require triangle.is_valid(), lengths.is_unit(across.x, across.y)
+
+  claim result.is_valid() and result.covers(triangle) and identical(result.across, across)
+
+  proof corners_are_in_range(triangle, across)
   (a, b, c) =
     (across.dot(triangle.a.xy()), across.dot(triangle.b.xy()), across.dot(triangle.c.xy()))
   Band {
     across,
     low: smaller(a, smaller(b, c)),
     high: larger(a, larger(b, c)),
+    top: larger(triangle.a.z, larger(triangle.b.z, triangle.c.z)),
     magnitude: triangle.magnitude(),
   }
 }
 
-// The two have to go the same way.
 pub fn Band.union(self, other: Band) -> Band {
+  proved require @is_valid(), other.is_valid(), identical(@across, other.across)
+
+  claim result.is_valid() and identical(result.across, @across)
+  claim every triangle: Triangle {
+    if @covers(triangle) or other.covers(triangle) { result.covers(triangle) }
+  }
+
   Band {
     across: @across,
     low: smaller(@low, other.low),
     high: larger(@high, other.high),
+    top: larger(@top, other.top),
     magnitude: larger(@magnitude, other.magnitude),
   }
 }
@@ -59,10 +83,10 @@ pub fn Band.kept_for(self, box: Bounds) -> Box<Band>? {
   }
 }
 
-// Nothing in the band that's no higher than `top` holds the tip above this.
-pub fn Band.ceiling(self, top: F64, tip: Tip, at: Position) -> F64 {
+// Nothing in the band holds the tip higher than this.
+pub fn Band.ceiling(self, tip: Tip, at: Position) -> F64 {
   place = @across.dot(at)
-  ceiling_at(top, tip, larger(@low - place, place - @high), @magnitude + tip.radius)
+  ceiling_at(@top, tip, larger(@low - place, place - @high), @magnitude + tip.radius)
 }
 
 // The same for a tip that's `distance` from a band. `size` bounds the coordinates and the radius.
@@ -77,4 +101,21 @@ pub fn ceiling_at(top: F64, tip: Tip, distance: F64, size: F64) -> F64 {
   if aside > tip.radius { return -F64.infinity() }
 
   top + margin - tip.rise(aside * aside)
+}
+
+pub spec fn Band.is_valid(self) -> Bool {
+  lengths.is_unit(@across.x, @across.y)
+    and 0.0 <= @magnitude <= 1e25
+    and -@magnitude <= @top <= @magnitude
+    and -3.0 * @magnitude - 1e-60 <= @low <= @high <= 3.0 * @magnitude + 1e-60
+}
+
+pub spec fn Band.covers(self, triangle: Triangle) -> Bool {
+  @has(triangle.a) and @has(triangle.b) and @has(triangle.c)
+}
+
+pub spec fn Band.has(self, point: Point) -> Bool {
+  @low <= @across.dot(point.xy()) <= @high
+    and point.z <= @top
+    and meaning.is_within(point, @magnitude)
 }

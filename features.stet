@@ -4,9 +4,10 @@
 // tangent to an edge, or on a corner. Each solver proposes a real point of the triangle, so none
 // can hold the tip too high, and the highest of them is the answer.
 
-part proofs/corners, proofs/edges, proofs/faces, proofs/on_feature, proofs/touching
+part proofs/banded, proofs/corners, proofs/edges, proofs/faces, proofs/on_feature, proofs/touching
 
 import vectors { vec2, vec3 }
+import ./bands { Band }
 import ./geometry { Point, Position, Triangle, at_x, is_position, larger, rounding, smaller }
 import ./lengths { hypotenuse }
 import ./meaning {
@@ -161,7 +162,7 @@ inline fn touch_edge(tip: Tip, at: Position, reach: F64, one: Point, other: Poin
   if aside > reach { return none }
 
   (along, rise) = rest_on_line(tip, aside, run, span.z)
-  fraction = (along - span.xy().dot(offset) / run) / run
+  fraction = (along - (span.xy() / run).dot(offset)) / run
   if not 0.0 < fraction < 1.0 { return none }
   if leads_away(tip, offset, span.xy()) or leads_away(tip, end.xy() - at, -span.xy()) {
     return none

@@ -72,7 +72,7 @@ inline fn Stroke.tree_ceiling(self, tree: Tree) -> F64 {
   ceiling = @ceiling(tree.bounds)
   band = tree.band else return ceiling
   hint.cold_path()
-  if_level = @move.band_ceiling(band, tree.bounds.top, @slack + @half_width)
+  if_level = @move.band_ceiling(band, @slack + @half_width)
   smaller(if_level - smaller(@start.z, @end.z), ceiling)
 }
 

@@ -2,9 +2,10 @@
 
 part proofs/search
 
+import ./bands { Band }
 import ./bounds as boxes { Bounds }
 import ./features
-import ./geometry { Position, Triangle, is_position, max_length, smaller }
+import ./geometry { Position, Triangle, is_position, larger, max_length, smaller }
 import ./tip { Tip }
 import ./tree { Tree }
 
@@ -83,6 +84,7 @@ pub fn highest(tree: Tree, triangles: [Triangle], tip: Tip, at: Position, margin
   }
 
   if search.untried < first {
+    proof level_is_finite(search.best.height, margin)
     first = first_at(tree, triangles, query, search.level(query), first)
   }
 
@@ -117,7 +119,7 @@ fn Search.visit(edit self, triangles: [Triangle], query: Query, tree: Tree, ceil
         index >= tree.first and height_on(query.tip, query.at, triangles[index]) <= ceiling
       }
     } by {
-      ceiling_covers(tree, triangles, query, index)
+      tree_ceiling_covers(tree, triangles, query, index)
     }
 
     if ceiling >= @level(query) and ceiling < @best.height { @untried = min(tree.first, @untried) }
@@ -126,6 +128,7 @@ fn Search.visit(edit self, triangles: [Triangle], query: Query, tree: Tree, ceil
 
   halves = tree.halves else {
     // This is `height_on`, with the ceiling that's already known.
+    proof tree_ceiling_covers(tree, triangles, query, tree.first)
     height = smaller(features.height(query.tip, query.at, triangles[tree.first]), ceiling)
     @offer(triangles, query, Hold { triangle: tree.first, height })
     return
@@ -166,7 +169,27 @@ fn Search.offer(edit self, triangles: [Triangle], query: Query, hold: Hold) {
 // The lower of `known` and the first of the tree's triangles that holds the tip at `level` or
 // above.
 fn first_at(tree: Tree, triangles: [Triangle], query: Query, level: F64, known: Size) -> Size {
-  if tree.first >= known or tree.ceiling(query.tip, query.at) < level { return known }
+  proved require is_position(query.at), tree.fits(triangles), known < triangles.size
+  proved require height_on(query.tip, query.at, triangles[known]) >= level
+
+  claim result <= known and height_on(query.tip, query.at, triangles[result]) >= level
+  claim every index in 0..result {
+    if tree.has(index) {
+      not height_on(query.tip, query.at, triangles[index]) >= level
+    }
+  }
+
+  if tree.first >= known or tree.ceiling(query.tip, query.at) < level {
+    prove every index in 0..known {
+      if tree.has(index) {
+        not height_on(query.tip, query.at, triangles[index]) >= level
+      }
+    } by {
+      tree_ceiling_covers(tree, triangles, query, index)
+    }
+
+    return known
+  }
 
   halves = tree.halves else {
     return if height_on(query.tip, query.at, triangles[tree.first]) >= level {

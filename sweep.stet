@@ -4,7 +4,7 @@
 // land on. But between its ends, the moving tip fills a level prism whose cross-section is the
 // tip's own. Seen along the move, that's the tip standing still, so the same solvers apply.
 
-part gouges, swaths, proofs/sweep
+part gouges, swaths, proofs/sweep, proofs/swept_band
 
 import hint
 import vectors { vec2, vec3 }
@@ -12,6 +12,8 @@ import ./bands { Band }
 import ./bounds as boxes { Bounds }
 import ./features
 import ./geometry { Point, Position, Triangle, at_x, is_position, larger, smaller }
+import ./lengths { hypotenuse }
+import ./meaning { is_within }
 import ./search { Hold }
 import ./tip { Tip }
 import ./tree { Tree }
@@ -61,14 +63,15 @@ fn Move.is_lifted_by(self, tree: Tree, triangles: [Triangle], level: F64) -> Boo
 
   if @tree_ceiling(tree) <= level {
     prove every index in 0..triangles.size {
-      if tree.has(index) { @ceiling(Bounds.of(triangles[index])) <= level }
+      if tree.has(index) { not @meets(triangles[index], level) }
     } by {
-      ceiling_covers(self, tree, triangles, index)
+      tree_ceiling_covers(self, tree, triangles, index, level)
     }
 
     return false
   }
 
+  proof tree_ceiling_is_no_higher(self, tree, level)
   halves = tree.halves else return @is_lifted_by_edges(triangles[tree.first], level)
   @is_lifted_by(halves.one, triangles, level) or @is_lifted_by(halves.other, triangles, level)
 }
@@ -87,17 +90,22 @@ inline fn Move.tree_ceiling(self, tree: Tree) -> F64 {
   ceiling = @ceiling(tree.bounds)
   band = tree.band else return ceiling
   hint.cold_path()
-  smaller(@band_ceiling(band, tree.bounds.top, 0.0), ceiling)
+  smaller(@band_ceiling(band, 0.0), ceiling)
 }
 
 // The same for a band, if the move may be shifted by up to `stray`.
-fn Move.band_ceiling(self, band: Band, top: F64, stray: F64) -> F64 {
+fn Move.band_ceiling(self, band: Band, stray: F64) -> F64 {
   // On a shorter move, the direction may be too inexact for `relative` to keep distances.
   if @length < 1e-27 { return F64.infinity() }
 
   distance = distance_apart(band.low, band.high, band.across.dot(@from), band.across.dot(@to))
   furthest = larger(@from.max_abs_component(), @to.max_abs_component())
-  bands.ceiling_at(top, @tip, distance - stray, 3.0 * (band.magnitude + furthest) + @tip.radius)
+  bands.ceiling_at(
+    band.top,
+    @tip,
+    distance - stray,
+    5.0 * larger(band.magnitude, furthest) + @tip.radius,
+  )
 }
 
 // Nothing in the box holds the prism higher than this.

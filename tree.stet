@@ -4,6 +4,7 @@ import hint
 import ./bands { Band }
 import ./bounds as boxes { Bounds }
 import ./geometry { Position, Triangle, smaller }
+import ./lengths
 import ./tip { Tip }
 
 // `first` is the lowest index of a triangle in the tree. A leaf has only that one.
@@ -21,7 +22,7 @@ pub inline fn Tree.ceiling(self, tip: Tip, at: Position) -> F64 {
   ceiling = @bounds.ceiling(tip, at)
   band = @band else return ceiling
   hint.cold_path()
-  smaller(band.ceiling(@bounds.top, tip, at), ceiling)
+  smaller(band.ceiling(tip, at), ceiling)
 }
 
 pub spec fn Tree.has(self, index: Int) -> Bool {
@@ -30,8 +31,12 @@ pub spec fn Tree.has(self, index: Int) -> Bool {
 }
 
 // Each leaf has its triangle's box, and each fork's box and `first` allow for both of its halves.
+// A band covers every triangle under it.
 pub spec fn Tree.fits(self, triangles: [Triangle]) -> Bool {
   if not @bounds.is_valid() { return false }
+  if @band is some(band) and not (band.is_valid() and @is_covered_by(band, triangles)) {
+    return false
+  }
 
   halves =
     @halves else return @first < triangles.size and identical(@bounds, Bounds.of(triangles[@first]))
@@ -41,6 +46,12 @@ pub spec fn Tree.fits(self, triangles: [Triangle]) -> Bool {
     and halves.other.fits(triangles)
     and @bounds.covers(halves.other.bounds)
     and @first <= halves.other.first
+}
+
+pub spec fn Tree.is_covered_by(self, band: Band, triangles: [Triangle]) -> Bool {
+  every index in 0..triangles.size {
+    if @has(index) { band.covers(triangles[index]) }
+  }
 }
 
 // Cuts in space may take off one triangle at a time. Below this depth each cut leaves as many on
@@ -104,6 +115,14 @@ fn tree_of(triangles: [Triangle], edit items: [Item], cuts: Size) -> Tree {
 
 // It goes the way of one of their bands. The larger half is the surer guide to how they both lie.
 fn shared_band(triangles: [Triangle], one: Tree, other: Tree, bounds: Bounds) -> Box<Band>? {
+  proved require every triangle in triangles { triangle.is_valid() }
+  proved require one.fits(triangles), other.fits(triangles)
+
+  claim terminates
+  claim if result is some(band) {
+    band.is_valid() and one.is_covered_by(band, triangles) and other.is_covered_by(band, triangles)
+  }
+
   is_led_by_one =
     other.band is none or (one.band is not none and one.bounds.girth() > other.bounds.girth())
   across = try if is_led_by_one { one.band?.across } else { other.band?.across }
@@ -111,6 +130,12 @@ fn shared_band(triangles: [Triangle], one: Tree, other: Tree, bounds: Bounds) ->
 }
 
 fn Tree.band_across(self, triangles: [Triangle], across: Position) -> Band {
+  proved require every triangle in triangles { triangle.is_valid() }
+  proved require @fits(triangles), lengths.is_unit(across.x, across.y)
+
+  claim terminates
+  claim result.is_valid() and @is_covered_by(result, triangles) and identical(result.across, across)
+
   halves = @halves else return Band.of(triangles[@first], across)
   halves.one.band_across(triangles, across).union(halves.other.band_across(triangles, across))
 }

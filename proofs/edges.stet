@@ -17,18 +17,20 @@ proof fn tip_touches_edge(tip: Tip, at: Position, reach: F64, one: Point, other:
   spec span = end - start
   spec run = hypotenuse(span.x, span.y)
   spec (direction, offset) = (span.xy() / run, start.xy() - at)
-  spec aside = direction.cross(offset).abs()
+  spec side = span.xy().cross(offset) / run
+  spec aside = side.abs()
   if touch_edge(tip, at, reach, one, other) is not none {
     span_is_short(start, end, size)
     prove run >= 2e-28 by { prove F64.epsilon() * tip.radius >= 2e-28 }
     direction_is_unit(span.x, span.y, size)
     offset_is_short(start, at, size)
     parts_are_short(direction, offset, size)
+    side_is_near(span.xy(), offset, run, size)
     line_rest_is_on_surface(tip, aside, run, span.z, size)
     spec (along, rise) = rest_on_line(tip, aside, run, span.z)
     spec fraction = (along - direction.dot(offset)) / run
     spec point = start + span * fraction
-    point_is_along(start.xy(), at, span.xy(), direction, run, along, size)
+    point_is_along(start.xy(), at, span.xy(), direction, run, along, side, size)
     height_is_in_range(start.z, span.z, fraction, size)
     meaning.rests_as_meant(point, tip, at, hypotenuse(aside, along), rise, size)
   }
@@ -47,7 +49,7 @@ proof fn height_is_in_range(z: F64, climb: F64, fraction: F64, size: F64) {
   claim (z + climb * fraction).abs() <= 7.0 * size
 }
 
-proof fn direction_is_unit(x: F64, y: F64, size: F64) {
+pub proof fn direction_is_unit(x: F64, y: F64, size: F64) {
   spec run = hypotenuse(x, y)
 
   require 1e-12 <= size <= 3e25, x.abs() <= 2.01 * size, y.abs() <= 2.01 * size, run >= 2e-28
@@ -67,6 +69,76 @@ proof fn parts_are_short(direction: Position, offset: Position, size: F64) {
     and 0.0 <= direction.cross(offset).abs() <= 9.0 * size
 }
 
+// Dividing last gives about the same as going by the direction.
+proof fn side_is_near(span: Position, offset: Position, run: F64, size: F64) {
+  spec direction = span / run
+
+  require 1e-12 <= size <= 3e25, 2e-28 <= run <= 4.0 * size
+  require span.x.abs() <= 2.01 * size, span.y.abs() <= 2.01 * size
+  require direction.x.abs() <= 1.01, direction.y.abs() <= 1.01
+  require offset.x.abs() <= 4.01 * size, offset.y.abs() <= 4.01 * size
+
+  spec side = span.cross(offset) / run
+  claim 0.0 <= side.abs() <= 9.0 * size
+    and -1.2e-14 * size <= side - direction.cross(offset) <= 1.2e-14 * size
+
+  product_over_run(span.x, offset.y, run, size)
+  product_over_run(span.y, offset.x, run, size)
+  difference_over_run(
+    span.x * offset.y,
+    span.y * offset.x,
+    direction.x * offset.y,
+    direction.y * offset.x,
+    run,
+    size,
+  )
+}
+
+spec fn is_quotient(product: F64, run: F64, near: F64, size: F64) -> Bool {
+  product.abs() <= 4.1 * (run * size)
+    and near.abs() <= 4.1 * size
+    and -2.1e-15 * size <= product / run - near <= 2.1e-15 * size
+}
+
+proof fn product_over_run(span: F64, offset: F64, run: F64, size: F64) {
+  require 1e-12 <= size <= 3e25, 2e-28 <= run <= 4.0 * size, offset.abs() <= 4.01 * size
+  require span.abs() <= 2.01 * size, (span / run).abs() <= 1.01
+
+  claim is_quotient(span * offset, run, span / run * offset, size)
+
+  prove span.abs() <= 1.011 * run
+  prove (span * offset).abs() <= 4.1 * (run * size)
+  prove (span / run * offset).abs() <= 4.1 * size
+}
+
+proof fn difference_over_run(a: F64, b: F64, near_a: F64, near_b: F64, run: F64, size: F64) {
+  require 1e-12 <= size <= 3e25, 2e-28 <= run <= 4.0 * size
+  require is_quotient(a, run, near_a, size), is_quotient(b, run, near_b, size)
+
+  spec whole = (a - b) / run
+  claim 0.0 <= whole.abs() <= 9.0 * size
+    and -1.2e-14 * size <= whole - (near_a - near_b) <= 1.2e-14 * size
+
+  prove (a / run).abs() <= 4.2 * size and (b / run).abs() <= 4.2 * size
+  prove -3.8e-15 * size <= whole - (a / run - b / run) <= 3.8e-15 * size
+  prove whole.abs() <= 9.0 * size
+  quotients_differ(whole, a / run, b / run, near_a, near_b, size)
+}
+
+proof fn quotients_differ(whole: F64, a: F64, b: F64, near_a: F64, near_b: F64, size: F64) {
+  require 1e-12 <= size <= 3e25,
+    whole.abs() <= 9.0 * size,
+    -3.8e-15 * size <= whole - (a - b) <= 3.8e-15 * size
+  require a.abs() <= 4.2 * size,
+    near_a.abs() <= 4.1 * size,
+    -2.1e-15 * size <= a - near_a <= 2.1e-15 * size
+  require b.abs() <= 4.2 * size,
+    near_b.abs() <= 4.1 * size,
+    -2.1e-15 * size <= b - near_b <= 2.1e-15 * size
+
+  claim -1.2e-14 * size <= whole - (near_a - near_b) <= 1.2e-14 * size
+}
+
 // The point is `along` the line from its nearest point to the axis.
 proof fn point_is_along(
   start: Position,
@@ -75,10 +147,11 @@ proof fn point_is_along(
   direction: Position,
   run: F64,
   along: F64,
+  side: F64,
   size: F64,
 ) {
   spec offset = start - at
-  spec (ahead, side) = (direction.dot(offset), direction.cross(offset))
+  spec ahead = direction.dot(offset)
   spec fraction = (along - ahead) / run
 
   require 1e-12 <= size <= 3e25,
@@ -91,6 +164,7 @@ proof fn point_is_along(
   require side.abs() <= 1.1 * size,
     along.abs() <= 1.1 * size,
     hypotenuse(side.abs(), along) <= 1.1 * size
+  require -1.2e-14 * size <= side - direction.cross(offset) <= 1.2e-14 * size
   require 0.0 < fraction < 1.0
 
   spec actual = start + span * fraction - at
@@ -101,6 +175,11 @@ proof fn point_is_along(
   coordinate_is_along(start.x, at.x, span.x, direction.x, run, along - ahead, size)
   coordinate_is_along(start.y, at.y, span.y, direction.y, run, along - ahead, size)
   parts_rebuild_offset(direction.x, direction.y, offset.x, offset.y, along, size)
+  spec (rebuilt, exact) = (offset + direction * (along - ahead), direction.cross(offset))
+  prove (direction.x * along).abs() <= 1.2 * size and (direction.y * along).abs() <= 1.2 * size
+  parts_are_short(direction, offset, size)
+  side_may_be_near(rebuilt.x, direction.x * along, direction.y, side, exact, size)
+  side_may_be_near(rebuilt.y, direction.y * along, direction.x, side, exact, size)
   lengths.turning_keeps_length(direction.x, direction.y, along, side, size)
   errors_chain(actual.x, offset.x + direction.x * (along - ahead), meant.x, size)
   errors_chain(actual.y, offset.y + direction.y * (along - ahead), meant.y, size)
@@ -121,7 +200,7 @@ proof fn errors_chain(actual: F64, between: F64, meant: F64, size: F64) {
     actual.abs() <= 20.0 * size,
     between.abs() <= 20.0 * size,
     meant.abs() <= 3.0 * size
-  require (actual - between).abs() <= 2e-14 * size, (between - meant).abs() <= 3e-14 * size
+  require (actual - between).abs() <= 2e-14 * size, (between - meant).abs() <= 3.6e-14 * size
 
   claim actual.abs() <= meant.abs() + 6e-14 * size
 
@@ -192,8 +271,54 @@ proof fn parts_rebuild_offset(u: F64, v: F64, x: F64, y: F64, along: F64, size: 
     along.abs() <= 1.1 * size
 
   spec (ahead, side) = (u * x + v * y, u * y - v * x)
-  claim (x + u * (along - ahead) - (u * along - v * side)).abs() <= 3e-14 * size
-  claim (y + v * (along - ahead) - (v * along + u * side)).abs() <= 3e-14 * size
+  claim (x + u * (along - ahead) - (u * along - v * side)).abs() <= 2e-14 * size
+  claim (y + v * (along - ahead) - (v * along + u * side)).abs() <= 2e-14 * size
+}
+
+// The same, with the part across as the solver has it.
+proof fn side_may_be_near(rebuilt: F64, base: F64, factor: F64, side: F64, exact: F64, size: F64) {
+  require 1e-12 <= size <= 3e25, rebuilt.abs() <= 20.0 * size, base.abs() <= 1.2 * size
+  require factor.abs() <= 1.01, side.abs() <= 1.1 * size, exact.abs() <= 9.0 * size
+  require -1.2e-14 * size <= side - exact <= 1.2e-14 * size
+
+  claim if (rebuilt - (base - factor * exact)).abs() <= 2e-14 * size {
+    (rebuilt - (base - factor * side)).abs() <= 3.6e-14 * size
+  }
+
+  claim if (rebuilt - (base + factor * exact)).abs() <= 2e-14 * size {
+    (rebuilt - (base + factor * side)).abs() <= 3.6e-14 * size
+  }
+
+  prove exact.abs() <= 1.2 * size
+  prove (factor * side).abs() <= 1.3 * size and (factor * exact).abs() <= 1.3 * size
+  prove (factor * (side - exact)).abs() <= 1.22e-14 * size
+  prove (factor * side - factor * exact - factor * (side - exact)).abs() <= 1.6e-15 * size
+  prove (factor * side - factor * exact).abs() <= 3.0 * size
+
+  gap_is_small(factor * side - factor * exact, factor * (side - exact), size)
+
+  terms_are_near(rebuilt, base, factor * side, factor * exact, size)
+}
+
+proof fn gap_is_small(gap: F64, meant: F64, size: F64) {
+  require 1e-12 <= size <= 3e25, gap.abs() <= 3.0 * size
+  require meant.abs() <= 1.22e-14 * size, (gap - meant).abs() <= 1.6e-15 * size
+
+  claim -1.4e-14 * size <= gap <= 1.4e-14 * size
+}
+
+proof fn terms_are_near(rebuilt: F64, base: F64, term: F64, exact: F64, size: F64) {
+  require 1e-12 <= size <= 3e25, rebuilt.abs() <= 20.0 * size, base.abs() <= 1.2 * size
+  require term.abs() <= 1.3 * size, exact.abs() <= 1.3 * size
+  require -1.4e-14 * size <= term - exact <= 1.4e-14 * size
+
+  claim if (rebuilt - (base - exact)).abs() <= 2e-14 * size {
+    (rebuilt - (base - term)).abs() <= 3.6e-14 * size
+  }
+
+  claim if (rebuilt - (base + exact)).abs() <= 2e-14 * size {
+    (rebuilt - (base + term)).abs() <= 3.6e-14 * size
+  }
 }
 
 proof fn line_rest_is_on_surface(tip: Tip, aside: F64, run: F64, climb: F64, size: F64) {

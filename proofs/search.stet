@@ -13,12 +13,13 @@ spec fn Search.is_sound(self, triangles: [Triangle], query: Query) -> Bool {
 }
 
 // The triangle can't change the answer: it's out of reach, it's too low to tie, or a contender is
-// at least as high and no later.
+// at least as high and no later. Or else it's no higher than the best, and is known to be untried.
 spec fn Search.accounts_for(self, triangles: [Triangle], query: Query, index: Int) -> Bool {
   triangle = triangles.get(index) else return false
   height = height_on(query.tip, query.at, triangle)
   height == -F64.infinity()
     or height < @best.height - query.margin
+    or (height <= @best.height and @untried <= index)
     or any hold in @contenders { hold.triangle <= index and hold.height >= height }
 }
 
@@ -49,4 +50,47 @@ proof fn level_rises(low: F64, high: F64, margin: Margin) {
 proof fn level_is_no_higher(height: F64, margin: Margin) {
   require not height.is_nan()
   claim height - margin <= height
+}
+
+// The same with the tree's band, which needn't be inside its parent's.
+proof fn tree_ceiling_covers(tree: Tree, triangles: [Triangle], query: Query, index: Int) {
+  require is_position(query.at), tree.fits(triangles), 0 <= index < triangles.size
+
+  claim if tree.has(index) {
+    index >= tree.first
+      and height_on(query.tip, query.at, triangles[index]) <= tree.ceiling(query.tip, query.at)
+  }
+
+  ceiling_covers(tree, triangles, query, index)
+  if tree.has(index) and tree.band is some(band) {
+    band_covers(band, triangles[index], query.tip, query.at)
+  }
+}
+
+proof fn band_covers(band: Band, triangle: Triangle, tip: Tip, at: Position) {
+  require is_position(at), band.is_valid(), band.covers(triangle)
+
+  claim height_on(tip, at, triangle) <= band.ceiling(tip, at)
+
+  spec size = band.magnitude + tip.radius
+  prove band.magnitude <= size and 1e-25 <= tip.radius <= size <= 3e25
+  boxes.box_is_valid(triangle)
+  boxes.ceiling_is_in_range(Bounds.of(triangle), tip, at)
+  if Bounds.of(triangle).ceiling(tip, at) != -F64.infinity() {
+    boxes.box_is_snug(triangle, size)
+    boxes.reached_box_is_near(Bounds.of(triangle), tip, at, size)
+    features.height_is_under_band(band, triangle, tip, at)
+  } else if tip.radius >= 1e-12 {
+    spec place = band.across.dot(at)
+    bands.ceiling_is_a_number(band.top, tip, larger(band.low - place, place - band.high), size)
+  }
+}
+
+proof fn level_is_finite(height: F64, margin: Margin) {
+  require height > -F64.infinity()
+  claim height - margin <= height and height - margin > -F64.infinity()
+
+  prove height - margin <= height
+  prove height - margin >= -F64.max_value() - margin
+  prove -F64.max_value() - margin >= -F64.max_value() - 1e25
 }

@@ -5,6 +5,8 @@ spec fn Move.is_valid(self) -> Bool {
     and is_position(@to)
     and -1.0 <= @direction.x <= 1.0
     and -1.0 <= @direction.y <= 1.0
+    and identical(@length, (@to - @from).length())
+    and identical(@direction, Move.new(@tip, @from, @to).direction)
 }
 
 proof fn ceiling_covers(move: Move, tree: Tree, triangles: [Triangle], index: Int) {

@@ -28,7 +28,7 @@ pub proof fn tip_touches_point(
   }
 }
 
-proof fn reach_is_near_radius(tip: Tip, triangle: Triangle, size: F64) {
+pub proof fn reach_is_near_radius(tip: Tip, triangle: Triangle, size: F64) {
   require meaning.is_usual(tip, size), is_all_within(triangle, size)
 
   claim tip.radius <= reach_with_margin(tip, triangle) <= tip.radius + 3e-14 * size
