@@ -86,6 +86,12 @@ pub fn Model.trace(self, tip: Tip, waypoints: [Position], sampling: Sampling) ->
 
 // A model with no triangles has nothing to pass by.
 fn Model.is_too_far(self, tip: Tip, at: Position) -> Bool {
+  // The claim on what's refused uses this too, so it's held to the README's limit.
+  spec limit = 1e12 * tip.radius + 1000.0 * @magnitude
+  claim if is_position(at) {
+    result == (@triangles.size > 0 and (at.x.abs() > limit or at.y.abs() > limit))
+  }
+
   not @triangles.is_empty() and at.max_abs_component() > @furthest_waypoint(tip)
 }
 
