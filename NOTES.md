@@ -42,4 +42,4 @@ None.
 - With a small clearance, the travel height's step is above the highest that any pass could be, which is the first level or the model's highest corner plus the lift, even if no path goes there.
 - A number that's halfway between two steps but for its last digits, as 1.0005 is with steps of 0.001, counts as halfway. A height that's over a step by a quarter of the tolerance or less counts as on it.
 - A waypoint or a travel height that rounds to beyond the limits for coordinates is refused. The tolerance goes by the numbers before they're rounded.
-- In deciding whether an even leg can be one move and keep to the depth, a step and a half of the accuracy is kept for rounding. So one that would only just keep to it may stay over a wall.
+- Whether an even leg can be one move and keep to the depth is judged by the pass before, along that leg alone. So one that only keeps to it thanks to the leg beside it, or by a fraction of a step, may stay over a wall.

@@ -112,9 +112,8 @@ pub fn Model.plan_cut(self, tip: Tip, paths: [List<Position>], cutting: Cutting)
     model: self,
     tip: enlarged.at_least(tolerance / 8.0),
     lift,
-    top: cutting.top,
+    stock: Stock { top: cutting.top, accuracy: cutting.accuracy, depth: cutting.depth },
     floor: cutting.floor,
-    depth: cutting.depth,
     roof,
     accuracy: cutting.accuracy - steps_for_rounding * (cutting.resolution else 0.0),
     tolerance,
@@ -272,7 +271,7 @@ fn add_levels(edit plan: Plan, take unfinished: List<Profile>, wanted: Wanted, c
     raised = wanted.steps.raised(level)
     height = if raised >= cutting.floor { raised } else { cutting.floor }
     if cutting.resolution is none or height < last_height {
-      add_level(edit plan, edit unfinished, wanted, height)
+      add_level(edit plan, edit unfinished, wanted, height, last_height)
     }
 
     last_height = height
@@ -282,9 +281,14 @@ fn add_levels(edit plan: Plan, take unfinished: List<Profile>, wanted: Wanted, c
   }
 }
 
-inline fn add_level(edit plan: Plan, edit unfinished: List<Profile>, wanted: Wanted, level: F64)
-    fails Problem {
-  proved require not level.is_nan(), identical(plan.steps, wanted.steps)
+inline fn add_level(
+  edit plan: Plan,
+  edit unfinished: List<Profile>,
+  wanted: Wanted,
+  level: F64,
+  last_level: F64,
+) fails Problem {
+  proved require not level.is_nan(), not last_level.is_nan(), identical(plan.steps, wanted.steps)
   proved require every profile in unfinished { profile.is_on_steps(wanted.steps.size) }
 
   claim succeeds or fails :too_many_points(_)
@@ -294,7 +298,7 @@ inline fn add_level(edit plan: Plan, edit unfinished: List<Profile>, wanted: Wan
   }
 
   for index in 0..unfinished.size {
-    unfinished[index].prepare(wanted, level, plan.max_points) catch _ {
+    unfinished[index].prepare(wanted, level, last_level, plan.max_points) catch _ {
       fail :too_many_points(plan.max_points)
     }
 

@@ -15,6 +15,7 @@ import ./problem { Problem }
 import ./profile as profiles { Profile }
 import ./search
 import ./steps as stepping { Steps, is_on_step, is_on_steps }
+import ./stock { Stock }
 import ./sweep
 import ./tip { Tip }
 import ./tree as trees { Tree }

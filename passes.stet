@@ -92,6 +92,18 @@ pub fn Plan.add_pass(edit self, profile: Profile, level: F64) fails Problem {
   )
 }
 
+// The points that a pass at this level has along one course.
+pub fn points_along(course: Course, level: F64, steps: Steps) -> List<Point> {
+  proved require not level.is_nan(), course.is_on_steps(steps.size)
+
+  var plan = Plan.new(2 * course.bends.size + 3, F64.infinity(), steps)
+  plan.add_course(course, level) catch _ {
+    panic("a course has at most a crossing before each point")
+  }
+
+  plan.moves.map(move => move.to)
+}
+
 fn Plan.add_course(edit self, course: Course, level: F64) fails Problem {
   proved require not level.is_nan(), course.is_on_steps(@steps.size)
 

@@ -8,7 +8,8 @@
 
 import vectors { Vec3 }
 import ./geometry { Point, Position, larger, smaller }
-import ./steps { is_on_steps }
+import ./passes
+import ./steps { Steps, is_on_steps }
 import ./stock { Stock }
 import ./threading { Gate, Strip, Thread }
 import ./wanted { Leg, Probe, Wanted }
@@ -34,7 +35,7 @@ pub data Profile {
 // A course that slopes evenly, on a line that its stations stray from.
 pub data Slope {
   course: Size,
-  top: F64,  // The stock's top, or the last level that a pass has crossed the whole course at.
+  stock: Stock,  // As it was before the course was given bends.
 }
 
 // It has a course from each stop to the next, or one for a single stop.
@@ -107,7 +108,7 @@ pub fn Profile.new(wanted: Wanted, waypoints: [Position], max_size: Int) -> Prof
     arrival = Gate { ..ending, fraction: 0.0 }
     profile.size += draft.size + 1
     if draft.is_unused() and course.start.z != course.end.z and leg.on_steps().half_width > 0.0 {
-      profile.slopes.push(Slope { course: index, top: wanted.top })
+      profile.slopes.push(Slope { course: index, stock: wanted.stock })
     }
 
     profile.courses.push(course)
@@ -119,18 +120,19 @@ pub fn Profile.new(wanted: Wanted, waypoints: [Position], max_size: Int) -> Prof
 // An even slope is one move on its own line. But a level that crosses it does so at a station,
 // which is off that line. So for the pass at such a level, it's given bends that clear its swath.
 // If those go over a wall, they leave stock that the one move could be too deep in, so they stay.
-pub fn Profile.prepare(edit self, wanted: Wanted, level: F64, max_size: Int) fails TooManyPoints {
-  proved require @is_on_steps(wanted.steps.size)
+pub fn Profile.prepare(edit self, wanted: Wanted, level: F64, last_level: F64, max_size: Int)
+    fails TooManyPoints {
+  proved require @is_on_steps(wanted.steps.size), not last_level.is_nan()
 
   claim if succeeds { @is_on_steps(wanted.steps.size) }
 
   for edit slope in @slopes {
     edit course = @courses[slope.course]
-    if course.peak <= level + wanted.steps.slack {
-      slope.top = smaller(level, slope.top)
-    } else if wanted.steps.reaches(smaller(course.start.z, course.end.z), level) {
-      if course.can_go_straight(wanted, slope.top) { course.bends.clear() }
-    } else if course.bends.is_empty() {
+    if wanted.steps.reaches(smaller(course.start.z, course.end.z), level) {
+      if course.can_go_straight(slope.stock, wanted.steps, last_level) { course.bends.clear() }
+    } else if course.peak > level + wanted.steps.slack and course.bends.is_empty() {
+      // The pass before crossed the whole course at its level.
+      slope.stock.top = smaller(last_level, slope.stock.top)
       leg = Leg { wanted, from: course.start.xy(), to: course.end.xy() }
       var draft = Draft.new(wanted, anywhere, level, max_size)
       course.bends = draft.follow(leg, leg.probe(0.0), leg.probe(1.0), course.peak).0
@@ -138,13 +140,15 @@ pub fn Profile.prepare(edit self, wanted: Wanted, level: F64, max_size: Int) fai
   }
 }
 
-// Whether one move keeps to the depth, after a pass that followed the bends. What the wanted
-// accuracy leaves for rounding covers how that pass differed from them.
-fn Course.can_go_straight(self, wanted: Wanted, top: F64) -> Bool {
+// Whether one move keeps to the depth, after a pass at `last_level` that followed any bends.
+fn Course.can_go_straight(self, stock: Stock, steps: Steps, last_level: F64) -> Bool {
+  proved require @is_on_steps(steps.size), not last_level.is_nan()
+
   if @bends.is_empty() { return true }
 
-  pass = [@start] + @bends + [@end]
-  Stock { top, accuracy: wanted.accuracy, pass }.allows_one_move(wanted.depth + wanted.accuracy)
+  start = Vec3.of(@start.xy(), steps.raised(@start.z))
+  end = Vec3.of(@end.xy(), steps.raised(@end.z))
+  stock.allows(start, end, after: passes.points_along(self, last_level, steps))
 }
 
 // Returns the course, and the heights that its end may be moved to.

@@ -11,9 +11,8 @@ fn profile_over(model: Model, tip: Tip, xs: [F64], max_size: Int = 999) -> Profi
     model,
     tip,
     lift: 0.0,
-    top: 8.0,
+    stock: Stock { top: 8.0, accuracy: 0.01, depth: 2.0 },
     floor: 0.0,
-    depth: 2.0,
     roof: 9.0,
     accuracy: 0.01,
     tolerance: 1e-11,
@@ -67,9 +66,8 @@ fn wanted_on_steps(model: Model) -> Wanted {
     model,
     tip: Tip.flat(1.0),
     lift: 0.0,
-    top: 8.0,
+    stock: Stock { top: 8.0, accuracy: 0.01, depth: 2.0 },
     floor: 0.0,
-    depth: 2.0,
     roof: 9.0,
     accuracy: 0.0025,
     tolerance: 1e-11,
@@ -101,8 +99,10 @@ test "an even slope whose stations stray has bends only for a level that crosses
   model = Model.new(pyramid())
   wanted = wanted_on_steps(model)
   var profile = Profile.new(wanted, [vec2(-9.0, 0.0), vec2(-5.0, 1.0)], 999)
+  var last_level = F64.infinity()
   for (level, size) in [(5.0, 0), (4.0, 2), (2.0, 2), (1.5, 0), (0.0, 0)] {
-    profile.prepare(wanted, level, 999)
+    profile.prepare(wanted, level, last_level, 999)
     expect profile.courses[0].bends.size == size
+    last_level = level
   }
 }

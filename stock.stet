@@ -12,22 +12,23 @@ data Stretch { from: F64, to: F64 }
 pub data Stock {
   // None is left above this.
   top: F64,
-  // Nor is any left above the lowest that the last pass came within this distance along the leg.
+  // Nor is any left above the lowest that a pass has come within this distance along the leg.
   accuracy: F64,
-  // The points of that pass, from one end of the leg to the other.
-  pass: [Point],
+  // A pass may take off this much, plus the accuracy.
+  depth: F64,
 }
 
-// Whether one move from the pass's first point to its last goes nowhere deeper than `limit`.
-pub fn Stock.allows_one_move(self, limit: F64) -> Bool {
-  (start, end) = (@pass[0], @pass[@pass.size - 1])
+// Whether one move along a whole leg takes off no more than it may, after a pass through these
+// points.
+pub fn Stock.allows(self, start: Point, end: Point, after: [Point]) -> Bool {
   span = (end - start).xy()
   length = span.length()
   grade = (end.z - start.z) / length
+  pass = after.map(point => vec2((point - start).xy().dot(span / length), point.z))
 
-  var shallow = @lids(length).filter_map(((one, other)) => {
+  var shallow = @lids(pass, length).filter_map(((one, other)) => {
     (back, front) = (one.y - grade * one.x - start.z, other.y - grade * other.x - start.z)
-    part_within(Stretch { from: one.x, to: other.x }, back, front, limit)
+    part_within(Stretch { from: one.x, to: other.x }, back, front, @depth + @accuracy)
   })
 
   shallow.sort_by(stretch => stretch.from)
@@ -40,15 +41,13 @@ pub fn Stock.allows_one_move(self, limit: F64) -> Bool {
 }
 
 // Straight lines that no stock is above. At each distance, it reaches up to the lowest of them.
-fn Stock.lids(self, length: F64) -> List<(Place, Place)> {
-  way = (@pass[@pass.size - 1] - @pass[0]).xy() / length
-  places = @pass.map(point => vec2((point - @pass[0]).xy().dot(way), point.z))
+fn Stock.lids(self, pass: [Place], length: F64) -> List<(Place, Place)> {
   shift = vec2(@accuracy, 0.0)
 
   // The lowest that the pass comes in a stretch is at one of its points, or at an end of that.
   var lids: List<(Place, Place)> = [(vec2(0.0, @top), vec2(length, @top))]
-  for index, place in places {
-    before = places[max(index - 1, 0)]
+  for index, place in pass {
+    before = pass[max(index - 1, 0)]
     lids.push((place - shift, place + shift))
     lids.push((before - shift, place - shift))
     lids.push((before + shift, place + shift))

@@ -1,9 +1,14 @@
 import vectors { vec3 }
 
-// The pass is along the x axis, from one list of (x, z), and the accuracy is 0.5.
+// The pass is along the x axis, from one list of (x, z), and the move joins its ends. The accuracy
+// is 0.5, and the limit includes that.
 fn allows(pass: [(F64, F64)], limit: F64, top: F64 = 99.0) -> Bool {
   points = pass.map(((x, z)) => vec3(x, 0.0, z))
-  Stock { top, accuracy: 0.5, pass: points }.allows_one_move(limit)
+  Stock { top, accuracy: 0.5, depth: limit - 0.5 }.allows(
+    points[0],
+    points[points.size - 1],
+    points,
+  )
 }
 
 // It's 5 above the move, from x = 4.
@@ -17,7 +22,7 @@ test "a pass that went over a wall left stock up to there, or to the top if that
 }
 
 test "it left none within the accuracy of where it came down" {
-  expect allows(over_a_wall(1.0), 0.1) and not allows(over_a_wall(1.01), 0.1)
+  expect allows(over_a_wall(1.0), 0.75) and not allows(over_a_wall(1.01), 0.75)
 }
 
 test "on a slope, what counts is the pass that far downhill" {

@@ -5,6 +5,7 @@ import ./geometry { Point, Position, larger, part_way, smaller }
 import ./model as models { Model }
 import ./search
 import ./steps as stepping { Stations, Steps }
+import ./stock { Stock }
 import ./sweep
 import ./tip as tips { Tip }
 
@@ -13,9 +14,8 @@ pub data Wanted {
   // Its radius includes the allowance, and isn't so small that rounding could lose it.
   tip: Tip,
   lift: F64,
-  top: F64,
+  stock: Stock,
   floor: F64,
-  depth: F64,
   roof: F64,  // No wanted height is above it, and no pass may be.
   accuracy: F64,
   tolerance: F64,

@@ -8,9 +8,8 @@ fn leg_over(model: Model, tip: Tip, from: F64, to: F64, lift: F64 = 0.0) -> Leg 
     model,
     tip,
     lift,
-    top: 8.0,
+    stock: Stock { top: 8.0, accuracy: 0.01, depth: 2.0 },
     floor: 0.0,
-    depth: 2.0,
     roof: 9.0,
     accuracy: 0.01,
     tolerance: 1e-11,

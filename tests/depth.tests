@@ -87,3 +87,15 @@ test "the last pass is still one move beside a wall, if that keeps to the depth"
   job.expect_good(moves, edit rng)
   expect (job.passes(moves)[11].size == 2) == is_one_move
 }
+
+test "so is it beside a post, if earlier passes came down within the accuracy of all of that" {
+  // They're on top of it for 0.042, which is more than twice the accuracy in the second case.
+  top = vec3(19.4, 15.8003, 12.0)
+  var job = up_the_ramp([Triangle { a: top, b: top, c: top }])
+  (accuracy, is_one_move) = each((0.022, true), (0.02, false))
+  job.cutting.accuracy = accuracy
+  moves = job.plan()
+  var rng = random.new(1)
+  job.expect_good(moves, edit rng)
+  expect (job.passes(moves)[11].size == 2) == is_one_move
+}
