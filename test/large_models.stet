@@ -5,21 +5,23 @@ import random { Rng }
 import tipdrop { Cutting, Model, Point, Position, Sampling, Tip, Triangle }
 import vectors { Vec3, vec2, vec3 }
 
-// The best of three runs, since the machine may be busy.
 fn time_of(job: fn() fails tipdrop.Problem) -> Duration {
-  var best = 24h
-  for _ in 0..3 {
-    start = Clock.monotonic()
-    job()
-    best = min(Clock.monotonic() - start, best)
-  }
-
-  best
+  start = Clock.monotonic()
+  job()
+  Clock.monotonic() - start
 }
 
-fn check(name: Str, took: Duration, usual: Duration) {
-  Console.print("{name}: {took}, against {usual}")
-  if took > usual * 10 { panic("{name}: that's too slow") }
+// The job may take ten times as long as the usual one. It gets three tries, as the machine may be
+// busy.
+fn check(name: Str, job: fn() fails tipdrop.Problem, usual_job: fn() fails tipdrop.Problem) {
+  var took = 24h, usual = 24h
+  for _ in 0..3 {
+    (took, usual) = (min(time_of(job), took), min(time_of(usual_job), usual))
+    Console.print("{name}: {took}, against {usual}")
+    if took <= usual * 10 { return }
+  }
+
+  panic("{name}: that's too slow")
 }
 
 // It goes from (0, 0) to (100, -100), a row at a time. `height` takes a corner's column and row.
@@ -52,8 +54,8 @@ fn check_turned_plate() {
     for tip in [Tip.flat(3.0), Tip.flat(10.0)] {
       check(
         "a radius of {tip.radius} on a grade of {grade}",
-        time_of(() => trace_level(tilted, tip)),
-        time_of(() => trace_level(level, tip)),
+        () => trace_level(tilted, tip),
+        () => trace_level(level, tip),
       )
     }
   }
@@ -107,8 +109,8 @@ fn check_any_floor(edit rng: Rng) {
   for job in Job.all {
     check(
       "{job} on a floor at {base}, with a grade of {grade} and a roughness of {roughness}",
-      time_of(() => run(job, rough_model, Tip.flat(10.0), path)),
-      time_of(() => run(job, level_model, Tip.flat(10.0), path)),
+      () => run(job, rough_model, Tip.flat(10.0), path),
+      () => run(job, level_model, Tip.flat(10.0), path),
     )
   }
 }
@@ -148,8 +150,8 @@ fn check_turned_cylinder() {
   path = zigzag(81)
   check(
     "a cut over a cylinder that's turned by 45 degrees",
-    time_of(() => cut_cylinder(slanting, path)),
-    time_of(() => cut_cylinder(straight, path.map(at => at.rotate(direction(-tau / 8.0))))),
+    () => cut_cylinder(slanting, path),
+    () => cut_cylinder(straight, path.map(at => at.rotate(direction(-tau / 8.0)))),
   )
 }
 
@@ -170,8 +172,8 @@ fn check_any_turn(edit rng: Rng, tip: Tip) {
   for job in Job.all {
     check(
       "{job} on a rod that's turned by {turn}, at a bearing of {bearing}",
-      time_of(() => run(job, slanting, tip, path.map(at => at.rotate(direction(turn))))),
-      time_of(() => run(job, straight, tip, path)),
+      () => run(job, slanting, tip, path.map(at => at.rotate(direction(turn)))),
+      () => run(job, straight, tip, path),
     )
   }
 }
