@@ -88,12 +88,6 @@ pub fn highest(tree: Tree, triangles: [Triangle], tip: Tip, at: Position, margin
     first = first_at(tree, triangles, query, search.level(query), first)
   }
 
-  prove every index in 0..first {
-    not ties(height_on(tip, at, triangles[index]), search.best.height, margin)
-  } by {
-    prove search.accounts_for(triangles, query, index)
-  }
-
   Hold { triangle: first, height: search.best.height }
 }
 

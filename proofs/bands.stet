@@ -154,7 +154,6 @@ proof fn mix_is_held(
   claim band.holds(point, more)
 
   spec most = band.magnitude
-  prove most + error <= 1.01 * size
   coordinate_is_held(point.x, one.x, other.x, fraction, most, most, error, more, size)
   coordinate_is_held(point.y, one.y, other.y, fraction, most, most, error, more, size)
   coordinate_is_held(point.z, one.z, other.z, fraction, most, band.top, error, more, size)
@@ -199,9 +198,6 @@ proof fn near_is_bounded(x: F64, near: F64, size: F64) {
   require 1e-12 <= size <= 3e25, near.abs() <= 1.005 * size, (x - near).abs() <= 1e-12 * size / 4.0
 
   claim x.abs() <= 1.01 * size
-
-  if x > 1.01 * size { prove x - near >= 1.01 * size - near }
-  if x < -1.01 * size { prove x - near <= -1.01 * size - near }
 }
 
 proof fn mix_is_inside(a: F64, b: F64, fraction: F64, low: F64, high: F64, size: F64) {
@@ -335,8 +331,6 @@ proof fn aside_is_inside(out: F64, distance: F64, radius: F64, size: F64) {
 
   claim distance - 1e-11 * size <= out - 5e-12 * size and distance - 1e-11 * size <= radius
   claim out <= 1.1 * size
-
-  prove out <= 1.05 * size
 }
 
 proof fn point_is_lower(z: F64, top: F64, rise: F64, size: F64) {
@@ -357,10 +351,8 @@ proof fn further_and_lower_is_outside(tip: Tip, out: F64, up: F64, aside: F64, s
   claim not meaning.is_in_section(tip, out, up, 1e-12 * size)
 
   spec (square, rim) = (aside * aside, tip.radius * tip.radius)
-  lengths.square_rises(aside, tip.radius)
   spec inside = if square < rim { square } else { rim }
   lengths.root_is_at_most(inside, aside)
-  prove inside.sqrt() <= out - 4e-12 * size
   match tip.shape {
     :flat => prove up < -(1e-12 * size)
     :round => if up >= -(1e-12 * size) { is_outside_ball(tip.radius, inside, out, up, size) }
@@ -410,11 +402,7 @@ proof fn is_outside_ball(radius: F64, square: F64, out: F64, up: F64, size: F64)
 
   claim hypotenuse(out, max(radius - up, 0.0)) > radius + 1e-12 * size
 
-  prove 0.0 <= radius * radius - square <= radius * radius
-  lengths.root_is_at_most(radius * radius - square, radius)
-  prove below <= 1.01 * size
   point_is_further_below(radius, below, up, size)
-  lengths.parts_make_whole(square, radius)
   hypotenuse_grows(inner, below, out, max(radius - up, 0.0), size)
   ball_gap_is_wide(radius, hypotenuse(inner, below), hypotenuse(out, max(radius - up, 0.0)), size)
 }
@@ -432,8 +420,6 @@ proof fn point_is_further_below(radius: F64, below: F64, up: F64, size: F64) {
 
   claim below <= radius - up - 4e-12 * size and 0.0 <= radius - up <= 1.1 * size
 
-  prove (radius - below).abs() <= 1.1 * size
-  prove up <= radius - below - 4.9e-12 * size
   prove up.abs() <= 1.2 * size
 }
 
@@ -538,7 +524,6 @@ proof fn sum_commutes(a: F64, b: F64, length: F64, size: F64) {
   claim (a + b).abs() <= length + 1e-13 * size
 
   prove a + b == b + a
-  prove length + 9.5e-14 * size <= length + 1e-13 * size
 }
 
 proof fn gap_is_shorter(

@@ -21,7 +21,6 @@ proof fn tip_touches_edge(tip: Tip, at: Position, reach: F64, one: Point, other:
   spec aside = side.abs()
   if touch_edge(tip, at, reach, one, other) is not none {
     span_is_short(start, end, size)
-    prove run >= 2e-28 by { prove F64.epsilon() * tip.radius >= 2e-28 }
     direction_is_unit(span.x, span.y, size)
     offset_is_short(start, at, size)
     parts_are_short(direction, offset, size)
@@ -83,7 +82,6 @@ proof fn side_is_near(span: Position, offset: Position, run: F64, size: F64) {
     and -1.2e-14 * size <= side - direction.cross(offset) <= 1.2e-14 * size
 
   product_over_run(span.x, offset.y, run, size)
-  product_over_run(span.y, offset.x, run, size)
   difference_over_run(
     span.x * offset.y,
     span.y * offset.x,

@@ -111,7 +111,6 @@ pub proof fn is_near_cone(slope: F64, inner: F64, out: F64, size: F64) {
   claim slope * out - slope * inner <= 1.5e-13 * size * side
 
   prove 9e-14 * (slope * size) + 1e-40 <= 1e-13 * (size * side)
-  prove 1e-13 * (size * side) <= 1.5e-13 * size * side
 }
 
 proof fn ball_rise_is_on_surface(radius: F64, square: F64, size: F64) {

@@ -35,8 +35,6 @@ proof fn ceiling_covers(tree: Tree, triangles: [Triangle], query: Query, index: 
   if tree.halves is some(halves) {
     ceiling_covers(halves.one, triangles, query, index)
     ceiling_covers(halves.other, triangles, query, index)
-    boxes.outer_ceiling_is_no_lower(tree.bounds, halves.one.bounds, query.tip, query.at)
-    boxes.outer_ceiling_is_no_lower(tree.bounds, halves.other.bounds, query.tip, query.at)
   } else {
     boxes.outer_ceiling_is_no_lower(tree.bounds, tree.bounds, query.tip, query.at)
   }
@@ -90,7 +88,5 @@ proof fn level_is_finite(height: F64, margin: Margin) {
   require height > -F64.infinity()
   claim height - margin <= height and height - margin > -F64.infinity()
 
-  prove height - margin <= height
-  prove height - margin >= -F64.max_value() - margin
   prove -F64.max_value() - margin >= -F64.max_value() - 1e25
 }

@@ -149,16 +149,6 @@ proof fn turned_way_is_short(direction: Position, across: Position) {
 
   spec (along, aside) = (direction.dot(across), direction.cross(across))
   claim along.abs() <= 1.0000000000001 and aside.abs() <= 1.0000000000001
-
-  prove (along * along + aside * aside - 1.0).abs() <= 2e-14
-  prove along.abs() <= 3.0 and aside.abs() <= 3.0
-  parts_of_unit_are_short(along, aside)
-}
-
-proof fn parts_of_unit_are_short(x: F64, y: F64) {
-  require x.abs() <= 3.0, y.abs() <= 3.0, (x * x + y * y - 1.0).abs() <= 2e-14
-
-  claim x.abs() <= 1.0000000000001 and y.abs() <= 1.0000000000001
 }
 
 proof fn lines_are_near(
@@ -408,7 +398,6 @@ proof fn edge_is_under_band(
     end_is_held(band, back, front, back.x < 0.0, 0.0, back, move.length, size)
     end_is_held(band, back, front, front.x > move.length, move.length, front, move.length, size)
     end_is_flattened(band, flat, start, move.length, size)
-    end_is_flattened(band, flat, end, move.length, size)
     features.segment_is_under_band(
       flat,
       move.tip,
@@ -462,8 +451,6 @@ proof fn cut_is_on_move(end: F64, x: F64, length: F64, size: F64) {
   require end.abs() <= 2.0 * size, (end - x).abs() <= 3e-14 * size
 
   claim -4e-14 * size <= end <= length + 4e-14 * size
-
-  is_near(end, x, 3e-14 * size, size)
 }
 
 proof fn end_is_flattened(band: Band, flat: Band, end: Point, length: F64, size: F64) {
