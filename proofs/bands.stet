@@ -403,6 +403,9 @@ proof fn is_outside_ball(radius: F64, square: F64, out: F64, up: F64, size: F64)
   claim hypotenuse(out, max(radius - up, 0.0)) > radius + 1e-12 * size
 
   point_is_further_below(radius, below, up, size)
+
+  // The surface is the radius from the center, and the point is further out and further below.
+  lengths.parts_make_whole(square, radius)
   hypotenuse_grows(inner, below, out, max(radius - up, 0.0), size)
   ball_gap_is_wide(radius, hypotenuse(inner, below), hypotenuse(out, max(radius - up, 0.0)), size)
 }

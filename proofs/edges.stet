@@ -81,7 +81,9 @@ proof fn side_is_near(span: Position, offset: Position, run: F64, size: F64) {
   claim 0.0 <= side.abs() <= 9.0 * size
     and -1.2e-14 * size <= side - direction.cross(offset) <= 1.2e-14 * size
 
+  // Each of the cross product's two terms is near its counterpart.
   product_over_run(span.x, offset.y, run, size)
+  product_over_run(span.y, offset.x, run, size)
   difference_over_run(
     span.x * offset.y,
     span.y * offset.x,

@@ -35,6 +35,10 @@ proof fn ceiling_covers(tree: Tree, triangles: [Triangle], query: Query, index: 
   if tree.halves is some(halves) {
     ceiling_covers(halves.one, triangles, query, index)
     ceiling_covers(halves.other, triangles, query, index)
+
+    // A fork's box covers each half's, so its ceiling is no lower.
+    boxes.outer_ceiling_is_no_lower(tree.bounds, halves.one.bounds, query.tip, query.at)
+    boxes.outer_ceiling_is_no_lower(tree.bounds, halves.other.bounds, query.tip, query.at)
   } else {
     boxes.outer_ceiling_is_no_lower(tree.bounds, tree.bounds, query.tip, query.at)
   }

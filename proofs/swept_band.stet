@@ -398,6 +398,9 @@ proof fn edge_is_under_band(
     end_is_held(band, back, front, back.x < 0.0, 0.0, back, move.length, size)
     end_is_held(band, back, front, front.x > move.length, move.length, front, move.length, size)
     end_is_flattened(band, flat, start, move.length, size)
+
+    // The other end is flattened in the same way.
+    end_is_flattened(band, flat, end, move.length, size)
     features.segment_is_under_band(
       flat,
       move.tip,
