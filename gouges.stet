@@ -71,7 +71,6 @@ fn Stroke.deepest(
 inline fn Stroke.tree_ceiling(self, tree: Tree) -> F64 {
   ceiling = @ceiling(tree.bounds)
   band = tree.band else return ceiling
-  hint.cold_path()
   if_level = @move.band_ceiling(band, @slack + @half_width)
   smaller(if_level - smaller(@start.z, @end.z), ceiling)
 }

@@ -6,7 +6,6 @@
 
 part gouges, swaths, proofs/sweep, proofs/swept_band
 
-import hint
 import vectors { vec2, vec3 }
 import ./bands { Band }
 import ./bounds as boxes { Bounds }
@@ -89,7 +88,6 @@ fn Move.is_lifted_by_edges(self, triangle: Triangle, level: F64) -> Bool {
 inline fn Move.tree_ceiling(self, tree: Tree) -> F64 {
   ceiling = @ceiling(tree.bounds)
   band = tree.band else return ceiling
-  hint.cold_path()
   smaller(@band_ceiling(band, 0.0), ceiling)
 }
 

@@ -1,6 +1,5 @@
 // A tree of nested boxes, which lets a search pass over all but the triangles near the tip.
 
-import hint
 import ./bands { Band }
 import ./bounds as boxes { Bounds }
 import ./geometry { Position, Triangle, smaller }
@@ -21,7 +20,6 @@ pub data Halves { one: Tree, other: Tree }
 pub inline fn Tree.ceiling(self, tip: Tip, at: Position) -> F64 {
   ceiling = @bounds.ceiling(tip, at)
   band = @band else return ceiling
-  hint.cold_path()
   smaller(band.ceiling(tip, at), ceiling)
 }
 
