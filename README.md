@@ -133,7 +133,7 @@ bench/main.stet times a hilly surface of a million triangles. The model takes 0.
 
 A floor that's level but for rounding takes about as long as a slope, which for a wide flat tip is up to four times as long as an exactly level one.
 
-How tall a model is makes little difference, and nor does turning it about z. What costs is how many triangles are near the tip, as seen from above. On a fan of 100,000 long, thin ones, a drop takes 20 µs, and a model of a million such takes up to a second to make. They're slower if they climb along their length: a cut over a cylinder takes about six times as long with one end raised. They're also slow at a slant if the tip's radius is under 10^-12.
+How tall a model is makes little difference, and nor does turning it about z. What costs is how many triangles are near the tip, as seen from above. On a fan of 100,000 long, thin ones, a drop takes 25 µs. A cut over a lying cylinder of 2,880 takes up to one and a half times as long if it's turned. With a million, that's up to seven times, and the turned model takes about a second to make, and more memory. Long, thin triangles are slower if they climb along their length: that cut takes six to ten times as long with one end raised. They're also slow at a slant if the tip's radius is under 10^-12.
 
 A cut is planned on one core. A finishing raster of 161 lines over a dome of 12,800 triangles takes about a second, and has 8,300 points. On the million triangles, a point takes 0.1 to 0.6 ms. Each path is worked out once, so more levels cost almost nothing. On curves, an accuracy that's 100 times finer gives up to 10 times the points, and a cut that's far too fine can take minutes to reach `max_points`. Ten million points take 250 MB, or about 1 GB if each is a waypoint.
 
