@@ -516,8 +516,17 @@ pub proof fn projection_is_shorter(way: Position, x: F64, y: F64, size: F64) {
   lengths.hypotenuse_stays_near(x, y, x.abs(), y, 1e-15 * size, 1e-15 * size, size)
   lengths.turning_keeps_length(way.x, way.y, y, x, size)
   lengths.sides_are_shorter(aside, along)
-  prove along.abs() <= hypotenuse(x, y) + 9.5e-14 * size
+  lengths_chain(along, hypotenuse(aside, along), hypotenuse(x.abs(), y), hypotenuse(x, y), size)
   sum_commutes(way.x * x, way.y * y, hypotenuse(x, y), size)
+}
+
+proof fn lengths_chain(along: F64, turned: F64, mirrored: F64, length: F64, size: F64) {
+  require 1e-12 <= size <= 3e25, 0.0 <= length <= 1.05 * size
+  require 0.0 <= mirrored <= length + 1e-15 * size + 1e-15 * size + 3.5e-14 * size
+  require 0.0 <= turned <= mirrored + 4e-14 * size,
+    along.abs() <= 1.000000000000007 * turned + 1e-30
+
+  claim along.abs() <= length + 9.5e-14 * size
 }
 
 proof fn sum_commutes(a: F64, b: F64, length: F64, size: F64) {
