@@ -80,6 +80,24 @@ test "the allowance lifts a cone by more, and widens the tip" {
   expect_moves(slab().plan_cut(tip, [path], cutting), level_pass(path, z, 8.0))
 }
 
+test "a sharp cone leaves far more than the allowance on a level face" {
+  (path, z) = (line(0.0, 5.0), 5.0 + 0.5 / F64(5).to_radians().sin())
+  cutting = Cutting { ..usual, top: 12.0, depth: 12.0, allowance: 0.5 }
+  expect_moves(slab().plan_cut(Tip.cone(3.0, 10.0), [path], cutting), level_pass(path, z, 14.0))
+  expect z.is_near(10.736857, 1e-6)
+}
+
+test "a closed path goes up between its passes, and that point counts once" {
+  (model, tip) = (Model.new([]), Tip.flat(1.0))
+  path: List<Position> = [vec2(0.0, 0.0), vec2(4.0, 0.0), vec2(4.0, 3.0), vec2(0.0, 0.0)]
+  cutting = Cutting { ..usual, top: 2.0, depth: 1.0, clearance: 1.0, max_points: 11 }
+  expect model.plan_cut(tip, [path], cutting)
+    == level_pass(path, 1.0, 3.0) + level_pass(path, 0.0, 3.0)[1..]
+
+  one_short = Cutting { ..cutting, max_points: 10 }
+  expect model.plan_cut(tip, [path], one_short) fails :too_many_points(10)
+}
+
 test "a finishing raster has few points, and is neither too low nor too high" {
   set_time_limit(120s)
   model =

@@ -99,3 +99,25 @@ test "so is it beside a post, if earlier passes came down within the accuracy of
   job.expect_good(moves, edit rng)
   expect (job.passes(moves)[11].size == 2) == is_one_move
 }
+
+test "of two slopes in one path, only the one that's beside a wall stays over it" {
+  var job = up_the_ramp([wall(1.2503)])
+  job.path += [vec2(40.0, 20.0), vec2(0.0, -10.0)]
+  passes = job.passes(job.plan())
+  expect passes.size == 12
+  for index, pass in passes {
+    expect pass[pass.size - 1].z.is_near(max(11.0 - F64(index), 0.25), 1e-10)
+  }
+
+  last = [
+    vec3(0.0, 0.0, 0.25),
+    vec3(0.0, 0.0, 12.0),
+    vec3(40.0, 30.0, 12.0),
+    vec3(40.0, 30.0, 10.25),
+    vec3(40.0, 20.0, 10.25),
+    vec3(0.0, -10.0, 0.25),
+  ]
+
+  expect passes[11].size == last.size
+  for index, point in passes[11] { expect (point - last[index]).length() <= 1e-10 }
+}

@@ -107,3 +107,18 @@ test "within a triangle, a corner is named before an edge, and an edge before th
   expect contact(floor, Tip.flat(2.0), 9.0, 0.0).feature == :edge(:bc)
   expect contact(floor, Tip.flat(2.0), 5.0, -5.0).feature == :face
 }
+
+test "a flat tip on a level face names the point under its axis" {
+  expect contact(square(10.0, 5.0), Tip.flat(1.0), 5.0, -3.0)
+    == Contact { height: 5.0, triangle: 0, feature: :face, point: vec3(5.0, -3.0, 5.0) }
+}
+
+test "a tip doesn't go under an overhang, though it would fit there" {
+  (triangles, ball) = (square(10.0, 5.0) + square(20.0, 0.0), Tip.round(1.0))
+  stopped = contact(triangles, ball, 10.6, 0.0)
+  expect stopped.height.is_near(4.8, 1e-11) and stopped.triangle == 0
+  expect stopped.feature == :edge(:bc) and (stopped.point - vec3(10.0, 0.0, 5.0)).length() <= 1e-11
+
+  clear = contact(triangles, ball, 11.1, 0.0)
+  expect (clear.height, clear.triangle, clear.feature) == (0.0, 2, :face)
+}
