@@ -1,6 +1,6 @@
 import vectors { vec2, vec3 }
-import ./model { Model }
 import ./geometry { Triangle }
+import ./model { Model }
 import ./steps as stepping { Steps }
 import ./tests/shapes { pyramid, square }
 import ./tip { Tip }

@@ -3,7 +3,8 @@
 import random { Rng }
 import vectors { Vec3 }
 import ./search
-import ./tests/scenes { any_point, any_position, any_solid, heap, one_of, terrain }
+import ./tests/choices { one_of }
+import ./tests/scenes { any_point, any_position, any_solid, heap, terrain }
 import ./tree as trees
 
 fn gouge_in(

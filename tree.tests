@@ -6,8 +6,9 @@ import vectors { Vec3, vec2, vec3 }
 import ./geometry { Point }
 import ./search
 import ./sweep
+import ./tests/choices { any_direction, one_of }
 import ./tests/frames { any_frame }
-import ./tests/scenes { any_direction, any_point, any_solid, bundle, heap, one_of }
+import ./tests/scenes { any_point, any_solid, bundle, heap }
 
 fn Tree.boxes_beneath(self, at: Position) -> Int {
   if not (@bounds.west <= at.x <= @bounds.east and @bounds.south <= at.y <= @bounds.north) {

@@ -1,46 +1,16 @@
 // Plans large cuts in a real build, against a real clock.
 
-import math { tau }
-import tipdrop { Cutting, Model, Point, Tip, Triangle }
-import vectors { vec2, vec3 }
+import tipdrop { Cutting, Model, Tip }
+import vectors { vec2 }
+import ../tests/shapes { domed_block, square, zigzag }
 
 const usual = Cutting { top: 6.0, floor: 0.0, depth: 10.0, accuracy: 0.01, clearance: 2.0 }
 
-fn quad(a: Point, b: Point, c: Point, d: Point) -> List<Triangle> {
-  [Triangle { a, b, c }, Triangle { a, b: c, c: d }]
-}
-
-fn square(half: F64, z: F64) -> List<Triangle> {
-  quad(vec3(-half, -half, z), vec3(half, -half, z), vec3(half, half, z), vec3(-half, half, z))
-}
-
-fn on_dome(ring: Int, sector: Int) -> Point {
-  (up, around) = (tau / 4.0 * F64(ring) / 40.0, tau * F64(sector % 160) / 160.0)
-  vec3(up.cos() * around.cos(), up.cos() * around.sin(), up.sin()) * 15.0 + vec3(0.0, 0.0, 10.0)
-}
-
 // The raster is turned by that many radians.
 fn has_small_raster(angle: F64, resolution: F64?) -> Bool {
-  var triangles = square(60.0, 0.0) + square(25.0, 10.0)
-  for i in 0..40 * 160 {
-    (ring, sector) = (i / 160, i % 160)
-    triangles.append(
-      quad(
-        on_dome(ring, sector),
-        on_dome(ring, sector + 1),
-        on_dome(ring + 1, sector + 1),
-        on_dome(ring + 1, sector),
-      )
-    )
-  }
-
-  path = List.filled_by(
-    322,
-    i => vec2(if i % 4 is 1 | 2 { 40.0 } else { -40.0 }, F64(i / 2) / 2.0 - 40.0),
-  )
-  turned = path.map(at => at.rotate(vec2(angle.cos(), angle.sin())))
+  turned = zigzag(161).map(at => at.rotate(vec2(angle.cos(), angle.sin())))
   cutting = Cutting { ..usual, top: 25.0, depth: 25.0, resolution }
-  Model.new(triangles).plan_cut(Tip.round(3.0), [turned], cutting).size <= 20_000
+  Model.new(domed_block()).plan_cut(Tip.round(3.0), [turned], cutting).size <= 20_000
 }
 
 // Returns none if there are too many points.

@@ -4,6 +4,8 @@ import math { tau }
 import random { Rng }
 import tipdrop { Cutting, Model, Point, Position, Sampling, Tip, Triangle }
 import vectors { Vec3, vec2, vec3 }
+import ../tests/choices { any_direction, one_of }
+import ../tests/shapes { zigzag }
 
 fn time_of(job: fn() fails tipdrop.Problem) -> Duration {
   start = Clock.monotonic()
@@ -61,11 +63,11 @@ fn check_turned_plate() {
   }
 }
 
-type Job = drops | trace | cut | cut_on_steps
+type Call = drops | trace | cut | cut_on_steps
 
 // The drops are spread along the path.
-fn run(job: Job, model: Model, tip: Tip, path: [Position]) {
-  match job {
+fn run(call: Call, model: Model, tip: Tip, path: [Position]) {
+  match call {
     :drops => for index in 1..path.size {
       for step in 0..500 {
         _ = model.drop(tip, path[index - 1].mix(path[index], F64(step) / 500.0))
@@ -79,22 +81,13 @@ fn run(job: Job, model: Model, tip: Tip, path: [Position]) {
 
 const cutting = Cutting { top: 30.0, floor: -1.0, depth: 31.0, accuracy: 0.01, clearance: 2.0 }
 
-// Back and forth from -40 to 40, in that many lines.
-fn zigzag(lines: Int) -> List<Position> {
-  List.filled_by(2 * lines, i => {
-    vec2(if i % 4 is 1 | 2 { 40.0 } else { -40.0 }, 80.0 * F64(i / 2) / F64(lines - 1) - 40.0)
-  })
-}
-
 fn direction(radians: F64) -> Position { vec2(radians.cos(), radians.sin()) }
-
-fn one_of(edit rng: Rng, choices: [F64]) -> F64 { choices[rng.below(choices.size)] }
 
 // Its heights tilt any way, and may be noisy, but all of them tie.
 fn check_any_floor(edit rng: Rng) {
   base = one_of(edit rng, [0.0, 5.0])
   spread = F64(10).powi(-rng.between(12, 16))
-  grade = direction(tau * rng.float()) * spread / 250.0
+  grade = any_direction(edit rng) * spread / 250.0
   roughness = spread * one_of(edit rng, [0.0, 0.01, 1.0])
   noise = List.filled_by(251 * 251, _ => roughness * rng.float())
   var rough = plate(250, (i, j) => base + grade.dot(vec2(F64(i), F64(j))) + noise[251 * j + i])
@@ -106,11 +99,11 @@ fn check_any_floor(edit rng: Rng) {
 
   (rough_model, level_model) = (Model.new(rough), Model.new(level))
   path = zigzag(9).map(at => at + vec2(50.0, -50.0))
-  for job in Job.all {
+  for call in Call.all {
     check(
-      "{job} on a floor at {base}, with a grade of {grade} and a roughness of {roughness}",
-      () => run(job, rough_model, Tip.flat(10.0), path),
-      () => run(job, level_model, Tip.flat(10.0), path),
+      "{call} on a floor at {base}, with a grade of {grade} and a roughness of {roughness}",
+      () => run(call, rough_model, Tip.flat(10.0), path),
+      () => run(call, level_model, Tip.flat(10.0), path),
     )
   }
 }
@@ -169,11 +162,11 @@ fn check_any_turn(edit rng: Rng, tip: Tip) {
   bearing = one_of(edit rng, [0.0, tau / 4.0, -turn])
   (slanting, straight) = (turned(triangles, turn), Model.new(triangles))
   path = zigzag(17).map(at => at.rotate(direction(bearing)))
-  for job in Job.all {
+  for call in Call.all {
     check(
-      "{job} on a rod that's turned by {turn}, at a bearing of {bearing}",
-      () => run(job, slanting, tip, path.map(at => at.rotate(direction(turn)))),
-      () => run(job, straight, tip, path),
+      "{call} on a rod that's turned by {turn}, at a bearing of {bearing}",
+      () => run(call, slanting, tip, path.map(at => at.rotate(direction(turn)))),
+      () => run(call, straight, tip, path),
     )
   }
 }

@@ -3,11 +3,10 @@
 import random { Rng }
 import tipdrop { Cutting, Model, Position, Triangle }
 import vectors { vec2, vec3 }
+import ./choices { any_direction, one_of }
 import ./frames { Frame, any_frame }
 import ./judge { Job }
-import ./scenes {
-  Hazard, any_direction, any_position, any_solid, bundle, heap, one_of, scene, terrain,
-}
+import ./scenes { Hazard, any_position, any_solid, bundle, heap, scene, terrain }
 import ./solid { Solid }
 
 fn any_cutting(edit rng: Rng) -> Cutting {

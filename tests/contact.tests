@@ -3,8 +3,9 @@
 import random { Rng }
 import tipdrop { Contact, Model, Position, Sampling, Tip, Triangle }
 import vectors { Vec3, vec2, vec3 }
+import ./choices { one_of }
 import ./frames { Frame, any_frame }
-import ./scenes { Hazard, Scene, any_position, any_solid, heap, one_of, scene, terrain }
+import ./scenes { Hazard, Scene, any_position, any_solid, heap, scene, terrain }
 import ./solid { Kind, Solid, distance_to_feature, horizontal_distance }
 
 fn expect_true_contact(given: Scene) {

@@ -5,7 +5,7 @@ import tipdrop { Cutting, Model, Motion, Move, Point, Position, Tip, Triangle }
 import vectors { vec2, vec3 }
 import ./judge { Job }
 import ./moves { cut, expect_heights, expect_moves, level_pass, line, only_pass, travel }
-import ./shapes { dome, square }
+import ./shapes { domed_block, square, zigzag }
 import ./solid { Solid }
 
 const usual = Cutting { top: 6.0, floor: 0.0, depth: 10.0, accuracy: 0.01, clearance: 2.0 }
@@ -100,12 +100,7 @@ test "a closed path goes up between its passes, and that point counts once" {
 
 test "a finishing raster has few points, and is neither too low nor too high" {
   set_time_limit(120s)
-  model =
-    Model.new(square(60.0, 0.0) + square(25.0, 10.0) + dome(vec3(0.0, 0.0, 10.0), 15.0, 40, 160))
-  path = List.filled_by(
-    322,
-    i => vec2(if i % 4 is 1 | 2 { 40.0 } else { -40.0 }, F64(i / 2) / 2.0 - 40.0),
-  )
+  (model, path) = (Model.new(domed_block()), zigzag(161))
   solid = Solid { kind: :round, radius: 3.0, degrees: 90.0 }
   resolution: F64? = each(none, 0.001)
   job = Job { model, solid, path, cutting: Cutting { ..usual, top: 25.0, depth: 25.0, resolution } }

@@ -1,6 +1,7 @@
 import tipdrop { Contact, Model, Tip, Triangle }
 import vectors { vec2, vec3 }
-import ./shapes { each_tip, pyramid, square }
+import ./scenes { each_tip }
+import ./shapes { pyramid, square }
 
 fn contact(triangles: [Triangle], tip: Tip, x: F64, y: F64) -> Contact {
   Model.new(copy triangles).drop(tip, vec2(x, y)) else panic("the tip missed")

@@ -4,9 +4,10 @@
 import random { Rng }
 import tipdrop { Cutting, Model, Move, Point, Position, Triangle }
 import vectors { vec2, vec3 }
+import ./choices { any_direction, one_of }
 import ./frames { Frame, any_frame }
 import ./judge { Job }
-import ./scenes { any_direction, any_point, any_position, any_solid, heap, one_of }
+import ./scenes { any_point, any_position, any_solid, heap }
 import ./shapes { plane, square }
 import ./solid { Solid }
 

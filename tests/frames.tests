@@ -3,7 +3,8 @@
 import random { Rng }
 import tipdrop { Cutting, Point, Position, Sampling, Triangle }
 import vectors { Vec3, vec2, vec3 }
-import ./scenes { any_direction, any_point, one_of }
+import ./choices { any_direction, one_of }
+import ./scenes { any_point }
 import ./solid { Solid }
 
 // It turns, then shifts, and then scales.

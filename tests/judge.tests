@@ -5,7 +5,7 @@ import math { tau }
 import random { Rng }
 import tipdrop { Cutting, Model, Move, Point, Position }
 import vectors { Vec3, vec2, vec3 }
-import ./scenes { one_of }
+import ./choices { one_of }
 import ./solid { Solid }
 
 pub data Job { model: Model, solid: Solid, path: List<Position>, cutting: Cutting }

@@ -3,8 +3,9 @@
 import random { Rng }
 import tipdrop { Model, Sampling, Triangle }
 import vectors { vec2, vec3 }
+import ./choices { one_of }
 import ./frames { any_frame }
-import ./scenes { any_point, any_solid, one_of }
+import ./scenes { any_point, any_solid }
 import ./shapes { square }
 import ./solid { Solid }
 

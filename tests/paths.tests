@@ -1,9 +1,10 @@
 import random { Rng }
 import tipdrop { Contact, Model, Position, Sample, Sampling, Tip, Triangle }
 import vectors { vec2, vec3 }
+import ./choices { one_of }
 import ./frames { Frame, any_frame }
-import ./scenes { any_position, any_solid, heap, one_of }
-import ./shapes { each_tip, pyramid, square }
+import ./scenes { any_position, any_solid, each_tip, heap }
+import ./shapes { pyramid, square }
 import ./solid { Solid }
 
 const usual = Sampling { step: 1.0, max_change: 0.1, min_step: 0.001 }

@@ -4,9 +4,10 @@
 import random { Rng }
 import tipdrop { Cutting, Feature, Model, Point, Position, Sampling, Tip, Triangle }
 import vectors { Vec3, vec2, vec3 }
+import ./choices { one_of }
 import ./frames { Frame, any_frame }
 import ./judge { Job }
-import ./scenes { any_point, any_solid, one_of }
+import ./scenes { any_point, any_solid }
 import ./solid { Solid }
 
 // A level strip at z = 10, whose edge runs along the x axis from -3 to 3. The rest is south of it.

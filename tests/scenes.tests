@@ -1,9 +1,9 @@
-// Random tips and triangles, which lean toward the cases where rounding matters.
+// Tips and triangles to try. The random ones lean toward the cases where rounding matters.
 
-import math { tau }
 import random { Rng }
-import tipdrop { Point, Position, Triangle }
+import tipdrop { Point, Position, Tip, Triangle }
 import vectors { Vec3, vec2, vec3 }
+import ./choices { any_direction, one_of }
 import ./solid { Kind, Solid }
 
 pub data Scene { solid: Solid, at: Position, triangle: Triangle }
@@ -71,6 +71,10 @@ fn hazardous_triangle(edit rng: Rng, hazard: Hazard, solid: Solid) -> Triangle {
   }
 }
 
+pub fn each_tip(radius: F64) -> Tip {
+  each(Tip.flat(radius), Tip.round(radius), Tip.cone(radius, 90.0))
+}
+
 pub fn any_solid(edit rng: Rng) -> Solid {
   Solid {
     kind: one_of(edit rng, Kind.all),
@@ -81,13 +85,6 @@ pub fn any_solid(edit rng: Rng) -> Solid {
 
 // Each coordinate is from -3 to 3.
 pub fn any_point(edit rng: Rng) -> Point { vec3(rng.float(), rng.float(), rng.float()) * 6.0 - 3.0 }
-
-pub fn any_direction(edit rng: Rng) -> Position {
-  angle = tau * rng.float()
-  vec2(angle.cos(), angle.sin())
-}
-
-pub fn one_of<T: Copy>(edit rng: Rng, choices: [T]) -> T { choices[rng.below(choices.size)] }
 
 // A heap of triangles. On a coarse grid they share corners, edges and planes, so that many tie.
 pub fn heap(edit rng: Rng, count: Size) -> List<Triangle> {

@@ -3,8 +3,9 @@
 import random
 import tipdrop { Model, Position, Tip, Triangle }
 import vectors { vec2, vec3 }
-import ./scenes { any_direction, any_position, any_solid, heap }
-import ./shapes { each_tip, plane }
+import ./choices { any_direction }
+import ./scenes { any_position, any_solid, each_tip, heap }
+import ./shapes { plane }
 
 // The greatest height, and the first triangle that ties with it.
 fn scan(model: Model, tip: Tip, at: Position) -> (F64, Int)? {

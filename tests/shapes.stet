@@ -1,12 +1,9 @@
-// Models that several tests use.
+// Models and paths that several tests use. It isn't a .tests file, so the scripts in test/ can
+// import it too.
 
 import math { tau }
-import tipdrop { Point, Position, Tip, Triangle }
+import tipdrop { Point, Position, Triangle }
 import vectors { Vec3, vec2, vec3 }
-
-pub fn each_tip(radius: F64) -> Tip {
-  each(Tip.flat(radius), Tip.round(radius), Tip.cone(radius, 90.0))
-}
 
 // A level square from (-half, -half) to (half, half), split along the diagonal y = x.
 pub fn square(half: F64, z: F64) -> List<Triangle> {
@@ -28,8 +25,13 @@ pub fn pyramid() -> List<Triangle> {
   List.filled_by(4, i => Triangle { a: base[i], b: base[(i + 1) % 4], c: vec3(0.0, 0.0, 7.5) })
 }
 
+// A dome of 12,800 triangles, whose top is at 25, on a block that stands on a wide floor.
+pub fn domed_block() -> List<Triangle> {
+  square(60.0, 0.0) + square(25.0, 10.0) + dome(vec3(0.0, 0.0, 10.0), 15.0, 40, 160)
+}
+
 // The upper half of a sphere, meshed evenly.
-pub fn dome(center: Point, radius: F64, rings: Size, sectors: Size) -> List<Triangle> {
+fn dome(center: Point, radius: F64, rings: Size, sectors: Size) -> List<Triangle> {
   nodes = List.filled_by((rings + 1) * sectors, i => {
     (up, around) =
       (tau / 4.0 * F64(i / sectors) / F64(rings), tau * F64(i % sectors) / F64(sectors))
@@ -61,4 +63,11 @@ pub fn plane(grade: Position) -> List<Triangle> {
   }
 
   triangles
+}
+
+// A path that goes back and forth along x, in that many lines. Both x and y are from -40 to 40.
+pub fn zigzag(lines: Int) -> List<Position> {
+  List.filled_by(2 * lines, i => {
+    vec2(if i % 4 is 1 | 2 { 40.0 } else { -40.0 }, 80.0 * F64(i / 2) / F64(lines - 1) - 40.0)
+  })
 }
