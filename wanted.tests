@@ -1,6 +1,6 @@
 import vectors { vec2 }
 import ./geometry { Triangle }
-import ./tests/shapes { pyramid, square }
+import ./tests/shapes { banks, pyramid, square }
 
 // It runs along the x axis, with an accuracy of 0.01.
 fn leg_over(model: Model, tip: Tip, from: F64, to: F64, lift: F64 = 0.0) -> Leg {
@@ -18,12 +18,8 @@ fn leg_over(model: Model, tip: Tip, from: F64, to: F64, lift: F64 = 0.0) -> Leg 
   Leg { wanted, from: vec2(from, 0.0), to: vec2(to, 0.0) }
 }
 
-// Two banks at z = 5, between which a flat tip of radius 1 falls for `width`, from x = 0.3.
-fn slot(width: F64) -> List<Triangle> {
-  [(-0.7, -30.0), (1.3 + width, 30.0)].map(((edge, point)) => {
-    Triangle { a: vec3(edge, -9.0, 5.0), b: vec3(edge, 9.0, 5.0), c: vec3(point, 0.0, 5.0) }
-  })
-}
+// A flat tip of radius 1 falls into it for `width`, from x = 0.3.
+fn slot(width: F64) -> List<Triangle> { banks(-0.7, 1.3 + width, 5.0) }
 
 test "the lift is added to a drop, and the floor is wanted for a miss or anything below it" {
   (slab, sunken) = (Model.new(square(10.0, 5.0)), Model.new(square(10.0, -1.0)))

@@ -8,7 +8,7 @@ import ./choices { any_direction, one_of }
 import ./frames { Frame, any_frame }
 import ./judge { Job }
 import ./scenes { any_point, any_position, any_solid, heap }
-import ./shapes { plane, square }
+import ./shapes { banks, plane, square }
 import ./solid { Solid }
 
 fn job_in(
@@ -80,15 +80,12 @@ test "a path is finished by ground that's exactly at a level, and not by any tha
 test "a dip that's as wide as the accuracy keeps a path going, however shallow" (seed: u64) {
   var rng = random.new(seed)
   start = 6.0 * rng.float()
-  banks = [(start - 1.0, -30.0), (start + 1.01, 30.0)].map(((edge, point)) => {
-    Triangle { a: vec3(edge, -9.0, 5.0), b: vec3(edge, 9.0, 5.0), c: vec3(point, 0.0, 5.0) }
-  })
-
   (bottom, count) = each((4.9999, 2), (2.5, 4))
   solid = Solid { kind: :flat, radius: 1.0, degrees: 90.0 }
   cutting = Cutting { ..usual, top: 6.0, depth: 1.0 }
   path = [vec2(-9.0, 0.0), vec2(9.0, 0.0)]
-  job = job_in(any_frame(edit rng), banks + square(30.0, bottom), solid, path, cutting)
+  triangles = banks(start - 1.0, start + 1.01, 5.0) + square(30.0, bottom)
+  job = job_in(any_frame(edit rng), triangles, solid, path, cutting)
   expect job.passes(job.plan()).size == count
 }
 

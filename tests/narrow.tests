@@ -6,7 +6,7 @@ import vectors { vec2, vec3 }
 import ./choices { one_of }
 import ./frames { any_frame }
 import ./scenes { any_point, any_solid }
-import ./shapes { square }
+import ./shapes { banks, square }
 import ./solid { Solid }
 
 // Traces along the x axis from 0 to 10, with everything moved to some frame. Returns each sample's
@@ -35,11 +35,6 @@ fn any_sampling(edit rng: Rng) -> Sampling {
   }
 }
 
-// Level ground with a straight edge at one x, which comes to a point at another.
-fn bank(edge: F64, point: F64) -> Triangle {
-  Triangle { a: vec3(edge, -9.0, 0.0), b: vec3(edge, 9.0, 0.0), c: vec3(point, 0.0, 0.0) }
-}
-
 test "a slot is found if it's only just wider than min_step and deeper than max_change" (
   seed: u64,
 ) {
@@ -51,9 +46,9 @@ test "a slot is found if it's only just wider than min_step and deeper than max_
 
     // A flat tip falls only where its rim has left both banks.
     solid = Solid { ..any_solid(edit rng), kind: :flat, radius: 0.01 + 0.5 * rng.float() }
-    banks = [bank(start - solid.radius, -20.0), bank(start + width + solid.radius, 20.0)]
+    slot = banks(start - solid.radius, start + width + solid.radius, 0.0)
     has_floor = rng.chance(0.5)
-    triangles = banks + if has_floor { square(20.0, -depth) } else { [] }
+    triangles = slot + if has_floor { square(20.0, -depth) } else { [] }
     expect heights_in_any_frame(edit rng, triangles, solid, sampling).any(found => match found {
       some(height) => has_floor and (height + depth).abs() < 1e-10
       none => not has_floor
@@ -73,10 +68,10 @@ test "so is a dip where a ball or a cone sinks between two banks, and never leav
     sunk = sampling.max_change + slack
     past = if solid.kind == :cone { sunk } else { (sunk * (2.0 - sunk)).sqrt() }
     (start, width) = (1.0 + 7.0 * rng.float(), 1.01 * sampling.min_step)
-    banks = [bank(start - past, -20.0), bank(start + width + past, 20.0)]
+    slot = banks(start - past, start + width + past, 0.0)
 
     // The dip goes more than max_change below the banks, so a sample on a bank can't be next to it.
-    expect heights_in_any_frame(edit rng, banks, solid, sampling)
+    expect heights_in_any_frame(edit rng, slot, solid, sampling)
       .any(found => found is some(height) and height < -slack / 2.0)
   }
 }

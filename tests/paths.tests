@@ -4,7 +4,7 @@ import vectors { vec2, vec3 }
 import ./choices { one_of }
 import ./frames { Frame, any_frame }
 import ./scenes { any_position, any_solid, each_tip, heap }
-import ./shapes { pyramid, square }
+import ./shapes { banks, pyramid, square }
 import ./solid { Solid }
 
 const usual = Sampling { step: 1.0, max_change: 0.1, min_step: 0.001 }
@@ -185,10 +185,8 @@ fn expect_steady(model: Model, solid: Solid, from: Sample, to: Sample, max_chang
 fn height(contact: Contact?) -> F64 { contact?.height else -F64.infinity() }
 
 test "a narrow slot between two level samples isn't stepped over" {
-  west = Triangle { a: vec3(3.2, -9.0, 1.0), b: vec3(3.2, 9.0, 1.0), c: vec3(-9.0, 0.0, 1.0) }
-  east = Triangle { a: vec3(3.4, -9.0, 1.0), b: vec3(3.4, 9.0, 1.0), c: vec3(19.0, 0.0, 1.0) }
   has_floor = each(true, false)
-  model = Model.new([west, east] + if has_floor { square(20.0, 0.0) } else { [] })
+  model = Model.new(banks(3.2, 3.4, 1.0) + if has_floor { square(20.0, 0.0) } else { [] })
   samples = along_x(model, each_tip(0.05), 0.0, 10.0, Sampling { ..usual, step: 10.0 })
   expect samples.any(sample => sample.contact?.height == if has_floor { 0.0 } else { none })
 }

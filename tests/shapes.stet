@@ -65,6 +65,14 @@ pub fn plane(grade: Position) -> List<Triangle> {
   triangles
 }
 
+// The two level banks of a slot that runs along y, from x = `west` to x = `east`. Each narrows to a
+// point on the x axis, 30 from the origin.
+pub fn banks(west: F64, east: F64, z: F64) -> List<Triangle> {
+  [(west, -30.0), (east, 30.0)].map(((edge, point)) => {
+    Triangle { a: vec3(edge, -9.0, z), b: vec3(edge, 9.0, z), c: vec3(point, 0.0, z) }
+  })
+}
+
 // A path that goes back and forth along x, in that many lines. Both x and y are from -40 to 40.
 pub fn zigzag(lines: Int) -> List<Position> {
   List.filled_by(2 * lines, i => {
