@@ -1,70 +1,18 @@
 // Plans cuts over random models, at any size and place, and has the slow judge look them over.
 
 import random { Rng }
-import tipdrop { Cutting, Model, Position, Triangle }
+import tipdrop { Cutting, Model, Triangle }
 import vectors { vec2, vec3 }
-import ./choices { any_direction, one_of }
-import ./frames { Frame, any_frame }
+import ./choices { one_of }
+import ./frames { any_frame }
+import ./jobs { any_job, any_job_over, finest, grazing_job, hazardous_job, on_any_steps }
 import ./judge { Job }
-import ./scenes { Hazard, any_position, any_solid, bundle, heap, scene, terrain }
+import ./scenes { Hazard, bundle }
 import ./solid { Solid }
-
-fn any_cutting(edit rng: Rng) -> Cutting {
-  Cutting {
-    top: one_of(edit rng, [3.0, 0.0, 4.0 * rng.float()]),
-    floor: one_of(edit rng, [-4.0, 0.0, -4.0 * rng.float()]),
-    depth: one_of(edit rng, [99.0, 2.0, 1.0 + 3.0 * rng.float()]),
-    allowance: one_of(edit rng, [0.0, 0.0, 1.0, 0.3 * rng.float()]),
-    accuracy: one_of(edit rng, [0.01, 5.0, F64(10).pow(-3.0 * rng.float())]),
-    clearance: one_of(edit rng, [2.0, 1e-3, 1e-30]),
-  }
-}
-
-// Its legs are long, or shorter than most accuracies, or go nowhere.
-fn any_path(edit rng: Rng) -> List<Position> {
-  var path: List<Position> = [any_position(edit rng)]
-  for _ in 0..rng.below(5) {
-    step = any_direction(edit rng) * one_of(edit rng, [0.0, 1e-3, 0.3])
-    path.push(if rng.chance(0.7) { any_position(edit rng) } else { path[path.size - 1] + step })
-  }
-
-  path
-}
-
-fn any_job(edit rng: Rng, count: Size) -> Job {
-  frame = any_frame(edit rng)
-  triangles = if rng.chance(0.6) { heap(edit rng, count) } else { terrain(edit rng) }
-  job_over(edit rng, frame, triangles)
-}
-
-fn job_over(edit rng: Rng, frame: Frame, triangles: [Triangle]) -> Job {
-  Job {
-    model: Model.new(frame.triangles(triangles)),
-    solid: frame.solid(any_solid(edit rng)),
-    path: any_path(edit rng).map(at => frame.position(at)),
-    cutting: frame.cutting(any_cutting(edit rng)),
-  }
-}
-
-// A path through a triangle whose rounding matters, which often grazes it or runs along it.
-fn hazardous_job(edit rng: Rng, hazard: Hazard) -> Job {
-  found = scene(edit rng, hazard)
-  (radius, triangle) = (found.solid.radius, found.triangle)
-  along = (triangle.b - triangle.a).xy().normalize() else vec2(1.0, 0.0)
-  way = one_of(edit rng, [along, along.perpendicular(), any_direction(edit rng)]) * radius
-  frame = Frame { shift: triangle.a.mix(triangle.b, 0.5) / radius, scale: radius }
-  cutting = frame.cutting(any_cutting(edit rng))
-  Job {
-    model: Model.new([triangle]),
-    solid: found.solid,
-    path: [found.at - way * 4.0, found.at + way * one_of(edit rng, [0.0, 4.0, 3.0 * rng.float()])],
-    cutting: Cutting { ..cutting, clearance: radius },
-  }
-}
 
 // Each test runs with no resolution, and with one.
 fn each_way(edit rng: Rng, job: Job) -> Job {
-  if each(false, true) { job.on_steps(edit rng) } else { job }
+  if each(false, true) { on_any_steps(edit rng, job) } else { job }
 }
 
 test "a cut over any model is neither too low nor too high" (seed: u64) {
@@ -77,7 +25,7 @@ test "a cut over any model is neither too low nor too high" (seed: u64) {
 test "nor is one over long, thin triangles that lie at a slant" (seed: u64) {
   set_time_limit(120s)
   var rng = random.new(seed)
-  job = each_way(edit rng, job_over(edit rng, any_frame(edit rng), bundle(edit rng, 6)))
+  job = each_way(edit rng, any_job_over(edit rng, any_frame(edit rng), bundle(edit rng, 6)))
   job.expect_good(job.plan(), edit rng)
 }
 
@@ -105,8 +53,8 @@ test "nor is one with a needle or a speck for a tip, or far waypoints, or the fi
   }
 
   // A curve takes thousands of points at the finest accuracy, which is too many to judge often.
-  finest = job.finest().cutting.accuracy
-  job.cutting.accuracy = if rng.chance(0.1) { finest } else { max(job.cutting.accuracy, finest) }
+  least = finest(job).cutting.accuracy
+  job.cutting.accuracy = if rng.chance(0.1) { least } else { max(job.cutting.accuracy, least) }
   job = each_way(edit rng, job)
   job.expect_good(job.plan(), edit rng)
 }
@@ -130,45 +78,6 @@ test "nor is one on the coarsest steps, over low hills" (seed: u64) {
   }
 
   job.expect_good(job.plan(), edit rng)
-}
-
-// A slanting leg on level ground or an even slope, whose stations could hit what the leg itself
-// only just misses. That's a wall beside it, or some spikes.
-fn grazing_job(edit rng: Rng) -> Job {
-  step = one_of(edit rng, [0.25, 0.1, 0.001])
-  end = (any_direction(edit rng) * 8.0 / step).map(x => x.round()) * step
-  frame = Frame { turn: end.normalize_or_zero() }
-  solid = Solid { ..any_solid(edit rng), radius: one_of(edit rng, [1.0, 0.3, step / 10.0]) }
-  grade = one_of(edit rng, [0.0, 0.3, -0.3])
-  var triangles: List<Triangle> = [
-    Triangle {
-      a: vec3(-9.0, -9.0, -9.0 * grade),
-      b: vec3(-9.0, 9.0, -9.0 * grade),
-      c: vec3(30.0, 0.0, 30.0 * grade),
-    },
-  ]
-
-  for _ in 0..1 + rng.below(3) {
-    aside = (solid.radius + step * 0.6 * rng.float()) * one_of(edit rng, [1.0, -1.0])
-    a = vec3(9.0 * rng.float() - 2.0, aside, 3.0 + 9.0 * rng.float())
-    b = a + vec3(one_of(edit rng, [0.0, step, 9.0]), 0.0, rng.float())
-    triangles.push(Triangle { a, b, c: vec3(a.x, aside, -9.0) })
-  }
-
-  accuracy = step * one_of(edit rng, [4.0, 10.0])
-  Job {
-    model: Model.new(frame.triangles(triangles)),
-    solid,
-    path: [vec2(0.0, 0.0), end] + if rng.chance(0.5) { [end * 0.4] } else { [] },
-    cutting: Cutting {
-      top: 3.0,
-      floor: -3.0,
-      depth: 0.5 + rng.float(),
-      accuracy,
-      clearance: 1.0,
-      resolution: step,
-    },
-  }
 }
 
 test "nor is one on steps, whose stations are off its line and nearer to a wall" (seed: u64) {

@@ -1,30 +1,16 @@
 // A cut has no more moves on even ground, and no more passes, than it needs. Rounding mustn't
 // change that, so these run at any size and place.
 
-import random { Rng }
-import tipdrop { Cutting, Model, Move, Point, Position, Triangle }
+import random
+import tipdrop { Cutting, Model, Point, Triangle }
 import vectors { vec2, vec3 }
 import ./choices { any_direction, one_of }
 import ./frames { Frame, any_frame }
+import ./jobs { job_in, on_any_steps }
 import ./judge { Job }
 import ./scenes { any_point, any_position, any_solid, heap }
 import ./shapes { banks, plane, square }
 import ./solid { Solid }
-
-fn job_in(
-  frame: Frame,
-  triangles: [Triangle],
-  solid: Solid,
-  path: [Position],
-  cutting: Cutting,
-) -> Job {
-  Job {
-    model: Model.new(frame.triangles(triangles)),
-    solid: frame.solid(solid),
-    path: path.map(at => frame.position(at)),
-    cutting: frame.cutting(cutting),
-  }
-}
 
 const usual = Cutting { top: 9.0, floor: -9.0, depth: 5e5, accuracy: 0.01, clearance: 1.0 }
 
@@ -97,15 +83,15 @@ test "several paths get the passes that each gets alone, a level at a time" (see
   paths = List.filled_by(3, _ => List.filled_by(1 + rng.below(2), _ => any_position(edit rng)))
   cutting = Cutting { ..usual, top: 2.0, floor: -3.0, depth: 1.0, accuracy: 0.1 }
   solid = any_solid(edit rng)
-  jobs = paths.map(path => Job { model, solid, path, cutting })
-  alone = jobs.map(job => job.passes(job.plan()))
+  singles = paths.map(path => Job { model, solid, path, cutting })
+  alone = singles.map(job => job.passes(job.plan()))
 
   var expected = List<List<Point>>()
   for level in 0..5 {
     expected.append(alone.filter_map(passes => passes.get(level).map(pass => copy pass)))
   }
 
-  expect jobs[0].passes(model.plan_cut(solid.tip(), paths, cutting)) == expected
+  expect singles[0].passes(model.plan_cut(solid.tip(), paths, cutting)) == expected
 }
 
 test "on steps, each leg on a plane is one move, on the first step above it" (seed: u64) {
@@ -113,8 +99,8 @@ test "on steps, each leg on a plane is one move, on the first step above it" (se
   grade = any_direction(edit rng) * one_of(edit rng, [0.0, 1e-9, 0.75, 30.0, 1e4])
   path = List.filled_by(4, _ => any_point(edit rng).xy() * 2.0)
   cutting = Cutting { ..usual, floor: -2e5, allowance: one_of(edit rng, [0.0, rng.float()]) }
-  job = job_in(any_frame(edit rng), plane(grade), any_solid(edit rng), path, cutting)
-    .on_steps(edit rng)
+  plain = job_in(any_frame(edit rng), plane(grade), any_solid(edit rng), path, cutting)
+  job = on_any_steps(edit rng, plain)
   step = job.cutting.resolution else panic("it's on steps")
 
   [pass] = job.passes(job.plan()) else panic("there's one level")

@@ -1,13 +1,13 @@
-// A slow judge of a cut along one path, written from the ticket's words. It goes by drops and by
-// the tip as a solid, and shares nothing with the planner.
+// A slow judge of a cut along one path, written from the rules for cuts in README.md and NOTES.md.
+// It goes by drops and by the tip as a solid, and shares nothing with the planner.
 
 import math { tau }
 import random { Rng }
 import tipdrop { Cutting, Model, Move, Point, Position }
 import vectors { Vec3, vec2, vec3 }
-import ./choices { one_of }
 import ./solid { Solid }
 
+// A cut to plan and judge. jobs.tests makes them.
 pub data Job { model: Model, solid: Solid, path: List<Position>, cutting: Cutting }
 
 pub fn Job.plan(self) -> List<Move> { @model.plan_cut(@solid.tip(), [@path], @cutting) }
@@ -56,20 +56,6 @@ pub fn Job.tolerance(self) -> F64 {
   heights = vec3(@cutting.top, @cutting.floor, @travel_height())
   largest = points.map(point => point.max_abs_component()).max() else 0.0
   1e-12 * (max(largest, heights.max_abs_component()) + @enlarged().radius)
-}
-
-// The same job, with an accuracy that's only just allowed.
-pub fn Job.finest(self) -> Job {
-  Job { ..self, cutting: Cutting { ..@cutting, accuracy: 1000.001 * @tolerance() } }
-}
-
-// The same job with some resolution that's allowed. It's often coarse, since that shows the most.
-pub fn Job.on_steps(self, edit rng: Rng) -> Job {
-  coarsest = min(@cutting.accuracy / 4.0, @cutting.depth)
-  share = one_of(edit rng, [1.0, 1.0, 0.4, rng.float(), 0.0])
-  step = max(coarsest * share, 1000.001 * @tolerance())
-  (accuracy, depth) = (max(@cutting.accuracy, 4.0 * step), max(@cutting.depth, step))
-  Job { ..self, cutting: Cutting { ..@cutting, accuracy, depth, resolution: step } }
 }
 
 // The wanted height, before the level is taken into account.

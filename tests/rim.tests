@@ -6,7 +6,7 @@ import tipdrop { Cutting, Feature, Model, Point, Position, Sampling, Tip, Triang
 import vectors { Vec3, vec2, vec3 }
 import ./choices { one_of }
 import ./frames { Frame, any_frame }
-import ./judge { Job }
+import ./jobs { finest, job_in }
 import ./scenes { any_point, any_solid }
 import ./solid { Solid }
 
@@ -135,14 +135,9 @@ test "a cut at the radius plus the allowance from any ledge rides on it in one m
     clearance: 1.0,
   }
 
-  job = Job {
-    model: Model.new(frame.triangles(ledge(1 + rng.below(200)))),
-    solid: frame.solid(solid),
-    path: [frame.position(vec2(-3.0, aside)), frame.position(vec2(3.0, aside))],
-    cutting: frame.cutting(cutting),
-  }
-
-  moves = each(job, job.finest()).plan()
+  path = [vec2(-3.0, aside), vec2(3.0, aside)]
+  job = job_in(frame, ledge(1 + rng.below(200)), solid, path, cutting)
+  moves = each(job, finest(job)).plan()
   expect moves.size == 4 and moves.all(move => move.to.z > job.cutting.floor)
 }
 
