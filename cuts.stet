@@ -97,20 +97,26 @@ pub fn Model.plan_cut(self, tip: Tip, paths: [List<Position>], cutting: Cutting)
 
   heights = vec3(cutting.top, cutting.floor, summit + cutting.clearance)
   magnitude = larger(larger(@magnitude, largest_coordinate(paths)), heights.max_abs_component())
-  tolerance = 1e-12 * (magnitude + enlarged.radius)
-  if cutting.accuracy < 1000.0 * tolerance { fail :accuracy_too_fine(1000.0 * tolerance) }
+  tolerance = Tolerance.of(magnitude + enlarged.radius)
+  finest = tolerance.finest_setting()
+  if cutting.accuracy < finest { fail :accuracy_too_fine(finest) }
 
-  steps = Steps { size: cutting.resolution, slack: tolerance / 4.0 }
+  steps = tolerance.steps(cutting.resolution)
   if cutting.resolution is some(step) {
-    if step < 1000.0 * tolerance { fail :resolution_too_fine(1000.0 * tolerance) }
+    if step < finest { fail :resolution_too_fine(finest) }
     check_rounded(paths, steps)
-    proof stepping.cut_suits_its_steps(cutting.top, magnitude + enlarged.radius, step, tolerance)
+    proof stepping.cut_suits_its_steps(
+      cutting.top,
+      magnitude + enlarged.radius,
+      step,
+      tolerance.whole,
+    )
   }
 
   (roof, travel_height) = cutting.roof_and_travel_height(peak, steps, tolerance)
   wanted = Wanted {
     model: self,
-    tip: enlarged.at_least(tolerance / 8.0),
+    tip: enlarged.at_least(tolerance.least_radius()),
     lift,
     stock: Stock { top: cutting.top, accuracy: cutting.accuracy, depth: cutting.depth },
     floor: cutting.floor,
@@ -157,11 +163,11 @@ fn Cutting.check_steps(self) fails Problem {
 
 // Returns the highest that a pass may be planned, and the travel height, which is above that.
 // `peak` is the model's highest corner plus the lift.
-fn Cutting.roof_and_travel_height(self, peak: F64, steps: Steps, tolerance: F64) -> (F64, F64)
+fn Cutting.roof_and_travel_height(self, peak: F64, steps: Steps, tolerance: Tolerance) -> (F64, F64)
     fails Problem {
-  proved require @is_valid(), 0.0 <= tolerance <= 1e25, steps.slack == tolerance / 4.0
+  proved require @is_valid(), identical(steps, tolerance.steps(@resolution))
   proved require if steps.size is some(step) {
-    stepping.is_in_range(@top + tolerance, step, steps.slack)
+    stepping.is_in_range(@top + tolerance.whole, step, steps.slack)
   }
 
   claim succeeds or fails :bad_travel_height
@@ -170,15 +176,18 @@ fn Cutting.roof_and_travel_height(self, peak: F64, steps: Steps, tolerance: F64)
   summit = larger(peak, @top)
   step = steps.size else {
     // Passes keep out of the upper half of the clearance, which rounding mustn't swallow.
-    clearance = larger(@clearance, tolerance / 4.0)
+    clearance = larger(@clearance, tolerance.least_clearance())
     return (summit + clearance / 2.0, summit + clearance)
   }
 
   // With a small clearance, the nearest step could be in the stock, or be one that a pass needs.
-  highest = larger(peak, @level(1, tolerance)) + tolerance / 8.0
+  highest = larger(peak, @level(1, tolerance)) + tolerance.headroom()
   over_passes = steps.raised(steps.raised(highest) + step / 2.0)
-  over_stock = steps.raised(@top + tolerance)
-  prove over_stock >= @top by { stepping.slack_leaves_room(@top, tolerance, steps.slack) }
+  over_stock = steps.raised(@top + tolerance.whole)
+  prove over_stock >= @top by {
+    stepping.slack_leaves_room(@top, tolerance.whole, steps.slack)
+  }
+
   travel_height = larger(larger(steps.nearest(summit + @clearance), over_passes), over_stock)
   if not is_coordinate(travel_height) { fail :bad_travel_height }
 
@@ -244,7 +253,7 @@ fn profiles_of(wanted: Wanted, paths: [List<Position>], cutting: Cutting) -> Lis
     }
 
     // Each pass has at least two points, so a depth that's far too small is refused at once.
-    fewest_passes = (cutting.top - profile.lowest - wanted.tolerance) / cutting.depth
+    fewest_passes = (cutting.top - profile.lowest - wanted.tolerance.whole) / cutting.depth
     if fewest_passes > F64(points_left) { fail :too_many_points(cutting.max_points) }
 
     points_left -= profile.size
@@ -256,7 +265,7 @@ fn profiles_of(wanted: Wanted, paths: [List<Position>], cutting: Cutting) -> Lis
 
 fn add_levels(edit plan: Plan, take unfinished: List<Profile>, wanted: Wanted, cutting: Cutting)
     fails Problem {
-  proved require cutting.is_valid(), wanted.tolerance >= 0.0, identical(plan.steps, wanted.steps)
+  proved require cutting.is_valid(), identical(plan.steps, wanted.steps)
   proved require every profile in unfinished { profile.is_on_steps(wanted.steps.size) }
 
   claim succeeds or fails :too_many_points(_)
@@ -277,7 +286,7 @@ fn add_levels(edit plan: Plan, take unfinished: List<Profile>, wanted: Wanted, c
     last_height = height
 
     // No wanted height is below the floor, so that level finishes every path.
-    unfinished.retain(profile => profile.lowest < level - wanted.slack())
+    unfinished.retain(profile => profile.lowest < level - wanted.steps.slack)
   }
 }
 
@@ -307,9 +316,9 @@ inline fn add_level(
 }
 
 // They count from 1. Each is worked out from the top, so that rounding doesn't build up.
-fn Cutting.level(self, count: Int, tolerance: F64) -> F64 {
-  claim if @is_valid() and tolerance >= 0.0 { result >= @floor }
+fn Cutting.level(self, count: Int, tolerance: Tolerance) -> F64 {
+  claim if @is_valid() { result >= @floor }
 
   level = @top - F64(count) * @depth
-  if level > @floor + tolerance { level } else { @floor }
+  if level > @floor + tolerance.whole { level } else { @floor }
 }

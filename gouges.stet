@@ -7,12 +7,12 @@ part of sweep
 
 // A move from `start` to `end`, which are places of the tip's lowest point. It may be shifted by
 // up to `half_width` to either side.
-type Stroke { move: Move, start: Point, end: Point, slack: F64, half_width: F64 }
+type Stroke { move: Move, start: Point, end: Point, margin: F64, half_width: F64 }
 
 // How far the move has to be raised to clear every triangle, given that it does at both ends. The
 // search stops early once it finds more than `enough`.
 //
-// `slack` is a distance that covers the rounding of every coordinate, and is less than the radius.
+// `margin` is a distance that covers the rounding of every coordinate, and is less than the radius.
 // The tip is taken to be that much narrower, so that rounding can't find a gouge all along a wall
 // where drops find none.
 //
@@ -24,14 +24,14 @@ pub fn gouge(
   tip: Tip,
   start: Point,
   end: Point,
-  slack: F64,
+  margin: F64,
   enough: F64,
   half_width: F64 = 0.0,
 ) -> F64 {
-  // All of such a move is within the slack of its lower end, or above it.
-  if (end - start).xy().length() <= slack { return 0.0 }
+  // All of such a move is within the margin of its lower end, or above it.
+  if (end - start).xy().length() <= margin { return 0.0 }
 
-  stroke = Stroke { move: Move.new(tip, start.xy(), end.xy()), start, end, slack, half_width }
+  stroke = Stroke { move: Move.new(tip, start.xy(), end.xy()), start, end, margin, half_width }
   stroke.deepest(tree, triangles, stroke.tree_ceiling(tree), 0.0, enough)
 }
 
@@ -44,8 +44,8 @@ fn Stroke.deepest(
   known: F64,
   enough: F64,
 ) -> F64 {
-  // Without the slack, rounding could have a flat tip try every triangle of a level floor.
-  if known > enough or ceiling <= known + @slack { return known }
+  // Without the margin, rounding could have a flat tip try every triangle of a level floor.
+  if known > enough or ceiling <= known + @margin { return known }
 
   halves = tree.halves else {
     triangle = triangles[tree.first]
@@ -71,13 +71,13 @@ fn Stroke.deepest(
 inline fn Stroke.tree_ceiling(self, tree: Tree) -> F64 {
   ceiling = @ceiling(tree.bounds)
   band = tree.band else return ceiling
-  if_level = @move.band_ceiling(band, @slack + @half_width)
+  if_level = @move.band_ceiling(band, @margin + @half_width)
   smaller(if_level - smaller(@start.z, @end.z), ceiling)
 }
 
 // The same for a box.
 fn Stroke.ceiling(self, bounds: Bounds) -> F64 {
-  box = bounds.widened(@slack + @half_width)
+  box = bounds.widened(@margin + @half_width)
   if_level = @move.ceiling(box) - smaller(@start.z, @end.z)
   climb = @end.z - @start.z
   if if_level <= 0.0 or climb == 0.0 { return if_level }
@@ -140,7 +140,7 @@ fn Stroke.shifted(self, aside: F64) -> Stroke {
 }
 
 // Moving everything away from the axis narrows the tip, and leaves its point and rim as high.
-fn Stroke.stretch(self) -> F64 { 1.0 + @slack / @move.tip.radius }
+fn Stroke.stretch(self) -> F64 { 1.0 + @margin / @move.tip.radius }
 
 // What's at the rim is still touched, though from less far than in a drop.
 fn Stroke.reach(self, triangle: Triangle) -> F64 {

@@ -18,6 +18,7 @@ import ./steps as stepping { Steps, is_on_step, is_on_steps }
 import ./stock { Stock }
 import ./sweep
 import ./tip { Tip }
+import ./tolerance { Tolerance }
 import ./tree as trees { Tree }
 import ./wanted { Wanted }
 
@@ -150,10 +151,10 @@ internal fn Model.gouge(
   tip: Tip,
   start: Point,
   end: Point,
-  slack: F64,
+  margin: F64,
   enough: F64,
   half_width: F64,
 ) -> F64 {
   tree = @tree else return 0.0
-  sweep.gouge(tree, @triangles, tip, start, end, slack, enough, half_width)
+  sweep.gouge(tree, @triangles, tip, start, end, margin, enough, half_width)
 }

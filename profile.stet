@@ -189,10 +189,10 @@ fn course_of(leg: Leg, start: Probe, end: Probe, edit draft: Draft) -> (Course, 
 // Whether one move can lie on the wanted height all the way.
 fn is_even(leg: Leg, start: Probe, end: Probe) -> Bool {
   // The slack is a distance in space, so it's more height on a slope.
-  slope = (end.point.z - start.point.z).abs() / larger(leg.length(), leg.wanted.tolerance)
-  slack = leg.wanted.slack() * (1.0 + slope)
-  leg.stays_above(start, end, start.point.z - slack, end.point.z - slack)
-    and leg.gouge(start.point, end.point, enough: slack) <= slack
+  slope = (end.point.z - start.point.z).abs() / larger(leg.length(), leg.wanted.tolerance.whole)
+  slack_in_z = leg.wanted.steps.slack * (1.0 + slope)
+  leg.stays_above(start, end, start.point.z - slack_in_z, end.point.z - slack_in_z)
+    and leg.gouge(start.point, end.point, enough: slack_in_z) <= slack_in_z
 }
 
 fn peak_between(leg: Leg, start: Probe, end: Probe) -> F64 {
@@ -214,7 +214,12 @@ type Draft {
 // The line is going to be cut at a level that's no higher than `lowest`, before that's rounded.
 fn Draft.new(wanted: Wanted, arrival: Gate, lowest: F64, max_size: Int) -> Draft {
   step = wanted.steps.size else 0.0
-  Draft { thread: Thread.new(arrival), step, level: lowest + step + wanted.tolerance, max_size }
+  Draft {
+    thread: Thread.new(arrival),
+    step,
+    level: lowest + step + wanted.tolerance.whole,
+    max_size,
+  }
 }
 
 fn Draft.is_unused(self) -> Bool { @thread.bends.is_empty() }

@@ -3,22 +3,12 @@ import ./geometry { Triangle }
 import ./model { Model }
 import ./steps as stepping { Steps }
 import ./tests/shapes { pyramid, square }
+import ./tests/setups { wanted_over }
 import ./tip { Tip }
 
 // The waypoints are on the x axis, and the accuracy is 0.01.
 fn profile_over(model: Model, tip: Tip, xs: [F64], max_size: Int = 999) -> Profile {
-  wanted = Wanted {
-    model,
-    tip,
-    lift: 0.0,
-    stock: Stock { top: 8.0, accuracy: 0.01, depth: 2.0 },
-    floor: 0.0,
-    roof: 9.0,
-    accuracy: 0.01,
-    tolerance: 1e-11,
-  }
-
-  Profile.new(wanted, xs.map(x => vec2(x, 0.0)), max_size)
+  Profile.new(wanted_over(model, tip), xs.map(x => vec2(x, 0.0)), max_size)
 }
 
 test "an even slope gets one move, which lies on it" {
@@ -61,19 +51,7 @@ test "planning stops once there are too many points" {
 
 const microns = Steps { size: 0.001, slack: 1e-12 }
 
-fn wanted_on_steps(model: Model) -> Wanted {
-  Wanted {
-    model,
-    tip: Tip.flat(1.0),
-    lift: 0.0,
-    stock: Stock { top: 8.0, accuracy: 0.01, depth: 2.0 },
-    floor: 0.0,
-    roof: 9.0,
-    accuracy: 0.0025,
-    tolerance: 1e-11,
-    steps: microns,
-  }
-}
+fn wanted_on_steps(model: Model) -> Wanted { wanted_over(model, Tip.flat(1.0), microns.size) }
 
 fn course_on_steps(triangles: List<Triangle>, from: Position, to: Position) -> Course {
   model = Model.new(triangles)

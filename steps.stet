@@ -7,7 +7,8 @@ import ./geometry { Position, is_coordinate, larger, max_length }
 // Without a size, nothing is rounded.
 pub data Steps { size: F64? = none, slack: Slack = 0.0 }
 
-// A height that's this near a step or a level counts as on it.
+// A difference that's put down to rounding. A height that's this near a step or a level counts as
+// on it.
 pub type Slack = F64 where 0.0 <= it <= 1e25
 
 // A decimal number, and its quotient by another, are inexact by less than this factor.

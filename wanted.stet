@@ -8,6 +8,7 @@ import ./steps as stepping { Stations, Steps }
 import ./stock { Stock }
 import ./sweep
 import ./tip as tips { Tip }
+import ./tolerance { Tolerance }
 
 pub data Wanted {
   model: read Model,
@@ -18,8 +19,8 @@ pub data Wanted {
   floor: F64,
   roof: F64,  // No wanted height is above it, and no pass may be.
   accuracy: F64,
-  tolerance: F64,
-  steps: Steps = Steps {},
+  tolerance: Tolerance,
+  steps: Steps,
 }
 
 // The straight line from one waypoint to the next.
@@ -36,21 +37,17 @@ pub data Leg {
 // The wanted height at some fraction of the way along a leg. It has no triangle on the floor.
 pub data Probe { fraction: F64, point: Point, triangle: Size? }
 
-// A difference in height that's put down to rounding.
-pub fn Wanted.slack(self) -> F64 { @tolerance / 4.0 }
-
 // How far a move has to be raised to be nowhere below the wanted height, if it isn't at either end.
 // Any depth that's more than `enough` may be returned in place of the greatest.
 pub fn Leg.gouge(self, start: Point, end: Point, enough: F64 = F64.infinity()) -> F64 {
-  (lift, slack) = (vec3(0.0, 0.0, @wanted.lift), @wanted.tolerance / 32.0)
-  @wanted.model.gouge(@wanted.tip, start - lift, end - lift, slack, enough, @half_width)
+  (lift, margin) = (vec3(0.0, 0.0, @wanted.lift), @wanted.tolerance.gouge_margin())
+  @wanted.model.gouge(@wanted.tip, start - lift, end - lift, margin, enough, @half_width)
 }
 
-// Whether a triangle alone makes the wanted height at least `z`. The tip is taken to be a little
-// wider, or else rounding could say no all along a wall that's at its rim.
+// Whether a triangle alone makes the wanted height at least `z`.
 fn Leg.holds(self, index: Size?, at: Position, z: F64) -> Bool {
   triangle = @wanted.model.triangles[index else return false]
-  wider = @wanted.tip.enlarged(@wanted.tolerance / 8.0) else @wanted.tip
+  wider = @wanted.tip.enlarged(@wanted.tolerance.widening()) else @wanted.tip
   height = if @half_width == 0.0 {
     search.height_on(wider, at, triangle)
   } else {
@@ -132,7 +129,7 @@ pub fn Leg.stays_above(self, start: Probe, end: Probe, start_z: F64, end_z: F64)
 // narrow.
 pub fn Leg.lowest(self, start: Probe, end: Probe, known: F64) -> F64 {
   lowest = smaller(smaller(start.point.z, end.point.z), known)
-  level = lowest - @wanted.slack()
+  level = lowest - @wanted.steps.slack
   if @is_narrow(start, end) or @is_bridged(start, end, level, level) { return lowest }
 
   middle = @halfway(start, end)

@@ -1,20 +1,11 @@
 import vectors { vec2 }
 import ./geometry { Triangle }
 import ./tests/shapes { banks, pyramid, square }
+import ./tests/setups { wanted_over }
 
 // It runs along the x axis, with an accuracy of 0.01.
 fn leg_over(model: Model, tip: Tip, from: F64, to: F64, lift: F64 = 0.0) -> Leg {
-  wanted = Wanted {
-    model,
-    tip,
-    lift,
-    stock: Stock { top: 8.0, accuracy: 0.01, depth: 2.0 },
-    floor: 0.0,
-    roof: 9.0,
-    accuracy: 0.01,
-    tolerance: 1e-11,
-  }
-
+  wanted = Wanted { ..wanted_over(model, tip), lift }
   Leg { wanted, from: vec2(from, 0.0), to: vec2(to, 0.0) }
 }
 
