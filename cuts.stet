@@ -2,45 +2,6 @@
 
 part of model
 
-// Heights and distances are in the model's units.
-pub data Cutting {
-  // The top of the stock.
-  top: F64,
-  // Nothing is cut below this.
-  floor: F64,
-  // How far each level is below the one before.
-  depth: F64,
-  // How much to leave on the model.
-  allowance: F64 = 0.0,
-  // How much more than that may be left, to save points.
-  accuracy: F64,
-  // How far to travel above the stock and the model.
-  clearance: F64,
-  // A cut that needs more is refused, so that a slip in the units can't fill the memory.
-  max_points: Size = 10_000_000,
-  // The size of the machine's steps. With one, every coordinate is a whole multiple of it.
-  resolution: F64? = none,
-}
-
-// This is false for a NaN.
-pub spec fn Cutting.is_valid(self) -> Bool {
-  -1e25 <= @floor <= @top <= 1e25
-    and 0.0 < @depth <= 1e25
-    and 0.0 <= @allowance <= 1e25
-    and 0.0 < @accuracy <= 1e25
-    and 0.0 < @clearance <= 1e25
-    and if @resolution is some(step) { 0.0 < step <= 1e25 }
-}
-
-pub spec fn Cutting.fits_its_steps(self) -> Bool {
-  if @resolution is some(step) { @accuracy >= 4.0 * step and @depth >= step }
-}
-
-// The waypoint is within the limits for coordinates, both as it's given and once it's rounded.
-pub spec fn Cutting.allows(self, at: Position) -> Bool {
-  is_position(at) and is_position(Steps { size: @resolution }.nearest_position(at))
-}
-
 // A pass leaves this many steps of the accuracy for rounding. A height goes up by less than one,
 // and the place where it crosses a level moves by less than the diagonal of one.
 const steps_for_rounding = 1.5
@@ -113,7 +74,7 @@ pub fn Model.plan_cut(self, tip: Tip, paths: [List<Position>], cutting: Cutting)
     )
   }
 
-  (roof, travel_height) = cutting.roof_and_travel_height(peak, steps, tolerance)
+  (roof, travel_height) = roof_and_travel_height(cutting, peak, steps, tolerance)
   wanted = Wanted {
     model: self,
     tip: enlarged.at_least(tolerance.least_radius()),
@@ -134,61 +95,38 @@ pub fn Model.plan_cut(self, tip: Tip, paths: [List<Position>], cutting: Cutting)
   plan.into_moves()
 }
 
-fn Cutting.check(self) fails Problem {
-  claim if @is_valid() { succeeds } else { fails :bad_setting(_) or fails :floor_above_top }
-
-  if not is_coordinate(@top) { fail :bad_setting(:top) }
-  if not is_coordinate(@floor) { fail :bad_setting(:floor) }
-  if not 0.0 < @depth <= max_length { fail :bad_setting(:depth) }
-  if not 0.0 <= @allowance <= max_length { fail :bad_setting(:allowance) }
-  if not 0.0 < @accuracy <= max_length { fail :bad_setting(:accuracy) }
-  if not 0.0 < @clearance <= max_length { fail :bad_setting(:clearance) }
-  if @resolution is some(step) and not 0.0 < step <= max_length { fail :bad_setting(:resolution) }
-  if @floor > @top { fail :floor_above_top }
-}
-
-fn Cutting.check_steps(self) fails Problem {
-  proved require @is_valid()
-
-  claim if @fits_its_steps() {
-    succeeds
-  } else {
-    fails :accuracy_under_four_steps or fails :depth_under_one_step
-  }
-
-  step = @resolution else return
-  if @accuracy < 4.0 * step { fail :accuracy_under_four_steps }
-  if @depth < step { fail :depth_under_one_step }
-}
-
 // Returns the highest that a pass may be planned, and the travel height, which is above that.
 // `peak` is the model's highest corner plus the lift.
-fn Cutting.roof_and_travel_height(self, peak: F64, steps: Steps, tolerance: Tolerance) -> (F64, F64)
-    fails Problem {
-  proved require @is_valid(), identical(steps, tolerance.steps(@resolution))
+fn roof_and_travel_height(
+  cutting: Cutting,
+  peak: F64,
+  steps: Steps,
+  tolerance: Tolerance,
+) -> (F64, F64) fails Problem {
+  proved require cutting.is_valid(), identical(steps, tolerance.steps(cutting.resolution))
   proved require if steps.size is some(step) {
-    stepping.is_in_range(@top + tolerance.whole, step, steps.slack)
+    stepping.is_in_range(cutting.top + tolerance.whole, step, steps.slack)
   }
 
   claim succeeds or fails :bad_travel_height
-  claim if succeeds { result.1 >= @top and is_on_step(result.1, steps.size) }
+  claim if succeeds { result.1 >= cutting.top and is_on_step(result.1, steps.size) }
 
-  summit = larger(peak, @top)
+  summit = larger(peak, cutting.top)
   step = steps.size else {
     // Passes keep out of the upper half of the clearance, which rounding mustn't swallow.
-    clearance = larger(@clearance, tolerance.least_clearance())
+    clearance = larger(cutting.clearance, tolerance.least_clearance())
     return (summit + clearance / 2.0, summit + clearance)
   }
 
   // With a small clearance, the nearest step could be in the stock, or be one that a pass needs.
-  highest = larger(peak, @level(1, tolerance)) + tolerance.headroom()
+  highest = larger(peak, unrounded_level(cutting, 1, tolerance)) + tolerance.headroom()
   over_passes = steps.raised(steps.raised(highest) + step / 2.0)
-  over_stock = steps.raised(@top + tolerance.whole)
-  prove over_stock >= @top by {
-    stepping.slack_leaves_room(@top, tolerance.whole, steps.slack)
+  over_stock = steps.raised(cutting.top + tolerance.whole)
+  prove over_stock >= cutting.top by {
+    stepping.slack_leaves_room(cutting.top, tolerance.whole, steps.slack)
   }
 
-  travel_height = larger(larger(steps.nearest(summit + @clearance), over_passes), over_stock)
+  travel_height = larger(larger(steps.nearest(summit + cutting.clearance), over_passes), over_stock)
   if not is_coordinate(travel_height) { fail :bad_travel_height }
 
   (larger(travel_height - step, highest), travel_height)
@@ -271,22 +209,22 @@ fn add_levels(edit plan: Plan, take unfinished: List<Profile>, wanted: Wanted, c
   claim succeeds or fails :too_many_points(_)
   claim if succeeds { plan.extends(old plan, cutting.floor) }
 
-  var count = 0, last_height = F64.infinity()
+  var count = 0, last_level = F64.infinity()
   while not unfinished.is_empty() {
     count += 1
-    level = cutting.level(count, wanted.tolerance)
+    unrounded = unrounded_level(cutting, count, wanted.tolerance)
 
     // A level goes up to a step, so that no point is below it. Two on one step count once.
-    raised = wanted.steps.raised(level)
-    height = if raised >= cutting.floor { raised } else { cutting.floor }
-    if cutting.resolution is none or height < last_height {
-      add_level(edit plan, edit unfinished, wanted, height, last_height)
+    raised = wanted.steps.raised(unrounded)
+    level = if raised >= cutting.floor { raised } else { cutting.floor }
+    if cutting.resolution is none or level < last_level {
+      add_level(edit plan, edit unfinished, wanted, level, last_level)
     }
 
-    last_height = height
+    last_level = level
 
     // No wanted height is below the floor, so that level finishes every path.
-    unfinished.retain(profile => profile.lowest < level - wanted.steps.slack)
+    unfinished.retain(profile => profile.lowest < unrounded - wanted.steps.slack)
   }
 }
 
@@ -316,9 +254,9 @@ inline fn add_level(
 }
 
 // They count from 1. Each is worked out from the top, so that rounding doesn't build up.
-fn Cutting.level(self, count: Int, tolerance: Tolerance) -> F64 {
-  claim if @is_valid() { result >= @floor }
+fn unrounded_level(cutting: Cutting, count: Int, tolerance: Tolerance) -> F64 {
+  claim if cutting.is_valid() { result >= cutting.floor }
 
-  level = @top - F64(count) * @depth
-  if level > @floor + tolerance.whole { level } else { @floor }
+  level = cutting.top - F64(count) * cutting.depth
+  if level > cutting.floor + tolerance.whole { level } else { cutting.floor }
 }

@@ -5,6 +5,7 @@ part cuts, paths, proofs/model, proofs/paths
 import parallel
 import vectors { vec3 }
 import ./bounds as boxes { Bounds }
+import ./cutting { Cutting }
 import ./features { Feature }
 import ./geometry {
   Point, Position, Triangle, is_coordinate, is_position, larger, max_length, smaller,

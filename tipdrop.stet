@@ -2,6 +2,7 @@
 
 pub module
 
+import ./cutting
 import ./features
 import ./geometry
 import ./model
@@ -21,7 +22,7 @@ pub type Corner = features.Corner
 pub type Edge = features.Edge
 pub type Sampling = model.Sampling
 pub type Sample = model.Sample
-pub type Cutting = model.Cutting
+pub type Cutting = cutting.Cutting
 pub type Setting = problem.Setting
 pub type Move = passes.Move
 pub type Motion = passes.Motion
