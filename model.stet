@@ -3,25 +3,20 @@
 part cuts, paths, proofs/model, proofs/paths
 
 import parallel
-import vectors { vec3 }
 import ./bounds as boxes { Bounds }
 import ./cutting { Cutting }
 import ./features { Feature }
-import ./geometry {
-  Point, Position, Triangle, is_coordinate, is_position, larger, max_length, smaller,
-}
+import ./geometry { Point, Position, Triangle, is_position, larger, max_length, smaller }
 import ./meaning { has_coordinate, is_all_within }
 import ./passes { Move, Plan }
 import ./problem { Problem }
 import ./profile as profiles { Profile }
 import ./search
-import ./steps as stepping { Steps, is_on_step, is_on_steps }
-import ./stock { Stock }
+import ./setup { Setup, unrounded_level }
+import ./steps { is_on_step, is_on_steps }
 import ./sweep
 import ./tip { Tip }
-import ./tolerance { Tolerance }
 import ./tree as trees { Tree }
-import ./wanted { Wanted }
 
 // Where a tip comes to rest.
 pub data Contact {
@@ -133,6 +128,12 @@ fn Model.contact(self, tip: Tip, at: Position) -> Contact? {
     else panic("a triangle's height comes from one of its features")
   Contact { height, triangle, feature, point }
 }
+
+// It ignores signs.
+internal fn Model.largest_coordinate(self) -> Magnitude { @magnitude }
+
+// The height of its highest corner, or minus infinity if it has no triangles.
+internal fn Model.top(self) -> F64 { @tree?.bounds.top else -F64.infinity() }
 
 // The greatest height, and a triangle that has exactly that.
 internal fn Model.hold(self, tip: Tip, at: Position) -> search.Hold? {

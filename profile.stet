@@ -7,12 +7,14 @@
 // that those stray in. Heights aren't rounded here.
 
 import vectors { Vec3 }
+import ./cutting { Cutting }
 import ./geometry { Point, Position, larger, smaller }
 import ./passes
+import ./setup { Setup }
 import ./steps { Steps, is_on_steps }
 import ./stock { Stock }
 import ./threading { Gate, Strip, Thread }
-import ./wanted { Leg, Probe, Wanted }
+import ./wanted { Leg, Probe }
 
 // The pass along one leg. If it starts at another height than the last one ended, the tip goes
 // straight up or down between them.
@@ -68,36 +70,36 @@ pub type TooManyPoints {}
 // Less gives a pass fewer points, and takes longer.
 const stray_share = 0.125
 
-// How much of the accuracy a pass may use, upward and along the path. A narrow dip can take another
-// half along the path, and the rest is left for rounding.
+// How much of the profile's accuracy a pass may use, upward and along the path. A narrow dip can
+// take another half along the path, and the rest is left for rounding.
 const height_share = 0.95
 const uphill_share = 0.45
 
 const anywhere = Gate { fraction: 0.0, low: -F64.infinity(), high: F64.infinity() }
 
 // The waypoints are rounded first. A path that stays in one place gets a course that goes nowhere.
-pub fn Profile.new(wanted: Wanted, waypoints: [Position], max_size: Int) -> Profile
+pub fn Profile.new(setup: Setup, waypoints: [Position], max_size: Int) -> Profile
     fails TooManyPoints {
   require not waypoints.is_empty()
 
   claim if succeeds {
-    result.follows(waypoints.map(at => wanted.steps.nearest_position(at)).deduped())
+    result.follows(waypoints.map(at => setup.steps.nearest_position(at)).deduped())
   }
 
-  claim if succeeds { result.is_on_steps(wanted.steps.size) }
+  claim if succeeds { result.is_on_steps(setup.steps.size) }
 
-  var stops = waypoints.map(at => wanted.steps.nearest_position(at))
+  var stops = waypoints.map(at => setup.steps.nearest_position(at))
   stops.dedup()
 
   var profile = Profile {}
   var arrival = anywhere
   for index in 0..max(stops.size - 1, 1) {
-    invariant profile.courses.size == index and profile.is_on_steps(wanted.steps.size)
+    invariant profile.courses.size == index and profile.is_on_steps(setup.steps.size)
 
-    leg = Leg { wanted, from: stops[index], to: stops[min(index + 1, stops.size - 1)] }
+    leg = Leg { setup, from: stops[index], to: stops[min(index + 1, stops.size - 1)] }
     (start, end) = (leg.probe(0.0), leg.probe(1.0))
     profile.lowest = leg.lowest(start, end, profile.lowest)
-    var draft = Draft.new(wanted, arrival, profile.lowest, max_size - profile.size)
+    var draft = Draft.new(setup, arrival, profile.lowest, max_size - profile.size)
     (course, ending) = course_of(leg, start, end, edit draft)
 
     // Where they can, two courses meet in one point.
@@ -108,7 +110,8 @@ pub fn Profile.new(wanted: Wanted, waypoints: [Position], max_size: Int) -> Prof
     arrival = Gate { ..ending, fraction: 0.0 }
     profile.size += draft.size + 1
     if draft.is_unused() and course.start.z != course.end.z and leg.on_steps().half_width > 0.0 {
-      profile.slopes.push(Slope { course: index, stock: wanted.stock })
+      Cutting { top, accuracy, depth, .. } = setup.cutting
+      profile.slopes.push(Slope { course: index, stock: Stock { top, accuracy, depth } })
     }
 
     profile.courses.push(course)
@@ -120,21 +123,21 @@ pub fn Profile.new(wanted: Wanted, waypoints: [Position], max_size: Int) -> Prof
 // An even slope is one move on its own line. But a level that crosses it does so at a station,
 // which is off that line. So for the pass at such a level, it's given bends that clear its swath.
 // If those go over a wall, they leave stock that the one move could be too deep in, so they stay.
-pub fn Profile.prepare(edit self, wanted: Wanted, level: F64, last_level: F64, max_size: Int)
+pub fn Profile.prepare(edit self, setup: Setup, level: F64, last_level: F64, max_size: Int)
     fails TooManyPoints {
-  proved require @is_on_steps(wanted.steps.size), not last_level.is_nan()
+  proved require @is_on_steps(setup.steps.size), not last_level.is_nan()
 
-  claim if succeeds { @is_on_steps(wanted.steps.size) }
+  claim if succeeds { @is_on_steps(setup.steps.size) }
 
   for edit slope in @slopes {
     edit course = @courses[slope.course]
-    if wanted.steps.reaches(smaller(course.start.z, course.end.z), level) {
-      if course.can_go_straight(slope.stock, wanted.steps, last_level) { course.bends.clear() }
-    } else if course.peak > level + wanted.steps.slack and course.bends.is_empty() {
+    if setup.steps.reaches(smaller(course.start.z, course.end.z), level) {
+      if course.can_go_straight(slope.stock, setup.steps, last_level) { course.bends.clear() }
+    } else if course.peak > level + setup.steps.slack and course.bends.is_empty() {
       // The pass before crossed the whole course at its level.
       slope.stock.top = smaller(last_level, slope.stock.top)
-      leg = Leg { wanted, from: course.start.xy(), to: course.end.xy() }
-      var draft = Draft.new(wanted, anywhere, level, max_size)
+      leg = Leg { setup, from: course.start.xy(), to: course.end.xy() }
+      var draft = Draft.new(setup, anywhere, level, max_size)
       course.bends = draft.follow(leg, leg.probe(0.0), leg.probe(1.0), course.peak).0
     }
   }
@@ -159,7 +162,7 @@ fn course_of(leg: Leg, start: Probe, end: Probe, edit draft: Draft) -> (Course, 
   }
 
   claim if succeeds {
-    every bend in result.0.bends { is_on_steps(bend.xy(), leg.wanted.steps.size) }
+    every bend in result.0.bends { is_on_steps(bend.xy(), leg.setup.steps.size) }
   }
 
   higher = larger(start.point.z, end.point.z)
@@ -189,8 +192,8 @@ fn course_of(leg: Leg, start: Probe, end: Probe, edit draft: Draft) -> (Course, 
 // Whether one move can lie on the wanted height all the way.
 fn is_even(leg: Leg, start: Probe, end: Probe) -> Bool {
   // The slack is a distance in space, so it's more height on a slope.
-  slope = (end.point.z - start.point.z).abs() / larger(leg.length(), leg.wanted.tolerance.whole)
-  slack_in_z = leg.wanted.steps.slack * (1.0 + slope)
+  slope = (end.point.z - start.point.z).abs() / larger(leg.length(), leg.setup.tolerance.whole)
+  slack_in_z = leg.setup.steps.slack * (1.0 + slope)
   leg.stays_above(start, end, start.point.z - slack_in_z, end.point.z - slack_in_z)
     and leg.gouge(start.point, end.point, enough: slack_in_z) <= slack_in_z
 }
@@ -212,12 +215,12 @@ type Draft {
 }
 
 // The line is going to be cut at a level that's no higher than `lowest`, before that's rounded.
-fn Draft.new(wanted: Wanted, arrival: Gate, lowest: F64, max_size: Int) -> Draft {
-  step = wanted.steps.size else 0.0
+fn Draft.new(setup: Setup, arrival: Gate, lowest: F64, max_size: Int) -> Draft {
+  step = setup.steps.size else 0.0
   Draft {
     thread: Thread.new(arrival),
     step,
-    level: lowest + step + wanted.tolerance.whole,
+    level: lowest + step + setup.tolerance.whole,
     max_size,
   }
 }
@@ -228,7 +231,7 @@ fn Draft.is_unused(self) -> Bool { @thread.bends.is_empty() }
 fn Draft.follow(edit self, leg: Leg, start: Probe, end: Probe, peak: F64) -> (List<Point>, Gate)
     fails TooManyPoints {
   claim if succeeds {
-    every point in result.0 { is_on_steps(point.xy(), leg.wanted.steps.size) }
+    every point in result.0 { is_on_steps(point.xy(), leg.setup.steps.size) }
   }
 
   // A level that's at the peak hides every bend, however high.
@@ -274,14 +277,15 @@ fn Draft.count_bends(edit self, up_to: Int) fails TooManyPoints {
 // A strip along the line between two probes, if the wanted height keeps close enough to straight.
 fn sloping_strip(leg: Leg, start: Probe, end: Probe) -> Strip? {
   (back, front) = uphill_probes(leg, start, end)
-  leeway = leg.wanted.accuracy + smaller(back.point.z - start.point.z, front.point.z - end.point.z)
+  leeway =
+    leg.setup.profile_accuracy + smaller(back.point.z - start.point.z, front.point.z - end.point.z)
   stray = stray_share * leeway
   if not leg.stays_above(back, front, back.point.z - stray, front.point.z - stray) { return none }
 
   bulge = leg.gouge(start.point, end.point, enough: stray)
-  if bulge > stray or larger(start.point.z, end.point.z) + bulge > leg.wanted.roof { return none }
+  if bulge > stray or larger(start.point.z, end.point.z) + bulge > leg.setup.roof { return none }
 
-  more = height_share * leg.wanted.accuracy - stray
+  more = height_share * leg.setup.profile_accuracy - stray
   Strip {
     start: gate(leg, start, start.point.z + bulge, back.point.z + more),
     end: gate(leg, end, end.point.z + bulge, front.point.z + more),
@@ -292,7 +296,7 @@ fn sloping_strip(leg: Leg, start: Probe, end: Probe) -> Strip? {
 // so on a steep slope, looking a little way uphill makes the strip much thicker.
 fn uphill_probes(leg: Leg, start: Probe, end: Probe) -> (Probe, Probe) {
   climb = end.point.z - start.point.z
-  shift = (uphill_share * leg.wanted.accuracy / leg.length()).copysign(climb)
+  shift = (uphill_share * leg.setup.profile_accuracy / leg.length()).copysign(climb)
   is_steep = climb.abs() > (end.fraction - start.fraction) * leg.length() / 2.0
   if is_steep and start.fraction + shift >= 0.0 and end.fraction + shift <= 1.0 {
     (back, front) = (leg.probe(start.fraction + shift), leg.probe(end.fraction + shift))
@@ -306,10 +310,10 @@ fn uphill_probes(leg: Leg, start: Probe, end: Probe) -> (Probe, Probe) {
 // throughout.
 fn level_strip(leg: Leg, start: Probe, end: Probe) -> Strip {
   low = peak_between(leg, start, end)
-  high = low + height_share * leg.wanted.accuracy
+  high = low + height_share * leg.setup.profile_accuracy
   Strip { start: gate(leg, start, low, high), end: gate(leg, end, low, high) }
 }
 
 fn gate(leg: Leg, probe: Probe, low: F64, high: F64) -> Gate {
-  Gate { fraction: probe.fraction, low, high: smaller(high, leg.wanted.roof) }
+  Gate { fraction: probe.fraction, low, high: smaller(high, leg.setup.roof) }
 }

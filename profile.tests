@@ -1,14 +1,14 @@
 import vectors { vec2, vec3 }
 import ./geometry { Triangle }
+import ./geometry { Triangle }
 import ./model { Model }
-import ./steps as stepping { Steps }
+import ./tests/setups { setup_on_steps, setup_over }
 import ./tests/shapes { pyramid, square }
-import ./tests/setups { wanted_over }
 import ./tip { Tip }
 
 // The waypoints are on the x axis, and the accuracy is 0.01.
 fn profile_over(model: Model, tip: Tip, xs: [F64], max_size: Int = 999) -> Profile {
-  Profile.new(wanted_over(model, tip), xs.map(x => vec2(x, 0.0)), max_size)
+  Profile.new(setup_over(model, tip), xs.map(x => vec2(x, 0.0)), max_size)
 }
 
 test "an even slope gets one move, which lies on it" {
@@ -51,11 +51,9 @@ test "planning stops once there are too many points" {
 
 const microns = Steps { size: 0.001, slack: 1e-12 }
 
-fn wanted_on_steps(model: Model) -> Wanted { wanted_over(model, Tip.flat(1.0), microns.size) }
-
 fn course_on_steps(triangles: List<Triangle>, from: Position, to: Position) -> Course {
   model = Model.new(triangles)
-  Profile.new(wanted_on_steps(model), [from, to], 999).courses[0]
+  Profile.new(setup_on_steps(model), [from, to], 999).courses[0]
 }
 
 test "on steps, a cliff is climbed at a station that's just outside it" {
@@ -75,11 +73,11 @@ test "a leg whose stations stray goes over what they could hit, and one along an
 
 test "an even slope whose stations stray has bends only for a level that crosses it" {
   model = Model.new(pyramid())
-  wanted = wanted_on_steps(model)
-  var profile = Profile.new(wanted, [vec2(-9.0, 0.0), vec2(-5.0, 1.0)], 999)
+  setup = setup_on_steps(model)
+  var profile = Profile.new(setup, [vec2(-9.0, 0.0), vec2(-5.0, 1.0)], 999)
   var last_level = F64.infinity()
   for (level, size) in [(5.0, 0), (4.0, 2), (2.0, 2), (1.5, 0), (0.0, 0)] {
-    profile.prepare(wanted, level, last_level, 999)
+    profile.prepare(setup, level, last_level, 999)
     expect profile.courses[0].bends.size == size
     last_level = level
   }

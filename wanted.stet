@@ -2,30 +2,14 @@
 
 import vectors { Vec3, vec3 }
 import ./geometry { Point, Position, larger, part_way, smaller }
-import ./model as models { Model }
 import ./search
-import ./steps as stepping { Stations, Steps }
-import ./stock { Stock }
+import ./setup { Setup }
+import ./steps { Stations }
 import ./sweep
-import ./tip as tips { Tip }
-import ./tolerance { Tolerance }
-
-pub data Wanted {
-  model: read Model,
-  // Its radius includes the allowance, and isn't so small that rounding could lose it.
-  tip: Tip,
-  lift: F64,
-  stock: Stock,
-  floor: F64,
-  roof: F64,  // No wanted height is above it, and no pass may be.
-  accuracy: F64,
-  tolerance: Tolerance,
-  steps: Steps,
-}
 
 // The straight line from one waypoint to the next.
 pub data Leg {
-  wanted: Wanted,
+  setup: read Setup,
   from: Position,
   to: Position,
   // With these, a pass may only bend at a station.
@@ -40,26 +24,26 @@ pub data Probe { fraction: F64, point: Point, triangle: Size? }
 // How far a move has to be raised to be nowhere below the wanted height, if it isn't at either end.
 // Any depth that's more than `enough` may be returned in place of the greatest.
 pub fn Leg.gouge(self, start: Point, end: Point, enough: F64 = F64.infinity()) -> F64 {
-  (lift, margin) = (vec3(0.0, 0.0, @wanted.lift), @wanted.tolerance.gouge_margin())
-  @wanted.model.gouge(@wanted.tip, start - lift, end - lift, margin, enough, @half_width)
+  (lift, margin) = (vec3(0.0, 0.0, @setup.lift), @setup.tolerance.gouge_margin())
+  @setup.model.gouge(@setup.tip, start - lift, end - lift, margin, enough, @half_width)
 }
 
 // Whether a triangle alone makes the wanted height at least `z`.
 fn Leg.holds(self, index: Size?, at: Position, z: F64) -> Bool {
-  triangle = @wanted.model.triangles[index else return false]
-  wider = @wanted.tip.enlarged(@wanted.tolerance.widening()) else @wanted.tip
+  triangle = @setup.model.triangles[index else return false]
+  wider = @setup.tip.enlarged(@setup.tolerance.widening()) else @setup.tip
   height = if @half_width == 0.0 {
     search.height_on(wider, at, triangle)
   } else {
     sweep.height_across(wider, at - @aside(), at + @aside(), triangle)
   }
 
-  height + @wanted.lift >= z
+  height + @setup.lift >= z
 }
 
 // The same leg, for a pass whose bends have to be on steps, and so may be off its line.
 pub fn Leg.on_steps(self) -> Leg {
-  stations = @wanted.steps.stations(@from, @to) else return self
+  stations = @setup.steps.stations(@from, @to) else return self
   Leg { ..self, stations, half_width: stations.half_width() }
 }
 
@@ -79,15 +63,15 @@ pub fn Leg.bend(self, fraction: F64, z: F64) -> Point {
 }
 
 pub fn Leg.probe(self, fraction: F64) -> Probe {
-  floor = @point(fraction, @wanted.floor)
+  floor = @point(fraction, @setup.cutting.floor)
   highest = if @half_width == 0.0 {
-    @wanted.model.hold(@wanted.tip, floor.xy())
+    @setup.model.hold(@setup.tip, floor.xy())
   } else {
-    @wanted.model.hold_across(@wanted.tip, floor.xy() - @aside(), floor.xy() + @aside())
+    @setup.model.hold_across(@setup.tip, floor.xy() - @aside(), floor.xy() + @aside())
   }
 
-  if highest is some(hold) and hold.height + @wanted.lift > floor.z {
-    point = Vec3.of(floor.xy(), hold.height + @wanted.lift)
+  if highest is some(hold) and hold.height + @setup.lift > floor.z {
+    point = Vec3.of(floor.xy(), hold.height + @setup.lift)
     return Probe { fraction, point, triangle: hold.triangle }
   }
 
@@ -110,7 +94,7 @@ fn Leg.halfway(self, one: Probe, other: Probe) -> Probe {
 // No search looks between probes that are this close. The accuracy is so far above the rounding
 // that it takes under 40 halvings to get there.
 fn Leg.is_narrow(self, one: Probe, other: Probe) -> Bool {
-  (other.fraction - one.fraction) * @length() <= @wanted.accuracy / 2.0
+  (other.fraction - one.fraction) * @length() <= @setup.profile_accuracy / 2.0
 }
 
 // Whether the wanted height stays at or above the line from `start_z` to `end_z`, apart from dips
@@ -129,7 +113,7 @@ pub fn Leg.stays_above(self, start: Probe, end: Probe, start_z: F64, end_z: F64)
 // narrow.
 pub fn Leg.lowest(self, start: Probe, end: Probe, known: F64) -> F64 {
   lowest = smaller(smaller(start.point.z, end.point.z), known)
-  level = lowest - @wanted.steps.slack
+  level = lowest - @setup.steps.slack
   if @is_narrow(start, end) or @is_bridged(start, end, level, level) { return lowest }
 
   middle = @halfway(start, end)
@@ -145,7 +129,7 @@ fn Leg.reaches(self, probe: Probe, z: F64) -> Bool {
 // Whether one thing holds the tip up to a straight line at both probes, given that each reaches it.
 // Along a leg, the height on any one triangle is concave, so it then holds the tip up all the way.
 fn Leg.is_bridged(self, start: Probe, end: Probe, start_z: F64, end_z: F64) -> Bool {
-  larger(start_z, end_z) <= @wanted.floor
+  larger(start_z, end_z) <= @setup.cutting.floor
     or @holds(start.triangle, end.point.xy(), end_z)
     or @holds(end.triangle, start.point.xy(), start_z)
 }
