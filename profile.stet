@@ -7,23 +7,14 @@
 // that those stray in. Heights aren't rounded here.
 
 import vectors { Vec3 }
+import ./course { Course }
 import ./cutting { Cutting }
 import ./geometry { Point, Position, larger, smaller }
-import ./passes
 import ./setup { Setup }
 import ./steps { Steps, is_on_steps }
 import ./stock { Stock }
 import ./threading { Gate, Strip, Thread }
 import ./wanted { Leg, Probe }
-
-// The pass along one leg. If it starts at another height than the last one ended, the tip goes
-// straight up or down between them.
-pub data Course {
-  start: Point,
-  bends: List<Point>,
-  end: Point,
-  peak: F64,  // The leg's highest wanted height.
-}
 
 pub data Profile {
   courses: List<Course> = [],
@@ -47,21 +38,8 @@ pub spec fn Profile.follows(self, stops: [Position]) -> Bool {
     and every index in 0..@courses.size { @courses[index].is_leg(stops, index) }
 }
 
-pub spec fn Course.is_leg(self, stops: [Position], index: Int) -> Bool {
-  0 <= index < stops.size
-    and identical(@start.xy(), stops[index])
-    and identical(@end.xy(), stops[min(index + 1, stops.size - 1)])
-}
-
 pub spec fn Profile.is_on_steps(self, step: F64?) -> Bool {
   every course in @courses { course.is_on_steps(step) }
-}
-
-// That's as seen from above.
-pub spec fn Course.is_on_steps(self, step: F64?) -> Bool {
-  is_on_steps(@start.xy(), step)
-    and is_on_steps(@end.xy(), step)
-    and every bend in @bends { is_on_steps(bend.xy(), step) }
 }
 
 pub type TooManyPoints {}
@@ -132,8 +110,8 @@ pub fn Profile.prepare(edit self, setup: Setup, level: F64, last_level: F64, max
   for edit slope in @slopes {
     edit course = @courses[slope.course]
     if setup.steps.reaches(smaller(course.start.z, course.end.z), level) {
-      if course.can_go_straight(slope.stock, setup.steps, last_level) { course.bends.clear() }
-    } else if course.peak > level + setup.steps.slack and course.bends.is_empty() {
+      if can_go_straight(course, slope.stock, setup.steps, last_level) { course.bends.clear() }
+    } else if course.rises_above(level, setup.steps) and course.bends.is_empty() {
       // The pass before crossed the whole course at its level.
       slope.stock.top = smaller(last_level, slope.stock.top)
       leg = Leg { setup, from: course.start.xy(), to: course.end.xy() }
@@ -144,14 +122,16 @@ pub fn Profile.prepare(edit self, setup: Setup, level: F64, last_level: F64, max
 }
 
 // Whether one move keeps to the depth, after a pass at `last_level` that followed any bends.
-fn Course.can_go_straight(self, stock: Stock, steps: Steps, last_level: F64) -> Bool {
-  proved require @is_on_steps(steps.size), not last_level.is_nan()
+fn can_go_straight(course: Course, stock: Stock, steps: Steps, last_level: F64) -> Bool {
+  proved require course.is_on_steps(steps.size), not last_level.is_nan()
 
-  if @bends.is_empty() { return true }
+  if course.bends.is_empty() { return true }
 
-  start = Vec3.of(@start.xy(), steps.raised(@start.z))
-  end = Vec3.of(@end.xy(), steps.raised(@end.z))
-  stock.allows(start, end, after: passes.points_along(self, last_level, steps))
+  start = Vec3.of(course.start.xy(), steps.raised(course.start.z))
+  end = Vec3.of(course.end.xy(), steps.raised(course.end.z))
+  var last_pass = List<Point>()
+  course.visit_points(last_level, steps, point => last_pass.push(point))
+  stock.allows(start, end, after: last_pass)
 }
 
 // Returns the course, and the heights that its end may be moved to.

@@ -60,6 +60,9 @@ pub fn Steps.raised(self, z: F64) -> F64 {
   multiple(size, ((z - @slack) / size).ceil())
 }
 
+// Whether this height is above the level by more than the slack.
+pub fn Steps.is_above(self, z: F64, level: F64) -> Bool { z > level + @slack }
+
 // Whether this height is at the level or above, once it's raised.
 pub fn Steps.reaches(self, z: F64, level: F64) -> Bool { @raised(z) >= level - @slack }
 
