@@ -1,19 +1,15 @@
-// Plans a path's pass at the floor. The passes at other levels are made from that.
-//
-// Each leg is halved until the wanted height is nearly straight on every piece. Above each piece
-// is a strip that's both safe and accurate, and the pass is threaded through those.
-//
-// On a machine's steps, the pieces end at stations, and the strips are safe all across the swath
-// that those stray in. Heights aren't rounded here.
+// Plans a path's pass at the floor, with a course for each leg. The passes at other levels are made
+// from that.
 
 import vectors { Vec3 }
 import ./course { Course }
 import ./cutting { Cutting }
+import ./draft { Draft, TooManyPoints, anywhere }
 import ./geometry { Point, Position, larger, smaller }
 import ./setup { Setup }
 import ./steps { Steps, is_on_steps }
 import ./stock { Stock }
-import ./threading { Gate, Strip, Thread }
+import ./threading { Gate }
 import ./wanted { Leg, Probe }
 
 pub data Profile {
@@ -41,19 +37,6 @@ pub spec fn Profile.follows(self, stops: [Position]) -> Bool {
 pub spec fn Profile.is_on_steps(self, step: F64?) -> Bool {
   every course in @courses { course.is_on_steps(step) }
 }
-
-pub type TooManyPoints {}
-
-// The share of a strip's leeway that the wanted height may stray from straight by, on either side.
-// Less gives a pass fewer points, and takes longer.
-const stray_share = 0.125
-
-// How much of the profile's accuracy a pass may use, upward and along the path. A narrow dip can
-// take another half along the path, and the rest is left for rounding.
-const height_share = 0.95
-const uphill_share = 0.45
-
-const anywhere = Gate { fraction: 0.0, low: -F64.infinity(), high: F64.infinity() }
 
 // The waypoints are rounded first. A path that stays in one place gets a course that goes nowhere.
 pub fn Profile.new(setup: Setup, waypoints: [Position], max_size: Int) -> Profile
@@ -146,7 +129,7 @@ fn course_of(leg: Leg, start: Probe, end: Probe, edit draft: Draft) -> (Course, 
   }
 
   higher = larger(start.point.z, end.point.z)
-  if is_even(leg, start, end) {
+  if leg.is_even(start, end) {
     course = Course {
       start: Vec3.of(leg.from, start.point.z),
       bends: [],
@@ -157,7 +140,7 @@ fn course_of(leg: Leg, start: Probe, end: Probe, edit draft: Draft) -> (Course, 
     return (course, Gate { fraction: 1.0, low: end.point.z, high: end.point.z })
   }
 
-  peak = peak_between(leg, start, end)
+  peak = leg.peak(start, end)
   (points, ending) = draft.follow(leg, start, end, peak)
   course = Course {
     start: Vec3.of(leg.from, points[0].z),
@@ -167,133 +150,4 @@ fn course_of(leg: Leg, start: Probe, end: Probe, edit draft: Draft) -> (Course, 
   }
 
   (course, ending)
-}
-
-// Whether one move can lie on the wanted height all the way.
-fn is_even(leg: Leg, start: Probe, end: Probe) -> Bool {
-  // The slack is a distance in space, so it's more height on a slope.
-  slope = (end.point.z - start.point.z).abs() / larger(leg.length(), leg.setup.tolerance.whole)
-  slack_in_z = leg.setup.steps.slack * (1.0 + slope)
-  leg.stays_above(start, end, start.point.z - slack_in_z, end.point.z - slack_in_z)
-    and leg.gouge(start.point, end.point, enough: slack_in_z) <= slack_in_z
-}
-
-fn peak_between(leg: Leg, start: Probe, end: Probe) -> F64 {
-  z = larger(start.point.z, end.point.z)
-  z + leg.gouge(leg.point(start.fraction, z), leg.point(end.fraction, z))
-}
-
-// One leg's line, as far as it has got. It gives up once it's sure to need too many points, so it
-// doesn't count a bend that a level could hide, or that rounding could merge with the one before.
-type Draft {
-  thread: Thread,
-  step: F64,   // It's 0 if nothing is rounded.
-  level: F64,  // Bends that are above this count.
-  max_size: Int,
-  size: Size = 0,
-  counted: Size = 1,  // How many of the thread's bends have been looked at.
-}
-
-// The line is going to be cut at a level that's no higher than `lowest`, before that's rounded.
-fn Draft.new(setup: Setup, arrival: Gate, lowest: F64, max_size: Int) -> Draft {
-  step = setup.steps.size else 0.0
-  Draft {
-    thread: Thread.new(arrival),
-    step,
-    level: lowest + step + setup.tolerance.whole,
-    max_size,
-  }
-}
-
-fn Draft.is_unused(self) -> Bool { @thread.bends.is_empty() }
-
-// Returns the line's points from end to end, and the heights that the last may be moved to.
-fn Draft.follow(edit self, leg: Leg, start: Probe, end: Probe, peak: F64) -> (List<Point>, Gate)
-    fails TooManyPoints {
-  claim if succeeds {
-    every point in result.0 { is_on_steps(point.xy(), leg.setup.steps.size) }
-  }
-
-  // A level that's at the peak hides every bend, however high.
-  if peak <= @level { @level = F64.infinity() }
-
-  swath = leg.on_steps()
-  if swath.half_width == 0.0 {
-    @add_strips(swath, start, end)
-  } else {
-    @add_strips(swath, swath.probe(0.0), swath.probe(1.0))
-  }
-
-  ending = @thread.finish()
-  @count_bends(@thread.bends.size - 1)
-  (@thread.bends.map(bend => swath.bend(bend.fraction, bend.z)), ending)
-}
-
-fn Draft.add_strips(edit self, leg: Leg, start: Probe, end: Probe) fails TooManyPoints {
-  @count_bends(@thread.bends.size)
-
-  if sloping_strip(leg, start, end) is some(strip) {
-    @thread.add(strip)
-  } else if leg.split(start, end) is some(middle) {
-    // allow(may-not-terminate): each call halves the piece, and stops once it's narrow.
-    @add_strips(leg, start, middle)
-    @add_strips(leg, middle, end)
-  } else {
-    @thread.add(level_strip(leg, start, end))
-  }
-}
-
-fn Draft.count_bends(edit self, up_to: Int) fails TooManyPoints {
-  while @counted < up_to {
-    (before, bend) = (@thread.bends[@counted - 1], @thread.bends[@counted])
-    is_apart = bend.fraction > before.fraction or (bend.z - before.z).abs() > 2.0 * @step
-    if is_apart and bend.z > @level { @size += 1 }
-    @counted += 1
-  }
-
-  if @size > @max_size { fail TooManyPoints {} }
-}
-
-// A strip along the line between two probes, if the wanted height keeps close enough to straight.
-fn sloping_strip(leg: Leg, start: Probe, end: Probe) -> Strip? {
-  (back, front) = uphill_probes(leg, start, end)
-  leeway =
-    leg.setup.profile_accuracy + smaller(back.point.z - start.point.z, front.point.z - end.point.z)
-  stray = stray_share * leeway
-  if not leg.stays_above(back, front, back.point.z - stray, front.point.z - stray) { return none }
-
-  bulge = leg.gouge(start.point, end.point, enough: stray)
-  if bulge > stray or larger(start.point.z, end.point.z) + bulge > leg.setup.roof { return none }
-
-  more = height_share * leg.setup.profile_accuracy - stray
-  Strip {
-    start: gate(leg, start, start.point.z + bulge, back.point.z + more),
-    end: gate(leg, end, end.point.z + bulge, front.point.z + more),
-  }
-}
-
-// The probes that a strip's ceiling goes by. A pass is judged by the highest wanted height nearby,
-// so on a steep slope, looking a little way uphill makes the strip much thicker.
-fn uphill_probes(leg: Leg, start: Probe, end: Probe) -> (Probe, Probe) {
-  climb = end.point.z - start.point.z
-  shift = (uphill_share * leg.setup.profile_accuracy / leg.length()).copysign(climb)
-  is_steep = climb.abs() > (end.fraction - start.fraction) * leg.length() / 2.0
-  if is_steep and start.fraction + shift >= 0.0 and end.fraction + shift <= 1.0 {
-    (back, front) = (leg.probe(start.fraction + shift), leg.probe(end.fraction + shift))
-    if back.point.z > start.point.z and front.point.z > end.point.z { return (back, front) }
-  }
-
-  (start, end)
-}
-
-// All of a narrow piece is within the accuracy of its peak, so the pass may be that high
-// throughout.
-fn level_strip(leg: Leg, start: Probe, end: Probe) -> Strip {
-  low = peak_between(leg, start, end)
-  high = low + height_share * leg.setup.profile_accuracy
-  Strip { start: gate(leg, start, low, high), end: gate(leg, end, low, high) }
-}
-
-fn gate(leg: Leg, probe: Probe, low: F64, high: F64) -> Gate {
-  Gate { fraction: probe.fraction, low, high: smaller(high, leg.setup.roof) }
 }

@@ -97,6 +97,21 @@ fn Leg.is_narrow(self, one: Probe, other: Probe) -> Bool {
   (other.fraction - one.fraction) * @length() <= @setup.profile_accuracy / 2.0
 }
 
+// Whether one move can lie on the wanted height all the way.
+pub fn Leg.is_even(self, start: Probe, end: Probe) -> Bool {
+  // The slack is a distance in space, so it's more height on a slope.
+  slope = (end.point.z - start.point.z).abs() / larger(@length(), @setup.tolerance.whole)
+  slack_in_z = @setup.steps.slack * (1.0 + slope)
+  @stays_above(start, end, start.point.z - slack_in_z, end.point.z - slack_in_z)
+    and @gouge(start.point, end.point, enough: slack_in_z) <= slack_in_z
+}
+
+// The highest wanted height between two probes.
+pub fn Leg.peak(self, start: Probe, end: Probe) -> F64 {
+  z = larger(start.point.z, end.point.z)
+  z + @gouge(@point(start.fraction, z), @point(end.fraction, z))
+}
+
 // Whether the wanted height stays at or above the line from `start_z` to `end_z`, apart from dips
 // that are narrow.
 pub fn Leg.stays_above(self, start: Probe, end: Probe, start_z: F64, end_z: F64) -> Bool {
