@@ -118,7 +118,7 @@ inline fn add_level(
   level: F64,
   last_level: F64,
 ) fails Problem {
-  proved require not level.is_nan(), not last_level.is_nan(), identical(plan.steps, setup.steps)
+  proved require not level.is_nan(), identical(plan.steps, setup.steps)
   proved require every profile in unfinished { profile.is_on_steps(setup.steps.size) }
 
   claim succeeds or fails :too_many_points(_)
@@ -128,7 +128,7 @@ inline fn add_level(
   }
 
   for index in 0..unfinished.size {
-    unfinished[index].prepare(setup, level, last_level, plan.max_points) catch _ {
+    unfinished[index].prepare(setup, level, last_level) catch _ {
       fail :too_many_points(plan.max_points)
     }
 

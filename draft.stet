@@ -48,8 +48,6 @@ pub fn Draft.new(setup: Setup, arrival: Gate, lowest: F64, max_size: Int) -> Dra
   }
 }
 
-pub fn Draft.is_unused(self) -> Bool { @thread.bends.is_empty() }
-
 // Returns the line's points from end to end, and the heights that the last may be moved to.
 pub fn Draft.follow(edit self, leg: Leg, start: Probe, end: Probe, peak: F64) -> (List<Point>, Gate)
     fails TooManyPoints {

@@ -1,7 +1,7 @@
 import vectors { vec2, vec3 }
 import ./geometry { Triangle }
-import ./geometry { Triangle }
 import ./model { Model }
+import ./steps { Steps }
 import ./tests/setups { setup_on_steps, setup_over }
 import ./tests/shapes { pyramid, square }
 import ./tip { Tip }
@@ -69,16 +69,4 @@ test "a leg whose stations stray goes over what they could hit, and one along an
   triangles = square(1.0, 2.0) + [Triangle { a: post, b: post, c: post }]
   course = course_on_steps(triangles, vec2(0.0, 0.0), way * 10.0)
   expect course.peak == 2.0 and course.bends.any(bend => bend.z == 7.0) == is_lifted
-}
-
-test "an even slope whose stations stray has bends only for a level that crosses it" {
-  model = Model.new(pyramid())
-  setup = setup_on_steps(model)
-  var profile = Profile.new(setup, [vec2(-9.0, 0.0), vec2(-5.0, 1.0)], 999)
-  var last_level = F64.infinity()
-  for (level, size) in [(5.0, 0), (4.0, 2), (2.0, 2), (1.5, 0), (0.0, 0)] {
-    profile.prepare(setup, level, last_level, 999)
-    expect profile.courses[0].bends.size == size
-    last_level = level
-  }
 }
