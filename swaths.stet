@@ -13,19 +13,19 @@ pub fn highest_across(
   from: Position,
   to: Position,
 ) -> Hold? {
-  move = Move.new(tip, from, to)
+  sweep = Sweep.new(tip, from, to)
   nothing = Hold { triangle: 0, height: -F64.infinity() }
-  found = move.highest(tree, triangles, move.tree_ceiling(tree), nothing)
+  found = sweep.highest(tree, triangles, sweep.tree_ceiling(tree), nothing)
   if found.height > nothing.height { found } else { none }
 }
 
 // The same for one triangle, or minus infinity if the tip passes it by.
 pub fn height_across(tip: Tip, from: Position, to: Position, triangle: Triangle) -> F64 {
-  Move.new(tip, from, to).height_on(triangle)
+  Sweep.new(tip, from, to).height_on(triangle)
 }
 
 // The higher of `known` and the highest hold in the tree.
-fn Move.highest(self, tree: Tree, triangles: [Triangle], ceiling: F64, known: Hold) -> Hold {
+fn Sweep.highest(self, tree: Tree, triangles: [Triangle], ceiling: F64, known: Hold) -> Hold {
   if ceiling <= known.height { return known }
 
   halves = tree.halves else {
@@ -42,7 +42,7 @@ fn Move.highest(self, tree: Tree, triangles: [Triangle], ceiling: F64, known: Ho
   }
 }
 
-fn Move.height_on(self, triangle: Triangle) -> F64 {
+fn Sweep.height_on(self, triangle: Triangle) -> F64 {
   (a, b, c) = (@relative(triangle.a), @relative(triangle.b), @relative(triangle.c))
   reach = features.reach_with_margin(@tip, triangle)
   var highest = larger(

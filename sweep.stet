@@ -1,8 +1,10 @@
-// Looks for anything that would lift a tip on its way from one position to another.
+// Searches the model with a tip that's carried along a straight line. This file finds whether
+// anything lifts it on the way, for a trace. Its two parts are for cuts: swaths.stet finds how high
+// it's lifted, and gouges.stet finds how deep a move that climbs or falls would go into the model.
 //
 // Two samples can be level with a thin wall between them, which no number of halvings is sure to
 // land on. But between its ends, the moving tip fills a level prism whose cross-section is the
-// tip's own. Seen along the move, that's the tip standing still, so the same solvers apply.
+// tip's own. Seen along the line, that's the tip standing still, so the same solvers apply.
 
 part gouges, swaths, proofs/sweep, proofs/swept_band
 
@@ -17,14 +19,15 @@ import ./search { Hold }
 import ./tip { Tip }
 import ./tree { Tree }
 
-type Move { tip: Tip, from: Position, to: Position, direction: Position, length: F64 }
+// A tip that goes along a level line, at no height in particular.
+type Sweep { tip: Tip, from: Position, to: Position, direction: Position, length: F64 }
 
-fn Move.new(tip: Tip, from: Position, to: Position) -> Move {
+fn Sweep.new(tip: Tip, from: Position, to: Position) -> Sweep {
   length = (to - from).length()
 
-  // On a move so short that its square loses digits, the quotient can be past 1.
+  // On a sweep so short that its square loses digits, the quotient can be past 1.
   direction = ((to - from) / length).map(part => larger(smaller(part, 1.0), -1.0))
-  Move { tip, from, to, direction, length }
+  Sweep { tip, from, to, direction, length }
 }
 
 // Whether the tip would stand above `level` anywhere on the line, given that it doesn't at either
@@ -42,19 +45,19 @@ pub fn rises_above(
 
   claim result == any triangle in triangles { lifts(triangle, tip, from, to, level) }
 
-  Move.new(tip, from, to).is_lifted_by(tree, triangles, level)
+  Sweep.new(tip, from, to).is_lifted_by(tree, triangles, level)
 }
 
 // The same for one triangle. As in a drop, its height is capped by the ceiling of its box.
 pub spec fn lifts(triangle: Triangle, tip: Tip, from: Position, to: Position, level: F64) -> Bool {
-  Move.new(tip, from, to).meets(triangle, level)
+  Sweep.new(tip, from, to).meets(triangle, level)
 }
 
-spec fn Move.meets(self, triangle: Triangle, level: F64) -> Bool {
-  not @ceiling(Bounds.of(triangle)) <= level and @is_lifted_by_edges(triangle, level)
+spec fn Sweep.meets(self, triangle: Triangle, level: F64) -> Bool {
+  not @box_ceiling(Bounds.of(triangle)) <= level and @is_lifted_by_edges(triangle, level)
 }
 
-fn Move.is_lifted_by(self, tree: Tree, triangles: [Triangle], level: F64) -> Bool {
+fn Sweep.is_lifted_by(self, tree: Tree, triangles: [Triangle], level: F64) -> Bool {
   proved require @is_valid(), tree.fits(triangles)
 
   claim result
@@ -76,7 +79,7 @@ fn Move.is_lifted_by(self, tree: Tree, triangles: [Triangle], level: F64) -> Boo
 }
 
 // A prism that rests on a face does so along a line, which runs on to an edge or to an end.
-fn Move.is_lifted_by_edges(self, triangle: Triangle, level: F64) -> Bool {
+fn Sweep.is_lifted_by_edges(self, triangle: Triangle, level: F64) -> Bool {
   (a, b, c) = (@relative(triangle.a), @relative(triangle.b), @relative(triangle.c))
   reach = features.reach_with_margin(@tip, triangle)
   @height_on_edge(reach, a, b) > level
@@ -84,16 +87,21 @@ fn Move.is_lifted_by_edges(self, triangle: Triangle, level: F64) -> Bool {
     or @height_on_edge(reach, c, a) > level
 }
 
-// Nothing in the tree holds the prism higher than this.
-inline fn Move.tree_ceiling(self, tree: Tree) -> F64 {
-  ceiling = @ceiling(tree.bounds)
+// Nothing in the tree holds the prism higher than this, going by both its box and its band.
+inline fn Sweep.tree_ceiling(self, tree: Tree) -> F64 {
+  ceiling = @box_ceiling(tree.bounds)
   band = tree.band else return ceiling
   smaller(@band_ceiling(band, 0.0), ceiling)
 }
 
-// The same for a band, if the move may be shifted by up to `stray`.
-fn Move.band_ceiling(self, band: Band, stray: F64) -> F64 {
-  // On a shorter move, the direction may be too inexact for `relative` to keep distances.
+// A band's margin goes by a size that bounds the coordinates as the solvers get them, which is from
+// `relative`. An offset from the start is at most twice the largest coordinate, and turning it adds
+// up two such terms. That makes four times, and the fifth leaves room for rounding.
+const relative_growth = 5.0
+
+// The same for a band alone, if the sweep may be shifted by up to `stray`.
+fn Sweep.band_ceiling(self, band: Band, stray: F64) -> F64 {
+  // On a shorter sweep, the direction may be too inexact for `relative` to keep distances.
   if @length < 1e-27 { return F64.infinity() }
 
   distance = distance_apart(band.low, band.high, band.across.dot(@from), band.across.dot(@to))
@@ -102,13 +110,13 @@ fn Move.band_ceiling(self, band: Band, stray: F64) -> F64 {
     band.top,
     @tip,
     distance - stray,
-    5.0 * larger(band.magnitude, furthest) + @tip.radius,
+    relative_growth * larger(band.magnitude, furthest) + @tip.radius,
   )
 }
 
-// Nothing in the box holds the prism higher than this.
-fn Move.ceiling(self, box: Bounds) -> F64 {
-  // The box is at least as far away as it is from the move's own box, or from its endless line.
+// The same for a box alone.
+fn Sweep.box_ceiling(self, box: Bounds) -> F64 {
+  // The box is at least as far away as it is from the sweep's own box, or from its endless line.
   x = distance_apart(box.west, box.east, @from.x, @to.x)
   y = distance_apart(box.south, box.north, @from.y, @to.y)
   aside = @distance_aside(box)
@@ -120,7 +128,7 @@ fn distance_apart(low: F64, high: F64, from: F64, to: F64) -> F64 {
 }
 
 // It goes by the box's corners, so that rounding can't put a box further away than one inside it.
-fn Move.distance_aside(self, box: Bounds) -> F64 {
+fn Sweep.distance_aside(self, box: Bounds) -> F64 {
   (least_y, most_y) = scaled_range(box.south - @from.y, box.north - @from.y, @direction.x)
   (least_x, most_x) = scaled_range(box.west - @from.x, box.east - @from.x, @direction.y)
   larger(larger(least_y - most_x, least_x - most_y), 0.0)
@@ -130,14 +138,14 @@ fn scaled_range(low: F64, high: F64, factor: F64) -> (F64, F64) {
   if factor < 0.0 { (high * factor, low * factor) } else { (low * factor, high * factor) }
 }
 
-// Measures x along the move from its start, and y across it.
-fn Move.relative(self, point: Point) -> Point {
+// Measures x along the sweep from its start, and y across it.
+fn Sweep.relative(self, point: Point) -> Point {
   offset = point.xy() - @from
   vec3(@direction.dot(offset), @direction.cross(offset), point.z)
 }
 
 // The height at which the prism rests on an edge, or minus infinity if it passes by.
-fn Move.height_on_edge(self, reach: F64, one: Point, other: Point) -> F64 {
+fn Sweep.height_on_edge(self, reach: F64, one: Point, other: Point) -> F64 {
   (back, front) = if one.x <= other.x { (one, other) } else { (other, one) }
   if front.x < 0.0 or back.x > @length { return -F64.infinity() }
 

@@ -16,7 +16,7 @@ pub type Tree {
 
 pub data Halves { one: Tree, other: Tree }
 
-// None of its triangles holds the tip higher than this.
+// None of its triangles holds the tip higher than this, going by both its box and its band.
 pub inline fn Tree.ceiling(self, tip: Tip, at: Position) -> F64 {
   ceiling = @bounds.ceiling(tip, at)
   band = @band else return ceiling

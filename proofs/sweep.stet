@@ -1,43 +1,43 @@
 part of sweep
 
-spec fn Move.is_valid(self) -> Bool {
+spec fn Sweep.is_valid(self) -> Bool {
   is_position(@from)
     and is_position(@to)
     and -1.0 <= @direction.x <= 1.0
     and -1.0 <= @direction.y <= 1.0
     and identical(@length, (@to - @from).length())
-    and identical(@direction, Move.new(@tip, @from, @to).direction)
+    and identical(@direction, Sweep.new(@tip, @from, @to).direction)
 }
 
-proof fn ceiling_covers(move: Move, tree: Tree, triangles: [Triangle], index: Int) {
-  require move.is_valid(), tree.fits(triangles), 0 <= index < triangles.size
+proof fn ceiling_covers(sweep: Sweep, tree: Tree, triangles: [Triangle], index: Int) {
+  require sweep.is_valid(), tree.fits(triangles), 0 <= index < triangles.size
 
   claim if tree.has(index) {
-    move.ceiling(Bounds.of(triangles[index])) <= move.ceiling(tree.bounds)
+    sweep.box_ceiling(Bounds.of(triangles[index])) <= sweep.box_ceiling(tree.bounds)
   }
 
   if tree.halves is some(halves) {
-    ceiling_covers(move, halves.one, triangles, index)
-    ceiling_covers(move, halves.other, triangles, index)
-    outer_ceiling_is_no_lower(move, tree.bounds, halves.one.bounds)
-    outer_ceiling_is_no_lower(move, tree.bounds, halves.other.bounds)
+    ceiling_covers(sweep, halves.one, triangles, index)
+    ceiling_covers(sweep, halves.other, triangles, index)
+    outer_ceiling_is_no_lower(sweep, tree.bounds, halves.one.bounds)
+    outer_ceiling_is_no_lower(sweep, tree.bounds, halves.other.bounds)
   }
 }
 
-proof fn outer_ceiling_is_no_lower(move: Move, outer: Bounds, inner: Bounds) {
-  require move.is_valid(), outer.is_valid(), inner.is_valid(), outer.covers(inner)
+proof fn outer_ceiling_is_no_lower(sweep: Sweep, outer: Bounds, inner: Bounds) {
+  require sweep.is_valid(), outer.is_valid(), inner.is_valid(), outer.covers(inner)
 
-  claim move.ceiling(inner) <= move.ceiling(outer)
+  claim sweep.box_ceiling(inner) <= sweep.box_ceiling(outer)
 
-  spec x1 = distance_apart(outer.west, outer.east, move.from.x, move.to.x)
-  spec x2 = distance_apart(inner.west, inner.east, move.from.x, move.to.x)
-  spec y1 = distance_apart(outer.south, outer.north, move.from.y, move.to.y)
-  spec y2 = distance_apart(inner.south, inner.north, move.from.y, move.to.y)
-  spec aside1 = move.distance_aside(outer)
-  spec aside2 = move.distance_aside(inner)
-  wider_is_nearer(outer.west, outer.east, inner.west, inner.east, move.from.x, move.to.x)
-  wider_is_nearer(outer.south, outer.north, inner.south, inner.north, move.from.y, move.to.y)
-  outer_is_less_aside(move, outer, inner)
+  spec x1 = distance_apart(outer.west, outer.east, sweep.from.x, sweep.to.x)
+  spec x2 = distance_apart(inner.west, inner.east, sweep.from.x, sweep.to.x)
+  spec y1 = distance_apart(outer.south, outer.north, sweep.from.y, sweep.to.y)
+  spec y2 = distance_apart(inner.south, inner.north, sweep.from.y, sweep.to.y)
+  spec aside1 = sweep.distance_aside(outer)
+  spec aside2 = sweep.distance_aside(inner)
+  wider_is_nearer(outer.west, outer.east, inner.west, inner.east, sweep.from.x, sweep.to.x)
+  wider_is_nearer(outer.south, outer.north, inner.south, inner.north, sweep.from.y, sweep.to.y)
+  outer_is_less_aside(sweep, outer, inner)
   boxes.square_rises(x1, x2)
   boxes.square_rises(y1, y2)
   boxes.square_rises(aside1, aside2)
@@ -45,7 +45,7 @@ proof fn outer_ceiling_is_no_lower(move: Move, outer: Bounds, inner: Bounds) {
   boxes.nearer_is_no_lower(
     outer,
     inner,
-    move.tip,
+    sweep.tip,
     larger(x1 * x1 + y1 * y1, aside1 * aside1),
     larger(x2 * x2 + y2 * y2, aside2 * aside2),
   )
@@ -64,12 +64,12 @@ proof fn wider_is_nearer(low: F64, high: F64, inner_low: F64, inner_high: F64, f
   boxes.difference_rises(smaller(from, to), smaller(from, to), inner_high, high)
 }
 
-proof fn outer_is_less_aside(move: Move, outer: Bounds, inner: Bounds) {
-  require move.is_valid(), outer.is_valid(), inner.is_valid(), outer.covers(inner)
+proof fn outer_is_less_aside(sweep: Sweep, outer: Bounds, inner: Bounds) {
+  require sweep.is_valid(), outer.is_valid(), inner.is_valid(), outer.covers(inner)
 
-  claim 0.0 <= move.distance_aside(outer) <= move.distance_aside(inner) <= 7e25
+  claim 0.0 <= sweep.distance_aside(outer) <= sweep.distance_aside(inner) <= 7e25
 
-  spec (from, direction) = (move.from, move.direction)
+  spec (from, direction) = (sweep.from, sweep.direction)
   spec y1 = scaled_range(outer.south - from.y, outer.north - from.y, direction.x)
   spec y2 = scaled_range(inner.south - from.y, inner.north - from.y, direction.x)
   spec x1 = scaled_range(outer.west - from.x, outer.east - from.x, direction.y)

@@ -1,41 +1,41 @@
-// No edge holds the moving tip above the ceiling of a band. The band is carried into the move's
-// frame, and then flattened along the move, just as the edges are.
+// No edge holds the moving tip above the ceiling of a band. The band is carried into the sweep's
+// frame, and then flattened along the sweep, just as the edges are.
 
 part of sweep
 
 proof fn tree_ceiling_covers(
-  move: Move,
+  sweep: Sweep,
   tree: Tree,
   triangles: [Triangle],
   index: Int,
   level: F64,
 ) {
-  require move.is_valid(), tree.fits(triangles), 0 <= index < triangles.size
+  require sweep.is_valid(), tree.fits(triangles), 0 <= index < triangles.size
 
-  claim if tree.has(index) and move.tree_ceiling(tree) <= level {
-    not move.meets(triangles[index], level)
+  claim if tree.has(index) and sweep.tree_ceiling(tree) <= level {
+    not sweep.meets(triangles[index], level)
   }
 
-  ceiling_covers(move, tree, triangles, index)
-  if tree.has(index) and tree.band is some(band) { band_covers(move, band, triangles[index]) }
+  ceiling_covers(sweep, tree, triangles, index)
+  if tree.has(index) and tree.band is some(band) { band_covers(sweep, band, triangles[index]) }
 }
 
-proof fn tree_ceiling_is_no_higher(move: Move, tree: Tree, level: F64) {
-  claim if move.ceiling(tree.bounds) <= level { move.tree_ceiling(tree) <= level }
+proof fn tree_ceiling_is_no_higher(sweep: Sweep, tree: Tree, level: F64) {
+  claim if sweep.box_ceiling(tree.bounds) <= level { sweep.tree_ceiling(tree) <= level }
 }
 
-proof fn band_covers(move: Move, band: Band, triangle: Triangle) {
-  require move.is_valid(), band.is_valid(), band.covers(triangle)
+proof fn band_covers(sweep: Sweep, band: Band, triangle: Triangle) {
+  require sweep.is_valid(), band.is_valid(), band.covers(triangle)
 
   claim every level: F64 {
-    if move.band_ceiling(band, 0.0) <= level { not move.is_lifted_by_edges(triangle, level) }
+    if sweep.band_ceiling(band, 0.0) <= level { not sweep.is_lifted_by_edges(triangle, level) }
   }
 
-  spec furthest = larger(move.from.max_abs_component(), move.to.max_abs_component())
-  spec size = 5.0 * larger(band.magnitude, furthest) + move.tip.radius
-  if not (move.length < 1e-27 or move.tip.radius < 1e-12 or size > 3e25) {
-    size_is_ample(band.magnitude, move.from, move.to, move.tip.radius)
-    edges_are_under_band(move, band, triangle, size)
+  spec furthest = larger(sweep.from.max_abs_component(), sweep.to.max_abs_component())
+  spec size = relative_growth * larger(band.magnitude, furthest) + sweep.tip.radius
+  if not (sweep.length < 1e-27 or sweep.tip.radius < 1e-12 or size > 3e25) {
+    size_is_ample(band.magnitude, sweep.from, sweep.to, sweep.tip.radius)
+    edges_are_under_band(sweep, band, triangle, size)
   }
 }
 
@@ -46,30 +46,33 @@ spec fn is_small(at: Position, size: F64) -> Bool {
 proof fn size_is_ample(magnitude: F64, from: Position, to: Position, radius: F64) {
   require 0.0 <= magnitude <= 1e25, is_position(from), is_position(to), 1e-12 <= radius <= 1e25
 
-  spec size =
-    5.0 * larger(magnitude, larger(from.max_abs_component(), to.max_abs_component())) + radius
+  spec size = relative_growth * larger(
+    magnitude,
+    larger(from.max_abs_component(), to.max_abs_component()),
+  ) + radius
   claim radius <= size and magnitude <= 0.21 * size and is_small(from, size) and is_small(to, size)
 
   spec most = larger(magnitude, larger(from.max_abs_component(), to.max_abs_component()))
   prove 0.0 <= most <= 1e25
-  prove most <= 0.21 * (5.0 * most + radius)
+  prove most <= 0.21 * (relative_growth * most + radius)
 }
 
-proof fn edges_are_under_band(move: Move, band: Band, triangle: Triangle, size: F64) {
-  require move.is_valid(), band.is_valid(), band.covers(triangle), move.length >= 1e-27
-  require meaning.is_usual(move.tip, size), band.magnitude <= 0.21 * size
-  require is_small(move.from, size), is_small(move.to, size)
+proof fn edges_are_under_band(sweep: Sweep, band: Band, triangle: Triangle, size: F64) {
+  require sweep.is_valid(), band.is_valid(), band.covers(triangle), sweep.length >= 1e-27
+  require meaning.is_usual(sweep.tip, size), band.magnitude <= 0.21 * size
+  require is_small(sweep.from, size), is_small(sweep.to, size)
 
-  spec (from, to) = (band.across.dot(move.from), band.across.dot(move.to))
+  spec (from, to) = (band.across.dot(sweep.from), band.across.dot(sweep.to))
   spec distance = distance_apart(band.low, band.high, from, to) - 0.0
-  spec ceiling = bands.ceiling_at(band.top, move.tip, distance, size)
-  spec reach = features.reach_with_margin(move.tip, triangle)
-  spec (a, b, c) = (move.relative(triangle.a), move.relative(triangle.b), move.relative(triangle.c))
-  claim move.height_on_edge(reach, a, b) <= ceiling
-  claim move.height_on_edge(reach, b, c) <= ceiling
-  claim move.height_on_edge(reach, c, a) <= ceiling
+  spec ceiling = bands.ceiling_at(band.top, sweep.tip, distance, size)
+  spec reach = features.reach_with_margin(sweep.tip, triangle)
+  spec (a, b, c) =
+    (sweep.relative(triangle.a), sweep.relative(triangle.b), sweep.relative(triangle.c))
+  claim sweep.height_on_edge(reach, a, b) <= ceiling
+  claim sweep.height_on_edge(reach, b, c) <= ceiling
+  claim sweep.height_on_edge(reach, c, a) <= ceiling
 
-  spec way = vec2(move.direction.dot(band.across), move.direction.cross(band.across))
+  spec way = vec2(sweep.direction.dot(band.across), sweep.direction.cross(band.across))
   spec turned = Band {
     across: way,
     low: band.low - from - 1e-13 * size,
@@ -80,21 +83,21 @@ proof fn edges_are_under_band(move: Move, band: Band, triangle: Triangle, size: 
 
   prove band.magnitude <= size
   prove meaning.is_all_within(triangle, size)
-  features.reach_is_near_radius(move.tip, triangle, size)
-  direction_is_unit(move.from, move.to, size)
-  prove lengths.is_unit(move.direction.x, move.direction.y)
-  turned_way_is_short(move.direction, band.across)
+  features.reach_is_near_radius(sweep.tip, triangle, size)
+  direction_is_unit(sweep.from, sweep.to, size)
+  prove lengths.is_unit(sweep.direction.x, sweep.direction.y)
+  turned_way_is_short(sweep.direction, band.across)
   lines_are_near(
-    band.low, band.high, band.top, band.magnitude, band.across, move.from, move.to, size,
+    band.low, band.high, band.top, band.magnitude, band.across, sweep.from, sweep.to, size,
   )
-  corner_is_turned(move, band, turned, triangle.a, size)
-  corner_is_turned(move, band, turned, triangle.b, size)
-  corner_is_turned(move, band, turned, triangle.c, size)
-  length_is_turned(move.from, move.to, move.direction, move.length, band.across, size)
-  distance_is_turned(band.low, band.high, from, to, way.x * move.length, size)
-  edge_is_under_band(move, turned, reach, a, b, distance, size)
-  edge_is_under_band(move, turned, reach, b, c, distance, size)
-  edge_is_under_band(move, turned, reach, c, a, distance, size)
+  corner_is_turned(sweep, band, turned, triangle.a, size)
+  corner_is_turned(sweep, band, turned, triangle.b, size)
+  corner_is_turned(sweep, band, turned, triangle.c, size)
+  length_is_turned(sweep.from, sweep.to, sweep.direction, sweep.length, band.across, size)
+  distance_is_turned(band.low, band.high, from, to, way.x * sweep.length, size)
+  edge_is_under_band(sweep, turned, reach, a, b, distance, size)
+  edge_is_under_band(sweep, turned, reach, b, c, distance, size)
+  edge_is_under_band(sweep, turned, reach, c, a, distance, size)
 }
 
 proof fn direction_is_unit(from: Position, to: Position, size: F64) {
@@ -171,33 +174,33 @@ proof fn lines_are_near(
   claim (high - across.dot(from) + 1e-13 * size).abs() <= 3.0 * size
 }
 
-proof fn corner_is_turned(move: Move, band: Band, turned: Band, corner: Point, size: F64) {
-  spec from = band.across.dot(move.from)
+proof fn corner_is_turned(sweep: Sweep, band: Band, turned: Band, corner: Point, size: F64) {
+  spec from = band.across.dot(sweep.from)
 
   require 1e-12 <= size <= 3e25,
     band.has(corner),
     band.magnitude <= 0.21 * size,
-    is_small(move.from, size)
-  require lengths.is_unit(move.direction.x, move.direction.y),
+    is_small(sweep.from, size)
+  require lengths.is_unit(sweep.direction.x, sweep.direction.y),
     lengths.is_unit(band.across.x, band.across.y)
   require band.low.abs() <= size, band.high.abs() <= size, from.abs() <= size
   require identical(turned, Band {
-    across: vec2(move.direction.dot(band.across), move.direction.cross(band.across)),
+    across: vec2(sweep.direction.dot(band.across), sweep.direction.cross(band.across)),
     low: band.low - from - 1e-13 * size,
     high: band.high - from + 1e-13 * size,
     top: band.top,
     magnitude: 0.9 * size,
   })
 
-  claim turned.has(move.relative(corner))
+  claim turned.has(sweep.relative(corner))
 
   prove is_small(corner.xy(), size) and corner.z.abs() <= 0.9 * size
-  spec offset = corner.xy() - move.from
-  offset_is_short(band.across, corner.xy(), move.from, size)
+  spec offset = corner.xy() - sweep.from
+  offset_is_short(band.across, corner.xy(), sweep.from, size)
   turning_keeps_projection(
-    move.direction.x, move.direction.y, band.across.x, band.across.y, offset.x, offset.y, size,
+    sweep.direction.x, sweep.direction.y, band.across.x, band.across.y, offset.x, offset.y, size,
   )
-  spec place = turned.across.dot(move.relative(corner).xy())
+  spec place = turned.across.dot(sweep.relative(corner).xy())
   shift_keeps_range(
     band.low,
     band.high,
@@ -295,7 +298,7 @@ proof fn misses_add_up(miss: F64, a: F64, b: F64, size: F64) {
   claim miss.abs() <= 5e-14 * size
 }
 
-// The lines of a band that has been flattened along a move, which takes the tip `shift` across it.
+// The lines of a band that has been flattened along a sweep, which takes the tip `shift` across it.
 spec fn flat_low(low: F64, shift: F64, size: F64) -> F64 { low - larger(shift, 0.0) - 1e-13 * size }
 
 spec fn flat_high(high: F64, shift: F64, size: F64) -> F64 {
@@ -361,7 +364,7 @@ proof fn high_gap_is_kept(high: F64, from: F64, least: F64, behind: F64, size: F
 }
 
 proof fn edge_is_under_band(
-  move: Move,
+  sweep: Sweep,
   band: Band,
   reach: F64,
   one: Point,
@@ -369,25 +372,25 @@ proof fn edge_is_under_band(
   distance: F64,
   size: F64,
 ) {
-  spec shift = band.across.x * move.length
+  spec shift = band.across.x * sweep.length
 
-  require meaning.is_usual(move.tip, size),
-    move.tip.radius <= reach <= move.tip.radius + 3e-14 * size
+  require meaning.is_usual(sweep.tip, size),
+    sweep.tip.radius <= reach <= sweep.tip.radius + 3e-14 * size
   require band.is_usual(size), band.magnitude == 0.9 * size, band.has(one), band.has(other)
   require band.low.abs() <= 3.0 * size,
     band.high.abs() <= 3.0 * size,
     band.across.y.abs() <= 1.0000000000001
-  require 0.0 <= move.length <= 0.9 * size, shift.abs() <= 2.0 * size
+  require 0.0 <= sweep.length <= 0.9 * size, shift.abs() <= 2.0 * size
   require is_no_further(distance, band.low, band.high, shift, size)
 
-  claim move.height_on_edge(reach, one, other)
-    <= bands.ceiling_at(band.top, move.tip, distance, size)
+  claim sweep.height_on_edge(reach, one, other)
+    <= bands.ceiling_at(band.top, sweep.tip, distance, size)
 
   spec (back, front) = if one.x <= other.x { (one, other) } else { (other, one) }
-  bands.ceiling_is_a_number(band.top, move.tip, distance, size)
-  if not (front.x < 0.0 or back.x > move.length) {
+  bands.ceiling_is_a_number(band.top, sweep.tip, distance, size)
+  if not (front.x < 0.0 or back.x > sweep.length) {
     spec start = if back.x < 0.0 { at_x(back, front, 0.0) } else { back }
-    spec end = if front.x > move.length { at_x(back, front, move.length) } else { front }
+    spec end = if front.x > sweep.length { at_x(back, front, sweep.length) } else { front }
     spec flat = Band {
       ..band,
       across: vec2(0.0, band.across.y),
@@ -395,15 +398,15 @@ proof fn edge_is_under_band(
       high: flat_high(band.high, shift, size),
     }
 
-    end_is_held(band, back, front, back.x < 0.0, 0.0, back, move.length, size)
-    end_is_held(band, back, front, front.x > move.length, move.length, front, move.length, size)
-    end_is_flattened(band, flat, start, move.length, size)
+    end_is_held(band, back, front, back.x < 0.0, 0.0, back, sweep.length, size)
+    end_is_held(band, back, front, front.x > sweep.length, sweep.length, front, sweep.length, size)
+    end_is_flattened(band, flat, start, sweep.length, size)
 
     // The other end is flattened in the same way.
-    end_is_flattened(band, flat, end, move.length, size)
+    end_is_flattened(band, flat, end, sweep.length, size)
     features.segment_is_under_band(
       flat,
-      move.tip,
+      sweep.tip,
       reach,
       vec3(0.0, start.y, start.z),
       vec3(0.0, end.y, end.z),
