@@ -52,7 +52,7 @@ type Search {
   best: Hold = Hold { triangle: 0, height: -F64.infinity() },
   // Each hold that was the best, or tied with it, when it was found.
   contenders: List<Hold> = [],
-  // The first triangle of those that were passed over as no higher than the best, and might tie.
+  // The first triangle of all the trees that were put off.
   untried: Int = Int.max_value(),
 }
 
@@ -83,6 +83,7 @@ pub fn highest(tree: Tree, triangles: [Triangle], tip: Tip, at: Position, margin
     if hold.height >= search.level(query) and hold.triangle < first { first = hold.triangle }
   }
 
+  // A tree that was put off may have an earlier triangle that ties.
   if search.untried < first {
     proof level_is_finite(search.best.height, margin)
     first = first_at(tree, triangles, query, search.level(query), first)
@@ -93,6 +94,25 @@ pub fn highest(tree: Tree, triangles: [Triangle], tip: Tip, at: Position, margin
 
 // Anything lower than this can't tie.
 fn Search.level(self, query: Query) -> F64 { @best.height - query.margin }
+
+// What becomes of a tree in the search for the greatest height.
+type Fate = opened | put_off | dropped
+
+inline fn Search.fate_of(self, tree: Tree, ceiling: F64, query: Query) -> Fate {
+  if ceiling < @best.height {
+    // It can't be the highest. If it could tie, that's looked into once the height is known. On a
+    // floor that's level but for rounding, opening it now would try every triangle beneath the tip.
+    if ceiling >= @level(query) { :put_off } else { :dropped }
+  } else if ceiling <= @best.height and tree.first >= @best.triangle {
+    // At most it equals the best, whose triangle comes first. This also drops what's out of reach
+    // before anything is found, since the best starts as triangle 0 at minus infinity.
+    :dropped
+  } else {
+    // It could be higher than the best, or exactly as high with an earlier triangle. On a floor
+    // that's exactly level, that leads straight to the first, with no second search.
+    :opened
+  }
+}
 
 fn Search.visit(edit self, triangles: [Triangle], query: Query, tree: Tree, ceiling: F64) {
   proved require is_position(query.at), tree.fits(triangles), @is_sound(triangles, query)
@@ -105,9 +125,8 @@ fn Search.visit(edit self, triangles: [Triangle], query: Query, tree: Tree, ceil
     }
   }
 
-  // A box that could only tie is left for later. On a floor that's level but for rounding, a flat
-  // tip would otherwise try every triangle beneath it. This also rules out what's out of reach.
-  if ceiling < @best.height or (ceiling <= @best.height and tree.first >= @best.triangle) {
+  fate = @fate_of(tree, ceiling, query)
+  if fate != :opened {
     prove every index in 0..triangles.size {
       if tree.has(index) {
         index >= tree.first and height_on(query.tip, query.at, triangles[index]) <= ceiling
@@ -116,7 +135,7 @@ fn Search.visit(edit self, triangles: [Triangle], query: Query, tree: Tree, ceil
       tree_ceiling_covers(tree, triangles, query, index)
     }
 
-    if ceiling >= @level(query) and ceiling < @best.height { @untried = min(tree.first, @untried) }
+    if fate == :put_off { @untried = min(tree.first, @untried) }
     return
   }
 
