@@ -29,6 +29,8 @@ pub spec fn Course.is_on_steps(self, step: F64?) -> Bool {
 // Follows the course wherever it's above the level, and the level elsewhere, and visits each point
 // in turn. One may come twice in a row. With steps, the level has to be on one.
 pub inline fn Course.visit_points<E>(self, level: F64, steps: Steps, visit: fn(Point) fails E) {
+  proved require @is_on_steps(steps.size)
+
   if not @rises_above(level, steps) {
     visit(Vec3.of(@start.xy(), level))
     visit(Vec3.of(@end.xy(), level))
