@@ -1,12 +1,12 @@
 // Bands around long, thin triangles that lie at a slant, and how high anything in one could hold a
 // tip. Such triangles fill little of their boxes, so a box rules out few of them.
 
-part proofs/bands
+part proofs/points_under_band
 
 import ./bounds as boxes { Bounds }
 import ./features { Feature }
 import ./geometry { Point, Position, Triangle, larger, smaller }
-import ./lengths { hypotenuse }
+import ./proofs/lengths { hypotenuse }
 import ./meaning
 import ./tip as tips { Tip }
 

@@ -5,7 +5,7 @@ part proofs/bounds
 import ./geometry {
   Point, Position, Triangle, is_coordinate, is_position, larger, rounding, smaller,
 }
-import ./lengths { hypotenuse }
+import ./proofs/lengths { hypotenuse }
 import ./meaning
 import ./tip as tips { Tip }
 

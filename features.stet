@@ -4,12 +4,13 @@
 // tangent to an edge, or on a corner. Each solver proposes a real point of the triangle, so none
 // can hold the tip too high, and the highest of them is the answer.
 
-part proofs/banded, proofs/corners, proofs/edges, proofs/faces, proofs/on_feature, proofs/touching
+part proofs/corners, proofs/edges, proofs/faces, proofs/on_feature, proofs/touching
+part proofs/solvers_under_band
 
 import vectors { vec2, vec3 }
 import ./bands { Band }
 import ./geometry { Point, Position, Triangle, at_x, is_position, larger, rounding, smaller }
-import ./lengths { hypotenuse }
+import ./proofs/lengths { hypotenuse }
 import ./meaning {
   is_all_within, is_between, is_on, is_on_border, is_on_edge, is_on_face, is_within,
 }

@@ -5,7 +5,7 @@ part proofs/meaning, proofs/resting
 
 import ./features { Feature }
 import ./geometry { Point, Position, Triangle }
-import ./lengths { hypotenuse }
+import ./proofs/lengths { hypotenuse }
 import ./tip as tips { Tip }
 
 // Whether a point is in the tip, or within `margin` of it, when the tip's lowest point is at

@@ -6,14 +6,14 @@
 // land on. But between its ends, the moving tip fills a level prism whose cross-section is the
 // tip's own. Seen along the line, that's the tip standing still, so the same solvers apply.
 
-part gouges, swaths, proofs/sweep, proofs/swept_band
+part gouges, swaths, proofs/sweep, proofs/sweep_under_band
 
 import vectors { vec2, vec3 }
 import ./bands { Band }
 import ./bounds as boxes { Bounds }
 import ./features
 import ./geometry { Point, Position, Triangle, at_x, is_position, larger, smaller }
-import ./lengths { hypotenuse }
+import ./proofs/lengths { hypotenuse }
 import ./meaning { is_within }
 import ./search { Hold }
 import ./tip { Tip }

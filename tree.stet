@@ -3,7 +3,7 @@
 import ./bands { Band }
 import ./bounds as boxes { Bounds }
 import ./geometry { Position, Triangle, smaller }
-import ./lengths
+import ./proofs/lengths
 import ./tip { Tip }
 
 // `first` is the lowest index of a triangle in the tree. A leaf has only that one.

@@ -1,3 +1,5 @@
+// A box's ceiling is no lower than that of a box inside it, and keeps the tip clear of its corners.
+
 part of bounds
 
 // The margin only ever widens a box, and not by much.

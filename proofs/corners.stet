@@ -1,3 +1,5 @@
+// A tip that's at a triangle's height has none of its corners inside it.
+
 part of features
 
 // A corner isn't inside a tip that's at or above its triangle's height.

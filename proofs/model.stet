@@ -1,3 +1,5 @@
+// A model's extent bounds its triangles, and the place and the height of any contact with it.
+
 part of model
 
 pub proof fn extent_covers(model: Model, tip: Tip, index: Size) {

@@ -1,3 +1,5 @@
+// The triangle that a sample names holds the tip up, and a trace's even steps stay in range.
+
 part of model
 
 // The sample is a true contact, at `level` or above.

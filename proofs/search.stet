@@ -1,3 +1,5 @@
+// What a drop's search keeps true, and why a tree's ceiling covers every triangle in it.
+
 part of search
 
 spec fn is_true_hold(triangles: [Triangle], query: Query, hold: Hold) -> Bool {

@@ -1,3 +1,5 @@
+// How far rounding to a machine's steps can move a number.
+
 part of steps
 
 // What a cut's refusals leave of a number and its steps.

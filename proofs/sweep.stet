@@ -1,3 +1,5 @@
+// A box's ceiling for a moving tip covers every triangle in it. sweep_under_band.stet adds bands.
+
 part of sweep
 
 spec fn Sweep.is_valid(self) -> Bool {

@@ -1,3 +1,5 @@
+// The shape of a tip's surface, as `Tip.rise` works it out.
+
 part of tip
 
 // The tip's surface never goes down on the way out from its axis, even after rounding.

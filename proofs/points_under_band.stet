@@ -1,5 +1,6 @@
-// Why nothing in a band holds a tip above its ceiling. `size` bounds the coordinates and the
-// radius.
+// A tip that rests on a point in a band isn't above the band's ceiling. solvers_under_band.stet
+// applies that to a drop, and sweep_under_band.stet to a moving tip. `size` bounds the coordinates
+// and the radius.
 
 part of bands
 

@@ -1,4 +1,5 @@
-// No solver holds the tip above the ceiling of a band.
+// No solver holds a standing tip above the ceiling of a band, since the point that it finds is in
+// the band. points_under_band.stet has the rest of the reason.
 
 part of features
 
