@@ -6,8 +6,9 @@ part proofs/points_under_band
 import ./bounds as boxes { Bounds }
 import ./features { Feature }
 import ./geometry { Point, Position, Triangle, larger, smaller }
-import ./proofs/lengths { hypotenuse }
 import ./meaning
+import ./proofs/arithmetic
+import ./proofs/lengths { hypotenuse }
 import ./tip as tips { Tip }
 
 // Seen from above, it's the strip between two parallel lines. It has no ends.

@@ -5,8 +5,9 @@ part proofs/bounds
 import ./geometry {
   Point, Position, Triangle, is_coordinate, is_position, larger, rounding, smaller,
 }
-import ./proofs/lengths { hypotenuse }
 import ./meaning
+import ./proofs/arithmetic
+import ./proofs/lengths { hypotenuse }
 import ./tip as tips { Tip }
 
 // It has no bottom, since a tip comes from above.

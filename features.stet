@@ -10,10 +10,11 @@ part proofs/solvers_under_band
 import vectors { vec2, vec3 }
 import ./bands { Band }
 import ./geometry { Point, Position, Triangle, at_x, is_position, larger, rounding, smaller }
-import ./proofs/lengths { hypotenuse }
 import ./meaning {
   is_all_within, is_between, is_on, is_on_border, is_on_edge, is_on_face, is_within,
 }
+import ./proofs/arithmetic
+import ./proofs/lengths { hypotenuse }
 import ./tip { Tip }
 
 pub type Corner = a | b | c

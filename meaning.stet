@@ -5,6 +5,7 @@ part proofs/meaning, proofs/resting
 
 import ./features { Feature }
 import ./geometry { Point, Position, Triangle }
+import ./proofs/arithmetic
 import ./proofs/lengths { hypotenuse }
 import ./tip as tips { Tip }
 

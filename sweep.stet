@@ -13,8 +13,9 @@ import ./bands { Band }
 import ./bounds as boxes { Bounds }
 import ./features
 import ./geometry { Point, Position, Triangle, at_x, is_position, larger, smaller }
-import ./proofs/lengths { hypotenuse }
 import ./meaning { is_within }
+import ./proofs/arithmetic
+import ./proofs/lengths { hypotenuse }
 import ./search { Hold }
 import ./tip { Tip }
 import ./tree { Tree }

@@ -4,6 +4,7 @@ part proofs/tip
 
 import ./geometry { max_length, min_radius }
 import ./problem { Problem }
+import ./proofs/arithmetic
 
 // A cone's side climbs by its slope for each unit of distance from the axis.
 internal type Shape = flat | round | cone(Slope)

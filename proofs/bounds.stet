@@ -47,9 +47,9 @@ pub proof fn outer_ceiling_is_no_lower(outer: Bounds, inner: Bounds, tip: Tip, a
   spec y2 = gap(inner.south, inner.north, at.y)
   prove 0.0 <= x1 <= x2 <= 3e25
   prove 0.0 <= y1 <= y2 <= 3e25
-  square_rises(x1, x2)
-  square_rises(y1, y2)
-  sum_rises(x1 * x1, x2 * x2, y1 * y1, y2 * y2)
+  arithmetic.square_rises(x1, x2)
+  arithmetic.square_rises(y1, y2)
+  arithmetic.sum_rises(x1 * x1, x2 * x2, y1 * y1, y2 * y2)
   nearer_is_no_lower(outer, inner, tip, x1 * x1 + y1 * y1, x2 * x2 + y2 * y2)
 }
 
@@ -59,27 +59,17 @@ pub proof fn nearer_is_no_lower(outer: Bounds, inner: Bounds, tip: Tip, near: F6
   claim inner.ceiling_at(tip, far) <= outer.ceiling_at(tip, near)
 
   tips.rise_grows(tip, least_square(near), least_square(far))
-  difference_rises(inner.top, outer.top, tip.rise(least_square(near)), tip.rise(least_square(far)))
+  arithmetic.difference_rises(
+    inner.top,
+    outer.top,
+    tip.rise(least_square(near)),
+    tip.rise(least_square(far)),
+  )
 }
 
 proof fn least_square_rises(near: F64, far: F64) {
   require 0.0 <= near <= far <= 1e55
   claim 0.0 <= least_square(near) <= least_square(far) <= far
-}
-
-pub proof fn difference_rises(a: F64, b: F64, c: F64, d: F64) {
-  require -1e54 <= a <= b <= 1e54, -1e54 <= c <= d <= 1e54
-  claim a - d <= b - c
-}
-
-pub proof fn square_rises(a: F64, b: F64) {
-  require 0.0 <= a <= b <= 7e25
-  claim 0.0 <= a * a <= b * b <= 1e52
-}
-
-pub proof fn sum_rises(a: F64, b: F64, c: F64, d: F64) {
-  require 0.0 <= a <= b <= 1e52, 0.0 <= c <= d <= 1e52
-  claim 0.0 <= a + c <= b + d
 }
 
 pub proof fn reached_box_is_near(box: Bounds, tip: Tip, at: Position, size: F64) {
@@ -109,8 +99,8 @@ proof fn sides_are_short(x: F64, y: F64, radius: F64) {
 
   claim x <= 1.5 * radius and y <= 1.5 * radius
 
-  if x > 1.5 * radius { square_rises(1.5 * radius, x) }
-  if y > 1.5 * radius { square_rises(1.5 * radius, y) }
+  if x > 1.5 * radius { arithmetic.square_rises(1.5 * radius, x) }
+  if y > 1.5 * radius { arithmetic.square_rises(1.5 * radius, y) }
 }
 
 // A corner isn't inside a tip that's at or above the ceiling of its triangle's box.
@@ -142,7 +132,7 @@ pub proof fn ceiling_clears_corner(
   if out <= tip.radius + -(1e-12 * size) {
     gaps_are_distances(corner.x, corner.y, at.x, at.y, tip.radius, size)
     least_square_rises(x * x + y * y, x * x + y * y)
-    tips.root_rises(least_square(x * x + y * y), x * x + y * y)
+    arithmetic.root_rises(least_square(x * x + y * y), x * x + y * y)
     meaning.holding_point_is_not_inside(
       tip,
       out,

@@ -27,9 +27,9 @@ pub proof fn height_clears_corner(
   }
 
   square_is_in_range(corner.x, corner.y, at.x, at.y)
-  prove 0.0 <= square.sqrt() <= square.sqrt() + 2e-13 * size by { lengths.root_squared(square) }
+  prove 0.0 <= square.sqrt() <= square.sqrt() + 2e-13 * size by { arithmetic.root_squared(square) }
   reach_is_in_range(tip, triangle)
-  lengths.square_rises(tip.radius, reach)
+  arithmetic.square_rises(tip.radius, reach)
   meaning.rise_is_not_negative(tip, square, size)
   prove identical(touch(tip, at, triangle, :corner(name)), touch_corner(tip, at, reach, corner))
   meaning.holding_point_is_not_inside(tip, square.sqrt(), square, corner.z, level, size)

@@ -57,7 +57,7 @@ pub proof fn direction_is_unit(x: F64, y: F64, size: F64) {
   claim (x / run * run - x).abs() <= 2e-15 * size and (y / run * run - y).abs() <= 2e-15 * size
 
   lengths.dividing_by_length(x, y)
-  lengths.root_is_at_most(x * x + y * y, 3.0 * size)
+  arithmetic.root_is_at_most(x * x + y * y, 3.0 * size)
 }
 
 proof fn parts_are_short(direction: Position, offset: Position, size: F64) {
@@ -334,7 +334,7 @@ proof fn line_rest_is_on_surface(tip: Tip, aside: F64, run: F64, climb: F64, siz
   spec half_chord = larger((tip.radius - aside) * (tip.radius + aside), 0.0).sqrt()
   chord_ends_at_rim(tip.radius, aside, size)
   if tip.shape is :round {
-    lengths.square_rises(2e-28, run)
+    arithmetic.square_rises(2e-28, run)
     lengths.dividing_by_length(run, climb)
     spec length = hypotenuse(run, climb)
     prove run / length >= 0.0 by { lengths.sides_are_shorter(run, climb) }
@@ -361,7 +361,7 @@ proof fn chord_ends_at_rim(radius: F64, aside: F64, size: F64) {
 
   if aside < radius {
     spec square = larger((radius - aside) * (radius + aside), 0.0)
-    lengths.root_squared(square)
+    arithmetic.root_squared(square)
   } else {
     prove half_chord == 0.0
   }
@@ -391,7 +391,7 @@ proof fn chord_is_within_rim(
     and 0.0 <= aside * aside + along * along <= 1e55
   claim hypotenuse(aside, along) <= radius + 6e-14 * size <= 1.1 * size
 
-  lengths.square_rises(along.abs(), half_chord)
+  arithmetic.square_rises(along.abs(), half_chord)
   prove along * along <= 1.000000000000001 * (half_chord * half_chord) + 1e-68
   prove aside * aside + along * along
     <= 1.000000000000002 * (aside * aside + half_chord * half_chord) + 1e-67

@@ -22,14 +22,9 @@ proof fn largest_becomes_one(across: Point) {
   claim is_within(across / across.max_abs_component(), 1.0)
 
   spec largest = across.max_abs_component()
-  quotient_is_within_one(across.x, largest)
-  quotient_is_within_one(across.y, largest)
-  quotient_is_within_one(across.z, largest)
-}
-
-proof fn quotient_is_within_one(part: F64, whole: F64) {
-  require part.abs() <= whole, 0.0 < whole <= 1e53
-  claim (part / whole).abs() <= 1.0
+  arithmetic.quotient_is_within_one(across.x, largest)
+  arithmetic.quotient_is_within_one(across.y, largest)
+  arithmetic.quotient_is_within_one(across.z, largest)
 }
 
 proof fn tip_touches_slope(tip: Tip, at: Position, triangle: Triangle, normal: Point, size: F64) {
@@ -219,11 +214,11 @@ proof fn normal_becomes_unit(x: F64, y: F64, z: F64) {
   claim is_upward_unit(-x / length, -y / length, z.abs() / length)
 
   prove 1e-56 <= square <= 4.0
-  lengths.root_squared(square)
+  arithmetic.root_squared(square)
   prove length >= 9e-29
-  lengths.smaller_square(x.abs(), length)
-  lengths.smaller_square(y.abs(), length)
-  lengths.smaller_square(z.abs(), length)
+  arithmetic.smaller_square(x.abs(), length)
+  arithmetic.smaller_square(y.abs(), length)
+  arithmetic.smaller_square(z.abs(), length)
 }
 
 proof fn unit_reaches_ball(x: F64, y: F64, z: F64, radius: F64, size: F64) {

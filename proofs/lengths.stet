@@ -1,45 +1,8 @@
-// Lemmas about lengths, which allow for rounding. The prover takes any product to be off by up to
-// 1e-70 as well as by its last digit, which is where the tiny terms come from.
+// Lemmas about lengths and directions in a plane, which allow for rounding.
+
+import ./arithmetic
 
 pub spec fn hypotenuse(x: F64, y: F64) -> F64 { (x * x + y * y).sqrt() }
-
-pub proof fn product_rises(a: F64, b: F64, factor: F64) {
-  require -1e28 <= a <= b <= 1e28, 0.0 <= factor <= 1e28
-  claim -1e57 <= a * factor <= b * factor <= 1e57
-}
-
-pub proof fn square_rises(a: F64, b: F64) {
-  require 0.0 <= a <= b <= 1e28
-  claim 0.0 <= a * a <= b * b <= 1e57
-}
-
-pub proof fn root_squared(a: F64) {
-  require 0.0 <= a <= 1e55
-
-  claim 0.0 <= a.sqrt() <= 4e27
-  claim a.sqrt() * a.sqrt() <= 1.000000000000001 * a + 1e-68
-  claim a <= 1.000000000000001 * (a.sqrt() * a.sqrt()) + 1e-68
-}
-
-// Of two lengths, the one with the smaller square is no longer.
-pub proof fn smaller_square(a: F64, b: F64) {
-  require 0.0 <= a <= 5e27, 0.0 <= b <= 5e27, a * a <= 1.000000000000012 * (b * b) + 1e-62
-
-  claim a <= 1.000000000000007 * b + 1e-30
-
-  spec c = 1.000000000000007 * b + 1e-30
-  if a > c { square_rises(c, a) }
-}
-
-pub proof fn root_is_at_most(square: F64, length: F64) {
-  require 0.0 <= square <= 1e55, 0.0 <= length <= 4e27
-  require square <= 1.00000000000001 * (length * length) + 1e-63
-
-  claim 0.0 <= square.sqrt() <= 1.000000000000007 * length + 1e-30
-
-  root_squared(square)
-  smaller_square(square.sqrt(), length)
-}
 
 pub proof fn sides_are_shorter(x: F64, y: F64) {
   require x.abs() <= 1e27, y.abs() <= 1e27
@@ -48,9 +11,9 @@ pub proof fn sides_are_shorter(x: F64, y: F64) {
   claim x.abs() <= 1.000000000000007 * hypotenuse(x, y) + 1e-30
   claim y.abs() <= 1.000000000000007 * hypotenuse(x, y) + 1e-30
 
-  root_squared(x * x + y * y)
-  smaller_square(x.abs(), hypotenuse(x, y))
-  smaller_square(y.abs(), hypotenuse(x, y))
+  arithmetic.root_squared(x * x + y * y)
+  arithmetic.smaller_square(x.abs(), hypotenuse(x, y))
+  arithmetic.smaller_square(y.abs(), hypotenuse(x, y))
 }
 
 // The triangle inequality: the hypotenuse grows by no more than the two sides do.
@@ -63,12 +26,12 @@ pub proof fn hypotenuse_follows(x: F64, y: F64, new_x: F64, new_y: F64, more_x: 
 
   spec length = 1.000000000000007 * hypotenuse(x, y) + 1e-30
   sides_are_shorter(x, y)
-  root_squared(x * x + y * y)
+  arithmetic.root_squared(x * x + y * y)
   prove x.abs() * x.abs() + y.abs() * y.abs() <= length * length
   prove length <= 4e26
   longer_sides(x.abs(), y.abs(), more_x, more_y, length)
-  square_rises(new_x.abs(), x.abs() + more_x)
-  square_rises(new_y.abs(), y.abs() + more_y)
+  arithmetic.square_rises(new_x.abs(), x.abs() + more_x)
+  arithmetic.square_rises(new_y.abs(), y.abs() + more_y)
   spec (a, b, c) = (x.abs() + more_x, y.abs() + more_y, length + (more_x + more_y))
   shorter_sides(new_x, new_y, a * a, b * b, c)
 }
@@ -116,7 +79,7 @@ proof fn shorter_sides(x: F64, y: F64, a: F64, b: F64, length: F64) {
 
   prove x * x <= 1.000000000000001 * a + 1e-68
 
-  root_is_at_most(x * x + y * y, length)
+  arithmetic.root_is_at_most(x * x + y * y, length)
 }
 
 proof fn longer_sides(x: F64, y: F64, more_x: F64, more_y: F64, length: F64) {
@@ -126,8 +89,8 @@ proof fn longer_sides(x: F64, y: F64, more_x: F64, more_y: F64, length: F64) {
   spec (a, b, c) = (x + more_x, y + more_y, length + (more_x + more_y))
   claim a * a + b * b <= 1.000000000000008 * (c * c) + 1e-64
 
-  product_rises(x, length, more_x)
-  product_rises(y, length, more_y)
+  arithmetic.product_rises(x, length, more_x)
+  arithmetic.product_rises(y, length, more_y)
   square_of_sum(x, more_x)
   square_of_sum(y, more_y)
   spec more = more_x + more_y
@@ -201,40 +164,10 @@ pub proof fn parts_make_whole(square: F64, whole: F64) {
   spec (x, y) = (square.sqrt(), rest.sqrt())
   claim whole <= 1.000000000000007 * hypotenuse(x, y) + 1e-30
 
-  root_squared(square)
-  root_squared(rest)
-  root_squared(x * x + y * y)
-  smaller_square(whole, hypotenuse(x, y))
-}
-
-pub proof fn difference_follows(
-  a: F64,
-  b: F64,
-  new_a: F64,
-  new_b: F64,
-  more: F64,
-  less: F64,
-  size: F64,
-) {
-  require 1e-13 <= size <= 1e52, a.abs() <= 3.0 * size, b.abs() <= 3.0 * size
-  require 0.0 <= more <= size,
-    0.0 <= less <= size,
-    -1e57 <= new_a <= a + more,
-    b - less <= new_b <= 1e57
-
-  claim new_a - new_b <= (a - b) + (more + less + 1e-14 * size)
-
-  prove new_a - new_b <= (a + more) - new_b
-  prove (a + more) - new_b <= (a + more) - (b - less)
-
-  differences_differ(a, b, more, less, size)
-}
-
-proof fn differences_differ(a: F64, b: F64, more: F64, less: F64, size: F64) {
-  require 1e-13 <= size <= 1e52, a.abs() <= 3.0 * size, b.abs() <= 3.0 * size
-  require 0.0 <= more <= size, 0.0 <= less <= size
-
-  claim (a + more) - (b - less) <= (a - b) + (more + less + 1e-14 * size)
+  arithmetic.root_squared(square)
+  arithmetic.root_squared(rest)
+  arithmetic.root_squared(x * x + y * y)
+  arithmetic.smaller_square(whole, hypotenuse(x, y))
 }
 
 pub spec fn is_unit(x: F64, y: F64) -> Bool {
@@ -265,7 +198,7 @@ pub proof fn turning_keeps_length(cos: F64, sin: F64, along: F64, side: F64, siz
 
   spec bound = 1.00000000000001 * length + 1e-26
   sides_are_shorter(side.abs(), along)
-  root_squared(side.abs() * side.abs() + along * along)
+  arithmetic.root_squared(side.abs() * side.abs() + along * along)
   prove side.abs() <= bound and along.abs() <= bound
   prove along * along + side * side <= bound * bound
   turning_keeps_square(cos, sin, along, side, bound)

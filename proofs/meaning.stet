@@ -105,7 +105,7 @@ proof fn lower_on_ball(radius: F64, up: F64, new_up: F64, size: F64) {
 
   if up <= 2.0 * size {
     prove new_up >= up - 5.3e-13 * size
-    lengths.difference_follows(radius, up, radius, new_up, 0.0, 5.3e-13 * size, size)
+    arithmetic.difference_follows(radius, up, radius, new_up, 0.0, 5.3e-13 * size, size)
     prove 0.0 + 5.3e-13 * size + 1e-14 * size <= 5.5e-13 * size
     prove radius - new_up <= (radius - up) + 5.5e-13 * size
   } else {
@@ -184,8 +184,8 @@ pub proof fn side_covers(slope: F64, size: F64) {
     and 0.0 <= slope * size <= 1.001 * (size * side)
 
   lengths.sides_are_shorter(1.0, slope)
-  lengths.product_rises(slope, 1.0001 * side, size)
-  lengths.product_rises(0.9999, side, size)
+  arithmetic.product_rises(slope, 1.0001 * side, size)
+  arithmetic.product_rises(0.9999, side, size)
 }
 
 proof fn outward_on_cone(slope: F64, out: F64, new_out: F64, size: F64) {
@@ -206,9 +206,9 @@ proof fn more_margin_on_cone(margin: F64, new_margin: F64, side: F64, size: F64)
   claim -3e-12 * (size * side) <= margin * side <= 3e-12 * (size * side)
   claim margin * side + 8.3e-13 * (size * side) <= new_margin * side <= 1e45
 
-  lengths.product_rises(-2e-12 * size, margin, side)
-  lengths.product_rises(margin, 2e-12 * size, side)
-  lengths.product_rises(margin + 8.4e-13 * size, new_margin, side)
+  arithmetic.product_rises(-2e-12 * size, margin, side)
+  arithmetic.product_rises(margin, 2e-12 * size, side)
+  arithmetic.product_rises(margin + 8.4e-13 * size, new_margin, side)
   prove -3e-12 * (size * side) <= margin * side <= 3e-12 * (size * side)
 }
 
@@ -238,7 +238,7 @@ proof fn cone_errors_add_up(
   if up <= 2.0 * unit {
     spec lowest = up - 5.5e-13 * unit
     prove 0.999999999999997 * up - 5.3e-13 * unit >= lowest
-    lengths.difference_follows(rise, up, new_rise, new_up, 2.2e-13 * unit, 5.5e-13 * unit, unit)
+    arithmetic.difference_follows(rise, up, new_rise, new_up, 2.2e-13 * unit, 5.5e-13 * unit, unit)
     prove 2.2e-13 * unit + 5.5e-13 * unit + 1e-14 * unit <= 8.3e-13 * unit
     prove new_rise - new_up <= (rise - up) + 8.3e-13 * unit
     prove (rise - up) + 8.3e-13 * unit <= margin + 8.3e-13 * unit
@@ -259,7 +259,7 @@ pub proof fn rise_is_not_inside(tip: Tip, square: F64, size: F64) {
     square,
   )
 
-  lengths.root_is_at_most(square, tip.radius)
+  arithmetic.root_is_at_most(square, tip.radius)
   match tip.shape {
     :flat => {}
     :round => is_on_ball(tip.radius, square, size)
@@ -280,8 +280,8 @@ proof fn is_on_ball(radius: F64, square: F64, size: F64) {
   claim hypotenuse(out, kept) > radius + -1.5e-13 * size
 
   prove 0.0 <= radius * radius - square <= radius * radius
-  lengths.root_is_at_most(square, radius)
-  lengths.root_is_at_most(radius * radius - square, radius)
+  arithmetic.root_is_at_most(square, radius)
+  arithmetic.root_is_at_most(radius * radius - square, radius)
   prove out <= 1.01 * size and below <= 1.01 * size
   lengths.parts_make_whole(square, radius)
   prove 0.0 <= kept <= 1.1 * size and below <= kept + 1e-14 * size
@@ -341,7 +341,7 @@ pub proof fn rise_is_not_negative(tip: Tip, square: F64, size: F64) {
   claim -1e-14 * size <= tip.rise(square) <= 1e54
 
   tips.rise_grows(tip, 0.0, square)
-  lengths.root_is_at_most(tip.radius * tip.radius - 0.0, tip.radius)
+  arithmetic.root_is_at_most(tip.radius * tip.radius - 0.0, tip.radius)
   prove -1e-14 * size <= tip.rise(0.0)
 }
 

@@ -156,7 +156,7 @@ proof fn slice_ends_on_edge(at: Position, one: Point, other: Point, x: F64, size
   claim is_between(end + target, one, other, slack)
   claim is_within(end, 6.0 * size) and (end.x - x).abs() <= 3e-14 * size
 
-  fraction_leads_to(left.x, right.x, x, size)
+  arithmetic.fraction_leads_to(left.x, right.x, x, size)
   spec fraction = (x - left.x) / (right.x - left.x)
   mixing_commutes_with_a_shift(one.x, other.x, at.x, fraction, size)
   mixing_commutes_with_a_shift(one.y, other.y, at.y, fraction, size)
@@ -203,7 +203,7 @@ proof fn point_is_on_slice(
   spec point = vec3(at.x + offset.x, at.y + offset.y, one.z + (other.z - one.z) * fraction)
   claim is_between(point, one + target, other + target, slack) and point.z.abs() <= 7.0 * size
 
-  fraction_leads_to(one.y, other.y, offset.y, size)
+  arithmetic.fraction_leads_to(one.y, other.y, offset.y, size)
   prove offset.x.abs() <= 7.0 * size
   mix_of_near_is_near(one.x, other.x, offset.x, fraction, size)
   shifted_mix_is_near(one.x, other.x, at.x, offset.x, fraction, size, slack)
@@ -268,36 +268,4 @@ proof fn level_mix_is_near(a: F64, b: F64, fraction: F64, size: F64, slack: F64)
 
   claim (a + (b - a) * fraction).abs() <= 7.0 * size
   claim (a + (b - a) * fraction - ((a + 0.0) + ((b + 0.0) - (a + 0.0)) * fraction)).abs() <= slack
-}
-
-// However close the two ends are, the quotient leads back to the number between them.
-proof fn fraction_leads_to(from: F64, to: F64, x: F64, size: F64) {
-  require 1e-25 <= size <= 3e25, from.abs() <= 6.0 * size, to.abs() <= 6.0 * size
-  require from <= x <= to or to <= x <= from, from != to
-
-  spec fraction = (x - from) / (to - from)
-  claim 0.0 <= fraction <= 1.0
-  claim (from + (to - from) * fraction - x).abs() <= 3e-14 * size
-
-  prove if from < to {
-    0.0 <= x - from <= to - from and to - from > 0.0
-  } else {
-    to - from <= x - from <= 0.0 and to - from < 0.0
-  }
-
-  quotient_undone(x - from, to - from, size)
-}
-
-proof fn quotient_undone(part: F64, whole: F64, size: F64) {
-  require 1e-25 <= size <= 3e25, whole.abs() <= 13.0 * size
-  require (0.0 <= part <= whole and whole > 0.0) or (whole <= part <= 0.0 and whole < 0.0)
-
-  claim 0.0 <= part / whole <= 1.0
-  claim (whole * (part / whole) - part).abs() <= 1e-14 * size
-
-  prove 0.0 <= part / whole <= 1.0
-  prove (whole * (part / whole) - part).abs() <= 1e-14 * size by {
-    cases whole >= 1e-45
-    cases whole <= -1e-45
-  }
 }

@@ -189,7 +189,7 @@ proof fn coordinate_is_held(
   prove -1.001 * size <= a <= 1.001 * size and -1.001 * size <= b <= 1.001 * size
   prove 1e-12 * size / 4.0 <= 2.6e-13 * size <= 5.5e-13 * size
 
-  mix_is_inside(a, b, fraction, -1.001 * size, 1.001 * size, size)
+  arithmetic.mix_is_inside(a, b, fraction, -1.001 * size, 1.001 * size, size)
   near_is_bounded(x, a + (b - a) * fraction, size)
   mix_is_in_range(x, a, b, fraction, -most, most, error, more, size)
   mix_is_in_range(x, a, b, fraction, -most, top, error, more, size)
@@ -199,19 +199,6 @@ proof fn near_is_bounded(x: F64, near: F64, size: F64) {
   require 1e-12 <= size <= 3e25, near.abs() <= 1.005 * size, (x - near).abs() <= 1e-12 * size / 4.0
 
   claim x.abs() <= 1.01 * size
-}
-
-proof fn mix_is_inside(a: F64, b: F64, fraction: F64, low: F64, high: F64, size: F64) {
-  require 1e-12 <= size <= 3e25, -7.0 * size <= low, high <= 7.0 * size, 0.0 <= fraction <= 1.0
-  require low <= a <= high, low <= b <= high
-
-  claim low - 1e-14 * size <= a + (b - a) * fraction <= high + 1e-14 * size
-
-  if a <= b {
-    prove 0.0 <= (b - a) * fraction <= b - a
-  } else {
-    prove b - a <= (b - a) * fraction <= 0.0
-  }
 }
 
 proof fn mix_is_in_range(
@@ -235,7 +222,7 @@ proof fn mix_is_in_range(
 
   claim low - more <= x <= high + more
 
-  mix_is_inside(a, b, fraction, low - error, high + error, size)
+  arithmetic.mix_is_inside(a, b, fraction, low - error, high + error, size)
   near_is_in_range(x, a + (b - a) * fraction, low, high, error, more, size)
 }
 
@@ -353,7 +340,7 @@ proof fn further_and_lower_is_outside(tip: Tip, out: F64, up: F64, aside: F64, s
 
   spec (square, rim) = (aside * aside, tip.radius * tip.radius)
   spec inside = if square < rim { square } else { rim }
-  lengths.root_is_at_most(inside, aside)
+  arithmetic.root_is_at_most(inside, aside)
   match tip.shape {
     :flat => prove up < -(1e-12 * size)
     :round => if up >= -(1e-12 * size) { is_outside_ball(tip.radius, inside, out, up, size) }
@@ -371,7 +358,7 @@ proof fn is_outside_cone(slope: F64, inner: F64, out: F64, up: F64, size: F64) {
   spec side = hypotenuse(1.0, slope)
   claim slope * out - up > 1e-12 * size * side
 
-  lengths.root_is_at_most(1.0 * 1.0 + slope * slope, 1.0 + slope)
+  arithmetic.root_is_at_most(1.0 * 1.0 + slope * slope, 1.0 + slope)
   prove 0.0 <= side <= 1.01 * (1.0 + slope)
   prove 1e-12 * size * side <= 2e-12 * size + 2e-12 * (slope * size)
   prove 1.000000000000001 * (slope * inner) <= slope * out - 3e-12 * (slope * size) + 1e-40
@@ -435,16 +422,16 @@ proof fn hypotenuse_grows(x: F64, y: F64, new_x: F64, new_y: F64, size: F64) {
   claim hypotenuse(new_x, new_y) >= hypotenuse(x, y) + 2e-12 * size
 
   spec (length, more) = (hypotenuse(x, y), 3e-12 * size)
-  lengths.root_is_at_most(x * x + y * y, x + y)
-  lengths.root_squared(x * x + y * y)
-  lengths.root_squared(new_x * new_x + new_y * new_y)
+  arithmetic.root_is_at_most(x * x + y * y, x + y)
+  arithmetic.root_squared(x * x + y * y)
+  arithmetic.root_squared(new_x * new_x + new_y * new_y)
   square_grows(x, new_x, size)
   square_grows(y, new_y, size)
   prove (length + more) * (length + more) <= new_x * new_x + new_y * new_y by {
     squares_grow(x, y, length, new_x * new_x, new_y * new_y, size)
   }
 
-  lengths.smaller_square(length + more, hypotenuse(new_x, new_y))
+  arithmetic.smaller_square(length + more, hypotenuse(new_x, new_y))
 }
 
 proof fn square_grows(x: F64, new_x: F64, size: F64) {
@@ -454,7 +441,7 @@ proof fn square_grows(x: F64, new_x: F64, size: F64) {
 
   prove x + 3.9e-12 * size <= new_x
 
-  lengths.square_rises(x + 3.9e-12 * size, new_x)
+  arithmetic.square_rises(x + 3.9e-12 * size, new_x)
 }
 
 proof fn squares_grow(x: F64, y: F64, length: F64, a: F64, b: F64, size: F64) {

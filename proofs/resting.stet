@@ -76,7 +76,7 @@ pub proof fn rise_is_on_surface(tip: Tip, square: F64, size: F64) {
 
   spec rim = tip.radius * tip.radius
   spec inside = if square < rim { square } else { rim }
-  lengths.root_squared(square)
+  arithmetic.root_squared(square)
   rise_is_not_negative(tip, square, size)
   prove tip.radius + 6e-14 * size <= tip.radius + 1.5e-13 * size
   prove -2e-13 * size <= -(1.5e-13 * size) <= -1e-14 * size
@@ -84,12 +84,12 @@ pub proof fn rise_is_on_surface(tip: Tip, square: F64, size: F64) {
     :flat => {}
     :round => ball_rise_is_on_surface(tip.radius, square, size)
     :cone(slope) => {
-      lengths.root_squared(inside)
+      arithmetic.root_squared(inside)
       prove square.sqrt() <= inside.sqrt() + 8e-14 * size by {
         rim_is_near(tip.radius, square.sqrt(), size)
       }
 
-      prove inside.sqrt() <= 1.1 * size by { lengths.root_is_at_most(inside, tip.radius) }
+      prove inside.sqrt() <= 1.1 * size by { arithmetic.root_is_at_most(inside, tip.radius) }
       is_near_cone(slope, inside.sqrt(), square.sqrt(), size)
     }
   }
@@ -140,14 +140,14 @@ pub proof fn is_near_ball(radius: F64, square: F64, below: F64, distance: F64, s
   claim hypotenuse(square.sqrt(), max(radius - (radius - below), 0.0)) <= radius + 1.5e-13 * size
 
   spec out = square.sqrt()
-  lengths.root_squared(square)
+  arithmetic.root_squared(square)
   prove distance <= 1.1 * size
   prove 1.000000000000007 * distance + 1e-30 <= radius + 7e-14 * size
-  lengths.root_is_at_most(square, distance)
-  lengths.smaller_square(below, distance)
+  arithmetic.root_is_at_most(square, distance)
+  arithmetic.smaller_square(below, distance)
   prove out <= 1.2 * size and below <= 1.2 * size
   prove out * out + below * below <= 1.0000000000000016 * (square + below * below) + 1e-67
-  lengths.root_is_at_most(out * out + below * below, distance)
+  arithmetic.root_is_at_most(out * out + below * below, distance)
   prove 0.0 <= max(radius - (radius - below), 0.0) <= below + 1e-14 * size
   lengths.hypotenuse_stays_near(
     out,

@@ -91,6 +91,6 @@ pub proof fn crossing_is_between(left: Point, right: Point, x: F64, size: F64) {
   claim is_between(at_x(left, right, x), left, right, 1e-12 * size / 4.0)
   claim (at_x(left, right, x).x - x).abs() <= 3e-14 * size
 
-  fraction_leads_to(left.x, right.x, x, size)
+  arithmetic.fraction_leads_to(left.x, right.x, x, size)
   mix_is_between(left, right, (x - left.x) / (right.x - left.x), size, 1e-12 * size / 4.0)
 }

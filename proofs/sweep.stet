@@ -40,10 +40,10 @@ proof fn outer_ceiling_is_no_lower(sweep: Sweep, outer: Bounds, inner: Bounds) {
   wider_is_nearer(outer.west, outer.east, inner.west, inner.east, sweep.from.x, sweep.to.x)
   wider_is_nearer(outer.south, outer.north, inner.south, inner.north, sweep.from.y, sweep.to.y)
   outer_is_less_aside(sweep, outer, inner)
-  boxes.square_rises(x1, x2)
-  boxes.square_rises(y1, y2)
-  boxes.square_rises(aside1, aside2)
-  boxes.sum_rises(x1 * x1, x2 * x2, y1 * y1, y2 * y2)
+  arithmetic.square_rises(x1, x2)
+  arithmetic.square_rises(y1, y2)
+  arithmetic.square_rises(aside1, aside2)
+  arithmetic.sum_rises(x1 * x1, x2 * x2, y1 * y1, y2 * y2)
   boxes.nearer_is_no_lower(
     outer,
     inner,
@@ -62,8 +62,8 @@ proof fn wider_is_nearer(low: F64, high: F64, inner_low: F64, inner_high: F64, f
     <= distance_apart(inner_low, inner_high, from, to)
     <= 3e25
 
-  boxes.difference_rises(low, inner_low, larger(from, to), larger(from, to))
-  boxes.difference_rises(smaller(from, to), smaller(from, to), inner_high, high)
+  arithmetic.difference_rises(low, inner_low, larger(from, to), larger(from, to))
+  arithmetic.difference_rises(smaller(from, to), smaller(from, to), inner_high, high)
 }
 
 proof fn outer_is_less_aside(sweep: Sweep, outer: Bounds, inner: Bounds) {
@@ -78,8 +78,8 @@ proof fn outer_is_less_aside(sweep: Sweep, outer: Bounds, inner: Bounds) {
   spec x2 = scaled_range(inner.west - from.x, inner.east - from.x, direction.y)
   range_still_covers(outer.south, outer.north, inner.south, inner.north, from.y, direction.x)
   range_still_covers(outer.west, outer.east, inner.west, inner.east, from.x, direction.y)
-  boxes.difference_rises(y1.0, y2.0, x2.1, x1.1)
-  boxes.difference_rises(x1.0, x2.0, y2.1, y1.1)
+  arithmetic.difference_rises(y1.0, y2.0, x2.1, x1.1)
+  arithmetic.difference_rises(x1.0, x2.0, y2.1, y1.1)
 }
 
 proof fn range_still_covers(
@@ -97,16 +97,6 @@ proof fn range_still_covers(
   spec inner = scaled_range(inner_low - from, inner_high - from, factor)
   claim -3e25 <= outer.0 <= inner.0 <= 3e25 and -3e25 <= inner.1 <= outer.1 <= 3e25
 
-  scaling_keeps_order(low, inner_low, from, factor)
-  scaling_keeps_order(inner_high, high, from, factor)
-}
-
-proof fn scaling_keeps_order(a: F64, b: F64, from: F64, factor: F64) {
-  require -1.1e25 <= a <= b <= 1.1e25, -1e25 <= from <= 1e25, -1.0 <= factor <= 1.0
-
-  claim if factor < 0.0 {
-    -3e25 <= (b - from) * factor <= (a - from) * factor <= 3e25
-  } else {
-    -3e25 <= (a - from) * factor <= (b - from) * factor <= 3e25
-  }
+  arithmetic.scaling_keeps_order(low, inner_low, from, factor)
+  arithmetic.scaling_keeps_order(inner_high, high, from, factor)
 }

@@ -113,7 +113,7 @@ proof fn direction_is_unit(from: Position, to: Position, size: F64) {
   spec (x, y) = (to.x - from.x, to.y - from.y)
   prove x.abs() <= 0.43 * size and y.abs() <= 0.43 * size
   features.direction_is_unit(x, y, size)
-  lengths.root_is_at_most(x * x + y * y, 0.8 * size)
+  arithmetic.root_is_at_most(x * x + y * y, 0.8 * size)
   clamping_keeps_unit(x / length, y / length)
   clamping_keeps_span(x / length, x, length, size)
   clamping_keeps_span(y / length, y, length, size)
@@ -249,18 +249,11 @@ proof fn shift_keeps_range(
   prove low - from <= inside - from <= high - from
   prove (inside - from).abs() <= 2.1 * size
 
-  is_near(inside - from, apart, 1e-14 * size, size)
-  is_near(place, apart, 2e-14 * size, size)
+  arithmetic.is_near(inside - from, apart, 1e-14 * size, size)
+  arithmetic.is_near(place, apart, 2e-14 * size, size)
   prove inside - from - 1e-13 * size <= place <= inside - from + 1e-13 * size
   prove low - from - 1e-13 * size <= inside - from - 1e-13 * size
   prove inside - from + 1e-13 * size <= high - from + 1e-13 * size
-}
-
-proof fn is_near(x: F64, y: F64, error: F64, size: F64) {
-  require 1e-12 <= size <= 3e25, x.abs() <= 4.0 * size, y.abs() <= 4.0 * size
-  require 0.0 <= error <= 1e-13 * size, (x - y).abs() <= error
-
-  claim y - error - 2e-15 * size <= x <= y + error + 2e-15 * size
 }
 
 proof fn length_is_turned(
@@ -324,7 +317,7 @@ proof fn distance_is_turned(low: F64, high: F64, from: F64, to: F64, shift: F64,
   spec (near, far) = (low - from - 1e-13 * size, high - from + 1e-13 * size)
   claim is_no_further(distance_apart(low, high, from, to) - 0.0, near, far, shift, size)
 
-  is_near(shift, to - from, 5e-14 * size, size)
+  arithmetic.is_near(shift, to - from, 5e-14 * size, size)
   spec (ahead, behind) = (larger(shift, 0.0), smaller(shift, 0.0))
   ends_follow_shift(from, to, shift, size)
   low_gap_is_kept(low, from, larger(from, to), ahead, size)

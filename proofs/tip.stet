@@ -16,19 +16,14 @@ pub proof fn rise_grows(tip: Tip, near: F64, far: F64) {
     :flat => {}
     :round => {
       prove 0.0 <= rim - b <= rim - a <= 1e52
-      root_rises(rim - b, rim - a)
+      arithmetic.root_rises(rim - b, rim - a)
       prove 0.0 <= (rim - b).sqrt() and (rim - a).sqrt() <= 1e27
       prove tip.radius - (rim - a).sqrt() <= tip.radius - (rim - b).sqrt()
     }
     :cone(slope) => {
-      root_rises(a, b)
+      arithmetic.root_rises(a, b)
       prove 0.0 <= a.sqrt() and b.sqrt() <= 1e27
       prove slope * a.sqrt() <= slope * b.sqrt()
     }
   }
-}
-
-pub proof fn root_rises(a: F64, b: F64) {
-  require 0.0 <= a <= b
-  claim a.sqrt() <= b.sqrt()
 }
