@@ -68,7 +68,7 @@ fn Sweep.is_lifted_by(self, tree: Tree, triangles: [Triangle], level: F64) -> Bo
     prove every index in 0..triangles.size {
       if tree.has(index) { not @meets(triangles[index], level) }
     } by {
-      tree_ceiling_covers(self, tree, triangles, index, level)
+      swept_tree_ceiling_covers(self, tree, triangles, index, level)
     }
 
     return false

@@ -30,7 +30,7 @@ proof fn tip_touches_edge(tip: Tip, at: Position, reach: F64, one: Point, other:
     spec fraction = (along - direction.dot(offset)) / run
     spec point = start + span * fraction
     point_is_along(start.xy(), at, span.xy(), direction, run, along, side, size)
-    height_is_in_range(start.z, span.z, fraction, size)
+    edge_height_is_in_range(start.z, span.z, fraction, size)
     meaning.rests_as_meant(point, tip, at, hypotenuse(aside, along), rise, size)
   }
 }
@@ -42,7 +42,7 @@ proof fn span_is_short(start: Point, end: Point, size: F64) {
     and 0.0 <= hypotenuse(end.x - start.x, end.y - start.y) <= 1e27
 }
 
-proof fn height_is_in_range(z: F64, climb: F64, fraction: F64, size: F64) {
+proof fn edge_height_is_in_range(z: F64, climb: F64, fraction: F64, size: F64) {
   require 1e-12 <= size <= 3e25, z.abs() <= size, climb.abs() <= 2.01 * size, 0.0 < fraction < 1.0
 
   claim (z + climb * fraction).abs() <= 7.0 * size
@@ -192,7 +192,7 @@ proof fn point_is_along(
     6e-14 * size,
     size,
   )
-  lengths_chain(hypotenuse(meant.x, meant.y), hypotenuse(side.abs(), along), size)
+  turning_errors_add_up(hypotenuse(meant.x, meant.y), hypotenuse(side.abs(), along), size)
 }
 
 proof fn errors_chain(actual: F64, between: F64, meant: F64, size: F64) {
@@ -207,7 +207,7 @@ proof fn errors_chain(actual: F64, between: F64, meant: F64, size: F64) {
   prove (actual - meant).abs() <= 5.7e-14 * size
 }
 
-proof fn lengths_chain(turned: F64, length: F64, size: F64) {
+proof fn turning_errors_add_up(turned: F64, length: F64, size: F64) {
   require 1e-12 <= size <= 3e25, 0.0 <= length <= 1.1 * size, 0.0 <= turned <= length + 4e-14 * size
 
   claim turned + 6e-14 * size + 6e-14 * size + 3.5e-14 * size <= length + 2e-13 * size

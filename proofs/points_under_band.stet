@@ -268,10 +268,10 @@ proof fn projection_mixes(
   prove (way.x * x).abs() <= 2.63e-13 * size and (way.y * y).abs() <= 2.63e-13 * size
   prove (miss - (way.x * x + way.y * y)).abs() <= 2e-14 * size
   prove miss.abs() <= 20.0 * size
-  misses_add_up(miss, way.x * x, way.y * y, size)
+  mixed_misses_add_up(miss, way.x * x, way.y * y, size)
 }
 
-proof fn misses_add_up(miss: F64, a: F64, b: F64, size: F64) {
+proof fn mixed_misses_add_up(miss: F64, a: F64, b: F64, size: F64) {
   require 1e-12 <= size <= 3e25, a.abs() <= 2.63e-13 * size, b.abs() <= 2.63e-13 * size
   require miss.abs() <= 20.0 * size, (miss - (a + b)).abs() <= 2e-14 * size
 
@@ -504,11 +504,17 @@ pub proof fn projection_is_shorter(way: Position, x: F64, y: F64, size: F64) {
   lengths.hypotenuse_stays_near(x, y, x.abs(), y, 1e-15 * size, 1e-15 * size, size)
   lengths.turning_keeps_length(way.x, way.y, y, x, size)
   lengths.sides_are_shorter(aside, along)
-  lengths_chain(along, hypotenuse(aside, along), hypotenuse(x.abs(), y), hypotenuse(x, y), size)
+  projection_errors_add_up(
+    along,
+    hypotenuse(aside, along),
+    hypotenuse(x.abs(), y),
+    hypotenuse(x, y),
+    size,
+  )
   sum_commutes(way.x * x, way.y * y, hypotenuse(x, y), size)
 }
 
-proof fn lengths_chain(along: F64, turned: F64, mirrored: F64, length: F64, size: F64) {
+proof fn projection_errors_add_up(along: F64, turned: F64, mirrored: F64, length: F64, size: F64) {
   require 1e-12 <= size <= 3e25, 0.0 <= length <= 1.05 * size
   require 0.0 <= mirrored <= length + 1e-15 * size + 1e-15 * size + 3.5e-14 * size
   require 0.0 <= turned <= mirrored + 4e-14 * size,

@@ -25,7 +25,7 @@ spec fn Search.accounts_for(self, triangles: [Triangle], query: Query, index: In
     or any hold in @contenders { hold.triangle <= index and hold.height >= height }
 }
 
-proof fn ceiling_covers(tree: Tree, triangles: [Triangle], query: Query, index: Int) {
+proof fn box_ceiling_covers(tree: Tree, triangles: [Triangle], query: Query, index: Int) {
   require is_position(query.at), tree.fits(triangles), 0 <= index < triangles.size
 
   claim if tree.has(index) {
@@ -35,8 +35,8 @@ proof fn ceiling_covers(tree: Tree, triangles: [Triangle], query: Query, index: 
   }
 
   if tree.halves is some(halves) {
-    ceiling_covers(halves.one, triangles, query, index)
-    ceiling_covers(halves.other, triangles, query, index)
+    box_ceiling_covers(halves.one, triangles, query, index)
+    box_ceiling_covers(halves.other, triangles, query, index)
 
     // A fork's box covers each half's, so its ceiling is no lower.
     boxes.outer_ceiling_is_no_lower(tree.bounds, halves.one.bounds, query.tip, query.at)
@@ -44,16 +44,6 @@ proof fn ceiling_covers(tree: Tree, triangles: [Triangle], query: Query, index: 
   } else {
     boxes.outer_ceiling_is_no_lower(tree.bounds, tree.bounds, query.tip, query.at)
   }
-}
-
-proof fn level_rises(low: F64, high: F64, margin: Margin) {
-  require low <= high
-  claim low - margin <= high - margin
-}
-
-proof fn level_is_no_higher(height: F64, margin: Margin) {
-  require not height.is_nan()
-  claim height - margin <= height
 }
 
 // The same with the tree's band, which needn't be inside its parent's.
@@ -65,13 +55,13 @@ proof fn tree_ceiling_covers(tree: Tree, triangles: [Triangle], query: Query, in
       and height_on(query.tip, query.at, triangles[index]) <= tree.ceiling(query.tip, query.at)
   }
 
-  ceiling_covers(tree, triangles, query, index)
+  box_ceiling_covers(tree, triangles, query, index)
   if tree.has(index) and tree.band is some(band) {
-    band_covers(band, triangles[index], query.tip, query.at)
+    band_ceiling_covers(band, triangles[index], query.tip, query.at)
   }
 }
 
-proof fn band_covers(band: Band, triangle: Triangle, tip: Tip, at: Position) {
+proof fn band_ceiling_covers(band: Band, triangle: Triangle, tip: Tip, at: Position) {
   require is_position(at), band.is_valid(), band.covers(triangle)
 
   claim height_on(tip, at, triangle) <= band.ceiling(tip, at)
@@ -90,9 +80,19 @@ proof fn band_covers(band: Band, triangle: Triangle, tip: Tip, at: Position) {
   }
 }
 
+proof fn level_rises(low: F64, high: F64, margin: Margin) {
+  require low <= high
+  claim low - margin <= high - margin
+}
+
+proof fn level_is_no_higher(height: F64, margin: Margin) {
+  require not height.is_nan()
+  claim height - margin <= height
+}
+
 proof fn level_is_finite(height: F64, margin: Margin) {
   require height > -F64.infinity()
-  claim height - margin <= height and height - margin > -F64.infinity()
+  claim height - margin > -F64.infinity()
 
   prove -F64.max_value() - margin >= -F64.max_value() - 1e25
 }

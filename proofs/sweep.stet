@@ -11,7 +11,7 @@ spec fn Sweep.is_valid(self) -> Bool {
     and identical(@direction, Sweep.new(@tip, @from, @to).direction)
 }
 
-proof fn ceiling_covers(sweep: Sweep, tree: Tree, triangles: [Triangle], index: Int) {
+proof fn swept_box_ceiling_covers(sweep: Sweep, tree: Tree, triangles: [Triangle], index: Int) {
   require sweep.is_valid(), tree.fits(triangles), 0 <= index < triangles.size
 
   claim if tree.has(index) {
@@ -19,14 +19,14 @@ proof fn ceiling_covers(sweep: Sweep, tree: Tree, triangles: [Triangle], index: 
   }
 
   if tree.halves is some(halves) {
-    ceiling_covers(sweep, halves.one, triangles, index)
-    ceiling_covers(sweep, halves.other, triangles, index)
-    outer_ceiling_is_no_lower(sweep, tree.bounds, halves.one.bounds)
-    outer_ceiling_is_no_lower(sweep, tree.bounds, halves.other.bounds)
+    swept_box_ceiling_covers(sweep, halves.one, triangles, index)
+    swept_box_ceiling_covers(sweep, halves.other, triangles, index)
+    swept_outer_ceiling_is_no_lower(sweep, tree.bounds, halves.one.bounds)
+    swept_outer_ceiling_is_no_lower(sweep, tree.bounds, halves.other.bounds)
   }
 }
 
-proof fn outer_ceiling_is_no_lower(sweep: Sweep, outer: Bounds, inner: Bounds) {
+proof fn swept_outer_ceiling_is_no_lower(sweep: Sweep, outer: Bounds, inner: Bounds) {
   require sweep.is_valid(), outer.is_valid(), inner.is_valid(), outer.covers(inner)
 
   claim sweep.box_ceiling(inner) <= sweep.box_ceiling(outer)

@@ -3,7 +3,7 @@
 
 part of sweep
 
-proof fn tree_ceiling_covers(
+proof fn swept_tree_ceiling_covers(
   sweep: Sweep,
   tree: Tree,
   triangles: [Triangle],
@@ -16,15 +16,17 @@ proof fn tree_ceiling_covers(
     not sweep.meets(triangles[index], level)
   }
 
-  ceiling_covers(sweep, tree, triangles, index)
-  if tree.has(index) and tree.band is some(band) { band_covers(sweep, band, triangles[index]) }
+  swept_box_ceiling_covers(sweep, tree, triangles, index)
+  if tree.has(index) and tree.band is some(band) {
+    swept_band_ceiling_covers(sweep, band, triangles[index])
+  }
 }
 
 proof fn tree_ceiling_is_no_higher(sweep: Sweep, tree: Tree, level: F64) {
   claim if sweep.box_ceiling(tree.bounds) <= level { sweep.tree_ceiling(tree) <= level }
 }
 
-proof fn band_covers(sweep: Sweep, band: Band, triangle: Triangle) {
+proof fn swept_band_ceiling_covers(sweep: Sweep, band: Band, triangle: Triangle) {
   require sweep.is_valid(), band.is_valid(), band.covers(triangle)
 
   claim every level: F64 {
@@ -84,7 +86,7 @@ proof fn edges_are_under_band(sweep: Sweep, band: Band, triangle: Triangle, size
   prove band.magnitude <= size
   prove meaning.is_all_within(triangle, size)
   features.reach_is_near_radius(sweep.tip, triangle, size)
-  direction_is_unit(sweep.from, sweep.to, size)
+  clamped_direction_is_unit(sweep.from, sweep.to, size)
   prove lengths.is_unit(sweep.direction.x, sweep.direction.y)
   turned_way_is_short(sweep.direction, band.across)
   lines_are_near(
@@ -100,7 +102,7 @@ proof fn edges_are_under_band(sweep: Sweep, band: Band, triangle: Triangle, size
   edge_is_under_band(sweep, turned, reach, c, a, distance, size)
 }
 
-proof fn direction_is_unit(from: Position, to: Position, size: F64) {
+proof fn clamped_direction_is_unit(from: Position, to: Position, size: F64) {
   spec length = (to - from).length()
 
   require 1e-12 <= size <= 3e25, is_small(from, size), is_small(to, size), length >= 1e-27
@@ -196,7 +198,7 @@ proof fn corner_is_turned(sweep: Sweep, band: Band, turned: Band, corner: Point,
 
   prove is_small(corner.xy(), size) and corner.z.abs() <= 0.9 * size
   spec offset = corner.xy() - sweep.from
-  offset_is_short(band.across, corner.xy(), sweep.from, size)
+  offset_keeps_projection(band.across, corner.xy(), sweep.from, size)
   turning_keeps_projection(
     sweep.direction.x, sweep.direction.y, band.across.x, band.across.y, offset.x, offset.y, size,
   )
@@ -212,7 +214,7 @@ proof fn corner_is_turned(sweep: Sweep, band: Band, turned: Band, corner: Point,
   )
 }
 
-proof fn offset_is_short(across: Position, at: Position, from: Position, size: F64) {
+proof fn offset_keeps_projection(across: Position, at: Position, from: Position, size: F64) {
   require 1e-12 <= size <= 3e25, across.x.abs() <= 1.01, across.y.abs() <= 1.01
   require is_small(at, size), is_small(from, size)
 
@@ -281,10 +283,10 @@ proof fn length_is_turned(
   prove (across.x * x).abs() <= 1.1e-14 * size and (across.y * y).abs() <= 1.1e-14 * size
   prove (miss - (across.x * x + across.y * y)).abs() <= 1e-14 * size
   prove miss.abs() <= 5.0 * size
-  misses_add_up(miss, across.x * x, across.y * y, size)
+  turned_misses_add_up(miss, across.x * x, across.y * y, size)
 }
 
-proof fn misses_add_up(miss: F64, a: F64, b: F64, size: F64) {
+proof fn turned_misses_add_up(miss: F64, a: F64, b: F64, size: F64) {
   require 1e-12 <= size <= 3e25, a.abs() <= 1.1e-14 * size, b.abs() <= 1.1e-14 * size
   require miss.abs() <= 5.0 * size, (miss - (a + b)).abs() <= 1e-14 * size
 
