@@ -14,7 +14,7 @@ pub data Cutting {
   depth: F64,
   // The least to leave on the model. A cone leaves more on a level face.
   allowance: F64 = 0.0,
-  // How much higher than it has to be a pass may go, to save points.
+  // How much more may be left, to save points.
   accuracy: F64,
   // How far to travel above the stock and the model.
   clearance: F64,
