@@ -15,6 +15,7 @@ pub data Setup {
   cutting: Cutting,
   // Its radius includes the allowance, and isn't so small that rounding could lose it.
   tip: Tip,
+  // How far above a drop of that tip the wanted height is.
   lift: F64,
   tolerance: Tolerance,
   steps: Steps,
