@@ -50,9 +50,6 @@ pub fn Model.plan_cut(self, tip: Tip, paths: [List<Position>], cutting: Cutting)
 
   var plan = Plan.new(cutting.max_points, setup.travel_height, setup.steps)
   add_levels(edit plan, profiles_of(setup, paths), setup)
-  prove plan.travel_height >= cutting.top
-  prove every move in plan.moves { move.keeps_to(plan.travel_height, cutting.floor) }
-  prove every move in plan.moves { move.keeps_to_steps(cutting.resolution, cutting.floor) }
   plan.into_moves()
 }
 

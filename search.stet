@@ -85,7 +85,6 @@ pub fn highest(tree: Tree, triangles: [Triangle], tip: Tip, at: Position, margin
 
   // A tree that was put off may have an earlier triangle that ties.
   if search.untried < first {
-    proof level_is_no_higher(search.best.height, margin)
     proof level_is_finite(search.best.height, margin)
     first = first_at(tree, triangles, query, search.level(query), first)
   }

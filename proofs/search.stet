@@ -40,6 +40,8 @@ proof fn box_ceiling_covers(tree: Tree, triangles: [Triangle], query: Query, ind
 
     // A fork's box covers each half's, so its ceiling is no lower.
     boxes.outer_ceiling_is_no_lower(tree.bounds, halves.one.bounds, query.tip, query.at)
+
+    // The same goes for the other half.
     boxes.outer_ceiling_is_no_lower(tree.bounds, halves.other.bounds, query.tip, query.at)
   } else {
     boxes.outer_ceiling_is_no_lower(tree.bounds, tree.bounds, query.tip, query.at)
